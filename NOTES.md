@@ -1,0 +1,37 @@
+# Notes
+
+## Open questions for the owner
+The brief leaves these open. Each says what the app does today.
+
+- **May account managers read each other's clients?** Yes. The brief limits only what they change, so everyone who is signed in sees every value and every reason.
+- **What counts as overriding a default?** Getting the value from a package or an exception, even one that equals the default, since a new default wouldn't reach that client. "Most" is more than half of all clients.
+- **Who chooses a client's package?** Its account manager, or an admin. A client has one package or none.
+- **Should the screens be in Polish?** They're in English, like the brief. Names sort in Polish order, and "today" is the day in Warsaw.
+
+## Rules that must always hold
+
+### Who may do what
+| | Account manager | Developer | Admin |
+|-|-|-|-|
+| See every setting, package, client, exception and change | yes | yes | yes |
+| Change settings, defaults and packages | no | yes | yes |
+| Add a client, and change its name, package and exceptions | their own | no | any |
+| Hand a client to another manager, or remove it | no | no | yes |
+| Invite people, give roles, disable accounts, see email addresses | no | no | yes |
+
+Nobody joins without an invitation, and someone who isn't signed in sees nothing of the register.
+
+### Values
+1. A client's exception beats its package, which beats the default.
+2. An exception survives even when it equals the default. Changing a default, a package, or which package a client is on never changes or removes one.
+3. Every exception has a reason, and is in the name of whoever last saved it.
+4. Account managers can change only their own clients.
+5. Every value is one that its setting allows, and nothing refers to a setting or a package that's gone.
+
+### Previews
+6. A preview lists exactly the clients whose value would change, and says what holds each of the others back.
+7. A default can't be saved from a preview that has gone out of date. Nor can a package's value.
+8. Each new default is recorded with the clients that it reached, and the history is never rewritten.
+
+## Other rules that a user would notice
+- A preview is out of date once anything that it showed is different, or the default has been saved again. Work on other settings doesn't spoil it.
