@@ -1,9 +1,9 @@
 // Every setting, with its default.
 import extra/data_table { column, DataTable }
 import ../../src/settings { ListedSetting }
-import ./layout { Layout }
+import ./layout { Shell }
 
-view SettingsScreen() at "/" in Layout {
+view SettingsScreen() at "/" in Shell {
   live listed = await Server.settings.list()
   live columns = [column("title", "Setting", also_shows: ["key"]), column("default", "Default")]
   live table = data_table.table(@listed, setting => setting.key, @columns)
@@ -11,7 +11,6 @@ view SettingsScreen() at "/" in Layout {
   <title>"Settings"</title>
   <header>
     <h1>"Settings"</h1>
-    <button on.click={Server.sign_out("/")}>"Sign out"</button>
   </header>
   <DataTable table={@table} label="Settings" empty="There are no settings yet.">
     view cell(setting, field) {

@@ -1,0 +1,28 @@
+// The parts that forms share.
+import widgets/dialog
+
+// An input and its label. If what's typed is refused, Stet puts the reason after the label, inside
+// the div.
+pub view Field(label: Str, hint: Str = "", ...input) {
+  <div>
+    <label>
+      {label}
+      <input .../>
+      if not hint.is_empty() { <small>{hint}</small> }
+    </label>
+  </div>
+}
+
+// A click outside doesn't close it, since that would lose what was typed.
+pub view FormDialog(title: Str, on.close, children: view()) {
+  <dialog.AlertDialog aria-label={title} class="form-dialog" on.close={on.close()}>
+    <div class="stack"><h2>{title}</h2> children()</div>
+  </dialog.AlertDialog>
+}
+
+pub view FormButtons(save: Str, on.cancel) {
+  <footer>
+    <button type="button" on.click={on.cancel()}>"Cancel"</button>
+    <button class="primary">{save}</button>
+  </footer>
+}
