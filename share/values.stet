@@ -15,7 +15,13 @@ pub Value is Fields
 pub data Range { least: Number = 0, most: Number = 100 }
   where least <= most, "The lowest number can't be above the highest."
 
-pub type Kind = switch | number(Range) | choice(List<Text>) | color | text
+pub type Options = List<Text>
+  where 2 <= it.size <= 30 and it.all(is_option) and Set.of(it).size == it.size,
+    "Give 2 to 30 different options, each of up to 60 characters."
+
+fn is_option(text: Text) -> Bool { 1 <= text.char_count() <= 60 and unicode.trim(text) == text }
+
+pub type Kind = switch | number(Range) | choice(Options) | color | text
 
 const max_text_length = 300
 

@@ -20,3 +20,8 @@
 .titled { display: grid; justify-items: start; line-height: 1.35 }
 .titled > :first-child { font-weight: 500 }
 .titled small { color: var(--muted-foreground); font-weight: 400 }
+
+/* Values */
+.value { display: inline-flex; align-items: center; gap: 0.4em; font-variant-numeric: tabular-nums; overflow-wrap: anywhere }
+.swatch { flex: none; width: 1em; height: 1em; border-radius: 0.25em; box-shadow: inset 0 0 0 1px #8886 }
+.key { padding: 0; border: 0; background: none; font-family: var(--font-mono, ui-monospace, monospace) }

@@ -1,7 +1,10 @@
 // Who may do what. Everyone who is signed in may read the whole register, so these are all about
 // changing it. The page is sent their answers, so it offers only what the server would allow.
+import calls
 import server/backend { User }
 import ../share/roles { Role }
+import ./register { Setting }
+import ./state { State }
 
 pub type Action = change_settings | add_client | administer
 
@@ -13,3 +16,22 @@ table role_may(role: Role, action: Action) -> Bool {
 }
 
 pub fn may(user: User, action: Action) -> Bool { role_may(roles.with_rank(user.role), action) }
+
+pub fn permit(user: User, action: Action) {
+  if not may(user, action) { fail calls.forbidden(refusal(action)) }
+}
+
+table refusal(action: Action) -> Str {
+  :change_settings => "Only developers and admins can change settings and packages."
+  :add_client      => "Only account managers and admins can add a client."
+  :administer      => "Only an admin can do that."
+}
+
+pub fn setting(db: State, key: Str) -> Setting {
+  db.settings.get(key) else fail calls.not_found("That setting isn't in the register.")
+}
+
+pub fn setting_to_change(db: State, user: User, key: Str) -> Setting {
+  permit(user, :change_settings)
+  setting(db, key)
+}

@@ -12,7 +12,7 @@ test "each route keeps users apart" with scenarios {
   set_time_limit(5m)
   access_test.run(play, set_up_users, [
     :shared("/_calls/reset/*"),
-    :shared("/_calls/settings/list"),
+    :shared("/_calls/settings/*"),
   ])
 }
 
@@ -32,6 +32,9 @@ test "only an admin can tell what a colleague's email address is" with scenarios
   })
 }
 
+// What a role may use comes after `except`, so that a route that's added later is refused too.
+const only_for_developers = "/_calls/settings/* except /_calls/settings/list /_calls/settings/one"
+
 // This is called for each of two users, on one server. If the test can't make an export work, it
 // prints a line to add here, and a release waits for that.
 fn set_up_users(name: Str) -> Customer {
@@ -39,10 +42,10 @@ fn set_up_users(name: Str) -> Customer {
   expect signed_out.post("/_calls/sign_out", "").status() == 204
   (leaver, leaver_id) = invited("left-{name}")
   Customer {
-    people: [user],
+    people: [copy user],
     staff: [copy admin],  // They may see every user's data.
     staff_only: ["/_calls/people/*"],
-    refused: [(signed_out, "/_calls/account/me")],
+    refused: [(signed_out, "/_calls/account/me"), (copy user, only_for_developers)],
     leavers: [(leaver, admin.new_call(Server.people.set_disabled(leaver_id, true)))],
   }
 }

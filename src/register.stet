@@ -1,4 +1,5 @@
 // The rows of the register. A form shows the message that follows each `where`.
+import calls
 import ../share/values { Kind, Value }
 
 pub type Name = Text
@@ -15,3 +16,8 @@ pub type Key = Text
 
 pub data Setting { title: Name, description: Description, kind: Kind, default: Value }
   where kind.allows(default)
+
+// Reads a value that someone typed into the field with this name.
+pub fn typed_value(kind: Kind, typed: Str, field: Str) -> Value {
+  kind.parse(typed) else fail calls.invalid("Enter {kind.description()}.", field: field)
+}

@@ -1,13 +1,69 @@
-// The settings that the app has.
+// The settings that the app has. Developers add them, describe them and remove them here.
+import calls { Edit, Seen }
 import fields { Fields }
 import server/backend { User }
-import ../share/values { Value }
+import ../share/values { Kind, Value }
+import ./access
+import ./register { Description, Key, Name, Setting }
 import ./state { State }
+
+// All of a setting but its key and its default.
+pub data Details { title: Name, description: Description = "", kind: Kind = :switch }
+
+fn Details.new(setting: Setting) -> Details {
+  Details { title: setting.title, description: setting.description, kind: setting.kind }
+}
 
 pub data ListedSetting is Fields { key: Text, title: Text, default: Value }
 
 export query list(_: User, db: State) -> List<ListedSetting> {
-  db.settings.all()
-    .to_list()
-    .map(((key, setting)) => ListedSetting { key, title: setting.title, default: setting.default })
+  var listed = List<ListedSetting>()
+  for key, setting in db.settings.all().to_map() {
+    listed.push(ListedSetting { key, title: setting.title, default: setting.default })
+  }
+
+  listed
+}
+
+pub data ShownSetting { key: Text, details: Details, default: Value }
+
+fn ShownSetting.new(key: Str, setting: Setting) -> ShownSetting {
+  ShownSetting { key, details: Details(setting), default: setting.default }
+}
+
+export query one(_: User, db: State, key: Text) -> ShownSetting {
+  ShownSetting(key, access.setting(db, key))
+}
+
+pub data NewSetting { key: Key, details: Details, default: Text }
+
+export mutation add(user: User, edit db: State, new: NewSetting) -> Text {
+  access.permit(user, :change_settings)
+  if db.settings.has(new.key) {
+    fail calls.invalid("Another setting has that key.", field: "new.key")
+  }
+
+  Details { title, description, kind } = new.details
+  default = register.typed_value(kind, new.default, "new.default")
+  db.settings.insert(new.key, Setting { title, description, kind, default })
+  new.key
+}
+
+export mutation update(user: User, edit db: State, key: Text, change: Edit<Details>) -> Details {
+  saved = access.setting_to_change(db, user, key)
+  details = change.over(Details(saved))
+  Details { title, description, kind } = details
+  if not kind.allows(saved.default) {
+    fail calls.invalid("The default is {saved.default.written()}, so that has to stay allowed.")
+  }
+
+  db.settings.put(key, Setting { ..saved, title, description, kind })
+  details
+}
+
+export mutation remove(user: User, edit db: State, seen: Seen<ShownSetting>) {
+  key = seen.value.key
+  saved = access.setting_to_change(db, user, key)
+  seen.check_unchanged(ShownSetting(key, saved))
+  db.settings.remove(key)
 }

@@ -4,12 +4,14 @@ import server/members
 import server/saved_state
 import server/store
 import ../share/roles { Role }
+import ./changes
 import ./register { Setting }
 
 // A form shows the message that follows each `where`.
 pub type UserName = Text
   where not it.is_blank() and it.char_count() <= 100, "Enter a name of up to 100 characters."
 
+// Everyone who is signed in may see all of these rows, so none is private.
 pub type State {
   // By user id. Show these to others, and not email addresses.
   pub names: store.Table<Text, UserName> = store.Table(),
@@ -35,16 +37,22 @@ pub State is saved_state.Stored {
   keeps_jobs = true
   staff_role = Role.admin.rank  // The lowest rank for an export that takes `Staff`.
 
-  // This runs after every change, whichever mutation, job or sign-up made it. If a rule is broken,
-  // nothing is saved. To add a rule, copy one of these, and test it in state.tests.
+  // This runs after every change, and if a rule is broken, nothing is saved. Each `proved require`
+  // shows that no mutation can break its rule, including any that's added later.
   fn rules(before: State, after: State, edit tx: saved_state.Tx) {
-    // A new table won't compile until it's listed here. Give it a rule, or write `name: _`.
-    State { names, settings: _ } = after
+    // A new table won't compile until it's listed here, as a reminder to give it a rule.
+    State { names: _, settings: _ } = after
+    role = roles.with_rank(tx.role)
 
-    only_own_name = names.all_changes(before.names, (member_id, _, _) => member_id == tx.user_id)
     tx.guard_rule(
       "only an admin can set someone else's name",
-      only_own_name or tx.role >= Role.admin.rank,
+      role is :admin or after.names.all_changes(before.names, (id, _, _) => id == tx.user_id),
     )
+
+    kept_settings = tx.keeps_rule(
+      "account managers can't change settings or packages",
+      role is not :manager or changes.leaves_settings_alone(before, after),
+    )
+    proved require kept_settings
   }
 }

@@ -5,11 +5,8 @@ import widgets/dialog
 // the div.
 pub view Field(label: Str, hint: Str = "", ...input) {
   <div>
-    <label>
-      {label}
-      <input .../>
-      if not hint.is_empty() { <small>{hint}</small> }
-    </label>
+    <label>{label} <input aria-description={hint} .../></label>
+    if not hint.is_empty() { <small class="muted" aria-hidden="true">{hint}</small> }
   </div>
 }
 

@@ -1,0 +1,52 @@
+// One setting: its default, and who gets something else.
+import calls
+import router
+import widgets/dialog
+import ../../src/account
+import ../../src/settings { ShownSetting }
+import ./layout { Shell }
+import ./setting_forms { EditSettingDialog }
+import ./value_views { ValueText }
+
+view SettingScreen(key: Text) at "/settings/{key}" in Shell {
+  live me = await Server.account.me()
+  live setting = await Server.settings.one(key)
+  live details = @setting.details
+
+  <title>{@details.title}</title>
+  <header>
+    <hgroup>
+      <h1>{@details.title}</h1>
+      <p><code>{key}</code> " takes {@details.kind.description()}. {@details.description}"</p>
+    </hgroup>
+    if @me.allowed.has(:change_settings) { <SettingButtons setting={@setting}/> }
+  </header>
+  <dl class="stats">
+    <div><dt>"Default"</dt><dd><ValueText value={@setting.default}/></dd></div>
+  </dl>
+}
+
+view SettingButtons(setting: ShownSetting) {
+  live decision = calls.deciding_on(setting)
+  var is_editing = false
+
+  fn remove() {
+    if await dialog.confirm(
+      "Remove {setting.details.title}?",
+      detail: "It will be gone from every package and every client.",
+      accept: "Remove setting",
+      is_destructive: true,
+    ) {
+      await Server.settings.remove(@decision.seen)
+      router.push("/")
+    }
+  }
+
+  <div class="row">
+    <button class="ghost" on.click={await remove()}>"Remove"</button>
+    <button on.click={@is_editing = true}>"Edit"</button>
+  </div>
+  if @is_editing {
+    <EditSettingDialog setting={setting} on.close={@is_editing = false}/>
+  }
+}

@@ -1,0 +1,35 @@
+// The small agency that the scenes start from, and helpers for reading its screens.
+import test_tabs { BrowserTab, css }
+import server/scenarios { TestClient }
+import ../share/values { Kind, Range }
+import ./account { signed_in }
+import ./main { play }
+import ./people { invited }
+import ./settings { Details, NewSetting }
+
+// Darek is a developer, and Ola and Piotr are account managers.
+pub data Agency { admin: TestClient, darek: TestClient, ola: TestClient, piotr: TestClient }
+
+pub fn at_agency(scene: fn(Agency)) { play(() => scene(set_up())) }
+
+fn set_up() -> Agency {
+  (darek, ola, piotr) = (invited("Darek", :developer).0, invited("Ola").0, invited("Piotr").0)
+  add_setting(darek, "pay.blik", "BLIK", :switch, "Off")
+  add_setting(darek, "timeout", "Timeout", :number(Range { least: 1, most: 120 }), "15")
+  Agency { admin: signed_in("admin"), darek, ola, piotr }
+}
+
+pub fn add_setting(developer: TestClient, key: Str, title: Str, kind: Kind, default: Str) {
+  _ = developer.send(Server.settings.add(NewSetting {
+    key,
+    details: Details { title, kind },
+    default,
+  }))
+}
+
+// Each row of the tables in `within`, with a bar between the cells that aren't empty.
+pub fn rows(tab: BrowserTab, within: Str = "main") -> List<Text> {
+  width = tab.count(css("{within} thead th"))
+  cells = tab.texts(css("{within} tbody td"))
+  cells.chunks(width).map(row => row.filter(cell => not cell.is_empty()).join(" | "))
+}
