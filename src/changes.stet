@@ -1,6 +1,86 @@
 // Questions about one change to the State. The rules in state.stet are made of these.
+import ../share/roles { Role }
+import ../share/values { Value }
 import ./state { State }
 
 pub fn leaves_settings_alone(before: State, after: State) -> Bool {
   after.settings.all_changes(before.settings, (_, _, _) => false)
+    and after.packages.all_changes(before.packages, (_, _, _) => false)
+}
+
+// A client has to be theirs both before and after, so they can't take one, give one away or remove
+// one.
+pub fn touches_only_own_clients(before: State, after: State, user_id: Str, role: Role) -> Bool {
+  after.clients.all_changes(before.clients, (_, was, now) => {
+    role is :manager
+      and (was is none or (was is some(earlier) and earlier.manager_id == user_id))
+      and now is some(later)
+      and later.manager_id == user_id
+  })
+}
+
+// Exceptions change only on purpose, and never along with what lies under them.
+pub fn lets_exceptions_survive(before: State, after: State) -> Bool {
+  after.clients.all_changes(before.clients, (_, was, now) => {
+    earlier = was else return true
+    later = now else return leaves_settings_alone(before, after)
+    later.exceptions == earlier.exceptions
+      or (later.package_id == earlier.package_id and leaves_settings_alone(before, after))
+  })
+}
+
+pub fn signs_exceptions(before: State, after: State, user_id: Str) -> Bool {
+  after.clients.all_changes(before.clients, (_, was, now) => {
+    later = now else return true
+    later.exceptions.all((key, exception) => {
+      exception.author_id == user_id
+        or (was is some(earlier) and earlier.exceptions.get(key) == exception)
+    })
+  })
+}
+
+pub fn keeps_values_allowed(before: State, after: State) -> Bool {
+  packages_fit = after.packages.all_new_values(
+    before.packages,
+    package => package.values,
+    varied => { varied.all((key, value) => allows(after, key, value)) },
+  )
+
+  exceptions_fit = after.clients.all_new_values(
+    before.clients,
+    client => client.exceptions,
+    own => {
+      own.all((key, exception) => allows(after, key, exception.value))
+    },
+  )
+
+  settings_fit = after.settings.all_changes(before.settings, (key, was, now) => {
+    was is none or was?.kind == now?.kind or allows_all_overrides(after, key)
+  })
+
+  packages_fit and exceptions_fit and settings_fit
+}
+
+fn allows_all_overrides(db: State, key: Str) -> Bool {
+  in_packages = db.packages.all().values().filter_map(package => package.values.get(key))
+  in_clients = db.clients.all().values().filter_map(client => client.exceptions.get(key)?.value)
+  (in_packages + in_clients).all(value => allows(db, key, value))
+}
+
+fn allows(db: State, key: Str, value: Value) -> Bool {
+  db.settings.get(key) is some(setting) and setting.kind.allows(value)
+}
+
+pub fn keeps_packages_in_use(before: State, after: State) -> Bool {
+  chosen_exist = after.clients.all_new_values(
+    before.clients,
+    client => client.package_id,
+    chosen => {
+      if chosen is some(id) { after.packages.has(id) } else { true }
+    },
+  )
+
+  chosen_exist and after.packages.all_changes(before.packages, (id, _, now) => {
+    now is not none or after.clients.all().values().all(client => client.package_id != id)
+  })
 }

@@ -1,11 +1,18 @@
 // The rows of the register. A form shows the message that follows each `where`.
 import calls
+import time
+import unicode
 import ../share/values { Kind, Value }
 
 pub type Name = Text
-  where not it.is_blank() and it.char_count() <= 80, "Enter a name of up to 80 characters."
+  where not unicode.trim(it).is_empty() and it.char_count() <= 80,
+    "Enter a name of up to 80 characters."
 
 pub type Description = Text where it.char_count() <= 500, "Keep this to 500 characters."
+
+pub type Reason = Text
+  where not unicode.trim(it).is_empty() and it.char_count() <= 500,
+    "Give a reason, in up to 500 characters."
 
 // What the app's code calls a setting. It never changes.
 pub type Key = Text
@@ -16,6 +23,26 @@ pub type Key = Text
 
 pub data Setting { title: Name, description: Description, kind: Kind, default: Value }
   where kind.allows(default)
+
+// `values` has only the settings that the package varies, by key.
+pub data Package { name: Name, description: Description = "", values: Map<Text, Value> = Map() }
+
+// `review_on` is only a reminder. An exception holds until someone removes it.
+pub data Exception {
+  value: Value,
+  reason: Reason,
+  review_on: time.Date? = none,
+  author_id: Text,
+  saved_at: Moment,
+}
+
+// Only admins can change a client that has no manager.
+pub data Client {
+  name: Name,
+  manager_id: Text?,
+  package_id: Text? = none,
+  exceptions: Map<Text, Exception> = Map(),  // by key
+}
 
 // Reads a value that someone typed into the field with this name.
 pub fn typed_value(kind: Kind, typed: Str, field: Str) -> Value {

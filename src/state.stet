@@ -5,7 +5,7 @@ import server/saved_state
 import server/store
 import ../share/roles { Role }
 import ./changes
-import ./register { Setting }
+import ./register { Client, Package, Setting }
 
 // A form shows the message that follows each `where`.
 pub type UserName = Text
@@ -16,6 +16,8 @@ pub type State {
   // By user id. Show these to others, and not email addresses.
   pub names: store.Table<Text, UserName> = store.Table(),
   pub settings: store.Table<Text, Setting> = store.Table(),  // by key
+  pub packages: store.Table<Text, Package> = store.Table(),  // by id
+  pub clients: store.Table<Text, Client> = store.Table(),    // by id
 }
 
 pub State is store.Tables
@@ -41,7 +43,7 @@ pub State is saved_state.Stored {
   // shows that no mutation can break its rule, including any that's added later.
   fn rules(before: State, after: State, edit tx: saved_state.Tx) {
     // A new table won't compile until it's listed here, as a reminder to give it a rule.
-    State { names: _, settings: _ } = after
+    State { names: _, settings: _, packages: _, clients: _ } = after
     role = roles.with_rank(tx.role)
 
     tx.guard_rule(
@@ -54,5 +56,32 @@ pub State is saved_state.Stored {
       role is not :manager or changes.leaves_settings_alone(before, after),
     )
     proved require kept_settings
+
+    kept_clients = tx.keeps_rule(
+      "a client is changed only by its account manager or an admin",
+      role is :admin or changes.touches_only_own_clients(before, after, tx.user_id, role),
+    )
+    proved require kept_clients
+
+    kept_exceptions = tx.keeps_rule(
+      "an exception survives any change to a default or a package",
+      changes.lets_exceptions_survive(before, after),
+    )
+    proved require kept_exceptions
+
+    kept_authors = tx.keeps_rule(
+      "an exception is in the name of whoever saved it",
+      changes.signs_exceptions(before, after, tx.user_id),
+    )
+    proved require kept_authors
+  }
+
+  // These run after every change too, and a new release tests them on the rows that it starts with.
+  fn invariants(before: State, after: State, edit checks: saved_state.Checks) {
+    checks.guard_rule(
+      "every value is one that its setting allows",
+      changes.keeps_values_allowed(before, after),
+    )
+    checks.guard_rule("a client's package exists", changes.keeps_packages_in_use(before, after))
   }
 }

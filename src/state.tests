@@ -1,17 +1,40 @@
 // These tests break each rule on purpose. The mutations never do, so nothing else would notice if a
 // rule were weakened or removed.
 import ../share/values { Range }
+import ./register { Exception }
 
 fn minutes(default: Int, most: Int = 60) -> Setting {
   kind = values.Kind.number(Range { least: 1, most })
   Setting { title: "Timeout", description: "", kind, default: :number(default) }
 }
 
+// The timeout is 15 by default and 30 in Pro. Ola's bakery is on Pro, with an exception of 45.
 fn sample_state() -> State {
   var sample = State {}
   sample.settings.insert("timeout", minutes(15))
+  sample.packages.insert("pro", Package { name: "Pro" })
+  sample.clients.insert("bakery", Client { name: "Bakery", manager_id: "ola", package_id: "pro" })
+  vary(edit sample, 30)
+  except(edit sample, 45, "ola")
   sample
 }
+
+fn vary(edit db: State, number: Int, key: Str = "timeout") {
+  _ = db.packages.update("pro", package => { package.values[key] = :number(number) })
+}
+
+fn except(edit db: State, number: Int, author_id: Str, key: Str = "timeout") {
+  exception = Exception {
+    value: :number(number),
+    reason: "Agreed",
+    author_id,
+    saved_at: Moment.epoch(),
+  }
+
+  edit_bakery(edit db, client => { client.exceptions[key] = exception })
+}
+
+fn edit_bakery(edit db: State, change: fn(edit Client)) { _ = db.clients.update("bakery", change) }
 
 // Returns the name of the rule that stops this edit, or "" if none does.
 fn broken_rule(user_id: Str, role: Role, make_edit: fn(edit State)) -> Text {
@@ -32,4 +55,56 @@ test "account managers can't change settings or packages" {
   rule = "account managers can't change settings or packages"
   expect broken_rule("darek", :developer, db => db.settings.put("delay", minutes(1))) == ""
   expect broken_rule("ola", :manager, db => db.settings.put("delay", minutes(1))) == rule
+  expect broken_rule("ola", :manager, db => vary(edit db, 20)) == rule
+}
+
+test "a client is changed only by its account manager or an admin" {
+  rule = "a client is changed only by its account manager or an admin"
+  expect broken_rule("ola", :manager, db => except(edit db, 5, "ola")) == ""
+  expect broken_rule("ada", :admin, db => except(edit db, 5, "ada")) == ""
+  expect broken_rule("piotr", :manager, db => except(edit db, 5, "piotr")) == rule
+  expect broken_rule("ola", :developer, db => except(edit db, 5, "ola")) == rule
+  expect broken_rule("ola", :manager, db => db.clients.remove("bakery")) == rule
+
+  piotrs = Client { name: "Bakery", manager_id: "piotr", package_id: "pro" }
+  expect broken_rule("piotr", :manager, db => db.clients.put("new", piotrs)) == ""
+  expect broken_rule("ola", :manager, db => db.clients.put("new", piotrs)) == rule
+  expect broken_rule(each("ola", "piotr"), :manager, db => db.clients.put("bakery", piotrs)) == rule
+}
+
+test "an exception survives any change to a default or a package" {
+  rule = "an exception survives any change to a default or a package"
+  along_with = each("default", "package value", "move")
+  broken = broken_rule("ada", :admin, db => {
+    edit_bakery(edit db, client => client.exceptions.clear())
+    match along_with {
+      "default" => db.settings.put("timeout", minutes(45))
+      "package value" => vary(edit db, 45)
+      else => edit_bakery(edit db, client => { client.package_id = none })
+    }
+  })
+
+  expect broken == rule
+}
+
+test "an exception is in the name of whoever saved it" {
+  rule = "an exception is in the name of whoever saved it"
+  expect broken_rule("ada", :admin, db => except(edit db, 5, "ola")) == rule
+}
+
+test "every value is one that its setting allows" {
+  rule = "every value is one that its setting allows"
+  expect broken_rule("ada", :admin, db => except(edit db, 61, "ada")) == rule
+  expect broken_rule("ada", :admin, db => except(edit db, 5, "ada", key: "unknown")) == rule
+  expect broken_rule("ada", :admin, db => vary(edit db, 61)) == rule
+  expect broken_rule("ada", :admin, db => db.settings.put("timeout", minutes(15, most: 45))) == ""
+  expect broken_rule("ada", :admin, db => db.settings.put("timeout", minutes(15, most: 44))) == rule
+  expect broken_rule("ada", :admin, db => db.settings.remove("timeout")) == rule
+}
+
+test "a client's package exists" {
+  rule = "a client's package exists"
+  lost = Client { name: "Gym", manager_id: none, package_id: "gone" }
+  expect broken_rule("ada", :admin, db => db.clients.put("gym", lost)) == rule
+  expect broken_rule("ada", :admin, db => db.packages.remove("pro")) == rule
 }
