@@ -21,6 +21,9 @@
 .titled > :first-child { font-weight: 500 }
 .titled small { color: var(--muted-foreground); font-weight: 400 }
 
+.cards { display: grid; gap: 1rem; grid-template-columns: repeat(auto-fill, minmax(min(18rem, 100%), 1fr)) }
+.cards > .card { align-content: start; justify-content: stretch }
+
 /* Values */
 .value { display: inline-flex; align-items: center; gap: 0.4em; font-variant-numeric: tabular-nums; overflow-wrap: anywhere }
 .swatch { flex: none; width: 1em; height: 1em; border-radius: 0.25em; box-shadow: inset 0 0 0 1px #8886 }

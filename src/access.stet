@@ -3,7 +3,7 @@
 import calls
 import server/backend { User }
 import ../share/roles { Role }
-import ./register { Setting }
+import ./register { Package, Setting }
 import ./state { State }
 
 pub type Action = change_settings | add_client | administer
@@ -34,4 +34,13 @@ pub fn setting(db: State, key: Str) -> Setting {
 pub fn setting_to_change(db: State, user: User, key: Str) -> Setting {
   permit(user, :change_settings)
   setting(db, key)
+}
+
+pub fn package(db: State, id: Str) -> Package {
+  db.packages.get(id) else fail calls.not_found("That package isn't in the register.")
+}
+
+pub fn package_to_change(db: State, user: User, id: Str) -> Package {
+  permit(user, :change_settings)
+  package(db, id)
 }

@@ -13,6 +13,7 @@ test "each route keeps users apart" with scenarios {
   access_test.run(play, set_up_users, [
     :shared("/_calls/reset/*"),
     :shared("/_calls/settings/*"),
+    :shared("/_calls/packages/*"),
   ])
 }
 
@@ -33,7 +34,10 @@ test "only an admin can tell what a colleague's email address is" with scenarios
 }
 
 // What a role may use comes after `except`, so that a route that's added later is refused too.
-const only_for_developers = "/_calls/settings/* except /_calls/settings/list /_calls/settings/one"
+const only_for_developers = """
+  /_calls/settings/* /_calls/packages/*
+  except /_calls/settings/list /_calls/settings/one /_calls/packages/list /_calls/packages/one
+  """
 
 // This is called for each of two users, on one server. If the test can't make an export work, it
 // prints a line to add here, and a release waits for that.

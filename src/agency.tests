@@ -4,11 +4,18 @@ import server/scenarios { TestClient }
 import ../share/values { Kind, Range }
 import ./account { signed_in }
 import ./main { play }
+import ./packages { PackageDetails }
 import ./people { invited }
 import ./settings { Details, NewSetting }
 
 // Darek is a developer, and Ola and Piotr are account managers.
-pub data Agency { admin: TestClient, darek: TestClient, ola: TestClient, piotr: TestClient }
+pub data Agency {
+  admin: TestClient,
+  darek: TestClient,
+  ola: TestClient,
+  piotr: TestClient,
+  pro: Text,
+}
 
 pub fn at_agency(scene: fn(Agency)) { play(() => scene(set_up())) }
 
@@ -16,7 +23,8 @@ fn set_up() -> Agency {
   (darek, ola, piotr) = (invited("Darek", :developer).0, invited("Ola").0, invited("Piotr").0)
   add_setting(darek, "pay.blik", "BLIK", :switch, "Off")
   add_setting(darek, "timeout", "Timeout", :number(Range { least: 1, most: 120 }), "15")
-  Agency { admin: signed_in("admin"), darek, ola, piotr }
+  pro = darek.send(Server.packages.add(PackageDetails { name: "Pro" }))
+  Agency { admin: signed_in("admin"), darek, ola, piotr, pro }
 }
 
 pub fn add_setting(developer: TestClient, key: Str, title: Str, kind: Kind, default: Str) {

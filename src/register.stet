@@ -1,5 +1,6 @@
 // The rows of the register. A form shows the message that follows each `where`.
 import calls
+import fields { Fields }
 import time
 import unicode
 import ../share/values { Kind, Value }
@@ -43,6 +44,9 @@ pub data Client {
   package_id: Text? = none,
   exceptions: Map<Text, Exception> = Map(),  // by key
 }
+
+// A client, a package or a person, as something else refers to it.
+pub data Named is Fields { key id: Text, name: Text }
 
 // Reads a value that someone typed into the field with this name.
 pub fn typed_value(kind: Kind, typed: Str, field: Str) -> Value {

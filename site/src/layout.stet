@@ -34,6 +34,9 @@ pub view Shell(children: view()) in Layout {
       <a class="brand" href="/"><Icon name={icons.layers}/>"Settings register"</a>
       <nav>
         <a href="/" aria-current={current("")}><Icon name={icons.sliders_horizontal}/>"Settings"</a>
+        <a href="/packages" aria-current={current("packages")}>
+          <Icon name={icons.package}/>"Packages"
+        </a>
         if @me.allowed.has(:administer) {
           <a href="/people" aria-current={current("people")}><Icon name={icons.users}/>"People"</a>
         }

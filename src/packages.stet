@@ -1,0 +1,91 @@
+// The packages, each of which varies some of the defaults for the clients that are on it.
+import calls { Edit, Seen }
+import fields { Fields }
+import extra/text_order
+import server/backend { Tx, User }
+import ../share/values { Value }
+import ./access
+import ./names
+import ./register { Description, Name, Named, Package }
+import ./state { State }
+
+pub data PackageDetails { name: Name, description: Description = "" }
+
+pub data Variation is Fields { key: Text, title: Text, default: Value, value: Value }
+
+pub data ShownPackage {
+  key id: Text,
+  details: PackageDetails,
+  variations: List<Variation>,
+  clients: List<Named>,
+}
+
+export query list(_: User, db: State) -> List<ShownPackage> {
+  db.packages.all().map(row => shown(db, row.key(), row.value()))
+}
+
+export query one(_: User, db: State, id: Text) -> ShownPackage {
+  shown(db, id, access.package(db, id))
+}
+
+fn shown(db: State, id: Str, package: Package) -> ShownPackage {
+  var variations = List<Variation>()
+  for key, setting in db.settings.all().to_map() {
+    value = package.values.get(key) else continue
+    variations.push(Variation { key, title: setting.title, default: setting.default, value })
+  }
+
+  ShownPackage { id, details: PackageDetails(package), variations, clients: clients_on(db, id) }
+}
+
+fn PackageDetails.new(package: Package) -> PackageDetails {
+  PackageDetails { name: package.name, description: package.description }
+}
+
+fn clients_on(db: State, package_id: Str) -> List<Named> {
+  var found = List<Named>()
+  for id, client in db.clients.all().to_map() {
+    if client.package_id == package_id { found.push(Named { id, name: client.name }) }
+  }
+
+  text_order.sort_by(edit found, client => client.name)
+  found
+}
+
+export mutation add(user: User, edit db: State, edit tx: Tx, details: PackageDetails) -> Text {
+  access.permit(user, :change_settings)
+  id = tx.new_id()
+  name = free_name(db, id, details.name)
+  db.packages.insert(id, Package { name, description: details.description })
+  id
+}
+
+export mutation update(
+  user: User,
+  edit db: State,
+  id: Text,
+  change: Edit<PackageDetails>,
+) -> PackageDetails {
+  var package = access.package_to_change(db, user, id)
+  details = change.over(PackageDetails(package))
+  package.name = free_name(db, id, details.name)
+  package.description = details.description
+  db.packages.put(id, package)
+  PackageDetails(package)
+}
+
+fn free_name(db: State, id: Str, typed: Str) -> Name {
+  others = db.packages.all().to_list().filter(((other_id, _)) => other_id != id)
+  names.unique(typed, others.map(((_, other)) => other.name), "package")
+}
+
+export mutation remove(user: User, edit db: State, seen: Seen<ShownPackage>) {
+  id = seen.value.id
+  current = shown(db, id, access.package_to_change(db, user, id))
+  if current.clients.first() is some(client) {
+    fail calls.invalid("A package can't be removed while a client is on it, as {client.name} is.")
+  }
+
+  seen.check_unchanged(current)
+  db.packages.remove(id)
+}

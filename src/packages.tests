@@ -1,0 +1,42 @@
+import test_tabs { css }
+import server/scenarios
+import ./agency { at_agency }
+
+with scenarios
+
+test "a developer adds a package, renames it and removes it" with test_tabs {
+  at_agency(team => {
+    tab = team.darek.open_tab("/packages")
+    tab.click("New package")
+    tab.type("Name", "pro ")
+    tab.click("Add package")
+    expect tab.is_visible("There's already a package called Pro.")
+    tab.type("Name", "Mini")
+    tab.click("Add package")
+
+    tab.click("Edit")
+    tab.type("Name", "MINI")
+    tab.click("Save")
+    expect tab.texts(css("h1")) == ["MINI package"]
+
+    tab.click("Remove")
+    tab.click("Remove package")
+    expect tab.texts(css(".card h2")) == ["Pro"]
+  })
+}
+
+test "an account manager can't change a package" with test_tabs {
+  at_agency(team => {
+    tab = team.ola.open_tab("/packages")
+    expect not tab.is_visible("New package")
+    tab.click("Pro")
+    expect not tab.is_visible("Edit")
+
+    pro = team.ola.send(Server.packages.one(team.pro))
+    mine = PackageDetails { name: "Mine" }
+    renaming = Server.packages.update(pro.id, Edit.of(pro.details, mine))
+    expect team.ola.send(Server.packages.add(mine)) fails e and e.kind is :forbidden
+    expect team.ola.send(renaming) fails e and e.kind is :forbidden
+    expect team.ola.send(Server.packages.remove(Seen.of(pro))) fails e and e.kind is :forbidden
+  })
+}
