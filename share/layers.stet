@@ -1,4 +1,5 @@
 // How one client's value for one setting is decided.
+import fields { Fields }
 import ./values { Value }
 
 pub table Source | label: Str {
@@ -8,7 +9,7 @@ pub table Source | label: Str {
 }
 
 // What the default, the client's package and its own exception each say.
-pub data Layers { default: Value, package: Value? = none, exception: Value? = none }
+pub data Layers is Fields { default: Value, package: Value? = none, exception: Value? = none }
 
 pub fn Layers.value(self) -> Value {
   // An exception beats the package, which beats the default.

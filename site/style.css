@@ -28,3 +28,11 @@
 .value { display: inline-flex; align-items: center; gap: 0.4em; font-variant-numeric: tabular-nums; overflow-wrap: anywhere }
 .swatch { flex: none; width: 1em; height: 1em; border-radius: 0.25em; box-shadow: inset 0 0 0 1px #8886 }
 .key { padding: 0; border: 0; background: none; font-family: var(--font-mono, ui-monospace, monospace) }
+.why { display: grid; line-height: 1.35; overflow-wrap: anywhere }
+.why small { color: var(--muted-foreground) }
+
+/* Each source has one color, wherever it's shown. */
+.from-default { --tint: var(--secondary); --ink: var(--muted-foreground); --mark: light-dark(#c3c8d4, #565c6b) }
+.from-package { --tint: light-dark(#d9f1f0, #12403f); --ink: light-dark(#0b5f5c, #8fe0da); --mark: #2aa39c }
+.from-exception { --tint: light-dark(#fdeccb, #4a3410); --ink: light-dark(#7d4a00, #f7cd84); --mark: #e39a22 }
+.badge[class*=from-] { background: var(--tint); color: var(--ink) }

@@ -3,7 +3,7 @@
 import calls
 import server/backend { User }
 import ../share/roles { Role }
-import ./register { Package, Setting }
+import ./register { Client, Package, Setting }
 import ./state { State }
 
 pub type Action = change_settings | add_client | administer
@@ -43,4 +43,20 @@ pub fn package(db: State, id: Str) -> Package {
 pub fn package_to_change(db: State, user: User, id: Str) -> Package {
   permit(user, :change_settings)
   package(db, id)
+}
+
+pub fn client(db: State, id: Str) -> Client {
+  db.clients.get(id) else fail calls.not_found("That client isn't in the register.")
+}
+
+// Someone who is no longer an account manager can't change the clients that were theirs.
+pub fn may_change_client(user: User, saved: Client) -> Bool {
+  role = roles.with_rank(user.role)
+  role is :admin or (role is :manager and saved.manager_id == user.id)
+}
+
+// An account manager's new client is their own. An admin's waits to be handed to someone.
+pub fn manager_of_new_client(user: User) -> Text? {
+  permit(user, :add_client)
+  if may(user, :administer) { none } else { user.id }
 }

@@ -13,6 +13,9 @@ test "each route keeps users apart" with scenarios {
   access_test.run(play, set_up_users, [
     :shared("/_calls/reset/*"),
     :shared("/_calls/settings/*"),
+    :shared("/_calls/clients/list"),
+    :shared("/_calls/clients/one"),
+    :shared("/_calls/final_values/*"),
     :shared("/_calls/packages/*"),
   ])
 }

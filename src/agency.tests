@@ -7,14 +7,20 @@ import ./main { play }
 import ./packages { PackageDetails }
 import ./people { invited }
 import ./settings { Details, NewSetting }
+import ./clients
 
-// Darek is a developer, and Ola and Piotr are account managers.
+// Darek is a developer, and Ola and Piotr are account managers. Apteka and Bistro are Ola's
+// clients, and Kino and Zoo are Piotr's. Apteka and Kino are on the Pro package. The texts are ids.
 pub data Agency {
   admin: TestClient,
   darek: TestClient,
   ola: TestClient,
   piotr: TestClient,
   pro: Text,
+  apteka: Text,
+  bistro: Text,
+  kino: Text,
+  zoo: Text,
 }
 
 pub fn at_agency(scene: fn(Agency)) { play(() => scene(set_up())) }
@@ -24,7 +30,17 @@ fn set_up() -> Agency {
   add_setting(darek, "pay.blik", "BLIK", :switch, "Off")
   add_setting(darek, "timeout", "Timeout", :number(Range { least: 1, most: 120 }), "15")
   pro = darek.send(Server.packages.add(PackageDetails { name: "Pro" }))
-  Agency { admin: signed_in("admin"), darek, ola, piotr, pro }
+  Agency {
+    admin: signed_in("admin"),
+    darek,
+    ola,
+    piotr,
+    pro,
+    apteka: ola.send(Server.clients.add("Apteka", pro)),
+    bistro: ola.send(Server.clients.add("Bistro", none)),
+    kino: piotr.send(Server.clients.add("Kino", pro)),
+    zoo: piotr.send(Server.clients.add("Zoo", none)),
+  }
 }
 
 pub fn add_setting(developer: TestClient, key: Str, title: Str, kind: Kind, default: Str) {

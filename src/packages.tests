@@ -40,3 +40,16 @@ test "an account manager can't change a package" with test_tabs {
     expect team.ola.send(Server.packages.remove(Seen.of(pro))) fails e and e.kind is :forbidden
   })
 }
+
+test "a package can't be removed while a client is on it" with test_tabs {
+  at_agency(team => {
+    tab = team.darek.open_tab("/packages")
+    expect tab.texts(css(".card .badge")) == ["2 clients"]
+    tab.click("Pro")
+    expect tab.texts(css("section a.button")) == ["Apteka", "Kino"] and not tab.is_visible("Remove")
+
+    pro = team.darek.send(Server.packages.one(team.pro))
+    expect team.darek.send(Server.packages.remove(Seen.of(pro))) fails e
+      and e.message == "A package can't be removed while a client is on it, as Apteka is."
+  })
+}

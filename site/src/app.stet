@@ -4,6 +4,8 @@ import calls { CallError }
 import site
 import ./layout { Layout }
 import ./account_screen
+import ./client_screen
+import ./clients_screen
 import ./package_screen
 import ./packages_screen
 import ./people_screen

@@ -37,6 +37,7 @@ pub view Shell(children: view()) in Layout {
         <a href="/packages" aria-current={current("packages")}>
           <Icon name={icons.package}/>"Packages"
         </a>
+        <a href="/clients" aria-current={current("clients")}><Icon name={icons.store}/>"Clients"</a>
         if @me.allowed.has(:administer) {
           <a href="/people" aria-current={current("people")}><Icon name={icons.users}/>"People"</a>
         }

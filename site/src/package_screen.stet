@@ -8,6 +8,7 @@ import ../../src/account
 import ../../src/packages { PackageDetails, ShownPackage }
 import ./forms { Field, FormButtons, FormDialog }
 import ./layout { Shell }
+import ./tables { Paging }
 import ./value_views { SettingLink, ValueText }
 
 view PackageScreen(id: Text) at "/packages/{id}" in Shell {
@@ -44,7 +45,7 @@ view Variations(package: ShownPackage) {
     column("default", "Default", sortable: false, cell_class: "wrap"),
     column("value", "In this package", sortable: false, cell_class: "wrap"),
   ]
-  live table = data_table.table(package.variations, row => row.key, @columns, is_paged: false)
+  live table = data_table.table(package.variations, row => row.key, @columns)
 
   <data_table.Table table={@table} label="Varied settings" empty="It follows every default.">
     view cell(row, field) {
@@ -55,6 +56,7 @@ view Variations(package: ShownPackage) {
       }
     }
   </data_table.Table>
+  <Paging table={@table}/>
 }
 
 view PackageButtons(package: ShownPackage) {

@@ -1,9 +1,12 @@
 // One setting: its default, and who gets something else.
 import calls
 import router
+import extra/data_table { column }
 import widgets/dialog
 import ../../src/account
+import ../../src/final_values
 import ../../src/settings { ShownSetting }
+import ./final_values_table { FinalValuesTable }
 import ./layout { Shell }
 import ./setting_forms { EditSettingDialog }
 import ./value_views { ValueText }
@@ -11,6 +14,7 @@ import ./value_views { ValueText }
 view SettingScreen(key: Text) at "/settings/{key}" in Shell {
   live me = await Server.account.me()
   live setting = await Server.settings.one(key)
+  live rows = await Server.final_values.of_setting(key)
   live details = @setting.details
 
   <title>{@details.title}</title>
@@ -24,6 +28,11 @@ view SettingScreen(key: Text) at "/settings/{key}" in Shell {
   <dl class="stats">
     <div><dt>"Default"</dt><dd><ValueText value={@setting.default}/></dd></div>
   </dl>
+  <FinalValuesTable
+    rows={@rows}
+    first={column("client.name", "Client")}
+    empty="There are no clients yet."
+  />
 }
 
 view SettingButtons(setting: ShownSetting) {

@@ -1,5 +1,6 @@
 // How a setting's value is shown and entered.
 import editing { Draft }
+import ../../share/layers { Source }
 import ../../share/values { Kind, Value }
 import ./forms { Field }
 
@@ -56,6 +57,10 @@ view Swatch(rgb: Int) {
     class="swatch"
     style.background-color="rgb({rgb >> 16} {(rgb >> 8) & 255} {rgb & 255})"
   ></span>
+}
+
+pub view SourceBadge(source: Source) {
+  <span class="badge from-{source.name}">{source.label}</span>
 }
 
 // A setting's title and key, as a link to its screen.

@@ -1,0 +1,30 @@
+// A client together with its package, which is all that's needed to work out its values.
+import ../share/layers { Layers }
+import ./register { Client, Named, Package, Setting }
+import ./state { State }
+
+pub data Setup { id: Text, client: Client, package: Package? }
+
+pub fn of(db: State, id: Str, take client: Client) -> Setup {
+  package = if client.package_id is some(package_id) { db.packages.get(package_id) } else { none }
+  Setup { id, client, package }
+}
+
+// Every client's, in the order that they were added.
+pub fn all(db: State) -> List<Setup> {
+  db.clients.all().to_list().map(((id, client)) => of(db, id, client))
+}
+
+pub fn Setup.layers(self, key: Str, setting: Setting) -> Layers {
+  Layers {
+    default: setting.default,
+    package: if @package is some(package) { package.values.get(key) } else { none },
+    exception: @client.exceptions.get(key)?.value,
+  }
+}
+
+pub fn Setup.named(self) -> Named { Named { id: @id, name: @client.name } }
+
+pub fn Setup.named_package(self) -> Named? {
+  Named { id: try @client.package_id, name: try @package?.name }
+}
