@@ -29,7 +29,8 @@
 .swatch { flex: none; width: 1em; height: 1em; border-radius: 0.25em; box-shadow: inset 0 0 0 1px #8886 }
 .key { padding: 0; border: 0; background: none; font-family: var(--font-mono, ui-monospace, monospace) }
 .why { display: grid; line-height: 1.35; overflow-wrap: anywhere }
-.why small { color: var(--muted-foreground) }
+.row-buttons { display: flex; justify-content: end }
+.why small:not(.danger) { color: var(--muted-foreground) }
 
 /* Each source has one color, wherever it's shown. */
 .from-default { --tint: var(--secondary); --ink: var(--muted-foreground); --mark: light-dark(#c3c8d4, #565c6b) }

@@ -55,6 +55,15 @@ pub fn may_change_client(user: User, saved: Client) -> Bool {
   role is :admin or (role is :manager and saved.manager_id == user.id)
 }
 
+pub fn client_to_change(db: State, user: User, id: Str) -> Client {
+  saved = client(db, id)
+  if not may_change_client(user, saved) {
+    fail calls.forbidden("Only this client's account manager or an admin can change it.")
+  }
+
+  saved
+}
+
 // An account manager's new client is their own. An admin's waits to be handed to someone.
 pub fn manager_of_new_client(user: User) -> Text? {
   permit(user, :add_client)

@@ -1,13 +1,18 @@
+import calls { Seen }
 import server/access_test { Customer }
-import server/scenarios { anonymous }
+import server/scenarios { TestClient, anonymous }
 import server/two_worlds
 import ./account { signed_in }
+import ./agency { add_setting, except, final_value }
+import ./clients
+import ./exceptions
 import ./main { play }
+import ./packages { PackageDetails }
 import ./people { invited }
 
-// This fails if a user can see or change what's another's, or use what's only for staff. It finds
-// each export by itself, so keep it when you replace the example. If the app is meant to share
-// something, list that here.
+// This fails if an account manager can change another's client, or anyone can use what's for
+// another role. It finds each export by itself. Everyone may read the register, so the reads are
+// shared.
 test "each route keeps users apart" with scenarios {
   set_time_limit(5m)
   access_test.run(play, set_up_users, [
@@ -21,8 +26,7 @@ test "each route keeps users apart" with scenarios {
 }
 
 // The test above lets a `:shared` route send anything. This one plays a scene twice, changing only
-// a secret, and fails if any route then sends an outsider something different. Copy it for each
-// thing that your app hides, such as a private title or a bid.
+// a secret, and fails if any route then sends an outsider something different.
 test "only an admin can tell what a colleague's email address is" with scenarios {
   set_time_limit(5m)
   two_worlds.run(play, worlds => {
@@ -42,17 +46,37 @@ const only_for_developers = """
   except /_calls/settings/list /_calls/settings/one /_calls/packages/list /_calls/packages/one
   """
 
-// This is called for each of two users, on one server. If the test can't make an export work, it
-// prints a line to add here, and a release waits for that.
+const only_for_managers = """
+  /_calls/clients/* /_calls/exceptions/* except /_calls/clients/list /_calls/clients/one
+  """
+
+// This is called for each of two account managers, on one server.
 fn set_up_users(name: Str) -> Customer {
-  (user, signed_out, admin) = (invited(name).0, invited("old-{name}").0, signed_in("admin"))
+  (manager, developer) = (invited(name).0, invited("dev-{name}", :developer).0)
+  (signed_out, admin) = (invited("old-{name}").0, signed_in("admin"))
   expect signed_out.post("/_calls/sign_out", "").status() == 204
   (leaver, leaver_id) = invited("left-{name}")
+  add_rows(name, manager, developer)
   Customer {
-    people: [copy user],
-    staff: [copy admin],  // They may see every user's data.
+    people: [copy manager],
+    staff: [copy admin, copy developer],
     staff_only: ["/_calls/people/*"],
-    refused: [(signed_out, "/_calls/account/me"), (copy user, only_for_developers)],
+    refused: [
+      (signed_out, "/_calls/account/me"),
+      (manager, only_for_developers),
+      (developer, only_for_managers),
+    ],
     leavers: [(leaver, admin.new_call(Server.people.set_disabled(leaver_id, true)))],
   }
+}
+
+fn add_rows(name: Str, manager: TestClient, developer: TestClient) {
+  (kept, removed) = ("{name}.kept", "{name}.removed")
+  add_setting(developer, kept, name, :text, name)
+  add_setting(developer, removed, name, :color, "#000000")
+  package_id = developer.send(Server.packages.add(PackageDetails { name }))
+  client_id = manager.send(Server.clients.add(name, package_id))
+  except(manager, client_id, kept, name, reason: name)
+  except(manager, client_id, removed, "#ffffff", reason: name)
+  manager.send(Server.exceptions.remove(Seen.of(final_value(manager, client_id, removed))))
 }

@@ -1,8 +1,11 @@
 // The small agency that the scenes start from, and helpers for reading its screens.
+import calls { Edit }
 import test_tabs { BrowserTab, css }
 import server/scenarios { TestClient }
 import ../share/values { Kind, Range }
 import ./account { signed_in }
+import ./exceptions
+import ./final_values { FinalValue, Terms }
 import ./main { play }
 import ./packages { PackageDetails }
 import ./people { invited }
@@ -49,6 +52,18 @@ pub fn add_setting(developer: TestClient, key: Str, title: Str, kind: Kind, defa
     details: Details { title, kind },
     default,
   }))
+}
+
+pub fn final_value(reader: TestClient, client_id: Str, key: Str) -> FinalValue {
+  all = reader.send(Server.final_values.of_client(client_id))
+  all.first_where(row => row.key == key) else panic("no such setting")
+}
+
+// Records an exception, or replaces the one that's there.
+pub fn except(manager: TestClient, client_id: Str, key: Str, typed: Str, reason: Str = "Agreed") {
+  saved = final_value(manager, client_id, key).exception?.terms
+  change = Edit<Terms?>.of(saved, Terms { typed, reason })
+  _ = manager.send(Server.exceptions.save(client_id, key, change))
 }
 
 // Each row of the tables in `within`, with a bar between the cells that aren't empty.

@@ -15,7 +15,8 @@ test "an account manager adds a client, which is theirs and starts on the defaul
     tab.type("Name", "Łoś")
     tab.click("Add client")
     expect tab.is_visible("On the Pro package. Managed by Ola.")
-    expect rows(tab) == ["BLIK pay.blik | Off | Default", "Timeout timeout | 15 | Default"]
+    expect rows(tab)
+      == ["BLIK pay.blik | Off | Default | Override", "Timeout timeout | 15 | Default | Override"]
 
     tab.click("Clients")
     expect rows(tab) == [

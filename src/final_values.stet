@@ -1,12 +1,28 @@
 // The value that each client ends up with for each setting, and where it comes from.
 import fields { Fields }
+import time
 import server/backend { User }
 import ../share/layers { Layers, Source }
 import ../share/values { Kind }
 import ./access
-import ./register { Named, Setting }
+import ./account
+import ./calendar
+import ./register { Exception, Named, Reason, Setting }
 import ./setups { Setup }
 import ./state { State }
+
+// An exception, as it's entered.
+pub data Terms is Fields { typed: Text, reason: Reason, review_on: time.Date? = none }
+
+pub fn Terms.new(exception: Exception) -> Terms {
+  Terms {
+    typed: exception.value.written(),
+    reason: exception.reason,
+    review_on: exception.review_on,
+  }
+}
+
+pub data ShownException is Fields { terms: Terms, author: Text, saved_on: time.Date }
 
 // `written` and `source` follow from `layers`. They're here for a table to search, sort and filter.
 pub data FinalValue is Fields {
@@ -18,19 +34,21 @@ pub data FinalValue is Fields {
   layers: Layers,
   written: Text,
   source: Source,
+  exception: ShownException?,
+  may_change: Bool,
 }
 
-export query of_client(_: User, db: State, id: Text) -> List<FinalValue> {
+export query of_client(user: User, db: State, id: Text) -> List<FinalValue> {
   setup = setups.of(db, id, access.client(db, id))
-  db.settings.all().map(row => final_value(setup, row.key(), row.value()))
+  db.settings.all().map(row => one(db, user, setup, row.key(), row.value()))
 }
 
-export query of_setting(_: User, db: State, key: Text) -> List<FinalValue> {
+export query of_setting(user: User, db: State, key: Text) -> List<FinalValue> {
   setting = access.setting(db, key)
-  setups.all(db).map(setup => final_value(setup, key, setting))
+  setups.by_name(db).map(setup => one(db, user, setup, key, setting))
 }
 
-fn final_value(setup: Setup, key: Str, setting: Setting) -> FinalValue {
+pub fn one(db: State, user: User, setup: Setup, key: Str, setting: Setting) -> FinalValue {
   found = setup.layers(key, setting)
   FinalValue {
     client: setup.named(),
@@ -41,5 +59,11 @@ fn final_value(setup: Setup, key: Str, setting: Setting) -> FinalValue {
     layers: found,
     written: found.value().written(),
     source: found.source(),
+    exception: setup.client.exceptions.get(key).map(exception => ShownException {
+      terms: Terms(exception),
+      author: account.name_of(db, exception.author_id),
+      saved_on: calendar.day_of(exception.saved_at),
+    }),
+    may_change: access.may_change_client(user, setup.client),
   }
 }

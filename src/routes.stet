@@ -3,7 +3,9 @@ import server/backend
 import server/http
 import ./account
 import ./account_mail
+import ./calendar
 import ./clients
+import ./exceptions
 import ./final_values
 import ./packages
 import ./people
@@ -21,7 +23,9 @@ pub fn config() -> http.Config {
 // A file's add_routes serves its queries and mutations.
 pub fn add(edit router: backend.Router) {
   account.add_routes(edit router)
+  calendar.add_routes(edit router)
   clients.add_routes(edit router)
+  exceptions.add_routes(edit router)
   final_values.add_routes(edit router)
   packages.add_routes(edit router)
   people.add_routes(edit router)

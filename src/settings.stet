@@ -53,17 +53,44 @@ export mutation update(user: User, edit db: State, key: Text, change: Edit<Detai
   saved = access.setting_to_change(db, user, key)
   details = change.over(Details(saved))
   Details { title, description, kind } = details
-  if not kind.allows(saved.default) {
-    fail calls.invalid("The default is {saved.default.written()}, so that has to stay allowed.")
-  }
-
+  check_allows(kind, saved.default, "The default")
+  check_allows_overrides(db, key, kind)
   db.settings.put(key, Setting { ..saved, title, description, kind })
   details
 }
 
+fn check_allows_overrides(db: State, key: Str, kind: Kind) {
+  for package in db.packages.all().values() {
+    value = package.values.get(key) else continue
+    check_allows(kind, value, "The value in {package.name}")
+  }
+
+  for client in db.clients.all().values() {
+    exception = client.exceptions.get(key) else continue
+    check_allows(kind, exception.value, "{client.name}'s exception")
+  }
+}
+
+fn check_allows(kind: Kind, value: Value, holder: Str) {
+  if not kind.allows(value) {
+    fail calls.invalid("{holder} is {value.written()}, so that has to stay allowed.")
+  }
+}
+
+// The packages' values go with the setting, since they're the developers' own. Exceptions aren't.
 export mutation remove(user: User, edit db: State, seen: Seen<ShownSetting>) {
   key = seen.value.key
   saved = access.setting_to_change(db, user, key)
   seen.check_unchanged(ShownSetting(key, saved))
+  if db.clients.all().values().first_where(client => client.exceptions.has(key)) is some(holder) {
+    fail calls.invalid(
+      "This setting can't be removed while a client has an exception to it, as {holder.name} does."
+    )
+  }
+
+  for id in db.packages.all().keys() {
+    _ = db.packages.update(id, package => { _ = package.values.swap_remove(key) })
+  }
+
   db.settings.remove(key)
 }

@@ -1,4 +1,5 @@
 // A client together with its package, which is all that's needed to work out its values.
+import extra/text_order
 import ../share/layers { Layers }
 import ./register { Client, Named, Package, Setting }
 import ./state { State }
@@ -13,6 +14,12 @@ pub fn of(db: State, id: Str, take client: Client) -> Setup {
 // Every client's, in the order that they were added.
 pub fn all(db: State) -> List<Setup> {
   db.clients.all().to_list().map(((id, client)) => of(db, id, client))
+}
+
+pub fn by_name(db: State) -> List<Setup> {
+  var sorted = all(db)
+  text_order.sort_by(edit sorted, setup => setup.client.name)
+  sorted
 }
 
 pub fn Setup.layers(self, key: Str, setting: Setting) -> Layers {

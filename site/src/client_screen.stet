@@ -1,12 +1,14 @@
 // One client: its final value for each setting, and where that comes from.
 import extra/data_table { column }
 import ../../src/clients { ShownClient }
+import ../../src/calendar
 import ../../src/final_values
 import ./final_values_table { FinalValuesTable }
 import ./layout { Shell }
 
 view ClientScreen(id: Text) at "/clients/{id}" in Shell {
   live client = await Server.clients.one(id)
+  live today = await Server.calendar.today()
   live rows = await Server.final_values.of_client(id)
 
   <title>{@client.name}</title>
@@ -15,6 +17,7 @@ view ClientScreen(id: Text) at "/clients/{id}" in Shell {
   </header>
   <FinalValuesTable
     rows={@rows}
+    today={@today}
     first={column("title", "Setting", also_shows: ["key"])}
     empty="There are no settings yet."
   />

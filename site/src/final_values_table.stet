@@ -1,25 +1,30 @@
 // Final values, either one client's for every setting or every client's for one setting.
-import extra/data_table { column, FilterOption }
+import locale
+import time
+import extra/data_table { actions_column, column, FilterOption }
 import ../../share/layers { Source }
 import ../../src/final_values { FinalValue }
+import ./exception_forms { ExceptionButtons, ExceptionDialog }
 import ./tables { Paging }
 import ./value_views { SettingLink, SourceBadge, ValueText }
 
 // `first` is the column that tells the rows apart.
-pub view FinalValuesTable(rows: List<FinalValue>, first: data_table.Column, empty: Str) {
+pub view FinalValuesTable(
+  rows: List<FinalValue>,
+  first: data_table.Column,
+  today: time.Date,
+  empty: Str,
+) {
   live sources = Source.all.map(source => FilterOption { value: source.name, label: source.label })
   live columns = [
     first,
     column("written", "Final value", cell_class: "wrap"),
     column("source", "Comes from", options: @sources),
     column("why", "Why", cell_class: "wrap", has_data: false),
+    actions_column("Change", width: 104),
   ]
-  live table = data_table.table(
-    rows,
-    row => "{row.client.id} {row.key}",
-    @columns,
-    default_sort: "-source,{first.field}",
-  )
+  live table = data_table.table(rows, row => id_of(row), @columns, default_sort: "-source")
+  var editing_id: Text? = none
 
   <data_table.Toolbar table={@table}/>
   <data_table.Table table={@table} label="Final values" empty={empty}>
@@ -29,23 +34,43 @@ pub view FinalValuesTable(rows: List<FinalValue>, first: data_table.Column, empt
         "client.name" => <a href="/clients/{row.client.id}">{row.client.name}</a>
         "written" => <strong><ValueText value={row.layers.value()}/></strong>
         "source" => <SourceBadge source={row.source}/>
-        else => <Why row={row}/>
+        "why" => <Why row={row} today={today}/>
+        else => if row.may_change {
+          <ExceptionButtons row={row} on.edit={@editing_id = id_of(row)}/>
+        }
       }
     }
   </data_table.Table>
   <Paging table={@table}/>
+  if rows.first_where(row => id_of(row) == @editing_id) is some(edited) {
+    <ExceptionDialog row={edited} on.close={@editing_id = none}/>
+  }
 }
 
-view Why(row: FinalValue) {
+fn id_of(row: FinalValue) -> Text { "{row.client.id} {row.key}" }
+
+view Why(row: FinalValue, today: time.Date) {
+  live package = row.package?.name else ""
+
   if row.source is :default { return }
   <span class="why">
-    if row.source is :package { <span>"Set by {row.package?.name else ""}"</span> }
+    <span>{row.exception?.terms.reason else "Set by the {@package} package"}</span>
     <small>
+      if row.exception is some(exception) {
+        "{exception.author}, {locale.date(exception.saved_on)} · "
+      }
       "Beats "
       if row.source is :exception and row.layers.package is some(packaged) {
-        "{row.package?.name else ""} (" <ValueText value={packaged}/> ") and "
+        "{@package} (" <ValueText value={packaged}/> ") and "
       }
       "the default (" <ValueText value={row.layers.default}/> ")"
     </small>
+    if row.exception?.terms.review_on is some(day) {
+      if day <= today {
+        <small class="danger">"Due for review since {locale.date(day)}"</small>
+      } else {
+        <small>"Review on {locale.date(day)}"</small>
+      }
+    }
   </span>
 }

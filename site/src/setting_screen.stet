@@ -4,6 +4,7 @@ import router
 import extra/data_table { column }
 import widgets/dialog
 import ../../src/account
+import ../../src/calendar
 import ../../src/final_values
 import ../../src/settings { ShownSetting }
 import ./final_values_table { FinalValuesTable }
@@ -14,6 +15,7 @@ import ./value_views { ValueText }
 view SettingScreen(key: Text) at "/settings/{key}" in Shell {
   live me = await Server.account.me()
   live setting = await Server.settings.one(key)
+  live today = await Server.calendar.today()
   live rows = await Server.final_values.of_setting(key)
   live details = @setting.details
 
@@ -30,6 +32,7 @@ view SettingScreen(key: Text) at "/settings/{key}" in Shell {
   </dl>
   <FinalValuesTable
     rows={@rows}
+    today={@today}
     first={column("client.name", "Client")}
     empty="There are no clients yet."
   />

@@ -1,0 +1,55 @@
+// Recording, changing and removing a client's exceptions.
+import calls { Edit, Seen }
+import server/backend { Tx, User }
+import ./access
+import ./calendar
+import ./final_values { FinalValue, Terms }
+import ./register { Exception }
+import ./setups
+import ./state { State }
+
+// `change` begins from none for a new exception, so that two people can't both add one unawares.
+export mutation save(
+  user: User,
+  edit db: State,
+  edit tx: Tx,
+  client_id: Text,
+  key: Text,
+  change: Edit<Terms?>,
+) -> Terms? {
+  var client = access.client_to_change(db, user, client_id)
+  setting = access.setting(db, key)
+  saved = client.exceptions.get(key).map(exception => Terms(exception))
+  terms = change.over(saved) else fail calls.invalid("Enter a value and a reason.")
+
+  // Saving the form as it was mustn't put someone else's exception in this user's name.
+  if terms == saved { return saved }
+
+  if terms.review_on != saved?.review_on
+      and terms.review_on is some(day)
+      and day < calendar.day_of(tx.now) {
+    fail calls.invalid("That day has passed. Choose today or later.", field: "change.review_on")
+  }
+
+  exception = Exception {
+    value: register.typed_value(setting.kind, terms.typed, "change.typed"),
+    reason: terms.reason,
+    review_on: terms.review_on,
+    author_id: user.id,
+    saved_at: tx.now,
+  }
+
+  client.exceptions[key] = exception
+  db.clients.put(client_id, client)
+  Terms(exception)
+}
+
+// `seen` has the value that the client would fall back to, so that can't have changed unnoticed.
+export mutation remove(user: User, edit db: State, seen: Seen<FinalValue>) {
+  (client_id, key) = (seen.value.client.id, seen.value.key)
+  var client = access.client_to_change(db, user, client_id)
+  setup = setups.of(db, client_id, client)
+  seen.check_unchanged(final_values.one(db, user, setup, key, access.setting(db, key)))
+  _ = client.exceptions.swap_remove(key) else fail calls.invalid("There's no exception to remove.")
+  db.clients.put(client_id, client)
+}
