@@ -17,7 +17,10 @@ test "each route keeps users apart" with scenarios {
   set_time_limit(5m)
   access_test.run(play, set_up_users, [
     :shared("/_calls/reset/*"),
+    :shared_input("/_calls/clients/*", "package_id"),
+    :shared_input("/_calls/exceptions/*", "key"),
     :shared("/_calls/settings/*"),
+    :shared("/_calls/previews/*"),
     :shared("/_calls/clients/list"),
     :shared("/_calls/clients/one"),
     :shared("/_calls/final_values/*"),
@@ -42,8 +45,9 @@ test "only an admin can tell what a colleague's email address is" with scenarios
 
 // What a role may use comes after `except`, so that a route that's added later is refused too.
 const only_for_developers = """
-  /_calls/settings/* /_calls/packages/*
+  /_calls/settings/* /_calls/packages/* /_calls/previews/*
   except /_calls/settings/list /_calls/settings/one /_calls/packages/list /_calls/packages/one
+  /_calls/previews/of
   """
 
 const only_for_managers = """
@@ -74,9 +78,9 @@ fn add_rows(name: Str, manager: TestClient, developer: TestClient) {
   (kept, removed) = ("{name}.kept", "{name}.removed")
   add_setting(developer, kept, name, :text, name)
   add_setting(developer, removed, name, :color, "#000000")
-  package_id = developer.send(Server.packages.add(PackageDetails { name }))
-  client_id = manager.send(Server.clients.add(name, package_id))
-  except(manager, client_id, kept, name, reason: name)
-  except(manager, client_id, removed, "#ffffff", reason: name)
+  package_id = developer.send(Server.packages.add(PackageDetails { name: "{name} plan" }))
+  client_id = manager.send(Server.clients.add("{name} shop", package_id))
+  except(manager, client_id, kept, "{name} own", reason: "{name} asked")
+  except(manager, client_id, removed, "#ffffff", reason: "{name} tried")
   manager.send(Server.exceptions.remove(Seen.of(final_value(manager, client_id, removed))))
 }

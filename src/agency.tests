@@ -1,14 +1,16 @@
 // The small agency that the scenes start from, and helpers for reading its screens.
-import calls { Edit }
+import calls { Edit, Seen }
 import test_tabs { BrowserTab, css }
 import server/scenarios { TestClient }
-import ../share/values { Kind, Range }
+import ../share/values { Kind, Range, Value }
 import ./account { signed_in }
 import ./exceptions
 import ./final_values { FinalValue, Terms }
 import ./main { play }
 import ./packages { PackageDetails }
 import ./people { invited }
+import ./previews
+import ./proposals { PackageValue, Proposal }
 import ./settings { Details, NewSetting }
 import ./clients
 
@@ -64,6 +66,24 @@ pub fn except(manager: TestClient, client_id: Str, key: Str, typed: Str, reason:
   saved = final_value(manager, client_id, key).exception?.terms
   change = Edit<Terms?>.of(saved, Terms { typed, reason })
   _ = manager.send(Server.exceptions.save(client_id, key, change))
+}
+
+// Previews a proposal, and saves it.
+pub fn change(developer: TestClient, key: Str, proposal: Proposal) {
+  seen = Seen.of(developer.send(Server.previews.of(key, proposal)))
+  developer.send(Server.previews.save(seen))
+}
+
+pub fn pro_timeout(team: Agency, minutes: Int?) -> Proposal {
+  :package(PackageValue {
+    package_id: team.pro,
+    value: minutes.map(number => Value.number(number)),
+  })
+}
+
+// Each client's final timeout, in the order of their names.
+pub fn timeouts(team: Agency) -> List<Text> {
+  team.darek.send(Server.final_values.of_setting("timeout")).map(row => row.written)
 }
 
 // Each row of the tables in `within`, with a bar between the cells that aren't empty.

@@ -22,11 +22,22 @@ pub type Key = Text
       and it.bytes.all(c => c is 'a'..='z' | '0'..='9' | '_' | '.'),
     "Start with a letter, and use up to 60 of a to z, 0 to 9, _ and dots, as in payments.blik."
 
-pub data Setting { title: Name, description: Description, kind: Kind, default: Value }
-  where kind.allows(default)
+// `revision` goes up with each new default or package value, so that a preview is out of date even
+// if a value has been changed and changed back.
+pub data Setting {
+  title: Name,
+  description: Description,
+  kind: Kind,
+  default: Value,
+  revision: Int = 0,
+} where kind.allows(default)
 
 // `values` has only the settings that the package varies, by key.
 pub data Package { name: Name, description: Description = "", values: Map<Text, Value> = Map() }
+
+pub fn Package.vary(edit self, key: Str, value: Value?) {
+  if value is some(own) { @values[key] = own } else { _ = @values.swap_remove(key) }
+}
 
 // `review_on` is only a reminder. An exception holds until someone removes it.
 pub data Exception {

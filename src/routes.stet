@@ -9,6 +9,7 @@ import ./exceptions
 import ./final_values
 import ./packages
 import ./people
+import ./previews
 import ./reset
 import ./settings
 import ./state { database }
@@ -29,6 +30,7 @@ pub fn add(edit router: backend.Router) {
   final_values.add_routes(edit router)
   packages.add_routes(edit router)
   people.add_routes(edit router)
+  previews.add_routes(edit router)
   reset.add_routes(edit router)
   settings.add_routes(edit router)
   backend.add_sign_out(edit router, database)

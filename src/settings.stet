@@ -89,7 +89,7 @@ export mutation remove(user: User, edit db: State, seen: Seen<ShownSetting>) {
   }
 
   for id in db.packages.all().keys() {
-    _ = db.packages.update(id, package => { _ = package.values.swap_remove(key) })
+    _ = db.packages.update(id, package => package.vary(key, none))
   }
 
   db.settings.remove(key)

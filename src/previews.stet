@@ -1,0 +1,65 @@
+// A default or a package's value is changed in two steps. A developer asks for a preview, and then
+// sends that same preview back to have it saved.
+import calls { CallError, Seen }
+import server/backend { User }
+import ../share/values { Value }
+import ./access
+import ./proposals { Effect, Proposal }
+import ./register { Setting }
+import ./state { State }
+
+pub data Preview {
+  key: Text,
+  revision: Int,
+  replaces: Value?,  // This is none for a package that follows the default.
+  proposal: Proposal,
+  effects: List<Effect>,
+}
+
+// Anyone may ask what a change would do, though only a developer may make it.
+export query of(_: User, db: State, key: Text, proposal: Proposal) -> Preview {
+  preview(db, key, proposal)
+}
+
+pub fn preview(db: State, key: Str, proposal: Proposal) -> Preview {
+  setting = access.setting(db, key)
+  if proposal.value() is some(value) and not setting.kind.allows(value) {
+    fail calls.invalid("This setting only takes {setting.kind.description()}.")
+  }
+
+  replaces: Value? = match proposal {
+    :default(_) => setting.default
+    :package(proposed) => access.package(db, proposed.package_id).values.get(key)
+  }
+
+  effects = proposal.effects(db, key, setting)
+  Preview { key, revision: setting.revision, replaces, proposal, effects }
+}
+
+export mutation save(user: User, edit db: State, seen: Seen<Preview>) {
+  access.permit(user, :change_settings)
+  carry_out(edit db, seen.value)
+}
+
+pub fn carry_out(edit db: State, seen: Preview) {
+  if preview(db, seen.key, seen.proposal) != seen { fail out_of_date() }
+  if seen.proposal.value() == seen.replaces { fail calls.invalid("That's what it is already.") }
+
+  setting = access.setting(db, seen.key)
+  revision = setting.revision +% 1
+  match seen.proposal {
+    :default(value) => db.settings.put(seen.key, Setting { ..setting, default: value, revision })
+    :package(proposed) => {
+      var package = access.package(db, proposed.package_id)
+      package.vary(seen.key, proposed.value)
+      db.packages.put(proposed.package_id, package)
+      db.settings.put(seen.key, Setting { ..setting, revision })
+    }
+  }
+}
+
+fn out_of_date() -> CallError {
+  message =
+    "Nothing was saved, since this preview has gone out of date. Refresh it, and look again."
+  calls.invalid(message).with_code("out_of_date")
+}

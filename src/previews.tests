@@ -1,0 +1,136 @@
+import tasks
+import server/scenarios { kill, start }
+import ./agency { Agency, at_agency, change, except, final_value, pro_timeout, timeouts }
+import ./clients
+import ./exceptions
+import ./proposals { Outcome }
+
+with scenarios
+
+fn outcomes(preview: Preview) -> List<Outcome> { preview.effects.map(effect => effect.outcome) }
+
+fn preview_twenty(team: Agency) -> Preview {
+  team.darek.send(Server.previews.of("timeout", :default(:number(20))))
+}
+
+test "a new default reaches only the clients that nothing holds back" {
+  at_agency(team => {
+    change(team.darek, "timeout", pro_timeout(team, 30))
+    except(team.ola, team.apteka, "timeout", "45")
+    except(team.ola, team.bistro, "timeout", "15")
+
+    previewed = preview_twenty(team)
+    expect outcomes(previewed) == [:opted_out, :opted_out, :held_by_package, :reached]
+    expect timeouts(team) == ["45", "15", "30", "15"]
+    team.darek.send(Server.previews.save(Seen.of(previewed)))
+    expect timeouts(team) == ["45", "15", "30", "20"]
+  })
+}
+
+test "an exception survives while the default and the package pass through its value" {
+  at_agency(team => {
+    except(team.ola, team.apteka, "timeout", "45")
+    except(team.ola, team.bistro, "timeout", "45")
+    for minutes in [45, 60] {
+      change(team.darek, "timeout", :default(:number(minutes)))
+      change(team.darek, "timeout", pro_timeout(team, minutes))
+    }
+
+    expect timeouts(team) == ["45", "45", "60", "60"]
+  })
+}
+
+test "a package's value concerns only its own clients, and can be taken away again" {
+  at_agency(team => {
+    except(team.ola, team.apteka, "timeout", "45")
+    pinning = team.darek.send(Server.previews.of("timeout", pro_timeout(team, 15)))
+    expect outcomes(pinning) == [:opted_out, :unchanged]
+
+    change(team.darek, "timeout", pro_timeout(team, 30))
+    expect timeouts(team) == ["45", "15", "30", "15"]
+    change(team.darek, "timeout", pro_timeout(team, none))
+    expect timeouts(team) == ["45", "15", "15", "15"]
+  })
+}
+
+type Meanwhile =
+  | new_exception
+  | new_reason
+  | removed_exception
+  | new_client
+  | package_value
+  | other_default
+  | default_changed_back
+
+fn Meanwhile.happen(self, team: Agency) {
+  match self {
+    :new_exception => except(team.piotr, team.zoo, "timeout", "15")
+    :new_reason => except(team.ola, team.bistro, "timeout", "5", reason: "The law")
+    :removed_exception => {
+      seen = Seen.of(final_value(team.ola, team.bistro, "timeout"))
+      team.ola.send(Server.exceptions.remove(seen))
+    }
+    :new_client => { _ = team.ola.send(Server.clients.add("Hotel", none)) }
+    :package_value => change(team.admin, "timeout", pro_timeout(team, 15))
+    :other_default => change(team.admin, "timeout", :default(:number(25)))
+    :default_changed_back => for minutes in [25, 15] {
+      change(team.admin, "timeout", :default(:number(minutes)))
+    }
+  }
+}
+
+test "a default can't be saved from a preview that has gone out of date" {
+  meanwhile = Meanwhile.all[each(0..Meanwhile.all.size)]
+  at_agency(team => {
+    except(team.ola, team.bistro, "timeout", "5")
+    previewed = preview_twenty(team)
+    meanwhile.happen(team)
+    expect team.darek.send(Server.previews.save(Seen.of(previewed))) fails e
+      and e.code == "out_of_date"
+    expect not timeouts(team).has("20")
+    team.darek.send(Server.previews.save(Seen.of(preview_twenty(team))))
+  })
+}
+
+test "a preview outlasts work on other settings, and a restart" {
+  at_agency(team => {
+    previewed = preview_twenty(team)
+    except(team.ola, team.bistro, "pay.blik", "On")
+    change(team.admin, "pay.blik", :default(:switch(true)))
+    kill()
+    start([])
+    team.darek.send(Server.previews.save(Seen.of(previewed)))
+    expect timeouts(team) == ["20", "20", "20", "20"]
+  })
+}
+
+test "a preview that has been tampered with is refused, and so is an account manager's" {
+  at_agency(team => {
+    previewed = preview_twenty(team)
+    for forged in [
+      Preview { ..previewed, effects: [] },
+      Preview { ..previewed, proposal: :default(:number(21)) },
+      Preview { ..previewed, proposal: :default(:text("20")) },
+    ] {
+      expect team.darek.send(Server.previews.save(Seen.of(forged))) fails e and e.kind is :invalid
+    }
+
+    expect team.ola.send(Server.previews.save(Seen.of(previewed))) fails e and e.kind is :forbidden
+    expect change(team.darek, "timeout", :default(:number(15))) fails e
+      and e.message == "That's what it is already."
+  })
+}
+
+test "of several defaults that are saved at once, just one wins" {
+  at_agency(team => {
+    proposals = [21, 22, 23].map(minutes => Proposal.default(:number(minutes)))
+    seen = proposals.map(proposal => team.darek.send(Server.previews.of("timeout", proposal)))
+    simulate(only: [], () => {
+      replies =
+        tasks.map_index(3, i => team.darek.post_call(Server.previews.save(Seen.of(seen[i]))))
+      expect replies.count(reply => reply.status() == 200) == 1
+      winner = replies.find_where(reply => reply.status() == 200) else panic("one has won")
+      expect timeouts(team)[0] == "{21 + winner}"
+    })
+  })
+}

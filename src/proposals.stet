@@ -1,0 +1,78 @@
+// A proposed default or package value, and what it would do to each client.
+import fields { Fields }
+import ../share/layers { Layers }
+import ../share/values { Value }
+import ./account
+import ./register { Named, Setting }
+import ./setups { Setup }
+import ./state { State }
+
+// With no value, the package would follow the default again.
+pub data PackageValue { package_id: Text, value: Value? }
+
+pub type Proposal = default(Value) | package(PackageValue)
+
+pub fn Proposal.value(self) -> Value? {
+  match self {
+    :default(value) => value
+    :package(proposed) => proposed.value
+  }
+}
+
+pub type Outcome =
+  | reached          // Its value would change.
+  | opted_out        // Its own exception decides.
+  | held_by_package  // Its package decides, so a default doesn't get through.
+  | unchanged        // Nothing holds it back, but it has that value already.
+
+pub data Effect is Fields {
+  client: Named,
+  package: Text,
+  manager: Text,
+  before: Value,
+  after: Value,
+  outcome: Outcome,
+  reason: Text,  // for its exception, if it has one
+}
+
+// There's one for each client that the proposal concerns.
+pub fn Proposal.effects(self, db: State, key: Str, setting: Setting) -> List<Effect> {
+  concerned = setups.all(db).filter(setup => @concerns(setup))
+  concerned.map(setup => @effect_on(db, setup, key, setting))
+}
+
+fn Proposal.concerns(self, setup: Setup) -> Bool {
+  match self {
+    :default(_) => true
+    :package(proposed) => setup.client.package_id == proposed.package_id
+  }
+}
+
+fn Proposal.effect_on(self, db: State, setup: Setup, key: Str, setting: Setting) -> Effect {
+  before = setup.layers(key, setting)
+  after = match self {
+    :default(value) => Layers { ..before, default: value }
+    :package(proposed) => Layers { ..before, package: proposed.value }
+  }
+
+  Effect {
+    client: setup.named(),
+    package: setup.package?.name else "",
+    manager: account.name_of(db, setup.client.manager_id else ""),
+    before: before.value(),
+    after: after.value(),
+    outcome: @outcome(before, after),
+    reason: setup.client.exceptions.get(key)?.reason else "",
+  }
+}
+
+fn Proposal.outcome(self, before: Layers, after: Layers) -> Outcome {
+  claim (result is :reached) == (before.value() != after.value())
+
+  if before.value() != after.value() { return :reached }
+  match before.source() {
+    :exception => :opted_out
+    :package if self is :default(_) => :held_by_package
+    else => :unchanged
+  }
+}
