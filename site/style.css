@@ -37,3 +37,14 @@
 .from-package { --tint: light-dark(#d9f1f0, #12403f); --ink: light-dark(#0b5f5c, #8fe0da); --mark: #2aa39c }
 .from-exception { --tint: light-dark(#fdeccb, #4a3410); --ink: light-dark(#7d4a00, #f7cd84); --mark: #e39a22 }
 .badge[class*=from-] { background: var(--tint); color: var(--ink) }
+
+.layers .follows { color: var(--muted-foreground); font-size: 1rem; font-weight: 400; letter-spacing: 0 }
+
+/* Previews */
+.preview { gap: 2rem }
+.preview.out-of-date { opacity: 0.5 }
+.save-bar {
+  position: sticky; bottom: 0; z-index: 2; display: flex; flex-flow: row wrap; align-items: center; gap: 0.75rem;
+  max-width: none; padding-block: 1rem; border-top: 1px solid var(--border); background: var(--background);
+}
+.save-bar > :first-child:not(button) { flex: 1 1 18rem }

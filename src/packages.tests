@@ -1,6 +1,6 @@
 import test_tabs { css }
 import server/scenarios
-import ./agency { at_agency }
+import ./agency { add_setting, at_agency }
 
 with scenarios
 
@@ -51,5 +51,26 @@ test "a package can't be removed while a client is on it" with test_tabs {
     pro = team.darek.send(Server.packages.one(team.pro))
     expect team.darek.send(Server.packages.remove(Seen.of(pro))) fails e
       and e.message == "A package can't be removed while a client is on it, as Apteka is."
+  })
+}
+
+test "a developer picks a setting to vary, and removing that setting takes it out again"
+    with test_tabs {
+  at_agency(team => {
+    tab = team.darek.open_tab("/packages/{team.pro}")
+    tab.type("Vary another setting", "time")
+    tab.press("enter")
+    tab.type("New value", "30")
+    tab.click("Save, and change 2 clients")
+    tab.click("Edit")
+    tab.type("Highest", "29")
+    tab.click("Save")
+    expect tab.is_visible("The value in Pro is 30, so that has to stay allowed.")
+
+    tab.click("Cancel")
+    tab.click("Remove")
+    tab.click("Remove setting")
+    add_setting(team.darek, "timeout", "Timeout", :text, "never")
+    expect team.darek.send(Server.packages.one(team.pro)).variations.is_empty()
   })
 }

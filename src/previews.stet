@@ -13,6 +13,7 @@ pub data Preview {
   revision: Int,
   replaces: Value?,  // This is none for a package that follows the default.
   proposal: Proposal,
+  is_change: Bool,
   effects: List<Effect>,
 }
 
@@ -32,8 +33,9 @@ pub fn preview(db: State, key: Str, proposal: Proposal) -> Preview {
     :package(proposed) => access.package(db, proposed.package_id).values.get(key)
   }
 
+  is_change = proposal.value() != replaces
   effects = proposal.effects(db, key, setting)
-  Preview { key, revision: setting.revision, replaces, proposal, effects }
+  Preview { key, revision: setting.revision, replaces, proposal, is_change, effects }
 }
 
 export mutation save(user: User, edit db: State, seen: Seen<Preview>) {
@@ -43,7 +45,7 @@ export mutation save(user: User, edit db: State, seen: Seen<Preview>) {
 
 pub fn carry_out(edit db: State, seen: Preview) {
   if preview(db, seen.key, seen.proposal) != seen { fail out_of_date() }
-  if seen.proposal.value() == seen.replaces { fail calls.invalid("That's what it is already.") }
+  if not seen.is_change { fail calls.invalid("That's what it is already.") }
 
   setting = access.setting(db, seen.key)
   revision = setting.revision +% 1

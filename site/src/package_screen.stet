@@ -2,10 +2,13 @@
 import calls
 import editing { Draft }
 import router
-import extra/data_table { column }
+import text_search
+import extra/data_table { actions_column, column }
+import widgets/combobox { Combobox }
 import widgets/dialog
 import ../../src/account
 import ../../src/packages { PackageDetails, ShownPackage }
+import ../../src/settings
 import ./forms { Field, FormButtons, FormDialog }
 import ./layout { Shell }
 import ./tables { Paging }
@@ -25,8 +28,11 @@ view PackageScreen(id: Text) at "/packages/{id}" in Shell {
     if @may_change { <PackageButtons package={@package}/> }
   </header>
   <section>
-    <h2>"What it varies"</h2>
-    <Variations package={@package}/>
+    <header>
+      <h2>"What it varies"</h2>
+      if @may_change { <SettingPicker package={@package}/> }
+    </header>
+    <Variations package={@package} may_change={@may_change}/>
   </section>
   <section>
     <h2>"Who is on it"</h2>
@@ -39,11 +45,35 @@ view PackageScreen(id: Text) at "/packages/{id}" in Shell {
   </section>
 }
 
-view Variations(package: ShownPackage) {
+view SettingPicker(package: ShownPackage) {
+  var typed = ""
+  live listed = Server.settings.list()
+  live matches = (@listed else []).filter(setting => {
+    text_search.contains("{setting.title} {setting.key}", @typed)
+      and not package.variations.any(variation => variation.key == setting.key)
+  })
+
+  <div class="end">
+    <Combobox
+      aria-label="Vary another setting"
+      placeholder="Vary another setting…"
+      mode={:auto_highlight}
+      text={@typed}
+      options={@matches}
+      on.input={@typed = value}
+      on.pick={router.push("/settings/{value.key}/packages/{package.id}")}
+    >
+      view row(setting) { {setting.title} }
+    </Combobox>
+  </div>
+}
+
+view Variations(package: ShownPackage, may_change: Bool) {
   live columns = [
     column("title", "Setting"),
     column("default", "Default", sortable: false, cell_class: "wrap"),
     column("value", "In this package", sortable: false, cell_class: "wrap"),
+    actions_column("Change", width: 96),
   ]
   live table = data_table.table(package.variations, row => row.key, @columns)
 
@@ -52,7 +82,12 @@ view Variations(package: ShownPackage) {
       match field {
         "title" => <SettingLink setting_key={row.key} title={row.title}/>
         "default" => <ValueText value={row.default}/>
-        else => <ValueText value={row.value}/>
+        "value" => <strong><ValueText value={row.value}/></strong>
+        else => if may_change {
+          <a href="/settings/{row.key}/packages/{package.id}" aria-label="Change {row.title}">
+            "Change"
+          </a>
+        }
       }
     }
   </data_table.Table>

@@ -6,6 +6,7 @@ import widgets/dialog
 import ../../src/account
 import ../../src/calendar
 import ../../src/final_values
+import ../../src/packages { ShownPackage }
 import ../../src/settings { ShownSetting }
 import ./final_values_table { FinalValuesTable }
 import ./layout { Shell }
@@ -17,6 +18,8 @@ view SettingScreen(key: Text) at "/settings/{key}" in Shell {
   live setting = await Server.settings.one(key)
   live today = await Server.calendar.today()
   live rows = await Server.final_values.of_setting(key)
+  live all_packages = await Server.packages.list()
+  live may_change = @me.allowed.has(:change_settings)
   live details = @setting.details
 
   <title>{@details.title}</title>
@@ -25,17 +28,41 @@ view SettingScreen(key: Text) at "/settings/{key}" in Shell {
       <h1>{@details.title}</h1>
       <p><code>{key}</code> " takes {@details.kind.description()}. {@details.description}"</p>
     </hgroup>
-    if @me.allowed.has(:change_settings) { <SettingButtons setting={@setting}/> }
+    if @may_change { <SettingButtons setting={@setting}/> }
   </header>
-  <dl class="stats">
-    <div><dt>"Default"</dt><dd><ValueText value={@setting.default}/></dd></div>
-  </dl>
+  <DefaultAndPackages setting={@setting} all_packages={@all_packages} may_change={@may_change}/>
   <FinalValuesTable
     rows={@rows}
     today={@today}
     first={column("client.name", "Client")}
     empty="There are no clients yet."
   />
+}
+
+view DefaultAndPackages(setting: ShownSetting, all_packages: List<ShownPackage>, may_change: Bool) {
+  <dl class="stats layers">
+    <div><dt>"Default"</dt><dd><ValueText value={setting.default}/></dd></div>
+    for package in all_packages {
+      <div>
+        <dt>"{package.details.name} package"</dt>
+        if package.variations.first_where(variation => variation.key == setting.key) is some(own) {
+          <dd><ValueText value={own.value}/></dd>
+        } else {
+          <dd><span class="follows">"Follows the default"</span></dd>
+        }
+        if may_change {
+          <dd>
+            <a
+              href="/settings/{setting.key}/packages/{package.id}"
+              aria-label="Change the value in {package.details.name}"
+            >
+              "Change"
+            </a>
+          </dd>
+        }
+      </div>
+    }
+  </dl>
 }
 
 view SettingButtons(setting: ShownSetting) {
@@ -57,6 +84,7 @@ view SettingButtons(setting: ShownSetting) {
   <div class="row">
     <button class="ghost" on.click={await remove()}>"Remove"</button>
     <button on.click={@is_editing = true}>"Edit"</button>
+    <a class="button primary" href="/settings/{setting.key}/default">"Change the default"</a>
   </div>
   if @is_editing {
     <EditSettingDialog setting={setting} on.close={@is_editing = false}/>

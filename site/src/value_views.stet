@@ -11,6 +11,13 @@ pub view ValueText(value: Value) {
   </span>
 }
 
+pub view ValueChange(before: Value, after: Value) {
+  <span>
+    <span class="muted"><ValueText value={before}/> " → "</span>
+    <strong><ValueText value={after}/></strong>
+  </span>
+}
+
 // The server reads what's entered with `Kind.parse`.
 pub view ValueField(label: Str, kind: Kind, edit typed: Draft<Text>) {
   match kind {

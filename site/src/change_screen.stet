@@ -1,0 +1,77 @@
+// Where a new default, or a package's value, is tried out before it's saved.
+import editing { Draft }
+import ../../src/account
+import ../../src/packages { ShownPackage }
+import ../../src/proposals { PackageValue, Proposal }
+import ../../src/settings { ShownSetting }
+import ./layout { Shell }
+import ./preview_panel { PreviewPanel }
+import ./value_views { ValueField, ValueText }
+
+view ChangeDefault(key: Text, to: Text? = none) at "/settings/{key}/default" in Shell {
+  live me = await Server.account.me()
+  live setting = await Server.settings.one(key)
+
+  <ChangeForm
+    setting={@setting}
+    package={none}
+    first={to else @setting.default.written()}
+    may_save={@me.allowed.has(:change_settings)}
+  />
+}
+
+view ChangePackageValue(key: Text, id: Text) at "/settings/{key}/packages/{id}" in Shell {
+  live me = await Server.account.me()
+  live setting = await Server.settings.one(key)
+  live package = await Server.packages.one(id)
+  live own = @package.variations.first_where(variation => variation.key == key)?.value
+
+  <ChangeForm
+    setting={@setting}
+    package={@package}
+    first={(@own else @setting.default).written()}
+    may_save={@me.allowed.has(:change_settings)}
+  />
+}
+
+view ChangeForm(setting: ShownSetting, package: ShownPackage?, first: Text, may_save: Bool) {
+  var typed = Draft.of(first)
+  var follows_default = false
+  live entered = setting.details.kind.parse(@typed.text())
+  live heading = if package is some(varied) {
+    "Change the value in {varied.details.name}"
+  } else {
+    "Change the default"
+  }
+
+  live proposal: Proposal? = match (package?.id, @entered) {
+    (some(package_id), _) if @follows_default => :package(PackageValue { package_id, value: none })
+    (_, none) => none
+    (some(package_id), some(value)) => :package(PackageValue { package_id, value })
+    (none, some(value)) => :default(value)
+  }
+
+  <title>"{setting.details.title}: {@heading}"</title>
+  <header>
+    <hgroup>
+      <h1>{@heading}</h1>
+      <p>
+        <a href="/settings/{setting.key}">{setting.details.title}</a>
+        ", whose default is " <strong><ValueText value={setting.default}/></strong> "."
+      </p>
+    </hgroup>
+  </header>
+  <div class="stack short-form">
+    if package is not none {
+      <label><input type="checkbox" checked={edit @follows_default}/> "Follow the default"</label>
+    }
+    if not @follows_default {
+      <ValueField label="New value" kind={setting.details.kind} typed={edit @typed}/>
+    }
+  </div>
+  if @proposal is some(proposal) {
+    <PreviewPanel key={proposal} setting_key={setting.key} proposal={proposal} may_save={may_save}/>
+  } else {
+    <p class="empty">"Enter {setting.details.kind.description()} to see who it would reach."</p>
+  }
+}

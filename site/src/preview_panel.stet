@@ -1,0 +1,125 @@
+// Who a proposal would reach, and the button that saves it.
+import calls { Seen }
+import router
+import extra/data_table { column }
+import widgets/toasts
+import ../../src/previews { Preview }
+import ../../src/proposals { Effect, Outcome, Proposal }
+import ./tables { Paging }
+import ./value_views { ValueChange, ValueText }
+
+// Other screens follow the register as it changes, but a preview holds still while it's being read.
+// If it falls behind, it says so, and the reader asks for the new one.
+pub view PreviewPanel(setting_key: Text, proposal: Proposal, may_save: Bool) {
+  live current = Server.previews.of(setting_key, proposal)
+  var shown: Preview? = none
+  live is_out_of_date = @current is some(latest) and @shown != latest and not save.running
+
+  task show_first {
+    restart on @current
+
+    if @shown is none { @shown = @current }
+  }
+
+  action save(preview: Preview) {
+    skip if running
+
+    await Server.previews.save(Seen.of(preview))
+    toasts.show("Saved. It reached {clients_with(preview, :reached)}.", kind: :success)
+    @shown = none
+    router.push("/settings/{setting_key}")
+  }
+
+  if @current.failure is some(refusal) { <p class="alert danger">{refusal.message}</p> }
+
+  preview = @shown else return
+
+  <div class="preview stack" class.out-of-date={@is_out_of_date}>
+    <dl class="stats">
+      for outcome in Outcome.all {
+        <div>
+          <dt>{heading(outcome)}</dt>
+          <dd>"{preview.effects.count(effect => effect.outcome == outcome)}"</dd>
+        </div>
+      }
+    </dl>
+    for outcome in Outcome.all {
+      effects = preview.effects.filter(effect => effect.outcome == outcome)
+      if not effects.is_empty() { <Effects outcome={outcome} effects={effects}/> }
+    }
+  </div>
+  <form class="save-bar" on.submit={save(preview)}>
+    if @is_out_of_date and @current is some(latest) {
+      <p class="alert warning" role="alert">
+        "This preview is out of date. {what_changed(preview, latest)}"
+      </p>
+      <button type="button" on.click={@shown = latest}>"Refresh preview"</button>
+    } else if not may_save {
+      <p class="muted">"This is only a preview. A developer has to save it."</p>
+    } else if not preview.is_change {
+      <p class="muted">
+        "That's what it is already. Enter another value to see who it would reach."
+      </p>
+    } else {
+      <button class="primary">"Save, and change {clients_with(preview, :reached)}"</button>
+    }
+  </form>
+}
+
+fn clients_with(preview: Preview, outcome: Outcome) -> Text {
+  preview.effects.count(effect => effect.outcome == outcome).with_noun("client", "clients")
+}
+
+fn what_changed(shown: Preview, latest: Preview) -> Text {
+  if shown.revision != latest.revision {
+    return "Someone has saved another value for this setting."
+  }
+
+  added = latest.effects.filter(effect => not shown.effects.has(effect))
+  dropped = shown.effects.filter(effect => not latest.effects.has(effect))
+  names = Map.of(dropped + added, effect => (effect.client.id, effect.client.name)).values()
+  who = if 1 <= names.size <= 3 { names.join(", ") } else { "{names.size} clients" }
+  "Something has changed for {who}."
+}
+
+table heading(outcome: Outcome) -> Str {
+  :reached         => "Would change"
+  :opted_out       => "Opted out"
+  :held_by_package => "Held by a package"
+  :unchanged       => "Have it already"
+}
+
+view Effects(outcome: Outcome, effects: List<Effect>) {
+  live columns = [
+    column("client.name", "Client"),
+    column(
+      "after",
+      if outcome is :reached { "Change" } else { "Keeps" },
+      sortable: false,
+      cell_class: "wrap",
+    ),
+    column("package", "Package"),
+    column("manager", "Account manager"),
+    column("reason", "Reason", hidden: outcome is not :opted_out, cell_class: "wrap"),
+  ]
+  live table =
+    data_table.table(effects, effect => effect.client.id, @columns, default_sort: "client.name")
+
+  <section class="stack outcome-{outcome.name}">
+    <h2>{heading(outcome)}</h2>
+    <data_table.Table table={@table} label={heading(outcome)}>
+      view cell(effect, field) {
+        match field {
+          "client.name" => <a href="/clients/{effect.client.id}">{effect.client.name}</a>
+          "after" if outcome is :reached => <ValueChange
+            before={effect.before}
+            after={effect.after}
+          />
+          "after" => <ValueText value={effect.after}/>
+          else => "{@table.cell_text(effect, field)}"
+        }
+      }
+    </data_table.Table>
+    <Paging table={@table}/>
+  </section>
+}
