@@ -64,7 +64,7 @@ fn set_up_users(name: Str) -> Customer {
   Customer {
     people: [copy manager],
     staff: [copy admin, copy developer],
-    staff_only: ["/_calls/people/*"],
+    staff_only: ["/_calls/people/*", "/_calls/sample/*"],
     refused: [
       (signed_out, "/_calls/account/me"),
       (manager, only_for_developers),

@@ -11,6 +11,7 @@ import ./packages
 import ./people
 import ./previews
 import ./reset
+import ./sample
 import ./settings
 import ./state { database }
 
@@ -32,6 +33,7 @@ pub fn add(edit router: backend.Router) {
   people.add_routes(edit router)
   previews.add_routes(edit router)
   reset.add_routes(edit router)
+  sample.add_routes(edit router)
   settings.add_routes(edit router)
   backend.add_sign_out(edit router, database)
   router.background(() => account_mail.send_links(database))

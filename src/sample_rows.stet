@@ -1,0 +1,126 @@
+// The made-up agency that sample.stet loads. Values are written as a person would type them.
+import ../share/values { Kind, Range }
+import ./register { Description, Key, Name, Reason }
+
+// Each has a key, a title, a kind, a default and a description.
+pub const settings: List<(Key, Name, Kind, Text, Description)> = [
+  (
+    "app.language",
+    "Language",
+    :choice(["pl", "en", "de", "uk"]),
+    "pl",
+    "Used until a user picks one.",
+  ),
+  ("brand.accent", "Accent color", :color, "#1d4ed8", "Colors buttons and links."),
+  ("brand.greeting", "Greeting", :text, "Dzień dobry!", "Tops the home screen."),
+  ("loyalty.enabled", "Loyalty card", :switch, "Off", "Gives a stamp for each order."),
+  (
+    "orders.free_delivery",
+    "Free delivery from (zł)",
+    up_to(1000),
+    "150",
+    "Counted before discounts.",
+  ),
+  ("orders.lockers", "Parcel lockers", :switch, "On", "Offers lockers at checkout."),
+  ("payments.blik", "BLIK payments", :switch, "Off", "Takes six-digit BLIK codes."),
+  ("payments.gateway", "Payment gateway", :choice(["PayU", "Przelewy24", "Tpay"]), "PayU", ""),
+  ("push.weekly_limit", "Promotions a week", up_to(21), "3", "Caps marketing notifications."),
+  ("session.minutes", "Session timeout (min)", up_to(480), "30", "Signs an idle user out."),
+]
+
+fn up_to(most: values.Number) -> Kind {
+  require most >= 0
+
+  :number(Range { most })
+}
+
+pub data SamplePackage { name: Name, description: Description, values: List<(Text, Text)> }
+
+pub const packages: List<SamplePackage> = [
+  SamplePackage {
+    name: "Start",
+    description: "For one shop that's new to selling online.",
+    values: [("orders.lockers", "Off"), ("push.weekly_limit", "1")],
+  },
+  SamplePackage {
+    name: "Biznes",
+    description: "For growing chains that want customers to come back.",
+    values: [("loyalty.enabled", "On"), ("payments.blik", "On")],
+  },
+  SamplePackage {
+    name: "Premium",
+    description: "Everything that the app can do.",
+    values: [("loyalty.enabled", "On"), ("payments.blik", "On"), ("push.weekly_limit", "7")],
+  },
+]
+
+// An exception has a key, a value, the days until its review, and a reason.
+pub data SampleClient {
+  name: Name,
+  package: Text = "",
+  exceptions: List<(Text, Text, Int?, Reason)> = [],
+}
+
+pub const clients: List<SampleClient> = [
+  SampleClient {
+    name: "Apteka Pod Lipą",
+    package: "Biznes",
+    exceptions: [
+      ("loyalty.enabled", "Off", none, "Their lawyer counts stamps as pharmacy advertising."),
+      ("session.minutes", "10", none, "Orders show prescriptions, so idle sessions must end soon."),
+    ],
+  },
+  SampleClient {
+    name: "Browar Trzy Mosty",
+    exceptions: [
+      ("brand.accent", "#b45309", none, "The amber from their labels."),
+      ("orders.lockers", "Off", none, "A courier has to check the buyer's age."),
+      ("payments.blik", "On", none, "Bought as an add-on."),
+    ],
+  },
+  SampleClient { name: "Cukiernia Malina", package: "Start" },
+  SampleClient {
+    name: "Hotel Bursztyn",
+    package: "Premium",
+    exceptions: [
+      ("app.language", "de", none, "Most of their guests come from Germany."),
+      ("brand.greeting", "Willkommen!", none, "Goes with the German app."),
+    ],
+  },
+  SampleClient {
+    name: "Kino Światowid",
+    package: "Biznes",
+    exceptions: [("push.weekly_limit", "10", -6, "Raised for their film festival.")],
+  },
+  SampleClient {
+    name: "Księgarnia Sowa",
+    exceptions: [
+      ("orders.free_delivery", "99", 45, "A trial, to match the big bookshops."),
+      ("payments.blik", "On", none, "Readers kept abandoning card payments."),
+    ],
+  },
+  SampleClient {
+    name: "Kwiaciarnia Róża",
+    package: "Start",
+    exceptions: [
+      ("brand.accent", "#be185d", none, "From their brand book."),
+      ("payments.blik", "On", -20, "Free for three months, as an apology for the late launch."),
+    ],
+  },
+  SampleClient { name: "Łódzkie Rowery" },
+  SampleClient {
+    name: "Optyk Wiśniewski",
+    exceptions: [
+      ("session.minutes", "30", none, "Their security audit approved exactly 30 minutes."),
+    ],
+  },
+  SampleClient { name: "Piekarnia Kłos" },
+  SampleClient {
+    name: "Siłownia Żubr",
+    package: "Premium",
+    exceptions: [
+      ("payments.gateway", "Tpay", none, "They have their own contract for memberships."),
+    ],
+  },
+  SampleClient { name: "Zielony Koszyk", package: "Biznes" },
+]
