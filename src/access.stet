@@ -64,6 +64,11 @@ pub fn client_to_change(db: State, user: User, id: Str) -> Client {
   saved
 }
 
+pub fn client_to_administer(db: State, user: User, id: Str) -> Client {
+  permit(user, :administer)
+  client(db, id)
+}
+
 // An account manager's new client is their own. An admin's waits to be handed to someone.
 pub fn manager_of_new_client(user: User) -> Text? {
   permit(user, :add_client)

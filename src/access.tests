@@ -9,6 +9,7 @@ import ./exceptions
 import ./main { play }
 import ./packages { PackageDetails }
 import ./people { invited }
+import ./sample
 
 // This fails if an account manager can change another's client, or anyone can use what's for
 // another role. It finds each export by itself. Everyone may read the register, so the reads are
@@ -40,6 +41,7 @@ test "only an admin can tell what a colleague's email address is" with scenarios
       () => admin.post_call(Server.people.invite("Ann", "ann@example.com", :manager)),
       () => admin.post_call(Server.people.invite("Ann", "amy@example.com", :manager)),
     )
+    for outsider in [bo, anonymous()] { _ = outsider.post_call(Server.sample.load()) }
   })
 }
 

@@ -1,9 +1,11 @@
 // The agency's clients: their names, their packages and who manages them.
+import calls { Edit, Seen }
 import fields { Fields }
 import server/backend { Tx, User }
 import ./access
 import ./account
 import ./names
+import ./people
 import ./register { Client, Name, Named }
 import ./setups { Setup }
 import ./state { State }
@@ -51,7 +53,38 @@ export mutation add(
   id
 }
 
+export mutation rename(user: User, edit db: State, id: Text, name: Edit<Name>) -> Name {
+  var client = access.client_to_change(db, user, id)
+  client.name = free_name(db, id, name.over(client.name))
+  db.clients.put(id, client)
+  client.name
+}
+
 fn free_name(db: State, id: Str, typed: Str) -> Name {
   others = db.clients.all().to_list().filter(((other_id, _)) => other_id != id)
   names.unique(typed, others.map(((_, other)) => other.name), "client")
+}
+
+export mutation hand_over(
+  user: User,
+  edit db: State,
+  edit tx: Tx,
+  id: Text,
+  to: Edit<Text?>,
+) -> Text? {
+  var client = access.client_to_administer(db, user, id)
+  client.manager_id = to.over(client.manager_id)
+  if client.manager_id is some(chosen) and not people.manager_ids(tx.members).has(chosen) {
+    fail calls.invalid("Choose an account manager whose account isn't disabled.")
+  }
+
+  db.clients.put(id, client)
+  client.manager_id
+}
+
+export mutation remove(user: User, edit db: State, seen: Seen<ShownClient>) {
+  id = seen.value.id
+  client = access.client_to_administer(db, user, id)
+  seen.check_unchanged(shown(db, user, setups.of(db, id, client)))
+  db.clients.remove(id)
 }

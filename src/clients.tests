@@ -1,6 +1,6 @@
 import test_tabs { css }
 import server/scenarios
-import ./agency { at_agency, rows }
+import ./agency { at_agency, except, rows }
 
 with scenarios
 
@@ -37,5 +37,71 @@ test "a developer can't add a client, and an admin's has no manager yet" with te
     id = team.admin.send(Server.clients.add("Hotel", none))
     expect team.ola.send(Server.clients.one(id))
       is ShownClient { manager: none, may_change: false, .. }
+  })
+}
+
+test "an admin hands a client over, and only its new manager can then change it" with test_tabs {
+  at_agency(team => {
+    except(team.ola, team.bistro, "timeout", "5")
+    tab = team.admin.open_tab("/clients/{team.bistro}")
+    tab.click("Hand over")
+    expect tab.texts(css("dialog option")) == ["Nobody", "Ola", "Piotr"]
+    tab.type("Account manager", "Piotr")
+    tab.click("Save")
+    expect tab.is_visible("On no package. Managed by Piotr.")
+    expect rows(tab)[0].starts_with("Timeout timeout | 5 | Exception | Agreed Ola")
+
+    expect except(team.ola, team.bistro, "timeout", "6") fails e and e.kind is :forbidden
+    except(team.piotr, team.bistro, "timeout", "7")
+  })
+}
+
+test "its manager renames a client, and an admin removes it" with test_tabs {
+  at_agency(team => {
+    tab = team.ola.open_tab("/clients/{team.bistro}")
+    expect not tab.is_visible("Remove") and not tab.is_visible("Hand over")
+    tab.click("Rename")
+    tab.type("Name", "Bar Mleczny")
+    tab.click("Save")
+    expect tab.texts(css("h1")) == ["Bar Mleczny"]
+
+    office = team.admin.open_tab("/clients/{team.bistro}")
+    office.click("Remove")
+    office.click("Remove client")
+    expect office.texts(css("td a")) == ["Apteka", "Kino", "Zoo"]
+  })
+}
+
+test "an account manager can't rename or take another's client, or remove their own" {
+  at_agency(team => {
+    bistro = team.ola.send(Server.clients.one(team.bistro))
+    piotr_id = team.piotr.send(Server.account.me()).id
+    to_piotr = Server.clients.hand_over(bistro.id, Edit.of(bistro.manager?.id, some(piotr_id)))
+    renaming = Server.clients.rename(bistro.id, Edit.of("Bistro", "Mine"))
+    expect team.piotr.send(renaming) fails e and e.kind is :forbidden
+    expect team.piotr.send(to_piotr) fails e and e.kind is :forbidden
+    expect team.ola.send(to_piotr) fails e and e.kind is :forbidden
+    expect team.ola.send(Server.clients.remove(Seen.of(bistro))) fails e and e.kind is :forbidden
+  })
+}
+
+test "someone who becomes a developer can't change their old clients, or be given one" {
+  at_agency(team => {
+    (ola, piotr) = (team.ola.send(Server.account.me()), team.piotr.send(Server.account.me()))
+    team.admin.send(Server.people.set_role(ola.id, :developer))
+    expect except(team.ola, team.bistro, "timeout", "6") fails e and e.kind is :forbidden
+    to_ola = Server.clients.hand_over(team.zoo, Edit.of(some(piotr.id), some(ola.id)))
+    expect team.admin.send(to_ola) fails e and e.kind is :invalid
+  })
+}
+
+test "an invitation isn't withdrawn from someone who has been given a client" {
+  at_agency(team => {
+    team.admin.send(Server.people.invite("Ewa", "ewa@example.com", :manager))
+    ewa_id = team.admin.send(Server.people.managers())[2].id
+    hotel = team.admin.send(Server.clients.add("Hotel", none))
+    _ = team.admin.send(Server.clients.hand_over(hotel, Edit<Text?>.of(none, ewa_id)))
+    expect team.admin.send(Server.people.withdraw(ewa_id)) fails e
+      and e.message == "Hand Hotel to another account manager first."
   })
 }

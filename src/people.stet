@@ -3,6 +3,7 @@
 //
 // Nothing here sets a password or an address, since whoever can do that can sign in as anyone, and
 // read what's private to them. People choose their own passwords, by a link that's mailed to them.
+import calls
 import fields { Fields }
 import server/backend { After, Staff, Tx }
 import server/members
@@ -10,6 +11,7 @@ import server/password_reset
 import ../share/roles { Role }
 import ./account { UserName }
 import ./account_mail
+import ./register { Named }
 import ./state { database, State }
 
 // If the role went to whoever joined first, a stranger could take over a new server. If no admin
@@ -46,6 +48,18 @@ export query list(staff: Staff) -> List<Person> {
   })
 }
 
+// The people who can be given a client.
+pub fn manager_ids(everyone: members.Members) -> List<Text> {
+  able =
+    everyone.list().items.filter(member => member.role == Role.manager.rank and not member.disabled)
+  able.map(member => member.id)
+}
+
+export query managers(_: Staff) -> List<Named> {
+  manager_ids(database.members())
+    .map(id => Named { id, name: account.name_of(database.state(), id) })
+}
+
 // Adds a member, and mails them a link. Until they've used it, inviting them again sends a new one.
 // Checking the mail settings needs a port, which a transaction can't use. So this returns `After`,
 // and Invitation's `save` is the transaction.
@@ -66,6 +80,10 @@ Invitation is backend.Change {
 
 // Removes someone who hasn't accepted, which ends their link and frees their address.
 export mutation withdraw(staff: Staff, edit db: State, edit tx: Tx, id: Text) {
+  if db.clients.all().values().first_where(client => client.manager_id == id) is some(theirs) {
+    fail calls.invalid("Hand {theirs.name} to another account manager first.")
+  }
+
   members.withdraw_invitation(edit tx, id, members.as_staff(staff), database)
   db.names.remove(id)
 }

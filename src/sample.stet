@@ -1,10 +1,10 @@
 // Lets an admin fill an empty register with a made-up agency, to try the app out.
 import calls
 import server/backend { Tx, User }
-import ../share/roles { Role }
 import ../share/values { Value }
 import ./access
 import ./calendar
+import ./people
 import ./register { Client, Exception, Package, Setting }
 import ./sample_rows { SampleClient }
 import ./state { State }
@@ -30,11 +30,11 @@ export mutation load(user: User, edit db: State, edit tx: Tx) {
     package_ids[sample.name] = id
   }
 
-  managers = tx.members.list().items.filter(it => it.role == Role.manager.rank and not it.disabled)
+  managers = people.manager_ids(tx.members)
   for index, sample in sample_rows.clients {
     client = Client {
       name: sample.name,
-      manager_id: if managers.is_empty() { none } else { managers[index % managers.size].id },
+      manager_id: if managers.is_empty() { none } else { managers[index % managers.size] },
       package_id: package_ids.get(sample.package),
       exceptions: exceptions_of(db, sample, user.id, tx.now),
     }

@@ -1,7 +1,9 @@
 // The dialogs that add a client and change one.
+import editing { Draft }
 import router
-import ../../src/clients
+import ../../src/clients { ShownClient }
 import ../../src/packages
+import ../../src/people
 import ./forms { Field, FormButtons, FormDialog }
 
 pub view NewClientDialog(on.close) {
@@ -26,4 +28,50 @@ view PackageOptions() {
   for package in @listed else [] {
     <option value={package.id}>{package.details.name}</option>
   }
+}
+
+pub view RenameDialog(client: ShownClient, on.close) {
+  var draft = Draft.of(client.name)
+
+  <FormDialog title="Rename the client" on.close={on.close()}>
+    <form
+      edits={edit @draft}
+      key={client.id}
+      on.submit={
+        await Server.clients.rename(client.id, form)
+        on.close()
+      }
+    >
+      <Field label="Name" value={edit @draft} required/>
+      <FormButtons save="Save" on.cancel={on.close()}/>
+    </form>
+  </FormDialog>
+}
+
+pub view HandOverDialog(client: ShownClient, on.close) {
+  live managers = Server.people.managers()
+  var draft = Draft.of(client.manager?.id)
+
+  <FormDialog title="Hand over {client.name}" on.close={on.close()}>
+    <form
+      edits={edit @draft}
+      key={client.id}
+      on.submit={
+        await Server.clients.hand_over(client.id, form)
+        on.close()
+      }
+    >
+      <label>
+        "Account manager"
+        <select value={edit @draft}>
+          <option value="">"Nobody"</option>
+          if client.manager is some(current) { <option value={current.id}>{current.name}</option> }
+          for manager in @managers else [] if manager.id != client.manager?.id {
+            <option value={manager.id}>{manager.name}</option>
+          }
+        </select>
+      </label>
+      <FormButtons save="Save" on.cancel={on.close()}/>
+    </form>
+  </FormDialog>
 }

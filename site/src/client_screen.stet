@@ -1,12 +1,18 @@
 // One client: its final value for each setting, and where that comes from.
+import calls
+import router
 import extra/data_table { column }
+import widgets/dialog
+import ../../src/account
 import ../../src/clients { ShownClient }
 import ../../src/calendar
 import ../../src/final_values
+import ./client_forms { HandOverDialog, RenameDialog }
 import ./final_values_table { FinalValuesTable }
 import ./layout { Shell }
 
 view ClientScreen(id: Text) at "/clients/{id}" in Shell {
+  live me = await Server.account.me()
   live client = await Server.clients.one(id)
   live today = await Server.calendar.today()
   live rows = await Server.final_values.of_client(id)
@@ -14,6 +20,9 @@ view ClientScreen(id: Text) at "/clients/{id}" in Shell {
   <title>{@client.name}</title>
   <header>
     <hgroup><h1>{@client.name}</h1><Summary client={@client}/></hgroup>
+    if @client.may_change {
+      <ClientButtons client={@client} is_admin={@me.allowed.has(:administer)}/>
+    }
   </header>
   <FinalValuesTable
     rows={@rows}
@@ -36,4 +45,36 @@ view Summary(client: ShownClient) {
       "It has no account manager."
     }
   </p>
+}
+
+type Form = rename | hand_over
+
+view ClientButtons(client: ShownClient, is_admin: Bool) {
+  live decision = calls.deciding_on(client)
+  var open: Form? = none
+
+  fn remove() {
+    if await dialog.confirm(
+      "Remove {client.name}?",
+      detail: "Its {client.exception_count.with_noun("exception", "exceptions")} will go with it. This can't be undone.",
+      accept: "Remove client",
+      is_destructive: true,
+    ) {
+      await Server.clients.remove(@decision.seen)
+      router.push("/clients")
+    }
+  }
+
+  <div class="row">
+    if is_admin {
+      <button class="ghost" on.click={await remove()}>"Remove"</button>
+      <button class="ghost" on.click={@open = :hand_over}>"Hand over"</button>
+    }
+    <button class="ghost" on.click={@open = :rename}>"Rename"</button>
+  </div>
+  match @open {
+    some(:rename) => <RenameDialog client={client} on.close={@open = none}/>
+    some(:hand_over) => <HandOverDialog client={client} on.close={@open = none}/>
+    none => {}
+  }
 }
