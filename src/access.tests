@@ -20,6 +20,7 @@ test "each route keeps users apart" with scenarios {
     :shared("/_calls/reset/*"),
     :shared_input("/_calls/clients/*", "package_id"),
     :shared_input("/_calls/exceptions/*", "key"),
+    :shared("/_calls/moves/preview"),
     :shared("/_calls/settings/*"),
     :shared("/_calls/previews/*"),
     :shared("/_calls/clients/list"),
@@ -53,7 +54,8 @@ const only_for_developers = """
   """
 
 const only_for_managers = """
-  /_calls/clients/* /_calls/exceptions/* except /_calls/clients/list /_calls/clients/one
+  /_calls/clients/* /_calls/exceptions/* /_calls/moves/*
+  except /_calls/clients/list /_calls/clients/one /_calls/moves/preview
   """
 
 // This is called for each of two account managers, on one server.
@@ -66,7 +68,9 @@ fn set_up_users(name: Str) -> Customer {
   Customer {
     people: [copy manager],
     staff: [copy admin, copy developer],
-    staff_only: ["/_calls/people/*", "/_calls/sample/*"],
+    staff_only: [
+      "/_calls/people/*", "/_calls/sample/*", "/_calls/clients/hand_over", "/_calls/clients/remove",
+    ],
     refused: [
       (signed_out, "/_calls/account/me"),
       (manager, only_for_developers),

@@ -3,6 +3,7 @@ import server/scenarios { kill, start }
 import ./agency { Agency, at_agency, change, except, final_value, pro_timeout, timeouts }
 import ./clients
 import ./exceptions
+import ./moves
 import ./proposals { Outcome }
 
 with scenarios
@@ -58,6 +59,8 @@ type Meanwhile =
   | new_reason
   | removed_exception
   | new_client
+  | moved_client
+  | removed_client
   | package_value
   | other_default
   | default_changed_back
@@ -71,6 +74,14 @@ fn Meanwhile.happen(self, team: Agency) {
       team.ola.send(Server.exceptions.remove(seen))
     }
     :new_client => { _ = team.ola.send(Server.clients.add("Hotel", none)) }
+    :moved_client => {
+      seen = Seen.of(team.piotr.send(Server.moves.preview(team.zoo, team.pro)))
+      team.piotr.send(Server.moves.save(seen))
+    }
+    :removed_client => {
+      seen = Seen.of(team.admin.send(Server.clients.one(team.zoo)))
+      team.admin.send(Server.clients.remove(seen))
+    }
     :package_value => change(team.admin, "timeout", pro_timeout(team, 15))
     :other_default => change(team.admin, "timeout", :default(:number(25)))
     :default_changed_back => for minutes in [25, 15] {

@@ -21,7 +21,7 @@ pub view NewClientDialog(on.close) {
   </FormDialog>
 }
 
-view PackageOptions() {
+pub view PackageOptions() {
   live listed = Server.packages.list()
 
   <option value="">"No package"</option>

@@ -10,6 +10,7 @@ import ../../src/final_values
 import ./client_forms { HandOverDialog, RenameDialog }
 import ./final_values_table { FinalValuesTable }
 import ./layout { Shell }
+import ./move_dialog { MoveDialog }
 
 view ClientScreen(id: Text) at "/clients/{id}" in Shell {
   live me = await Server.account.me()
@@ -47,7 +48,7 @@ view Summary(client: ShownClient) {
   </p>
 }
 
-type Form = rename | hand_over
+type Form = rename | hand_over | move
 
 view ClientButtons(client: ShownClient, is_admin: Bool) {
   live decision = calls.deciding_on(client)
@@ -71,10 +72,12 @@ view ClientButtons(client: ShownClient, is_admin: Bool) {
       <button class="ghost" on.click={@open = :hand_over}>"Hand over"</button>
     }
     <button class="ghost" on.click={@open = :rename}>"Rename"</button>
+    <button on.click={@open = :move}>"Change package"</button>
   </div>
   match @open {
     some(:rename) => <RenameDialog client={client} on.close={@open = none}/>
     some(:hand_over) => <HandOverDialog client={client} on.close={@open = none}/>
+    some(:move) => <MoveDialog key={client.id} client={client} on.close={@open = none}/>
     none => {}
   }
 }
