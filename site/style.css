@@ -48,3 +48,8 @@
   max-width: none; padding-block: 1rem; border-top: 1px solid var(--border); background: var(--background);
 }
 .save-bar > :first-child:not(button) { flex: 1 1 18rem }
+
+/* The history */
+.history > li { align-items: start; flex-wrap: nowrap }
+.history q { display: block; font-style: italic; overflow-wrap: anywhere }
+.history time { flex: none; font-size: 0.875em }

@@ -1,6 +1,7 @@
 // Questions about one change to the State. The rules in state.stet are made of these.
 import ../share/roles { Role }
 import ../share/values { Value }
+import ./proposals { Proposal }
 import ./state { State }
 
 pub fn leaves_settings_alone(before: State, after: State) -> Bool {
@@ -36,6 +37,18 @@ pub fn signs_exceptions(before: State, after: State, user_id: Str) -> Bool {
       exception.author_id == user_id
         or (was is some(earlier) and earlier.exceptions.get(key) == exception)
     })
+  })
+}
+
+// The clients that are recorded come from the preview that the developer saw, so this also stops a
+// default whose preview has the wrong ones.
+pub fn records_who_defaults_reach(before: State, after: State) -> Bool {
+  after.settings.all_changes(before.settings, (key, was, now) => {
+    (some(earlier), some(later)) = (was, now) else return true
+    if later.default == earlier.default { return true }
+    entry = after.history.get(before.history.size()) else return false
+    effects = Proposal.default(later.default).effects(before, key, earlier)
+    entry.event.key == key and entry.event.reached == proposals.reached(effects)
   })
 }
 

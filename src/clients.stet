@@ -4,6 +4,7 @@ import fields { Fields }
 import server/backend { Tx, User }
 import ./access
 import ./account
+import ./history { Event }
 import ./names
 import ./people
 import ./register { Client, Name, Named }
@@ -49,14 +50,28 @@ export mutation add(
   manager_id = access.manager_of_new_client(user)
   if package_id is some(chosen) { _ = access.package(db, chosen) }
   id = tx.new_id()
-  db.clients.insert(id, Client { name: free_name(db, id, name), manager_id, package_id })
+  client = Client { name: free_name(db, id, name), manager_id, package_id }
+  db.clients.insert(id, client)
+  history.record(edit db, tx, Event { summary: "added the client {client.name}", client_id: id })
   id
 }
 
-export mutation rename(user: User, edit db: State, id: Text, name: Edit<Name>) -> Name {
+export mutation rename(
+  user: User,
+  edit db: State,
+  edit tx: Tx,
+  id: Text,
+  name: Edit<Name>,
+) -> Name {
   var client = access.client_to_change(db, user, id)
+  old_name = client.name
   client.name = free_name(db, id, name.over(client.name))
   db.clients.put(id, client)
+  history.record(edit db, tx, Event {
+    summary: "renamed {old_name} to {client.name}",
+    client_id: id,
+  })
+
   client.name
 }
 
@@ -79,12 +94,15 @@ export mutation hand_over(
   }
 
   db.clients.put(id, client)
+  manager = client.manager_id.map(manager_id => account.name_of(db, manager_id)) else "nobody"
+  history.record(edit db, tx, Event { summary: "handed {client.name} to {manager}", client_id: id })
   client.manager_id
 }
 
-export mutation remove(user: User, edit db: State, seen: Seen<ShownClient>) {
+export mutation remove(user: User, edit db: State, edit tx: Tx, seen: Seen<ShownClient>) {
   id = seen.value.id
   client = access.client_to_administer(db, user, id)
   seen.check_unchanged(shown(db, user, setups.of(db, id, client)))
   db.clients.remove(id)
+  history.record(edit db, tx, Event { summary: "removed the client {client.name}", client_id: id })
 }

@@ -4,6 +4,7 @@ import server/backend { Tx, User }
 import ./access
 import ./calendar
 import ./final_values { FinalValue, Terms }
+import ./history { Event }
 import ./register { Exception }
 import ./setups
 import ./state { State }
@@ -41,15 +42,19 @@ export mutation save(
 
   client.exceptions[key] = exception
   db.clients.put(client_id, client)
+  summary: Text = "set {setting.title} for {client.name} to “{exception.value.written()}”"
+  history.record(edit db, tx, Event { summary, note: terms.reason, key, client_id })
   Terms(exception)
 }
 
 // `seen` has the value that the client would fall back to, so that can't have changed unnoticed.
-export mutation remove(user: User, edit db: State, seen: Seen<FinalValue>) {
+export mutation remove(user: User, edit db: State, edit tx: Tx, seen: Seen<FinalValue>) {
   (client_id, key) = (seen.value.client.id, seen.value.key)
   var client = access.client_to_change(db, user, client_id)
   setup = setups.of(db, client_id, client)
   seen.check_unchanged(final_values.one(db, user, setup, key, access.setting(db, key)))
   _ = client.exceptions.swap_remove(key) else fail calls.invalid("There's no exception to remove.")
   db.clients.put(client_id, client)
+  summary: Text = "removed {client.name}'s exception to {seen.value.title}"
+  history.record(edit db, tx, Event { summary, key, client_id })
 }

@@ -1,8 +1,9 @@
 // Moving a client to another package, after a preview of what that would change for it.
 import calls { Seen }
-import server/backend { User }
+import server/backend { Tx, User }
 import ../share/layers { Layers }
 import ./access
+import ./history { Event }
 import ./register { Client, Named }
 import ./setups
 import ./state { State }
@@ -31,7 +32,7 @@ fn planned(db: State, client_id: Str, package_id: Text?) -> Move {
   Move { client_id, from: now.named_package(), to: moved.named_package(), differences }
 }
 
-export mutation save(user: User, edit db: State, seen: Seen<Move>) {
+export mutation save(user: User, edit db: State, edit tx: Tx, seen: Seen<Move>) {
   move = seen.value
   var client = access.client_to_change(db, user, move.client_id)
   seen.check_unchanged(planned(db, move.client_id, move.to?.id))
@@ -39,4 +40,6 @@ export mutation save(user: User, edit db: State, seen: Seen<Move>) {
 
   client.package_id = move.to?.id
   db.clients.put(move.client_id, client)
+  summary: Text = "moved {client.name} from {move.from?.name else "no package"} to {move.to?.name else "no package"}"
+  history.record(edit db, tx, Event { summary, client_id: move.client_id })
 }

@@ -5,6 +5,7 @@ import extra/text_order
 import server/backend { Tx, User }
 import ../share/values { Value }
 import ./access
+import ./history { Event }
 import ./names
 import ./register { Description, Name, Named, Package }
 import ./state { State }
@@ -57,12 +58,14 @@ export mutation add(user: User, edit db: State, edit tx: Tx, details: PackageDet
   id = tx.new_id()
   name = free_name(db, id, details.name)
   db.packages.insert(id, Package { name, description: details.description })
+  history.record(edit db, tx, Event { summary: "added the package {name}" })
   id
 }
 
 export mutation update(
   user: User,
   edit db: State,
+  edit tx: Tx,
   id: Text,
   change: Edit<PackageDetails>,
 ) -> PackageDetails {
@@ -71,6 +74,7 @@ export mutation update(
   package.name = free_name(db, id, details.name)
   package.description = details.description
   db.packages.put(id, package)
+  history.record(edit db, tx, Event { summary: "edited the package {package.name}" })
   PackageDetails(package)
 }
 
@@ -79,7 +83,7 @@ fn free_name(db: State, id: Str, typed: Str) -> Name {
   names.unique(typed, others.map(((_, other)) => other.name), "package")
 }
 
-export mutation remove(user: User, edit db: State, seen: Seen<ShownPackage>) {
+export mutation remove(user: User, edit db: State, edit tx: Tx, seen: Seen<ShownPackage>) {
   id = seen.value.id
   current = shown(db, id, access.package_to_change(db, user, id))
   if current.clients.first() is some(client) {
@@ -88,4 +92,5 @@ export mutation remove(user: User, edit db: State, seen: Seen<ShownPackage>) {
 
   seen.check_unchanged(current)
   db.packages.remove(id)
+  history.record(edit db, tx, Event { summary: "removed the package {current.details.name}" })
 }

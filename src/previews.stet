@@ -1,11 +1,12 @@
 // A default or a package's value is changed in two steps. A developer asks for a preview, and then
 // sends that same preview back to have it saved.
 import calls { CallError, Seen }
-import server/backend { User }
+import server/backend { Tx, User }
 import ../share/values { Value }
 import ./access
+import ./history { Event }
 import ./proposals { Effect, Proposal }
-import ./register { Setting }
+import ./register { Description, Setting }
 import ./state { State }
 
 pub data Preview {
@@ -38,9 +39,22 @@ pub fn preview(db: State, key: Str, proposal: Proposal) -> Preview {
   Preview { key, revision: setting.revision, replaces, proposal, is_change, effects }
 }
 
-export mutation save(user: User, edit db: State, seen: Seen<Preview>) {
+export mutation save(
+  user: User,
+  edit db: State,
+  edit tx: Tx,
+  seen: Seen<Preview>,
+  note: Description = "",
+) {
   access.permit(user, :change_settings)
   carry_out(edit db, seen.value)
+  reached = proposals.reached(seen.value.effects)
+  history.record(edit db, tx, Event {
+    summary: summary(db, seen.value),
+    note,
+    key: seen.value.key,
+    reached,
+  })
 }
 
 pub fn carry_out(edit db: State, seen: Preview) {
@@ -58,6 +72,20 @@ pub fn carry_out(edit db: State, seen: Preview) {
       db.settings.put(seen.key, Setting { ..setting, revision })
     }
   }
+}
+
+fn summary(db: State, saved: Preview) -> Text {
+  title = access.setting(db, saved.key).title
+  subject: Text = match saved.proposal {
+    :default(_) => "the default of {title}"
+    :package(proposed) => "{title} in {access.package(db, proposed.package_id).name}"
+  }
+
+  "changed {subject} from {quoted(saved.replaces)} to {quoted(saved.proposal.value())}"
+}
+
+fn quoted(value: Value?) -> Text {
+  if value is some(own) { "“{own.written()}”" } else { "the default" }
 }
 
 fn out_of_date() -> CallError {

@@ -41,6 +41,10 @@ pub fn Proposal.effects(self, db: State, key: Str, setting: Setting) -> List<Eff
   concerned.map(setup => @effect_on(db, setup, key, setting))
 }
 
+pub fn reached(effects: [Effect]) -> List<Named> {
+  effects.filter(effect => effect.outcome is :reached).map(effect => effect.client)
+}
+
 fn Proposal.concerns(self, setup: Setup) -> Bool {
   match self {
     :default(_) => true

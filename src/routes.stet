@@ -7,6 +7,7 @@ import ./calendar
 import ./clients
 import ./exceptions
 import ./final_values
+import ./history
 import ./moves
 import ./packages
 import ./people
@@ -30,6 +31,7 @@ pub fn add(edit router: backend.Router) {
   clients.add_routes(edit router)
   exceptions.add_routes(edit router)
   final_values.add_routes(edit router)
+  history.add_routes(edit router)
   moves.add_routes(edit router)
   packages.add_routes(edit router)
   people.add_routes(edit router)

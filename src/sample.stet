@@ -4,6 +4,7 @@ import server/backend { Tx, User }
 import ../share/values { Value }
 import ./access
 import ./calendar
+import ./history { Event }
 import ./people
 import ./register { Client, Exception, Package, Setting }
 import ./sample_rows { SampleClient }
@@ -41,6 +42,8 @@ export mutation load(user: User, edit db: State, edit tx: Tx) {
 
     db.clients.insert(tx.new_id(), client)
   }
+
+  history.record(edit db, tx, Event { summary: "loaded the sample agency" })
 }
 
 fn exceptions_of(

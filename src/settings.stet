@@ -1,9 +1,10 @@
 // The settings that the app has. Developers add them, describe them and remove them here.
 import calls { Edit, Seen }
 import fields { Fields }
-import server/backend { User }
+import server/backend { Tx, User }
 import ../share/values { Kind, Value }
 import ./access
+import ./history { Event }
 import ./register { Description, Key, Name, Setting }
 import ./state { State }
 
@@ -37,7 +38,7 @@ export query one(_: User, db: State, key: Text) -> ShownSetting {
 
 pub data NewSetting { key: Key, details: Details, default: Text }
 
-export mutation add(user: User, edit db: State, new: NewSetting) -> Text {
+export mutation add(user: User, edit db: State, edit tx: Tx, new: NewSetting) -> Text {
   access.permit(user, :change_settings)
   if db.settings.has(new.key) {
     fail calls.invalid("Another setting has that key.", field: "new.key")
@@ -46,16 +47,25 @@ export mutation add(user: User, edit db: State, new: NewSetting) -> Text {
   Details { title, description, kind } = new.details
   default = register.typed_value(kind, new.default, "new.default")
   db.settings.insert(new.key, Setting { title, description, kind, default })
+  summary: Text = "added the setting {title}, with the default “{default.written()}”"
+  history.record(edit db, tx, Event { summary, key: new.key })
   new.key
 }
 
-export mutation update(user: User, edit db: State, key: Text, change: Edit<Details>) -> Details {
+export mutation update(
+  user: User,
+  edit db: State,
+  edit tx: Tx,
+  key: Text,
+  change: Edit<Details>,
+) -> Details {
   saved = access.setting_to_change(db, user, key)
   details = change.over(Details(saved))
   Details { title, description, kind } = details
   check_allows(kind, saved.default, "The default")
   check_allows_overrides(db, key, kind)
   db.settings.put(key, Setting { ..saved, title, description, kind })
+  history.record(edit db, tx, Event { summary: "edited the setting {title}", key })
   details
 }
 
@@ -78,7 +88,7 @@ fn check_allows(kind: Kind, value: Value, holder: Str) {
 }
 
 // The packages' values go with the setting, since they're the developers' own. Exceptions aren't.
-export mutation remove(user: User, edit db: State, seen: Seen<ShownSetting>) {
+export mutation remove(user: User, edit db: State, edit tx: Tx, seen: Seen<ShownSetting>) {
   key = seen.value.key
   saved = access.setting_to_change(db, user, key)
   seen.check_unchanged(ShownSetting(key, saved))
@@ -93,4 +103,5 @@ export mutation remove(user: User, edit db: State, seen: Seen<ShownSetting>) {
   }
 
   db.settings.remove(key)
+  history.record(edit db, tx, Event { summary: "removed the setting {saved.title}", key })
 }

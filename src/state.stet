@@ -5,6 +5,7 @@ import server/saved_state
 import server/store
 import ../share/roles { Role }
 import ./changes
+import ./history { Entry, EntryIndexes }
 import ./register { Client, Package, Setting }
 
 // A form shows the message that follows each `where`.
@@ -18,6 +19,9 @@ pub type State {
   pub settings: store.Table<Text, Setting> = store.Table(),  // by key
   pub packages: store.Table<Text, Package> = store.Table(),  // by id
   pub clients: store.Table<Text, Client> = store.Table(),    // by id
+
+  // Entries are numbered from 0.
+  pub history: store.Table<Int, Entry, store.InMemory, EntryIndexes> = store.Table(),
 }
 
 pub State is store.Tables
@@ -43,7 +47,7 @@ pub State is saved_state.Stored {
   // shows that no mutation can break its rule, including any that's added later.
   fn rules(before: State, after: State, edit tx: saved_state.Tx) {
     // A new table won't compile until it's listed here, as a reminder to give it a rule.
-    State { names: _, settings: _, packages: _, clients: _ } = after
+    State { names: _, settings: _, packages: _, clients: _, history: _ } = after
     role = roles.with_rank(tx.role)
 
     tx.guard_rule(
@@ -74,6 +78,18 @@ pub State is saved_state.Stored {
       changes.signs_exceptions(before, after, tx.user_id),
     )
     proved require kept_authors
+
+    kept_previews = tx.keeps_rule(
+      "a new default is recorded with exactly the clients that it reaches",
+      changes.records_who_defaults_reach(before, after),
+    )
+    proved require kept_previews
+
+    kept_history = tx.keeps_rule(
+      "the history is never rewritten",
+      after.history.all_old_rows(before.history, _ => false),
+    )
+    proved require kept_history
   }
 
   // These run after every change too, and a new release tests them on the rows that it starts with.

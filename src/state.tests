@@ -1,7 +1,8 @@
 // These tests break each rule on purpose. The mutations never do, so nothing else would notice if a
 // rule were weakened or removed.
 import ../share/values { Range }
-import ./register { Exception }
+import ./history { Event }
+import ./register { Exception, Named }
 
 fn minutes(default: Int, most: Int = 60) -> Setting {
   kind = values.Kind.number(Range { least: 1, most })
@@ -9,11 +10,14 @@ fn minutes(default: Int, most: Int = 60) -> Setting {
 }
 
 // The timeout is 15 by default and 30 in Pro. Ola's bakery is on Pro, with an exception of 45.
+// Her cafe has neither.
 fn sample_state() -> State {
   var sample = State {}
   sample.settings.insert("timeout", minutes(15))
   sample.packages.insert("pro", Package { name: "Pro" })
   sample.clients.insert("bakery", Client { name: "Bakery", manager_id: "ola", package_id: "pro" })
+  sample.clients.insert("cafe", Client { name: "Cafe", manager_id: "ola" })
+  record(edit sample, 0, [])
   vary(edit sample, 30)
   except(edit sample, 45, "ola")
   sample
@@ -32,6 +36,11 @@ fn except(edit db: State, number: Int, author_id: Str, key: Str = "timeout") {
   }
 
   edit_bakery(edit db, client => { client.exceptions[key] = exception })
+}
+
+fn record(edit db: State, number: Int, reached: List<Named>) {
+  event = Event { summary: "changed it", key: "timeout", reached }
+  db.history.put(number, Entry { at: Moment.epoch(), author_id: "ada", event })
 }
 
 fn edit_bakery(edit db: State, change: fn(edit Client)) { _ = db.clients.update("bakery", change) }
@@ -107,4 +116,27 @@ test "a client's package exists" {
   lost = Client { name: "Gym", manager_id: none, package_id: "gone" }
   expect broken_rule("ada", :admin, db => db.clients.put("gym", lost)) == rule
   expect broken_rule("ada", :admin, db => db.packages.remove("pro")) == rule
+}
+
+test "a new default is recorded with exactly the clients that it reaches" {
+  rule = "a new default is recorded with exactly the clients that it reaches"
+  (cafe, bakery) = (Named { id: "cafe", name: "Cafe" }, Named { id: "bakery", name: "Bakery" })
+  expect broken_by_new_default([cafe]) == ""
+  expect broken_by_new_default([]) == rule
+  expect broken_by_new_default([bakery, cafe]) == rule
+  expect broken_rule("ada", :admin, db => db.settings.put("timeout", minutes(20))) == rule
+}
+
+fn broken_by_new_default(said_to_reach: List<Named>) -> Text {
+  broken_rule("ada", :admin, db => {
+    db.settings.put("timeout", minutes(20))
+    record(edit db, 1, said_to_reach)
+  })
+}
+
+test "the history is never rewritten" {
+  rule = "the history is never rewritten"
+  expect broken_rule("ada", :admin, db => db.history.remove(0)) == rule
+  expect broken_rule("ada", :admin, db => record(edit db, 0, [Named { id: "cafe", name: "Cafe" }]))
+    == rule
 }

@@ -7,6 +7,7 @@ import ./account_screen
 import ./change_screen
 import ./client_screen
 import ./clients_screen
+import ./history_views
 import ./package_screen
 import ./packages_screen
 import ./people_screen

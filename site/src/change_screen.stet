@@ -36,6 +36,7 @@ view ChangePackageValue(key: Text, id: Text) at "/settings/{key}/packages/{id}" 
 
 view ChangeForm(setting: ShownSetting, package: ShownPackage?, first: Text, may_save: Bool) {
   var typed = Draft.of(first)
+  var note = ""
   var follows_default = false
   live entered = setting.details.kind.parse(@typed.text())
   live heading = if package is some(varied) {
@@ -70,7 +71,13 @@ view ChangeForm(setting: ShownSetting, package: ShownPackage?, first: Text, may_
     }
   </div>
   if @proposal is some(proposal) {
-    <PreviewPanel key={proposal} setting_key={setting.key} proposal={proposal} may_save={may_save}/>
+    <PreviewPanel
+      key={proposal}
+      setting_key={setting.key}
+      proposal={proposal}
+      may_save={may_save}
+      note={edit @note}
+    />
   } else {
     <p class="empty">"Enter {setting.details.kind.description()} to see who it would reach."</p>
   }

@@ -3,16 +3,23 @@ import calls
 import router
 import extra/data_table { column }
 import widgets/dialog
+import widgets/tabs
 import ../../src/account
 import ../../src/clients { ShownClient }
 import ../../src/calendar
 import ../../src/final_values
 import ./client_forms { HandOverDialog, RenameDialog }
 import ./final_values_table { FinalValuesTable }
+import ./history_views { History }
 import ./layout { Shell }
 import ./move_dialog { MoveDialog }
 
-view ClientScreen(id: Text) at "/clients/{id}" in Shell {
+table Part | label: Str {
+  values   | "Values"
+  changes  | "Changes"
+}
+
+view ClientScreen(id: Text, edit part: Part = :values) at "/clients/{id}" in Shell {
   live me = await Server.account.me()
   live client = await Server.clients.one(id)
   live today = await Server.calendar.today()
@@ -25,12 +32,26 @@ view ClientScreen(id: Text) at "/clients/{id}" in Shell {
       <ClientButtons client={@client} is_admin={@me.allowed.has(:administer)}/>
     }
   </header>
-  <FinalValuesTable
-    rows={@rows}
-    today={@today}
-    first={column("title", "Setting", also_shows: ["key"])}
-    empty="There are no settings yet."
-  />
+  <tabs.Tabs
+    id="parts"
+    aria-label="Parts"
+    items={Part.all}
+    selected={@part}
+    on.select={@part = value}
+  >
+    view label(tab) { {tab.label} }
+  </tabs.Tabs>
+  <tabs.Panel id="parts" class="stack">
+    match @part {
+      :values => <FinalValuesTable
+        rows={@rows}
+        today={@today}
+        first={column("title", "Setting", also_shows: ["key"])}
+        empty="There are no settings yet."
+      />
+      :changes => <History subject={:client(id)}/>
+    }
+  </tabs.Panel>
 }
 
 view Summary(client: ShownClient) {

@@ -39,6 +39,9 @@ pub view Shell(children: view()) in Layout {
           <Icon name={icons.package}/>"Packages"
         </a>
         <a href="/clients" aria-current={current("clients")}><Icon name={icons.store}/>"Clients"</a>
+        <a href="/history" aria-current={current("history")}>
+          <Icon name={icons.scroll_text}/>"History"
+        </a>
         if @me.allowed.has(:administer) {
           <a href="/people" aria-current={current("people")}><Icon name={icons.users}/>"People"</a>
         }

@@ -5,12 +5,13 @@ import extra/data_table { column }
 import widgets/toasts
 import ../../src/previews { Preview }
 import ../../src/proposals { Effect, Outcome, Proposal }
+import ../../src/register { Description }
 import ./tables { Paging }
 import ./value_views { ValueChange, ValueText }
 
 // Other screens follow the register as it changes, but a preview holds still while it's being read.
 // If it falls behind, it says so, and the reader asks for the new one.
-pub view PreviewPanel(setting_key: Text, proposal: Proposal, may_save: Bool) {
+pub view PreviewPanel(setting_key: Text, proposal: Proposal, may_save: Bool, edit note: Text) {
   live current = Server.previews.of(setting_key, proposal)
   var shown: Preview? = none
   live is_out_of_date = @current is some(latest) and @shown != latest and not save.running
@@ -24,7 +25,8 @@ pub view PreviewPanel(setting_key: Text, proposal: Proposal, may_save: Bool) {
   action save(preview: Preview) {
     skip if running
 
-    await Server.previews.save(Seen.of(preview))
+    checked = Description.of(@note) else fail calls.invalid("Keep the note to 500 characters.")
+    await Server.previews.save(Seen.of(preview), checked)
     toasts.show("Saved. It reached {clients_with(preview, :reached)}.", kind: :success)
     @shown = none
     router.push("/settings/{setting_key}")
@@ -61,6 +63,11 @@ pub view PreviewPanel(setting_key: Text, proposal: Proposal, may_save: Bool) {
         "That's what it is already. Enter another value to see who it would reach."
       </p>
     } else {
+      <input
+        aria-label="Note for the history"
+        placeholder="Note for the history (optional)"
+        value={edit @note}
+      />
       <button class="primary">"Save, and change {clients_with(preview, :reached)}"</button>
     }
   </form>

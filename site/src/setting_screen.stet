@@ -3,17 +3,24 @@ import calls
 import router
 import extra/data_table { column }
 import widgets/dialog
+import widgets/tabs
 import ../../src/account
 import ../../src/calendar
 import ../../src/final_values
 import ../../src/packages { ShownPackage }
 import ../../src/settings { ShownSetting }
 import ./final_values_table { FinalValuesTable }
+import ./history_views { History }
 import ./layout { Shell }
 import ./setting_forms { EditSettingDialog }
 import ./value_views { ValueText }
 
-view SettingScreen(key: Text) at "/settings/{key}" in Shell {
+table Part | label: Str {
+  values   | "Every client"
+  changes  | "Changes"
+}
+
+view SettingScreen(key: Text, edit part: Part = :values) at "/settings/{key}" in Shell {
   live me = await Server.account.me()
   live setting = await Server.settings.one(key)
   live today = await Server.calendar.today()
@@ -31,12 +38,26 @@ view SettingScreen(key: Text) at "/settings/{key}" in Shell {
     if @may_change { <SettingButtons setting={@setting}/> }
   </header>
   <DefaultAndPackages setting={@setting} all_packages={@all_packages} may_change={@may_change}/>
-  <FinalValuesTable
-    rows={@rows}
-    today={@today}
-    first={column("client.name", "Client")}
-    empty="There are no clients yet."
-  />
+  <tabs.Tabs
+    id="parts"
+    aria-label="Parts"
+    items={Part.all}
+    selected={@part}
+    on.select={@part = value}
+  >
+    view label(tab) { {tab.label} }
+  </tabs.Tabs>
+  <tabs.Panel id="parts" class="stack">
+    match @part {
+      :values => <FinalValuesTable
+        rows={@rows}
+        today={@today}
+        first={column("client.name", "Client")}
+        empty="There are no clients yet."
+      />
+      :changes => <History subject={:setting(key)}/>
+    }
+  </tabs.Panel>
 }
 
 view DefaultAndPackages(setting: ShownSetting, all_packages: List<ShownPackage>, may_change: Bool) {

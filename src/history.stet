@@ -1,0 +1,64 @@
+// The record of who changed what, and why. It's only ever added to.
+import server/backend { Tx, User }
+import server/store
+import ./account
+import ./register { Named }
+import ./state { State }
+
+// `summary` follows its author's name, as in "added the client Kino". Names are as they were then.
+pub data Event {
+  summary: Text,
+  note: Text = "",
+  key: Text? = none,
+  client_id: Text? = none,
+  reached: List<Named>? = none,  // by a new default or package value
+}
+
+pub data Entry { at: Moment, author_id: Text, event: Event }
+
+pub data EntryIndexes { setting: store.Index<Text>, client: store.Index<Text> }
+
+pub EntryIndexes is store.Indexes<Int, Entry> {
+  fn add_keys(edit self, _number: Int, entry: Entry) {
+    if entry.event.key is some(key) { @setting.add(key) }
+    if entry.event.client_id is some(id) { @client.add(id) }
+    for client in entry.event.reached else [] { @client.add(client.id) }
+  }
+}
+
+pub fn record(edit db: State, tx: Tx, take event: Event) {
+  db.history.insert(db.history.size(), Entry { at: tx.now, author_id: tx.user_id, event })
+}
+
+pub type Subject = everything | setting(Text) | client(Text)
+
+pub data ShownEntry { key number: Int, at: Moment, author: Text, event: Event }
+
+// `older` is the cursor of the following page, if there is one.
+pub data HistoryPage { entries: List<ShownEntry>, older: Text? }
+
+const page_size = 30
+
+// Gives the newest first. The first page's cursor is "".
+export query page(_: User, db: State, subject: Subject, cursor: Text) -> HistoryPage {
+  match subject {
+    :everything => page_of(db, db.history.all(), cursor)
+    :setting(key) => page_of(db, db.history.all_with_key(it => it.setting, key), cursor)
+    :client(id) => page_of(db, db.history.all_with_key(it => it.client, id), cursor)
+  }
+}
+
+fn page_of<O: store.Order<Int, Entry, store.InMemory>>(
+  db: State,
+  take entries: store.Iter<Int, Entry, store.InMemory, O>,
+  cursor: Str,
+) -> HistoryPage {
+  found = entries.reversed().page(cursor, page_size, (number, entry) => ShownEntry {
+    number,
+    at: entry.at,
+    author: account.name_of(db, entry.author_id),
+    event: entry.event,
+  })
+
+  HistoryPage { entries: found.items, older: found.next }
+}
