@@ -53,3 +53,21 @@
 .history > li { align-items: start; flex-wrap: nowrap }
 .history q { display: block; font-style: italic; overflow-wrap: anywhere }
 .history time { flex: none; font-size: 0.875em }
+
+/* Tallies */
+.tally { display: flex; height: 0.5rem; overflow: hidden; border-radius: 1rem }
+.tally, .tally > span { background: var(--mark) }
+.tally-row { display: inline-flex; align-items: center; gap: 0.75rem }
+.tally-row .tally { width: clamp(3rem, 14vw, 12rem) }
+.tally-row .tally + span { min-width: 4.5em }
+.tally-row .badge { order: -1 }
+.legend { display: inline-flex; gap: 1rem; margin-inline: 0.5rem; color: var(--muted-foreground); font-size: 0.875em }
+.legend > span::before {
+  content: ""; display: inline-block; width: 0.7em; height: 0.7em; margin-inline-end: 0.4em;
+  border-radius: 50%; background: var(--mark);
+}
+
+/* The overview */
+.overview { display: grid; gap: 2.5rem; align-items: start; margin-top: 2rem }
+.overview > div { gap: 2.5rem }
+@media (width >= 70rem) { .overview { grid-template-columns: 3fr 2fr } }

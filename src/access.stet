@@ -55,6 +55,11 @@ pub fn may_change_client(user: User, saved: Client) -> Bool {
   role is :admin or (role is :manager and saved.manager_id == user.id)
 }
 
+// An account manager is only reminded of their own clients' reviews.
+pub fn is_reminded_of(user: User, saved: Client) -> Bool {
+  roles.with_rank(user.role) is not :manager or saved.manager_id == user.id
+}
+
 pub fn client_to_change(db: State, user: User, id: Str) -> Client {
   saved = client(db, id)
   if not may_change_client(user, saved) {

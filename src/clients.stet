@@ -21,7 +21,7 @@ pub data ShownClient is Fields {
 }
 
 export query list(user: User, db: State) -> List<ShownClient> {
-  setups.all(db).map(setup => shown(db, user, setup))
+  setups.by_name(db).map(setup => shown(db, user, setup))
 }
 
 export query one(user: User, db: State, id: Text) -> ShownClient {

@@ -48,6 +48,19 @@ export query of_setting(user: User, db: State, key: Text) -> List<FinalValue> {
   setups.by_name(db).map(setup => one(db, user, setup, key, setting))
 }
 
+// The exceptions that have a day for their review, soonest first.
+export query with_reviews(user: User, db: State) -> List<FinalValue> {
+  var found = List<(time.Date, FinalValue)>()
+  for setup in setups.by_name(db).filter(it => access.is_reminded_of(user, it.client)) {
+    for key, exception in setup.client.exceptions {
+      day = exception.review_on else continue
+      found.push((day, one(db, user, setup, key, access.setting(db, key))))
+    }
+  }
+
+  found.sorted_by(((day, _)) => day).map(((_, row)) => row)
+}
+
 pub fn one(db: State, user: User, setup: Setup, key: Str, setting: Setting) -> FinalValue {
   found = setup.layers(key, setting)
   FinalValue {

@@ -6,7 +6,9 @@ import ../share/values { Kind, Value }
 import ./access
 import ./history { Event }
 import ./register { Description, Key, Name, Setting }
+import ./setups
 import ./state { State }
+import ./tallies { Favorite, Tally }
 
 // All of a setting but its key and its default.
 pub data Details { title: Name, description: Description = "", kind: Kind = :switch }
@@ -15,15 +17,26 @@ fn Details.new(setting: Setting) -> Details {
   Details { title: setting.title, description: setting.description, kind: setting.kind }
 }
 
-pub data ListedSetting is Fields { key: Text, title: Text, default: Value }
+pub data ListedSetting is Fields {
+  key: Text,
+  title: Text,
+  default: Value,
+  tally: Tally,
+  favorite: Favorite?,
+}
 
 export query list(_: User, db: State) -> List<ListedSetting> {
-  var listed = List<ListedSetting>()
-  for key, setting in db.settings.all().to_map() {
-    listed.push(ListedSetting { key, title: setting.title, default: setting.default })
-  }
-
-  listed
+  everyone = setups.all(db)
+  db.settings.all().to_list().map(((key, setting)) => {
+    clients = everyone.map(setup => setup.layers(key, setting))
+    ListedSetting {
+      key,
+      title: setting.title,
+      default: setting.default,
+      tally: tallies.of(clients),
+      favorite: tallies.favorite(clients),
+    }
+  })
 }
 
 pub data ShownSetting { key: Text, details: Details, default: Value }

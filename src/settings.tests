@@ -8,14 +8,14 @@ with scenarios
 
 test "a new register has no settings" with test_tabs {
   play(() => {
-    tab = signed_in("admin").open_tab("/")
+    tab = signed_in("admin").open_tab("/settings")
     expect tab.has_text(css("main"), "There are no settings yet.")
   })
 }
 
 test "a developer adds a setting with options, edits it and removes it" with test_tabs {
   at_agency(team => {
-    tab = team.darek.open_tab("/")
+    tab = team.darek.open_tab("/settings")
     tab.click("New setting")
     tab.type("Key", "app.language")
     tab.type("Title", "Language")
@@ -40,7 +40,7 @@ test "a developer adds a setting with options, edits it and removes it" with tes
 
 test "a new setting's mistakes are explained beside their fields" with test_tabs {
   at_agency(team => {
-    tab = team.darek.open_tab("/")
+    tab = team.darek.open_tab("/settings")
     tab.click("New setting")
     tab.type("Key", "Time out")
     tab.type("Title", "Delay")
@@ -68,8 +68,8 @@ test "a setting has to go on allowing its default" {
 
 test "an account manager sees the settings, but can't change them" with test_tabs {
   at_agency(team => {
-    tab = team.ola.open_tab("/")
-    expect rows(tab) == ["BLIK pay.blik | Off", "Timeout timeout | 15"]
+    tab = team.ola.open_tab("/settings")
+    expect rows(tab) == ["BLIK pay.blik | Off | 0 of 4", "Timeout timeout | 15 | 0 of 4"]
     expect not tab.is_visible("New setting")
     tab.click("BLIK")
     expect not tab.is_visible("Edit") and not tab.is_visible("Remove")

@@ -34,7 +34,10 @@ pub view Shell(children: view()) in Layout {
     <header>
       <a class="brand" href="/"><Icon name={icons.layers}/>"Settings register"</a>
       <nav>
-        <a href="/" aria-current={current("")}><Icon name={icons.sliders_horizontal}/>"Settings"</a>
+        <a href="/" aria-current={current("")}><Icon name={icons.gauge}/>"Overview"</a>
+        <a href="/settings" aria-current={current("settings")}>
+          <Icon name={icons.sliders_horizontal}/>"Settings"
+        </a>
         <a href="/packages" aria-current={current("packages")}>
           <Icon name={icons.package}/>"Packages"
         </a>

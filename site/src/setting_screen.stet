@@ -98,7 +98,7 @@ view SettingButtons(setting: ShownSetting) {
       is_destructive: true,
     ) {
       await Server.settings.remove(@decision.seen)
-      router.push("/")
+      router.push("/settings")
     }
   }
 

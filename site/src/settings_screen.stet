@@ -1,17 +1,20 @@
 // Every setting, with its default.
-import extra/data_table { column, DataTable }
+import extra/data_table { column }
 import ../../src/account
 import ../../src/settings
 import ./layout { Shell }
 import ./setting_forms { NewSettingDialog }
+import ./tables { Paging }
+import ./tally_views { Legend, TallyBar }
 import ./value_views { SettingLink, ValueText }
 
-view SettingsScreen() at "/" in Shell {
+view SettingsScreen() at "/settings" in Shell {
   live me = await Server.account.me()
   live listed = await Server.settings.list()
   live columns = [
     column("title", "Setting", also_shows: ["key"]),
     column("default", "Default", sortable: false, cell_class: "wrap"),
+    column("tally.overriding", "Overridden by", searchable: false),
   ]
   live table = data_table.table(@listed, setting => setting.key, @columns)
   var is_adding = false
@@ -26,13 +29,22 @@ view SettingsScreen() at "/" in Shell {
       <button class="primary" on.click={@is_adding = true}>"New setting"</button>
     }
   </header>
-  <DataTable table={@table} label="All settings" empty="There are no settings yet.">
+  <data_table.Toolbar table={@table}><Legend/></data_table.Toolbar>
+  <data_table.Table table={@table} label="All settings" empty="There are no settings yet.">
     view cell(setting, field) {
       match field {
         "title" => <SettingLink setting_key={setting.key} title={setting.title}/>
-        else => <ValueText value={setting.default}/>
+        "default" => <ValueText value={setting.default}/>
+        else => <span class="tally-row">
+          <TallyBar tally={setting.tally}/>
+          <span>"{setting.tally.overriding} of {setting.tally.clients}"</span>
+          if setting.tally.is_mostly_overridden {
+            <span class="badge primary">"Most clients"</span>
+          }
+        </span>
       }
     }
-  </DataTable>
+  </data_table.Table>
+  <Paging table={@table}/>
   if @is_adding { <NewSettingDialog on.close={@is_adding = false}/> }
 }

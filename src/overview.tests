@@ -1,0 +1,65 @@
+import calls { Edit }
+import test_tabs { css }
+import time
+import server/scenarios { becomes_true, wait }
+import ./account { signed_in }
+import ./agency { at_agency, change, except, pro_timeout, rows }
+import ./exceptions
+import ./final_values { Terms }
+import ./main { play }
+import ./people
+
+with scenarios, test_tabs
+
+test "a default is pointed out once more than half of the clients override it" {
+  at_agency(team => {
+    change(team.darek, "timeout", pro_timeout(team, 30))
+    tab = team.darek.open_tab("/")
+    expect tab.is_visible("None. Every default reaches at least half of the clients.")
+
+    except(team.ola, team.bistro, "timeout", "5")
+    expect becomes_true(5s, () => tab.is_visible("3 of 4 override it"))
+    expect tab.texts(css(".stats dd")) == ["4", "2", "1"]
+    expect tab.texts(css(".overridden p")) == ["The default is 15, but 30 is used by 2 clients."]
+    expect tab.attribute(css(".tally .from-exception"), "style")?.contains("25%") == true
+    expect tab.attribute(css(".tally .from-package"), "style")?.contains("50%") == true
+
+    wait(1s)
+    tab.click("Preview that as the default")
+    expect rows(tab, ".outcome-reached") == ["Zoo | 15 → 30 | Piotr"]
+    tab.click("Settings")
+    expect rows(tab)
+      == ["BLIK pay.blik | Off | 0 of 4", "Timeout timeout | 15 | 3 of 4 Most clients"]
+  })
+}
+
+test "a manager is reminded of their own clients' reviews, and an admin of everyone's" {
+  at_agency(team => {
+    for (client, day) in [(team.apteka, "03"), (team.bistro, "02"), (team.zoo, "01")] {
+      terms = Terms { typed: "On", reason: "A trial", review_on: time.Date.parse("2027-03-{day}") }
+      _ = team.admin.send(Server.exceptions.save(client, "pay.blik", Edit<Terms?>.of(none, terms)))
+    }
+
+    wait(24h)
+    tab = team.ola.open_tab("/")
+    expect tab.texts(css(".own a")) == ["Apteka", "Bistro"]
+    expect tab.texts(css(".due li")) == ["Bistro: BLIK is On A trial Mar 2, 2027"]
+    expect team.admin.open_tab("/").texts(css(".due a")) == ["Zoo", "Bistro"]
+  })
+}
+
+test "an admin is shown the clients of a manager who has left" {
+  at_agency(team => {
+    team.admin.send(Server.people.set_disabled(team.piotr.send(Server.account.me()).id, true))
+    expect team.admin.open_tab("/").texts(css(".unmanaged a")) == ["Kino", "Zoo"]
+  })
+}
+
+test "an empty register offers its admin the sample" {
+  play(() => {
+    tab = signed_in("admin").open_tab("/")
+    tab.click("Load a sample agency")
+    expect tab.texts(css(".stats dd")) == ["12", "10", "14"]
+    expect tab.texts(css(".overridden h3")) == ["BLIK payments"]
+  })
+}
