@@ -71,3 +71,11 @@
 .overview { display: grid; gap: 2.5rem; align-items: start; margin-top: 2rem }
 .overview > div { gap: 2.5rem }
 @media (width >= 70rem) { .overview { grid-template-columns: 3fr 2fr } }
+
+/* The matrix */
+main:has(.matrix) { max-width: none }
+.matrix { max-height: calc(100dvh - 13rem) }
+.matrix-tools > input { width: 14rem }
+.matrix-cell { display: inline-grid; width: max-content; max-width: 16rem; margin-inline: -0.5rem; padding: 0.2rem 0.5rem; border-radius: 0.4rem; line-height: 1.25; white-space: normal }
+.matrix-cell:not(.from-default) { background: var(--tint); color: var(--ink); font-weight: 600 }
+.matrix-cell small { color: inherit; font-size: 0.75em; font-weight: 400 }

@@ -22,6 +22,7 @@ test "each route keeps users apart" with scenarios {
     :shared_input("/_calls/exceptions/*", "key"),
     :shared("/_calls/moves/preview"),
     :shared("/_calls/history/page"),
+    :shared("/_calls/matrix/page"),
     :shared("/_calls/settings/*"),
     :shared("/_calls/previews/*"),
     :shared("/_calls/clients/list"),

@@ -8,6 +8,7 @@ import ./clients
 import ./exceptions
 import ./final_values
 import ./history
+import ./matrix
 import ./moves
 import ./packages
 import ./people
@@ -32,6 +33,7 @@ pub fn add(edit router: backend.Router) {
   exceptions.add_routes(edit router)
   final_values.add_routes(edit router)
   history.add_routes(edit router)
+  matrix.add_routes(edit router)
   moves.add_routes(edit router)
   packages.add_routes(edit router)
   people.add_routes(edit router)

@@ -8,6 +8,7 @@ import ./change_screen
 import ./client_screen
 import ./clients_screen
 import ./history_views
+import ./matrix_screen
 import ./overview_screen
 import ./package_screen
 import ./packages_screen

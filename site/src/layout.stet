@@ -42,6 +42,7 @@ pub view Shell(children: view()) in Layout {
           <Icon name={icons.package}/>"Packages"
         </a>
         <a href="/clients" aria-current={current("clients")}><Icon name={icons.store}/>"Clients"</a>
+        <a href="/matrix" aria-current={current("matrix")}><Icon name={icons.table}/>"Matrix"</a>
         <a href="/history" aria-current={current("history")}>
           <Icon name={icons.scroll_text}/>"History"
         </a>
