@@ -23,6 +23,7 @@ test "each route keeps users apart" with scenarios {
     :shared("/_calls/moves/preview"),
     :shared("/_calls/history/page"),
     :shared("/_calls/matrix/page"),
+    :shared("/_calls/build_file/of_client"),
     :shared("/_calls/settings/*"),
     :shared("/_calls/previews/*"),
     :shared("/_calls/clients/list"),

@@ -3,6 +3,7 @@ import server/backend
 import server/http
 import ./account
 import ./account_mail
+import ./build_file
 import ./calendar
 import ./clients
 import ./exceptions
@@ -28,6 +29,7 @@ pub fn config() -> http.Config {
 // A file's add_routes serves its queries and mutations.
 pub fn add(edit router: backend.Router) {
   account.add_routes(edit router)
+  build_file.add_routes(edit router)
   calendar.add_routes(edit router)
   clients.add_routes(edit router)
   exceptions.add_routes(edit router)

@@ -1,11 +1,14 @@
 // One client: its final value for each setting, and where that comes from.
+import browser
 import calls
 import router
+import extra/code_view
 import extra/data_table { column }
 import widgets/dialog
 import widgets/tabs
 import ../../src/account
 import ../../src/clients { ShownClient }
+import ../../src/build_file
 import ../../src/calendar
 import ../../src/final_values
 import ./client_forms { HandOverDialog, RenameDialog }
@@ -17,6 +20,7 @@ import ./move_dialog { MoveDialog }
 table Part | label: Str {
   values   | "Values"
   changes  | "Changes"
+  json     | "JSON"
 }
 
 view ClientScreen(id: Text, edit part: Part = :values) at "/clients/{id}" in Shell {
@@ -49,6 +53,7 @@ view ClientScreen(id: Text, edit part: Part = :values) at "/clients/{id}" in She
         first={column("title", "Setting", also_shows: ["key"])}
         empty="There are no settings yet."
       />
+      :json => <BuildFile client={@client}/>
       :changes => <History subject={:client(id)}/>
     }
   </tabs.Panel>
@@ -67,6 +72,19 @@ view Summary(client: ShownClient) {
       "It has no account manager."
     }
   </p>
+}
+
+view BuildFile(client: ShownClient) {
+  live file = Server.build_file.of_client(client.id)
+  live name = "{client.name}.json"
+
+  text = @file else return
+
+  <div class="row">
+    <p class="muted">"Its final values, ready for its build of the app."</p>
+    <button class="end" on.click={Files.download(File([text], @name))}>"Download"</button>
+  </div>
+  <code_view.Code text={text} title={@name}/>
 }
 
 type Form = rename | hand_over | move
