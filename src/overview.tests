@@ -63,3 +63,17 @@ test "an empty register offers its admin the sample" {
     expect tab.texts(css(".overridden h3")) == ["BLIK payments"]
   })
 }
+
+test "Find goes to a client by its name, and to a setting by its key" {
+  at_agency(team => {
+    tab = team.ola.open_tab("/")
+    tab.click("Find")
+    tab.type(css("dialog input"), "kin")
+    tab.press("enter")
+    expect tab.address() == "/clients/{team.kino}"
+    tab.press("ctrl+k")
+    tab.type(css("dialog input"), "pay.")
+    tab.press("enter")
+    expect tab.address() == "/settings/pay.blik"
+  })
+}

@@ -4,9 +4,11 @@ import icons { Icon }
 import router
 import widgets/dialog
 import widgets/menus
+import widgets/shortcuts
 import widgets/toasts
 import widgets/tooltips
 import ../../src/account { Me }
+import ./quick_find { QuickFind }
 import ./sign_in { SignInAgain }
 
 // Goes around every screen.
@@ -24,13 +26,20 @@ pub view Layout(children: view()) {
 // Goes around the screens for someone who can't sign in yet.
 pub view Doorstep(children: view()) in Layout { <main class="flow narrow">children()</main> }
 
+const find = shortcuts.Command { id: 0, label: "Find", keys: "mod+k" }
+
 // Goes around the screens that need an account.
 pub view Shell(children: view()) in Layout {
   live me = await Server.account.me()
+  var listener = shortcuts.Listener()
+  var is_finding = false
 
   task live { await Server.follow_changes() }
 
-  <div class="shell side">
+  <div
+    class="shell side"
+    on.keydown={if @listener.press(event, [find]) is not none { @is_finding = true }}
+  >
     <header>
       <a class="brand" href="/"><Icon name={icons.layers}/>"Settings register"</a>
       <nav>
@@ -50,10 +59,17 @@ pub view Shell(children: view()) in Layout {
           <a href="/people" aria-current={current("people")}><Icon name={icons.users}/>"People"</a>
         }
       </nav>
-      <div class="row"><AccountMenu me={@me}/></div>
+      <div class="row">
+        <button class="ghost" aria-label="Find" on.click={@is_finding = true}>
+          <Icon name={icons.search}/>
+          <span class="wide-only">"Find " <shortcuts.KeyCaps keys={find.keys}/></span>
+        </button>
+        <AccountMenu me={@me}/>
+      </div>
     </header>
     <main class="flow">children()</main>
   </div>
+  if @is_finding { <QuickFind on.close={@is_finding = false}/> }
   <dialog.ConfirmDialog/>
   <toasts.ToastList/>
   <tooltips.Tooltips/>
