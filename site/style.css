@@ -1,6 +1,15 @@
 @import "stet/look";
 
-@palette { color: #3f4fb8; gray: cool }
+@palette { color: #3f4fb8 }
+
+/* The frame */
+.account .titled > * { max-width: 9rem; overflow: hidden; text-overflow: ellipsis }
+.shell > header > .row { flex-wrap: wrap }
+.shell > header > .row > button { flex-grow: 1; justify-content: start; padding-inline: 0.5rem }
+:is(td, h2, h3) a:not(:hover) { text-decoration: none }
+td a { font-weight: 500 }
+.list small { white-space: normal }
+.list:empty { display: none }
 
 /* Signing in */
 .sign-in { width: 100%; max-width: 24rem; margin: 12vh auto 0 }
@@ -14,6 +23,7 @@
 
 /* Forms */
 .short-form { max-width: 28rem }
+label[for] { margin-bottom: 0.375rem }
 .form-dialog { width: 34rem }
 
 /* A name, with a line of detail under it */
@@ -21,37 +31,84 @@
 .titled > :first-child { font-weight: 500 }
 .titled small { color: var(--muted-foreground); font-weight: 400 }
 
-.cards { display: grid; gap: 1rem; grid-template-columns: repeat(auto-fill, minmax(min(18rem, 100%), 1fr)) }
-.cards > .card { align-content: start; justify-content: stretch }
+.cards {
+  display: grid;
+  gap: 1rem;
+  grid-template-columns: repeat(auto-fill, minmax(min(18rem, 100%), 1fr));
+}
+.cards > .card { gap: 0.5rem; align-content: start; justify-content: stretch }
 
 /* Values */
-.value { display: inline-flex; align-items: center; gap: 0.4em; font-variant-numeric: tabular-nums; overflow-wrap: anywhere }
-.swatch { flex: none; width: 1em; height: 1em; border-radius: 0.25em; box-shadow: inset 0 0 0 1px #8886 }
-.key { padding: 0; border: 0; background: none; font-family: var(--font-mono, ui-monospace, monospace) }
+.value { font-variant-numeric: tabular-nums; overflow-wrap: anywhere }
+.value .swatch { margin-inline-end: 0.35em; vertical-align: -0.14em }
+.swatch {
+  display: inline-block; flex: none; width: 1em; height: 1em;
+  border-radius: 0.25em; box-shadow: inset 0 0 0 1px #8886;
+}
+.key {
+  padding: 0;
+  border: 0;
+  background: none;
+  font-family: var(--font-mono, ui-monospace, monospace);
+}
 .why { display: grid; line-height: 1.35; overflow-wrap: anywhere }
 .row-buttons { display: flex; justify-content: end }
 .why small:not(.danger) { color: var(--muted-foreground) }
 
 /* Each source has one color, wherever it's shown. */
-.from-default { --tint: var(--secondary); --ink: var(--muted-foreground); --mark: light-dark(#c3c8d4, #565c6b) }
-.from-package { --tint: light-dark(#d9f1f0, #12403f); --ink: light-dark(#0b5f5c, #8fe0da); --mark: #2aa39c }
-.from-exception { --tint: light-dark(#fdeccb, #4a3410); --ink: light-dark(#7d4a00, #f7cd84); --mark: #e39a22 }
+.from-default, .outcome-unchanged {
+  --tint: var(--secondary);
+  --ink: var(--muted-foreground);
+  --mark: light-dark(#c3c8d4, #565c6b);
+}
+.from-package, .outcome-held_by_package {
+  --tint: light-dark(#d9f1f0, #12403f);
+  --ink: light-dark(#0b5f5c, #8fe0da);
+  --mark: #2aa39c;
+}
+.from-exception, .outcome-opted_out {
+  --tint: light-dark(#fdeccb, #4a3410);
+  --ink: light-dark(#7d4a00, #f7cd84);
+  --mark: #e39a22;
+}
 .badge[class*=from-] { background: var(--tint); color: var(--ink) }
 
-.layers .follows { color: var(--muted-foreground); font-size: 1rem; font-weight: 400; letter-spacing: 0 }
+.layers { margin-bottom: 2rem }
+.layers .value { font-size: 1.375rem }
+.layers .follows {
+  color: var(--muted-foreground);
+  font-size: 1rem;
+  font-weight: 400;
+  letter-spacing: 0;
+}
 
 /* Previews */
-.preview { gap: 2rem }
+.preview { gap: 2rem; margin-top: 2rem }
+.outcome-reached { --mark: var(--primary) }
+.preview .stats > div { border-top: 4px solid var(--mark) }
+.preview .stats > div:not(.outcome-reached) dd { color: var(--muted-foreground) }
+.preview section { gap: 0.5rem; padding: 0; border: 0 }
+.preview h2 { padding-inline-start: 0.6rem; border-inline-start: 4px solid var(--mark) }
 .preview.out-of-date { opacity: 0.5 }
 .save-bar {
   position: sticky; bottom: 0; z-index: 2; display: flex; flex-flow: row wrap; align-items: center; gap: 0.75rem;
   max-width: none; padding-block: 1rem; border-top: 1px solid var(--border); background: var(--background);
 }
+/* On a phone, the bar sits above the navigation. */
+@media (width < 48rem) { .save-bar { bottom: 3.5rem } }
 .save-bar > :first-child:not(button) { flex: 1 1 18rem }
 
 /* The history */
 .history > li { align-items: start; flex-wrap: nowrap }
 .history q { display: block; font-style: italic; overflow-wrap: anywhere }
+.history details {
+  margin: 0;
+  padding: 0;
+  border: 0;
+  color: var(--muted-foreground);
+  font-size: 0.9em;
+}
+.history summary { justify-content: start; min-height: 0; padding: 0; font-weight: 400 }
 .history time { flex: none; font-size: 0.875em }
 
 /* Tallies */
@@ -61,7 +118,13 @@
 .tally-row .tally { width: clamp(3rem, 14vw, 12rem) }
 .tally-row .tally + span { min-width: 4.5em }
 .tally-row .badge { order: -1 }
-.legend { display: inline-flex; gap: 1rem; margin-inline: 0.5rem; color: var(--muted-foreground); font-size: 0.875em }
+.legend {
+  display: inline-flex;
+  gap: 1rem;
+  margin-inline: 0.5rem;
+  color: var(--muted-foreground);
+  font-size: 0.875em;
+}
 .legend > span::before {
   content: ""; display: inline-block; width: 0.7em; height: 0.7em; margin-inline-end: 0.4em;
   border-radius: 50%; background: var(--mark);
@@ -76,6 +139,15 @@
 main:has(.matrix) { max-width: none }
 .matrix { max-height: calc(100dvh - 13rem) }
 .matrix-tools > input { width: 14rem }
-.matrix-cell { display: inline-grid; width: max-content; max-width: 16rem; margin-inline: -0.5rem; padding: 0.2rem 0.5rem; border-radius: 0.4rem; line-height: 1.25; white-space: normal }
+.matrix-cell {
+  display: inline-grid;
+  width: max-content;
+  max-width: 16rem;
+  margin-inline: -0.5rem;
+  padding: 0.2rem 0.5rem;
+  border-radius: 0.4rem;
+  line-height: 1.25;
+  white-space: normal;
+}
 .matrix-cell:not(.from-default) { background: var(--tint); color: var(--ink); font-weight: 600 }
 .matrix-cell small { color: inherit; font-size: 0.75em; font-weight: 400 }

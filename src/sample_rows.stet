@@ -22,7 +22,7 @@ pub const settings: List<(Key, Name, Kind, Text, Description)> = [
     "Counted before discounts.",
   ),
   ("orders.lockers", "Parcel lockers", :switch, "On", "Offers lockers at checkout."),
-  ("payments.blik", "BLIK payments", :switch, "Off", "Takes six-digit BLIK codes."),
+  ("payments.blik", "BLIK payments", :switch, "Off", "Lets users pay with a six-digit code."),
   ("payments.gateway", "Payment gateway", :choice(["PayU", "Przelewy24", "Tpay"]), "PayU", ""),
   ("push.weekly_limit", "Promotions a week", up_to(21), "3", "Caps marketing notifications."),
   ("session.minutes", "Session timeout (min)", up_to(480), "30", "Signs an idle user out."),

@@ -1,5 +1,6 @@
 // Where a new default, or a package's value, is tried out before it's saved.
 import editing { Draft }
+import ../../share/values { Value }
 import ../../src/account
 import ../../src/packages { ShownPackage }
 import ../../src/proposals { PackageValue, Proposal }
@@ -24,14 +25,17 @@ view ChangePackageValue(key: Text, id: Text) at "/settings/{key}/packages/{id}" 
   live me = await Server.account.me()
   live setting = await Server.settings.one(key)
   live package = await Server.packages.one(id)
-  live own = @package.variations.first_where(variation => variation.key == key)?.value
 
   <ChangeForm
     setting={@setting}
     package={@package}
-    first={(@own else @setting.default).written()}
+    first={(value_in(@package, key) else @setting.default).written()}
     may_save={@me.allowed.has(:change_settings)}
   />
+}
+
+fn value_in(package: ShownPackage, key: Str) -> Value? {
+  package.variations.first_where(variation => variation.key == key)?.value
 }
 
 view ChangeForm(setting: ShownSetting, package: ShownPackage?, first: Text, may_save: Bool) {
@@ -59,6 +63,9 @@ view ChangeForm(setting: ShownSetting, package: ShownPackage?, first: Text, may_
       <p>
         <a href="/settings/{setting.key}">{setting.details.title}</a>
         ", whose default is " <strong><ValueText value={setting.default}/></strong> "."
+        if package is some(varied) and value_in(varied, setting.key) is some(own) {
+          " In {varied.details.name} it's now " <strong><ValueText value={own}/></strong> "."
+        }
       </p>
     </hgroup>
   </header>

@@ -2,11 +2,13 @@
 import editing { Draft }
 import router
 import ../../src/clients { ShownClient }
-import ../../src/packages
+import ../../src/packages { ShownPackage }
 import ../../src/people
 import ./forms { Field, FormButtons, FormDialog }
 
 pub view NewClientDialog(on.close) {
+  live listed = Server.packages.list()
+
   <FormDialog title="Add a client" on.close={on.close()}>
     <form
       on.submit={
@@ -15,17 +17,17 @@ pub view NewClientDialog(on.close) {
       }
     >
       <Field label="Name" name="name" required autocomplete="off"/>
-      <label>"Its package" <select name="package_id"><PackageOptions/></select></label>
+      <label>
+        "Its package" <select name="package_id"><PackageOptions listed={@listed else []}/></select>
+      </label>
       <FormButtons save="Add client" on.cancel={on.close()}/>
     </form>
   </FormDialog>
 }
 
-pub view PackageOptions() {
-  live listed = Server.packages.list()
-
+pub view PackageOptions(listed: [ShownPackage]) {
   <option value="">"No package"</option>
-  for package in @listed else [] {
+  for package in listed {
     <option value={package.id}>{package.details.name}</option>
   }
 }

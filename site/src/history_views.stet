@@ -2,6 +2,7 @@
 import avatar { Avatar }
 import widgets/relative_time { RelativeTime }
 import ../../src/history { ShownEntry, Subject }
+import ../../src/register { Named }
 import ./layout { Shell }
 
 view HistoryScreen() at "/history" in Shell {
@@ -36,15 +37,20 @@ pub view Entries(entries: [ShownEntry]) {
         <div>
           <p><strong>{entry.author}</strong> " {entry.event.summary}"</p>
           if not entry.event.note.is_blank() { <q>{entry.event.note}</q> }
-          if entry.event.reached is some(reached) {
-            names = reached.map(client => client.name).join(", ")
-            <small>
-              if reached.is_empty() { "It reached nobody." } else { "It reached {names}." }
-            </small>
-          }
+          if entry.event.reached is some(reached) { <Reached clients={reached}/> }
         </div>
         <RelativeTime at={entry.at} is_past={true} class="muted"/>
       </li>
     }
   </ul>
+}
+
+view Reached(clients: [Named]) {
+  live names = clients.map(client => client.name).join(", ")
+
+  match clients.size {
+    0 => <small>"It reached nobody."</small>
+    1..=4 => <small>"It reached {@names}."</small>
+    else => <details><summary>"It reached {clients.size} clients"</summary> {@names}</details>
+  }
 }

@@ -83,7 +83,9 @@ view AccountMenu(me: Me) {
   <menus.Menu aria-label="Your account" class="ghost account">
     view label() {
       <Avatar name={me.name}/>
-      <span class="titled wide-only"><span>{me.name}</span><small>{me.role.label}</small></span>
+      <span class="wide-only">
+        <span class="titled"><span>{me.name}</span><small>{me.role.label}</small></span>
+      </span>
     }
     <menus.MenuLink href="/account">"Change your password"</menus.MenuLink>
     <menus.MenuItem on.click={Server.sign_out("/")}>"Sign out"</menus.MenuItem>

@@ -2,16 +2,22 @@
 import calls
 import ../../src/clients { ShownClient }
 import ../../src/moves { Move }
+import ../../src/packages
 import ./client_forms { PackageOptions }
 import ./forms { FormButtons, FormDialog }
 import ./value_views { ValueChange, ValueText }
 
 pub view MoveDialog(client: ShownClient, on.close) {
+  live listed = Server.packages.list()
   var chosen: Text = client.package?.id else ""
   live move = Server.moves.preview(client.id, if @chosen.is_empty() { none } else { @chosen })
 
   <FormDialog title="Move {client.name}" on.close={on.close()}>
-    <label>"To package" <select value={edit @chosen}><PackageOptions/></select></label>
+    if @listed is some(listed) {
+      <label>
+        "To package" <select value={edit @chosen}><PackageOptions listed={listed}/></select>
+      </label>
+    }
     if @move.failure is some(refusal) { <p class="alert danger">{refusal.message}</p> }
     if @move is some(move) {
       <MoveForm key={@chosen} move={move} on.close={on.close()}/>

@@ -10,7 +10,7 @@ import ../../src/sample
 import ../../src/settings { ListedSetting }
 import ./history_views { Entries }
 import ./layout { Shell }
-import ./tally_views { TallyBar }
+import ./tally_views { Legend, TallyBar }
 import ./value_views { ValueText }
 
 view OverviewScreen() at "/" in Shell {
@@ -70,7 +70,10 @@ view FirstSteps(me: Me) {
 
 view Overridden(found: List<ListedSetting>) {
   <section class="stack overridden">
-    <h2>"Defaults that most clients override"</h2>
+    <div class="row">
+      <h2>"Defaults that most clients override"</h2>
+      if not found.is_empty() { <span class="end"><Legend/></span> }
+    </div>
     if found.is_empty() {
       <p class="muted">"None. Every default reaches at least half of the clients."</p>
     }

@@ -39,7 +39,7 @@ pub view PreviewPanel(setting_key: Text, proposal: Proposal, may_save: Bool, edi
   <div class="preview stack" class.out-of-date={@is_out_of_date}>
     <dl class="stats">
       for outcome in Outcome.all {
-        <div>
+        <div class="outcome-{outcome.name}">
           <dt>{heading(outcome)}</dt>
           <dd>"{preview.effects.count(effect => effect.outcome == outcome)}"</dd>
         </div>
@@ -97,16 +97,18 @@ table heading(outcome: Outcome) -> Str {
 }
 
 view Effects(outcome: Outcome, effects: List<Effect>) {
+  // The widths line the tables up with one another.
   live columns = [
-    column("client.name", "Client"),
+    column("client.name", "Client", width: 200, cell_class: "wrap"),
     column(
       "after",
       if outcome is :reached { "Change" } else { "Keeps" },
       sortable: false,
+      width: 240,
       cell_class: "wrap",
     ),
-    column("package", "Package"),
-    column("manager", "Account manager"),
+    column("package", "Package", width: 120),
+    column("manager", "Account manager", width: if outcome is :opted_out { 160 } else { none }),
     column("reason", "Reason", hidden: outcome is not :opted_out, cell_class: "wrap"),
   ]
   live table =
