@@ -5,6 +5,7 @@ import server/backend { Tx, User }
 import ../share/values { Value }
 import ./access
 import ./history { Event }
+import ./promises { came_true, value_for, has_exception }
 import ./proposals { Effect, Proposal }
 import ./register { Description, Setting }
 import ./state { State }
@@ -58,6 +59,32 @@ export mutation save(
 }
 
 pub fn carry_out(edit db: State, seen: Preview) {
+  // Nothing is saved from a preview that has gone out of date.
+  claim if succeeds { preview(old db, seen.key, seen.proposal) == seen }
+
+  // Each client that it listed gets what it said, and no other client's value changes.
+  claim if succeeds {
+    every effect in seen.effects { came_true(effect, old db, db, seen.key) }
+  }
+
+  claim if succeeds {
+    every id: Text {
+      seen.effects.any(effect => effect.client.id == id)
+        or value_for(db, id, seen.key) == value_for(old db, id, seen.key)
+    }
+  }
+
+  // It never harms a client that has opted out, or disturbs another setting.
+  claim if succeeds {
+    every id: Text {
+      every key: Text {
+        if key != seen.key or has_exception(old db, id, key) {
+          value_for(db, id, key) == value_for(old db, id, key)
+        }
+      }
+    }
+  }
+
   if preview(db, seen.key, seen.proposal) != seen { fail out_of_date() }
   if not seen.is_change { fail calls.invalid("That's what it is already.") }
 

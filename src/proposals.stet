@@ -3,7 +3,7 @@ import fields { Fields }
 import ../share/layers { Layers }
 import ../share/values { Value }
 import ./account
-import ./register { Named, Setting }
+import ./register { Client, Named, Setting }
 import ./setups { Setup }
 import ./state { State }
 
@@ -37,7 +37,13 @@ pub data Effect is Fields {
 
 // There's one for each client that the proposal concerns.
 pub fn Proposal.effects(self, db: State, key: Str, setting: Setting) -> List<Effect> {
-  concerned = setups.all(db).filter(setup => @concerns(setup))
+  claim every id: Text {
+    if db.clients.row(id) is some(client) and @concerns(client) {
+      result.any(effect => effect.client.id == id)
+    }
+  }
+
+  concerned = setups.all(db).filter(setup => @concerns(setup.client))
   concerned.map(setup => @effect_on(db, setup, key, setting))
 }
 
@@ -45,10 +51,10 @@ pub fn reached(effects: [Effect]) -> List<Named> {
   effects.filter(effect => effect.outcome is :reached).map(effect => effect.client)
 }
 
-fn Proposal.concerns(self, setup: Setup) -> Bool {
+fn Proposal.concerns(self, client: Client) -> Bool {
   match self {
     :default(_) => true
-    :package(proposed) => setup.client.package_id == proposed.package_id
+    :package(proposed) => client.package_id == proposed.package_id
   }
 }
 

@@ -36,6 +36,11 @@ pub data Setting {
 pub data Package { name: Name, description: Description = "", values: Map<Text, Value> = Map() }
 
 pub fn Package.vary(edit self, key: Str, value: Value?) {
+  claim @values.get(key) == value
+  claim every other: Text {
+    other == key or @values.get(other) == (old @values).get(other)
+  }
+
   if value is some(own) { @values[key] = own } else { _ = @values.swap_remove(key) }
 }
 
@@ -61,5 +66,7 @@ pub data Named is Fields { key id: Text, name: Text }
 
 // Reads a value that someone typed into the field with this name.
 pub fn typed_value(kind: Kind, typed: Str, field: Str) -> Value {
+  claim if succeeds { kind.allows(result) }
+
   kind.parse(typed) else fail calls.invalid("Enter {kind.description()}.", field: field)
 }

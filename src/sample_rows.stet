@@ -1,32 +1,28 @@
 // The made-up agency that sample.stet loads. Values are written as a person would type them.
 import ../share/values { Kind, Range }
-import ./register { Description, Key, Name, Reason }
+import ./register { Description, Name, Reason, Setting }
 
-// Each has a key, a title, a kind, a default and a description.
-pub const settings: List<(Key, Name, Kind, Text, Description)> = [
-  (
-    "app.language",
-    "Language",
-    :choice(["pl", "en", "de", "uk"]),
-    "pl",
-    "Used until a user picks one.",
-  ),
-  ("brand.accent", "Accent color", :color, "#1d4ed8", "Colors buttons and links."),
-  ("brand.greeting", "Greeting", :text, "Dzień dobry!", "Tops the home screen."),
-  ("loyalty.enabled", "Loyalty card", :switch, "Off", "Gives a stamp for each order."),
-  (
-    "orders.free_delivery",
-    "Free delivery from (zł)",
-    up_to(1000),
-    "150",
-    "Counted before discounts.",
-  ),
-  ("orders.lockers", "Parcel lockers", :switch, "On", "Offers lockers at checkout."),
-  ("payments.blik", "BLIK payments", :switch, "Off", "Lets users pay with a six-digit code."),
-  ("payments.gateway", "Payment gateway", :choice(["PayU", "Przelewy24", "Tpay"]), "PayU", ""),
-  ("push.weekly_limit", "Promotions a week", up_to(21), "3", "Caps marketing notifications."),
-  ("session.minutes", "Session timeout (min)", up_to(480), "30", "Signs an idle user out."),
-]
+pub fn settings() -> List<(Text, Setting)> {
+  languages = Kind.choice(["pl", "en", "de", "uk"])
+  gateways = Kind.choice(["PayU", "Przelewy24", "Tpay"])
+  [
+    ("app.language", setting("Language", languages, "pl", "Used until a user picks one.")),
+    ("brand.accent", setting("Accent color", :color, "#1d4ed8", "Colors buttons and links.")),
+    ("brand.greeting", setting("Greeting", :text, "Dzień dobry!", "Tops the home screen.")),
+    ("loyalty.enabled", setting("Loyalty card", :switch, "Off", "Gives a stamp for each order.")),
+    ("orders.free_delivery", setting("Free delivery from (zł)", up_to(1000), "150")),
+    ("orders.lockers", setting("Parcel lockers", :switch, "On", "Offers lockers at checkout.")),
+    ("payments.blik", setting("BLIK payments", :switch, "Off", "Lets users pay with a BLIK code.")),
+    ("payments.gateway", setting("Payment gateway", gateways, "PayU")),
+    ("push.weekly_limit", setting("Promotions a week", up_to(21), "3", "Caps marketing messages.")),
+    ("session.minutes", setting("Session timeout (min)", up_to(480), "30")),
+  ]
+}
+
+fn setting(title: Name, kind: Kind, typed: Str, description: Description = "") -> Setting {
+  default = kind.parse(typed) else panic("a sample's default is one that its kind allows")
+  Setting { title, description, kind, default }
+}
 
 fn up_to(most: values.Number) -> Kind {
   require most >= 0

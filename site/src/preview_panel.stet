@@ -26,6 +26,8 @@ pub view PreviewPanel(setting_key: Text, proposal: Proposal, may_save: Bool, edi
     skip if running
 
     checked = Description.of(@note) else fail calls.invalid("Keep the note to 500 characters.")
+
+    // allow(unchecked-edit): No refresh changes `shown`. Only the reader does.
     await Server.previews.save(Seen.of(preview), checked)
     toasts.show("Saved. It reached {clients_with(preview, :reached)}.", kind: :success)
     @shown = none
