@@ -22,6 +22,7 @@ import ./state { database }
 // To keep one user from filling the server, add `calls_per_tenant` (`stet doc OVERLOAD`).
 pub fn config() -> http.Config {
   http.Config {
+    max_body: 16_000_000,   // Saving a default sends its whole preview back.
     logged_params: ["id"],  // The log shows each mutation's id, so it mustn't be a secret.
   }
 }
