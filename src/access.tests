@@ -1,5 +1,6 @@
 import calls { Seen }
 import server/access_test { Customer }
+import server/request_search
 import server/scenarios { TestClient, anonymous }
 import server/two_worlds
 import ./account { signed_in }
@@ -47,6 +48,29 @@ test "only an admin can tell what a colleague's email address is" with scenarios
     )
     for outsider in [bo, anonymous()] { _ = outsider.post_call(Server.sample.load()) }
   })
+}
+
+// Signing in is left out, since the test would do that with the admin's own password.
+test "someone who isn't signed in learns nothing of the register" with scenarios {
+  set_time_limit(5m)
+  two_worlds.run(
+    play,
+    worlds => {
+      admin = signed_in("admin")
+      _ = worlds.secretly(owner: admin, outsiders: [anonymous()], () => {
+        add_rows("secret", admin, admin)
+        admin.post_call(Server.clients.add("Kino", none))
+      })
+
+      expect anonymous().send(Server.sample.load()) fails e and e.kind is :signed_out
+    },
+    except: ["POST /_calls/account/sign_in"],
+  )
+}
+
+test "no request breaks a rule, or gets a 500" (seed: request_search.Seed) with scenarios {
+  set_time_limit(10m)
+  request_search.run(play, seed, set_up_users)
 }
 
 // What a role may use comes after `except`, so that a route that's added later is refused too.

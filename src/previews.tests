@@ -3,6 +3,7 @@ import server/scenarios { kill, start }
 import ./agency { Agency, at_agency, change, except, final_value, pro_timeout, timeouts }
 import ./clients
 import ./exceptions
+import ./history
 import ./moves
 import ./proposals { Outcome }
 
@@ -143,5 +144,17 @@ test "of several defaults that are saved at once, just one wins" {
       winner = replies.find_where(reply => reply.status() == 200) else panic("one has won")
       expect timeouts(team)[0] == "{21 + winner}"
     })
+  })
+}
+
+test "a default is saved and recorded once, even if the server crashes or its disk fails" {
+  at_agency(team => {
+    saving = Server.previews.save(Seen.of(preview_twenty(team)))
+    same_call = team.darek.with_header("idempotency-key", "twenty")
+    _ = simulate(() => same_call.post_call(saving))
+    same_call.send(saving)
+    expect timeouts(team) == ["20", "20", "20", "20"]
+    recorded = team.darek.send(Server.history.page(:setting("timeout"), "")).entries
+    expect recorded.count(entry => entry.event.reached is not none) == 1
   })
 }
