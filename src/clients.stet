@@ -66,6 +66,8 @@ export mutation rename(
   var client = access.client_to_change(db, user, id)
   old_name = client.name
   client.name = free_name(db, id, name.over(client.name))
+  if client.name == old_name { return old_name }
+
   db.clients.put(id, client)
   history.record(edit db, tx, Event {
     summary: "renamed {old_name} to {client.name}",
@@ -88,7 +90,10 @@ export mutation hand_over(
   to: Edit<Text?>,
 ) -> Text? {
   var client = access.client_to_administer(db, user, id)
-  client.manager_id = to.over(client.manager_id)
+  chosen_id = to.over(client.manager_id)
+  if chosen_id == client.manager_id { return chosen_id }
+
+  client.manager_id = chosen_id
   if client.manager_id is some(chosen) and not people.manager_ids(tx.members).has(chosen) {
     fail calls.invalid("Choose an account manager whose account isn't disabled.")
   }

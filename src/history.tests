@@ -40,3 +40,24 @@ test "the older page starts where the newest ends" {
     expect tab.count(css(".history li")) == 8 and not tab.is_visible("Older")
   })
 }
+
+test "a client's changes are recorded, but a form that's saved as it was isn't" {
+  at_agency(team => {
+    except(team.ola, team.bistro, "timeout", "5")
+    tab = team.admin.open_tab("/clients/{team.bistro}")
+    for button in ["Remove Timeout for Bistro", "Remove exception", "Change package"] {
+      tab.click(button)
+    }
+
+    tab.type("To package", "Pro")
+    for button in ["Move", "Rename", "Save", "Hand over", "Save", "Pro", "Edit", "Save"] {
+      tab.click(button)
+    }
+
+    for button in ["Settings", "BLIK", "Edit", "Save", "History"] { tab.click(button) }
+    expect tab.texts(css(".history p"))[..2] == [
+      "Admin moved Bistro from no package to Pro",
+      "Admin removed Bistro's exception to Timeout",
+    ]
+  })
+}

@@ -71,6 +71,8 @@ export mutation update(
 ) -> PackageDetails {
   var package = access.package_to_change(db, user, id)
   details = change.over(PackageDetails(package))
+  if details == PackageDetails(package) { return details }
+
   package.name = free_name(db, id, details.name)
   package.description = details.description
   db.packages.put(id, package)

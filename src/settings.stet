@@ -74,6 +74,8 @@ export mutation update(
 ) -> Details {
   saved = access.setting_to_change(db, user, key)
   details = change.over(Details(saved))
+  if details == Details(saved) { return details }
+
   Details { title, description, kind } = details
   check_allows(kind, saved.default, "The default")
   check_allows_overrides(db, key, kind)
