@@ -9,6 +9,7 @@
 :is(td, h2, h3) a:not(:hover) { text-decoration: none }
 td a { font-weight: 500 }
 .list small { white-space: normal }
+.empty > .row { margin-top: 1rem; justify-content: center }
 .list:empty { display: none }
 
 /* Signing in */

@@ -2,7 +2,7 @@ import tasks
 import test_tabs { css }
 import server/scenarios { wait }
 import ../share/values
-import ./agency { at_agency, except, final_value, rows }
+import ./agency { at_agency, change, except, final_value, pro_timeout, rows }
 import ./settings { Details }
 
 with scenarios
@@ -113,5 +113,34 @@ test "a developer can't take away a setting or a value that an exception uses" {
     expect team.darek.send(Server.settings.remove(Seen.of(timeout))) fails e
       and e.message
         == "This setting can't be removed while a client has an exception to it, as Bistro does."
+  })
+}
+
+test "an edit doesn't overwrite someone else's until the person says so" with test_tabs {
+  at_agency(team => {
+    except(team.ola, team.bistro, "timeout", "5")
+    tab = team.ola.open_tab("/settings/timeout")
+    tab.click("Edit Timeout for Bistro")
+    tab.type("Value", "7")
+    except(team.admin, team.bistro, "timeout", "6")
+    wait(2s)
+    tab.click("Save exception")
+    expect final_value(team.ola, team.bistro, "timeout").written == "6"
+    tab.click("Keep mine")
+    tab.click("Save exception")
+    expect final_value(team.ola, team.bistro, "timeout").written == "7"
+  })
+}
+
+test "removing an exception first says what the client would fall back to" with test_tabs {
+  at_agency(team => {
+    change(team.darek, "timeout", pro_timeout(team, 30))
+    except(team.ola, team.apteka, "timeout", "5")
+    except(team.ola, team.apteka, "pay.blik", "On")
+    tab = team.ola.open_tab("/clients")
+    expect rows(tab)[0] == "Apteka | Pro | Ola (you) | 2"
+    tab.click("Apteka")
+    tab.click("Remove Timeout for Apteka")
+    expect tab.is_visible("The value will be “30”, and will follow the Pro package from now on.")
   })
 }

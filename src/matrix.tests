@@ -33,5 +33,9 @@ test "its second page starts where the first ends" {
 
     tab = team.ola.open_tab("/matrix?page=2")
     expect rows(tab) == ["Sklep 23 No package | Off | 15", "Zoo No package | Off | 15"]
+
+    // A search that leaves few rows mustn't take away the way to their next page.
+    tab.visit("/matrix?search=sklep&page_size=10")
+    expect tab.is_visible("1–10 of 23")
   })
 }

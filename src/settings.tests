@@ -82,3 +82,15 @@ test "an account manager sees the settings, but can't change them" with test_tab
       and e.message == "Only developers and admins can change settings and packages."
   })
 }
+
+test "a list needs two options" with test_tabs {
+  at_agency(team => {
+    tab = team.darek.open_tab("/settings/pay.blik")
+    tab.click("Edit")
+    tab.type("Kind", "One of a list")
+    tab.paste("Options", "pl,")
+    tab.click("Save")
+    expect tab.texts(css(".field-error"))
+      == ["Give 2 to 30 different options, each of up to 60 characters."]
+  })
+}

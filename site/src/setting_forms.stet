@@ -72,7 +72,7 @@ view DetailsFields(edit details: Draft<Details>, on.kind) {
     </div>
   }
   if @details.kind.choice.is_on() {
-    <div>
+    <div form-part={edit @details.kind.choice}>
       <label for="options">"Options"</label>
       <MultiSelect
         id="options"
