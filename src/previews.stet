@@ -5,7 +5,7 @@ import server/backend { Tx, User }
 import ../share/values { Value }
 import ./access
 import ./history { Event }
-import ./promises { came_true, value_for, has_exception }
+import ./promises { came_true, has_exception, value_for }
 import ./proposals { Effect, Proposal }
 import ./register { Description, Setting }
 import ./state { State }
@@ -89,7 +89,7 @@ pub fn carry_out(edit db: State, seen: Preview) {
   if not seen.is_change { fail calls.invalid("That's what it is already.") }
 
   setting = access.setting(db, seen.key)
-  revision = setting.revision +% 1
+  revision = setting.revision + 1
   match seen.proposal {
     :default(value) => db.settings.put(seen.key, Setting { ..setting, default: value, revision })
     :package(proposed) => {

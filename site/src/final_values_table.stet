@@ -27,7 +27,7 @@ pub view FinalValuesTable(
   var editing_id: Text? = none
 
   <data_table.Toolbar table={@table}/>
-  <data_table.Table table={@table} label="Final values" empty={empty} class="in-pane">
+  <data_table.Table table={@table} label="Final values" empty={empty}>
     view cell(row, field) {
       match field {
         "title" => <SettingLink setting_key={row.key} title={row.title}/>

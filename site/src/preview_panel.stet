@@ -118,7 +118,7 @@ view Effects(outcome: Outcome, effects: List<Effect>) {
 
   <section class="stack outcome-{outcome.name}">
     <h2>{heading(outcome)}</h2>
-    <data_table.Table table={@table} label={heading(outcome)} class="in-pane">
+    <data_table.Table table={@table} label={heading(outcome)}>
       view cell(effect, field) {
         match field {
           "client.name" => <a href="/clients/{effect.client.id}">{effect.client.name}</a>
