@@ -92,7 +92,9 @@ test "a developer varies a setting in a package, and then has it follow the defa
 
 test "an account manager can try a default out, but isn't offered Save" {
   at_agency(team => {
-    tab = team.ola.open_tab("/settings/timeout/default?to=20")
+    tab = team.ola.open_tab("/settings/timeout")
+    tab.click("Preview another default")
+    tab.type("New value", "20")
     expect tab.texts(css(".save-bar")) == ["This is only a preview. A developer has to save it."]
   })
 }

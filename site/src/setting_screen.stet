@@ -35,7 +35,11 @@ view SettingScreen(key: Text, edit part: Part = :values) at "/settings/{key}" in
       <h1>{@details.title}</h1>
       <p><code>{key}</code> " takes {@details.kind.description()}. {@details.description}"</p>
     </hgroup>
-    if @may_change { <SettingButtons setting={@setting}/> }
+    if @may_change {
+      <SettingButtons setting={@setting}/>
+    } else {
+      <a class="button" href="/settings/{key}/default">"Preview another default"</a>
+    }
   </header>
   <DefaultAndPackages setting={@setting} all_packages={@all_packages} may_change={@may_change}/>
   <tabs.Tabs
