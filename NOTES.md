@@ -6,7 +6,7 @@ The brief leaves these open. Each says what the app does today.
 - **May account managers read each other's clients?** Yes. The brief limits only what they change, so everyone who is signed in sees every value and every reason.
 - **What counts as overriding a default?** Getting the value from a package or an exception, even one that equals the default, since a new default wouldn't reach that client. "Most" is more than half of all clients.
 - **Who chooses a client's package?** Its account manager, or an admin. A client has one package or none.
-- **Should the screens be in Polish?** They're in English, like the brief. Names sort in Polish order, and "today" is the day in Warsaw.
+- **Should the screens be in Polish?** They're in English, like the brief. "Today" is the day in Warsaw.
 
 ## Rules that must always hold
 
@@ -34,4 +34,14 @@ Nobody joins without an invitation, and someone who isn't signed in sees nothing
 8. Each new default is recorded with the clients that it reached, and the history is never rewritten.
 
 ## Other rules that a user would notice
-- A preview is out of date once anything that it showed is different, or the default has been saved again. Work on other settings doesn't spoil it.
+- A preview is out of date once anything that it showed is different, or someone has saved a default or a package's value for that setting. Work on other settings doesn't spoil it.
+- Anyone can preview a default, though only a developer or an admin can save one.
+- Moving a client to another package shows what would change, and is refused if that's no longer true.
+- A setting is on or off, a whole number in a range, one of a list, a color, or text. Its key never changes.
+- A setting can't be removed while a client has an exception to it, or narrowed so that a value in use isn't allowed. Removing it takes it out of the packages too.
+- A package can't be removed while a client is on it. Removing a client removes its exceptions, and leaves its history.
+- No two clients, and no two packages, have the same name, whatever its case.
+- An exception's review date is only a reminder, and can't be set to a day that has passed. Account managers are reminded of their own clients', and everyone else of all.
+- A client that an admin adds has no manager until it's handed over. Admins are shown those, and the clients of a manager who has been disabled or given another role.
+- An invitation can't be withdrawn from someone who has been given a client.
+- Only an admin can load the sample, and only into an empty register.
