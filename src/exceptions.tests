@@ -69,7 +69,12 @@ test "a review can't be set in the past, and an exception outlasts its review" w
     expect tab.is_visible("Review on Mar 2, 2027")
     tab.close()
 
-    wait(48h)
+    wait(24h)
+    on_the_day = team.ola.open_tab("/clients/{team.bistro}")
+    expect on_the_day.is_visible("Due for review since Mar 2, 2027")
+    on_the_day.close()
+
+    wait(24h)
     later = team.ola.open_tab("/clients/{team.bistro}")
     expect later.is_visible("Due for review since Mar 2, 2027")
     later.click("Edit BLIK for Bistro")

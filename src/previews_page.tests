@@ -83,6 +83,7 @@ test "a developer varies a setting in a package, and then has it follow the defa
     expect rows(tab) == ["BLIK pay.blik | Off | On | Change"]
 
     tab.click("Change BLIK")
+    expect tab.is_visible("BLIK, whose default is Off. In Pro it's now On.")
     tab.click("Follow the default")
     expect rows(tab) == ["Apteka | On → Off | Pro | Ola", "Kino | On → Off | Pro | Piotr"]
     tab.click("Save, and change 2 clients")
