@@ -13,6 +13,10 @@ pub fn of(db: State, id: Str, take client: Client) -> Setup {
 
 // Every client's, in the order that they were added.
 pub fn all(db: State) -> List<Setup> {
+  claim every setup in result {
+    db.clients.row(setup.id) is some(client) and identical(setup, of(db, setup.id, client))
+  }
+
   db.clients.all().to_list().map(((id, client)) => of(db, id, client))
 }
 
