@@ -79,7 +79,10 @@ def check(admin):
 
 
 settings = {"ADMIN_EMAIL": ADMIN["email"], "ADMIN_PASSWORD": ADMIN["password"]}
-with tempfile.TemporaryDirectory() as data:
+
+# Thousands of syncs to a real disk would hold up the scripts that run beside this one.
+in_memory = "/dev/shm" if os.access("/dev/shm", os.W_OK) else None
+with tempfile.TemporaryDirectory(dir=in_memory) as data:
     environment = {**os.environ, **settings, "DATA": f"{data}/data"}
     server = subprocess.Popen([os.environ["PROGRAM"]], env=environment, stderr=subprocess.DEVNULL)
     try:
