@@ -1,7 +1,9 @@
 // Questions about one change to the State. The rules in state.stet are made of these.
 import ../share/roles { Role }
 import ../share/values { Value }
-import ./proposals { Proposal }
+import ./history { Entry }
+import ./proposals { PackageValue, Proposal }
+import ./register { Setting }
 import ./state { State }
 
 pub fn leaves_settings_alone(before: State, after: State) -> Bool {
@@ -45,11 +47,36 @@ pub fn signs_exceptions(before: State, after: State, user_id: Str) -> Bool {
 pub fn records_who_defaults_reach(before: State, after: State) -> Bool {
   after.settings.all_changes(before.settings, (key, was, now) => {
     (some(earlier), some(later)) = (was, now) else return true
-    if later.default == earlier.default { return true }
-    entry = after.history.get(before.history.size()) else return false
-    effects = Proposal.default(later.default).effects(before, key, earlier)
-    entry.event.key == key and entry.event.reached == proposals.reached(effects)
+    later.default == earlier.default
+      or records_reach(before, after, key, earlier, :default(later.default))
   })
+}
+
+// A setting that's removed takes its packages' values with it, which needs no preview.
+pub fn records_who_package_values_reach(before: State, after: State) -> Bool {
+  after.packages.all_changes(before.packages, (package_id, was, now) => {
+    (some(earlier), some(later)) = (was, now) else return true
+    if later.values == earlier.values { return true }
+    key = new_entry(before, after)?.event.key else return false
+    if not differ_only_at(earlier.values, later.values, key) { return false }
+    if not after.settings.has(key) { return true }
+    setting = before.settings.get(key) else return false
+    proposed = PackageValue { package_id, value: later.values.get(key) }
+    records_reach(before, after, key, setting, :package(proposed))
+  })
+}
+
+fn records_reach(before: State, after: State, key: Str, setting: Setting, saved: Proposal) -> Bool {
+  entry = new_entry(before, after) else return false
+  effects = saved.effects(before, key, setting)
+  entry.event.key == key and entry.event.reached == proposals.reached(effects)
+}
+
+fn new_entry(before: State, after: State) -> Entry? { after.history.get(before.history.size()) }
+
+fn differ_only_at<V: Owned + Copy + Equal>(one: Map<Text, V>, other: Map<Text, V>, key: Str) -> Bool {
+  one.all((each, value) => each == key or other.get(each) == value)
+    and other.all((each, _) => each == key or one.has(each))
 }
 
 pub fn keeps_values_allowed(before: State, after: State) -> Bool {

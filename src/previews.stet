@@ -5,7 +5,7 @@ import server/backend { Tx, User }
 import ../share/values { Value }
 import ./access
 import ./history { Event }
-import ./promises { came_true, has_exception, value_for }
+import ./promises { came_true, has_exception, package_value, value_for }
 import ./proposals { Effect, Proposal }
 import ./register { Description, Setting }
 import ./state { State }
@@ -80,6 +80,19 @@ pub fn carry_out(edit db: State, seen: Preview) {
       every key: Text {
         if key != seen.key or has_exception(old db, id, key) {
           value_for(db, id, key) == value_for(old db, id, key)
+        }
+      }
+    }
+  }
+
+  // The only package value that changes is the one that was proposed.
+  claim if succeeds {
+    every id: Text {
+      every key: Text {
+        if key == seen.key and seen.proposal is :package(proposed) and id == proposed.package_id {
+          package_value(db, id, key) == proposed.value
+        } else {
+          package_value(db, id, key) == package_value(old db, id, key)
         }
       }
     }

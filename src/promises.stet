@@ -30,3 +30,7 @@ pub spec fn came_true(effect: Effect, before: State, after: State, key: Text) ->
     and (effect.outcome is :reached) == (effect.before != effect.after)
     and (effect.outcome is :opted_out) == has_exception(before, id, key)
 }
+
+pub spec fn package_value(db: State, package_id: Text, key: Text) -> Value? {
+  (try db.packages.row(package_id)).values.get(key)
+}

@@ -5,6 +5,7 @@ import server/backend { Tx, User }
 import ../share/values { Kind, Value }
 import ./access
 import ./history { Event }
+import ./promises { package_value }
 import ./register { Description, Key, Name, Setting }
 import ./setups
 import ./state { State }
@@ -113,7 +114,15 @@ export mutation remove(user: User, edit db: State, edit tx: Tx, seen: Seen<Shown
     )
   }
 
+  spec original = db
   for id in db.packages.all().keys() {
+    invariant every package_id: Text {
+      every other: Text {
+        other == key
+          or package_value(db, package_id, other) == package_value(original, package_id, other)
+      }
+    }
+
     _ = db.packages.update(id, package => package.vary(key, none))
   }
 

@@ -85,6 +85,12 @@ pub State is saved_state.Stored {
     )
     proved require kept_previews
 
+    kept_package_previews = tx.keeps_rule(
+      "a package's new value is recorded with exactly the clients that it reaches",
+      changes.records_who_package_values_reach(before, after),
+    )
+    proved require kept_package_previews
+
     kept_history = tx.keeps_rule(
       "the history is never rewritten",
       after.history.all_old_rows(before.history, _ => false),

@@ -1,8 +1,12 @@
 // These tests break each rule on purpose. The mutations never do, so nothing else would notice if a
 // rule were weakened or removed.
-import ../share/values { Range }
+import ../share/values { Range, Value }
 import ./history { Event }
 import ./register { Exception, Named }
+
+const bakery: Named = Named { id: "bakery", name: "Bakery" }
+const cafe: Named = Named { id: "cafe", name: "Cafe" }
+const deli: Named = Named { id: "deli", name: "Deli" }
 
 fn minutes(default: Int, most: Int = 60) -> Setting {
   kind = values.Kind.number(Range { least: 1, most })
@@ -10,21 +14,24 @@ fn minutes(default: Int, most: Int = 60) -> Setting {
 }
 
 // The timeout is 15 by default and 30 in Pro. Ola's bakery is on Pro, with an exception of 45.
-// Her cafe has neither.
+// Her deli is on Pro too, and her cafe has neither. Only the bakery overrides the retries.
 fn sample_state() -> State {
   var sample = State {}
   sample.settings.insert("timeout", minutes(15))
+  sample.settings.insert("retries", minutes(3))
   sample.packages.insert("pro", Package { name: "Pro" })
   sample.clients.insert("bakery", Client { name: "Bakery", manager_id: "ola", package_id: "pro" })
   sample.clients.insert("cafe", Client { name: "Cafe", manager_id: "ola" })
+  sample.clients.insert("deli", Client { name: "Deli", manager_id: "ola", package_id: "pro" })
   record(edit sample, 0, [])
   vary(edit sample, 30)
   except(edit sample, 45, "ola")
+  except(edit sample, 3, "ola", key: "retries")
   sample
 }
 
-fn vary(edit db: State, number: Int, key: Str = "timeout") {
-  _ = db.packages.update("pro", package => { package.values[key] = :number(number) })
+fn vary(edit db: State, number: Int?, key: Str = "timeout") {
+  _ = db.packages.update("pro", package => package.vary(key, number.map(it => Value.number(it))))
 }
 
 fn except(edit db: State, number: Int, author_id: Str, key: Str = "timeout") {
@@ -38,8 +45,8 @@ fn except(edit db: State, number: Int, author_id: Str, key: Str = "timeout") {
   edit_bakery(edit db, client => { client.exceptions[key] = exception })
 }
 
-fn record(edit db: State, number: Int, reached: List<Named>) {
-  event = Event { summary: "changed it", key: "timeout", reached }
+fn record(edit db: State, number: Int, reached: List<Named>, key: Str = "timeout") {
+  event = Event { summary: "changed it", key, reached }
   db.history.put(number, Entry { at: Moment.epoch(), author_id: "ada", event })
 }
 
@@ -105,7 +112,7 @@ test "every value is one that its setting allows" {
   rule = "every value is one that its setting allows"
   expect broken_rule("ada", :admin, db => except(edit db, 61, "ada")) == rule
   expect broken_rule("ada", :admin, db => except(edit db, 5, "ada", key: "unknown")) == rule
-  expect broken_rule("ada", :admin, db => vary(edit db, 61)) == rule
+  expect broken_by_package_value("timeout", 61, [deli]) == rule
   expect broken_rule("ada", :admin, db => db.settings.put("timeout", minutes(15, most: 45))) == ""
   expect broken_rule("ada", :admin, db => db.settings.put("timeout", minutes(15, most: 44))) == rule
   expect broken_rule("ada", :admin, db => db.settings.remove("timeout")) == rule
@@ -120,7 +127,6 @@ test "a client's package exists" {
 
 test "a new default is recorded with exactly the clients that it reaches" {
   rule = "a new default is recorded with exactly the clients that it reaches"
-  (cafe, bakery) = (Named { id: "cafe", name: "Cafe" }, Named { id: "bakery", name: "Bakery" })
   expect broken_by_new_default([cafe]) == ""
   expect broken_by_new_default([]) == rule
   expect broken_by_new_default([bakery, cafe]) == rule
@@ -134,9 +140,34 @@ fn broken_by_new_default(said_to_reach: List<Named>) -> Text {
   })
 }
 
+test "a package's new value is recorded with exactly the clients that it reaches" {
+  rule = "a package's new value is recorded with exactly the clients that it reaches"
+  (key, number) = each(("timeout", some(20)), ("timeout", none), ("retries", some(5)))
+  expect broken_by_package_value(key, number, [deli]) == ""
+  expect broken_by_package_value(key, number, []) == rule
+  expect broken_by_package_value(key, number, [cafe, deli]) == rule
+  expect broken_rule("ada", :admin, db => vary(edit db, number, key: key)) == rule
+}
+
+test "one package value's record doesn't cover another's" {
+  broken = broken_rule("ada", :admin, db => {
+    vary(edit db, 20)
+    vary(edit db, 5, key: "retries")
+    record(edit db, 1, [deli])
+  })
+
+  expect broken == "a package's new value is recorded with exactly the clients that it reaches"
+}
+
+fn broken_by_package_value(key: Str, number: Int?, said_to_reach: List<Named>) -> Text {
+  broken_rule("ada", :admin, db => {
+    vary(edit db, number, key: key)
+    record(edit db, 1, said_to_reach, key: key)
+  })
+}
+
 test "the history is never rewritten" {
   rule = "the history is never rewritten"
   expect broken_rule("ada", :admin, db => db.history.remove(0)) == rule
-  expect broken_rule("ada", :admin, db => record(edit db, 0, [Named { id: "cafe", name: "Cafe" }]))
-    == rule
+  expect broken_rule("ada", :admin, db => record(edit db, 0, [cafe])) == rule
 }
