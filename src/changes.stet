@@ -1,9 +1,9 @@
 // Questions about one change to the State. The rules in state.stet are made of these.
 import ../share/roles { Role }
 import ../share/values { Value }
-import ./history { Entry }
+import ./history { Entry, Event }
 import ./proposals { PackageValue, Proposal }
-import ./register { Setting }
+import ./register { Client, Setting }
 import ./state { State }
 
 pub fn leaves_settings_alone(before: State, after: State) -> Bool {
@@ -22,13 +22,19 @@ pub fn touches_only_own_clients(before: State, after: State, user_id: Str, role:
   })
 }
 
-// Exceptions change only on purpose, and never along with what lies under them.
+// An exception changes only on purpose: by itself, in a change that's recorded under its setting.
+// Removing a client is the only way to lose several.
 pub fn lets_exceptions_survive(before: State, after: State) -> Bool {
-  after.clients.all_changes(before.clients, (_, was, now) => {
+  after.clients.all_changes(before.clients, (id, was, now) => {
     earlier = was else return true
     later = now else return leaves_settings_alone(before, after)
-    later.exceptions == earlier.exceptions
-      or (later.package_id == earlier.package_id and leaves_settings_alone(before, after))
+    if later.exceptions == earlier.exceptions { return true }
+    entry = new_entry(before, after) else return false
+    entry.event.client_id == id
+      and entry.event.key is some(key)
+      and differ_only_at(earlier.exceptions, later.exceptions, key)
+      and later == Client { ..earlier, exceptions: later.exceptions }
+      and leaves_settings_alone(before, after)
   })
 }
 
@@ -40,6 +46,19 @@ pub fn signs_exceptions(before: State, after: State, user_id: Str) -> Bool {
         or (was is some(earlier) and earlier.exceptions.get(key) == exception)
     })
   })
+}
+
+// The entry names each client and setting that was edited or removed, so it shows in their history.
+pub fn is_recorded(before: State, after: State, user_id: Str) -> Bool {
+  entry = new_entry(before, after) else {
+    return leaves_settings_alone(before, after)
+      and after.clients.all_changes(before.clients, (_, _, _) => false)
+  }
+
+  Event { key, client_id, .. } = entry.event
+  after.history.all_new_values(before.history, added => added.author_id, id => id == user_id)
+    and after.clients.all_changes(before.clients, (id, was, _) => was is none or client_id == id)
+    and after.settings.all_changes(before.settings, (id, was, _) => was is none or key == id)
 }
 
 // The clients that are recorded come from the preview that the developer saw, so this also stops a

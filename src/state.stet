@@ -68,7 +68,7 @@ pub State is saved_state.Stored {
     proved require kept_clients
 
     kept_exceptions = tx.keeps_rule(
-      "an exception survives any change to a default or a package",
+      "an exception survives any change to something else",
       changes.lets_exceptions_survive(before, after),
     )
     proved require kept_exceptions
@@ -90,6 +90,12 @@ pub State is saved_state.Stored {
       changes.records_who_package_values_reach(before, after),
     )
     proved require kept_package_previews
+
+    kept_records = tx.keeps_rule(
+      "each change to the register is recorded, in the name of whoever made it",
+      changes.is_recorded(before, after, tx.user_id),
+    )
+    proved require kept_records
 
     kept_history = tx.keeps_rule(
       "the history is never rewritten",

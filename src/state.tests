@@ -45,6 +45,10 @@ fn except(edit db: State, number: Int, author_id: Str, key: Str = "timeout") {
   edit_bakery(edit db, client => { client.exceptions[key] = exception })
 }
 
+fn drop_exception(edit db: State, key: Str) {
+  edit_bakery(edit db, client => { _ = client.exceptions.swap_remove(key) })
+}
+
 fn record(edit db: State, number: Int, reached: List<Named>, key: Str = "timeout") {
   event = Event { summary: "changed it", key, reached }
   db.history.put(number, Entry { at: Moment.epoch(), author_id: "ada", event })
@@ -52,11 +56,25 @@ fn record(edit db: State, number: Int, reached: List<Named>, key: Str = "timeout
 
 fn edit_bakery(edit db: State, change: fn(edit Client)) { _ = db.clients.update("bakery", change) }
 
-// Returns the name of the rule that stops this edit, or "" if none does.
-fn broken_rule(user_id: Str, role: Role, make_edit: fn(edit State)) -> Text {
+fn about(client_id: Text?, key: Text?) -> Event { Event { summary: "changed it", key, client_id } }
+
+const usual_event: Event = about("bakery", "timeout")
+
+// Returns the name of the rule that stops this edit, or "" if none does. The edit is recorded as
+// `event`, unless it adds an entry of its own or removes one.
+fn broken_rule(
+  user_id: Str,
+  role: Role,
+  make_edit: fn(edit State),
+  event: Event? = usual_event,
+) -> Text {
   before = sample_state()
   var after = copy before, tx = saved_state.fake_tx(user_id, Moment.epoch(), role.rank)
   make_edit(edit after)
+  if after.history.size() == 1 and event is some(usual) {
+    after.history.put(1, Entry { at: tx.now, author_id: user_id, event: usual })
+  }
+
   saved_state.run_rules(before, after, edit tx)
   if tx.broken_rule is some(rule) { "{rule.text()}" } else { "" }
 }
@@ -88,19 +106,31 @@ test "a client is changed only by its account manager or an admin" {
   expect broken_rule(each("ola", "piotr"), :manager, db => db.clients.put("bakery", piotrs)) == rule
 }
 
-test "an exception survives any change to a default or a package" {
-  rule = "an exception survives any change to a default or a package"
-  along_with = each("default", "package value", "move")
+test "an exception survives any change to something else" {
+  along_with = each("default", "package value", "move", "rename", "hand-over")
   broken = broken_rule("ada", :admin, db => {
-    edit_bakery(edit db, client => client.exceptions.clear())
+    drop_exception(edit db, "timeout")
     match along_with {
       "default" => db.settings.put("timeout", minutes(45))
       "package value" => vary(edit db, 45)
-      else => edit_bakery(edit db, client => { client.package_id = none })
+      "move" => edit_bakery(edit db, client => { client.package_id = none })
+      "rename" => edit_bakery(edit db, client => { client.name = "Patisserie" })
+      else => edit_bakery(edit db, client => { client.manager_id = "piotr" })
     }
   })
 
-  expect broken == rule
+  expect broken == "an exception survives any change to something else"
+}
+
+test "only the exception that the history names can go" {
+  rule = "an exception survives any change to something else"
+  expect broken_rule("ola", :manager, db => drop_exception(edit db, "timeout")) == ""
+  expect broken_rule("ola", :manager, db => edit_bakery(edit db, it => it.exceptions.clear()))
+    == rule
+
+  event = each(about("bakery", "retries"), about("bakery", none), about("cafe", "timeout"))
+  expect broken_rule("ola", :manager, db => drop_exception(edit db, "timeout"), event: event)
+    == rule
 }
 
 test "an exception is in the name of whoever saved it" {
@@ -111,7 +141,12 @@ test "an exception is in the name of whoever saved it" {
 test "every value is one that its setting allows" {
   rule = "every value is one that its setting allows"
   expect broken_rule("ada", :admin, db => except(edit db, 61, "ada")) == rule
-  expect broken_rule("ada", :admin, db => except(edit db, 5, "ada", key: "unknown")) == rule
+  expect broken_rule(
+    "ada",
+    :admin,
+    db => except(edit db, 5, "ada", key: "unknown"),
+    event: about("bakery", "unknown"),
+  ) == rule
   expect broken_by_package_value("timeout", 61, [deli]) == rule
   expect broken_rule("ada", :admin, db => db.settings.put("timeout", minutes(15, most: 45))) == ""
   expect broken_rule("ada", :admin, db => db.settings.put("timeout", minutes(15, most: 44))) == rule
@@ -164,6 +199,23 @@ fn broken_by_package_value(key: Str, number: Int?, said_to_reach: List<Named>) -
     vary(edit db, number, key: key)
     record(edit db, 1, said_to_reach, key: key)
   })
+}
+
+test "each change to the register is recorded, in the name of whoever made it" {
+  rule = "each change to the register is recorded, in the name of whoever made it"
+  (mini, gym) = (Package { name: "Mini" }, Client { name: "Gym", manager_id: none })
+  expect broken_rule("ada", :admin, db => db.settings.put("delay", minutes(1)), event: none) == rule
+  expect broken_rule("ada", :admin, db => db.packages.put("mini", mini), event: none) == rule
+  expect broken_rule("ada", :admin, db => db.clients.put("gym", gym), event: none) == rule
+  expect broken_rule("ada", :admin, db => db.names.put("ola", "Ola"), event: none) == ""
+
+  // The entry is about the bakery and the timeout.
+  expect broken_rule("ada", :admin, db => db.clients.remove("bakery")) == ""
+  expect broken_rule("ada", :admin, db => db.clients.remove("cafe")) == rule
+  expect broken_rule("ada", :admin, db => db.settings.put("retries", minutes(3, most: 9))) == rule
+
+  // `record` signs as Ada.
+  expect broken_rule("ewa", :admin, db => record(edit db, 1, [])) == rule
 }
 
 test "the history is never rewritten" {
