@@ -1,11 +1,14 @@
 import tasks
 import server/scenarios { kill, start }
-import ./agency { Agency, at_agency, change, except, final_value, pro_timeout, timeouts }
+import ./agency {
+  Agency, add_setting, at_agency, change, except, final_value, pro_timeout, timeouts,
+}
 import ./clients
 import ./exceptions
 import ./history
 import ./moves
 import ./proposals { Outcome }
+import ./settings
 
 with scenarios
 
@@ -101,6 +104,27 @@ test "a default can't be saved from a preview that has gone out of date" {
       and e.code == "out_of_date"
     expect not timeouts(team).has("20")
     team.darek.send(Server.previews.save(Seen.of(preview_twenty(team))))
+  })
+}
+
+test "a preview isn't saved to another setting that has taken the same key" {
+  at_agency(team => {
+    previewed = preview_twenty(team)
+    timeout = team.admin.send(Server.settings.one("timeout"))
+    team.admin.send(Server.settings.remove(Seen.of(timeout)))
+    add_setting(team.admin, "timeout", "Timeout in seconds", timeout.details.kind, "15")
+    expect team.darek.send(Server.previews.save(Seen.of(previewed))) fails e
+      and e.code == "out_of_date"
+  })
+}
+
+test "a package's preview is spoiled by a value that's changed and changed back" {
+  at_agency(team => {
+    previewed = team.darek.send(Server.previews.of("timeout", pro_timeout(team, 30)))
+    change(team.admin, "timeout", pro_timeout(team, 25))
+    change(team.admin, "timeout", pro_timeout(team, none))
+    expect team.darek.send(Server.previews.save(Seen.of(previewed))) fails e
+      and e.code == "out_of_date"
   })
 }
 

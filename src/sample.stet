@@ -8,6 +8,7 @@ import ./history { Event }
 import ./people
 import ./register { Client, Exception, Package }
 import ./sample_rows { SampleClient }
+import ./settings
 import ./state { State }
 
 export mutation load(user: User, edit db: State, edit tx: Tx) {
@@ -16,7 +17,7 @@ export mutation load(user: User, edit db: State, edit tx: Tx) {
     fail calls.invalid("The sample can only be loaded into an empty register.")
   }
 
-  for (key, setting) in sample_rows.settings() { db.settings.insert(key, setting) }
+  for (key, setting) in sample_rows.settings() { settings.insert(edit db, key, setting) }
   for package in sample_packages(db) { db.packages.insert(tx.new_id(), package) }
   for client in sample_clients(db, people.manager_ids(tx.members), tx.user_id, tx.now) {
     db.clients.insert(tx.new_id(), client)

@@ -60,10 +60,16 @@ export mutation add(user: User, edit db: State, edit tx: Tx, new: NewSetting) ->
 
   Details { title, description, kind } = new.details
   default = register.typed_value(kind, new.default, "new.default")
-  db.settings.insert(new.key, Setting { title, description, kind, default })
+  insert(edit db, new.key, Setting { title, description, kind, default })
   summary: Text = "added the setting {title}, with the default “{default.written()}”"
   history.record(edit db, tx, Event { summary, key: new.key })
   new.key
+}
+
+// A removed setting's key can be used again, and its previews mustn't fit the new one. Each
+// revision has come with an entry in the history, so none has been as high as the history's size.
+pub fn insert(edit db: State, key: Str, setting: Setting) {
+  db.settings.insert(key, Setting { ..setting, revision: db.history.size() })
 }
 
 export mutation update(
