@@ -91,6 +91,36 @@ fn records_reach(before: State, after: State, key: Str, setting: Setting, saved:
   entry.event.key == key and entry.event.reached == proposals.reached(effects)
 }
 
+// A preview carries its setting's revision, so this spoils it for good, even if the value is changed
+// back, or the setting is removed and added again.
+pub fn raises_revisions(before: State, after: State) -> Bool {
+  for_settings = after.settings.all_changes(before.settings, (_, was, now) => {
+    later = now else return true
+    earlier = was else return later.revision >= before.history.size()
+    later.revision > earlier.revision
+      or (later.revision == earlier.revision and later.default == earlier.default)
+  })
+
+  for_settings and after.packages.all_changes(before.packages, (_, was, now) => {
+    (some(earlier), some(later)) = (was, now) else return true
+    if later.values == earlier.values { return true }
+    key = new_entry(before, after)?.event.key else return false
+    if not differ_only_at(earlier.values, later.values, key) { return false }
+    revised = after.settings.get(key) else return true
+    before.settings.get(key) is some(setting) and revised.revision > setting.revision
+  })
+}
+
+// So a new setting's revision is above any that its key has had. A proof starts from any rows at
+// all, so this excuses one that was wrong already. No release starts with such a row.
+pub fn keeps_revisions_in_history(before: State, after: State) -> Bool {
+  after.settings.all_changes(before.settings, (_, was, now) => {
+    later = now else return true
+    later.revision < after.history.size()
+      or (was is some(earlier) and earlier.revision >= before.history.size())
+  })
+}
+
 fn new_entry(before: State, after: State) -> Entry? { after.history.get(before.history.size()) }
 
 fn differ_only_at<V: Owned + Copy + Equal>(one: Map<Text, V>, other: Map<Text, V>, key: Str) -> Bool {

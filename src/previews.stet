@@ -61,6 +61,7 @@ export mutation save(
 pub fn carry_out(edit db: State, seen: Preview) {
   // Nothing is saved from a preview that has gone out of date.
   claim if succeeds { preview(old db, seen.key, seen.proposal) == seen }
+  claim if succeeds { (old db).settings.row(seen.key)?.revision == seen.revision }
 
   // Each client that it listed gets what it said, and no other client's value changes.
   claim if succeeds {

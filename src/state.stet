@@ -91,6 +91,12 @@ pub State is saved_state.Stored {
     )
     proved require kept_package_previews
 
+    kept_revisions = tx.keeps_rule(
+      "a setting's revision goes up with each new default or package value, and never goes back",
+      changes.raises_revisions(before, after),
+    )
+    proved require kept_revisions
+
     kept_records = tx.keeps_rule(
       "each change to the register is recorded, in the name of whoever made it",
       changes.is_recorded(before, after, tx.user_id),
@@ -111,5 +117,11 @@ pub State is saved_state.Stored {
       changes.keeps_values_allowed(before, after),
     )
     checks.guard_rule("a client's package exists", changes.keeps_packages_in_use(before, after))
+
+    kept_in_history = checks.keeps_rule(
+      "a revision is below the size of the history",
+      changes.keeps_revisions_in_history(before, after),
+    )
+    proved require kept_in_history
   }
 }

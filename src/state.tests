@@ -8,9 +8,9 @@ const bakery: Named = Named { id: "bakery", name: "Bakery" }
 const cafe: Named = Named { id: "cafe", name: "Cafe" }
 const deli: Named = Named { id: "deli", name: "Deli" }
 
-fn minutes(default: Int, most: Int = 60) -> Setting {
+fn minutes(default: Int, most: Int = 60, revision: Int = 0) -> Setting {
   kind = values.Kind.number(Range { least: 1, most })
-  Setting { title: "Timeout", description: "", kind, default: :number(default) }
+  Setting { title: "Timeout", description: "", kind, default: :number(default), revision }
 }
 
 // The timeout is 15 by default and 30 in Pro. Ola's bakery is on Pro, with an exception of 45.
@@ -87,8 +87,10 @@ test "only an admin can set someone else's name" {
 
 test "account managers can't change settings or packages" {
   rule = "account managers can't change settings or packages"
-  expect broken_rule("darek", :developer, db => db.settings.put("delay", minutes(1))) == ""
-  expect broken_rule("ola", :manager, db => db.settings.put("delay", minutes(1))) == rule
+  expect broken_rule("darek", :developer, db => db.settings.put("delay", minutes(1, revision: 1)))
+    == ""
+  expect broken_rule("ola", :manager, db => db.settings.put("delay", minutes(1, revision: 1)))
+    == rule
   expect broken_rule("ola", :manager, db => vary(edit db, 20)) == rule
 }
 
@@ -168,9 +170,9 @@ test "a new default is recorded with exactly the clients that it reaches" {
   expect broken_rule("ada", :admin, db => db.settings.put("timeout", minutes(20))) == rule
 }
 
-fn broken_by_new_default(said_to_reach: List<Named>) -> Text {
+fn broken_by_new_default(said_to_reach: List<Named>, revision: Int = 1) -> Text {
   broken_rule("ada", :admin, db => {
-    db.settings.put("timeout", minutes(20))
+    db.settings.put("timeout", minutes(20, revision: revision))
     record(edit db, 1, said_to_reach)
   })
 }
@@ -194,17 +196,48 @@ test "one package value's record doesn't cover another's" {
   expect broken == "a package's new value is recorded with exactly the clients that it reaches"
 }
 
-fn broken_by_package_value(key: Str, number: Int?, said_to_reach: List<Named>) -> Text {
+fn broken_by_package_value(
+  key: Str,
+  number: Int?,
+  said_to_reach: List<Named>,
+  revision: Int = 1,
+) -> Text {
   broken_rule("ada", :admin, db => {
     vary(edit db, number, key: key)
+    _ = db.settings.update(key, setting => { setting.revision = revision })
     record(edit db, 1, said_to_reach, key: key)
   })
+}
+
+test "a setting's revision goes up with each new default or package value, and never goes back" {
+  rule = "a setting's revision goes up with each new default or package value, and never goes back"
+  expect broken_by_new_default([cafe], revision: 0) == rule
+  expect broken_by_package_value("timeout", 20, [deli], revision: 0) == rule
+  expect broken_by_setting("timeout", minutes(15, revision: -1)) == rule
+
+  // A setting with this key may have been removed.
+  expect broken_by_setting("delay", minutes(1, revision: 0)) == rule
+}
+
+test "a revision is below the size of the history" {
+  rule = "a revision is below the size of the history"
+  expect broken_by_new_default([cafe], revision: 2) == rule
+  expect broken_by_setting("delay", minutes(1, revision: 2)) == rule
+}
+
+fn broken_by_setting(key: Str, setting: Setting) -> Text {
+  broken_rule("ada", :admin, db => db.settings.put(key, setting))
 }
 
 test "each change to the register is recorded, in the name of whoever made it" {
   rule = "each change to the register is recorded, in the name of whoever made it"
   (mini, gym) = (Package { name: "Mini" }, Client { name: "Gym", manager_id: none })
-  expect broken_rule("ada", :admin, db => db.settings.put("delay", minutes(1)), event: none) == rule
+  expect broken_rule(
+    "ada",
+    :admin,
+    db => db.settings.put("delay", minutes(1, revision: 1)),
+    event: none,
+  ) == rule
   expect broken_rule("ada", :admin, db => db.packages.put("mini", mini), event: none) == rule
   expect broken_rule("ada", :admin, db => db.clients.put("gym", gym), event: none) == rule
   expect broken_rule("ada", :admin, db => db.names.put("ola", "Ola"), event: none) == ""
