@@ -25,6 +25,19 @@ export query of(_: User, db: State, key: Text, proposal: Proposal) -> Preview {
 }
 
 pub fn preview(db: State, key: Str, proposal: Proposal) -> Preview {
+  claim if promises.is_real_change(db, key, proposal) { succeeds }
+  claim if succeeds { result.key == key and result.proposal == proposal }
+  claim if succeeds { result.is_change == promises.is_real_change(db, key, proposal) }
+
+  // Each client that it concerns has one line, and no other client has any.
+  claim if succeeds {
+    result.effects.map(effect => effect.client.id) == promises.concerned_ids(db, proposal)
+  }
+
+  claim if succeeds {
+    every effect in result.effects { promises.is_labeled_truly(effect, db, key) }
+  }
+
   setting = access.setting(db, key)
   if proposal.value() is some(value) and not setting.kind.allows(value) {
     fail calls.invalid("This setting only takes {setting.kind.description()}.")
@@ -63,9 +76,18 @@ pub fn carry_out(edit db: State, seen: Preview) {
   claim if succeeds { preview(old db, seen.key, seen.proposal) == seen }
   claim if succeeds { (old db).settings.row(seen.key)?.revision == seen.revision }
 
+  // A current preview is saved, unless it would change nothing.
+  claim if preview(old db, seen.key, seen.proposal) returns current and current == seen {
+    succeeds == promises.is_real_change(old db, seen.key, seen.proposal)
+  }
+
+  claim if succeeds and seen.proposal is :default(value) {
+    db.settings.row(seen.key)?.default == value
+  }
+
   // Each client that it listed gets what it said, and no other client's value changes.
   claim if succeeds {
-    every effect in seen.effects { came_true(effect, old db, db, seen.key) }
+    every effect in seen.effects { came_true(effect, old db, db, seen.key, seen.proposal) }
   }
 
   claim if succeeds {

@@ -1,7 +1,8 @@
 // What the brief promises, in the words that claims use. These read the saved rows directly, and
 // share no code with what works out values and previews, so that one slip can't change both.
+import ../share/layers { Source }
 import ../share/values { Value }
-import ./proposals { Effect }
+import ./proposals { Effect, Proposal }
 import ./state { State }
 
 // A client's final value. It's none if there's no such client, or no such setting.
@@ -22,15 +23,74 @@ pub spec fn has_exception(db: State, client_id: Text, key: Text) -> Bool {
   db.clients.row(client_id) is some(client) and client.exceptions.has(key)
 }
 
+pub spec fn package_value(db: State, package_id: Text, key: Text) -> Value? {
+  (try db.packages.row(package_id)).values.get(key)
+}
+
+// Where `value_for` gets a client's value from.
+pub spec fn source_for(db: State, client_id: Text, key: Text) -> Source {
+  if has_exception(db, client_id, key) { return :exception }
+  if db.clients.row(client_id) is some(client)
+      and client.package_id is some(id)
+      and package_value(db, id, key) is not none {
+    return :package
+  }
+
+  :default
+}
+
+// Whether a proposal is for a setting and a package that exist, and for a new value that's allowed.
+pub spec fn is_real_change(db: State, key: Text, proposal: Proposal) -> Bool {
+  setting = db.settings.row(key) else return false
+  match proposal {
+    :default(value) => setting.kind.allows(value) and value != setting.default
+    :package(proposed) => {
+      if proposed.value is some(value) and not setting.kind.allows(value) { return false }
+      db.packages.row(proposed.package_id) is some(package)
+        and proposed.value != package.values.get(key)
+    }
+  }
+}
+
+// A default concerns every client, and a package's value those that are on it.
+pub spec fn concerned_ids(db: State, proposal: Proposal) -> [Text] {
+  concerned = db.clients.entries().filter(((_, client)) => match proposal {
+    :default(_) => true
+    :package(proposed) => client.package_id == proposed.package_id
+  })
+
+  concerned.map(((id, _)) => id)
+}
+
 // Whether a line of a preview told the truth about a change to one setting.
-pub spec fn came_true(effect: Effect, before: State, after: State, key: Text) -> Bool {
+pub spec fn came_true(
+  effect: Effect,
+  before: State,
+  after: State,
+  key: Text,
+  proposal: Proposal,
+) -> Bool {
   id = effect.client.id
+  source = source_for(before, id, key)
   value_for(before, id, key) == effect.before
     and value_for(after, id, key) == effect.after
     and (effect.outcome is :reached) == (effect.before != effect.after)
     and (effect.outcome is :opted_out) == has_exception(before, id, key)
+    and (effect.outcome is :held_by_package) == (proposal is :default(_) and source is :package)
+    and (effect.outcome is not :unchanged or offered(before, key, proposal) == effect.before)
 }
 
-pub spec fn package_value(db: State, package_id: Text, key: Text) -> Value? {
-  (try db.packages.row(package_id)).values.get(key)
+// What a proposal gives a client that nothing holds back.
+spec fn offered(db: State, key: Text, proposal: Proposal) -> Value? {
+  match proposal {
+    :default(value) => value
+    :package(proposed) => proposed.value else (try db.settings.row(key)).default
+  }
+}
+
+// Whether a line of a preview has its client's own name, and its own reason for opting out.
+pub spec fn is_labeled_truly(effect: Effect, db: State, key: Text) -> Bool {
+  db.clients.row(effect.client.id) is some(client)
+    and effect.client.name == client.name
+    and effect.reason == (client.exceptions.get(key)?.reason else "")
 }

@@ -3,6 +3,7 @@ import fields { Fields }
 import ../share/layers { Layers }
 import ../share/values { Value }
 import ./account
+import ./promises
 import ./register { Client, Named, Setting }
 import ./setups { Setup }
 import ./state { State }
@@ -43,7 +44,11 @@ pub fn Proposal.effects(self, db: State, key: Str, setting: Setting) -> List<Eff
     }
   }
 
+  claim result.map(effect => effect.client.id) == promises.concerned_ids(db, self)
+  claim every effect in result { promises.is_labeled_truly(effect, db, key) }
+
   concerned = setups.all(db).filter(setup => @concerns(setup.client))
+  prove concerned.map(setup => setup.id) == promises.concerned_ids(db, self)
   concerned.map(setup => @effect_on(db, setup, key, setting))
 }
 

@@ -17,6 +17,8 @@ pub fn all(db: State) -> List<Setup> {
     db.clients.row(setup.id) is some(client) and identical(setup, of(db, setup.id, client))
   }
 
+  claim identical(result.map(setup => (setup.id, setup.client)), db.clients.entries())
+
   db.clients.all().to_list().map(((id, client)) => of(db, id, client))
 }
 
