@@ -44,11 +44,12 @@ fn PackageDetails.new(package: Package) -> PackageDetails {
 }
 
 fn clients_on(db: State, package_id: Str) -> List<Named> {
-  var found = List<Named>()
-  for id, client in db.clients.all().to_map() {
-    if client.package_id == package_id { found.push(Named { id, name: client.name }) }
+  claim every id: Text {
+    if db.clients.row(id) is some(client) and client.package_id == package_id { result.size > 0 }
   }
 
+  on_it = db.clients.all().to_list().filter(((_, client)) => client.package_id == package_id)
+  var found = on_it.map(((id, client)) => Named { id, name: client.name })
   text_order.sort_by(edit found, client => client.name)
   found
 }

@@ -2,6 +2,7 @@
 // sends that same preview back to have it saved.
 import calls { CallError, Seen }
 import server/backend { Tx, User }
+import ../share/roles { Role }
 import ../share/values { Value }
 import ./access
 import ./history { Event }
@@ -60,6 +61,21 @@ export mutation save(
   seen: Seen<Preview>,
   note: Description = "",
 ) {
+  // A developer or an admin can save any current preview of a real change, and nobody else can.
+  claim if preview(old db, seen.value.key, seen.value.proposal) returns current {
+    succeeds == (current == seen.value
+      and promises.is_real_change(old db, seen.value.key, seen.value.proposal)
+      and user.role >= Role.developer.rank)
+  }
+
+  // The history gets exactly the clients whose value has changed.
+  claim if succeeds {
+    every id: Text {
+      promises.says_reached(db, (old db).history.size(), id)
+        == (value_for(db, id, seen.value.key) != value_for(old db, id, seen.value.key))
+    }
+  }
+
   access.permit(user, :change_settings)
   carry_out(edit db, seen.value)
   reached = proposals.reached(seen.value.effects)

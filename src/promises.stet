@@ -94,3 +94,24 @@ pub spec fn is_labeled_truly(effect: Effect, db: State, key: Text) -> Bool {
     and effect.client.name == client.name
     and effect.reason == (client.exceptions.get(key)?.reason else "")
 }
+
+// Whether this entry of the history lists the client among those that a new value reached.
+pub spec fn says_reached(db: State, number: Int, client_id: Text) -> Bool {
+  db.history.row(number) is some(entry)
+    and entry.event.reached is some(reached)
+    and reached.any(client => client.id == client_id)
+}
+
+// Whether each client that gets another value from a change is named in the history's new entry.
+pub spec fn changes_no_value_silently(before: State, after: State) -> Bool {
+  number = before.history.size()
+  every id: Text {
+    every key: Text {
+      if value_for(before, id, key) is some(was) and value_for(after, id, key) is some(now) {
+        now == was
+          or says_reached(after, number, id)
+          or (after.history.row(number) is some(entry) and entry.event.client_id == id)
+      }
+    }
+  }
+}

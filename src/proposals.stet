@@ -53,6 +53,11 @@ pub fn Proposal.effects(self, db: State, key: Str, setting: Setting) -> List<Eff
 }
 
 pub fn reached(effects: [Effect]) -> List<Named> {
+  claim every id: Text {
+    result.any(client => client.id == id)
+      == effects.any(effect => effect.client.id == id and effect.outcome is :reached)
+  }
+
   effects.filter(effect => effect.outcome is :reached).map(effect => effect.client)
 }
 

@@ -6,6 +6,7 @@ import server/store
 import ../share/roles { Role }
 import ./changes
 import ./history { Entry, EntryIndexes }
+import ./promises
 import ./register { Client, Package, Setting }
 
 // A form shows the message that follows each `where`.
@@ -108,6 +109,11 @@ pub State is saved_state.Stored {
       after.history.all_old_rows(before.history, _ => false),
     )
     proved require kept_history
+
+    // The harm that those rules are for. This is only proved, since a check would read every value.
+    if not tx.skips_proof {
+      proved require promises.changes_no_value_silently(before, after)
+    }
   }
 
   // These run after every change too, and a new release tests them on the rows that it starts with.
