@@ -7,6 +7,7 @@ import ../share/values { Kind }
 import ./access
 import ./account
 import ./calendar
+import ./promises { client_ids, is_shown_truly, setting_keys }
 import ./register { Exception, Named, Reason, Setting }
 import ./setups { Setup }
 import ./state { State }
@@ -39,11 +40,23 @@ pub data FinalValue is Fields {
 }
 
 export query of_client(user: User, db: State, id: Text) -> List<FinalValue> {
+  claim succeeds == (db.clients.row(id) is not none)
+  claim if succeeds { result.map(row => row.key) == setting_keys(db) }
+  claim if succeeds {
+    every row in result { row.client.id == id and is_shown_truly(row, db) }
+  }
+
   setup = setups.of(db, id, access.client(db, id))
-  db.settings.all().map(row => one(db, user, setup, row.key(), row.value()))
+  db.settings.all().to_list().map(((key, setting)) => one(db, user, setup, key, setting))
 }
 
 export query of_setting(user: User, db: State, key: Text) -> List<FinalValue> {
+  claim succeeds == (db.settings.row(key) is not none)
+  claim if succeeds { is_permutation(result.map(row => row.client.id), client_ids(db)) }
+  claim if succeeds {
+    every row in result { row.key == key and is_shown_truly(row, db) }
+  }
+
   setting = access.setting(db, key)
   setups.by_name(db).map(setup => one(db, user, setup, key, setting))
 }

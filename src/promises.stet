@@ -2,6 +2,7 @@
 // share no code with what works out values and previews, so that one slip can't change both.
 import ../share/layers { Source }
 import ../share/values { Value }
+import ./final_values { FinalValue }
 import ./proposals { Effect, Proposal }
 import ./state { State }
 
@@ -37,6 +38,27 @@ pub spec fn source_for(db: State, client_id: Text, key: Text) -> Source {
   }
 
   :default
+}
+
+pub spec fn client_ids(db: State) -> [Text] { db.clients.entries().map(((id, _)) => id) }
+
+pub spec fn setting_keys(db: State) -> [Text] { db.settings.entries().map(((key, _)) => key) }
+
+// Whether a row has the true value and source, what that value beats, and the right names and reason.
+pub spec fn is_shown_truly(row: FinalValue, db: State) -> Bool {
+  (id, key) = (row.client.id, row.key)
+  client = db.clients.row(id) else return false
+  setting = db.settings.row(key) else return false
+  value = value_for(db, id, key) else return false
+  row.layers.value() == value
+    and row.written == value.written()
+    and row.source == source_for(db, id, key)
+    and row.layers.default == setting.default
+    and row.layers.package == (if client.package_id is some(on) { package_value(db, on, key) } else { none })
+    and row.package?.name == (if client.package_id is some(on) { db.packages.row(on)?.name } else { none })
+    and row.client.name == client.name
+    and row.title == setting.title
+    and row.exception?.terms.reason == client.exceptions.get(key)?.reason
 }
 
 // Whether a proposal is for a setting and a package that exist, and for a new value that's allowed.

@@ -1,6 +1,7 @@
 // A client together with its package, which is all that's needed to work out its values.
 import extra/text_order
 import ../share/layers { Layers }
+import ./promises
 import ./register { Client, Named, Package, Setting }
 import ./state { State }
 
@@ -23,8 +24,17 @@ pub fn all(db: State) -> List<Setup> {
 }
 
 pub fn by_name(db: State) -> List<Setup> {
+  claim is_permutation(result.map(setup => setup.id), promises.client_ids(db))
+  claim every setup in result {
+    db.clients.row(setup.id) is some(client) and identical(setup, of(db, setup.id, client))
+  }
+
   var sorted = all(db)
+  spec unsorted = sorted
   text_order.sort_by(edit sorted, setup => setup.client.name)
+  prove is_permutation(sorted, unsorted)
+  prove identical(unsorted.map(setup => setup.id), promises.client_ids(db))
+  proof permutation_map(sorted, unsorted, setup => setup.id)
   sorted
 }
 
