@@ -5,6 +5,7 @@ import extra/data_table
 import server/backend { User }
 import ../share/layers { Layers, Source }
 import ../share/values { Value }
+import ./promises
 import ./register { Named }
 import ./setups
 import ./state { State }
@@ -18,6 +19,14 @@ pub data Matrix { settings: List<Named>, page: data_table.ServerPage<MatrixRow> 
 
 // The whole of it grows as clients times settings, so it's sent a page of clients at a time.
 export query page(_: User, db: State, query: data_table.Query) -> Matrix {
+  claim succeeds and result.settings.map(setting => setting.id) == promises.setting_keys(db)
+  claim succeeds and every row in result.page.rows {
+    row.cells.size == result.settings.size and every column, cell in row.cells {
+      cell.value == promises.value_for(db, row.client.id, result.settings[column].id)
+        and cell.source == promises.source_for(db, row.client.id, result.settings[column].id)
+    }
+  }
+
   words = query.search_words()
   var found = setups.by_name(db).filter(setup => {
     words.all(
