@@ -15,3 +15,20 @@ test "a client's file has its final values, as JSON's own types" with scenarios,
     expect json.Tree.read_json(tab.downloads()[0].text())?.json() == expected
   })
 }
+
+test "any values read back from the file as they were, and nothing else does" (
+  values: List<Value>,
+) {
+  members =
+    List.filled_by(values.size, index => Member { key: "app.{index}", value: values[index] })
+  read = json.decode<Map<Text, json.Tree>>(as_object(members))
+  expect read.keys() == members.map(member => member.key)
+  for index, tree in read.values() {
+    match values[index] {
+      :switch(is_on) => expect tree.json() == if is_on { "true" } else { "false" }
+      :number(number) => expect tree.json() == "{number}"
+      :color(rgb) => expect json.decode<Text>(tree.json()) == "#{rgb.hex(6)}"
+      :text(text) => expect json.decode<Text>(tree.json()) == text
+    }
+  }
+}
