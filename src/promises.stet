@@ -5,6 +5,7 @@ import ../share/values { Value }
 import ./final_values { FinalValue }
 import ./proposals { Effect, Proposal }
 import ./state { State }
+import ./tallies { Tally }
 
 // A client's final value. It's none if there's no such client, or no such setting.
 pub spec fn value_for(db: State, client_id: Text, key: Text) -> Value? {
@@ -59,6 +60,16 @@ pub spec fn is_shown_truly(row: FinalValue, db: State) -> Bool {
     and row.client.name == client.name
     and row.title == setting.title
     and row.exception?.terms.reason == client.exceptions.get(key)?.reason
+}
+
+// Whether a tally counts every client once, under the source of its value.
+pub spec fn is_counted_truly(tally: Tally, db: State, key: Text) -> Bool {
+  ids = client_ids(db)
+  tally.clients == ids.size
+    and tally.by_package == ids.count(id => source_for(db, id, key) is :package)
+    and tally.by_exception == ids.count(id => source_for(db, id, key) is :exception)
+    and tally.overriding == tally.by_package + tally.by_exception
+    and tally.is_mostly_overridden == (2 * tally.overriding > ids.size)
 }
 
 // Whether a proposal is for a setting and a package that exist, and for a new value that's allowed.

@@ -17,6 +17,7 @@ pub data Tally is Fields {
 // `clients` has each client's layers for one setting.
 pub fn of(clients: [Layers]) -> Tally {
   claim result.overriding == clients.count(it => it.package is not none or it.exception is not none)
+  claim result.overriding == result.by_package + result.by_exception
   claim result.is_mostly_overridden == (2 * result.overriding > clients.size)
 
   overriding = clients.count(it => it.source() is not :default)
