@@ -9,6 +9,8 @@ pub table Role | rank: Int | label: Str {
 }
 
 pub fn with_rank(rank: Int) -> Role {
+  claim every role: Role { rank != role.rank or result == role }
+
   if rank >= Role.admin.rank { return :admin }
   if rank >= Role.developer.rank { :developer } else { :manager }
 }

@@ -129,20 +129,22 @@ fn differ_only_at<V: Owned + Copy + Equal>(one: Map<Text, V>, other: Map<Text, V
 }
 
 pub fn keeps_values_allowed(before: State, after: State) -> Bool {
-  packages_fit = after.packages.all_new_values(
-    before.packages,
-    package => package.values,
-    varied => { varied.all((key, value) => allows(after, key, value)) },
-  )
+  packages_fit = after.packages.all_changes(before.packages, (_, was, now) => {
+    later = now else return true
+    later.values.all((key, value) => {
+      (was is some(earlier) and earlier.values.get(key) == value) or allows(after, key, value)
+    })
+  })
 
-  exceptions_fit = after.clients.all_new_values(
-    before.clients,
-    client => client.exceptions,
-    own => {
-      own.all((key, exception) => allows(after, key, exception.value))
-    },
-  )
+  exceptions_fit = after.clients.all_changes(before.clients, (_, was, now) => {
+    later = now else return true
+    later.exceptions.all((key, exception) => {
+      (was is some(earlier) and earlier.exceptions.get(key) == exception)
+        or allows(after, key, exception.value)
+    })
+  })
 
+  // This covers the values that were left as they were.
   settings_fit = after.settings.all_changes(before.settings, (key, was, now) => {
     was is none or was?.kind == now?.kind or allows_all_overrides(after, key)
   })
@@ -151,9 +153,13 @@ pub fn keeps_values_allowed(before: State, after: State) -> Bool {
 }
 
 fn allows_all_overrides(db: State, key: Str) -> Bool {
-  in_packages = db.packages.all().values().filter_map(package => package.values.get(key))
-  in_clients = db.clients.all().values().filter_map(client => client.exceptions.get(key)?.value)
-  (in_packages + in_clients).all(value => allows(db, key, value))
+  in_packages = db.packages.all().values().all(package => {
+    if package.values.get(key) is some(value) { allows(db, key, value) } else { true }
+  })
+
+  in_packages and db.clients.all().values().all(client => {
+    if client.exceptions.get(key) is some(own) { allows(db, key, own.value) } else { true }
+  })
 }
 
 fn allows(db: State, key: Str, value: Value) -> Bool {

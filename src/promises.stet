@@ -29,6 +29,10 @@ pub spec fn package_value(db: State, package_id: Text, key: Text) -> Value? {
   (try db.packages.row(package_id)).values.get(key)
 }
 
+pub spec fn is_allowed(db: State, key: Text, value: Value) -> Bool {
+  db.settings.row(key) is some(setting) and setting.kind.allows(value)
+}
+
 // Where `value_for` gets a client's value from.
 pub spec fn source_for(db: State, client_id: Text, key: Text) -> Source {
   if has_exception(db, client_id, key) { return :exception }

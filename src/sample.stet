@@ -6,8 +6,9 @@ import ./access
 import ./calendar
 import ./history { Event }
 import ./people
+import ./promises { is_allowed }
 import ./register { Client, Exception, Package }
-import ./sample_rows { SampleClient }
+import ./sample_rows { SampleClient, SamplePackage }
 import ./settings
 import ./state { State }
 
@@ -17,9 +18,27 @@ export mutation load(user: User, edit db: State, edit tx: Tx) {
     fail calls.invalid("The sample can only be loaded into an empty register.")
   }
 
-  for (key, setting) in sample_rows.settings() { settings.insert(edit db, key, setting) }
-  for package in sample_packages(db) { db.packages.insert(tx.new_id(), package) }
+  for (key, setting) in sample_rows.settings() {
+    invariant every added: Text {
+      if db.settings.row(added) is some(row) { row.revision == db.history.size() }
+    }
+
+    settings.insert(edit db, key, setting)
+  }
+
+  for package in sample_packages(db) {
+    invariant every id: Text {
+      if db.packages.row(id) is some(row) { has_allowed_values(row, db) }
+    }
+
+    db.packages.insert(tx.new_id(), package)
+  }
+
   for client in sample_clients(db, people.manager_ids(tx.members), tx.user_id, tx.now) {
+    invariant every id: Text {
+      if db.clients.row(id) is some(row) { has_allowed_exceptions(row, db) }
+    }
+
     db.clients.insert(tx.new_id(), client)
   }
 
@@ -27,18 +46,34 @@ export mutation load(user: User, edit db: State, edit tx: Tx) {
 }
 
 fn sample_packages(db: State) -> List<Package> {
-  sample_rows.packages.map(sample => {
-    var package = Package { name: sample.name, description: sample.description }
-    for (key, typed) in sample.values { package.vary(key, value_of(db, key, typed)) }
-    package
-  })
+  claim if succeeds {
+    every package in result { has_allowed_values(package, db) }
+  }
+
+  sample_rows.packages.map(sample => sample_package(db, sample))
+}
+
+fn sample_package(db: State, sample: SamplePackage) -> Package {
+  claim if succeeds { has_allowed_values(result, db) }
+
+  var varied = Map<Text, Value>()
+  for (key, typed) in sample.values { varied[key] = value_of(db, key, typed) }
+  Package { name: sample.name, description: sample.description, values: varied }
 }
 
 // They're dealt out among any account managers who have been invited.
 fn sample_clients(db: State, managers: [Text], author_id: Str, now: Moment) -> List<Client> {
   claim if succeeds {
     every client in result {
-      every _, exception in client.exceptions { exception.author_id == author_id }
+      every key, exception in client.exceptions {
+        exception.author_id == author_id and is_allowed(db, key, exception.value)
+      }
+    }
+  }
+
+  claim if succeeds {
+    every client in result {
+      if client.package_id is some(id) { db.packages.row(id) is not none }
     }
   }
 
@@ -63,7 +98,9 @@ fn exceptions_of(
   now: Moment,
 ) -> Map<Text, Exception> {
   claim if succeeds {
-    every _, exception in result { exception.author_id == author_id }
+    every key, exception in result {
+      exception.author_id == author_id and is_allowed(db, key, exception.value)
+    }
   }
 
   var exceptions = Map<Text, Exception>()
@@ -82,5 +119,15 @@ fn exceptions_of(
 }
 
 fn value_of(db: State, key: Str, typed: Str) -> Value {
+  claim if succeeds { is_allowed(db, key, result) }
+
   register.typed_value(access.setting(db, key).kind, typed, key)
+}
+
+spec fn has_allowed_values(package: Package, db: State) -> Bool {
+  every key, value in package.values { is_allowed(db, key, value) }
+}
+
+spec fn has_allowed_exceptions(client: Client, db: State) -> Bool {
+  every key, exception in client.exceptions { is_allowed(db, key, exception.value) }
 }

@@ -129,18 +129,27 @@ export mutation remove(user: User, edit db: State, edit tx: Tx, seen: Seen<Shown
     )
   }
 
-  spec original = db
-  for id in db.packages.all().keys() {
-    invariant every package_id: Text {
-      every other: Text {
-        other == key
-          or package_value(db, package_id, other) == package_value(original, package_id, other)
-      }
-    }
+  take_out_of_packages(edit db, key)
+  db.settings.remove(key)
+  history.record(edit db, tx, Event { summary: "removed the setting {saved.title}", key })
+}
+
+fn take_out_of_packages(edit db: State, key: Str) {
+  claim every id: Text { package_value(db, id, key) is none }
+  claim has_same_package_values_but(db, old db, key)
+
+  ids = db.packages.all().keys()
+  for done, id in ids {
+    invariant every earlier in ids[..done] { package_value(db, earlier, key) is none }
+    invariant every other: Text { db.packages.row(other) is none or ids.has(other) }
+    invariant has_same_package_values_but(db, old db, key)
 
     _ = db.packages.update(id, package => package.vary(key, none))
   }
+}
 
-  db.settings.remove(key)
-  history.record(edit db, tx, Event { summary: "removed the setting {saved.title}", key })
+spec fn has_same_package_values_but(db: State, was: State, key: Str) -> Bool {
+  every id: Text {
+    every other: Text { other == key or package_value(db, id, other) == package_value(was, id, other) }
+  }
 }

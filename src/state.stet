@@ -118,11 +118,15 @@ pub State is saved_state.Stored {
 
   // These run after every change too, and a new release tests them on the rows that it starts with.
   fn invariants(before: State, after: State, edit checks: saved_state.Checks) {
-    checks.guard_rule(
+    kept_values = checks.keeps_rule(
       "every value is one that its setting allows",
       changes.keeps_values_allowed(before, after),
     )
-    checks.guard_rule("a client's package exists", changes.keeps_packages_in_use(before, after))
+    proved require kept_values
+
+    kept_packages =
+      checks.keeps_rule("a client's package exists", changes.keeps_packages_in_use(before, after))
+    proved require kept_packages
 
     kept_in_history = checks.keeps_rule(
       "a revision is below the size of the history",

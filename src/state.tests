@@ -14,17 +14,20 @@ fn minutes(default: Int, most: Int = 60, revision: Int = 0) -> Setting {
 }
 
 // The timeout is 15 by default and 30 in Pro. Ola's bakery is on Pro, with an exception of 45.
-// Her deli is on Pro too, and her cafe has neither. Only the bakery overrides the retries.
+// Her deli is on Pro too, and her cafe has neither. Only the bakery overrides the retries, and only
+// Pro varies the limit.
 fn sample_state() -> State {
   var sample = State {}
   sample.settings.insert("timeout", minutes(15))
   sample.settings.insert("retries", minutes(3))
+  sample.settings.insert("limit", minutes(1))
   sample.packages.insert("pro", Package { name: "Pro" })
   sample.clients.insert("bakery", Client { name: "Bakery", manager_id: "ola", package_id: "pro" })
   sample.clients.insert("cafe", Client { name: "Cafe", manager_id: "ola" })
   sample.clients.insert("deli", Client { name: "Deli", manager_id: "ola", package_id: "pro" })
   record(edit sample, 0, [])
   vary(edit sample, 30)
+  vary(edit sample, 10, key: "limit")
   except(edit sample, 45, "ola")
   except(edit sample, 3, "ola", key: "retries")
   sample
@@ -155,6 +158,15 @@ test "every value is one that its setting allows" {
   expect broken_rule("ada", :admin, db => db.settings.remove("timeout")) == rule
 }
 
+test "a setting has to go on allowing a package's value" {
+  rule = "every value is one that its setting allows"
+  expect broken_by_setting("limit", minutes(1, most: 10)) == ""
+  expect broken_by_setting("limit", minutes(1, most: 9)) == rule
+
+  removal = about(none, "limit")
+  expect broken_rule("ada", :admin, db => db.settings.remove("limit"), event: removal) == rule
+}
+
 test "a client's package exists" {
   rule = "a client's package exists"
   lost = Client { name: "Gym", manager_id: none, package_id: "gone" }
@@ -226,7 +238,7 @@ test "a revision is below the size of the history" {
 }
 
 fn broken_by_setting(key: Str, setting: Setting) -> Text {
-  broken_rule("ada", :admin, db => db.settings.put(key, setting))
+  broken_rule("ada", :admin, db => db.settings.put(key, setting), event: about(none, key))
 }
 
 test "each change to the register is recorded, in the name of whoever made it" {
