@@ -1,16 +1,21 @@
-import calls { Seen }
+import calls { Edit, Seen }
 import server/access_test { Customer }
 import server/request_search
 import server/scenarios { TestClient, anonymous }
 import server/two_worlds
+import ../share/values { Value }
 import ./account { signed_in }
-import ./agency { add_setting, except, final_value }
+import ./agency { add_setting, change, except, final_value }
 import ./clients
 import ./exceptions
 import ./main { play }
 import ./packages { PackageDetails }
 import ./people { invited }
+import ./proposals { PackageValue }
+import ./register { Name }
 import ./sample
+import ./settings { Details }
+import ./moves
 
 // This fails if an account manager can change another's client, or anyone can use what's for
 // another role. It finds each export by itself. Everyone may read the register, so the reads are
@@ -68,9 +73,28 @@ test "someone who isn't signed in learns nothing of the register" with scenarios
   )
 }
 
+// These have scenes instead. The sample needs an empty register, and a password needs a mailed
+// code.
+const out_of_reach: [Str] = ["POST /_calls/sample/load", "POST /_calls/reset/set_password"]
+
+// The first search gives these no example, so they only succeed in the second.
+const rare: [Str] = [
+  "POST /_calls/clients/hand_over",
+  "POST /_calls/packages/remove",
+  "POST /_calls/people/withdraw",
+  "POST /_calls/previews/save",
+  "POST /_calls/settings/remove",
+]
+
 test "no request breaks a rule, or gets a 500" (seed: request_search.Seed) with scenarios {
   set_time_limit(10m)
-  request_search.run(play, seed, set_up_users)
+  request_search.run(play, seed, set_up_users, except: out_of_reach + rare)
+}
+
+// A seed takes three times as long with this set-up, so it gets only a few.
+test "nor does one that saves a preview, or hands over or removes something" with scenarios {
+  set_time_limit(10m)
+  request_search.run(play, each(0, 1, 2, 3, 4, 5), set_up_search, except: out_of_reach)
 }
 
 // What a role may use comes after `except`, so that a route that's added later is refused too.
@@ -116,4 +140,33 @@ fn add_rows(name: Str, manager: TestClient, developer: TestClient) {
   except(manager, client_id, kept, "{name} own", reason: "{name} asked")
   except(manager, client_id, removed, "#ffffff", reason: "{name} tried")
   manager.send(Server.exceptions.remove(Seen.of(final_value(manager, client_id, removed))))
+}
+
+// The search seldom makes these requests up, so it needs one of each that works. It replays them
+// with other names, so the previewed client has no manager, whose name would stay the same.
+fn set_up_search(name: Str) -> Customer {
+  (manager, manager_id) = invited(name)
+  (developer, admin) = (invited("dev-{name}", :developer).0, signed_in("admin"))
+  add_rows(name, manager, developer)
+
+  key: Text = "{name}.trial"
+  add_setting(developer, key, name, :switch, "On")
+  package_id = developer.send(Server.packages.add(PackageDetails { name: "{name} trial" }))
+  client_id = admin.send(Server.clients.add("{name} stall", package_id))
+  change(developer, key, :package(PackageValue { package_id, value: Value.switch(false) }))
+
+  admin.send(Server.moves.save(Seen.of(admin.send(Server.moves.preview(client_id, none)))))
+  _ = admin.send(Server.clients.hand_over(client_id, Edit<Text?>.of(none, manager_id)))
+  _ = manager.send(Server.clients.rename(client_id, Edit<Name>.of("{name} stall", "{name} kiosk")))
+  retitling = Edit.of(Details { title: name }, Details { title: "{name} trial" })
+  _ = developer.send(Server.settings.update(key, retitling))
+
+  admin.send(Server.clients.remove(Seen.of(admin.send(Server.clients.one(client_id)))))
+  developer.send(Server.settings.remove(Seen.of(developer.send(Server.settings.one(key)))))
+  developer.send(Server.packages.remove(Seen.of(developer.send(Server.packages.one(package_id)))))
+
+  late_id = admin.send(Server.people.invite("late-{name}", "late-{name}@example.com", :manager))
+  admin.send(Server.people.set_disabled(late_id, true))
+  admin.send(Server.people.withdraw(late_id))
+  Customer { people: [manager], staff: [admin, developer] }
 }

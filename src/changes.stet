@@ -50,10 +50,9 @@ pub fn signs_exceptions(before: State, after: State, user_id: Str) -> Bool {
 
 // The entry names each client and setting that was edited or removed, so it shows in their history.
 pub fn is_recorded(before: State, after: State, user_id: Str) -> Bool {
-  entry = new_entry(before, after) else {
-    return leaves_settings_alone(before, after)
+  entry = new_entry(before, after)
+    else return leaves_settings_alone(before, after)
       and after.clients.all_changes(before.clients, (_, _, _) => false)
-  }
 
   Event { key, client_id, .. } = entry.event
   after.history.all_new_values(before.history, added => added.author_id, id => id == user_id)
@@ -91,12 +90,16 @@ fn records_reach(before: State, after: State, key: Str, setting: Setting, saved:
   entry.event.key == key and entry.event.reached == proposals.reached(effects)
 }
 
-// A preview carries its setting's revision, so this spoils it for good, even if the value is changed
-// back, or the setting is removed and added again.
+// A preview carries its setting's revision, so this spoils it for good, even if the value is
+// changed back, or the setting is removed and added again.
 pub fn raises_revisions(before: State, after: State) -> Bool {
-  for_settings = after.settings.all_changes(before.settings, (_, was, now) => {
+  for_settings = after.settings.all_changes(before.settings, (key, was, now) => {
     later = now else return true
-    earlier = was else return later.revision >= before.history.size()
+    earlier = was else {
+      is_first_use = before.history.count_by(it => it.setting, key) == 0
+      return is_first_use or later.revision >= before.history.size()
+    }
+
     later.revision > earlier.revision
       or (later.revision == earlier.revision and later.default == earlier.default)
   })
@@ -123,7 +126,11 @@ pub fn keeps_revisions_in_history(before: State, after: State) -> Bool {
 
 fn new_entry(before: State, after: State) -> Entry? { after.history.get(before.history.size()) }
 
-fn differ_only_at<V: Owned + Copy + Equal>(one: Map<Text, V>, other: Map<Text, V>, key: Str) -> Bool {
+fn differ_only_at<V: Owned + Copy + Equal>(
+  one: Map<Text, V>,
+  other: Map<Text, V>,
+  key: Str,
+) -> Bool {
   one.all((each, value) => each == key or other.get(each) == value)
     and other.all((each, _) => each == key or one.has(each))
 }

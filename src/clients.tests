@@ -97,8 +97,8 @@ test "someone who becomes a developer can't change their old clients, or be give
 
 test "an invitation isn't withdrawn from someone who has been given a client" {
   at_agency(team => {
-    team.admin.send(Server.people.invite("Ewa", "ewa@example.com", :manager))
-    ewa_id = team.admin.send(Server.people.managers())[2].id
+    ewa_id = team.admin.send(Server.people.invite("Ewa", "ewa@example.com", :manager))
+    expect team.admin.send(Server.people.managers())[2].id == ewa_id
     hotel = team.admin.send(Server.clients.add("Hotel", none))
     _ = team.admin.send(Server.clients.hand_over(hotel, Edit<Text?>.of(none, ewa_id)))
     expect team.admin.send(Server.people.withdraw(ewa_id)) fails e

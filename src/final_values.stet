@@ -52,7 +52,10 @@ export query of_client(user: User, db: State, id: Text) -> List<FinalValue> {
 
 export query of_setting(user: User, db: State, key: Text) -> List<FinalValue> {
   claim succeeds == (db.settings.row(key) is not none)
-  claim if succeeds { is_permutation(result.map(row => row.client.id), client_ids(db)) }
+  claim if succeeds {
+    is_permutation(result.map(row => row.client.id), client_ids(db))
+  }
+
   claim if succeeds {
     every row in result { row.key == key and is_shown_truly(row, db) }
   }

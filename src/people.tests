@@ -8,9 +8,9 @@ import ./reset
 // Returns someone whom the admin has invited, and their account's id.
 pub fn invited(name: Str, role: Role = :manager) -> (TestClient, Text) {
   (admin, since) = (signed_in("admin"), checkpoint())
-  admin.send(Server.people.invite(name, "{name.lower_ascii()}@example.com", role))
+  id = admin.send(Server.people.invite(name, "{name.lower_ascii()}@example.com", role))
   anonymous().send(Server.reset.set_password(mailed_code(name, since), "a-password"))
-  (signed_in(name), id_of(admin, name))
+  (signed_in(name), id)
 }
 
 fn id_of(staff: TestClient, name: Str) -> Text {
@@ -60,5 +60,24 @@ test "an admin can disable another, even the first, but not themselves" with sce
     ann.send(Server.people.set_disabled(id_of(ann, "admin"), true))
     expect first.send(Server.people.list()) fails e and e.kind is :signed_out
     expect ann.send(Server.people.set_disabled(ann_id, true)) fails e and e.kind is :forbidden
+  })
+}
+
+test "withdrawing an invitation ends its link, and frees its address" with scenarios, test_tabs {
+  play(() => {
+    (admin, since) = (signed_in("admin"), checkpoint())
+    _ = admin.send(Server.people.invite("Ewa", "ewa@example.com", :manager))
+    code = mailed_code("ewa", since)
+    office = admin.open_tab("/people")
+    office.click("Manage ewa@example.com")
+    office.click("Withdraw invitation")
+    expect admin.send(Server.people.list()).map(person => person.name) == ["Admin"]
+    expect admin.send(Server.people.managers()).is_empty()
+    expect anonymous().send(Server.reset.set_password(code, "a-password")) fails e
+      and e.kind is :invalid
+
+    (ewa, ewa_id) = invited("Ewa", :developer)
+    expect admin.send(Server.people.withdraw(ewa_id)) fails e and e.code == "in_use"
+    expect ewa.send(Server.account.me()).name == "Ewa"
   })
 }

@@ -28,7 +28,9 @@ export query of(_: User, db: State, key: Text, proposal: Proposal) -> Preview {
 pub fn preview(db: State, key: Str, proposal: Proposal) -> Preview {
   claim if promises.is_real_change(db, key, proposal) { succeeds }
   claim if succeeds { result.key == key and result.proposal == proposal }
-  claim if succeeds { result.is_change == promises.is_real_change(db, key, proposal) }
+  claim if succeeds {
+    result.is_change == promises.is_real_change(db, key, proposal)
+  }
 
   // Each client that it concerns has one line, and no other client has any.
   claim if succeeds {
@@ -63,9 +65,10 @@ export mutation save(
 ) {
   // A developer or an admin can save any current preview of a real change, and nobody else can.
   claim if preview(old db, seen.value.key, seen.value.proposal) returns current {
-    succeeds == (current == seen.value
-      and promises.is_real_change(old db, seen.value.key, seen.value.proposal)
-      and user.role >= Role.developer.rank)
+    succeeds
+      == (current == seen.value
+        and promises.is_real_change(old db, seen.value.key, seen.value.proposal)
+        and user.role >= Role.developer.rank)
   }
 
   // The history gets exactly the clients whose value has changed.

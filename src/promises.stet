@@ -49,7 +49,8 @@ pub spec fn client_ids(db: State) -> [Text] { db.clients.entries().map(((id, _))
 
 pub spec fn setting_keys(db: State) -> [Text] { db.settings.entries().map(((key, _)) => key) }
 
-// Whether a row has the true value and source, what that value beats, and the right names and reason.
+// Whether a row has the true value and source, what that value beats, and the right names and
+// reason.
 pub spec fn is_shown_truly(row: FinalValue, db: State) -> Bool {
   (id, key) = (row.client.id, row.key)
   client = db.clients.row(id) else return false
@@ -59,8 +60,10 @@ pub spec fn is_shown_truly(row: FinalValue, db: State) -> Bool {
     and row.written == value.written()
     and row.source == source_for(db, id, key)
     and row.layers.default == setting.default
-    and row.layers.package == (if client.package_id is some(on) { package_value(db, on, key) } else { none })
-    and row.package?.name == (if client.package_id is some(on) { db.packages.row(on)?.name } else { none })
+    and row.layers.package
+      == (if client.package_id is some(on) { package_value(db, on, key) } else { none })
+    and row.package?.name
+      == (if client.package_id is some(on) { db.packages.row(on)?.name } else { none })
     and row.client.name == client.name
     and row.title == setting.title
     and row.exception?.terms.reason == client.exceptions.get(key)?.reason

@@ -7,9 +7,9 @@ import ./calendar
 import ./history { Event }
 import ./people
 import ./promises { is_allowed }
-import ./register { Client, Exception, Package }
+import ./register { Client, Exception, Package, Setting }
 import ./sample_rows { SampleClient, SamplePackage }
-import ./settings
+import ./settings { first_revision }
 import ./state { State }
 
 export mutation load(user: User, edit db: State, edit tx: Tx) {
@@ -20,10 +20,10 @@ export mutation load(user: User, edit db: State, edit tx: Tx) {
 
   for (key, setting) in sample_rows.settings() {
     invariant every added: Text {
-      if db.settings.row(added) is some(row) { row.revision == db.history.size() }
+      if db.settings.row(added) is some(row) { row.revision == first_revision(db, added) }
     }
 
-    settings.insert(edit db, key, setting)
+    db.settings.insert(key, Setting { ..setting, revision: first_revision(db, key) })
   }
 
   for package in sample_packages(db) {

@@ -28,7 +28,8 @@ pub data ListedSetting is Fields {
 
 export query list(_: User, db: State) -> List<ListedSetting> {
   claim succeeds and result.map(listed => listed.key) == promises.setting_keys(db)
-  claim succeeds and every listed in result { promises.is_counted_truly(listed.tally, db, listed.key) }
+  claim succeeds
+    and every listed in result { promises.is_counted_truly(listed.tally, db, listed.key) }
 
   everyone = setups.all(db)
   db.settings.all().to_list().map(((key, setting)) => {
@@ -36,9 +37,14 @@ export query list(_: User, db: State) -> List<ListedSetting> {
     spec ids = promises.client_ids(db)
     prove clients.size == ids.size
     prove every at in 0..ids.size { everyone[at].id == ids[at] }
-    prove every at in 0..ids.size { clients[at].source() == promises.source_for(db, ids[at], key) }
-    prove clients.count(it => it.source() is :package) == ids.count(id => promises.source_for(db, id, key) is :package)
-    prove clients.count(it => it.source() is :exception) == ids.count(id => promises.source_for(db, id, key) is :exception)
+    prove every at in 0..ids.size {
+      clients[at].source() == promises.source_for(db, ids[at], key)
+    }
+
+    prove clients.count(it => it.source() is :package)
+      == ids.count(id => promises.source_for(db, id, key) is :package)
+    prove clients.count(it => it.source() is :exception)
+      == ids.count(id => promises.source_for(db, id, key) is :exception)
     ListedSetting {
       key,
       title: setting.title,
@@ -69,7 +75,8 @@ export mutation add(user: User, edit db: State, edit tx: Tx, new: NewSetting) ->
 
   Details { title, description, kind } = new.details
   default = register.typed_value(kind, new.default, "new.default")
-  insert(edit db, new.key, Setting { title, description, kind, default })
+  revision = first_revision(db, new.key)
+  db.settings.insert(new.key, Setting { title, description, kind, default, revision })
   summary: Text = "added the setting {title}, with the default “{default.written()}”"
   history.record(edit db, tx, Event { summary, key: new.key })
   new.key
@@ -77,8 +84,8 @@ export mutation add(user: User, edit db: State, edit tx: Tx, new: NewSetting) ->
 
 // A removed setting's key can be used again, and its previews mustn't fit the new one. Each
 // revision has come with an entry in the history, so none has been as high as the history's size.
-pub fn insert(edit db: State, key: Str, setting: Setting) {
-  db.settings.insert(key, Setting { ..setting, revision: db.history.size() })
+pub fn first_revision(db: State, key: Str) -> Int {
+  if db.history.count_by(it => it.setting, key) == 0 { 0 } else { db.history.size() }
 }
 
 export mutation update(
@@ -150,6 +157,8 @@ fn take_out_of_packages(edit db: State, key: Str) {
 
 spec fn has_same_package_values_but(db: State, was: State, key: Str) -> Bool {
   every id: Text {
-    every other: Text { other == key or package_value(db, id, other) == package_value(was, id, other) }
+    every other: Text {
+      other == key or package_value(db, id, other) == package_value(was, id, other)
+    }
   }
 }

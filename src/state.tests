@@ -25,7 +25,7 @@ fn sample_state() -> State {
   sample.clients.insert("bakery", Client { name: "Bakery", manager_id: "ola", package_id: "pro" })
   sample.clients.insert("cafe", Client { name: "Cafe", manager_id: "ola" })
   sample.clients.insert("deli", Client { name: "Deli", manager_id: "ola", package_id: "pro" })
-  record(edit sample, 0, [])
+  record(edit sample, 0, [], key: "delay")
   vary(edit sample, 30)
   vary(edit sample, 10, key: "limit")
   except(edit sample, 45, "ola")
@@ -227,8 +227,9 @@ test "a setting's revision goes up with each new default or package value, and n
   expect broken_by_package_value("timeout", 20, [deli], revision: 0) == rule
   expect broken_by_setting("timeout", minutes(15, revision: -1)) == rule
 
-  // A setting with this key may have been removed.
+  // The history has an earlier setting with this key.
   expect broken_by_setting("delay", minutes(1, revision: 0)) == rule
+  expect broken_by_setting("pause", minutes(1, revision: 0)) == ""
 }
 
 test "a revision is below the size of the history" {

@@ -74,7 +74,7 @@ view InviteDialog(on.close) {
   <FormDialog title="Invite a colleague" on.close={on.close()}>
     <form
       on.submit={
-        await Server.people.invite(form)
+        _ = await Server.people.invite(form)
         toasts.show("The invitation is on its way.", kind: :success)
         on.close()
       }
