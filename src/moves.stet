@@ -20,6 +20,7 @@ export query preview(_: User, db: State, client_id: Text, package_id: Text?) -> 
 
 fn planned(db: State, client_id: Str, package_id: Text?) -> Move {
   now = setups.of(db, client_id, access.client(db, client_id))
+  if package_id is some(chosen) { _ = access.package(db, chosen) }
   moved = setups.of(db, client_id, Client { ..now.client, package_id })
   var differences = List<Difference>()
   for key, setting in db.settings.all().to_map() {

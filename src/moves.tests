@@ -1,6 +1,7 @@
 import test_tabs { css }
 import server/scenarios
 import ./agency { at_agency, change, except, pro_timeout, timeouts }
+import ./packages { PackageDetails }
 
 with scenarios
 
@@ -32,5 +33,16 @@ test "a move is refused if it's another's client, or the package has changed sin
     expect team.darek.send(moving) fails e and e.kind is :forbidden
     change(team.darek, "timeout", pro_timeout(team, 30))
     expect team.ola.send(moving) fails e and e.code == "changed_elsewhere"
+  })
+}
+
+test "a move to a package that has been removed doesn't become a move to none" {
+  at_agency(team => {
+    mini = team.darek.send(Server.packages.add(PackageDetails { name: "Mini" }))
+    seen = Seen.of(team.ola.send(Server.moves.preview(team.apteka, mini)))
+    team.darek.send(Server.packages.remove(Seen.of(team.darek.send(Server.packages.one(mini)))))
+    expect team.ola.send(Server.moves.preview(team.apteka, mini)) fails e
+      and e.message == "That package isn't in the register."
+    expect team.ola.send(Server.moves.save(seen)) fails e and e.kind is :not_found
   })
 }
