@@ -1,0 +1,94 @@
+// A plain model of NOTES.md, for one setting. It shares no logic with the server.
+import ../share/layers { Source }
+import ./proposals { Outcome }
+
+pub type Person = admin | darek | ola | piotr
+
+pub data ModelSetting { default: Int, most: Int }
+
+pub data ModelClient {
+  id: Text,
+  name: Text,
+  manager: Person?,
+  package_id: Text?,
+  exception: Int? = none,
+}
+
+// `packages` has each one's value, by id. `saves` counts whatever spoils every preview.
+pub data Model {
+  setting: ModelSetting?,
+  packages: Map<Text, Int?>,
+  clients: List<ModelClient>,
+  saves: Int = 0,
+}
+
+// With no package it's a default, which always has a value.
+pub data Idea { package_id: Text?, value: Int? }
+
+// What a preview shows of one client.
+pub data Line { client: ModelClient, before: Int, after: Int, outcome: Outcome }
+
+pub fn Person.is_developer(self) -> Bool { self is :admin | :darek }
+
+pub fn Person.is_manager(self) -> Bool { self is :ola | :piotr }
+
+pub fn Person.may_change(self, client: ModelClient) -> Bool {
+  self is :admin or client.manager == self
+}
+
+pub fn Model.final_value(self, client: ModelClient) -> (Int, Source) {
+  if client.exception is some(own) { return (own, :exception) }
+  if client.package_id is some(id) and @packages.get(id) is some(some(varied)) {
+    return (varied, :package)
+  }
+
+  (@setting?.default else panic("there's no setting"), :default)
+}
+
+pub fn Model.allows(self, value: Int?) -> Bool {
+  @setting is some(setting) and (value else setting.default) <= setting.most
+}
+
+pub fn Model.has_package(self, id: Text?) -> Bool {
+  if id is some(chosen) { @packages.has(chosen) } else { true }
+}
+
+pub fn Model.values_in_use(self) -> List<Int> {
+  all = @packages.values() + @clients.map(client => client.exception) + [@setting?.default]
+  all.filter_map(value => value)
+}
+
+pub fn Model.is_name_free(self, name: Str, own_id: Str = "") -> Bool {
+  @clients.all(other => other.id == own_id or not other.name.equals_no_case_ascii(name))
+}
+
+pub fn Model.can_preview(self, idea: Idea) -> Bool {
+  @allows(idea.value) and @has_package(idea.package_id)
+}
+
+pub fn Model.after(self, idea: Idea) -> Model {
+  var later = copy self
+  if idea.package_id is some(id) {
+    later.packages[id] = idea.value
+  } else if edit later.setting is some(setting) {
+    setting.default = idea.value else panic("a default has a value")
+  }
+
+  later
+}
+
+pub fn Model.preview(self, idea: Idea) -> List<Line> {
+  later = @after(idea)
+  concerned = @clients.filter(it => idea.package_id is none or it.package_id == idea.package_id)
+  concerned.map(client => {
+    ((before, source), (after, _)) = (@final_value(client), later.final_value(client))
+    outcome: Outcome = match source {
+      _ if before != after => :reached
+      :exception => :opted_out
+      :package if idea.package_id is none => :held_by_package
+      else => :unchanged
+    }
+
+    Line { client, before, after, outcome }
+  })
+}
