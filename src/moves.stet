@@ -4,6 +4,7 @@ import server/backend { Tx, User }
 import ../share/layers { Layers }
 import ./access
 import ./history { Event }
+import ./promises { value_for }
 import ./register { Client, Named }
 import ./setups
 import ./state { State }
@@ -19,21 +20,41 @@ export query preview(_: User, db: State, client_id: Text, package_id: Text?) -> 
 }
 
 fn planned(db: State, client_id: Str, package_id: Text?) -> Move {
-  now = setups.of(db, client_id, access.client(db, client_id))
-  if package_id is some(chosen) { _ = access.package(db, chosen) }
-  moved = setups.of(db, client_id, Client { ..now.client, package_id })
-  var differences = List<Difference>()
-  for key, setting in db.settings.all().to_map() {
-    (before, after) = (now.layers(key, setting), moved.layers(key, setting))
-    if before.inherited() != after.inherited() {
-      differences.push(Difference { key, title: setting.title, before, after })
+  claim if succeeds {
+    every difference in result.differences {
+      difference.before.value() == value_for(db, client_id, difference.key)
     }
   }
 
+  now = setups.of(db, client_id, access.client(db, client_id))
+  if package_id is some(chosen) { _ = access.package(db, chosen) }
+  moved = setups.of(db, client_id, Client { ..now.client, package_id })
+  compared = db.settings.all().to_list().map(((key, setting)) => Difference {
+    key,
+    title: setting.title,
+    before: now.layers(key, setting),
+    after: moved.layers(key, setting),
+  })
+
+  differences = compared.filter(it => it.before.inherited() != it.after.inherited())
   Move { client_id, from: now.named_package(), to: moved.named_package(), differences }
 }
 
 export mutation save(user: User, edit db: State, edit tx: Tx, seen: Seen<Move>) {
+  // Each value that the preview showed comes true, and no other changes.
+  claim if succeeds {
+    every difference in seen.value.differences {
+      difference.after.value() == value_for(db, seen.value.client_id, difference.key)
+    }
+  }
+
+  claim if succeeds {
+    every key: Text {
+      seen.value.differences.any(difference => difference.key == key)
+        or value_for(db, seen.value.client_id, key) == value_for(old db, seen.value.client_id, key)
+    }
+  }
+
   move = seen.value
   var client = access.client_to_change(db, user, move.client_id)
   seen.check_unchanged(planned(db, move.client_id, move.to?.id))
