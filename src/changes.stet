@@ -38,6 +38,15 @@ pub fn lets_exceptions_survive(before: State, after: State) -> Bool {
   })
 }
 
+pub fn moves_only_on_purpose(before: State, after: State) -> Bool {
+  after.clients.all_changes(before.clients, (_, was, now) => {
+    (some(earlier), some(later)) = (was, now) else return true
+    later.package_id == earlier.package_id
+      or (later == Client { ..earlier, package_id: later.package_id }
+        and leaves_settings_alone(before, after))
+  })
+}
+
 pub fn signs_exceptions(before: State, after: State, user_id: Str) -> Bool {
   after.clients.all_changes(before.clients, (_, was, now) => {
     later = now else return true

@@ -74,6 +74,12 @@ pub State is saved_state.Stored {
     )
     proved require kept_exceptions
 
+    kept_moves = tx.keeps_rule(
+      "a client keeps its package through any change to something else",
+      changes.moves_only_on_purpose(before, after),
+    )
+    proved require kept_moves
+
     kept_authors = tx.keeps_rule(
       "an exception is in the name of whoever saved it",
       changes.signs_exceptions(before, after, tx.user_id),

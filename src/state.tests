@@ -138,6 +138,22 @@ test "only the exception that the history names can go" {
     == rule
 }
 
+test "a client keeps its package through any change to something else" {
+  rule = "a client keeps its package through any change to something else"
+  along_with = each("nothing", "rename", "hand-over", "new package")
+  broken = broken_rule("ada", :admin, db => {
+    edit_bakery(edit db, client => { client.package_id = none })
+    match along_with {
+      "rename" => edit_bakery(edit db, client => { client.name = "Patisserie" })
+      "hand-over" => edit_bakery(edit db, client => { client.manager_id = "piotr" })
+      "new package" => db.packages.put("mini", Package { name: "Mini" })
+      else => {}
+    }
+  })
+
+  expect broken == if along_with == "nothing" { "" } else { rule }
+}
+
 test "an exception is in the name of whoever saved it" {
   rule = "an exception is in the name of whoever saved it"
   expect broken_rule("ada", :admin, db => except(edit db, 5, "ola")) == rule
