@@ -9,6 +9,8 @@ import ./state { State }
 
 export query of_client(_: User, db: State, id: Text) -> Text {
   claim succeeds == (db.clients.row(id) is not none)
+
+  // This keeps the file tied to `members_of`, whose claims say what's in it.
   claim if succeeds { result == as_object(members_of(db, id)) }
 
   as_object(members_of(db, id))

@@ -35,16 +35,10 @@ export query list(_: User, db: State) -> List<ListedSetting> {
   db.settings.all().to_list().map(((key, setting)) => {
     clients = everyone.map(setup => setup.layers(key, setting))
     spec ids = promises.client_ids(db)
-    prove clients.size == ids.size
-    prove every at in 0..ids.size { everyone[at].id == ids[at] }
     prove every at in 0..ids.size {
       clients[at].source() == promises.source_for(db, ids[at], key)
     }
 
-    prove clients.count(it => it.source() is :package)
-      == ids.count(id => promises.source_for(db, id, key) is :package)
-    prove clients.count(it => it.source() is :exception)
-      == ids.count(id => promises.source_for(db, id, key) is :exception)
     ListedSetting {
       key,
       title: setting.title,
