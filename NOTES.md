@@ -23,7 +23,7 @@ Nobody joins without an invitation, and someone who isn't signed in sees nothing
 
 ### Values
 1. A client's exception beats its package, which beats the default.
-2. An exception survives even when it equals the default. Changing a default, a package, or which package a client is on never changes or removes one.
+2. An exception survives even when it equals the default. Changing a default, a package, or a client's package, name or manager never changes or removes one.
 3. Every exception has a reason, and is in the name of whoever last saved it.
 4. Account managers can change only their own clients.
 5. Every value is one that its setting allows, and nothing refers to a setting or a package that's gone.
@@ -31,12 +31,12 @@ Nobody joins without an invitation, and someone who isn't signed in sees nothing
 ### Previews
 6. A preview lists exactly the clients whose value would change, and says what holds each of the others back.
 7. A default can't be saved from a preview that has gone out of date. Nor can a package's value.
-8. Each new default is recorded with the clients that it reached, and the history is never rewritten.
+8. Each change is recorded in the name of whoever made it, and a new default or package value with the clients that it reached. The history is never rewritten.
 
 ## Other rules that a user would notice
-- A preview is out of date once anything that it showed is different, or someone has saved a default or a package's value for that setting. Work on other settings doesn't spoil it.
+- A preview is out of date once anything that it showed is different, or someone has saved a default or a package's value for that setting, or removed it and added it again. Work on other settings doesn't spoil it.
 - Anyone can preview a default, though only a developer or an admin can save one.
-- Moving a client to another package shows what would change, and is refused if that's no longer true.
+- Moving a client to another package shows what would change, and is refused if that's no longer true or the package is gone.
 - A setting is on or off, a whole number in a range, one of a list, a color, or text. Its key never changes.
 - A setting can't be removed while a client has an exception to it, or narrowed so that a value in use isn't allowed. Removing it takes it out of the packages too.
 - A package can't be removed while a client is on it. Removing a client removes its exceptions, and leaves its history.

@@ -25,18 +25,30 @@ src/ is the server, site/ is the page, and share/ is what both use. Start readin
 
 Proved for every mutation, and also checked as each change is saved (src/state.stet):
 - A client is changed only by its account manager or an admin, and account managers can't change settings or packages.
-- Changing a setting, a package or a client's package never changes or removes an exception.
-- An exception is in the name of whoever saved it.
-- A default only changes along with a record of the clients that a preview at that moment says it reaches, and the history is never rewritten.
+- While a client exists, an exception of its changes only by itself, with an entry in the history for that client and setting. So it survives a new default or package value, a move, a rename and a hand-over. It's in the name of whoever saved it.
+- A client's package changes only by itself too.
+- A default or a package's value only changes along with a record of the clients that a preview at that moment says it reaches. That leaves out a new setting's or package's first values, and removing either.
+- Each such change raises the setting's revision, which never goes back. A setting that's removed and added again starts above its old revisions. Finding that key in the history is only tested.
+- Each change to a setting, a package or a client is recorded in the name of whoever made it, and the history is never rewritten. An entry's wording is only tested.
+- Every value is one that its setting allows, and a client's package exists. Which values a kind of setting allows is only tested.
 
-Proved of the functions that decide:
-- An exception beats the package, which beats the default, and one that equals the default is still an exception (share/layers.stet).
-- A preview is saved only if it equals one that's made at that moment. Each client on it then gets the value that it showed, it marked just those that change and just those that have opted out, and no other value changes (src/previews.stet).
-- A default counts as overridden by most just when more than half of the clients that are counted have a package value or an exception (src/tallies.stet). Gathering those clients is only tested.
+It's also proved for every mutation that a client never gets a different value unless the history's new entry names that client. These rules can't see what a person was shown. For that, the compiler checks that no other route uses the code that makes or saves a preview (src/main.stet).
 
-Checked as each change is saved, but not proved: every value is one that its setting allows, a client's package exists, and every exception has a reason.
+Proved of previews (src/previews.stet and src/moves.stet):
+- A preview has one line for each client that it concerns, with that client's name and reason. The names of its package and its manager are only tested.
+- It's saved just when it equals one that's made at that moment, it proposes a new value that's allowed, and a developer or an admin sends it.
+- Each client on it then gets the value that it showed, and no other value changes. It rightly marked those that change, have opted out, are held by a package or have the value already. The history lists exactly those that changed.
+- A move to another package gives the client the new values that its preview showed, and changes none of its others.
 
-The rest is only tested. That includes everything that the page shows, that a proper request is accepted, that visitors see nothing, previews of a move, review dates, and the JSON. The tests also try races, lost replies, crashes, and an agency with 1,000 clients and 200 settings. The proofs trust Stet's store and its sign-in.
+Proved of what the server sends for people to read, where an exception beats the package, which beats the default (src/promises.stet):
+- A client's list has each setting once, and a setting's list has each client once, with the true value, source and reason (src/final_values.stet).
+- The matrix has a column for each setting, and each cell has the true value and source (src/matrix.stet). Which clients a search or a page has is only tested.
+- A client's JSON is made from each setting's true value (src/build_file.stet). Writing a value out, there or on a screen, is only tested.
+- The count of overrides has every client once, under its true source, and says "most" just when that's more than half (src/settings.stet). The value that's suggested as a better default is only tested.
+
+Checked as the server runs, but not proved: every exception has a reason, and only an admin sets someone else's name.
+
+The rest is only tested. That includes everything that the page draws, that any other proper change is accepted, that names are unique, that visitors see nothing, that only admins see email addresses, and review dates. One test compares the server with a plain model, over generated steps by four colleagues (src/workdays.tests). Generated requests reach every mutation but loading the sample and choosing a password, which have scenes. The tests also try races, lost replies, crashes, and an agency with 1,000 clients and 200 settings. The proofs trust Stet's store and its sign-in, and say nothing of a request that panics or is too large.
 
 ## Stet's parts
 The page uses the starter's look, data_table, code_view, icons, dialog, toasts, tabs, menus, tooltips, shortcuts and combobox. It leaves data_table's editable grid out of the matrix, since an edit there would need a reason or a preview. It leaves diff_view, which compares texts by line, since a value is one short line.
