@@ -35,9 +35,9 @@ Proved for every mutation, and also checked as each change is saved (src/state.s
 It's also proved for every mutation that a client never gets a different value unless the history's new entry names that client. These rules can't see what a person was shown. For that, the compiler checks that no other route uses the code that makes or saves a preview (src/main.stet).
 
 Proved of previews (src/previews.stet and src/moves.stet):
-- A preview has one line for each client that it concerns, with that client's name and reason. The names of its package and its manager are only tested.
+- A preview has one line for each client that it concerns, with that client's name and reason. It rightly marks those that would change, have opted out, are held by a package or have the value already. The names of packages and managers are only tested.
 - It's saved just when it equals one that's made at that moment, it proposes a new value that's allowed, and a developer or an admin sends it.
-- Each client on it then gets the value that it showed, and no other value changes. It rightly marked those that change, have opted out, are held by a package or have the value already. The history lists exactly those that changed.
+- Each client on it then gets the value that it showed, and no other value changes. The history lists exactly those that changed.
 - A move to another package gives the client the new values that its preview showed, and changes none of its others.
 
 Proved of what the server sends for people to read, where an exception beats the package, which beats the default (src/promises.stet):

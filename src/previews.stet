@@ -41,6 +41,10 @@ pub fn preview(db: State, key: Str, proposal: Proposal) -> Preview {
     every effect in result.effects { promises.is_labeled_truly(effect, db, key) }
   }
 
+  claim if succeeds {
+    every effect in result.effects { promises.is_marked_truly(effect, db, key, proposal) }
+  }
+
   setting = access.setting(db, key)
   if proposal.value() is some(value) and not setting.kind.allows(value) {
     fail calls.invalid("This setting only takes {setting.kind.description()}.")
@@ -106,7 +110,7 @@ pub fn carry_out(edit db: State, seen: Preview) {
 
   // Each client that it listed gets what it said, and no other client's value changes.
   claim if succeeds {
-    every effect in seen.effects { came_true(effect, old db, db, seen.key, seen.proposal) }
+    every effect in seen.effects { came_true(effect, old db, db, seen.key) }
   }
 
   claim if succeeds {
@@ -142,6 +146,17 @@ pub fn carry_out(edit db: State, seen: Preview) {
 
   if preview(db, seen.key, seen.proposal) != seen { fail out_of_date() }
   if not seen.is_change { fail calls.invalid("That's what it is already.") }
+
+  // These steps keep the proof of `came_true` short.
+  prove every effect in seen.effects {
+    promises.is_marked_truly(effect, db, seen.key, seen.proposal)
+  }
+
+  prove if seen.proposal is :package(proposed) {
+    every effect in seen.effects {
+      db.clients.row(effect.client.id)?.package_id == proposed.package_id
+    }
+  }
 
   setting = access.setting(db, seen.key)
   revision = setting.revision + 1

@@ -103,21 +103,20 @@ pub spec fn concerned_ids(db: State, proposal: Proposal) -> [Text] {
 }
 
 // Whether a line of a preview told the truth about a change to one setting.
-pub spec fn came_true(
-  effect: Effect,
-  before: State,
-  after: State,
-  key: Text,
-  proposal: Proposal,
-) -> Bool {
+pub spec fn came_true(effect: Effect, before: State, after: State, key: Text) -> Bool {
   id = effect.client.id
-  source = source_for(before, id, key)
-  value_for(before, id, key) == effect.before
-    and value_for(after, id, key) == effect.after
+  value_for(before, id, key) == effect.before and value_for(after, id, key) == effect.after
+}
+
+// Whether a line of a preview says rightly that its client would change, or else why it wouldn't.
+pub spec fn is_marked_truly(effect: Effect, db: State, key: Text, proposal: Proposal) -> Bool {
+  source = source_for(db, effect.client.id, key)
+  value_for(db, effect.client.id, key) == effect.before
     and (effect.outcome is :reached) == (effect.before != effect.after)
-    and (effect.outcome is :opted_out) == has_exception(before, id, key)
+    and (effect.outcome is :opted_out) == (source is :exception)
     and (effect.outcome is :held_by_package) == (proposal is :default(_) and source is :package)
-    and (effect.outcome is not :unchanged or offered(before, key, proposal) == effect.before)
+    and (effect.outcome is :opted_out | :held_by_package
+      or offered(db, key, proposal) == effect.after)
 }
 
 // What a proposal gives a client that nothing holds back.

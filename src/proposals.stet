@@ -46,6 +46,9 @@ pub fn Proposal.effects(self, db: State, key: Str, setting: Setting) -> List<Eff
 
   claim result.map(effect => effect.client.id) == promises.concerned_ids(db, self)
   claim every effect in result { promises.is_labeled_truly(effect, db, key) }
+  claim if db.settings.row(key) == setting {
+    every effect in result { promises.is_marked_truly(effect, db, key, self) }
+  }
 
   concerned = setups.all(db).filter(setup => @concerns(setup.client))
   prove concerned.map(setup => setup.id) == promises.concerned_ids(db, self)
