@@ -1,6 +1,7 @@
 #!/usr/bin/env python3
 # Runs a large agency through the built server: 200 settings and 1,000 clients, nine in ten of
 # which have an exception with the longest value and reason. Its preview has to fit in a request.
+# They're all on a package that gives every other setting the longest value.
 import http.client
 import json
 import os
@@ -52,11 +53,16 @@ class Browser:
 
 
 def fill(admin):
-    for key in ["logo.png"] + [f"setting.{number}" for number in range(1, SETTINGS)]:
+    keys = ["logo.png"] + [f"setting.{number}" for number in range(1, SETTINGS)]
+    for key in keys:
         details = {"title": key, "kind": "text"}
         admin.call("settings/add", new={"key": key, "details": details, "default": "old"})
+    package = admin.call("packages/add", details={"name": "Pro"})
+    for key in keys[1:]:
+        proposal = {"package": {"package_id": package, "value": {"text": "ż" * 300}}}
+        admin.call("previews/save", seen=admin.call("previews/of", key=key, proposal=proposal))
     for number in range(CLIENTS):
-        client = admin.call("clients/add", name=f"Sklep {number}")
+        client = admin.call("clients/add", name=f"Sklep {number}", package_id=package)
         if number % 10:
             change = {"was": None, "now": {"typed": "ż" * 300, "reason": "ż" * 500}}
             admin.call("exceptions/save", client_id=client, key="logo.png", change=change)
