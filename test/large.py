@@ -1,16 +1,22 @@
 #!/usr/bin/env python3
 # Runs a large agency through the built server: 200 settings and 1,000 clients, nine in ten of
 # which have an exception with the longest value and reason. Its preview has to fit in a request.
-# They're all on a package that gives every other setting the longest value.
+# They're all on a package that gives every other setting the longest value. Every export has to
+# work at that size, within a request's limits. slow/many_exceptions.sh raises EXCEPTIONS.
 import http.client
 import json
 import os
+import re
 import subprocess
 import tempfile
 import time
 import uuid
+from pathlib import Path
 
 CLIENTS, SETTINGS = 1000, 200
+EXCEPTIONS = int(os.environ.get("EXCEPTIONS", 1))  # for each client that has any
+KEYS = ["logo.png"] + [f"setting.{number}" for number in range(1, SETTINGS)]
+WIDEST = "😀"  # No character takes more bytes.
 ADMIN = {"email": "admin@example.com", "password": "a-long-test-password"}
 
 
@@ -18,6 +24,7 @@ class Browser:
     def __init__(self):
         self.connection = http.client.HTTPConnection("127.0.0.1", int(os.environ["PORT"]), timeout=60)
         self.cookie = ""
+        self.called = set()
 
     def wait_for_server(self):
         for _ in range(300):
@@ -37,6 +44,7 @@ class Browser:
         return text
 
     def call(self, export, **arguments):
+        self.called.add(export)
         body = json.dumps(arguments, ensure_ascii=False).encode()
         headers = {
             "content-type": "application/json",
@@ -53,19 +61,20 @@ class Browser:
 
 
 def fill(admin):
-    keys = ["logo.png"] + [f"setting.{number}" for number in range(1, SETTINGS)]
-    for key in keys:
+    for key in KEYS:
         details = {"title": key, "kind": "text"}
         admin.call("settings/add", new={"key": key, "details": details, "default": "old"})
     package = admin.call("packages/add", details={"name": "Pro"})
-    for key in keys[1:]:
+    for key in KEYS[1:]:
         proposal = {"package": {"package_id": package, "value": {"text": "ż" * 300}}}
         admin.call("previews/save", seen=admin.call("previews/of", key=key, proposal=proposal))
     for number in range(CLIENTS):
         client = admin.call("clients/add", name=f"Sklep {number}", package_id=package)
         if number % 10:
-            change = {"was": None, "now": {"typed": "ż" * 300, "reason": "ż" * 500}}
-            admin.call("exceptions/save", client_id=client, key="logo.png", change=change)
+            for key in KEYS[:EXCEPTIONS]:
+                change = {"was": None, "now": {"typed": WIDEST * 300, "reason": WIDEST * 500}}
+                admin.call("exceptions/save", client_id=client, key=key, change=change)
+    return client, package
 
 
 def check(admin):
@@ -84,7 +93,43 @@ def check(admin):
     assert b"Settings register" in page
 
 
-settings = {"ADMIN_EMAIL": ADMIN["email"], "ADMIN_PASSWORD": ADMIN["password"]}
+def call_the_rest(admin, client, package):
+    for export in ["account/me", "calendar/today", "packages/list", "people/list", "people/managers"]:
+        admin.timed(export)
+    admin.timed("final_values/with_reviews")
+    admin.timed("history/page", subject="everything", cursor="")
+    admin.timed("build_file/of_client", id=client)
+    admin.timed("exceptions/remove", seen=admin.timed("final_values/of_client", id=client)[0])
+    admin.timed("moves/save", seen=admin.timed("moves/preview", client_id=client))
+
+    ewa = admin.timed("people/invite", name="Ewa", email="ewa@example.com", role="developer")
+    admin.timed("people/set_role", id=ewa, role="manager")
+    admin.timed("clients/hand_over", id=client, to={"was": None, "now": ewa})
+    admin.timed("clients/rename", id=client, name={"was": f"Sklep {CLIENTS - 1}", "now": "Kino"})
+    admin.timed("clients/remove", seen=admin.timed("clients/one", id=client))
+    admin.timed("people/set_disabled", id=ewa, is_disabled=True)
+    admin.timed("people/withdraw", id=ewa)
+
+    details = admin.timed("settings/one", key=KEYS[-1])["details"]
+    admin.timed("settings/update", key=KEYS[-1], change={"was": details, "now": {**details, "title": "Last"}})
+    admin.timed("settings/remove", seen=admin.call("settings/one", key=KEYS[-1]))
+    admin.timed("packages/update", id=package, change={"was": {"name": "Pro"}, "now": {"name": "Max"}})
+    unused = admin.timed("packages/add", details={"name": "Mini"})
+    admin.timed("packages/remove", seen=admin.timed("packages/one", id=unused))
+
+
+def check_none_was_missed(admin):
+    exports = {
+        f"{file.stem}/{name}"
+        for file in (Path(__file__).resolve().parent.parent / "src").glob("*.stet")
+        for name in re.findall(r"^export \w+ (\w+)", file.read_text(), re.MULTILINE)
+    }
+    # The sample needs an empty register, and the others don't read it.
+    left_out = {"sample/load", "account/change_password", "reset/send_link", "reset/set_password"}
+    assert exports - left_out == admin.called, (exports - left_out) ^ admin.called
+
+
+settings = {"ADMIN_EMAIL": ADMIN["email"], "ADMIN_PASSWORD": ADMIN["password"], "SMTP": "log"}
 
 # Thousands of syncs to a real disk would hold up the scripts that run beside this one.
 in_memory = "/dev/shm" if os.access("/dev/shm", os.W_OK) else None
@@ -95,8 +140,10 @@ with tempfile.TemporaryDirectory(dir=in_memory) as data:
         admin = Browser()
         admin.wait_for_server()
         admin.call("account/sign_in", **ADMIN)
-        fill(admin)
+        client, package = fill(admin)
         check(admin)
+        call_the_rest(admin, client, package)
+        check_none_was_missed(admin)
     finally:
         server.terminate()
         server.wait()
