@@ -40,7 +40,7 @@ export mutation save(
     saved_at: tx.now,
   }
 
-  client.exceptions[key] = exception
+  client.set_exception(key, exception)
   db.clients.put(client_id, client)
   summary: Text = "set {setting.title} for {client.name} to “{exception.value.written()}”"
   history.record(edit db, tx, Event { summary, note: terms.reason, key, client_id })
@@ -53,7 +53,9 @@ export mutation remove(user: User, edit db: State, edit tx: Tx, seen: Seen<Final
   var client = access.client_to_change(db, user, client_id)
   setup = setups.of(db, client_id, client)
   seen.check_unchanged(final_values.one(db, user, setup, key, access.setting(db, key)))
-  _ = client.exceptions.swap_remove(key) else fail calls.invalid("There's no exception to remove.")
+  if not client.exceptions.has(key) { fail calls.invalid("There's no exception to remove.") }
+
+  client.set_exception(key, none)
   db.clients.put(client_id, client)
   summary: Text = "removed {client.name}'s exception to {seen.value.title}"
   history.record(edit db, tx, Event { summary, key, client_id })

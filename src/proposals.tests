@@ -38,12 +38,12 @@ fn Model.as_state(self) -> State {
     }
 
     if modeled.exception is some(own) {
-      client.exceptions["n"] = Exception {
+      client.set_exception("n", Exception {
         value: :number(own),
         reason: "Agreed",
         author_id: "",
         saved_at: Moment.epoch(),
-      }
+      })
     }
 
     db.clients.put(index.zero_pad(6), client)

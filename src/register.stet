@@ -32,8 +32,13 @@ pub data Setting {
   revision: Int = 0,
 } where kind.allows(default)
 
-// `values` has only the settings that the package varies, by key.
-pub data Package { name: Name, description: Description = "", values: Map<Text, Value> = Map() }
+// `values` has only the settings that the package varies, by key. It's Frozen, as a client's
+// exceptions are, so that reading a row shares them. One request may read a row for every client.
+pub data Package {
+  name: Name,
+  description: Description = "",
+  values: Frozen<Map<Text, Value>> = Frozen.of(Map()),
+}
 
 pub fn Package.vary(edit self, key: Str, value: Value?) {
   claim @values.get(key) == value
@@ -41,7 +46,9 @@ pub fn Package.vary(edit self, key: Str, value: Value?) {
     other == key or @values.get(other) == (old @values).get(other)
   }
 
-  if value is some(own) { @values[key] = own } else { _ = @values.swap_remove(key) }
+  @values.edit_value(varied => {
+    if value is some(own) { varied[key] = own } else { _ = varied.swap_remove(key) }
+  })
 }
 
 // `review_on` is only a reminder. An exception holds until someone removes it.
@@ -58,7 +65,13 @@ pub data Client {
   name: Name,
   manager_id: Text?,
   package_id: Text? = none,
-  exceptions: Map<Text, Exception> = Map(),  // by key
+  exceptions: Frozen<Map<Text, Exception>> = Frozen.of(Map()),  // by key
+}
+
+pub fn Client.set_exception(edit self, key: Str, exception: Exception?) {
+  @exceptions.edit_value(saved => {
+    if exception is some(own) { saved[key] = own } else { _ = saved.swap_remove(key) }
+  })
 }
 
 // A client, a package or a person, as something else refers to it.

@@ -58,7 +58,7 @@ fn sample_package(db: State, sample: SamplePackage) -> Package {
 
   var varied = Map<Text, Value>()
   for (key, typed) in sample.values { varied[key] = value_of(db, key, typed) }
-  Package { name: sample.name, description: sample.description, values: varied }
+  Package { name: sample.name, description: sample.description, values: Frozen.of(varied) }
 }
 
 // They're dealt out among any account managers who have been invited.
@@ -84,7 +84,7 @@ fn sample_clients(db: State, managers: [Text], author_id: Str, now: Moment) -> L
       name: sample.name,
       manager_id: if managers.is_empty() { none } else { managers[index % managers.size] },
       package_id: package_ids.get(sample.package),
-      exceptions: exceptions_of(db, sample, author_id, now),
+      exceptions: Frozen.of(exceptions_of(db, sample, author_id, now)),
     })
   }
 

@@ -45,11 +45,11 @@ fn except(edit db: State, number: Int, author_id: Str, key: Str = "timeout") {
     saved_at: Moment.epoch(),
   }
 
-  edit_bakery(edit db, client => { client.exceptions[key] = exception })
+  edit_bakery(edit db, client => client.set_exception(key, exception))
 }
 
 fn drop_exception(edit db: State, key: Str) {
-  edit_bakery(edit db, client => { _ = client.exceptions.swap_remove(key) })
+  edit_bakery(edit db, client => client.set_exception(key, none))
 }
 
 fn record(edit db: State, number: Int, reached: List<Named>, key: Str = "timeout") {
@@ -130,8 +130,9 @@ test "an exception survives any change to something else" {
 test "only the exception that the history names can go" {
   rule = "an exception survives any change to something else"
   expect broken_rule("ola", :manager, db => drop_exception(edit db, "timeout")) == ""
-  expect broken_rule("ola", :manager, db => edit_bakery(edit db, it => it.exceptions.clear()))
-    == rule
+  expect broken_rule("ola", :manager, db => {
+    for key in ["timeout", "retries"] { drop_exception(edit db, key) }
+  }) == rule
 
   event = each(about("bakery", "retries"), about("bakery", none), about("cafe", "timeout"))
   expect broken_rule("ola", :manager, db => drop_exception(edit db, "timeout"), event: event)
