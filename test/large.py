@@ -16,6 +16,7 @@ from pathlib import Path
 CLIENTS, SETTINGS = 1000, 200
 EXCEPTIONS = int(os.environ.get("EXCEPTIONS", 1))  # for each client that has any
 KEYS = ["logo.png"] + [f"setting.{number}" for number in range(1, SETTINGS)]
+REVIEW_DAY = "2999-01-01"
 WIDEST = "😀"  # No character takes more bytes.
 ADMIN = {"email": "admin@example.com", "password": "a-long-test-password"}
 
@@ -72,8 +73,8 @@ def fill(admin):
         client = admin.call("clients/add", name=f"Sklep {number}", package_id=package)
         if number % 10:
             for key in KEYS[:EXCEPTIONS]:
-                change = {"was": None, "now": {"typed": WIDEST * 300, "reason": WIDEST * 500}}
-                admin.call("exceptions/save", client_id=client, key=key, change=change)
+                terms = {"typed": WIDEST * 300, "reason": WIDEST * 500, "review_on": REVIEW_DAY}
+                admin.call("exceptions/save", client_id=client, key=key, change={"was": None, "now": terms})
     return client, package
 
 
