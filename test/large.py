@@ -94,11 +94,24 @@ def check(admin):
     assert b"Settings register" in page
 
 
+# Everyone starts here, so what it's sent mustn't grow with the number of exceptions.
+def check_overview(admin):
+    replies = [
+        admin.timed("account/me"),
+        admin.timed("calendar/today"),
+        admin.timed("settings/list"),
+        admin.timed("clients/list"),
+        admin.timed("people/managers"),
+        admin.timed("final_values/with_reviews"),
+        admin.timed("history/page", subject="everything", cursor=""),
+    ]
+    size = len(json.dumps(replies, ensure_ascii=False).encode())
+    assert size < 1_000_000, f"The overview is sent {size:,} bytes."
+
+
 def call_the_rest(admin, client, package):
-    for export in ["account/me", "calendar/today", "packages/list", "people/list", "people/managers"]:
-        admin.timed(export)
-    admin.timed("final_values/with_reviews")
-    admin.timed("history/page", subject="everything", cursor="")
+    admin.timed("packages/list")
+    admin.timed("people/list")
     admin.timed("build_file/of_client", id=client)
     admin.timed("exceptions/remove", seen=admin.timed("final_values/of_client", id=client)[0])
     admin.timed("moves/save", seen=admin.timed("moves/preview", client_id=client))
@@ -143,6 +156,7 @@ with tempfile.TemporaryDirectory(dir=in_memory) as data:
         admin.call("account/sign_in", **ADMIN)
         client, package = fill(admin)
         check(admin)
+        check_overview(admin)
         call_the_rest(admin, client, package)
         check_none_was_missed(admin)
     finally:
