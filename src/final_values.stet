@@ -64,17 +64,27 @@ export query of_setting(user: User, db: State, key: Text) -> List<FinalValue> {
   setups.by_name(db).map(setup => one(db, user, setup, key, setting))
 }
 
-// The exceptions that have a day for their review, soonest first.
-export query with_reviews(user: User, db: State) -> List<FinalValue> {
-  var found = List<(time.Date, FinalValue)>()
-  for setup in setups.by_name(db).filter(it => access.is_reminded_of(user, it.client)) {
+// `oldest` has the first few of `total`, starting with the one that has been due the longest.
+pub data DueReviews { oldest: List<FinalValue>, total: Int }
+
+const most_reviews_listed = 50
+
+// The page says which day it is, since a query that read the clock would be run every few seconds.
+export query due_for_review(user: User, db: State, today: time.Date) -> DueReviews {
+  reminded = setups.by_name(db).filter(setup => access.is_reminded_of(user, setup.client))
+  var due = List<(time.Date, Int, Text)>()
+  for at, setup in reminded {
     for key, exception in setup.client.exceptions {
-      day = exception.review_on else continue
-      found.push((day, one(db, user, setup, key, access.setting(db, key))))
+      if exception.review_on is some(day) and day <= today { due.push((day, at, key)) }
     }
   }
 
-  found.sorted_by(((day, _)) => day).map(((_, row)) => row)
+  due.sort_by(((day, _, _)) => day)
+  oldest = due[..min(due.size, most_reviews_listed)].map(((_, at, key)) => {
+    one(db, user, reminded[at], key, access.setting(db, key))
+  })
+
+  DueReviews { oldest, total: due.size }
 }
 
 pub fn one(db: State, user: User, setup: Setup, key: Str, setting: Setting) -> FinalValue {

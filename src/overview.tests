@@ -4,6 +4,7 @@ import time
 import server/scenarios { becomes_true, wait }
 import ./account { signed_in }
 import ./agency { at_agency, change, except, pro_timeout, rows }
+import ./clients
 import ./exceptions
 import ./final_values { Terms }
 import ./main { play }
@@ -45,6 +46,24 @@ test "a manager is reminded of their own clients' reviews, and an admin of every
     expect tab.texts(css(".own a")) == ["Apteka", "Bistro"]
     expect tab.texts(css(".due li")) == ["Bistro: BLIK is On A trial Mar 2, 2027"]
     expect team.admin.open_tab("/").texts(css(".due a")) == ["Zoo", "Bistro"]
+  })
+}
+
+test "of many reviews that are due, the oldest are listed and the rest are counted" {
+  at_agency(team => {
+    // Sklep 51's is the oldest, and Sklep 52's isn't due yet.
+    for number in 1..=52 {
+      day = if number == 51 { "01" } else if number == 52 { "03" } else { "02" }
+      client = team.ola.send(Server.clients.add("Sklep {number}", none))
+      terms = Terms { typed: "On", reason: "A trial", review_on: time.Date.parse("2027-03-{day}") }
+      _ = team.ola.send(Server.exceptions.save(client, "pay.blik", Edit<Terms?>.of(none, terms)))
+    }
+
+    wait(24h)
+    tab = team.ola.open_tab("/")
+    expect tab.texts(css(".due a"))
+      == ["Sklep 51"] + List.filled_by(49, at => Text("Sklep {at + 1}"))
+    expect tab.is_visible("These are the oldest 50 of 51.")
   })
 }
 

@@ -102,7 +102,7 @@ def check_overview(admin):
         admin.timed("settings/list"),
         admin.timed("clients/list"),
         admin.timed("people/managers"),
-        admin.timed("final_values/with_reviews"),
+        admin.timed("final_values/due_for_review", today=REVIEW_DAY),
         admin.timed("history/page", subject="everything", cursor=""),
     ]
     size = len(json.dumps(replies, ensure_ascii=False).encode())

@@ -1,9 +1,10 @@
 // The first screen, which has whatever may need someone's attention.
 import locale
+import time
 import ../../src/account { Me }
 import ../../src/calendar
 import ../../src/clients { ShownClient }
-import ../../src/final_values { FinalValue }
+import ../../src/final_values
 import ../../src/history
 import ../../src/people
 import ../../src/sample
@@ -18,9 +19,7 @@ view OverviewScreen() at "/" in Shell {
   live all_settings = await Server.settings.list()
   live all_clients = await Server.clients.list()
   live today = await Server.calendar.today()
-  live reviews = await Server.final_values.with_reviews()
   live latest = await Server.history.page(:everything, "")
-  live due = @reviews.filter(row => row.exception?.terms.review_on is some(day) and day <= @today)
 
   <title>"Overview"</title>
   <header><h1>"Overview"</h1></header>
@@ -39,7 +38,7 @@ view OverviewScreen() at "/" in Shell {
         <OwnClients own={@all_clients.filter(client => client.may_change)}/>
       }
       <Overridden found={@all_settings.filter(setting => setting.tally.is_mostly_overridden)}/>
-      <DueReviews due={@due}/>
+      <DueReviews today={@today}/>
       if @me.allowed.has(:administer) { <Unmanaged all_clients={@all_clients}/> }
     </div>
     <section class="stack">
@@ -109,12 +108,18 @@ view Overridden(found: List<ListedSetting>) {
   </section>
 }
 
-view DueReviews(due: List<FinalValue>) {
+view DueReviews(today: time.Date) {
+  live found = Server.final_values.due_for_review(today)
+
+  if @found.failure is some(refusal) { <p class="alert danger">{refusal.message}</p> }
+
+  due = @found else return
+
   <section class="stack due">
     <h2>"Exceptions due for review"</h2>
-    if due.is_empty() { <p class="muted">"None is due."</p> }
+    if due.total == 0 { <p class="muted">"None is due."</p> }
     <ul class="list">
-      for row in due key (row.client.id, row.key) {
+      for row in due.oldest key (row.client.id, row.key) {
         terms = row.exception?.terms else continue
         <li>
           <div>
@@ -128,6 +133,9 @@ view DueReviews(due: List<FinalValue>) {
         </li>
       }
     </ul>
+    if due.total > due.oldest.size {
+      <p class="muted">"These are the oldest {due.oldest.size} of {due.total.with_commas()}."</p>
+    }
   </section>
 }
 
