@@ -1,3 +1,4 @@
+import calls { Edit }
 import tasks
 import server/scenarios { kill, start }
 import ./agency {
@@ -8,7 +9,7 @@ import ./exceptions
 import ./history
 import ./moves
 import ./proposals { Outcome }
-import ./settings
+import ./settings { Details }
 
 with scenarios
 
@@ -113,6 +114,17 @@ test "a preview isn't saved to another setting that has taken the same key" {
     timeout = team.admin.send(Server.settings.one("timeout"))
     team.admin.send(Server.settings.remove(Seen.of(timeout)))
     add_setting(team.admin, "timeout", "Timeout in seconds", timeout.details.kind, "15")
+    expect team.darek.send(Server.previews.save(Seen.of(previewed))) fails e
+      and e.code == "out_of_date"
+  })
+}
+
+test "a preview isn't saved once its setting has been given another meaning" {
+  at_agency(team => {
+    previewed = preview_twenty(team)
+    details = team.admin.send(Server.settings.one("timeout")).details
+    in_seconds = Details { ..details, title: "Timeout in seconds" }
+    _ = team.admin.send(Server.settings.update("timeout", Edit.of(details, in_seconds)))
     expect team.darek.send(Server.previews.save(Seen.of(previewed))) fails e
       and e.code == "out_of_date"
   })
