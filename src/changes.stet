@@ -109,8 +109,7 @@ pub fn raises_revisions(before: State, after: State) -> Bool {
       return is_first_use or later.revision >= before.history.size()
     }
 
-    later.revision > earlier.revision
-      or (later.revision == earlier.revision and later.default == earlier.default)
+    later == earlier or later.revision > earlier.revision
   })
 
   for_settings and after.packages.all_changes(before.packages, (_, was, now) => {

@@ -99,7 +99,7 @@ pub State is saved_state.Stored {
     proved require kept_package_previews
 
     kept_revisions = tx.keeps_rule(
-      "a setting's revision goes up with each new default or package value, and never goes back",
+      "a setting's revision goes up with any change to it, or to a package's value for it",
       changes.raises_revisions(before, after),
     )
     proved require kept_revisions

@@ -170,15 +170,23 @@ test "every value is one that its setting allows" {
     event: about("bakery", "unknown"),
   ) == rule
   expect broken_by_package_value("timeout", 61, [deli]) == rule
-  expect broken_rule("ada", :admin, db => db.settings.put("timeout", minutes(15, most: 45))) == ""
-  expect broken_rule("ada", :admin, db => db.settings.put("timeout", minutes(15, most: 44))) == rule
+  expect broken_rule(
+    "ada",
+    :admin,
+    db => db.settings.put("timeout", minutes(15, most: 45, revision: 1)),
+  ) == ""
+  expect broken_rule(
+    "ada",
+    :admin,
+    db => db.settings.put("timeout", minutes(15, most: 44, revision: 1)),
+  ) == rule
   expect broken_rule("ada", :admin, db => db.settings.remove("timeout")) == rule
 }
 
 test "a setting has to go on allowing a package's value" {
   rule = "every value is one that its setting allows"
-  expect broken_by_setting("limit", minutes(1, most: 10)) == ""
-  expect broken_by_setting("limit", minutes(1, most: 9)) == rule
+  expect broken_by_setting("limit", minutes(1, most: 10, revision: 1)) == ""
+  expect broken_by_setting("limit", minutes(1, most: 9, revision: 1)) == rule
 
   removal = about(none, "limit")
   expect broken_rule("ada", :admin, db => db.settings.remove("limit"), event: removal) == rule
@@ -238,11 +246,19 @@ fn broken_by_package_value(
   })
 }
 
-test "a setting's revision goes up with each new default or package value, and never goes back" {
-  rule = "a setting's revision goes up with each new default or package value, and never goes back"
+test "a setting's revision goes up with any change to it, or to a package's value for it" {
+  rule = "a setting's revision goes up with any change to it, or to a package's value for it"
   expect broken_by_new_default([cafe], revision: 0) == rule
   expect broken_by_package_value("timeout", 20, [deli], revision: 0) == rule
   expect broken_by_setting("timeout", minutes(15, revision: -1)) == rule
+
+  edited = each(
+    Setting { ..minutes(15), title: "Timeout in seconds" },
+    Setting { ..minutes(15), description: "In seconds" },
+    minutes(15, most: 900),
+  )
+  expect broken_by_setting("timeout", edited) == rule
+  expect broken_by_setting("timeout", Setting { ..edited, revision: 1 }) == ""
 
   // The history has an earlier setting with this key.
   expect broken_by_setting("delay", minutes(1, revision: 0)) == rule
@@ -275,7 +291,11 @@ test "each change to the register is recorded, in the name of whoever made it" {
   // The entry is about the bakery and the timeout.
   expect broken_rule("ada", :admin, db => db.clients.remove("bakery")) == ""
   expect broken_rule("ada", :admin, db => db.clients.remove("cafe")) == rule
-  expect broken_rule("ada", :admin, db => db.settings.put("retries", minutes(3, most: 9))) == rule
+  expect broken_rule(
+    "ada",
+    :admin,
+    db => db.settings.put("retries", minutes(3, most: 9, revision: 1)),
+  ) == rule
 
   // `record` signs as Ada.
   expect broken_rule("ewa", :admin, db => record(edit db, 1, [])) == rule
