@@ -34,7 +34,7 @@ Nobody joins without an invitation, and someone who isn't signed in sees nothing
 8. Each change is recorded in the name of whoever made it, and a new default or package value with the clients that it reached. The history is never rewritten.
 
 ## Other rules that a user would notice
-- A preview is out of date once anything that it showed is different, or someone has saved a default or a package's value for that setting, or removed it and added it again. Work on other settings doesn't spoil it.
+- A preview is out of date once its list of clients would read differently, or someone has edited that setting, saved a default or a package's value for it, or removed it and added it again. Work on other settings doesn't spoil it.
 - Anyone can preview a default, though only a developer or an admin can save one.
 - Moving a client to another package shows what would change, and is refused if that's no longer true or the package is gone.
 - A setting is on or off, a whole number in a range, one of a list, a color, or text. Its key never changes.

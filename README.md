@@ -28,7 +28,7 @@ Proved for every mutation, and also checked as each change is saved (src/state.s
 - While a client exists, an exception of its changes only by itself, with an entry in the history for that client and setting. So it survives a new default or package value, a move, a rename and a hand-over. It's in the name of whoever saved it.
 - A client's package changes only by itself too.
 - A default or a package's value only changes along with a record of the clients that a preview at that moment says it reaches. That leaves out a new setting's or package's first values, and removing either.
-- Each such change raises the setting's revision, which never goes back. A setting that's removed and added again starts above its old revisions. Finding that key in the history is only tested.
+- Each such change, and any edit of a setting, raises its revision, which never goes back. A setting that's removed and added again starts above its old revisions. Finding that key in the history is only tested.
 - Each change to a setting, a package or a client is recorded in the name of whoever made it, and the history is never rewritten. An entry's wording is only tested.
 - Every value is one that its setting allows, and a client's package exists. Which values a kind of setting allows is only tested.
 

@@ -22,8 +22,8 @@ pub type Key = Text
       and it.bytes.all(c => c is 'a'..='z' | '0'..='9' | '_' | '.'),
     "Start with a letter, and use up to 60 of a to z, 0 to 9, _ and dots, as in payments.blik."
 
-// `revision` goes up with each new default or package value, so that a preview is out of date even
-// if a value has been changed and changed back.
+// `revision` goes up with each edit, new default or package value, so that a preview is out of date
+// even if something has been changed and changed back.
 pub data Setting {
   title: Name,
   description: Description,

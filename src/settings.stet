@@ -96,7 +96,7 @@ export mutation update(
   Details { title, description, kind } = details
   check_allows(kind, saved.default, "The default")
   check_allows_overrides(db, key, kind)
-  db.settings.put(key, Setting { ..saved, title, description, kind })
+  db.settings.put(key, Setting { ..saved, title, description, kind, revision: saved.revision + 1 })
   history.record(edit db, tx, Event { summary: "edited the setting {title}", key })
   details
 }

@@ -123,7 +123,9 @@ fn Day.work_on_setting(edit self, person: Person, step: SettingStep) {
         _ = desk.send(Server.settings.update(key, Edit.of(details, narrower)))
       })
 
-      if is_narrowed and edit @model.setting is some(setting) { setting.most = most }
+      if not is_narrowed or @model.setting?.most == most { return }
+      if edit @model.setting is some(setting) { setting.most = most }
+      @model.saves += 1
     }
     :remove_or_add(default) if @model.setting is none => {
       if is_done(may, () => add_setting(desk, key, "Timeout", up_to(16), "{default}")) {

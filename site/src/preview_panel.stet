@@ -81,7 +81,7 @@ fn clients_with(preview: Preview, outcome: Outcome) -> Text {
 
 fn what_changed(shown: Preview, latest: Preview) -> Text {
   if shown.revision != latest.revision {
-    return "Someone has saved another value for this setting."
+    return "Someone has edited this setting, or saved another value for it."
   }
 
   added = latest.effects.filter(effect => not shown.effects.has(effect))
