@@ -1,7 +1,17 @@
 // Removing something can't be undone, so it mustn't take along what the person hasn't seen.
+import calls { Edit, ExportCall, Seen }
 import test_tabs { css }
 import server/scenarios { wait }
-import ./agency { at_agency, change, pro_timeout, timeouts }
+import ../share/values { Value }
+import ./agency {
+  Agency, add_setting, at_agency, change, except, final_value, pro_timeout, timeouts,
+}
+import ./clients
+import ./exceptions
+import ./final_values
+import ./packages { PackageDetails }
+import ./proposals { PackageValue }
+import ./settings { Details }
 
 with scenarios
 
@@ -17,5 +27,112 @@ test "removing a setting doesn't lose a package's value that came meanwhile" wit
     tab.click("Remove")
     tab.click("Remove setting")
     expect tab.texts(css("td a")) == ["BLIK"]
+  })
+}
+
+type Removal = setting | package | client | exception
+
+type Meanwhile =
+  | new_default
+  | new_value_in_pro
+  | new_value_in_mini
+  | retitled_setting
+  | renamed_package
+  | renamed_client
+  | new_exception
+  | other_value
+  | other_reason
+  | swapped_exception
+  | removed_exception
+
+// They can remove the timeout, the Mini package, Bistro, or Bistro's exception to BLIK.
+data Desk { team: Agency, mini: Text }
+
+fn Desk.new(team: Agency) -> Desk {
+  add_setting(team.darek, "greeting", "Greeting", :text, "Witaj")
+  except(team.ola, team.bistro, "pay.blik", "On")
+  Desk { team, mini: team.darek.send(Server.packages.add(PackageDetails { name: "Mini" })) }
+}
+
+fn Desk.make(self, meanwhile: Meanwhile) {
+  (admin, bistro) = (@team.admin, @team.bistro)
+  match meanwhile {
+    :new_default => change(admin, "timeout", :default(:number(20)))
+    :new_value_in_pro => change(admin, "timeout", pro_timeout(@team, 30))
+    :new_value_in_mini => {
+      change(admin, "timeout", :package(PackageValue { package_id: @mini, value: Value.number(5) }))
+    }
+    :retitled_setting => {
+      details = admin.send(Server.settings.one("timeout")).details
+      retitling = Edit.of(details, Details { ..details, title: "Delay" })
+      _ = admin.send(Server.settings.update("timeout", retitling))
+    }
+    :renamed_package => {
+      renaming = Edit.of(PackageDetails { name: "Mini" }, PackageDetails { name: "Midi" })
+      _ = admin.send(Server.packages.update(@mini, renaming))
+    }
+    :renamed_client => _ = admin.send(Server.clients.rename(bistro, Edit.of("Bistro", "Bar")))
+    :new_exception => except(admin, bistro, "greeting", "Hej")
+    :other_value => except(admin, bistro, "pay.blik", "Off")
+    :other_reason => except(admin, bistro, "pay.blik", "On", reason: "In the contract")
+    :swapped_exception => for step in [Meanwhile.removed_exception, :new_exception] { @make(step) }
+    :removed_exception => {
+      admin.send(Server.exceptions.remove(Seen.of(final_value(admin, bistro, "pay.blik"))))
+    }
+  }
+}
+
+// All that would be lost, read from other screens than the one that the removal checks.
+fn Desk.at_stake(self, removal: Removal) -> List<Text> {
+  reader = @team.admin
+  varied = reader.send(Server.packages.list()).flat_map(package => {
+    package.variations.map(it => (package.id, it.key, it.value.written()))
+  })
+
+  own = reader.send(Server.final_values.of_client(@team.bistro))
+  exceptions = own.filter_map(row => row.exception.map(it => (row.key, it.terms)))
+  match removal {
+    :setting => {
+      timeout = final_value(reader, @team.zoo, "timeout")
+      in_packages = varied.filter(it => it.1 == "timeout").map(it => Text("{it.0} {it.2}"))
+      in_packages + [timeout.title, timeout.layers.default.written()]
+    }
+    :package => {
+      name = reader.send(Server.packages.list())[1].details.name
+      varied.filter(it => it.0 == @mini).map(it => Text("{it.1} {it.2}")) + [Text(name)]
+    }
+    :client =>
+      exceptions.map(it => Text("{it.0} {it.1.typed} {it.1.reason}")) + [own[0].client.name]
+    :exception => {
+      exceptions.filter(it => it.0 == "pay.blik").map(it => Text("{it.1.typed} {it.1.reason}"))
+    }
+  }
+}
+
+// The request that a screen which was drawn now would send.
+fn Desk.request(self, removal: Removal) -> ExportCall<()> {
+  admin = @team.admin
+  match removal {
+    :setting => Server.settings.remove(Seen.of(admin.send(Server.settings.one("timeout"))))
+    :package => Server.packages.remove(Seen.of(admin.send(Server.packages.one(@mini))))
+    :client => Server.clients.remove(Seen.of(admin.send(Server.clients.one(@team.bistro))))
+    :exception => Server.exceptions.remove(Seen.of(final_value(admin, @team.bistro, "pay.blik")))
+  }
+}
+
+test "a removal is refused if what it would destroy has changed since it was shown" {
+  removal = Removal.all[each(0..Removal.all.size)]
+  meanwhile = Meanwhile.all[each(0..Meanwhile.all.size)]
+  at_agency(team => {
+    desk = Desk(team)
+    (shown, request) = (desk.at_stake(removal), desk.request(removal))
+    desk.make(meanwhile)
+    if desk.at_stake(removal) != shown {
+      expect team.admin.send(request) fails e and e.code == "changed_elsewhere"
+      return
+    }
+
+    // Other work doesn't get in its way. But an exception's question has its client's name.
+    if removal is not :exception or meanwhile is not :renamed_client { team.admin.send(request) }
   })
 }
