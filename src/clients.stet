@@ -11,12 +11,14 @@ import ./register { Client, Name, Named }
 import ./setups { Setup }
 import ./state { State }
 
+// `last_exception_at` stops a removal if an exception has been saved since this was shown.
 pub data ShownClient is Fields {
   key id: Text,
   name: Name,
   package: Named?,
   manager: Named?,
   exception_count: Int,
+  last_exception_at: Moment?,
   may_change: Bool,
 }
 
@@ -36,6 +38,7 @@ fn shown(db: State, user: User, setup: Setup) -> ShownClient {
     package: setup.named_package(),
     manager: client.manager_id.map(id => Named { id, name: account.name_of(db, id) }),
     exception_count: client.exceptions.size,
+    last_exception_at: client.exceptions.map((_, exception) => exception.saved_at).max(),
     may_change: access.may_change_client(user, client),
   }
 }

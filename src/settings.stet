@@ -49,10 +49,11 @@ export query list(_: User, db: State) -> List<ListedSetting> {
   })
 }
 
-pub data ShownSetting { key: Text, details: Details, default: Value }
+// `revision` stops a removal if a package's value has changed since this was shown.
+pub data ShownSetting { key: Text, details: Details, default: Value, revision: Int }
 
 fn ShownSetting.new(key: Str, setting: Setting) -> ShownSetting {
-  ShownSetting { key, details: Details(setting), default: setting.default }
+  ShownSetting { key, details: Details(setting), default: setting.default, revision: setting.revision }
 }
 
 export query one(_: User, db: State, key: Text) -> ShownSetting {
