@@ -29,6 +29,14 @@ test "an account manager adds a client, which is theirs and starts on the defaul
   })
 }
 
+test "an extra space doesn't let a second client look like the first" {
+  at_agency(team => {
+    _ = team.ola.send(Server.clients.add("Bar Mleczny", none))
+    expect team.piotr.send(Server.clients.add("Bar  Mleczny", none)) fails e
+      and e.message == "There's already a client called Bar Mleczny."
+  })
+}
+
 test "a developer can't add a client, and an admin's has no manager yet" with test_tabs {
   at_agency(team => {
     expect not team.darek.open_tab("/clients").is_visible("New client")
