@@ -5,12 +5,27 @@ import ./register { Name }
 
 // Returns the name trimmed. `noun` says what it's the name of.
 pub fn unique(typed: Str, others: [Name], noun: Str) -> Name {
-  wanted = unicode.name_key(typed)
-  if others.first_where(other => unicode.name_key(other) == wanted) is some(taken) {
+  wanted = key_of(typed)
+  if wanted.is_empty() { fail calls.invalid("Enter a name.") }
+  if others.first_where(other => key_of(other) == wanted) is some(taken) {
     fail calls.invalid("There's already a {noun} called {taken}.")
   }
 
   Name.of(Text(unicode.trim(typed))) else fail calls.invalid("Enter a name.")
+}
+
+// A page draws any gap between words as one space, and some characters not at all.
+fn key_of(name: Str) -> Text {
+  var drawn = ""
+  for character in name.chars {
+    if character.is_space() {
+      if not drawn.ends_with(" ") { drawn.add(" ") }
+    } else if not unicode.is_default_ignorable(character) {
+      drawn.push_char(character)
+    }
+  }
+
+  unicode.name_key(drawn)
 }
 
 test "case and spaces don't make a name different" {
