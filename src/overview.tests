@@ -3,7 +3,7 @@ import test_tabs { css }
 import time
 import server/scenarios { becomes_true, wait }
 import ./account { signed_in }
-import ./agency { at_agency, change, except, pro_timeout, rows }
+import ./agency { add_setting, at_agency, change, except, pro_timeout, rows }
 import ./clients
 import ./exceptions
 import ./final_values { Terms }
@@ -31,6 +31,16 @@ test "a default is pointed out once more than half of the clients override it" {
     tab.click("Settings")
     expect rows(tab)
       == ["BLIK pay.blik | Off | 0 of 4", "Timeout timeout | 15 | 3 of 4 Most clients"]
+  })
+}
+
+test "an empty text that most clients use can be previewed as the default" {
+  at_agency(team => {
+    add_setting(team.darek, "banner", "Banner", :text, "Sale")
+    for client in [team.apteka, team.bistro, team.kino] { except(team.admin, client, "banner", "") }
+    tab = team.darek.open_tab("/")
+    tab.click("Preview that as the default")
+    expect rows(tab, ".outcome-reached") == ["Zoo | Sale → empty | Piotr"]
   })
 }
 
