@@ -2,6 +2,7 @@ import calls { Edit }
 import test_tabs { css }
 import time
 import server/scenarios { becomes_true, wait }
+import ../share/values { Kind, Range, Value }
 import ./account { signed_in }
 import ./agency { add_setting, at_agency, change, except, pro_timeout, rows }
 import ./clients
@@ -9,6 +10,7 @@ import ./exceptions
 import ./final_values { Terms }
 import ./main { play }
 import ./people
+import ./settings
 
 with scenarios, test_tabs
 
@@ -41,6 +43,33 @@ test "an empty text that most clients use can be previewed as the default" {
     tab = team.darek.open_tab("/")
     tab.click("Preview that as the default")
     expect rows(tab, ".outcome-reached") == ["Zoo | Sale → empty | Piotr"]
+  })
+}
+
+test "whatever value is suggested, its link saves just that value" (drawn: Value) {
+  set_time_limit(2m)
+  (kind, default): (Kind, Str) = match drawn {
+    :switch(is_on) => (:switch, if is_on { "Off" } else { "On" })
+    :number(number) => (
+      :number(Range { least: min(number, 0), most: max(number, 1) }),
+      if number == 0 { "1" } else { "0" },
+    )
+    :color(rgb) => (:color, if rgb == 0 { "#ffffff" } else { "#000000" })
+    :text(_) => (:text, "The first default")
+  }
+
+  // The register trims a text, and refuses one that's too long.
+  suggested = kind.parse(drawn.written()) else return
+  at_agency(team => {
+    add_setting(team.darek, "trial", "Trial", kind, default)
+    for client in [team.apteka, team.bistro, team.kino] {
+      except(team.admin, client, "trial", suggested.written())
+    }
+
+    tab = team.darek.open_tab("/")
+    tab.click("Preview that as the default")
+    tab.click("Save, and change 1 client")
+    expect team.darek.send(Server.settings.one("trial")).default == suggested
   })
 }
 
