@@ -1,5 +1,6 @@
 // Where a new default, or a package's value, is tried out before it's saved.
 import editing { Draft }
+import router
 import ../../share/values { Value }
 import ../../src/account
 import ../../src/packages { ShownPackage }
@@ -9,14 +10,16 @@ import ./layout { Shell }
 import ./preview_panel { PreviewPanel }
 import ./value_views { ValueField, ValueText }
 
-view ChangeDefault(key: Text, to: Text? = none) at "/settings/{key}/default" in Shell {
+// The address may suggest a value, as in ?to=20. That isn't a parameter, since an optional one
+// would take an empty text for none.
+view ChangeDefault(key: Text) at "/settings/{key}/default" in Shell {
   live me = await Server.account.me()
   live setting = await Server.settings.one(key)
 
   <ChangeForm
     setting={@setting}
     package={none}
-    first={to else @setting.default.written()}
+    first={router.query("to") else @setting.default.written()}
     may_save={@me.allowed.has(:change_settings)}
   />
 }
