@@ -1,6 +1,6 @@
 import test_tabs { css }
 import server/scenarios { becomes_true, wait }
-import ./agency { at_agency, change, except, pro_timeout, rows, timeouts }
+import ./agency { add_setting, at_agency, change, except, pro_timeout, rows, timeouts }
 
 with scenarios, test_tabs
 
@@ -29,6 +29,19 @@ test "a preview lists who would change, who opted out and why, and who a package
       "Kino | 30 | Package | Set by the Pro package Beats the default (20)",
       "Zoo | 20 | Default",
     ]
+  })
+}
+
+// This measures the text, so it runs in Chromium.
+test "values that differ only in their spaces don't look the same" {
+  at_agency(team => {
+    add_setting(team.darek, "banner", "Banner", :text, "Sale   now")
+    tab = team.darek.open_tab("/settings/banner/default")
+    tab.type("New value", "Sale  now")
+    with_three = tab.bounding_box(css("hgroup .value")).width
+    tab.click("Save, and change 4 clients")
+    tab.click("Change the default")
+    expect tab.bounding_box(css("hgroup .value")).width < with_three
   })
 }
 
