@@ -41,6 +41,7 @@ label[for] { margin-bottom: 0.375rem }
 
 /* Values */
 .value { font-variant-numeric: tabular-nums; overflow-wrap: anywhere }
+.value, .history p { white-space: pre-wrap }
 .value .swatch { margin-inline-end: 0.35em; vertical-align: -0.14em }
 .swatch {
   display: inline-block; flex: none; width: 1em; height: 1em;
