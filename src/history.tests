@@ -1,5 +1,5 @@
 import test_tabs { css }
-import server/scenarios
+import server/scenarios { wait }
 import ./agency { at_agency, change, except, pro_timeout }
 
 with scenarios, test_tabs
@@ -27,6 +27,14 @@ test "a new default is recorded with its note, for its setting and the clients t
     tab.visit("/clients/{team.kino}")
     tab.click("Changes")
     expect tab.texts(css(".history p")) == ["Piotr added the client Kino"]
+  })
+}
+
+test "an entry says when it was made, with no need to point at it" {
+  at_agency(team => {
+    wait(72h)
+    tab = team.darek.open_tab("/clients/{team.zoo}?part=changes")
+    expect tab.has_text(css(".history time"), "Mar 1, 2027, 9:00")
   })
 }
 
