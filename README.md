@@ -51,7 +51,7 @@ Checked as the server runs, but not proved: every exception has a reason, and on
 The rest is only tested. That includes everything that the page draws, that any other proper change is accepted, that names are unique, that visitors see nothing, that only admins see email addresses, and review dates. One test compares the server with a plain model, over generated steps by four colleagues (src/workdays.tests). Generated requests reach every mutation but loading the sample and choosing a password, which have scenes. The tests also try races, lost replies, crashes, and an agency with 1,000 clients and 200 settings. The proofs trust Stet's store and its sign-in, and say nothing of a request that panics or is too large.
 
 ## Stet's parts
-The page uses the starter's look, data_table, code_view, icons, dialog, toasts, tabs, menus, tooltips, shortcuts and combobox. It leaves data_table's editable grid out of the matrix, since an edit there would need a reason or a preview. It leaves diff_view, which compares texts by line, since a value is one short line.
+The page uses the starter's look, data_table, code_view, icons, dialog, toasts, tabs, menus, tooltips, shortcuts and combobox. It leaves data_table's editable grid out of the matrix, since an edit there would need a reason or a preview. It leaves diff_view, which compares texts by line, since a value is one short line. It leaves relative_time out of the history, since only a mouse can get the date from it.
 
 ## Putting it online
 Stet's pages are experimental, and `stet doc KNOWN.pages` lists their known bugs.

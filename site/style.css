@@ -111,7 +111,7 @@ label[for] { margin-bottom: 0.375rem }
   font-size: 0.9em;
 }
 .history summary { justify-content: start; min-height: 0; padding: 0; font-weight: 400 }
-.history time { flex: none; font-size: 0.875em }
+.history time { flex: none; width: 6.5em; font-size: 0.875em; text-align: end }
 
 /* Tallies */
 .tally { display: flex; height: 0.5rem; overflow: hidden; border-radius: 1rem }

@@ -1,6 +1,6 @@
 // The history, of the whole register or of one setting or client.
 import avatar { Avatar }
-import widgets/relative_time { RelativeTime }
+import locale
 import ../../src/history { ShownEntry, Subject }
 import ../../src/register { Named }
 import ./layout { Shell }
@@ -39,7 +39,7 @@ pub view Entries(entries: [ShownEntry]) {
           if not entry.event.note.is_blank() { <q>{entry.event.note}</q> }
           if entry.event.reached is some(reached) { <Reached clients={reached}/> }
         </div>
-        <RelativeTime at={entry.at} is_past={true} class="muted"/>
+        <time class="muted" datetime="{entry.at}">{locale.date_time(entry.at)}</time>
       </li>
     }
   </ul>

@@ -6,7 +6,7 @@ import ../../src/tallies { Tally }
 pub view TallyBar(tally: Tally) {
   live label = "{tally.by_exception} by exception, {tally.by_package} by package"
 
-  <span class="tally from-default" role="img" aria-label={@label} data-tip={@label}>
+  <span class="tally from-default" role="img" tabindex="0" aria-label={@label} data-tip={@label}>
     <span class="from-exception" style.width="{percent(tally.by_exception, tally.clients)}%"></span>
     <span class="from-package" style.width="{percent(tally.by_package, tally.clients)}%"></span>
   </span>
