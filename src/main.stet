@@ -1,6 +1,7 @@
 // Starts the server, which embeds the built page. Its settings are HOST, PORT, HOSTS, DATA,
 // STET_BEHIND_PROXY, ADMIN_EMAIL, ADMIN_PASSWORD and those in mail_settings.stet.
 
+import calls
 import cores
 import settings
 import system
@@ -19,6 +20,10 @@ import ./state { database }
 
 // No other route can work out a preview for itself, in place of one that somebody has seen.
 claim never uses proposals.Proposal.effects except [previews.of, previews.save, state.State.rules]
+
+// Nor can one get a preview from `previews.of` and save it. What was seen comes from the browser.
+claim never uses previews.save except [previews.add_routes]
+claim never uses calls.Seen.of
 
 fn main() {
   system.private_file_modes()  // so that this machine's other users can't read what it saves

@@ -53,7 +53,12 @@ export query list(_: User, db: State) -> List<ListedSetting> {
 pub data ShownSetting { key: Text, details: Details, default: Value, revision: Int }
 
 fn ShownSetting.new(key: Str, setting: Setting) -> ShownSetting {
-  ShownSetting { key, details: Details(setting), default: setting.default, revision: setting.revision }
+  ShownSetting {
+    key,
+    details: Details(setting),
+    default: setting.default,
+    revision: setting.revision,
+  }
 }
 
 export query one(_: User, db: State, key: Text) -> ShownSetting {
