@@ -5,6 +5,7 @@ import ./access
 import ./calendar
 import ./final_values { FinalValue, Terms }
 import ./history { Event }
+import ./promises
 import ./register { Exception }
 import ./setups
 import ./state { State }
@@ -18,6 +19,15 @@ export mutation save(
   key: Text,
   change: Edit<Terms?>,
 ) -> Terms? {
+  // The client then has an exception of its own, even if it equals the default or its package's.
+  claim if succeeds { promises.has_exception(db, client_id, key) }
+
+  // If anything was entered, the exception has that value, that reason and that review date.
+  spec was = promises.terms_of(old db, client_id, key)
+  claim if succeeds and change.over(was) returns some(entered) and entered != was {
+    promises.has_as_entered(db, client_id, key, entered)
+  }
+
   var client = access.client_to_change(db, user, client_id)
   setting = access.setting(db, key)
   saved = client.exceptions.get(key).map(exception => Terms(exception))

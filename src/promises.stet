@@ -2,7 +2,7 @@
 // share no code with what works out values and previews, so that one slip can't change both.
 import ../share/layers { Source }
 import ../share/values { Value }
-import ./final_values { FinalValue }
+import ./final_values { FinalValue, Terms }
 import ./proposals { Effect, Proposal }
 import ./state { State }
 import ./tallies { Tally }
@@ -23,6 +23,21 @@ pub spec fn value_for(db: State, client_id: Text, key: Text) -> Value? {
 
 pub spec fn has_exception(db: State, client_id: Text, key: Text) -> Bool {
   db.clients.row(client_id) is some(client) and client.exceptions.has(key)
+}
+
+// What the form for a client's exception starts with.
+pub spec fn terms_of(db: State, client_id: Text, key: Text) -> Terms? {
+  own = try (try db.clients.row(client_id)).exceptions.get(key)
+  Terms { typed: own.value.written(), reason: own.reason, review_on: own.review_on }
+}
+
+pub spec fn has_as_entered(db: State, client_id: Text, key: Text, entered: Terms) -> Bool {
+  db.settings.row(key) is some(setting)
+    and db.clients.row(client_id) is some(client)
+    and client.exceptions.get(key) is some(own)
+    and setting.kind.parse(entered.typed) == own.value
+    and own.reason == entered.reason
+    and own.review_on == entered.review_on
 }
 
 pub spec fn package_value(db: State, package_id: Text, key: Text) -> Value? {
