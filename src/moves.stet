@@ -21,6 +21,10 @@ export query preview(_: User, db: State, client_id: Text, package_id: Text?) -> 
 
 fn planned(db: State, client_id: Str, package_id: Text?) -> Move {
   claim if succeeds {
+    result.client_id == client_id and result.to?.id == package_id
+  }
+
+  claim if succeeds {
     every difference in result.differences {
       difference.before.value() == value_for(db, client_id, difference.key)
     }
@@ -41,6 +45,11 @@ fn planned(db: State, client_id: Str, package_id: Text?) -> Move {
 }
 
 export mutation save(user: User, edit db: State, edit tx: Tx, seen: Seen<Move>) {
+  // The client ends up on the package that was shown, even if that changes none of its values.
+  claim if succeeds {
+    db.clients.row(seen.value.client_id) is some(moved) and moved.package_id == seen.value.to?.id
+  }
+
   // Each value that the preview showed comes true, and no other changes.
   claim if succeeds {
     every difference in seen.value.differences {

@@ -75,6 +75,15 @@ export mutation save(
         and user.role >= Role.developer.rank)
   }
 
+  // Nothing else is saved, and each client on the preview gets what it showed.
+  claim if succeeds {
+    preview(old db, seen.value.key, seen.value.proposal) == seen.value
+  }
+
+  claim if succeeds {
+    every effect in seen.value.effects { came_true(effect, old db, db, seen.value.key) }
+  }
+
   // The history gets exactly the clients whose value has changed.
   claim if succeeds {
     every id: Text {
