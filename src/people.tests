@@ -1,3 +1,4 @@
+import tasks
 import test_tabs { css }
 import server/scenarios { TestClient, anonymous, checkpoint }
 import ./account { mailed_code, signed_in }
@@ -60,6 +61,20 @@ test "an admin can disable another, even the first, but not themselves" with sce
     ann.send(Server.people.set_disabled(id_of(ann, "admin"), true))
     expect first.send(Server.people.list()) fails e and e.kind is :signed_out
     expect ann.send(Server.people.set_disabled(ann_id, true)) fails e and e.kind is :forbidden
+  })
+}
+
+test "of two admins who demote each other at once, one is left" with scenarios {
+  play(() => {
+    ((ann, ann_id), first) = (invited("ann", :admin), signed_in("admin"))
+    demotions = [(copy ann, id_of(ann, "admin")), (copy first, ann_id)]
+    simulate(only: [], () => {
+      _ = tasks.map_index(
+        2,
+        i => demotions[i].0.post_call(Server.people.set_role(demotions[i].1, :manager)),
+      )
+      expect demotions.count(((admin, _)) => admin.send(Server.account.me()).role is :admin) == 1
+    })
   })
 }
 

@@ -1,6 +1,6 @@
 import test_tabs { open_tab }
 import server/scenarios { anonymous, checkpoint }
-import ./account { mailed_code, sign_in_by_form }
+import ./account { mailed_code, sign_in_by_form, signed_in }
 import ./main { play }
 import ./people { invited }
 
@@ -20,5 +20,18 @@ test "a mailed link replaces a forgotten password, and works once" with scenario
     expect tab.is_visible("Your account")
     expect old_session.send(Server.account.me()) fails e and e.kind is :signed_out
     expect anonymous().send(Server.reset.set_password(code, "a-third-password")) fails _
+  })
+}
+
+test "a link doesn't let someone back in once they've been disabled" with scenarios {
+  play(() => {
+    ((_, ann_id), since) = (invited("ann"), checkpoint())
+    anonymous().send(Server.reset.send_link("ann@example.com"))
+    code = mailed_code("ann", since)
+    signed_in("admin").send(Server.people.set_disabled(ann_id, true))
+    expect anonymous().send(Server.reset.set_password(code, "another-password")) fails e
+      and e.kind is :invalid
+    signing_in = Server.account.sign_in("ann@example.com", each("a-password", "another-password"))
+    expect anonymous().send(signing_in) fails _
   })
 }
