@@ -15,9 +15,10 @@ NOTES.md has the rules, and the questions that the brief leaves open.
 
 That needs Node 22.15 or later. Sign in at http://127.0.0.1:8081, and invite your colleagues under People. `stet run` prints their mail. To look around, press "Load a sample agency", which deals its clients out among the account managers whom you've invited. Any admin can demote or disable any other.
 
-    stet prove              # proves the claims
-    stet test --scripts     # runs the tests, and then the built server
-    stet accept             # records the saved types, after they change
+    stet prove                # proves the claims
+    stet test --scripts       # runs the tests, one of them in Chromium, and then the built server
+    slow/many_exceptions.sh   # tries the largest register, after stet build
+    stet accept               # records the saved types, after they change
 
 src/ is the server, site/ is the page, and share/ is what both use. Start reading at share/layers.stet, src/state.stet and src/previews.stet.
 
@@ -32,13 +33,15 @@ Proved for every mutation, and also checked as each change is saved (src/state.s
 - Each change to a setting, a package or a client is recorded in the name of whoever made it, and the history is never rewritten. An entry's wording is only tested.
 - Every value is one that its setting allows, and a client's package exists. Which values a kind of setting allows is only tested.
 
-It's also proved for every mutation that a client never gets a different value unless the history's new entry names that client. These rules can't see what a person was shown. For that, the compiler checks that no other route uses the code that makes or saves a preview (src/main.stet).
+It's also proved for every mutation that a client never gets a different value unless the history's new entry names that client. That leaves out a setting that's removed and then added again with another default. These rules can't see what a person was shown. For that, the compiler checks that no other route works out a preview, that none outside src/previews.stet calls the one that saves it, and that none passes a value off as seen with `Seen.of` (src/main.stet). A new route that worked out the right record with code of its own would still pass.
+
+Proved of saving an exception (src/exceptions.stet): if it's accepted, the client has that exception, with the value, reason and review date that were entered, even if it equals the default. Reading the typed value is only tested.
 
 Proved of previews (src/previews.stet and src/moves.stet):
 - A preview has one line for each client that it concerns, with that client's name and reason. It rightly marks those that would change, have opted out, are held by a package or have the value already. The names of packages and managers are only tested.
 - It's saved just when it equals one that's made at that moment, it proposes a new value that's allowed, and a developer or an admin sends it.
 - Each client on it then gets the value that it showed, and no other value changes. The history lists exactly those that changed.
-- A move to another package gives the client the new values that its preview showed, and changes none of its others.
+- A move to another package puts the client on it, gives it the new values that its preview showed, and changes none of its others.
 
 Proved of what the server sends for people to read, where an exception beats the package, which beats the default (src/promises.stet):
 - A client's list has each setting once, and a setting's list has each client once, with the true value, source and reason (src/final_values.stet).
@@ -48,7 +51,7 @@ Proved of what the server sends for people to read, where an exception beats the
 
 Checked as the server runs, but not proved: every exception has a reason, and only an admin sets someone else's name.
 
-The rest is only tested. That includes everything that the page draws, that any other proper change is accepted, that names are unique, that visitors see nothing, that only admins see email addresses, and review dates. One test compares the server with a plain model, over generated steps by four colleagues (src/workdays.tests). Generated requests reach every mutation but loading the sample and choosing a password, which have scenes. The tests also try races, lost replies, crashes, and an agency with 1,000 clients and 200 settings. The proofs trust Stet's store and its sign-in, and say nothing of a request that panics or is too large.
+The rest is only tested. That includes everything that the page draws, that any other proper change is accepted, that names are unique, that a removal is refused once what would go with it has changed, that visitors see nothing, that only admins see email addresses, and review dates. One test compares the server with a plain model, over generated steps by four colleagues (src/workdays.tests). Generated requests reach every mutation but loading the sample and choosing a password, which have scenes. The tests also try races, lost replies, crashes, and an agency with 1,000 clients and 200 settings, to which slow/ gives 45,000 exceptions. The proofs trust Stet's store and its sign-in, and say nothing of a request that panics or is too large.
 
 ## Stet's parts
 The page uses the starter's look, data_table, code_view, icons, dialog, toasts, tabs, menus, tooltips, shortcuts and combobox. It leaves data_table's editable grid out of the matrix, since an edit there would need a reason or a preview. It leaves diff_view, which compares texts by line, since a value is one short line. It leaves relative_time out of the history, since only a mouse can get the date from it.
