@@ -5,12 +5,7 @@ The brief leaves these open. Each says what the app does today.
 
 - **May a removed setting's key be used again? Please decide before a release.** It may, and it's the only way to turn a switch into a number, say. But a developer who removes a setting and adds it again with another default changes every client's value with no preview, and only the setting's history shows it, not the clients'. An exception stops the removal, though a package's value doesn't. The alternatives are to refuse a used key, or to preview the removal and the new default.
 - **Should there be a limit on clients?** There's none, and the app is tested with 1,000. A preview of over 16 MB can't be saved, which takes at least 1,800 clients with the longest texts, so an account manager who set out to could block a default until an admin removed those clients.
-- **May account managers read each other's clients?** Yes. The brief limits only what they change, so everyone who is signed in sees every value and every reason.
-- **What counts as overriding a default?** Getting the value from a package or an exception, even one that equals the default, since a new default wouldn't reach that client. "Most" is more than half of all clients.
-- **Who chooses a client's package?** Its account manager, or an admin. A client has one package or none.
 - **May two colleagues have the same name?** Yes, and Hand over and the history then can't tell them apart. Every admin that ADMIN_EMAIL adds is called "Admin", and a name can't be changed once its invitation is accepted.
-- **Should the history have invitations, roles and disabled accounts?** It has only changes to settings, packages and clients.
-- **Should the screens be in Polish?** They're in English, like the brief. "Today" is the day in Warsaw.
 
 ## Rules that must always hold
 
@@ -23,7 +18,7 @@ The brief leaves these open. Each says what the app does today.
 | Hand a client to another manager, or remove it | no | no | yes |
 | Invite people, give roles, disable accounts, see email addresses | no | no | yes |
 
-Nobody joins without an invitation, and someone who isn't signed in sees nothing of the register.
+Nobody joins without an invitation, and someone who isn't signed in sees nothing of the register. Everyone who is signed in reads every client, with its values and reasons. A client has one package or none, which its account manager or an admin chooses.
 
 ### Values
 1. A client's exception beats its package, which beats the default.
@@ -39,6 +34,9 @@ Nobody joins without an invitation, and someone who isn't signed in sees nothing
 
 ## Other rules that a user would notice
 - A preview is out of date once its list of clients would read differently, or someone has edited that setting, saved a default or a package's value for it, or removed it and added it again. Work on other settings doesn't spoil it.
+- A package's value or an exception overrides the default even when it equals it. "Most clients" is more than half of them all.
+- The history leaves out invitations, roles and disabled accounts.
+- The screens are in English, and "today" is the day in Warsaw.
 - Anyone can preview a default, though only a developer or an admin can save one.
 - Moving a client to another package shows what would change, and is refused if that's no longer true or the package is gone.
 - A setting is on or off, a whole number in a range, one of a list, a color, or text. Its key never changes.
