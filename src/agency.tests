@@ -6,7 +6,9 @@ import ../share/values { Kind, Range, Value }
 import ./account { signed_in }
 import ./exceptions
 import ./final_values { FinalValue, Terms }
+import ./history
 import ./main { play }
+import ./moves
 import ./packages { PackageDetails }
 import ./people { invited }
 import ./previews
@@ -46,6 +48,32 @@ fn set_up() -> Agency {
     kino: piotr.send(Server.clients.add("Kino", pro)),
     zoo: piotr.send(Server.clients.add("Zoo", none)),
   }
+}
+
+// The same colleagues with only Piotr's clients. The timeout is 15 by default and 30 in Pro. Kino
+// has no package, and Zoo is on Pro.
+pub fn at_register(scene: fn(Agency)) {
+  at_agency(team => {
+    for id in [team.apteka, team.bistro] {
+      team.admin.send(Server.clients.remove(Seen.of(team.admin.send(Server.clients.one(id)))))
+    }
+
+    change(team.darek, "timeout", pro_timeout(team, 30))
+    move(team.piotr, team.kino, none)
+    move(team.piotr, team.zoo, team.pro)
+    scene(team)
+  })
+}
+
+pub fn move(manager: TestClient, client_id: Str, package_id: Text?) {
+  seen = Seen.of(manager.send(Server.moves.preview(client_id, package_id)))
+  manager.send(Server.moves.save(seen))
+}
+
+// The newest first, each after its author's name.
+pub fn history_of(team: Agency, client_id: Str) -> List<Text> {
+  entries = team.piotr.send(Server.history.page(:client(client_id), "")).entries
+  entries.map(entry => Text("{entry.author} {entry.event.summary}"))
 }
 
 pub fn add_setting(developer: TestClient, key: Str, title: Str, kind: Kind, default: Str) {
