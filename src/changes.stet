@@ -3,7 +3,7 @@ import ../share/roles { Role }
 import ../share/values { Value }
 import ./history { Entry, Event }
 import ./proposals { PackageValue, Proposal }
-import ./register { Client, Setting }
+import ./register { Client, Named, Setting }
 import ./state { State }
 
 pub fn leaves_settings_alone(before: State, after: State) -> Bool {
@@ -79,7 +79,7 @@ pub fn records_who_defaults_reach(before: State, after: State) -> Bool {
   })
 }
 
-// A setting that's removed takes its packages' values with it, which needs no preview.
+// A setting that's removed takes its packages' values with it, which has its own rule below.
 pub fn records_who_package_values_reach(before: State, after: State) -> Bool {
   after.packages.all_changes(before.packages, (package_id, was, now) => {
     (some(earlier), some(later)) = (was, now) else return true
@@ -99,13 +99,24 @@ fn records_reach(before: State, after: State, key: Str, setting: Setting, saved:
   entry.event.key == key and entry.event.reached == proposals.reached(effects)
 }
 
+// Every client loses a value when a setting is removed, and gets one back when its key is used again.
+pub fn records_who_loses_or_regains(before: State, after: State) -> Bool {
+  after.settings.all_changes(before.settings, (key, was, now) => {
+    if was is not none and now is not none { return true }
+    if was is none and history.mentions(before, key) == 0 { return true }
+    everyone = before.clients.all().to_list().map(((id, client)) => Named { id, name: client.name })
+    event = new_entry(before, after)?.event
+    everyone.is_empty() or (event?.key == key and event?.reached == everyone)
+  })
+}
+
 // A preview carries its setting's revision, so this spoils it for good, even if the value is
 // changed back, or the setting is removed and added again.
 pub fn raises_revisions(before: State, after: State) -> Bool {
   for_settings = after.settings.all_changes(before.settings, (key, was, now) => {
     later = now else return true
     earlier = was else {
-      is_first_use = before.history.count_by(it => it.setting, key) == 0
+      is_first_use = history.mentions(before, key) == 0
       return is_first_use or later.revision >= before.history.size()
     }
 

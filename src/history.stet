@@ -2,6 +2,7 @@
 import server/backend { Tx, User }
 import server/store
 import ./account
+import ./promises
 import ./register { Named }
 import ./state { State }
 
@@ -11,7 +12,7 @@ pub data Event {
   note: Text = "",
   key: Text? = none,
   client_id: Text? = none,
-  reached: List<Named>? = none,  // by a new default or package value
+  reached: List<Named>? = none,  // by a change to a setting, or to a package's value
 }
 
 pub data Entry { at: Moment, author_id: Text, event: Event }
@@ -20,6 +21,8 @@ pub data EntryIndexes { setting: store.Index<Text>, client: store.Index<Text> }
 
 pub EntryIndexes is store.Indexes<Int, Entry> {
   fn add_keys(edit self, _number: Int, entry: Entry) {
+    claim every key: Text { @setting.has(key) == ((old @setting).has(key) or entry.event.key == key) }
+
     if entry.event.key is some(key) { @setting.add(key) }
     if entry.event.client_id is some(id) { @client.add(id) }
     for client in entry.event.reached else [] { @client.add(client.id) }
@@ -28,6 +31,13 @@ pub EntryIndexes is store.Indexes<Int, Entry> {
 
 pub fn record(edit db: State, tx: Tx, take event: Event) {
   db.history.insert(db.history.size(), Entry { at: tx.now, author_id: tx.user_id, event })
+}
+
+// How many entries are about this key. It's 0 unless the key has been used.
+pub fn mentions(db: State, key: Str) -> Int {
+  claim (result > 0) == promises.was_used(db, key)
+
+  db.history.count_by(it => it.setting, key)
 }
 
 pub type Subject = everything | setting(Text) | client(Text)

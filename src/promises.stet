@@ -156,13 +156,20 @@ pub spec fn says_reached(db: State, number: Int, client_id: Text) -> Bool {
     and reached.any(client => client.id == client_id)
 }
 
-// Whether each client that gets another value from a change is named in the history's new entry.
+// Whether the history has ever named this key. It names each setting that has been removed.
+pub spec fn was_used(db: State, key: Text) -> Bool {
+  any number: Int { db.history.row(number) is some(entry) and entry.event.key == key }
+}
+
+// Whether each client whose value a change alters, takes away or brings back is named in the
+// history's new entry. Only its first value for a key that has never been used needs no mention.
 pub spec fn changes_no_value_silently(before: State, after: State) -> Bool {
   number = before.history.size()
   every id: Text {
     every key: Text {
-      if value_for(before, id, key) is some(was) and value_for(after, id, key) is some(now) {
-        now == was
+      if before.clients.row(id) is not none and after.clients.row(id) is not none {
+        value_for(after, id, key) == value_for(before, id, key)
+          or (before.settings.row(key) is none and not was_used(before, key))
           or says_reached(after, number, id)
           or (after.history.row(number) is some(entry) and entry.event.client_id == id)
       }

@@ -85,7 +85,7 @@ export mutation add(user: User, edit db: State, edit tx: Tx, new: NewSetting) ->
 // A removed setting's key can be used again, and its previews mustn't fit the new one. Each
 // revision has come with an entry in the history, so none has been as high as the history's size.
 pub fn first_revision(db: State, key: Str) -> Int {
-  if db.history.count_by(it => it.setting, key) == 0 { 0 } else { db.history.size() }
+  if history.mentions(db, key) == 0 { 0 } else { db.history.size() }
 }
 
 export mutation update(

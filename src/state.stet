@@ -98,6 +98,12 @@ pub State is saved_state.Stored {
     )
     proved require kept_package_previews
 
+    kept_removals = tx.keeps_rule(
+      "a setting that's removed, or added again, is recorded with every client",
+      changes.records_who_loses_or_regains(before, after),
+    )
+    proved require kept_removals
+
     kept_revisions = tx.keeps_rule(
       "a setting's revision goes up with any change to it, or to a package's value for it",
       changes.raises_revisions(before, after),

@@ -61,6 +61,10 @@ fn edit_bakery(edit db: State, change: fn(edit Client)) { _ = db.clients.update(
 
 fn about(client_id: Text?, key: Text?) -> Event { Event { summary: "changed it", key, client_id } }
 
+fn to_all(key: Str) -> Event {
+  Event { summary: "changed it", key, reached: [bakery, cafe, deli] }
+}
+
 const usual_event: Event = about("bakery", "timeout")
 
 // Returns the name of the rule that stops this edit, or "" if none does. The edit is recorded as
@@ -90,10 +94,8 @@ test "only an admin can set someone else's name" {
 
 test "account managers can't change settings or packages" {
   rule = "account managers can't change settings or packages"
-  expect broken_rule("darek", :developer, db => db.settings.put("delay", minutes(1, revision: 1)))
-    == ""
-  expect broken_rule("ola", :manager, db => db.settings.put("delay", minutes(1, revision: 1)))
-    == rule
+  expect broken_rule("darek", :developer, db => db.settings.put("pause", minutes(1))) == ""
+  expect broken_rule("ola", :manager, db => db.settings.put("pause", minutes(1))) == rule
   expect broken_rule("ola", :manager, db => vary(edit db, 20)) == rule
 }
 
@@ -180,7 +182,8 @@ test "every value is one that its setting allows" {
     :admin,
     db => db.settings.put("timeout", minutes(15, most: 44, revision: 1)),
   ) == rule
-  expect broken_rule("ada", :admin, db => db.settings.remove("timeout")) == rule
+  expect broken_rule("ada", :admin, db => db.settings.remove("timeout"), event: to_all("timeout"))
+    == rule
 }
 
 test "a setting has to go on allowing a package's value" {
@@ -188,7 +191,7 @@ test "a setting has to go on allowing a package's value" {
   expect broken_by_setting("limit", minutes(1, most: 10, revision: 1)) == ""
   expect broken_by_setting("limit", minutes(1, most: 9, revision: 1)) == rule
 
-  removal = about(none, "limit")
+  removal = to_all("limit")
   expect broken_rule("ada", :admin, db => db.settings.remove("limit"), event: removal) == rule
 }
 
@@ -246,6 +249,33 @@ fn broken_by_package_value(
   })
 }
 
+test "a setting that's removed, or added again, is recorded with every client" {
+  rule = "a setting that's removed, or added again, is recorded with every client"
+  key = each("limit", "delay")
+  expect broken_by_removal_or_return(key, to_all(key)) == ""
+
+  expect broken_by_removal_or_return(key, about(none, key)) == rule
+  expect broken_by_removal_or_return(key, Event { ..to_all(key), reached: [bakery, deli] }) == rule
+  expect broken_by_removal_or_return("delay", to_all("retries")) == rule
+
+  // This key has never been used.
+  expect broken_by_removal_or_return("pause", about(none, "pause")) == ""
+}
+
+fn broken_by_removal_or_return(key: Str, event: Event) -> Text {
+  broken_rule(
+    "ada",
+    :admin,
+    db => if db.settings.has(key) {
+      vary(edit db, none, key: key)
+      db.settings.remove(key)
+    } else {
+      db.settings.put(key, minutes(1, revision: 1))
+    },
+    event: event,
+  )
+}
+
 test "a setting's revision goes up with any change to it, or to a package's value for it" {
   rule = "a setting's revision goes up with any change to it, or to a package's value for it"
   expect broken_by_new_default([cafe], revision: 0) == rule
@@ -272,18 +302,13 @@ test "a revision is below the size of the history" {
 }
 
 fn broken_by_setting(key: Str, setting: Setting) -> Text {
-  broken_rule("ada", :admin, db => db.settings.put(key, setting), event: about(none, key))
+  broken_rule("ada", :admin, db => db.settings.put(key, setting), event: to_all(key))
 }
 
 test "each change to the register is recorded, in the name of whoever made it" {
   rule = "each change to the register is recorded, in the name of whoever made it"
   (mini, gym) = (Package { name: "Mini" }, Client { name: "Gym", manager_id: none })
-  expect broken_rule(
-    "ada",
-    :admin,
-    db => db.settings.put("delay", minutes(1, revision: 1)),
-    event: none,
-  ) == rule
+  expect broken_rule("ada", :admin, db => db.settings.put("pause", minutes(1)), event: none) == rule
   expect broken_rule("ada", :admin, db => db.packages.put("mini", mini), event: none) == rule
   expect broken_rule("ada", :admin, db => db.clients.put("gym", gym), event: none) == rule
   expect broken_rule("ada", :admin, db => db.names.put("ola", "Ola"), event: none) == ""
