@@ -40,9 +40,10 @@ Nobody joins without an invitation, and someone who isn't signed in sees nothing
 - Anyone can preview a default, though only a developer or an admin can save one.
 - Moving a client to another package shows what would change, and is refused if that's no longer true or the package is gone.
 - A setting is on or off, a whole number in a range, one of a list, a color, or text. Its key never changes.
-- A setting can't be removed while a client has an exception to it, or narrowed so that a value in use isn't allowed. Removing it takes it out of the packages too.
+- A setting can't be removed while a client has an exception to it, or narrowed so that a value in use isn't allowed.
+- Removing a setting first lists every client, with the value that it would lose and where that comes from, and each package value that would go.
 - A package can't be removed while a client is on it. Removing a client removes its exceptions, and leaves its history.
-- A removal is refused, until the person presses again, if someone has changed what would go with it: a setting's values in packages, a package's values, or a client's exceptions.
+- Removing a package or a client is refused, until the person presses again, if someone has changed what would go with it: the package's values, or the client's exceptions.
 - No two clients, and no two packages, have the same name, whatever its case, its spacing or its invisible characters.
 - An exception's review date is only a reminder, and can't be set to a day that has passed. Account managers are reminded of their own clients', and everyone else of all. The overview lists the 50 that have been due the longest, and counts the rest.
 - A client that an admin adds has no manager until it's handed over. Admins are shown those, and the clients of a manager who has been disabled or given another role.

@@ -26,6 +26,13 @@ td a { font-weight: 500 }
 .short-form { max-width: 28rem }
 label[for] { margin-bottom: 0.375rem }
 .form-dialog { width: 34rem }
+/* The buttons under a long list stay in sight. */
+.form-dialog:has(.decision) { padding-bottom: 0 }
+.decision {
+  position: sticky; bottom: 0; z-index: 2; max-width: none; padding-block: 1rem;
+  border-top: 1px solid var(--border); background: var(--popover);
+}
+.decision > footer { margin: 0; padding: 0; border: 0 }
 
 /* A name, with a line of detail under it */
 .titled { display: grid; justify-items: start; line-height: 1.35 }

@@ -5,7 +5,7 @@ import server/scenarios { TestClient, anonymous }
 import server/two_worlds
 import ../share/values { Value }
 import ./account { signed_in }
-import ./agency { add_setting, change, except, final_value }
+import ./agency { add_setting, change, except, final_value, removal_of }
 import ./clients
 import ./exceptions
 import ./main { play }
@@ -31,6 +31,7 @@ test "each route keeps users apart" with scenarios {
     :shared("/_calls/matrix/page"),
     :shared("/_calls/build_file/of_client"),
     :shared("/_calls/settings/*"),
+    :shared("/_calls/setting_removals/*"),
     :shared("/_calls/previews/*"),
     :shared("/_calls/clients/list"),
     :shared("/_calls/clients/one"),
@@ -83,7 +84,7 @@ const rare: [Str] = [
   "POST /_calls/packages/remove",
   "POST /_calls/people/withdraw",
   "POST /_calls/previews/save",
-  "POST /_calls/settings/remove",
+  "POST /_calls/setting_removals/save",
 ]
 
 test "no request breaks a rule, or gets a 500" (seed: request_search.Seed) with scenarios {
@@ -99,9 +100,9 @@ test "nor does one that saves a preview, or hands over or removes something" wit
 
 // What a role may use comes after `except`, so that a route that's added later is refused too.
 const only_for_developers = """
-  /_calls/settings/* /_calls/packages/* /_calls/previews/*
+  /_calls/settings/* /_calls/packages/* /_calls/previews/* /_calls/setting_removals/*
   except /_calls/settings/list /_calls/settings/one /_calls/packages/list /_calls/packages/one
-  /_calls/previews/of
+  /_calls/previews/of /_calls/setting_removals/preview
   """
 
 const only_for_managers = """
@@ -162,7 +163,7 @@ fn set_up_search(name: Str) -> Customer {
   _ = developer.send(Server.settings.update(key, retitling))
 
   admin.send(Server.clients.remove(Seen.of(admin.send(Server.clients.one(client_id)))))
-  developer.send(Server.settings.remove(Seen.of(developer.send(Server.settings.one(key)))))
+  developer.send(removal_of(developer, key))
   developer.send(Server.packages.remove(Seen.of(developer.send(Server.packages.one(package_id)))))
 
   late_id = admin.send(Server.people.invite("late-{name}", "late-{name}@example.com", :manager))

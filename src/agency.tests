@@ -1,5 +1,5 @@
 // The small agency that the scenes start from, and helpers for reading its screens.
-import calls { Edit, Seen }
+import calls { Edit, ExportCall, Seen }
 import test_tabs { BrowserTab, css }
 import server/scenarios { TestClient }
 import ../share/values { Kind, Range, Value }
@@ -13,6 +13,7 @@ import ./packages { PackageDetails }
 import ./people { invited }
 import ./previews
 import ./proposals { PackageValue, Proposal }
+import ./setting_removals
 import ./settings { Details, NewSetting }
 import ./clients
 
@@ -82,6 +83,11 @@ pub fn add_setting(developer: TestClient, key: Str, title: Str, kind: Kind, defa
     details: Details { title, kind },
     default,
   }))
+}
+
+// The request that a preview which was made now would send.
+pub fn removal_of(developer: TestClient, key: Str) -> ExportCall<()> {
+  Server.setting_removals.save(Seen.of(developer.send(Server.setting_removals.preview(key))))
 }
 
 pub fn final_value(reader: TestClient, client_id: Str, key: Str) -> FinalValue {

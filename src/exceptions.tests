@@ -115,7 +115,7 @@ test "a developer can't take away a setting or a value that an exception uses" {
     narrowing = Server.settings.update("timeout", Edit.of(timeout.details, narrower))
     expect team.darek.send(narrowing) fails e
       and e.message == "Bistro's exception is 90, so that has to stay allowed."
-    expect team.darek.send(Server.settings.remove(Seen.of(timeout))) fails e
+    expect team.darek.send(agency.removal_of(team.darek, "timeout")) fails e
       and e.message
         == "This setting can't be removed while a client has an exception to it, as Bistro does."
   })

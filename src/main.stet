@@ -16,13 +16,15 @@ import ./people
 import ./previews
 import ./proposals
 import ./routes
+import ./setting_removals
 import ./state { database }
 
 // No other route can work out a preview for itself, in place of one that somebody has seen.
 claim never uses proposals.Proposal.effects except [previews.of, previews.save, state.State.rules]
 
-// Nor can one get a preview from `previews.of` and save it. What was seen comes from the browser.
+// Nor can one ask for a preview and save it. What was seen comes from the browser.
 claim never uses previews.save except [previews.add_routes]
+claim never uses setting_removals.save except [setting_removals.add_routes]
 claim never uses calls.Seen.of
 
 fn main() {

@@ -24,7 +24,6 @@ test "removing a setting doesn't lose a package's value that came meanwhile" wit
     tab.click("Remove setting")
     expect tab.address() == "/settings/timeout" and timeouts(team) == ["30", "15", "30", "15"]
 
-    tab.click("Remove")
     tab.click("Remove setting")
     expect tab.texts(css("td a")) == ["BLIK"]
   })
@@ -95,7 +94,9 @@ fn Desk.at_stake(self, removal: Removal) -> List<Text> {
     :setting => {
       timeout = final_value(reader, @team.zoo, "timeout")
       in_packages = varied.filter(it => it.1 == "timeout").map(it => Text("{it.0} {it.2}"))
-      in_packages + [timeout.title, timeout.layers.default.written()]
+      losses = reader.send(Server.final_values.of_setting("timeout"))
+        .map(row => Text("{row.client.name} {row.written} {row.source.label}"))
+      in_packages + losses + [timeout.title, timeout.layers.default.written()]
     }
     :package => {
       name = reader.send(Server.packages.list())[1].details.name
@@ -113,7 +114,7 @@ fn Desk.at_stake(self, removal: Removal) -> List<Text> {
 fn Desk.request(self, removal: Removal) -> ExportCall<()> {
   admin = @team.admin
   match removal {
-    :setting => Server.settings.remove(Seen.of(admin.send(Server.settings.one("timeout"))))
+    :setting => agency.removal_of(admin, "timeout")
     :package => Server.packages.remove(Seen.of(admin.send(Server.packages.one(@mini))))
     :client => Server.clients.remove(Seen.of(admin.send(Server.clients.one(@team.bistro))))
     :exception => Server.exceptions.remove(Seen.of(final_value(admin, @team.bistro, "pay.blik")))

@@ -16,6 +16,7 @@ import ./people
 import ./previews
 import ./reset
 import ./sample
+import ./setting_removals
 import ./settings
 import ./state { database }
 
@@ -43,6 +44,7 @@ pub fn add(edit router: backend.Router) {
   previews.add_routes(edit router)
   reset.add_routes(edit router)
   sample.add_routes(edit router)
+  setting_removals.add_routes(edit router)
   settings.add_routes(edit router)
   backend.add_sign_out(edit router, database)
   router.background(() => account_mail.send_links(database))

@@ -1,11 +1,11 @@
-// The settings that the app has. Developers add them, describe them and remove them here.
-import calls { Edit, Seen }
+// The settings that the app has. Developers add them and describe them here.
+import calls { Edit }
 import fields { Fields }
 import server/backend { Tx, User }
 import ../share/values { Kind, Value }
 import ./access
 import ./history { Event }
-import ./promises { package_value }
+import ./promises
 import ./register { Description, Key, Name, Setting }
 import ./setups
 import ./state { State }
@@ -49,20 +49,11 @@ export query list(_: User, db: State) -> List<ListedSetting> {
   })
 }
 
-// `revision` stops a removal if a package's value has changed since this was shown.
-pub data ShownSetting { key: Text, details: Details, default: Value, revision: Int }
-
-fn ShownSetting.new(key: Str, setting: Setting) -> ShownSetting {
-  ShownSetting {
-    key,
-    details: Details(setting),
-    default: setting.default,
-    revision: setting.revision,
-  }
-}
+pub data ShownSetting { key: Text, details: Details, default: Value }
 
 export query one(_: User, db: State, key: Text) -> ShownSetting {
-  ShownSetting(key, access.setting(db, key))
+  setting = access.setting(db, key)
+  ShownSetting { key, details: Details(setting), default: setting.default }
 }
 
 pub data NewSetting { key: Key, details: Details, default: Text }
@@ -122,43 +113,5 @@ fn check_allows_overrides(db: State, key: Str, kind: Kind) {
 fn check_allows(kind: Kind, value: Value, holder: Str) {
   if not kind.allows(value) {
     fail calls.invalid("{holder} is {value.written()}, so that has to stay allowed.")
-  }
-}
-
-// The packages' values go with the setting, since they're the developers' own. Exceptions aren't.
-export mutation remove(user: User, edit db: State, edit tx: Tx, seen: Seen<ShownSetting>) {
-  key = seen.value.key
-  saved = access.setting_to_change(db, user, key)
-  seen.check_unchanged(ShownSetting(key, saved))
-  if db.clients.all().values().first_where(client => client.exceptions.has(key)) is some(holder) {
-    fail calls.invalid(
-      "This setting can't be removed while a client has an exception to it, as {holder.name} does."
-    )
-  }
-
-  take_out_of_packages(edit db, key)
-  db.settings.remove(key)
-  history.record(edit db, tx, Event { summary: "removed the setting {saved.title}", key })
-}
-
-fn take_out_of_packages(edit db: State, key: Str) {
-  claim every id: Text { package_value(db, id, key) is none }
-  claim has_same_package_values_but(db, old db, key)
-
-  ids = db.packages.all().keys()
-  for done, id in ids {
-    invariant every earlier in ids[..done] { package_value(db, earlier, key) is none }
-    invariant every other: Text { db.packages.row(other) is none or ids.has(other) }
-    invariant has_same_package_values_but(db, old db, key)
-
-    _ = db.packages.update(id, package => package.vary(key, none))
-  }
-}
-
-spec fn has_same_package_values_but(db: State, was: State, key: Str) -> Bool {
-  every id: Text {
-    every other: Text {
-      other == key or package_value(db, id, other) == package_value(was, id, other)
-    }
   }
 }

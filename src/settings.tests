@@ -78,7 +78,7 @@ test "an account manager sees the settings, but can't change them" with test_tab
     change = Edit.of(blik.details, Details { title: "Mine" })
     expect add_setting(team.ola, "x", "X", :text, "") fails e and e.kind is :forbidden
     expect team.ola.send(Server.settings.update(blik.key, change)) fails e and e.kind is :forbidden
-    expect team.ola.send(Server.settings.remove(Seen.of(blik))) fails e
+    expect team.ola.send(agency.removal_of(team.ola, blik.key)) fails e
       and e.message == "Only developers and admins can change settings and packages."
   })
 }

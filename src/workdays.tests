@@ -133,9 +133,9 @@ fn Day.work_on_setting(edit self, person: Person, step: SettingStep) {
       }
     }
     :remove_or_add(_) => {
-      seen = Seen.of(desk.send(Server.settings.one(key)))
+      removal = agency.removal_of(desk, key)
       is_unused = @model.clients.all(client => client.exception is none)
-      if not is_done(may and is_unused, () => desk.send(Server.settings.remove(seen))) { return }
+      if not is_done(may and is_unused, () => desk.send(removal)) { return }
       @model.setting = none
       @model.saves += 1
       for id in @model.packages.keys() { @model.packages[id] = none }

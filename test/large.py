@@ -126,7 +126,7 @@ def call_the_rest(admin, client, package):
 
     details = admin.timed("settings/one", key=KEYS[-1])["details"]
     admin.timed("settings/update", key=KEYS[-1], change={"was": details, "now": {**details, "title": "Last"}})
-    admin.timed("settings/remove", seen=admin.call("settings/one", key=KEYS[-1]))
+    admin.timed("setting_removals/save", seen=admin.timed("setting_removals/preview", key=KEYS[-1]))
     admin.timed("packages/update", id=package, change={"was": {"name": "Pro"}, "now": {"name": "Max"}})
     unused = admin.timed("packages/add", details={"name": "Mini"})
     admin.timed("packages/remove", seen=admin.timed("packages/one", id=unused))

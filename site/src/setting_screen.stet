@@ -1,8 +1,5 @@
 // One setting: its default, and who gets something else.
-import calls
-import router
 import extra/data_table { column }
-import widgets/dialog
 import widgets/tabs
 import ../../src/account
 import ../../src/calendar
@@ -12,6 +9,7 @@ import ../../src/settings { ShownSetting }
 import ./final_values_table { FinalValuesTable }
 import ./history_views { History }
 import ./layout { Shell }
+import ./removal_dialog { RemovalDialog }
 import ./setting_forms { EditSettingDialog }
 import ./value_views { ValueText }
 
@@ -91,27 +89,16 @@ view DefaultAndPackages(setting: ShownSetting, all_packages: List<ShownPackage>,
 }
 
 view SettingButtons(setting: ShownSetting) {
-  live decision = calls.deciding_on(setting)
   var is_editing = false
-
-  fn remove() {
-    if await dialog.confirm(
-      "Remove {setting.details.title}?",
-      detail: "It will be gone from every package and every client.",
-      accept: "Remove setting",
-      is_destructive: true,
-    ) {
-      await Server.settings.remove(@decision.seen)
-      router.push("/settings")
-    }
-  }
+  var is_removing = false
 
   <div class="row">
-    <button class="ghost" on.click={await remove()}>"Remove"</button>
+    <button class="ghost" on.click={@is_removing = true}>"Remove"</button>
     <button on.click={@is_editing = true}>"Edit"</button>
     <a class="button primary" href="/settings/{setting.key}/default">"Change the default"</a>
   </div>
   if @is_editing {
     <EditSettingDialog setting={setting} on.close={@is_editing = false}/>
   }
+  if @is_removing { <RemovalDialog setting={setting} on.close={@is_removing = false}/> }
 }
