@@ -3,7 +3,6 @@
 ## Open questions for the owner
 The brief leaves these open. Each says what the app does today.
 
-- **May a removed setting's key be used again? Please decide before a release.** It may, and it's the only way to turn a switch into a number, say. But a developer who removes a setting and adds it again with another default changes every client's value with no preview, and only the setting's history shows it, not the clients'. An exception stops the removal, though a package's value doesn't. The alternatives are to refuse a used key, or to preview the removal and the new default.
 - **Should there be a limit on clients?** There's none, and the app is tested with 1,000. A preview of over 16 MB can't be saved, which takes at least 1,800 clients with the longest texts, so an account manager who set out to could block a default until an admin removed those clients.
 - **May two colleagues have the same name?** Yes, and Hand over and the history then can't tell them apart. Every admin that ADMIN_EMAIL adds is called "Admin", and a name can't be changed once its invitation is accepted.
 
@@ -29,11 +28,12 @@ Nobody joins without an invitation, and someone who isn't signed in sees nothing
 
 ### Previews
 6. A preview lists exactly the clients whose value would change, and says what holds each of the others back.
-7. A default can't be saved from a preview that has gone out of date. Nor can a package's value.
-8. Each change to a setting, a package or a client is recorded in the name of whoever made it, and a new default or package value with the clients that it reached. The history is never rewritten.
+7. Nothing is saved from a preview that has gone out of date.
+8. No developer's change alters, takes away or brings back a client's value unless its preview listed that client, and that client's history shows it. That covers a default, a package's value, removing a setting, and adding a key that has been used before.
+9. Each change to a setting, a package or a client is recorded in the name of whoever made it. The history is never rewritten.
 
 ## Other rules that a user would notice
-- A preview is out of date once its list of clients would read differently, or someone has edited that setting, saved a default or a package's value for it, or removed it and added it again. Work on other settings doesn't spoil it.
+- A preview is out of date once its list would read differently, or someone has edited that key's setting, saved a default or a package's value for it, removed it or added it. Work on other settings doesn't spoil it.
 - A package's value or an exception overrides the default even when it equals it. "Most clients" is more than half of them all.
 - The history leaves out invitations, roles and disabled accounts.
 - The screens are in English, and "today" is the day in Warsaw.
@@ -42,10 +42,12 @@ Nobody joins without an invitation, and someone who isn't signed in sees nothing
 - A setting is on or off, a whole number in a range, one of a list, a color, or text. Its key never changes.
 - A setting can't be removed while a client has an exception to it, or narrowed so that a value in use isn't allowed.
 - Removing a setting first lists every client, with the value that it would lose and where that comes from, and each package value that would go.
+- Adding a key that has ever been used first says so, and lists every client with the value that it would get. A key that has never been used is added in one step, and shows in no client's history.
+- Those two lists follow the register. If one has changed, saving is refused until the person presses again.
 - A package can't be removed while a client is on it. Removing a client removes its exceptions, and leaves its history.
 - Removing a package or a client is refused, until the person presses again, if someone has changed what would go with it: the package's values, or the client's exceptions.
 - No two clients, and no two packages, have the same name, whatever its case, its spacing or its invisible characters.
 - An exception's review date is only a reminder, and can't be set to a day that has passed. Account managers are reminded of their own clients', and everyone else of all. The overview lists the 50 that have been due the longest, and counts the rest.
 - A client that an admin adds has no manager until it's handed over. Admins are shown those, and the clients of a manager who has been disabled or given another role.
 - An invitation can't be withdrawn from someone who has been given a client.
-- Only an admin can load the sample, and only into an empty register.
+- Only an admin can load the sample, and only into an empty register. That has no clients, so the sample's keys need no preview even if they've been used.

@@ -5,7 +5,7 @@ import server/scenarios { TestClient, anonymous }
 import server/two_worlds
 import ../share/values { Value }
 import ./account { signed_in }
-import ./agency { add_setting, change, except, final_value, removal_of }
+import ./agency { add_setting, change, except, final_value, removal_of, reuse_of }
 import ./clients
 import ./exceptions
 import ./main { play }
@@ -14,7 +14,8 @@ import ./people { invited }
 import ./proposals { PackageValue }
 import ./register { Name }
 import ./sample
-import ./settings { Details }
+import ./settings { Details, NewSetting }
+import ./used_keys { Reuse }
 import ./moves
 
 // This fails if an account manager can change another's client, or anyone can use what's for
@@ -32,11 +33,15 @@ test "each route keeps users apart" with scenarios {
     :shared("/_calls/build_file/of_client"),
     :shared("/_calls/settings/*"),
     :shared("/_calls/setting_removals/*"),
+    :shared("/_calls/used_keys/preview"),
     :shared("/_calls/previews/*"),
     :shared("/_calls/clients/list"),
     :shared("/_calls/clients/one"),
     :shared("/_calls/final_values/*"),
     :shared("/_calls/packages/*"),
+
+    // An example would list every client, and so differ between the two set-ups. It has scenes.
+    :untested("/_calls/used_keys/save"),
   ])
 }
 
@@ -53,6 +58,9 @@ test "only an admin can tell what a colleague's email address is" with scenarios
       () => admin.post_call(Server.people.invite("Ann", "amy@example.com", :manager)),
     )
     for outsider in [bo, anonymous()] { _ = outsider.post_call(Server.sample.load()) }
+    add_setting(bo, "banner", "Banner", :text, "Sale")
+    bo.send(removal_of(bo, "banner"))
+    bo.send(reuse_of(bo, "banner", "Banner", :switch, "Off"))
   })
 }
 
@@ -69,14 +77,23 @@ test "someone who isn't signed in learns nothing of the register" with scenarios
       })
 
       expect anonymous().send(Server.sample.load()) fails e and e.kind is :signed_out
+      new = NewSetting { key: "secret.kept", details: Details { title: "Kept" }, default: "On" }
+      reuse = Seen.of(Reuse { new, mentions: 1, clients: [] })
+      expect anonymous().send(Server.used_keys.preview(new)) fails e and e.kind is :signed_out
+      expect anonymous().send(Server.used_keys.save(reuse)) fails e and e.kind is :signed_out
     },
     except: ["POST /_calls/account/sign_in"],
   )
 }
 
-// These have scenes instead. The sample needs an empty register, and a password needs a mailed
-// code.
-const out_of_reach: [Str] = ["POST /_calls/sample/load", "POST /_calls/reset/set_password"]
+// These have scenes instead. The sample needs an empty register, a password needs a mailed code,
+// and the other two send back a list of every client, which is different when it's replayed.
+const out_of_reach: [Str] = [
+  "POST /_calls/sample/load",
+  "POST /_calls/reset/set_password",
+  "POST /_calls/setting_removals/save",
+  "POST /_calls/used_keys/save",
+]
 
 // The first search gives these no example, so they only succeed in the second.
 const rare: [Str] = [
@@ -84,7 +101,6 @@ const rare: [Str] = [
   "POST /_calls/packages/remove",
   "POST /_calls/people/withdraw",
   "POST /_calls/previews/save",
-  "POST /_calls/setting_removals/save",
 ]
 
 test "no request breaks a rule, or gets a 500" (seed: request_search.Seed) with scenarios {
@@ -101,8 +117,9 @@ test "nor does one that saves a preview, or hands over or removes something" wit
 // What a role may use comes after `except`, so that a route that's added later is refused too.
 const only_for_developers = """
   /_calls/settings/* /_calls/packages/* /_calls/previews/* /_calls/setting_removals/*
+  /_calls/used_keys/*
   except /_calls/settings/list /_calls/settings/one /_calls/packages/list /_calls/packages/one
-  /_calls/previews/of /_calls/setting_removals/preview
+  /_calls/previews/of /_calls/setting_removals/preview /_calls/used_keys/preview
   """
 
 const only_for_managers = """

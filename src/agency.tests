@@ -16,6 +16,7 @@ import ./proposals { PackageValue, Proposal }
 import ./setting_removals
 import ./settings { Details, NewSetting }
 import ./clients
+import ./used_keys
 
 // Darek is a developer, and Ola and Piotr are account managers. Apteka and Bistro are Ola's
 // clients, and Kino and Zoo are Piotr's. Apteka and Kino are on the Pro package. The texts are ids.
@@ -88,6 +89,18 @@ pub fn add_setting(developer: TestClient, key: Str, title: Str, kind: Kind, defa
 // The request that a preview which was made now would send.
 pub fn removal_of(developer: TestClient, key: Str) -> ExportCall<()> {
   Server.setting_removals.save(Seen.of(developer.send(Server.setting_removals.preview(key))))
+}
+
+// The same for adding a key that has been used before.
+pub fn reuse_of(
+  developer: TestClient,
+  key: Str,
+  title: Str,
+  kind: Kind,
+  default: Str,
+) -> ExportCall<()> {
+  new = NewSetting { key, details: Details { title, kind }, default }
+  Server.used_keys.save(Seen.of(developer.send(Server.used_keys.preview(new))))
 }
 
 pub fn final_value(reader: TestClient, client_id: Str, key: Str) -> FinalValue {

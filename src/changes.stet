@@ -99,7 +99,8 @@ fn records_reach(before: State, after: State, key: Str, setting: Setting, saved:
   entry.event.key == key and entry.event.reached == proposals.reached(effects)
 }
 
-// Every client loses a value when a setting is removed, and gets one back when its key is used again.
+// Every client loses a value when a setting is removed, and gets one back when its key is used
+// again.
 pub fn records_who_loses_or_regains(before: State, after: State) -> Bool {
   after.settings.all_changes(before.settings, (key, was, now) => {
     if was is not none and now is not none { return true }

@@ -21,7 +21,9 @@ pub data EntryIndexes { setting: store.Index<Text>, client: store.Index<Text> }
 
 pub EntryIndexes is store.Indexes<Int, Entry> {
   fn add_keys(edit self, _number: Int, entry: Entry) {
-    claim every key: Text { @setting.has(key) == ((old @setting).has(key) or entry.event.key == key) }
+    claim every key: Text {
+      @setting.has(key) == ((old @setting).has(key) or entry.event.key == key)
+    }
 
     if entry.event.key is some(key) { @setting.add(key) }
     if entry.event.client_id is some(id) { @client.add(id) }

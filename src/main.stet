@@ -18,6 +18,7 @@ import ./proposals
 import ./routes
 import ./setting_removals
 import ./state { database }
+import ./used_keys
 
 // No other route can work out a preview for itself, in place of one that somebody has seen.
 claim never uses proposals.Proposal.effects except [previews.of, previews.save, state.State.rules]
@@ -25,6 +26,7 @@ claim never uses proposals.Proposal.effects except [previews.of, previews.save, 
 // Nor can one ask for a preview and save it. What was seen comes from the browser.
 claim never uses previews.save except [previews.add_routes]
 claim never uses setting_removals.save except [setting_removals.add_routes]
+claim never uses used_keys.save except [used_keys.add_routes]
 claim never uses calls.Seen.of
 
 fn main() {

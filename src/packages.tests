@@ -70,7 +70,7 @@ test "a developer picks a setting to vary, and removing that setting takes it ou
     tab.click("Cancel")
     tab.click("Remove")
     tab.click("Remove setting")
-    add_setting(team.darek, "timeout", "Timeout", :text, "never")
+    team.darek.send(agency.reuse_of(team.darek, "timeout", "Timeout", :text, "never"))
     expect team.darek.send(Server.packages.one(team.pro)).variations.is_empty()
   })
 }

@@ -113,7 +113,9 @@ test "a preview isn't saved to another setting that has taken the same key" {
     previewed = preview_twenty(team)
     timeout = team.admin.send(Server.settings.one("timeout"))
     team.admin.send(agency.removal_of(team.admin, "timeout"))
-    add_setting(team.admin, "timeout", "Timeout in seconds", timeout.details.kind, "15")
+    team.admin.send(
+      agency.reuse_of(team.admin, "timeout", "Timeout in seconds", timeout.details.kind, "15")
+    )
     expect team.darek.send(Server.previews.save(Seen.of(previewed))) fails e
       and e.code == "out_of_date"
   })

@@ -158,7 +158,9 @@ pub spec fn says_reached(db: State, number: Int, client_id: Text) -> Bool {
 
 // Whether the history has ever named this key. It names each setting that has been removed.
 pub spec fn was_used(db: State, key: Text) -> Bool {
-  any number: Int { db.history.row(number) is some(entry) and entry.event.key == key }
+  any number: Int {
+    db.history.row(number) is some(entry) and entry.event.key == key
+  }
 }
 
 // Whether each client whose value a change alters, takes away or brings back is named in the

@@ -19,6 +19,7 @@ import ./sample
 import ./setting_removals
 import ./settings
 import ./state { database }
+import ./used_keys
 
 // To keep one user from filling the server, add `calls_per_tenant` (`stet doc OVERLOAD`).
 pub fn config() -> http.Config {
@@ -46,6 +47,7 @@ pub fn add(edit router: backend.Router) {
   sample.add_routes(edit router)
   setting_removals.add_routes(edit router)
   settings.add_routes(edit router)
+  used_keys.add_routes(edit router)
   backend.add_sign_out(edit router, database)
   router.background(() => account_mail.send_links(database))
 }

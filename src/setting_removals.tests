@@ -22,7 +22,9 @@ test "a removal lists what would be lost, and shows in each client's history" wi
     expect timeouts(team) == ["15", "30"]
 
     tab.click("Remove setting")
+    wait(2s)
     expect tab.texts(css("td a")) == ["BLIK"]
+    expect not tab.has_text(css("body"), "isn't in the register")
     for client in [team.kino, team.zoo] {
       expect not team.piotr.send(Server.build_file.of_client(client)).contains("timeout")
       expect history_of(team, client)[0] == "Darek removed the setting Timeout"

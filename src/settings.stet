@@ -58,19 +58,31 @@ export query one(_: User, db: State, key: Text) -> ShownSetting {
 
 pub data NewSetting { key: Key, details: Details, default: Text }
 
+// A key that has been used before is added by used_keys.stet, after a preview.
 export mutation add(user: User, edit db: State, edit tx: Tx, new: NewSetting) -> Text {
   access.permit(user, :change_settings)
-  if db.settings.has(new.key) {
+  setting = new.checked(db)
+  if history.mentions(db, new.key) > 0 {
+    fail calls.invalid("That key has been used before, so adding it needs a preview.")
+      .with_code("used_key")
+  }
+
+  db.settings.insert(new.key, setting)
+  summary: Text =
+    "added the setting {setting.title}, with the default “{setting.default.written()}”"
+  history.record(edit db, tx, Event { summary, key: new.key })
+  new.key
+}
+
+// The row that adding it would save.
+pub fn NewSetting.checked(self, db: State) -> Setting {
+  if db.settings.has(@key) {
     fail calls.invalid("Another setting has that key.", field: "new.key")
   }
 
-  Details { title, description, kind } = new.details
-  default = register.typed_value(kind, new.default, "new.default")
-  revision = first_revision(db, new.key)
-  db.settings.insert(new.key, Setting { title, description, kind, default, revision })
-  summary: Text = "added the setting {title}, with the default “{default.written()}”"
-  history.record(edit db, tx, Event { summary, key: new.key })
-  new.key
+  Details { title, description, kind } = @details
+  default = register.typed_value(kind, @default, "new.default")
+  Setting { title, description, kind, default, revision: first_revision(db, @key) }
 }
 
 // A removed setting's key can be used again, and its previews mustn't fit the new one. Each

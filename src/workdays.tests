@@ -128,7 +128,10 @@ fn Day.work_on_setting(edit self, person: Person, step: SettingStep) {
       @model.saves += 1
     }
     :remove_or_add(default) if @model.setting is none => {
-      if is_done(may, () => add_setting(desk, key, "Timeout", up_to(16), "{default}")) {
+      if is_done(
+        may,
+        () => desk.send(agency.reuse_of(desk, key, "Timeout", up_to(16), "{default}")),
+      ) {
         @model.setting = ModelSetting { default, most: 16 }
       }
     }

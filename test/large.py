@@ -127,6 +127,8 @@ def call_the_rest(admin, client, package):
     details = admin.timed("settings/one", key=KEYS[-1])["details"]
     admin.timed("settings/update", key=KEYS[-1], change={"was": details, "now": {**details, "title": "Last"}})
     admin.timed("setting_removals/save", seen=admin.timed("setting_removals/preview", key=KEYS[-1]))
+    again = {"key": KEYS[-1], "details": details, "default": "back"}
+    admin.timed("used_keys/save", seen=admin.timed("used_keys/preview", new=again))
     admin.timed("packages/update", id=package, change={"was": {"name": "Pro"}, "now": {"name": "Max"}})
     unused = admin.timed("packages/add", details={"name": "Mini"})
     admin.timed("packages/remove", seen=admin.timed("packages/one", id=unused))

@@ -4,17 +4,23 @@ import router
 import widgets/combobox { MultiSelect, Option }
 import ../../src/settings { Details, NewSetting, ShownSetting }
 import ./forms { Field, FormButtons, FormDialog }
+import ./used_key_dialog { UsedKeyDialog }
 import ./value_views { ValueField }
 
 pub view NewSettingDialog(on.close) {
   var draft = Draft<NewSetting>.blank()
+  var reused: NewSetting? = none
 
   <FormDialog title="Add a setting" on.close={on.close()}>
     <form
       edits={edit @draft}
       key={1}
       on.submit={
-        key = await Server.settings.add(form)
+        key = await Server.settings.add(form) catch refusal {
+          if refusal.code != "used_key" { fail refusal }
+          @reused = @draft.value()
+          return
+        }
         router.push("/settings/{key}")
       }
     >
@@ -32,6 +38,7 @@ pub view NewSettingDialog(on.close) {
       <FormButtons save="Add setting" on.cancel={on.close()}/>
     </form>
   </FormDialog>
+  if @reused is some(new) { <UsedKeyDialog new={new} on.close={@reused = none}/> }
 }
 
 pub view EditSettingDialog(setting: ShownSetting, on.close) {

@@ -100,5 +100,7 @@ view SettingButtons(setting: ShownSetting) {
   if @is_editing {
     <EditSettingDialog setting={setting} on.close={@is_editing = false}/>
   }
-  if @is_removing { <RemovalDialog setting={setting} on.close={@is_removing = false}/> }
+  if @is_removing {
+    <RemovalDialog setting={setting} on.close={@is_removing = false}/>
+  }
 }

@@ -1,0 +1,55 @@
+// Adds a setting whose key has been used before, and first shows what each client would get.
+import calls
+import router
+import extra/data_table { column }
+import ../../src/settings { NewSetting }
+import ../../src/used_keys { Reuse }
+import ./forms { FormButtons, FormDialog }
+import ./tables { Paging }
+import ./value_views { ValueText }
+
+pub view UsedKeyDialog(new: NewSetting, on.close) {
+  live reuse = Server.used_keys.preview(new)
+
+  <FormDialog title="Add {new.details.title} again?" on.close={on.close()}>
+    if @reuse.failure is some(refusal) { <p class="alert danger">{refusal.message}</p> }
+    if @reuse is some(reuse) {
+      <ReuseForm reuse={reuse} on.close={on.close()}/>
+    } else {
+      <button class="end" on.click={on.close()}>"Cancel"</button>
+    }
+  </FormDialog>
+}
+
+// The list follows the register. If it changes, the next press is refused.
+view ReuseForm(reuse: Reuse, on.close) {
+  live decision = calls.deciding_on(reuse)
+  live columns = [
+    column("client.name", "Client", cell_class: "wrap"),
+    column("value", "Would get", sortable: false, cell_class: "wrap"),
+  ]
+  live table =
+    data_table.table(reuse.clients, gain => gain.client.id, @columns, default_sort: "client.name")
+
+  <p>
+    "The key " <code>{reuse.new.key}</code> " has been used before. "
+    "{reuse.clients.size.with_noun("client", "clients")} would get a value for it again."
+  </p>
+  <div class="stack gains">
+    <data_table.Table table={@table} label="Clients" empty="There are no clients yet.">
+      view cell(gain, field) {
+        if field == "value" { <ValueText value={gain.value}/> } else { "{gain.client.name}" }
+      }
+    </data_table.Table>
+    <Paging table={@table}/>
+  </div>
+  <form
+    class="decision"
+    on.submit={
+      await Server.used_keys.save(@decision.seen)
+      router.push("/settings/{reuse.new.key}")
+    }
+  >
+    <FormButtons save="Add it again" on.cancel={on.close()}/>
+  </form>
+}
