@@ -28,6 +28,12 @@ pub data Idea { package_id: Text?, value: Int? }
 // What a preview shows of one client.
 pub data Line { client: ModelClient, before: Int, after: Int, outcome: Outcome }
 
+// What a preview of removing the setting, or of adding it again, says that everyone has now.
+pub data Stakes { clients: List<Stake>, packages: List<(Text, Int)> }
+
+// `package_id` is only there if the value comes from it.
+pub data Stake { id: Text, name: Text, value: Int?, source: Source?, package_id: Text? }
+
 pub fn Person.is_developer(self) -> Bool { self is :admin | :darek }
 
 pub fn Person.is_manager(self) -> Bool { self is :ola | :piotr }
@@ -91,4 +97,16 @@ pub fn Model.preview(self, idea: Idea) -> List<Line> {
 
     Line { client, before, after, outcome }
   })
+}
+
+pub fn Model.stakes(self) -> Stakes {
+  clients = @clients.map(client => {
+    has = if @setting is none { none } else { some(@final_value(client)) }
+    (value, source) = (has.map(it => it.0), has.map(it => it.1))
+    package_id = if source is some(:package) { client.package_id } else { none }
+    Stake { id: client.id, name: client.name, value, source, package_id }
+  })
+
+  packages = @packages.keys().filter_map(id => (id, try try @packages.get(id)))
+  Stakes { clients, packages }
 }

@@ -1,6 +1,6 @@
 // Four colleagues take generated steps. The server has to accept just those that the model does,
 // and then show the same values everywhere.
-import calls { CallError, Edit, Seen }
+import calls { CallError, Edit, ExportCall, Seen }
 import json
 import extra/data_table
 import server/scenarios { TestClient }
@@ -13,13 +13,15 @@ import ./exceptions
 import ./final_values
 import ./history
 import ./matrix
-import ./model { Idea, Line, Model, ModelClient, ModelSetting, Person }
+import ./model { Idea, Line, Model, ModelClient, ModelSetting, Person, Stakes }
 import ./moves
 import ./packages { PackageDetails }
 import ./previews { Preview }
 import ./proposals { PackageValue, Proposal }
 import ./register { Name }
-import ./settings { Details }
+import ./setting_removals
+import ./settings { Details, NewSetting }
+import ./used_keys
 
 // Few of each, so that values often tie and steps often meet. The timeout starts at 15.
 type Minutes = Int where 14 <= it <= 16
@@ -33,6 +35,8 @@ type SettingStep =
   | save
   | preview_and_save(Slot?, Minutes?)
   | narrow(Minutes)
+  | preview_removal_or_return(Minutes)
+  | save_removal_or_return
   | remove_or_add(Minutes)
   | add_package
   | remove_package(Slot)
@@ -50,8 +54,17 @@ type Step = setting(SettingStep) | client(Slot, ClientStep) | add_client(Slot, S
 // A preview on someone's screen, and what the model said when it was made.
 data OpenPreview { preview: Preview, idea: Idea, lines: List<Line>, saves: Int }
 
+// The same for removing the setting, or for adding it again as `after`.
+data OpenTurnover { request: ExportCall<()>, after: ModelSetting?, list: Stakes, saves: Int }
+
 // `package_ids` has the removed ones too.
-data Day { team: Agency, model: Model, package_ids: List<Text>, open: OpenPreview? = none }
+data Day {
+  team: Agency,
+  model: Model,
+  package_ids: List<Text>,
+  open: OpenPreview? = none,
+  turnover: OpenTurnover? = none,
+}
 
 test "the server agrees with a plain model" (steps: [(Person, Step); 40]) with scenarios {
   set_time_limit(2m)
@@ -127,22 +140,9 @@ fn Day.work_on_setting(edit self, person: Person, step: SettingStep) {
       if edit @model.setting is some(setting) { setting.most = most }
       @model.saves += 1
     }
-    :remove_or_add(default) if @model.setting is none => {
-      if is_done(
-        may,
-        () => desk.send(agency.reuse_of(desk, key, "Timeout", up_to(16), "{default}")),
-      ) {
-        @model.setting = ModelSetting { default, most: 16 }
-      }
-    }
-    :remove_or_add(_) => {
-      removal = agency.removal_of(desk, key)
-      is_unused = @model.clients.all(client => client.exception is none)
-      if not is_done(may and is_unused, () => desk.send(removal)) { return }
-      @model.setting = none
-      @model.saves += 1
-      for id in @model.packages.keys() { @model.packages[id] = none }
-    }
+    :preview_removal_or_return(default) => @turnover = @preview_turnover(desk, default)
+    :save_removal_or_return => if copy @turnover is some(open) { @save_turnover(person, open) }
+    :remove_or_add(default) => @save_turnover(person, @preview_turnover(desk, default))
     :add_package => _ = is_done(may, () => {
       id = desk.send(Server.packages.add(PackageDetails { name: "Plan {@package_ids.size}" }))
       @model.packages[id] = none
@@ -196,6 +196,45 @@ fn Day.save(edit self, person: Person, open: OpenPreview) {
   recorded = desk.send(Server.history.page(:setting(key), "")).entries[0].event.reached
   expect recorded.map(reached => reached.map(client => client.id))
     == open.lines.filter(line => line.before != line.after).map(line => line.client.id)
+}
+
+fn Day.preview_turnover(self, desk: TestClient, default: Minutes) -> OpenTurnover {
+  if @model.setting is none {
+    details = Details { title: "Timeout", kind: up_to(16) }
+    shown = desk.send(Server.used_keys.preview(NewSetting { key, details, default: "{default}" }))
+    expect shown.clients.map(it => (it.client.name, it.value))
+      == @model.clients.map(it => (it.name, Value.number(default)))
+
+    (request, after) = (Server.used_keys.save(Seen.of(shown)), ModelSetting { default, most: 16 })
+    return OpenTurnover { request, after, list: @model.stakes(), saves: @model.saves }
+  }
+
+  (shown, list) = (desk.send(Server.setting_removals.preview(key)), @model.stakes())
+  expect shown.clients.map(it => (it.client.name, it.value.written(), some(it.source)))
+    == list.clients.map(it => (it.name, Text("{it.value else 0}"), it.source))
+  expect shown.packages.map(it => (it.package.id, it.value.written()))
+    == list.packages.map(((id, value)) => (id, Text("{value}")))
+
+  request = Server.setting_removals.save(Seen.of(shown))
+  OpenTurnover { request, after: none, list, saves: @model.saves }
+}
+
+fn Day.save_turnover(edit self, person: Person, open: OpenTurnover) {
+  desk = @desk(person)
+  is_proper = person.is_developer()
+    and open.saves == @model.saves
+    and open.list == @model.stakes()
+    and @model.clients.all(client => client.exception is none)
+  if not is_done(is_proper, () => desk.send(open.request)) { return }
+
+  @model.setting = open.after
+  @model.saves += 1
+  for id in @model.packages.keys() { @model.packages[id] = none }
+
+  latest = desk.send(Server.history.page(:setting(key), "")).entries[0]
+  for client in @model.clients {
+    expect desk.send(Server.history.page(:client(client.id), "")).entries[0] == latest
+  }
 }
 
 fn Day.add_client(edit self, person: Person, name: Name, package_id: Text?) {
