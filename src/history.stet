@@ -25,6 +25,14 @@ pub EntryIndexes is store.Indexes<Int, Entry> {
       @setting.has(key) == ((old @setting).has(key) or entry.event.key == key)
     }
 
+    // An entry shows in the history of each client that it names or reached.
+    claim every id: Text {
+      @client.has(id)
+        == ((old @client).has(id)
+          or entry.event.client_id == id
+          or (entry.event.reached is some(reached) and reached.any(client => client.id == id)))
+    }
+
     if entry.event.key is some(key) { @setting.add(key) }
     if entry.event.client_id is some(id) { @client.add(id) }
     for client in entry.event.reached else [] { @client.add(client.id) }

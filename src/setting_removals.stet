@@ -3,10 +3,11 @@ import calls { Seen }
 import fields { Fields }
 import server/backend { Tx, User }
 import ../share/layers { Source }
+import ../share/roles { Role }
 import ../share/values { Value }
 import ./access
 import ./history { Event }
-import ./promises { package_value, value_for }
+import ./promises { has_exception, package_value, says_reached, source_for, value_for }
 import ./register { Named, Setting }
 import ./setups { Setup }
 import ./state { State }
@@ -27,6 +28,35 @@ pub data Removal {
 export query preview(_: User, db: State, key: Text) -> Removal { planned(db, key) }
 
 fn planned(db: State, key: Str) -> Removal {
+  claim succeeds == (db.settings.row(key) is not none)
+  claim if succeeds {
+    result.key == key and result.revision == db.settings.row(key)?.revision
+  }
+
+  // Each client has one line, with its name, its value and where that comes from.
+  claim if succeeds {
+    result.clients.map(loss => loss.client.id) == promises.client_ids(db)
+  }
+
+  claim if succeeds {
+    every loss in result.clients {
+      loss.client.name == db.clients.row(loss.client.id)?.name
+        and loss.value == value_for(db, loss.client.id, key)
+        and loss.source == source_for(db, loss.client.id, key)
+    }
+  }
+
+  // Each package's value is listed, and nothing else.
+  claim if succeeds {
+    every loss in result.packages { loss.value == package_value(db, loss.package.id, key) }
+  }
+
+  claim if succeeds {
+    every id: Text {
+      package_value(db, id, key) is none or result.packages.any(loss => loss.package.id == id)
+    }
+  }
+
   setting = access.setting(db, key)
   clients = setups.all(db).map(setup => loss_of(setup, key, setting))
   packages = db.packages.all().to_list().filter_map(((id, package)) => {
@@ -44,6 +74,32 @@ fn loss_of(setup: Setup, key: Str, setting: Setting) -> ClientLoss {
 
 // The packages' values go with the setting, since they're the developers' own. Exceptions aren't.
 export mutation save(user: User, edit db: State, edit tx: Tx, seen: Seen<Removal>) {
+  // It's saved just when its preview is current, no exception stops it, and a developer or an admin
+  // sends it.
+  claim if succeeds { planned(old db, seen.value.key) == seen.value }
+  claim if planned(old db, seen.value.key) returns current and current == seen.value {
+    succeeds
+      == (user.role >= Role.developer.rank
+        and every id: Text { not has_exception(old db, id, seen.value.key) })
+  }
+
+  // Every client loses that value and no other, and the history lists just those who were shown.
+  claim if succeeds {
+    every id: Text {
+      every key: Text {
+        value_for(db, id, key)
+          == if key == seen.value.key { none } else { value_for(old db, id, key) }
+      }
+    }
+  }
+
+  claim if succeeds {
+    every id: Text {
+      says_reached(db, (old db).history.size(), id)
+        == seen.value.clients.any(loss => loss.client.id == id)
+    }
+  }
+
   access.permit(user, :change_settings)
   key = seen.value.key
   current = planned(db, key)

@@ -3,9 +3,11 @@
 import calls { Seen }
 import fields { Fields }
 import server/backend { Tx, User }
+import ../share/roles { Role }
 import ../share/values { Value }
 import ./access
 import ./history { Event }
+import ./promises { says_reached, value_for }
 import ./register { Named }
 import ./settings { NewSetting }
 import ./setups
@@ -20,6 +22,20 @@ pub data Reuse { new: NewSetting, mentions: Int, clients: List<Gain> }
 export query preview(_: User, db: State, new: NewSetting) -> Reuse { planned(db, new) }
 
 fn planned(db: State, new: NewSetting) -> Reuse {
+  claim succeeds
+    == (promises.was_used(db, new.key)
+      and db.settings.row(new.key) is none
+      and new.details.kind.parse(new.default) is not none)
+
+  // Each client has one line, with its name.
+  claim if succeeds {
+    result.clients.map(gain => gain.client.id) == promises.client_ids(db)
+  }
+
+  claim if succeeds {
+    every gain in result.clients { gain.client.name == db.clients.row(gain.client.id)?.name }
+  }
+
   setting = new.checked(db)
   mentions = history.mentions(db, new.key)
   if mentions == 0 {
@@ -34,6 +50,34 @@ fn planned(db: State, new: NewSetting) -> Reuse {
 }
 
 export mutation save(user: User, edit db: State, edit tx: Tx, seen: Seen<Reuse>) {
+  // It's saved just when its preview is current, and a developer or an admin sends it.
+  claim if succeeds { planned(old db, seen.value.new) == seen.value }
+  claim if planned(old db, seen.value.new) returns current and current == seen.value {
+    succeeds == (user.role >= Role.developer.rank)
+  }
+
+  // Each client gets the value that was shown and no other, and the history lists just those.
+  claim if succeeds {
+    every gain in seen.value.clients {
+      gain.value == value_for(db, gain.client.id, seen.value.new.key)
+    }
+  }
+
+  claim if succeeds {
+    every id: Text {
+      every key: Text {
+        key == seen.value.new.key or value_for(db, id, key) == value_for(old db, id, key)
+      }
+    }
+  }
+
+  claim if succeeds {
+    every id: Text {
+      says_reached(db, (old db).history.size(), id)
+        == seen.value.clients.any(gain => gain.client.id == id)
+    }
+  }
+
   access.permit(user, :change_settings)
   new = seen.value.new
   current = planned(db, new)
