@@ -1,3 +1,4 @@
+import tasks
 import test_tabs { css }
 import server/scenarios
 import ./agency { at_agency, except, rows }
@@ -111,5 +112,26 @@ test "an invitation isn't withdrawn from someone who has been given a client" {
     _ = team.admin.send(Server.clients.hand_over(hotel, Edit<Text?>.of(none, ewa_id)))
     expect team.admin.send(Server.people.withdraw(ewa_id)) fails e
       and e.message == "Hand Hotel to another account manager first."
+  })
+}
+
+test "a register has room for 1,500 clients, even if several are added at once" with test_tabs {
+  set_time_limit(5m)
+  at_agency(team => {
+    for number in 5..1500 { _ = team.ola.send(Server.clients.add("{number}", none)) }
+    replies = tasks.map_index(3, i => team.piotr.post_call(Server.clients.add("Hotel {i}", none)))
+    expect replies.count(reply => reply.status() == 200) == 1
+
+    message = "The register is full. It can have at most 1,500 clients."
+    expect team.admin.send(Server.clients.add("Hotel", none)) fails e and e.message == message
+    tab = team.ola.open_tab("/clients")
+    tab.click("New client")
+    tab.type("Name", "Hotel")
+    tab.click("Add client")
+    expect tab.is_visible(message)
+
+    team.admin.send(Server.clients.remove(Seen.of(team.admin.send(Server.clients.one(team.zoo)))))
+    tab.click("Add client")
+    expect tab.texts(css("h1")) == ["Hotel"]
   })
 }
