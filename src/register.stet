@@ -60,6 +60,9 @@ pub data Exception {
   saved_at: Moment,
 }
 
+// A preview has a line for each client, and has to fit in a request (routes.stet).
+pub const max_clients = 1500
+
 // Only admins can change a client that has no manager.
 pub data Client {
   name: Name,

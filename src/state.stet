@@ -68,6 +68,13 @@ pub State is saved_state.Stored {
     )
     proved require kept_clients
 
+    // This isn't an invariant, since a register that's already over the limit has to open.
+    kept_limit = tx.keeps_rule(
+      "no change takes the register past its limit of clients",
+      after.clients.size() <= max(register.max_clients, before.clients.size()),
+    )
+    proved require kept_limit
+
     kept_exceptions = tx.keeps_rule(
       "an exception survives any change to something else",
       changes.lets_exceptions_survive(before, after),

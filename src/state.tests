@@ -74,8 +74,8 @@ fn broken_rule(
   role: Role,
   make_edit: fn(edit State),
   event: Event? = usual_event,
+  before: State = sample_state(),
 ) -> Text {
-  before = sample_state()
   var after = copy before, tx = saved_state.fake_tx(user_id, Moment.epoch(), role.rank)
   make_edit(edit after)
   if after.history.size() == 1 and event is some(usual) {
@@ -111,6 +111,29 @@ test "a client is changed only by its account manager or an admin" {
   expect broken_rule("piotr", :manager, db => db.clients.put("new", piotrs)) == ""
   expect broken_rule("ola", :manager, db => db.clients.put("new", piotrs)) == rule
   expect broken_rule(each("ola", "piotr"), :manager, db => db.clients.put("bakery", piotrs)) == rule
+}
+
+test "no change takes the register past its limit of clients" {
+  rule = "no change takes the register past its limit of clients"
+  expect broken_by_client("new", size: 1499) == ""
+  expect broken_by_client("new", size: each(1500, 1600)) == rule
+  expect broken_by_client("bakery", size: 1600) == ""
+}
+
+// Adds or renames a client in a register that has `size` of them.
+fn broken_by_client(id: Str, size: Int = 3) -> Text {
+  var before = sample_state()
+  for number in 3..size {
+    before.clients.insert("{number}", Client { name: "Gym", manager_id: none })
+  }
+
+  client = before.clients.get(id) else Client { name: "Gym", manager_id: none }
+  broken_rule(
+    "ada",
+    :admin,
+    db => db.clients.put(id, Client { ..client, name: "Spa" }),
+    before: before,
+  )
 }
 
 test "an exception survives any change to something else" {

@@ -1,8 +1,10 @@
 #!/usr/bin/env python3
-# Runs a large agency through the built server: 200 settings and 1,000 clients, nine in ten of
+# Runs a large agency through the built server: 200 settings and 1,500 clients, nine in ten of
 # which have an exception with the longest value and reason. Its preview has to fit in a request.
 # They're all on a package that gives every other setting the longest value. Every export has to
 # work at that size, within a request's limits. slow/many_exceptions.sh raises EXCEPTIONS.
+# A second register then has the largest previews that there can be.
+import contextlib
 import http.client
 import json
 import os
@@ -13,12 +15,16 @@ import time
 import uuid
 from pathlib import Path
 
-CLIENTS, SETTINGS = 1000, 200
+CLIENTS, SETTINGS = 1500, 200
 EXCEPTIONS = int(os.environ.get("EXCEPTIONS", 1))  # for each client that has any
 KEYS = ["logo.png"] + [f"setting.{number}" for number in range(1, SETTINGS)]
 REVIEW_DAY = "2999-01-01"
 WIDEST = "😀"  # No character takes more bytes.
 ADMIN = {"email": "admin@example.com", "password": "a-long-test-password"}
+
+
+class Refused(Exception):
+    pass
 
 
 class Browser:
@@ -39,7 +45,8 @@ class Browser:
         self.connection.request(method, path, body, {"cookie": self.cookie, **headers})
         reply = self.connection.getresponse()
         text = reply.read()
-        assert reply.status in (200, 204), (path, reply.status, text[:200])
+        if reply.status not in (200, 204):
+            raise Refused(path, reply.status, text[:200])
         if cookies := reply.headers.get_all("set-cookie"):
             self.cookie = "; ".join(cookie.split(";")[0] for cookie in cookies)
         return text
@@ -145,22 +152,71 @@ def check_none_was_missed(admin):
     assert exports - left_out == admin.called, (exports - left_out) ^ admin.called
 
 
-settings = {"ADMIN_EMAIL": ADMIN["email"], "ADMIN_PASSWORD": ADMIN["password"], "SMTP": "log"}
+# Adds clients until one is refused. Every text is as long as it can be, and is made of control
+# characters, which take the most room in JSON.
+def check_largest_previews(admin):
+    def longest(length, number=0):
+        return "".join(chr(1 + int(digit, 8)) for digit in f"{number:0{length}o}")
 
-# Thousands of syncs to a real disk would hold up the scripts that run beside this one.
-in_memory = "/dev/shm" if os.access("/dev/shm", os.W_OK) else None
-with tempfile.TemporaryDirectory(dir=in_memory) as data:
-    environment = {**os.environ, **settings, "DATA": f"{data}/data"}
-    server = subprocess.Popen([os.environ["PROGRAM"]], env=environment, stderr=subprocess.DEVNULL)
-    try:
-        admin = Browser()
-        admin.wait_for_server()
-        admin.call("account/sign_in", **ADMIN)
-        client, package = fill(admin)
-        check(admin)
-        check_overview(admin)
-        call_the_rest(admin, client, package)
-        check_none_was_missed(admin)
-    finally:
-        server.terminate()
-        server.wait()
+    key = "k" * 60
+    new = {"key": key, "details": {"title": longest(80), "description": longest(500), "kind": "text"}}
+    admin.call("settings/add", new={**new, "default": longest(300)})
+    package = admin.call("packages/add", details={"name": longest(80)})
+    manager = admin.call("people/invite", name=longest(100), email="ola@example.com", role="manager")
+    clients = []
+    for number in range(2 * CLIENTS):
+        try:
+            client = admin.call("clients/add", name=longest(80, number), package_id=package)
+        except Refused as refusal:
+            assert "at most 1,500 clients" in str(refusal), refusal
+            break
+        clients.append(client)
+        admin.call("clients/hand_over", id=client, to={"was": None, "now": manager})
+        terms = {"typed": longest(300, 1), "reason": longest(500)}
+        admin.call("exceptions/save", client_id=client, key=key, change={"was": None, "now": terms})
+
+    value = {"text": longest(300, 2)}
+    for proposal in [{"default": value}, {"package": {"package_id": package, "value": value}}]:
+        preview = admin.timed("previews/of", key=key, proposal=proposal)
+        admin.timed("previews/save", seen=preview, note=longest(500))
+    assert len(preview["effects"]) == CLIENTS
+
+    for row in admin.call("final_values/of_setting", key=key):
+        admin.call("exceptions/remove", seen=row)
+
+    # That leaves a whole page of the history with entries that list every client.
+    for _ in range(15):
+        admin.call("setting_removals/save", seen=admin.call("setting_removals/preview", key=key))
+        admin.call("used_keys/save", seen=admin.call("used_keys/preview", new={**new, "default": longest(300)}))
+    entries = admin.timed("history/page", subject={"client": clients[-1]}, cursor="")["entries"]
+    assert [len(entry["event"]["reached"]) for entry in entries] == [CLIENTS] * 30
+
+
+@contextlib.contextmanager
+def new_server():
+    settings = {"ADMIN_EMAIL": ADMIN["email"], "ADMIN_PASSWORD": ADMIN["password"], "SMTP": "log"}
+
+    # Thousands of syncs to a real disk would hold up the scripts that run beside this one.
+    in_memory = "/dev/shm" if os.access("/dev/shm", os.W_OK) else None
+    with tempfile.TemporaryDirectory(dir=in_memory) as data:
+        environment = {**os.environ, **settings, "DATA": f"{data}/data"}
+        server = subprocess.Popen([os.environ["PROGRAM"]], env=environment, stderr=subprocess.DEVNULL)
+        try:
+            admin = Browser()
+            admin.wait_for_server()
+            admin.call("account/sign_in", **ADMIN)
+            yield admin
+        finally:
+            server.terminate()
+            server.wait()
+
+
+with new_server() as admin:
+    client, package = fill(admin)
+    check(admin)
+    check_overview(admin)
+    call_the_rest(admin, client, package)
+    check_none_was_missed(admin)
+
+with new_server() as admin:
+    check_largest_previews(admin)
