@@ -3,7 +3,6 @@
 ## Open questions for the owner
 The brief leaves these open. Each says what the app does today.
 
-- **Should there be a limit on clients?** There's none, and the app is tested with 1,000. A preview of over 16 MB can't be saved, which takes at least 1,800 clients with the longest texts, so an account manager who set out to could block a default until an admin removed those clients.
 - **May two colleagues have the same name?** Yes, and Hand over and the history then can't tell them apart. Every admin that ADMIN_EMAIL adds is called "Admin", and a name can't be changed once its invitation is accepted.
 
 ## Rules that must always hold
@@ -31,6 +30,7 @@ Nobody joins without an invitation, and someone who isn't signed in sees nothing
 7. Nothing is saved from a preview that has gone out of date.
 8. No developer's change alters, takes away or brings back a client's value unless its preview listed that client, and that client's history shows it. That covers a default, a package's value, removing a setting, and adding a key that has been used before.
 9. Each change to a setting, a package or a client is recorded in the name of whoever made it. The history is never rewritten.
+10. No client is added to a register that has 1,500, and at that limit every preview saves, whatever its names, values and reasons. A register that already has more still opens, and keeps them.
 
 ## Other rules that a user would notice
 - A preview is out of date once its list would read differently, or someone has edited that key's setting, saved a default or a package's value for it, removed it or added it. Work on other settings doesn't spoil it.

@@ -7,7 +7,7 @@ An agency sells one app under many clients' brands. Here its developers keep the
 - The overview points out defaults that most clients override, and exceptions that are due for review.
 - The history says who changed what, and which clients that reached.
 
-NOTES.md has the rules, and the questions that the brief leaves open.
+A register has at most 1,500 clients. NOTES.md has the rules, and the questions that the brief leaves open.
 
 ## Starting it
 

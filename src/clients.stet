@@ -7,7 +7,7 @@ import ./account
 import ./history { Event }
 import ./names
 import ./people
-import ./register { Client, Name, Named }
+import ./register { Client, max_clients, Name, Named }
 import ./setups { Setup }
 import ./state { State }
 
@@ -51,6 +51,12 @@ export mutation add(
   package_id: Text?,
 ) -> Text {
   manager_id = access.manager_of_new_client(user)
+  if db.clients.size() >= max_clients {
+    fail calls.invalid(
+      "The register is full. It can have at most {max_clients.with_commas()} clients."
+    )
+  }
+
   if package_id is some(chosen) { _ = access.package(db, chosen) }
   id = tx.new_id()
   client = Client { name: free_name(db, id, name), manager_id, package_id }

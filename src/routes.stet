@@ -24,7 +24,7 @@ import ./used_keys
 // To keep one user from filling the server, add `calls_per_tenant` (`stet doc OVERLOAD`).
 pub fn config() -> http.Config {
   http.Config {
-    max_body: 16_000_000,   // Saving a default sends its whole preview back.
+    max_body: 16_000_000,   // A preview is sent back whole, and can take 12.5 MB.
     logged_params: ["id"],  // The log shows each mutation's id, so it mustn't be a secret.
   }
 }

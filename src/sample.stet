@@ -34,7 +34,8 @@ export mutation load(user: User, edit db: State, edit tx: Tx) {
     db.packages.insert(tx.new_id(), package)
   }
 
-  for client in sample_clients(db, people.manager_ids(tx.members), tx.user_id, tx.now) {
+  for done, client in sample_clients(db, people.manager_ids(tx.members), tx.user_id, tx.now) {
+    invariant db.clients.size() <= done
     invariant every id: Text {
       if db.clients.row(id) is some(row) { has_allowed_exceptions(row, db) }
     }
@@ -63,6 +64,7 @@ fn sample_package(db: State, sample: SamplePackage) -> Package {
 
 // They're dealt out among any account managers who have been invited.
 fn sample_clients(db: State, managers: [Text], author_id: Str, now: Moment) -> List<Client> {
+  claim if succeeds { result.size == sample_rows.clients.size }
   claim if succeeds {
     every client in result {
       every key, exception in client.exceptions {

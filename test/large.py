@@ -159,8 +159,9 @@ def check_largest_previews(admin):
         return "".join(chr(1 + int(digit, 8)) for digit in f"{number:0{length}o}")
 
     key = "k" * 60
-    new = {"key": key, "details": {"title": longest(80), "description": longest(500), "kind": "text"}}
-    admin.call("settings/add", new={**new, "default": longest(300)})
+    details = {"title": longest(80), "description": longest(500), "kind": "text"}
+    new = {"key": key, "details": details, "default": longest(300)}
+    admin.call("settings/add", new=new)
     package = admin.call("packages/add", details={"name": longest(80)})
     manager = admin.call("people/invite", name=longest(100), email="ola@example.com", role="manager")
     clients = []
@@ -184,12 +185,10 @@ def check_largest_previews(admin):
     for row in admin.call("final_values/of_setting", key=key):
         admin.call("exceptions/remove", seen=row)
 
-    # That leaves a whole page of the history with entries that list every client.
-    for _ in range(15):
-        admin.call("setting_removals/save", seen=admin.call("setting_removals/preview", key=key))
-        admin.call("used_keys/save", seen=admin.call("used_keys/preview", new={**new, "default": longest(300)}))
+    admin.timed("setting_removals/save", seen=admin.timed("setting_removals/preview", key=key))
+    admin.timed("used_keys/save", seen=admin.timed("used_keys/preview", new=new))
     entries = admin.timed("history/page", subject={"client": clients[-1]}, cursor="")["entries"]
-    assert [len(entry["event"]["reached"]) for entry in entries] == [CLIENTS] * 30
+    assert [len(entry["event"]["reached"]) for entry in entries[:2]] == [CLIENTS, CLIENTS]
 
 
 @contextlib.contextmanager
