@@ -1,6 +1,6 @@
 import tasks
 import test_tabs { css }
-import server/scenarios { TestClient, anonymous, checkpoint }
+import server/scenarios { TestClient, anonymous, checkpoint, start, wait }
 import ./account { mailed_code, signed_in }
 import ./main { play }
 import ./people
@@ -94,5 +94,43 @@ test "withdrawing an invitation ends its link, and frees its address" with scena
     (ewa, ewa_id) = invited("Ewa", :developer)
     expect admin.send(Server.people.withdraw(ewa_id)) fails e and e.code == "in_use"
     expect ewa.send(Server.account.me()).name == "Ewa"
+  })
+}
+
+fn names_at(admin: TestClient) -> List<Text> {
+  admin.send(Server.people.list()).map(person => person.name).sorted()
+}
+
+test "an invitation can't take a colleague's name, but can be sent again"
+    with scenarios, test_tabs {
+  play(() => {
+    (admin, at_first) = (signed_in("admin"), checkpoint())
+    ola_id = admin.send(Server.people.invite("Ola", "ola@example.com", :manager))
+    first_code = mailed_code("ola", at_first)
+
+    (office, since) = (admin.open_tab("/people"), checkpoint())
+    office.click("Invite someone")
+    office.type("Their name", " OLA ")
+    office.type("Their email", "ola2@example.com")
+    office.click("Send invitation")
+    wait(1m)
+    expect office.is_visible("There's already a colleague called Ola.")
+    expect since.outgoing_calls("MAIL").is_empty() and names_at(admin) == ["Admin", "Ola"]
+
+    expect admin.send(Server.people.invite("Ola", "ola@example.com", :manager)) == ola_id
+    expect mailed_code("ola", since) != first_code
+    _ = admin.send(Server.people.invite("Ola K.", "ola2@example.com", :manager))
+    expect names_at(admin) == ["Admin", "Ola", "Ola K."]
+  })
+}
+
+test "an admin that ADMIN_EMAIL adds takes the first free name" with scenarios {
+  play(() => {
+    start(["ADMIN_EMAIL=second@example.com"])
+    expect signed_in("second").send(Server.account.me()).name == "Admin 2"
+
+    _ = signed_in("admin").send(Server.people.invite("ADMIN  3", "ewa@example.com", :manager))
+    for _ in 0..2 { start(["ADMIN_EMAIL=third@example.com"]) }
+    expect names_at(signed_in("third")) == ["ADMIN  3", "Admin", "Admin 2", "Admin 4"]
   })
 }
