@@ -2,9 +2,20 @@
 import ../share/roles { Role }
 import ../share/values { Value }
 import ./history { Entry, Event }
+import ./names
 import ./proposals { PackageValue, Proposal }
 import ./register { Client, Named, Setting }
 import ./state { State }
+
+// Two who already look alike may keep their names.
+pub fn gives_only_free_names(before: State, after: State) -> Bool {
+  after.names.all_changes(before.names, (id, was, now) => {
+    name = now else return true
+    was == name or after.names.all().to_list().all(((other_id, other)) => {
+      other_id == id or not names.look_alike(other, name)
+    })
+  })
+}
 
 pub fn leaves_settings_alone(before: State, after: State) -> Bool {
   after.settings.all_changes(before.settings, (_, _, _) => false)

@@ -1,4 +1,4 @@
-// People pick clients and packages by name, so no two of either may look alike.
+// People pick clients, packages and colleagues by name, so no two of a kind may look alike.
 import calls
 import unicode
 import ./register { Name }
@@ -13,6 +13,8 @@ pub fn unique(typed: Str, others: [Name], noun: Str) -> Name {
 
   Name.of(Text(unicode.trim(typed))) else fail calls.invalid("Enter a name.")
 }
+
+pub fn look_alike(one: Str, other: Str) -> Bool { key_of(one) == key_of(other) }
 
 // A page draws any gap between words as one space, and some characters not at all.
 fn key_of(name: Str) -> Text {

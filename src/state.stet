@@ -56,6 +56,12 @@ pub State is saved_state.Stored {
       role is :admin or after.names.all_changes(before.names, (id, _, _) => id == tx.user_id),
     )
 
+    kept_names = tx.keeps_rule(
+      "nobody is given a name that looks like a colleague's",
+      changes.gives_only_free_names(before, after),
+    )
+    proved require kept_names
+
     kept_settings = tx.keeps_rule(
       "account managers can't change settings or packages",
       role is not :manager or changes.leaves_settings_alone(before, after),

@@ -92,6 +92,22 @@ test "only an admin can set someone else's name" {
   expect broken_rule("darek", :developer, db => db.names.put("ola", "Ola")) == rule
 }
 
+test "nobody is given a name that looks like a colleague's" {
+  rule = "nobody is given a name that looks like a colleague's"
+  var before = sample_state()
+  for (id, name) in [("ola", "Ola"), ("twin", "Ola"), ("ewa", "Ewa")] { before.names.put(id, name) }
+
+  (id, name, is_taken) = each(
+    ("new", " OLA ", true),
+    ("ewa", "O\u{200b}la", true),
+    ("new", "Ola K.", false),
+    ("ewa", "EWA", false),
+    ("twin", "Ola", false),
+  )
+  expect broken_rule("ada", :admin, db => db.names.put(id, name), before: before)
+    == if is_taken { rule } else { "" }
+}
+
 test "account managers can't change settings or packages" {
   rule = "account managers can't change settings or packages"
   expect broken_rule("darek", :developer, db => db.settings.put("pause", minutes(1))) == ""
