@@ -3,7 +3,7 @@
 ## Open questions for the owner
 The brief leaves these open. Each says what the app does today.
 
-- **May two colleagues have the same name?** Yes, and Hand over and the history then can't tell them apart. Every admin that ADMIN_EMAIL adds is called "Admin", and a name can't be changed once its invitation is accepted.
+- **May one of two colleagues who already share a name be invited again under it?** The ticket says both that a name which anyone else has is refused, and that inviting the same address again works and saved names stay. It's allowed if the name is exactly the one that's saved, since that makes no new pair.
 
 ## Rules that must always hold
 
@@ -47,6 +47,7 @@ Nobody joins without an invitation, and someone who isn't signed in sees nothing
 - A package can't be removed while a client is on it. Removing a client removes its exceptions, and leaves its history.
 - Removing a package or a client is refused, until the person presses again, if someone has changed what would go with it: the package's values, or the client's exceptions.
 - No two clients, and no two packages, have the same name, whatever its case, its spacing or its invisible characters.
+- An invitation is refused, and sends no mail, if anyone else has that name, compared in the same way, even someone invited or disabled. An admin that ADMIN_EMAIL adds takes the first free name of "Admin", "Admin 2" and so on. Names that are already saved stay, and one can't be changed once its invitation is accepted.
 - An exception's review date is only a reminder, and can't be set to a day that has passed. Account managers are reminded of their own clients', and everyone else of all. The overview lists the 50 that have been due the longest, and counts the rest.
 - A client that an admin adds has no manager until it's handed over. Admins are shown those, and the clients of a manager who has been disabled or given another role.
 - An invitation can't be withdrawn from someone who has been given a client.

@@ -11,6 +11,7 @@ import server/password_reset
 import ../share/roles { Role }
 import ./account { UserName }
 import ./account_mail
+import ./names
 import ./register { Named }
 import ./state { database, State }
 
@@ -22,8 +23,27 @@ pub fn add_first_admin() {
     "ADMIN_PASSWORD",
     database,
     Role.admin.rank,
-    (draft, admin) => { draft.state.names.insert(admin.id, "Admin") },
+    (draft, admin) => {
+      draft.state.names.insert(admin.id, free_admin_name(draft.state, admin.id))
+    },
   )
+}
+
+fn free_admin_name(db: State, id: Str) -> UserName {
+  var name: UserName = "Admin", number = 1
+  while namesake(db, id, name) is not none {
+    number += 1
+    name = UserName.of("Admin {number}") else panic("a number has few digits")
+  }
+
+  name
+}
+
+// The name of anyone else, even invited or disabled, that looks like this one.
+fn namesake(db: State, id: Str, name: Str) -> UserName? {
+  db.names.all()
+    .to_list()
+    .first_where(((other_id, other)) => other_id != id and names.look_alike(other, name))?.1
 }
 
 pub data Person is Fields {
@@ -80,6 +100,12 @@ data Invitation { name: UserName, email: Text, role: Role }
 Invitation is backend.Change {
   fn save(self, staff: Staff, edit db: State, edit tx: Tx) -> Text {
     member = password_reset.invite(edit tx, @email, members.as_staff(staff), database)
+
+    // Failing takes the mail back too. Someone who is invited again may keep their saved name.
+    if db.names.get(member.id) != @name and namesake(db, member.id, @name) is some(taken) {
+      fail calls.invalid("There's already a colleague called {taken}.", field: "name")
+    }
+
     members.set_role(edit tx, member.id, @role.rank, members.as_staff(staff), database)
     db.names.put(member.id, @name)
     member.id

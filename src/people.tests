@@ -134,3 +134,38 @@ test "an admin that ADMIN_EMAIL adds takes the first free name" with scenarios {
     expect names_at(signed_in("third")) == ["ADMIN  3", "Admin", "Admin 2", "Admin 4"]
   })
 }
+
+test "a name is held by someone who is disabled, and freed by a withdrawal" with scenarios {
+  play(() => {
+    (admin, (_, ola_id), since) = (signed_in("admin"), invited("Ola"), checkpoint())
+    admin.send(Server.people.set_disabled(ola_id, true))
+    _ = admin.send(Server.people.invite("Ewa", "ewa@example.com", :manager))
+    code = mailed_code("ewa", since)
+    expect admin.send(Server.people.invite(each("ola", "Admin"), "ewa@example.com", :admin)) fails e
+      and e.field == "name"
+
+    // The refusal left her first invitation as it was.
+    anonymous().send(Server.reset.set_password(code, "a-password"))
+    expect signed_in("ewa").send(Server.account.me())
+      is account.Me { name: "Ewa", role: :manager, .. }
+
+    long = UserName.of("ż".repeat(100)) else panic("that's the longest")
+    admin.send(
+      Server.people.withdraw(admin.send(Server.people.invite(long, "a@example.com", :manager)))
+    )
+    _ = admin.send(Server.people.invite(long, "b@example.com", :manager))
+  })
+}
+
+test "of several who are invited at once under one name, just one is" with scenarios {
+  play(() => {
+    admin = signed_in("admin")
+    simulate(only: [], () => {
+      _ = tasks.map_index(
+        3,
+        i => admin.post_call(Server.people.invite("Ola", "{i}@example.com", :manager)),
+      )
+      expect names_at(admin) == ["Admin", "Ola"]
+    })
+  })
+}
