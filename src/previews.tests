@@ -8,7 +8,7 @@ import ./clients
 import ./exceptions
 import ./history
 import ./moves
-import ./proposals { Outcome }
+import ./proposals { Outcome, PackageValue }
 import ./settings { Details }
 
 with scenarios
@@ -169,6 +169,31 @@ test "a preview that has been tampered with is refused, and so is an account man
     expect change(team.darek, "timeout", :default(:number(15))) fails e
       and e.message == "That's what it is already."
   })
+}
+
+test "a text can't have spaces at its ends, as a default or as a package's value" {
+  is_default = each(true, false)
+  at_agency(team => {
+    add_setting(team.darek, "banner", "Banner", :text, "Sale")
+    for text in ["Sale  now", ""] {
+      change(team.darek, "banner", text_for(team, is_default, text))
+      expect final_value(team.darek, team.kino, "banner").written == text
+    }
+
+    padded = text_for(team, is_default, " Sale ")
+    message = "A text can't begin or end with a space."
+    expect team.darek.send(Server.previews.of("banner", padded)) fails e and e.message == message
+
+    shown = team.darek.send(Server.previews.of("banner", text_for(team, is_default, "Sale")))
+    effects = shown.effects.map(effect => Effect { ..effect, after: :text(" Sale ") })
+    forged = Seen.of(Preview { ..shown, proposal: padded, effects })
+    expect team.darek.send(Server.previews.save(forged)) fails e and e.message == message
+  })
+}
+
+fn text_for(team: Agency, is_default: Bool, text: Str) -> Proposal {
+  value = Value.text(text)
+  if is_default { :default(value) } else { :package(PackageValue { package_id: team.pro, value }) }
 }
 
 test "of several defaults that are saved at once, just one wins" {
