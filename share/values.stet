@@ -35,9 +35,14 @@ pub fn Kind.allows(self, value: Value) -> Bool {
   }
 }
 
+// A new value has to be. `allows` leaves this out, since rows that were saved earlier may not be.
+pub fn Value.is_trimmed(self) -> Bool {
+  if self is :text(text) { unicode.trim(text) == text } else { true }
+}
+
 // Reads what someone typed. It's none unless that's a value which this kind allows.
 pub fn Kind.parse(self, typed: Str) -> Value? {
-  claim if result is some(value) { @allows(value) }
+  claim if result is some(value) { @allows(value) and value.is_trimmed() }
 
   text = unicode.trim(typed)
   value: Value = match self {

@@ -166,6 +166,17 @@ fn differ_only_at<V: Owned + Copy + Equal>(
     and other.all((each, _) => each == key or one.has(each))
 }
 
+// One that was saved with spaces at its ends may stay.
+pub fn gives_only_trimmed_values(before: State, after: State) -> Bool {
+  defaults_are = after.settings.all_new_values(before.settings, it => it.default, it => it.is_trimmed())
+  defaults_are and after.packages.all_changes(before.packages, (_, was, now) => {
+    later = now else return true
+    later.values.all((key, value) => {
+      (was is some(earlier) and earlier.values.get(key) == value) or value.is_trimmed()
+    })
+  })
+}
+
 pub fn keeps_values_allowed(before: State, after: State) -> Bool {
   packages_fit = after.packages.all_changes(before.packages, (_, was, now) => {
     later = now else return true

@@ -111,6 +111,12 @@ pub State is saved_state.Stored {
     )
     proved require kept_package_previews
 
+    kept_trimmed = tx.keeps_rule(
+      "a new default or package value has no spaces at its ends",
+      changes.gives_only_trimmed_values(before, after),
+    )
+    proved require kept_trimmed
+
     kept_removals = tx.keeps_rule(
       "a setting that's removed, or added again, is recorded with every client",
       changes.records_who_loses_or_regains(before, after),

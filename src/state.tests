@@ -288,6 +288,37 @@ fn broken_by_package_value(
   })
 }
 
+test "a new default or package value has no spaces at its ends" {
+  rule = "a new default or package value has no spaces at its ends"
+  padded = Value.text(each(" Sale", "Sale ", "Sale\u{a0}", "\n"))
+  expect broken_by_setting("banner", banner(padded)) == rule
+  expect broken_by_setting("banner", banner(:text("Sale  now"))) == ""
+
+  // This register was saved before the rule, and a colleague now edits the setting.
+  var before = sample_state()
+  before.settings.put("banner", banner(padded))
+  before.packages.put("mini", mini_with(padded))
+  (value, is_allowed) =
+    each<(Value, Bool)>((padded, true), (:text("Sale"), true), (:text(" Hej"), false))
+  broken = broken_rule("ada", :admin, db => {
+    db.settings.put("banner", Setting { ..banner(padded), title: "Top", revision: 1 })
+    db.packages.put("mini", mini_with(value))
+    record(edit db, 1, [], key: "banner")
+  }, before: before)
+
+  expect broken == if is_allowed { "" } else { rule }
+}
+
+fn banner(default: Value) -> Setting {
+  Setting { title: "Banner", description: "", kind: :text, default }
+}
+
+fn mini_with(banner_text: Value) -> Package {
+  var mini = Package { name: "Mini" }
+  mini.vary("banner", banner_text)
+  mini
+}
+
 test "a setting that's removed, or added again, is recorded with every client" {
   rule = "a setting that's removed, or added again, is recorded with every client"
   key = each("limit", "delay")
