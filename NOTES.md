@@ -40,6 +40,7 @@ Nobody joins without an invitation, and someone who isn't signed in sees nothing
 - Anyone can preview a default, though only a developer or an admin can save one.
 - Moving a client to another package shows what would change, and is refused if that's no longer true or the package is gone.
 - A setting is on or off, a whole number in a range, one of a list, a color, or text. Its key never changes.
+- A default or a package's value that's a text can't begin or end with a space. Forms trim what's typed, and the server refuses such a value. One that's already saved stays, and can be replaced.
 - A setting can't be removed while a client has an exception to it, or narrowed so that a value in use isn't allowed.
 - Removing a setting first lists every client, with the value that it would lose and where that comes from, and each package value that would go.
 - Adding a key that has ever been used first says so, and lists every client with the value that it would get. A key that has never been used is added in one step, and shows in no client's history.

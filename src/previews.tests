@@ -191,6 +191,19 @@ test "a text can't have spaces at its ends, as a default or as a package's value
   })
 }
 
+test "a default that was saved with spaces at its ends can be replaced" {
+  var db = State {}
+  db.settings.put("banner", Setting {
+    title: "Banner",
+    description: "",
+    kind: :text,
+    default: :text(" Sale "),
+  })
+
+  carry_out(edit db, preview(db, "banner", :default(:text("Sale"))))
+  expect db.settings.get("banner")?.default == Value.text("Sale")
+}
+
 fn text_for(team: Agency, is_default: Bool, text: Str) -> Proposal {
   value = Value.text(text)
   if is_default { :default(value) } else { :package(PackageValue { package_id: team.pro, value }) }

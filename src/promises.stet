@@ -97,6 +97,7 @@ pub spec fn is_counted_truly(tally: Tally, db: State, key: Text) -> Bool {
 // Whether a proposal is for a setting and a package that exist, and for a new value that's allowed.
 pub spec fn is_real_change(db: State, key: Text, proposal: Proposal) -> Bool {
   setting = db.settings.row(key) else return false
+  if proposal.value() is some(value) and not value.is_trimmed() { return false }
   match proposal {
     :default(value) => setting.kind.allows(value) and value != setting.default
     :package(proposed) => {

@@ -20,7 +20,7 @@ export mutation load(user: User, edit db: State, edit tx: Tx) {
 
   for (key, setting) in sample_rows.settings() {
     invariant every added: Text {
-      if db.settings.row(added) is some(row) { row.revision == first_revision(db, added) }
+      if db.settings.row(added) is some(row) { row.revision == first_revision(db, added) and row.default.is_trimmed() }
     }
 
     db.settings.insert(key, Setting { ..setting, revision: first_revision(db, key) })
@@ -121,13 +121,13 @@ fn exceptions_of(
 }
 
 fn value_of(db: State, key: Str, typed: Str) -> Value {
-  claim if succeeds { is_allowed(db, key, result) }
+  claim if succeeds { is_allowed(db, key, result) and result.is_trimmed() }
 
   register.typed_value(access.setting(db, key).kind, typed, key)
 }
 
 spec fn has_allowed_values(package: Package, db: State) -> Bool {
-  every key, value in package.values { is_allowed(db, key, value) }
+  every key, value in package.values { is_allowed(db, key, value) and value.is_trimmed() }
 }
 
 spec fn has_allowed_exceptions(client: Client, db: State) -> Bool {

@@ -3,6 +3,8 @@ import ../share/values { Kind, Range }
 import ./register { Description, Name, Reason, Setting }
 
 pub fn settings() -> List<(Text, Setting)> {
+  claim every row in result { row.1.default.is_trimmed() }
+
   languages = Kind.choice(["pl", "en", "de", "uk"])
   gateways = Kind.choice(["PayU", "Przelewy24", "Tpay"])
   [
