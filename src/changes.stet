@@ -11,9 +11,9 @@ import ./state { State }
 pub fn gives_only_free_names(before: State, after: State) -> Bool {
   after.names.all_changes(before.names, (id, was, now) => {
     name = now else return true
-    was == name or after.names.all().to_list().all(((other_id, other)) => {
-      other_id == id or not names.look_alike(other, name)
-    })
+    if was == name { return true }
+    everyone = after.names.all().to_list()
+    everyone.all(((other_id, other)) => other_id == id or not names.look_alike(other, name))
   })
 }
 
@@ -168,7 +168,8 @@ fn differ_only_at<V: Owned + Copy + Equal>(
 
 // One that was saved with spaces at its ends may stay.
 pub fn gives_only_trimmed_values(before: State, after: State) -> Bool {
-  defaults_are = after.settings.all_new_values(before.settings, it => it.default, it => it.is_trimmed())
+  defaults_are =
+    after.settings.all_new_values(before.settings, it => it.default, it => it.is_trimmed())
   defaults_are and after.packages.all_changes(before.packages, (_, was, now) => {
     later = now else return true
     later.values.all((key, value) => {

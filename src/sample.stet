@@ -20,7 +20,9 @@ export mutation load(user: User, edit db: State, edit tx: Tx) {
 
   for (key, setting) in sample_rows.settings() {
     invariant every added: Text {
-      if db.settings.row(added) is some(row) { row.revision == first_revision(db, added) and row.default.is_trimmed() }
+      if db.settings.row(added) is some(row) {
+        row.revision == first_revision(db, added) and row.default.is_trimmed()
+      }
     }
 
     db.settings.insert(key, Setting { ..setting, revision: first_revision(db, key) })

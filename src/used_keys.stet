@@ -85,8 +85,9 @@ export mutation save(user: User, edit db: State, edit tx: Tx, seen: Seen<Reuse>)
 
   setting = new.checked(db)
   db.settings.insert(new.key, setting)
+  default = setting.default.written()
   history.record(edit db, tx, Event {
-    summary: "added the setting {setting.title} again, with the default “{setting.default.written()}”",
+    summary: "added the setting {setting.title} again, with the default “{default}”",
     key: new.key,
     reached: current.clients.map(gain => gain.client),
   })
