@@ -1,9 +1,10 @@
 # Notes
 
 ## Open questions for the owner
-The brief leaves these open. Each says what the app does today.
+The brief and the tickets leave these open. Each says what the app does today.
 
 - **May one of two colleagues who already share a name be invited again under it?** The ticket says both that a name which anyone else has is refused, and that inviting the same address again works and saved names stay. It's allowed if the name is exactly the one that's saved, since that makes no new pair.
+- **Should packages and settings have limits too?** They have none, and only developers and admins add them. A removal's preview has a line for each package that varies the setting, and a move's has one for each setting that differs. With the longest texts, about 4,900 such packages or 1,400 such settings would make one too large to save.
 
 ## Rules that must always hold
 

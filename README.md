@@ -4,6 +4,7 @@ An agency sells one app under many clients' brands. Here its developers keep the
 
 - Every final value shows where it came from: by client, by setting, or in one matrix. A client's values can be downloaded as JSON.
 - A new default is previewed first: who would change, who has opted out and why, and who a package holds. A preview that has gone out of date can't be saved.
+- Removing a setting is previewed too, and so is adding a key that has been used before. Both show in every client's history.
 - The overview points out defaults that most clients override, and exceptions that are due for review.
 - The history says who changed what, and which clients that reached.
 
@@ -29,11 +30,15 @@ Proved for every mutation, and also checked as each change is saved (src/state.s
 - While a client exists, an exception of its changes only by itself, with an entry in the history for that client and setting. So it survives a new default or package value, a move, a rename and a hand-over. It's in the name of whoever saved it.
 - A client's package changes only by itself too.
 - A default or a package's value only changes along with a record of the clients that a preview at that moment says it reaches. That leaves out a new setting's or package's first values, and removing either.
-- Each such change, and any edit of a setting, raises its revision, which never goes back. A setting that's removed and added again starts above its old revisions. Finding that key in the history is only tested.
+- Removing a setting, or adding one whose key the history has ever named, is recorded with every client.
+- Each such change, and any edit of a setting, raises its revision, which never goes back. A setting that's removed and added again starts above its old revisions.
 - Each change to a setting, a package or a client is recorded in the name of whoever made it, and the history is never rewritten. An entry's wording is only tested.
 - Every value is one that its setting allows, and a client's package exists. Which values a kind of setting allows is only tested.
+- A new default or package value has no spaces at its ends.
+- No change takes the register past 1,500 clients, or adds to one that has more.
+- Nobody is given a name that looks like a colleague's. Which names look alike, and which number an added admin gets, are only tested.
 
-It's also proved for every mutation that a client never gets a different value unless the history's new entry names that client. That leaves out a setting that's removed and then added again with another default. These rules can't see what a person was shown. For that, the compiler checks that no other route works out a preview, that none outside src/previews.stet calls the one that saves it, and that none passes a value off as seen with `Seen.of` (src/main.stet). A new route that worked out the right record with code of its own would still pass.
+It's also proved for every mutation that a client's value is never altered, taken away or brought back unless the history's new entry names that client, which files the entry under it. That leaves out a first value for a key that has never been used, and adding or removing the client itself. Reading a page of the history is only tested. These rules can't see what a person was shown. For that, the compiler checks that no other route works out a default's or a package value's preview, that only its own file's routes call a mutation that saves one of those, a removal or a used key, and that no route passes a value off as seen with `Seen.of` (src/main.stet). A new route that worked out the right record with code of its own would still pass.
 
 Proved of saving an exception (src/exceptions.stet): if it's accepted, the client has that exception, with the value, reason and review date that were entered, even if it equals the default. Reading the typed value is only tested.
 
@@ -43,6 +48,11 @@ Proved of previews (src/previews.stet and src/moves.stet):
 - Each client on it then gets the value that it showed, and no other value changes. The history lists exactly those that changed.
 - A move to another package puts the client on it, gives it the new values that its preview showed, and changes none of its others.
 
+Proved of removing a setting, and of adding a used key (src/setting_removals.stet and src/used_keys.stet):
+- The preview has one line for each client, with its name and the value that it would lose or get. A removal's also has that value's source, and just the packages' values that would go. The packages' names are only tested.
+- It's saved just when it equals one that's made at that moment, a developer or an admin sends it, and no exception stops the removal. That adding and removing a key meanwhile spoils a used key's preview is only tested.
+- Every client then loses the value or gets the one that was shown, no other value changes, and the history lists just the clients on the preview.
+
 Proved of what the server sends for people to read, where an exception beats the package, which beats the default (src/promises.stet):
 - A client's list has each setting once, and a setting's list has each client once, with the true value, source and reason (src/final_values.stet).
 - The matrix has a column for each setting, and each cell has the true value and source (src/matrix.stet). Which clients a search or a page has is only tested.
@@ -51,7 +61,7 @@ Proved of what the server sends for people to read, where an exception beats the
 
 Checked as the server runs, but not proved: every exception has a reason, and only an admin sets someone else's name.
 
-The rest is only tested. That includes everything that the page draws, that any other proper change is accepted, that names are unique, that a removal is refused once what would go with it has changed, that visitors see nothing, that only admins see email addresses, and review dates. One test compares the server with a plain model, over generated steps by four colleagues (src/workdays.tests). Generated requests reach every mutation but loading the sample and choosing a password, which have scenes. The tests also try races, lost replies, crashes, and an agency with 1,000 clients and 200 settings, to which slow/ gives 45,000 exceptions. The proofs trust Stet's store and its sign-in, and say nothing of a request that panics or is too large.
+The rest is only tested. That includes everything that the page draws, that any other proper change is accepted, that clients' and packages' names are unique, that removing a package or a client is refused once what would go with it has changed, that visitors see nothing, that only admins see email addresses, and review dates. One test compares the server with a plain model, over generated steps by four colleagues (src/workdays.tests). Generated requests reach every mutation but loading the sample, choosing a password, removing a setting and adding a used key, which have scenes. The tests also try races, lost replies, crashes, and an agency with 1,500 clients and 200 settings, to which slow/ gives 67,500 exceptions. That previews fit in a request is tested with 1,500 clients whose names, values and reasons are the longest there can be. The proofs trust Stet's store and its sign-in, and say nothing of a request that panics or is too large.
 
 ## Stet's parts
 The page uses the starter's look, data_table, code_view, icons, dialog, toasts, tabs, menus, tooltips, shortcuts and combobox. It leaves data_table's editable grid out of the matrix, since an edit there would need a reason or a preview. It leaves diff_view, which compares texts by line, since a value is one short line. It leaves relative_time out of the history, since only a mouse can get the date from it.
