@@ -38,7 +38,7 @@ Proved for every mutation, and also checked as each change is saved (src/state.s
 - No change takes the register past 1,500 clients, or adds to one that has more.
 - Nobody is given a name that looks like a colleague's. Which names look alike, and which number an added admin gets, are only tested.
 
-It's also proved for every mutation that a client's value is never altered, taken away or brought back unless the history's new entry names that client, which files the entry under it. That leaves out a first value for a key that has never been used, and adding or removing the client itself. Reading a page of the history is only tested. These rules can't see what a person was shown. For that, the compiler checks that no other route works out a default's or a package value's preview, that only its own file's routes call a mutation that saves one of those, a removal or a used key, and that no route passes a value off as seen with `Seen.of` (src/main.stet). A new route that worked out the right record with code of its own would still pass.
+It's also proved for every mutation that a client's value is never altered, taken away or brought back unless the history's new entry names that client, which files the entry under it. That leaves out a first value for a key that has never been used, and adding or removing the client itself. Reading a page of the history is only tested. These rules can't see what a person was shown. For that, the compiler checks that no other route works out a default's or a package value's preview, that no other calls previews.save, setting_removals.save or used_keys.save, and that none passes a value off as seen with `Seen.of` (src/main.stet). A new route that worked out the right record with code of its own would still pass.
 
 Proved of saving an exception (src/exceptions.stet): if it's accepted, the client has that exception, with the value, reason and review date that were entered, even if it equals the default. Reading the typed value is only tested.
 

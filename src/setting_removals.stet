@@ -100,6 +100,8 @@ export mutation save(user: User, edit db: State, edit tx: Tx, seen: Seen<Removal
     }
   }
 
+  claim has_same_packages(db, old db)
+
   access.permit(user, :change_settings)
   key = seen.value.key
   current = planned(db, key)
@@ -123,12 +125,14 @@ export mutation save(user: User, edit db: State, edit tx: Tx, seen: Seen<Removal
 fn take_out_of_packages(edit db: State, key: Str) {
   claim every id: Text { package_value(db, id, key) is none }
   claim has_same_package_values_but(db, old db, key)
+  claim has_same_packages(db, old db)
 
   ids = db.packages.all().keys()
   for done, id in ids {
     invariant every earlier in ids[..done] { package_value(db, earlier, key) is none }
     invariant every other: Text { db.packages.row(other) is none or ids.has(other) }
     invariant has_same_package_values_but(db, old db, key)
+    invariant has_same_packages(db, old db)
 
     _ = db.packages.update(id, package => package.vary(key, none))
   }
@@ -139,5 +143,11 @@ spec fn has_same_package_values_but(db: State, was: State, key: Str) -> Bool {
     every other: Text {
       other == key or package_value(db, id, other) == package_value(was, id, other)
     }
+  }
+}
+
+spec fn has_same_packages(db: State, was: State) -> Bool {
+  every id: Text {
+    (db.packages.row(id) is none) == (was.packages.row(id) is none)
   }
 }
