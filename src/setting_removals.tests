@@ -17,6 +17,7 @@ test "a removal lists what would be lost, and shows in each client's history" wi
   at_register(team => {
     tab = team.darek.open_tab("/settings/timeout")
     tab.click("Remove")
+    expect tab.is_visible("2 clients and 1 package would lose a value.")
     expect rows(tab, ".client-losses") == ["Kino | 15 | The default", "Zoo | 30 | The Pro package"]
     expect rows(tab, ".package-losses") == ["Pro | 30"]
     expect timeouts(team) == ["15", "30"]

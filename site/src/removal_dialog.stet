@@ -26,7 +26,10 @@ view RemovalForm(removal: Removal, on.close) {
   live decision = calls.deciding_on(removal)
   live holder = removal.clients.first_where(loss => loss.source is :exception)
 
-  <p>"{removal.clients.size.with_noun("client", "clients")} would lose this setting."</p>
+  <p>
+    "{removal.clients.size.with_noun("client", "clients")} and "
+    "{removal.packages.size.with_noun("package", "packages")} would lose a value."
+  </p>
   if not removal.packages.is_empty() { <PackageLosses losses={removal.packages}/> }
   <ClientLosses losses={removal.clients}/>
   <form
