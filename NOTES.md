@@ -3,16 +3,17 @@
 ## Open questions for the owner
 The brief and the tickets leave these open. Each says what the app does today.
 
-- **May one of two colleagues who already share a name be invited again under it?** The ticket says both that a name which anyone else has is refused, and that inviting the same address again works and saved names stay. It's allowed if the name is exactly the one that's saved, since that makes no new pair.
-- **Should packages and settings have limits too?** They have none, and only developers and admins add them. A removal's preview has a line for each package that varies the setting, and a move's has one for each setting that differs. With the longest texts, about 4,900 such packages or 1,400 such settings would make one too large to save.
+- **Does "can show only those" mean a manager's clients, or the releases that reach them?** She can do both. The overview can leave out the releases that reach none of her clients, and a release's lists can leave out everyone else's.
 
 ## Rules that must always hold
 
 ### Who may do what
 | | Account manager | Developer | Admin |
 |-|-|-|-|
-| See every setting, package, client, exception and change | yes | yes | yes |
+| See every setting, package, client, exception, release and change | yes | yes | yes |
 | Change settings, defaults and packages | no | yes | yes |
+| Draft, edit, discard and apply a release | no | yes | yes |
+| Keep today's value for a client that a release would reach | their own | no | any |
 | Add a client, and change its name, package and exceptions | their own | no | any |
 | Hand a client to another manager, or remove it | no | no | yes |
 | Invite people, give roles, disable accounts, see email addresses | no | no | yes |
@@ -24,19 +25,25 @@ Nobody joins without an invitation, and someone who isn't signed in sees nothing
 2. An exception survives even when it equals the default. Changing a default, a package, or a client's package, name or manager never changes or removes one.
 3. Every exception has a reason, and is in the name of whoever last saved it.
 4. Account managers can change only their own clients.
-5. Every value is one that its setting allows, and nothing refers to a setting or a package that's gone.
+5. Every value is one that its setting allows, and nothing refers to a setting or a package that's gone. A release's changes aren't values yet, so they may break this, and it then can't be applied.
 
 ### Previews
 6. A preview lists exactly the clients whose value would change, and says what holds each of the others back.
 7. Nothing is saved from a preview that has gone out of date.
-8. No developer's change alters, takes away or brings back a client's value unless its preview listed that client, and that client's history shows it. That covers a default, a package's value, removing a setting, and adding a key that has been used before.
+8. No developer's change alters, takes away or brings back a client's value unless its preview listed that client, and that client's history shows it. That covers a default, a package's value, a release, removing a setting, and adding a key that has been used before.
 9. Each change to a setting, a package or a client is recorded in the name of whoever made it. The history is never rewritten.
-10. No client is added to a register that has 1,500, and at that limit every preview saves, whatever its names, values and reasons. A register that already has more still opens, and keeps them.
+10. No client is added to a register that has 1,500, and at that limit every preview saves, a release's too, whatever its names, values and reasons. Packages and settings have no limit, and README.md says how many fit in a preview. A register that already has more still opens, and keeps them.
+
+### Releases
+11. A release takes effect whole or not at all. No client ever has only part of it, even after a crash, and until it's applied it changes no value.
+12. Applying gives exactly the values that its preview showed, changes no other, and touches no exception.
+13. A release is applied once, and is then never edited or discarded.
+14. Keeping today's value changes no client's final value, and never replaces an exception.
 
 ## Other rules that a user would notice
-- A preview is out of date once its list would read differently, or someone has edited that key's setting, saved a default or a package's value for it, removed it or added it. Work on other settings doesn't spoil it.
+- A single change's preview is out of date once its list would read differently, or someone has edited that key's setting, saved a default or a package's value for it (by a release too), removed it or added it. Work on other settings doesn't spoil it.
 - A package's value or an exception overrides the default even when it equals it. "Most clients" is more than half of them all.
-- The history leaves out invitations, roles and disabled accounts.
+- The history leaves out invitations, roles, disabled accounts and drafts of releases.
 - The screens are in English, and "today" is the day in Warsaw.
 - Anyone can preview a default, though only a developer or an admin can save one.
 - Moving a client to another package shows what would change, and is refused if that's no longer true or the package is gone.
@@ -49,8 +56,20 @@ Nobody joins without an invitation, and someone who isn't signed in sees nothing
 - A package can't be removed while a client is on it. Removing a client removes its exceptions, and leaves its history.
 - Removing a package or a client is refused, until the person presses again, if someone has changed what would go with it: the package's values, or the client's exceptions.
 - No two clients, and no two packages, have the same name, whatever its case, its spacing or its invisible characters.
-- An invitation is refused, and sends no mail, if anyone else has that name, compared in the same way, even someone invited or disabled. An admin that ADMIN_EMAIL adds takes the first free name of "Admin", "Admin 2" and so on. Names that are already saved stay, and one can't be changed once its invitation is accepted.
+- An invitation is refused, and sends no mail, if anyone else has that name, compared in the same way, even someone invited or disabled. One of two who already share a name can be invited again under exactly that name. An admin that ADMIN_EMAIL adds takes the first free name of "Admin", "Admin 2" and so on. Names that are already saved stay, and one can't be changed once its invitation is accepted.
 - An exception's review date is only a reminder, and can't be set to a day that has passed. Account managers are reminded of their own clients', and everyone else of all. The overview lists the 50 that have been due the longest, and counts the rest.
 - A client that an admin adds has no manager until it's handed over. Admins are shown those, and the clients of a manager who has been disabled or given another role.
 - An invitation can't be withdrawn from someone who has been given a client.
 - Only an admin can load the sample, and only into an empty register. That has no clients, so the sample's keys need no preview even if they've been used.
+
+### Releases
+- A release has a name, which no other open release has, compared as clients' names are. It may have a note, as long as a history's note can be, and a planned day, which is only a reminder and may have passed.
+- It has up to 20 changes. Each is a new default, a package's value, or a package following the default again, and is refused if it couldn't be previewed alone. A second change to the same default or package value takes the first one's place, even in a full release.
+- An open release blocks nothing. While a change's setting or package is gone, or its value isn't allowed, the change is marked with why and left out of the preview, and the release can't be applied.
+- A change that's already true is marked so and skipped: it lists no clients, and applying leaves it out of the history. A release with nothing left to change can't be applied.
+- Its preview compares today with all of the changes made, and shows one setting's list at a time. A client whose final value ends up the same isn't reached. It's held by a package if the default changes and its package would then decide.
+- Only these spoil that preview: the release is edited; a setting that any of its changes names is edited, given a default or a package's value, removed or added; or there's a difference in who is reached, with which values, or in who has opted out. The lists follow the register, and if the preview has been spoiled, applying is refused until the person presses again.
+- Discarding a release, or dropping a change, is refused in the same way if someone has just edited it.
+- The overview lists the open releases by planned day, with the undated last, and then by name. Each counts the clients that it would reach, once each, and for a manager those that are hers.
+- Keeping today's value takes ticked clients from one setting's list, one reason and an optional review date. Each gets an ordinary exception with its own value, and its own entry in the history. Nobody gets one if any ticked client isn't the person's to change, is no longer reached, or no longer has the value that was shown. The exceptions stay, whatever becomes of the release.
+- Applying makes one entry in the history, with the release's name and note. It's filed under each setting that changed and each client that was reached, and there says only what changed for that setting or client. The release then shows its changes and whom it reached, under the names that they had.
