@@ -3,7 +3,7 @@
 import calls
 import server/backend { User }
 import ../share/roles { Role }
-import ./register { Client, Package, Setting }
+import ./register { Client, Package, Release, Setting }
 import ./state { State }
 
 pub type Action = change_settings | add_client | administer
@@ -43,6 +43,15 @@ pub fn package(db: State, id: Str) -> Package {
 pub fn package_to_change(db: State, user: User, id: Str) -> Package {
   permit(user, :change_settings)
   package(db, id)
+}
+
+pub fn release(db: State, id: Str) -> Release {
+  db.releases.get(id) else fail calls.not_found("That release isn't in the register.")
+}
+
+pub fn release_to_change(db: State, user: User, id: Str) -> Release {
+  permit(user, :change_settings)
+  release(db, id)
 }
 
 pub fn client(db: State, id: Str) -> Client {

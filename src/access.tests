@@ -14,6 +14,7 @@ import ./people { invited }
 import ./proposals { PackageValue }
 import ./register { Name }
 import ./sample
+import ./spring { draft, new_default }
 import ./settings { Details, NewSetting }
 import ./used_keys { Reuse }
 import ./moves
@@ -39,6 +40,7 @@ test "each route keeps users apart" with scenarios {
     :shared("/_calls/clients/one"),
     :shared("/_calls/final_values/*"),
     :shared("/_calls/packages/*"),
+    :shared("/_calls/releases/*"),
 
     // An example would list every client, and so differ between the two set-ups. It has scenes.
     :untested("/_calls/used_keys/save"),
@@ -117,9 +119,9 @@ test "nor does one that saves a preview, or hands over or removes something" wit
 // What a role may use comes after `except`, so that a route that's added later is refused too.
 const only_for_developers = """
   /_calls/settings/* /_calls/packages/* /_calls/previews/* /_calls/setting_removals/*
-  /_calls/used_keys/*
+  /_calls/used_keys/* /_calls/releases/*
   except /_calls/settings/list /_calls/settings/one /_calls/packages/list /_calls/packages/one
-  /_calls/previews/of /_calls/setting_removals/preview /_calls/used_keys/preview
+  /_calls/previews/of /_calls/setting_removals/preview /_calls/used_keys/preview /_calls/releases/one
   """
 
 const only_for_managers = """
@@ -158,6 +160,7 @@ fn add_rows(name: Str, manager: TestClient, developer: TestClient) {
   except(manager, client_id, kept, "{name} own", reason: "{name} asked")
   except(manager, client_id, removed, "#ffffff", reason: "{name} tried")
   manager.send(Server.exceptions.remove(Seen.of(final_value(manager, client_id, removed))))
+  _ = draft(developer, "{name} spring", [new_default(removed, :color(1))])
 }
 
 // The search seldom makes these requests up, so it needs one of each that works. It replays them

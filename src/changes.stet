@@ -22,6 +22,24 @@ pub fn leaves_settings_alone(before: State, after: State) -> Bool {
     and after.packages.all_changes(before.packages, (_, _, _) => false)
 }
 
+pub fn leaves_releases_alone(before: State, after: State) -> Bool {
+  after.releases.all_changes(before.releases, (_, _, _) => false)
+}
+
+pub fn only_drafts(before: State, after: State) -> Bool {
+  leaves_releases_alone(before, after)
+    or (leaves_settings_alone(before, after)
+      and after.clients.all_changes(before.clients, (_, _, _) => false)
+      and after.history.size() == before.history.size())
+}
+
+pub fn raises_release_revisions(before: State, after: State) -> Bool {
+  after.releases.all_changes(before.releases, (_, was, now) => {
+    (some(earlier), some(later)) = (was, now) else return true
+    later == earlier or later.revision > earlier.revision
+  })
+}
+
 // A client has to be theirs both before and after, so they can't take one, give one away or remove
 // one.
 pub fn touches_only_own_clients(before: State, after: State, user_id: Str, role: Role) -> Bool {

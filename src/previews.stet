@@ -45,15 +45,8 @@ pub fn preview(db: State, key: Str, proposal: Proposal) -> Preview {
     every effect in result.effects { promises.is_marked_truly(effect, db, key, proposal) }
   }
 
+  proposal.check(db, key)
   setting = access.setting(db, key)
-  if proposal.value() is some(value) and not setting.kind.allows(value) {
-    fail calls.invalid("This setting only takes {setting.kind.description()}.")
-  }
-
-  if proposal.value() is some(value) and not value.is_trimmed() {
-    fail calls.invalid("A text can't begin or end with a space.")
-  }
-
   replaces: Value? = match proposal {
     :default(_) => setting.default
     :package(proposed) => access.package(db, proposed.package_id).values.get(key)

@@ -4,6 +4,7 @@ import ../share/layers { Source }
 import ../share/values { Value }
 import ./final_values { FinalValue, Terms }
 import ./proposals { Effect, Proposal }
+import ./release_changes { Change }
 import ./state { State }
 import ./tallies { Tally }
 
@@ -105,6 +106,26 @@ pub spec fn is_real_change(db: State, key: Text, proposal: Proposal) -> Bool {
       db.packages.row(proposed.package_id) is some(package)
         and proposed.value != package.values.get(key)
     }
+  }
+}
+
+// Whether a change is for a setting and a package that exist, and for a value that's allowed.
+pub spec fn is_possible(db: State, change: Change) -> Bool {
+  setting = db.settings.row(change.key) else return false
+  if change.proposal is :package(proposed) and db.packages.row(proposed.package_id) is none {
+    return false
+  }
+
+  value = change.proposal.value() else return true
+  setting.kind.allows(value) and value.is_trimmed()
+}
+
+// Whether the default, or the package's value, is what a change asks for.
+pub spec fn is_in_force(db: State, change: Change) -> Bool {
+  match change.proposal {
+    :default(value) => db.settings.row(change.key)?.default == value
+    :package(proposed) => db.packages.row(proposed.package_id) is some(package)
+      and package.values.get(change.key) == proposed.value
   }
 }
 

@@ -1,7 +1,9 @@
 // A proposed default or package value, and what it would do to each client.
+import calls
 import fields { Fields }
 import ../share/layers { Layers }
 import ../share/values { Value }
+import ./access
 import ./account
 import ./promises
 import ./register { Client, Named, Setting }
@@ -9,15 +11,31 @@ import ./setups { Setup }
 import ./state { State }
 
 // With no value, the package would follow the default again.
-pub data PackageValue { package_id: Text, value: Value? }
+pub data PackageValue is Fields { package_id: Text, value: Value? }
 
 pub type Proposal = default(Value) | package(PackageValue)
+
+pub Proposal is Fields
 
 pub fn Proposal.value(self) -> Value? {
   match self {
     :default(value) => value
     :package(proposed) => proposed.value
   }
+}
+
+// Refuses a setting or a package that isn't there, and a value that can't be saved.
+pub fn Proposal.check(self, db: State, key: Str) {
+  setting = access.setting(db, key)
+  if @value() is some(value) and not setting.kind.allows(value) {
+    fail calls.invalid("This setting only takes {setting.kind.description()}.")
+  }
+
+  if @value() is some(value) and not value.is_trimmed() {
+    fail calls.invalid("A text can't begin or end with a space.")
+  }
+
+  if self is :package(proposed) { _ = access.package(db, proposed.package_id) }
 }
 
 pub type Outcome =

@@ -4,6 +4,7 @@ import fields { Fields }
 import time
 import unicode
 import ../share/values { Kind, Value }
+import ./release_changes { Change }
 
 pub type Name = Text
   where not unicode.trim(it).is_empty() and it.char_count() <= 80,
@@ -76,6 +77,19 @@ pub fn Client.set_exception(edit self, key: Str, exception: Exception?) {
     if exception is some(own) { saved[key] = own } else { _ = saved.swap_remove(key) }
   })
 }
+
+pub const max_changes = 20
+
+// `revision` goes up with each edit. A change may name a setting or a package that has since gone.
+pub data Release {
+  name: Name,
+  note: Description = "",
+  planned_on: time.Date? = none,
+  changes: List<Change> = [],
+  revision: Int = 0,
+}
+  where changes.size <= max_changes
+    and changes.all(one => changes.all(other => one == other or not one.overlaps(other)))
 
 // A client, a package or a person, as something else refers to it.
 pub data Named is Fields { key id: Text, name: Text }

@@ -14,6 +14,7 @@ import ./moves
 import ./packages
 import ./people
 import ./previews
+import ./releases
 import ./reset
 import ./sample
 import ./setting_removals
@@ -43,6 +44,7 @@ pub fn add(edit router: backend.Router) {
   packages.add_routes(edit router)
   people.add_routes(edit router)
   previews.add_routes(edit router)
+  releases.add_routes(edit router)
   reset.add_routes(edit router)
   sample.add_routes(edit router)
   setting_removals.add_routes(edit router)

@@ -7,7 +7,7 @@ import ../share/roles { Role }
 import ./changes
 import ./history { Entry, EntryIndexes }
 import ./promises
-import ./register { Client, Package, Setting }
+import ./register { Client, Package, Release, Setting }
 
 // A form shows the message that follows each `where`.
 pub type UserName = Text
@@ -20,6 +20,7 @@ pub type State {
   pub settings: store.Table<Text, Setting> = store.Table(),  // by key
   pub packages: store.Table<Text, Package> = store.Table(),  // by id
   pub clients: store.Table<Text, Client> = store.Table(),    // by id
+  pub releases: store.Table<Text, Release> = store.Table(),  // by id
 
   // Entries are numbered from 0.
   pub history: store.Table<Int, Entry, store.InMemory, EntryIndexes> = store.Table(),
@@ -48,7 +49,7 @@ pub State is saved_state.Stored {
   // shows that no mutation can break its rule, including any that's added later.
   fn rules(before: State, after: State, edit tx: saved_state.Tx) {
     // A new table won't compile until it's listed here, as a reminder to give it a rule.
-    State { names: _, settings: _, packages: _, clients: _, history: _ } = after
+    State { names: _, settings: _, packages: _, clients: _, releases: _, history: _ } = after
     role = roles.with_rank(tx.role)
 
     tx.guard_rule(
@@ -67,6 +68,24 @@ pub State is saved_state.Stored {
       role is not :manager or changes.leaves_settings_alone(before, after),
     )
     proved require kept_settings
+
+    kept_releases = tx.keeps_rule(
+      "account managers can't change releases",
+      role is not :manager or changes.leaves_releases_alone(before, after),
+    )
+    proved require kept_releases
+
+    kept_drafts = tx.keeps_rule(
+      "drafting a release changes nothing else, and isn't in the history",
+      changes.only_drafts(before, after),
+    )
+    proved require kept_drafts
+
+    kept_release_revisions = tx.keeps_rule(
+      "a release's revision goes up with any change to it",
+      changes.raises_release_revisions(before, after),
+    )
+    proved require kept_release_revisions
 
     kept_clients = tx.keeps_rule(
       "a client is changed only by its account manager or an admin",

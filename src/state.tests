@@ -115,6 +115,45 @@ test "account managers can't change settings or packages" {
   expect broken_rule("ola", :manager, db => vary(edit db, 20)) == rule
 }
 
+const spring: Release = Release { name: "Spring" }
+
+test "account managers can't change releases" {
+  rule = "account managers can't change releases"
+  expect broken_rule("darek", :developer, db => db.releases.put("spring", spring), event: none)
+    == ""
+  expect broken_rule("ola", :manager, db => db.releases.put("spring", spring), event: none) == rule
+}
+
+test "drafting a release changes nothing else, and isn't in the history" {
+  along_with = each("setting", "package", "client", "entry")
+  broken = broken_rule("ada", :admin, db => {
+    db.releases.put("spring", spring)
+    match along_with {
+      "setting" => db.settings.put("pause", minutes(1))
+      "package" => vary(edit db, 20)
+      "client" => except(edit db, 5, "ada")
+      else => record(edit db, 1, [])
+    }
+  }, event: none)
+
+  expect broken == "drafting a release changes nothing else, and isn't in the history"
+}
+
+test "a release's revision goes up with any change to it" {
+  rule = "a release's revision goes up with any change to it"
+  var before = sample_state()
+  before.releases.put("spring", spring)
+  revision = each(0, 1)
+  edited = Release { ..spring, note: "Soon", revision }
+  expect broken_rule(
+    "ada",
+    :admin,
+    db => db.releases.put("spring", edited),
+    event: none,
+    before: before,
+  ) == if revision == 0 { rule } else { "" }
+}
+
 test "a client is changed only by its account manager or an admin" {
   rule = "a client is changed only by its account manager or an admin"
   expect broken_rule("ola", :manager, db => except(edit db, 5, "ola")) == ""

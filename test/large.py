@@ -141,6 +141,16 @@ def call_the_rest(admin, client, package):
     admin.timed("packages/remove", seen=admin.timed("packages/one", id=unused))
 
 
+def check_release(admin, package):
+    release = admin.timed("releases/add", details={"name": "Spring"})
+    admin.timed("releases/update", id=release, change={"was": {"name": "Spring"}, "now": {"name": "Summer"}})
+    changes = [{"key": key, "proposal": {"package": {"package_id": package}}} for key in KEYS[1:21]]
+    for change in changes:
+        admin.call("releases/add_change", id=release, change=change)
+    admin.timed("releases/drop_change", id=release, seen=changes[-1])
+    admin.timed("releases/discard", seen=admin.timed("releases/one", id=release)["version"])
+
+
 def check_none_was_missed(admin):
     exports = {
         f"{file.stem}/{name}"
@@ -214,6 +224,7 @@ with new_server() as admin:
     client, package = fill(admin)
     check(admin)
     check_overview(admin)
+    check_release(admin, package)
     call_the_rest(admin, client, package)
     check_none_was_missed(admin)
 

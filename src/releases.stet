@@ -1,0 +1,94 @@
+// Drafting a release, which is several changes that will be made together. A draft changes no
+// value, and isn't in the history.
+import calls { Edit, Seen }
+import time
+import server/backend { Tx, User }
+import ./access
+import ./names
+import ./proposals
+import ./register { Description, max_changes, Name, Release }
+import ./release_changes { Change, MarkedChange }
+import ./state { State }
+
+pub data ReleaseDetails { name: Name, note: Description = "", planned_on: time.Date? = none }
+
+fn ReleaseDetails.new(release: Release) -> ReleaseDetails {
+  ReleaseDetails { name: release.name, note: release.note, planned_on: release.planned_on }
+}
+
+pub data Version { id: Text, revision: Int }
+
+pub data ShownRelease { version: Version, details: ReleaseDetails, changes: List<MarkedChange> }
+
+export query one(_: User, db: State, id: Text) -> ShownRelease {
+  release = access.release(db, id)
+  ShownRelease {
+    version: Version { id, revision: release.revision },
+    details: ReleaseDetails(release),
+    changes: release.changes.map(change => change.marked(db)),
+  }
+}
+
+export mutation add(user: User, edit db: State, edit tx: Tx, details: ReleaseDetails) -> Text {
+  access.permit(user, :change_settings)
+  id = tx.new_id()
+  name = free_name(db, id, details.name)
+  db.releases.insert(id, Release { name, note: details.note, planned_on: details.planned_on })
+  id
+}
+
+export mutation update(
+  user: User,
+  edit db: State,
+  id: Text,
+  change: Edit<ReleaseDetails>,
+) -> ReleaseDetails {
+  saved = access.release_to_change(db, user, id)
+  ReleaseDetails { name, note, planned_on } = change.over(ReleaseDetails(saved))
+  edited = Release { ..saved, name: free_name(db, id, name), note, planned_on }
+  revise(edit db, id, saved, edited)
+  ReleaseDetails(edited)
+}
+
+fn free_name(db: State, id: Str, typed: Str) -> Name {
+  others = db.releases.all().to_list().filter(((other_id, _)) => other_id != id)
+  names.unique(typed, others.map(((_, other)) => other.name), "release")
+}
+
+export mutation add_change(user: User, edit db: State, id: Text, change: Change) {
+  saved = access.release_to_change(db, user, id)
+  change.proposal.check(db, change.key)
+  var changes = copy saved.changes
+  if changes.find_where(other => other.overlaps(change)) is some(at) {
+    changes[at] = change
+  } else if changes.size < max_changes {
+    changes.push(change)
+  } else {
+    fail calls.invalid("A release can have at most {max_changes} changes.")
+  }
+
+  revise(edit db, id, saved, Release { ..saved, changes })
+}
+
+export mutation drop_change(user: User, edit db: State, id: Text, seen: Seen<Change>) {
+  saved = access.release_to_change(db, user, id)
+  current = saved.changes.first_where(change => change.overlaps(seen.value))
+    else fail calls.not_found("That change isn't in the release.")
+
+  seen.check_unchanged(current)
+  changes = saved.changes.filter(change => change != current)
+  revise(edit db, id, saved, Release { ..saved, changes })
+}
+
+// Saving a release as it was mustn't spoil anyone's preview.
+fn revise(edit db: State, id: Str, saved: Release, edited: Release) {
+  if edited != saved {
+    db.releases.put(id, Release { ..edited, revision: saved.revision + 1 })
+  }
+}
+
+export mutation discard(user: User, edit db: State, seen: Seen<Version>) {
+  id = seen.value.id
+  seen.check_unchanged(Version { id, revision: access.release_to_change(db, user, id).revision })
+  db.releases.remove(id)
+}

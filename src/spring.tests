@@ -1,0 +1,105 @@
+// The register that the scenes about releases start from, and helpers for them.
+import calls { Edit, Seen }
+import server/scenarios { TestClient }
+import ../share/values { Range, Value }
+import ./account { signed_in }
+import ./agency { add_setting, change, except }
+import ./clients
+import ./main { play }
+import ./packages { PackageDetails }
+import ./people { invited }
+import ./proposals { PackageValue }
+import ./release_changes { Change, Mark }
+import ./releases { ReleaseDetails, ShownRelease }
+import ./settings { Details }
+
+// The timeout is 15, and 30 in Pro. BLIK is Off, and On in Pro. Ola has Kino, Bistro (Start) and
+// Zoo (Pro). Piotr has Apteka and Lis (Start), whose exceptions to the timeout are 15 and 10. The
+// texts are ids, and `id` is that of Spring, which Darek has drafted.
+pub data Spring {
+  admin: TestClient,
+  darek: TestClient,
+  ola: TestClient,
+  piotr: TestClient,
+  pro: Text,
+  start: Text,
+  kino: Text,
+  bistro: Text,
+  zoo: Text,
+  apteka: Text,
+  lis: Text,
+  id: Text,
+}
+
+pub fn in_spring(scene: fn(Spring)) { play(() => scene(set_up())) }
+
+fn set_up() -> Spring {
+  (darek, ola, piotr) = (invited("Darek", :developer).0, invited("Ola").0, invited("Piotr").0)
+  add_setting(darek, "timeout", "Timeout", :number(Range { least: 0, most: 100 }), "15")
+  add_setting(darek, "blik", "BLIK", :switch, "Off")
+  (pro, start) = (add_package(darek, "Pro"), add_package(darek, "Start"))
+  change(darek, "timeout", in_package("timeout", pro, Value.number(30)).proposal)
+  change(darek, "blik", in_package("blik", pro, Value.switch(true)).proposal)
+  spring = Spring {
+    admin: signed_in("admin"),
+    darek,
+    ola,
+    piotr,
+    pro,
+    start,
+    kino: ola.send(Server.clients.add("Kino", none)),
+    bistro: ola.send(Server.clients.add("Bistro", start)),
+    zoo: ola.send(Server.clients.add("Zoo", pro)),
+    apteka: piotr.send(Server.clients.add("Apteka", none)),
+    lis: piotr.send(Server.clients.add("Lis", start)),
+    id: draft(darek, "Spring", [
+      new_default("timeout", :number(45)),
+      in_package("timeout", pro, none),
+      new_default("blik", :switch(true)),
+      in_package("blik", start, Value.switch(false)),
+    ]),
+  }
+
+  except(piotr, spring.apteka, "timeout", "15", reason: "Audit")
+  except(piotr, spring.lis, "timeout", "10", reason: "Audit")
+  spring
+}
+
+pub fn new_default(key: Str, value: Value) -> Change { Change { key, proposal: :default(value) } }
+
+pub fn in_package(key: Str, package_id: Str, value: Value?) -> Change {
+  Change { key, proposal: :package(PackageValue { package_id, value }) }
+}
+
+pub fn draft(developer: TestClient, name: Str, changes: [Change]) -> Text {
+  id = developer.send(Server.releases.add(ReleaseDetails { name }))
+  for planned in changes { developer.send(Server.releases.add_change(id, planned)) }
+  id
+}
+
+pub fn add_package(developer: TestClient, name: Str) -> Text {
+  developer.send(Server.packages.add(PackageDetails { name }))
+}
+
+pub fn Spring.remove_package(self, id: Str) {
+  @darek.send(Server.packages.remove(Seen.of(@darek.send(Server.packages.one(id)))))
+}
+
+pub fn Spring.narrow_timeout(self, most: Int) {
+  details = @darek.send(Server.settings.one("timeout")).details
+  narrower = Details { ..details, kind: :number(Range { least: 0, most }) }
+  _ = @darek.send(Server.settings.update("timeout", Edit.of(details, narrower)))
+}
+
+pub fn Spring.shown(self) -> ShownRelease { @piotr.send(Server.releases.one(@id)) }
+
+pub fn Spring.marks(self) -> List<Mark> { @shown().changes.map(it => it.mark) }
+
+pub fn Spring.edit_note(self, editor: TestClient, note: Str) {
+  details = @shown().details
+  _ = editor.send(Server.releases.update(@id, Edit.of(details, ReleaseDetails { ..details, note })))
+}
+
+pub fn Spring.discard(self, sender: TestClient) {
+  sender.send(Server.releases.discard(Seen.of(@shown().version)))
+}
