@@ -2,6 +2,7 @@
 // value, and isn't in the history.
 import calls { Edit, Seen }
 import time
+import extra/text_order
 import server/backend { Tx, User }
 import ./access
 import ./names
@@ -14,6 +15,22 @@ pub data ReleaseDetails { name: Name, note: Description = "", planned_on: time.D
 
 fn ReleaseDetails.new(release: Release) -> ReleaseDetails {
   ReleaseDetails { name: release.name, note: release.note, planned_on: release.planned_on }
+}
+
+pub data OpenRelease { key id: Text, name: Text, planned_on: time.Date? }
+
+// The earliest day comes first and the undated last, and then they go by name.
+export query open(_: User, db: State) -> List<OpenRelease> {
+  var listed = db.releases.all().to_list().map(((id, release)) => {
+    OpenRelease { id, name: release.name, planned_on: release.planned_on }
+  })
+
+  text_order.sort_by(edit listed, release => release.name)
+  listed.sort_by(release => {
+    if release.planned_on is some(day) { (0, day.year, day.month, day.day) } else { (1, 0, 1, 1) }
+  })
+
+  listed
 }
 
 pub data Version { id: Text, revision: Int }

@@ -69,6 +69,21 @@ test "no two open releases have the same name" {
   })
 }
 
+test "open releases are listed by day, with the undated last, and then by name" {
+  in_spring(spring => {
+    for (name, day) in [
+      ("Zima", "2027-12-01"), ("Łata", "2027-04-02"), ("autumn", ""), ("lato", "2027-04-02"),
+      ("Overdue", "2026-12-31"), ("Mleko", "2027-04-02"),
+    ] {
+      planned_on = time.Date.parse(day)
+      _ = spring.darek.send(Server.releases.add(ReleaseDetails { name, planned_on }))
+    }
+
+    expect spring.ola.send(Server.releases.open()).map(it => it.name)
+      == ["Overdue", "Łata", "lato", "Mleko", "Zima", "autumn", "Spring"]
+  })
+}
+
 test "an account manager can't edit or discard a release, and a visitor can't read it" {
   in_spring(spring => {
     (ola, id, shown) = (spring.ola, spring.id, spring.shown())

@@ -147,6 +147,7 @@ def check_release(admin, package):
     changes = [{"key": key, "proposal": {"package": {"package_id": package}}} for key in KEYS[1:21]]
     for change in changes:
         admin.call("releases/add_change", id=release, change=change)
+    admin.timed("releases/open")
     admin.timed("releases/drop_change", id=release, seen=changes[-1])
     admin.timed("releases/discard", seen=admin.timed("releases/one", id=release)["version"])
 

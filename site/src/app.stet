@@ -13,6 +13,8 @@ import ./overview_screen
 import ./package_screen
 import ./packages_screen
 import ./people_screen
+import ./release_screen
+import ./releases_screen
 import ./reset_screens
 import ./setting_screen
 import ./settings_screen

@@ -50,6 +50,9 @@ pub view Shell(children: view()) in Layout {
         <a href="/packages" aria-current={current("packages")}>
           <Icon name={icons.package}/>"Packages"
         </a>
+        <a href="/releases" aria-current={current("releases")}>
+          <Icon name={icons.rocket}/>"Releases"
+        </a>
         <a href="/clients" aria-current={current("clients")}><Icon name={icons.store}/>"Clients"</a>
         <a href="/matrix" aria-current={current("matrix")}><Icon name={icons.table}/>"Matrix"</a>
         <a href="/history" aria-current={current("history")}>

@@ -1,0 +1,120 @@
+// The dialogs in which a release is drafted.
+import calls
+import editing { Draft }
+import router
+import ../../src/packages { ShownPackage }
+import ../../src/proposals { PackageValue, Proposal }
+import ../../src/release_changes { Change }
+import ../../src/releases { ReleaseDetails, ShownRelease }
+import ../../src/settings { ShownSetting }
+import ./forms { Field, FormButtons, FormDialog }
+import ./value_views { ValueField }
+
+pub view NewReleaseDialog(on.close) {
+  var draft = Draft<ReleaseDetails>.blank()
+
+  <FormDialog title="Draft a release" on.close={on.close()}>
+    <form
+      edits={edit @draft}
+      key={1}
+      on.submit={
+        id = await Server.releases.add(form)
+        router.push("/releases/{id}")
+      }
+    >
+      <ReleaseFields details={edit @draft}/>
+      <FormButtons save="Add release" on.cancel={on.close()}/>
+    </form>
+  </FormDialog>
+}
+
+pub view EditReleaseDialog(release: ShownRelease, on.close) {
+  var draft = Draft.of(release.details)
+
+  <FormDialog title="Edit the release" on.close={on.close()}>
+    <form
+      edits={edit @draft}
+      key={release.version.id}
+      on.submit={
+        await Server.releases.update(release.version.id, form)
+        on.close()
+      }
+    >
+      <ReleaseFields details={edit @draft}/>
+      <FormButtons save="Save" on.cancel={on.close()}/>
+    </form>
+  </FormDialog>
+}
+
+view ReleaseFields(edit details: Draft<ReleaseDetails>) {
+  <Field label="Name" value={edit @details.name} required/>
+  <div><label>"Note" <textarea value={edit @details.note}></textarea></label></div>
+  <Field
+    label="Planned for"
+    hint="Optional, and only a reminder. Nothing changes until someone applies the release."
+    type="date"
+    value={edit @details.planned_on}
+  />
+}
+
+pub view AddChangeDialog(release_id: Text, setting_key: Text, on.close) {
+  live setting = Server.settings.one(setting_key)
+  live all_packages = Server.packages.list()
+
+  <FormDialog title="Change {@setting?.details.title else setting_key}" on.close={on.close()}>
+    if @setting.failure is some(refusal) { <p class="alert danger">{refusal.message}</p> }
+    if @setting is some(setting) and @all_packages is some(all_packages) {
+      <AddChangeForm
+        release_id={release_id}
+        setting={setting}
+        all_packages={all_packages}
+        on.close={on.close()}
+      />
+    } else {
+      <button class="end" on.click={on.close()}>"Cancel"</button>
+    }
+  </FormDialog>
+}
+
+view AddChangeForm(
+  release_id: Text,
+  setting: ShownSetting,
+  all_packages: List<ShownPackage>,
+  on.close,
+) {
+  var package_id = ""
+  var follows_default = false
+  var typed = Draft.of(setting.default.written())
+  live kind = setting.details.kind
+  live needs_value = @package_id.is_empty() or not @follows_default
+
+  fn proposal() -> Proposal {
+    if not @needs_value { return :package(PackageValue { package_id: @package_id, value: none }) }
+    value = @kind.parse(@typed.text()) else fail calls.invalid("Enter {@kind.description()}.")
+    if @package_id.is_empty() { return :default(value) }
+    :package(PackageValue { package_id: @package_id, value })
+  }
+
+  <form
+    on.submit={
+      await Server.releases.add_change(release_id, Change { key: setting.key, proposal: proposal() })
+      on.close()
+    }
+  >
+    <label>
+      "What changes"
+      <select value={edit @package_id}>
+        <option value="">"The default"</option>
+        for package in all_packages {
+          <option value={package.id}>"The {package.details.name} package"</option>
+        }
+      </select>
+    </label>
+    if not @package_id.is_empty() {
+      <label><input type="checkbox" checked={edit @follows_default}/> "Follow the default"</label>
+    }
+    if @needs_value { <ValueField label="New value" kind={@kind} typed={edit @typed}/> }
+    <p class="muted">"If the release already has a change to that, this takes its place."</p>
+    <FormButtons save="Add change" on.cancel={on.close()}/>
+  </form>
+}

@@ -1,0 +1,152 @@
+// One release: its changes, and who they would reach.
+import calls
+import icons { Icon }
+import locale
+import router
+import text_search
+import extra/data_table { actions_column, column }
+import widgets/combobox { Combobox }
+import widgets/dialog
+import ../../share/values { Value }
+import ../../src/account
+import ../../src/release_changes { MarkedChange }
+import ../../src/releases { ShownRelease }
+import ../../src/settings
+import ./layout { Shell }
+import ./release_forms { AddChangeDialog, EditReleaseDialog }
+import ./value_views { SettingLink, ValueText }
+
+view ReleaseScreen(id: Text) at "/releases/{id}" in Shell {
+  live me = await Server.account.me()
+  live release = await Server.releases.one(id)
+  live details = @release.details
+  live may_change = @me.allowed.has(:change_settings)
+
+  <title>"Release {@details.name}"</title>
+  <header>
+    <hgroup>
+      <h1>"Release {@details.name}"</h1>
+      <p>
+        if @details.planned_on is some(day) { "Planned for {locale.date(day)}. " }
+        {@details.note}
+      </p>
+    </hgroup>
+    if @may_change { <ReleaseButtons release={@release}/> }
+  </header>
+  <section class="changes">
+    <header>
+      <h2>"Its changes"</h2>
+      if @may_change { <ChangeAdder release_id={id}/> }
+    </header>
+    <Changes release={@release} may_change={@may_change}/>
+  </section>
+}
+
+view ReleaseButtons(release: ShownRelease) {
+  live decision = calls.deciding_on(release.version)
+  var is_editing = false
+
+  fn discard() {
+    question = "Discard {release.details.name}?"
+    if await dialog.confirm(question, accept: "Discard release", is_destructive: true) {
+      await Server.releases.discard(@decision.seen)
+      router.push("/releases")
+    }
+  }
+
+  <div class="row">
+    <button class="ghost" on.click={await discard()}>"Discard"</button>
+    <button on.click={@is_editing = true}>"Edit"</button>
+  </div>
+  if @is_editing { <EditReleaseDialog release={release} on.close={@is_editing = false}/> }
+}
+
+view ChangeAdder(release_id: Text) {
+  var typed = ""
+  var picked: Text? = none
+  live listed = Server.settings.list()
+  live matches =
+    (@listed else []).filter(it => text_search.contains("{it.title} {it.key}", @typed))
+
+  <div class="end">
+    <Combobox
+      aria-label="Change a setting"
+      placeholder="Change a setting…"
+      mode={:auto_highlight}
+      text={@typed}
+      options={@matches}
+      on.input={@typed = value}
+      on.pick={(@picked, @typed) = (some(value.key), "")}
+    >
+      view row(setting) { {setting.title} }
+    </Combobox>
+  </div>
+  if @picked is some(key) {
+    <AddChangeDialog release_id={release_id} setting_key={key} on.close={@picked = none}/>
+  }
+}
+
+view Changes(release: ShownRelease, may_change: Bool) {
+  live columns = [
+    column("title", "Setting", cell_class: "wrap"),
+    column("package", "What changes", cell_class: "wrap"),
+    column("replaces", "Change", sortable: false, cell_class: "wrap"),
+    column("mark", "Note", cell_class: "wrap"),
+    actions_column("Drop"),
+  ]
+  live table = data_table.table(
+    release.changes,
+    row => Text("{row.change.key} {changed_part(row).0}"),
+    @columns,
+  )
+
+  <data_table.Table table={@table} label="Changes" empty="It has no changes yet.">
+    view cell(row, field) {
+      match field {
+        "title" if row.mark is :no_setting => <span class="key">{row.change.key}</span>
+        "title" => <SettingLink setting_key={row.change.key} title={row.title}/>
+        "package" => "{changed_part(row).1}"
+        "replaces" => <span>
+          if row.mark is :pending | :not_allowed {
+            <span class="muted"><ValueOrDefault value={row.replaces}/> " → "</span>
+          }
+          <strong><ValueOrDefault value={new_value(row)}/></strong>
+        </span>
+        "mark" => if row.mark is not :pending {
+          <span class="badge" class.danger={row.mark.blocks}>{row.mark.label}</span>
+        }
+        else => if may_change { <DropButton release_id={release.version.id} row={row}/> }
+      }
+    }
+  </data_table.Table>
+}
+
+// Its id, and its name.
+fn changed_part(row: MarkedChange) -> (Text, Text) {
+  :package(proposed) = row.change.proposal else return ("", "The default")
+  (proposed.package_id, if row.package is some(name) { "The {name} package" } else { "A package" })
+}
+
+fn new_value(row: MarkedChange) -> Value? {
+  match row.change.proposal {
+    :default(value) => value
+    :package(proposed) => proposed.value
+  }
+}
+
+view ValueOrDefault(value: Value?) {
+  if value is some(own) { <ValueText value={own}/> } else { "follows the default" }
+}
+
+view DropButton(release_id: Text, row: MarkedChange) {
+  live decision = calls.deciding_on(row.change)
+
+  <button
+    class="ghost small icon"
+    aria-label="Drop {row.title}: {changed_part(row).1}"
+    data-tip="Drop"
+    on.click={await Server.releases.drop_change(release_id, @decision.seen)}
+  >
+    <Icon name={icons.trash}/>
+  </button>
+}
