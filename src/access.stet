@@ -69,6 +69,12 @@ pub fn is_reminded_of(user: User, saved: Client) -> Bool {
   roles.with_rank(user.role) is not :manager or saved.manager_id == user.id
 }
 
+// Only an account manager has clients of their own.
+pub fn count_own(user: User, listed: [Client]) -> Int? {
+  if roles.with_rank(user.role) is not :manager { return none }
+  listed.count(it => it.manager_id == user.id)
+}
+
 pub fn client_to_change(db: State, user: User, id: Str) -> Client {
   saved = client(db, id)
   if not may_change_client(user, saved) {

@@ -5,6 +5,7 @@ import ../share/values { Value }
 import ./final_values { FinalValue, Terms }
 import ./proposals { Effect, Proposal }
 import ./release_changes { Change }
+import ./release_previews { Reach }
 import ./state { State }
 import ./tallies { Tally }
 
@@ -198,5 +199,85 @@ pub spec fn changes_no_value_silently(before: State, after: State) -> Bool {
           or (after.history.row(number) is some(entry) and entry.event.client_id == id)
       }
     }
+  }
+}
+
+// What a setting's default would be once these changes were all made.
+pub spec fn default_with(db: State, changes: [Change], key: Text) -> Value? {
+  planned = changes.first_where(it => it.key == key and it.proposal is :default(_))
+  if planned is some(change) { change.proposal.value() } else { db.settings.row(key)?.default }
+}
+
+// The same for a package's value.
+pub spec fn package_value_with(db: State, changes: [Change], id: Text, key: Text) -> Value? {
+  planned = changes.first_where(it => is_for_package(it, id, key))
+  if planned is some(change) { change.proposal.value() } else { package_value(db, id, key) }
+}
+
+spec fn is_for_package(change: Change, id: Text, key: Text) -> Bool {
+  change.key == key and change.proposal is :package(proposed) and proposed.package_id == id
+}
+
+// The same for a client's final value.
+pub spec fn value_with(db: State, changes: [Change], client_id: Text, key: Text) -> Value? {
+  client = try db.clients.row(client_id)
+  if db.settings.row(key) is none { return none }
+  if client.exceptions.get(key) is some(exception) { return exception.value }
+  if client.package_id is some(id) and package_value_with(db, changes, id, key) is some(value) {
+    return value
+  }
+
+  default_with(db, changes, key)
+}
+
+spec fn has_new_default(changes: [Change], key: Text) -> Bool {
+  changes.any(it => it.key == key and it.proposal is :default(_))
+}
+
+pub spec fn is_concerned_by(db: State, changes: [Change], client_id: Text, key: Text) -> Bool {
+  client = db.clients.row(client_id) else return false
+  has_new_default(changes, key)
+    or (client.package_id is some(id) and changes.any(it => is_for_package(it, id, key)))
+}
+
+pub spec fn ids_concerned_by(db: State, changes: [Change], key: Text) -> [Text] {
+  client_ids(db).filter(id => is_concerned_by(db, changes, id, key))
+}
+
+// Whether a line of a release's preview has the true values, and says rightly that its client would
+// change, or else why it wouldn't.
+pub spec fn is_foretold_truly(effect: Effect, db: State, changes: [Change], key: Text) -> Bool {
+  id = effect.client.id
+  is_packaged = db.clients.row(id)?.package_id is some(on)
+    and package_value_with(db, changes, on, key) is not none
+  value_for(db, id, key) == effect.before
+    and value_with(db, changes, id, key) == effect.after
+    and (effect.outcome is :reached) == (effect.before != effect.after)
+    and (effect.outcome is :opted_out) == has_exception(db, id, key)
+    and (effect.outcome is :reached | :opted_out
+      or (effect.outcome is :held_by_package) == (has_new_default(changes, key) and is_packaged))
+}
+
+// Whether there's one for each setting that would change, and each is true.
+pub spec fn are_true_reaches(reaches: [Reach], db: State, changes: [Change]) -> Bool {
+  reaches.map(it => it.key) == setting_keys(db).filter(key => changes.any(it => it.key == key))
+    and every reach in reaches { is_true_reach(reach, db, changes) }
+}
+
+// Whether it has just the clients whose value would change, with their true values, and just those
+// that have opted out.
+pub spec fn is_true_reach(reach: Reach, db: State, changes: [Change]) -> Bool {
+  key = reach.key
+  has_true_values = every shift in reach.shifts {
+    every id in shift.client_ids {
+      value_for(db, id, key) == shift.before and value_with(db, changes, id, key) == shift.after
+    }
+  }
+
+  has_true_values and every id: Text {
+    reach.shifts.any(shift => shift.client_ids.has(id))
+        == (value_with(db, changes, id, key) != value_for(db, id, key))
+      and reach.opted_out_ids.has(id)
+        == (is_concerned_by(db, changes, id, key) and has_exception(db, id, key))
   }
 }

@@ -96,24 +96,35 @@ fn Proposal.effect_on(self, db: State, setup: Setup, key: Str, setting: Setting)
     :package(proposed) => Layers { ..before, package: proposed.value }
   }
 
+  Effect(db, setup, key, before, after, self is :default(_))
+}
+
+pub fn Effect.new(
+  db: State,
+  setup: Setup,
+  key: Str,
+  before: Layers,
+  after: Layers,
+  is_new_default: Bool,
+) -> Effect {
   Effect {
     client: setup.named(),
     package: setup.package?.name else "",
     manager: account.name_of(db, setup.client.manager_id else ""),
     before: before.value(),
     after: after.value(),
-    outcome: @outcome(before, after),
+    outcome: outcome(before, after, is_new_default),
     reason: setup.client.exceptions.get(key)?.reason else "",
   }
 }
 
-fn Proposal.outcome(self, before: Layers, after: Layers) -> Outcome {
+fn outcome(before: Layers, after: Layers, is_new_default: Bool) -> Outcome {
   claim (result is :reached) == (before.value() != after.value())
 
   if before.value() != after.value() { return :reached }
-  match before.source() {
+  match after.source() {
     :exception => :opted_out
-    :package if self is :default(_) => :held_by_package
+    :package if is_new_default => :held_by_package
     else => :unchanged
   }
 }

@@ -39,6 +39,13 @@ pub fn Change.mark(self, db: State) -> Mark {
   if @proposal.value() == @replaces(db) { :already_true } else { :pending }
 }
 
+// The changes that a release's preview shows, and that applying it would make.
+pub fn pending(db: State, changes: [Change]) -> List<Change> {
+  claim result == changes.filter(it => promises.is_real_change(db, it.key, it.proposal))
+
+  changes.filter(change => change.mark(db) is :pending)
+}
+
 fn Change.replaces(self, db: State) -> Value? {
   match @proposal {
     :default(_) => db.settings.get(@key)?.default

@@ -6,9 +6,11 @@ import extra/text_order
 import server/backend { Tx, User }
 import ./access
 import ./names
-import ./proposals
+import ./promises
+import ./proposals { Effect }
 import ./register { Description, max_changes, Name, Release }
-import ./release_changes { Change, MarkedChange }
+import ./release_changes { Change, MarkedChange, pending }
+import ./release_previews { Basis, Version }
 import ./state { State }
 
 pub data ReleaseDetails { name: Name, note: Description = "", planned_on: time.Date? = none }
@@ -17,12 +19,15 @@ fn ReleaseDetails.new(release: Release) -> ReleaseDetails {
   ReleaseDetails { name: release.name, note: release.note, planned_on: release.planned_on }
 }
 
-pub data OpenRelease { key id: Text, name: Text, planned_on: time.Date? }
+// `reached` counts the clients that it would reach, and `own` those that are the reader's.
+pub data OpenRelease { key id: Text, name: Text, planned_on: time.Date?, reached: Int, own: Int? }
 
 // The earliest day comes first and the undated last, and then they go by name.
-export query open(_: User, db: State) -> List<OpenRelease> {
+export query open(user: User, db: State) -> List<OpenRelease> {
   var listed = db.releases.all().to_list().map(((id, release)) => {
-    OpenRelease { id, name: release.name, planned_on: release.planned_on }
+    reached = release_previews.reached(db, pending(db, release.changes)).map(setup => setup.client)
+    Release { name, planned_on, .. } = release
+    OpenRelease { id, name, planned_on, reached: reached.size, own: access.count_own(user, reached) }
   })
 
   text_order.sort_by(edit listed, release => release.name)
@@ -33,16 +38,56 @@ export query open(_: User, db: State) -> List<OpenRelease> {
   listed
 }
 
-pub data Version { id: Text, revision: Int }
+// `effects` is the list for the setting `key`, which is none if nothing would change. `may_change`
+// has the ids of the clients that the reader may change.
+pub data ReleasePreview {
+  basis: Basis,
+  reached: Int,
+  key: Text?,
+  effects: List<Effect>,
+  may_change: List<Text>,
+}
 
-pub data ShownRelease { version: Version, details: ReleaseDetails, changes: List<MarkedChange> }
+pub data ShownRelease {
+  version: Version,
+  details: ReleaseDetails,
+  changes: List<MarkedChange>,
+  preview: ReleasePreview,
+}
 
-export query one(_: User, db: State, id: Text) -> ShownRelease {
+// One list can take 12.5 MB, so this has only that of `key`, or else the first.
+export query one(user: User, db: State, id: Text, key: Text = "") -> ShownRelease {
   release = access.release(db, id)
   ShownRelease {
     version: Version { id, revision: release.revision },
     details: ReleaseDetails(release),
     changes: release.changes.map(change => change.marked(db)),
+    preview: preview(db, user, id, release, key),
+  }
+}
+
+fn preview(db: State, user: User, id: Str, release: Release, wanted: Str) -> ReleasePreview {
+  // The list and the basis that's sent back to apply it are true of the same changes.
+  spec planned = pending(db, release.changes)
+  claim promises.are_true_reaches(result.basis.reaches, db, planned)
+  claim if result.key is some(key) {
+    result.effects.map(effect => effect.client.id) == promises.ids_concerned_by(db, planned, key)
+      and every effect in result.effects {
+        promises.is_labeled_truly(effect, db, key)
+          and promises.is_foretold_truly(effect, db, planned, key)
+      }
+  }
+
+  due = pending(db, release.changes)
+  changed = release_previews.changed_settings(db, due)
+  chosen = changed.first_where(((key, _)) => key == wanted) else changed.first()
+  changeable = db.clients.all().to_list().filter(((_, it)) => access.may_change_client(user, it))
+  ReleasePreview {
+    basis: release_previews.basis(db, id, release),
+    reached: release_previews.reached(db, due).size,
+    key: chosen.map(((key, _)) => key),
+    effects: chosen.map(((key, setting)) => release_previews.effects(db, due, key, setting)) else [],
+    may_change: changeable.map(((client_id, _)) => client_id),
   }
 }
 

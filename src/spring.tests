@@ -1,16 +1,18 @@
 // The register that the scenes about releases start from, and helpers for them.
 import calls { Edit, Seen }
+import json
 import server/scenarios { TestClient }
 import ../share/values { Range, Value }
 import ./account { signed_in }
 import ./agency { add_setting, change, except }
+import ./build_file
 import ./clients
 import ./main { play }
 import ./packages { PackageDetails }
 import ./people { invited }
 import ./proposals { PackageValue }
 import ./release_changes { Change, Mark }
-import ./releases { ReleaseDetails, ShownRelease }
+import ./releases { ReleaseDetails, ReleasePreview, ShownRelease }
 import ./settings { Details }
 
 // The timeout is 15, and 30 in Pro. BLIK is Off, and On in Pro. Ola has Kino, Bistro (Start) and
@@ -92,6 +94,27 @@ pub fn Spring.narrow_timeout(self, most: Int) {
 }
 
 pub fn Spring.shown(self) -> ShownRelease { @piotr.send(Server.releases.one(@id)) }
+
+pub fn Spring.preview(self, key: Str = "") -> ReleasePreview {
+  @darek.send(Server.releases.one(@id, key)).preview
+}
+
+pub fn Spring.lines(self, key: Str) -> List<Text> {
+  @preview(key: key).effects.map(it => {
+    values = "{it.before.written()} {it.after.written()}"
+    Text("{it.client.name} {values} {it.outcome.name} {it.reason}".trim())
+  })
+}
+
+// The timeout and BLIK in the JSON of Kino, Bistro, Zoo, Apteka and Lis.
+pub fn Spring.values(self) -> List<Text> {
+  [@kino, @bistro, @zoo, @apteka, @lis].map(id => {
+    built = json.decode<Built>(@ola.send(Server.build_file.of_client(id))) catch e { panic("{e}") }
+    Text("{built.timeout} {if built.blik { "On" } else { "Off" }}")
+  })
+}
+
+data Built is json.Json { timeout: Int, blik: Bool }
 
 pub fn Spring.marks(self) -> List<Mark> { @shown().changes.map(it => it.mark) }
 
