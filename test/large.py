@@ -108,6 +108,7 @@ def check_overview(admin):
         admin.timed("calendar/today"),
         admin.timed("settings/list"),
         admin.timed("clients/list"),
+        admin.timed("releases/open"),
         admin.timed("people/managers"),
         admin.timed("final_values/due_for_review", today=REVIEW_DAY),
         admin.timed("history/page", subject="everything", cursor=""),

@@ -7,10 +7,12 @@ import ../../src/clients { ShownClient }
 import ../../src/final_values
 import ../../src/history
 import ../../src/people
+import ../../src/releases
 import ../../src/sample
 import ../../src/settings { ListedSetting }
 import ./history_views { Entries }
 import ./layout { Shell }
+import ./releases_screen { OpenReleases }
 import ./tally_views { Legend, TallyBar }
 import ./value_views { ValueText }
 
@@ -18,12 +20,13 @@ view OverviewScreen() at "/" in Shell {
   live me = await Server.account.me()
   live all_settings = await Server.settings.list()
   live all_clients = await Server.clients.list()
+  live open = await Server.releases.open()
   live today = await Server.calendar.today()
   live latest = await Server.history.page(:everything, "")
 
   <title>"Overview"</title>
   <header><h1>"Overview"</h1></header>
-  if @all_settings.is_empty() and @all_clients.is_empty() {
+  if @all_settings.is_empty() and @all_clients.is_empty() and @open.is_empty() {
     <FirstSteps me={@me}/>
     return
   }
@@ -34,6 +37,7 @@ view OverviewScreen() at "/" in Shell {
   </dl>
   <div class="overview">
     <div class="stack">
+      if not @open.is_empty() { <OpenReleases open={@open}/> }
       if @me.role is :manager {
         <OwnClients own={@all_clients.filter(client => client.may_change)}/>
       }

@@ -39,18 +39,7 @@ pub view PreviewPanel(setting_key: Text, proposal: Proposal, may_save: Bool, edi
   preview = @shown else return
 
   <div class="preview stack" class.out-of-date={@is_out_of_date}>
-    <dl class="stats">
-      for outcome in Outcome.all {
-        <div class="outcome-{outcome.name}">
-          <dt>{heading(outcome)}</dt>
-          <dd>"{preview.effects.count(effect => effect.outcome == outcome)}"</dd>
-        </div>
-      }
-    </dl>
-    for outcome in Outcome.all {
-      effects = preview.effects.filter(effect => effect.outcome == outcome)
-      if not effects.is_empty() { <Effects outcome={outcome} effects={effects}/> }
-    }
+    <Outcomes effects={preview.effects}/>
   </div>
   <form class="save-bar" on.submit={save(preview)}>
     if @is_out_of_date and @current is some(latest) {
@@ -96,6 +85,21 @@ table heading(outcome: Outcome) -> Str {
   :opted_out       => "Opted out"
   :held_by_package => "Held by a package"
   :unchanged       => "Have it already"
+}
+
+pub view Outcomes(effects: List<Effect>) {
+  <dl class="stats">
+    for outcome in Outcome.all {
+      <div class="outcome-{outcome.name}">
+        <dt>{heading(outcome)}</dt>
+        <dd>"{effects.count(effect => effect.outcome == outcome)}"</dd>
+      </div>
+    }
+  </dl>
+  for outcome in Outcome.all {
+    listed = effects.filter(effect => effect.outcome == outcome)
+    if not listed.is_empty() { <Effects outcome={outcome} effects={listed}/> }
+  }
 }
 
 view Effects(outcome: Outcome, effects: List<Effect>) {

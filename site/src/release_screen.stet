@@ -14,11 +14,12 @@ import ../../src/releases { ShownRelease }
 import ../../src/settings
 import ./layout { Shell }
 import ./release_forms { AddChangeDialog, EditReleaseDialog }
+import ./release_panel { ReleasePanel }
 import ./value_views { SettingLink, ValueText }
 
-view ReleaseScreen(id: Text) at "/releases/{id}" in Shell {
+view ReleaseScreen(id: Text, edit setting: Text = "", edit mine: Bool = false) at "/releases/{id}" in Shell {
   live me = await Server.account.me()
-  live release = await Server.releases.one(id)
+  live release = await Server.releases.one(id, @setting)
   live details = @release.details
   live may_change = @me.allowed.has(:change_settings)
 
@@ -40,6 +41,13 @@ view ReleaseScreen(id: Text) at "/releases/{id}" in Shell {
     </header>
     <Changes release={@release} may_change={@may_change}/>
   </section>
+  <ReleasePanel
+    release={@release}
+    preview={@release.preview}
+    me={@me}
+    setting={edit @setting}
+    mine={edit @mine}
+  />
 }
 
 view ReleaseButtons(release: ShownRelease) {

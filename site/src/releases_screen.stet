@@ -25,13 +25,39 @@ view ReleasesScreen() at "/releases" in Shell {
 }
 
 pub view OpenReleases(open: List<OpenRelease>) {
+  var only_own = false
+  live listed = open.filter(release => not @only_own or release.own != 0)
+
   <section class="stack open-releases">
-    <h2>"Open releases"</h2>
-    if open.is_empty() { <p class="muted">"None is open."</p> }
+    <div class="row">
+      <h2>"Open releases"</h2>
+      if open.any(release => release.own is not none) {
+        <label class="end">
+          <input type="checkbox" checked={edit @only_own}/> "Only those that reach my clients"
+        </label>
+      }
+    </div>
+    if open.is_empty() {
+      <p class="muted">"None is open."</p>
+    } else if @listed.is_empty() {
+      <p class="muted">"None would reach your clients."</p>
+    }
     <ul class="list">
-      for release in open {
+      for release in @listed {
         <li>
-          <div><a href="/releases/{release.id}">{release.name}</a></div>
+          <div>
+            <a href="/releases/{release.id}">{release.name}</a>
+            <small>
+              "It would reach {release.reached.with_noun("client", "clients")}"
+              match release.own {
+                none => "."
+                some(0) => ", none of yours."
+                some(own) => {
+                  ", " <a href="/releases/{release.id}?mine=true">"{own} of yours"</a> "."
+                }
+              }
+            </small>
+          </div>
           if release.planned_on is some(day) { <span class="badge">{locale.date(day)}</span> }
         </li>
       }
