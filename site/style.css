@@ -109,6 +109,7 @@ label[for] { margin-bottom: 0.375rem }
 
 /* The history */
 .history > li { align-items: start; flex-wrap: nowrap }
+.history .detail { font-size: 0.9em; overflow-wrap: anywhere }
 .history q { display: block; font-style: italic; overflow-wrap: anywhere }
 .history details {
   margin: 0;

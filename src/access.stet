@@ -51,7 +51,13 @@ pub fn release(db: State, id: Str) -> Release {
 
 pub fn release_to_change(db: State, user: User, id: Str) -> Release {
   permit(user, :change_settings)
-  release(db, id)
+  open_release(db, id)
+}
+
+pub fn open_release(db: State, id: Str) -> Release {
+  saved = release(db, id)
+  if saved.applied_in is not none { fail calls.invalid("That release has already been applied.") }
+  saved
 }
 
 pub fn client(db: State, id: Str) -> Client {

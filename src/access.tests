@@ -41,6 +41,7 @@ test "each route keeps users apart" with scenarios {
     :shared("/_calls/final_values/*"),
     :shared("/_calls/packages/*"),
     :shared("/_calls/releases/*"),
+    :shared("/_calls/rollouts/apply"),
 
     // An example would list every client, and so differ between the two set-ups. It has scenes.
     :untested("/_calls/used_keys/save"),
@@ -119,7 +120,7 @@ test "nor does one that saves a preview, or hands over or removes something" wit
 // What a role may use comes after `except`, so that a route that's added later is refused too.
 const only_for_developers = """
   /_calls/settings/* /_calls/packages/* /_calls/previews/* /_calls/setting_removals/*
-  /_calls/used_keys/* /_calls/releases/*
+  /_calls/used_keys/* /_calls/releases/* /_calls/rollouts/*
   except /_calls/settings/list /_calls/settings/one /_calls/packages/list /_calls/packages/one
   /_calls/previews/of /_calls/setting_removals/preview /_calls/used_keys/preview /_calls/releases/one
   /_calls/releases/open

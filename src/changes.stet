@@ -4,7 +4,9 @@ import ../share/values { Value }
 import ./history { Entry, Event }
 import ./names
 import ./proposals { PackageValue, Proposal }
-import ./register { Client, Named, Setting }
+import ./register { Client, Named, Release, Setting }
+import ./release_changes { Change }
+import ./release_previews
 import ./state { State }
 
 // Two who already look alike may keep their names.
@@ -22,15 +24,55 @@ pub fn leaves_settings_alone(before: State, after: State) -> Bool {
     and after.packages.all_changes(before.packages, (_, _, _) => false)
 }
 
+fn leaves_clients_alone(before: State, after: State) -> Bool {
+  after.clients.all_changes(before.clients, (_, _, _) => false)
+}
+
 pub fn leaves_releases_alone(before: State, after: State) -> Bool {
   after.releases.all_changes(before.releases, (_, _, _) => false)
 }
 
 pub fn only_drafts(before: State, after: State) -> Bool {
   leaves_releases_alone(before, after)
+    or applied_id(before, after) is not none
     or (leaves_settings_alone(before, after)
-      and after.clients.all_changes(before.clients, (_, _, _) => false)
+      and leaves_clients_alone(before, after)
       and after.history.size() == before.history.size())
+}
+
+// A release is marked as applied just when the history says that it was, and then all of its
+// changes are true.
+pub fn applies_releases_whole(before: State, after: State) -> Bool {
+  applied = applied_id(before, after)
+  is_recorded_if_marked = after.releases.all_changes(before.releases, (id, _, now) => {
+    now?.applied_in is none or applied == id
+  })
+
+  id = applied else return is_recorded_if_marked
+  (some(earlier), some(later)) = (before.releases.get(id), after.releases.get(id)) else return false
+  is_recorded_if_marked
+    and earlier.applied_in is none
+    and later == Release { ..earlier, revision: later.revision, applied_in: before.history.size() }
+    and earlier.changes.all(change => change.mark(after) is :already_true)
+    and leaves_clients_alone(before, after)
+}
+
+pub fn records_who_releases_reach(before: State, after: State) -> Bool {
+  event = new_entry(before, after)?.event else return true
+  rollout = event.rollout else return true
+  due = released(before, after)
+  rollout.reaches == release_previews.reaches(before, due)
+    and event.reached == release_previews.reached(before, due).map(setup => setup.named())
+}
+
+fn applied_id(before: State, after: State) -> Text? {
+  (try new_entry(before, after)?.event.rollout).release_id
+}
+
+// The pending changes of the release that's being applied, if one is.
+fn released(before: State, after: State) -> List<Change> {
+  id = applied_id(before, after) else return []
+  release_changes.pending(before, before.releases.get(id)?.changes else [])
 }
 
 pub fn raises_release_revisions(before: State, after: State) -> Bool {
@@ -89,13 +131,14 @@ pub fn signs_exceptions(before: State, after: State, user_id: Str) -> Bool {
 // The entry names each client and setting that was edited or removed, so it shows in their history.
 pub fn is_recorded(before: State, after: State, user_id: Str) -> Bool {
   entry = new_entry(before, after)
-    else return leaves_settings_alone(before, after)
-      and after.clients.all_changes(before.clients, (_, _, _) => false)
+    else return leaves_settings_alone(before, after) and leaves_clients_alone(before, after)
 
-  Event { key, client_id, .. } = entry.event
+  Event { key, client_id, rollout, .. } = entry.event
   after.history.all_new_values(before.history, added => added.author_id, id => id == user_id)
     and after.clients.all_changes(before.clients, (id, was, _) => was is none or client_id == id)
-    and after.settings.all_changes(before.settings, (id, was, _) => was is none or key == id)
+    and after.settings.all_changes(before.settings, (id, was, _) => {
+      was is none or key == id or (rollout is some(made) and made.reaches.any(it => it.key == id))
+    })
 }
 
 // The clients that are recorded come from the preview that the developer saw, so this also stops a
@@ -104,6 +147,7 @@ pub fn records_who_defaults_reach(before: State, after: State) -> Bool {
   after.settings.all_changes(before.settings, (key, was, now) => {
     (some(earlier), some(later)) = (was, now) else return true
     later.default == earlier.default
+      or released(before, after).has(Change { key, proposal: :default(later.default) })
       or records_reach(before, after, key, earlier, :default(later.default))
   })
 }
@@ -113,6 +157,14 @@ pub fn records_who_package_values_reach(before: State, after: State) -> Bool {
   after.packages.all_changes(before.packages, (package_id, was, now) => {
     (some(earlier), some(later)) = (was, now) else return true
     if later.values == earlier.values { return true }
+    if applied_id(before, after) is not none {
+      due = released(before, after)
+      return all_differences(earlier.values, later.values, key => {
+        value = later.values.get(key)
+        due.has(Change { key, proposal: :package(PackageValue { package_id, value }) })
+      })
+    }
+
     key = new_entry(before, after)?.event.key else return false
     if not differ_only_at(earlier.values, later.values, key) { return false }
     if not after.settings.has(key) { return true }
@@ -155,11 +207,10 @@ pub fn raises_revisions(before: State, after: State) -> Bool {
 
   for_settings and after.packages.all_changes(before.packages, (_, was, now) => {
     (some(earlier), some(later)) = (was, now) else return true
-    if later.values == earlier.values { return true }
-    key = new_entry(before, after)?.event.key else return false
-    if not differ_only_at(earlier.values, later.values, key) { return false }
-    revised = after.settings.get(key) else return true
-    before.settings.get(key) is some(setting) and revised.revision > setting.revision
+    all_differences(earlier.values, later.values, key => {
+      revised = after.settings.get(key) else return true
+      before.settings.get(key) is some(setting) and revised.revision > setting.revision
+    })
   })
 }
 
@@ -182,6 +233,12 @@ fn differ_only_at<V: Owned + Copy + Equal>(
 ) -> Bool {
   one.all((each, value) => each == key or other.get(each) == value)
     and other.all((each, _) => each == key or one.has(each))
+}
+
+// Tests each key that's in just one of them, or has another value in each.
+fn all_differences(one: Map<Text, Value>, other: Map<Text, Value>, rule: fn(Text) -> Bool) -> Bool {
+  one.all((key, value) => other.get(key) == value or rule(key))
+    and other.all((key, _) => one.has(key) or rule(key))
 }
 
 // One that was saved with spaces at its ends may stay.

@@ -15,6 +15,9 @@ import server/saved_state
 import ./people
 import ./previews
 import ./proposals
+import ./release_previews
+import ./releases
+import ./rollouts
 import ./routes
 import ./setting_removals
 import ./state { database }
@@ -22,9 +25,11 @@ import ./used_keys
 
 // No other route can work out a preview for itself, in place of one that somebody has seen.
 claim never uses proposals.Proposal.effects except [previews.of, previews.save, state.State.rules]
+claim never uses release_previews.reaches except [releases.one, rollouts.apply, state.State.rules]
 
 // Nor can one ask for a preview and save it. What was seen comes from the browser.
 claim never uses previews.save except [previews.add_routes]
+claim never uses rollouts.apply except [rollouts.add_routes]
 claim never uses setting_removals.save except [setting_removals.add_routes]
 claim never uses used_keys.save except [used_keys.add_routes]
 claim never uses calls.Seen.of

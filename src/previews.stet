@@ -187,7 +187,7 @@ fn summary(db: State, saved: Preview) -> Text {
   "changed {subject} from {quoted(saved.replaces)} to {quoted(saved.proposal.value())}"
 }
 
-fn quoted(value: Value?) -> Text {
+pub fn quoted(value: Value?) -> Text {
   if value is some(own) { "“{own.written()}”" } else { "the default" }
 }
 

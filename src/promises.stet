@@ -3,7 +3,9 @@
 import ../share/layers { Source }
 import ../share/values { Value }
 import ./final_values { FinalValue, Terms }
+import ./history { Event }
 import ./proposals { Effect, Proposal }
+import ./register { Release }
 import ./release_changes { Change }
 import ./release_previews { Reach }
 import ./state { State }
@@ -182,8 +184,12 @@ pub spec fn says_reached(db: State, number: Int, client_id: Text) -> Bool {
 // Whether the history has ever named this key. It names each setting that has been removed.
 pub spec fn was_used(db: State, key: Text) -> Bool {
   any number: Int {
-    db.history.row(number) is some(entry) and entry.event.key == key
+    db.history.row(number) is some(entry) and is_about_setting(entry.event, key)
   }
+}
+
+pub spec fn is_about_setting(event: Event, key: Text) -> Bool {
+  event.key == key or (event.rollout is some(rollout) and rollout.reaches.any(it => it.key == key))
 }
 
 // Whether each client whose value a change alters, takes away or brings back is named in the
@@ -280,4 +286,15 @@ pub spec fn is_true_reach(reach: Reach, db: State, changes: [Change]) -> Bool {
       and reach.opted_out_ids.has(id)
         == (is_concerned_by(db, changes, id, key) and has_exception(db, id, key))
   }
+}
+
+pub spec fn lists_as_reached(reaches: [Reach], client_id: Text, key: Text) -> Bool {
+  reaches.any(reach => reach.key == key and reach.shifts.any(it => it.client_ids.has(client_id)))
+}
+
+// Whether a release is open, each of its changes can be made, and one of them isn't true yet.
+pub spec fn is_ready(db: State, release: Release) -> Bool {
+  release.applied_in is none
+    and release.changes.all(change => is_possible(db, change))
+    and release.changes.any(change => is_real_change(db, change.key, change.proposal))
 }

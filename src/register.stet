@@ -87,6 +87,7 @@ pub data Release {
   planned_on: time.Date? = none,
   changes: List<Change> = [],
   revision: Int = 0,
+  applied_in: Int? = none,  // the number of its entry in the history
 }
   where changes.size <= max_changes
     and changes.all(one => changes.all(other => one == other or not one.overlaps(other)))

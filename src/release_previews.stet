@@ -105,6 +105,6 @@ fn layers_after(due: [Change], setup: Setup, key: Str, before: Layers) -> Layers
 }
 
 // With no package, it's the change to the default.
-fn change_to(due: [Change], key: Str, package_id: Text?) -> Proposal? {
+pub fn change_to(due: [Change], key: Str, package_id: Text?) -> Proposal? {
   due.first_where(change => change.key == key and change.package_id() == package_id)?.proposal
 }

@@ -24,7 +24,7 @@ pub data OpenRelease { key id: Text, name: Text, planned_on: time.Date?, reached
 
 // The earliest day comes first and the undated last, and then they go by name.
 export query open(user: User, db: State) -> List<OpenRelease> {
-  var listed = db.releases.all().to_list().map(((id, release)) => {
+  var listed = still_open(db).map(((id, release)) => {
     reached = release_previews.reached(db, pending(db, release.changes)).map(setup => setup.client)
     Release { name, planned_on, .. } = release
     OpenRelease { id, name, planned_on, reached: reached.size, own: access.count_own(user, reached) }
@@ -36,6 +36,10 @@ export query open(user: User, db: State) -> List<OpenRelease> {
   })
 
   listed
+}
+
+fn still_open(db: State) -> List<(Text, Release)> {
+  db.releases.all().to_list().filter(((_, release)) => release.applied_in is none)
 }
 
 // `effects` is the list for the setting `key`, which is none if nothing would change. `may_change`
@@ -113,7 +117,7 @@ export mutation update(
 }
 
 fn free_name(db: State, id: Str, typed: Str) -> Name {
-  others = db.releases.all().to_list().filter(((other_id, _)) => other_id != id)
+  others = still_open(db).filter(((other_id, _)) => other_id != id)
   names.unique(typed, others.map(((_, other)) => other.name), "release")
 }
 

@@ -16,6 +16,7 @@ import ./people
 import ./previews
 import ./releases
 import ./reset
+import ./rollouts
 import ./sample
 import ./setting_removals
 import ./settings
@@ -46,6 +47,7 @@ pub fn add(edit router: backend.Router) {
   previews.add_routes(edit router)
   releases.add_routes(edit router)
   reset.add_routes(edit router)
+  rollouts.add_routes(edit router)
   sample.add_routes(edit router)
   setting_removals.add_routes(edit router)
   settings.add_routes(edit router)

@@ -1,5 +1,5 @@
 // The register that the scenes about releases start from, and helpers for them.
-import calls { Edit, Seen }
+import calls { Edit, ExportCall, Seen }
 import json
 import server/scenarios { TestClient }
 import ../share/values { Range, Value }
@@ -7,12 +7,14 @@ import ./account { signed_in }
 import ./agency { add_setting, change, except }
 import ./build_file
 import ./clients
+import ./history { Subject }
 import ./main { play }
 import ./packages { PackageDetails }
 import ./people { invited }
 import ./proposals { PackageValue }
 import ./release_changes { Change, Mark }
 import ./releases { ReleaseDetails, ReleasePreview, ShownRelease }
+import ./rollouts
 import ./settings { Details }
 
 // The timeout is 15, and 30 in Pro. BLIK is Off, and On in Pro. Ola has Kino, Bistro (Start) and
@@ -125,4 +127,15 @@ pub fn Spring.edit_note(self, editor: TestClient, note: Str) {
 
 pub fn Spring.discard(self, sender: TestClient) {
   sender.send(Server.releases.discard(Seen.of(@shown().version)))
+}
+
+// The request that a preview which was made now would send.
+pub fn Spring.applying(self) -> ExportCall<()> {
+  Server.rollouts.apply(Seen.of(@preview().basis))
+}
+
+// The newest entry in a history, with its details.
+pub fn Spring.latest(self, subject: Subject) -> List<Text> {
+  entry = @ola.send(Server.history.page(subject, "")).entries[0]
+  [Text("{entry.author} {entry.event.summary}")] + entry.details
 }

@@ -81,6 +81,24 @@ pub State is saved_state.Stored {
     )
     proved require kept_drafts
 
+    kept_applied = tx.keeps_rule(
+      "a release that has been applied is never edited or discarded",
+      after.releases.all_old_rows(before.releases, release => release.applied_in is none),
+    )
+    proved require kept_applied
+
+    kept_whole = tx.keeps_rule(
+      "a release is applied once and whole, and changes no client's row",
+      changes.applies_releases_whole(before, after),
+    )
+    proved require kept_whole
+
+    kept_release_records = tx.keeps_rule(
+      "a release is recorded with exactly the clients that it reaches, and their values",
+      changes.records_who_releases_reach(before, after),
+    )
+    proved require kept_release_records
+
     kept_release_revisions = tx.keeps_rule(
       "a release's revision goes up with any change to it",
       changes.raises_release_revisions(before, after),

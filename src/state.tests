@@ -2,7 +2,11 @@
 // rule were weakened or removed.
 import ../share/values { Range, Value }
 import ./history { Event }
+import ./proposals { PackageValue }
 import ./register { Exception, Named }
+import ./release_changes { Change }
+import ./release_previews
+import ./rollouts { Rollout }
 
 const bakery: Named = Named { id: "bakery", name: "Bakery" }
 const cafe: Named = Named { id: "cafe", name: "Cafe" }
@@ -152,6 +156,83 @@ test "a release's revision goes up with any change to it" {
     event: none,
     before: before,
   ) == if revision == 0 { rule } else { "" }
+}
+
+// Spring would make the timeout 20 by default, and have Pro follow that.
+fn with_spring(applied_in: Int? = none) -> State {
+  var sample = sample_state()
+  planned = [
+    Change { key: "timeout", proposal: :default(:number(20)) },
+    Change { key: "timeout", proposal: :package(PackageValue { package_id: "pro", value: none }) },
+  ]
+
+  sample.releases.put("spring", Release { ..spring, changes: planned, applied_in })
+  sample
+}
+
+// Applies Spring as it should be, and then makes a slip.
+fn broken_by_release(slip: fn(edit State, edit Event)) -> Text {
+  before = with_spring()
+  reaches = release_previews.reaches(before, before.releases.get("spring")?.changes else [])
+  broken_rule("ada", :admin, db => {
+    db.settings.put("timeout", minutes(20, revision: 1))
+    vary(edit db, none)
+    _ = db.releases.update("spring", it => { (it.revision, it.applied_in) = (1, some(1)) })
+    rollout = Rollout { release_id: "spring", changes: [], reaches }
+    var event = Event { summary: "applied it", reached: [cafe, deli], rollout }
+    slip(edit db, edit event)
+    db.history.put(1, Entry { at: Moment.epoch(), author_id: "ada", event })
+  }, before: before)
+}
+
+test "a release that has been applied is never edited or discarded" {
+  is_edit = each(true, false)
+  broken = broken_rule(
+    "ada",
+    :admin,
+    db => {
+      if is_edit {
+        db.releases.put("spring", Release { ..spring, revision: 1 })
+      } else {
+        db.releases.remove("spring")
+      }
+    },
+    event: none,
+    before: with_spring(applied_in: 0),
+  )
+
+  expect broken == "a release that has been applied is never edited or discarded"
+}
+
+test "a release is applied once and whole, and changes no client's row" {
+  rule = "a release is applied once and whole, and changes no client's row"
+  expect broken_by_release((_, _) => {}) == ""
+  expect broken_by_release((db, _) => vary(edit db, 30)) == rule
+  expect broken_by_release((db, _) => db.settings.put("timeout", minutes(15, revision: 1))) == rule
+  expect broken_by_release((db, _) => drop_exception(edit db, "timeout")) == rule
+  expect broken_by_release((db, _) => {
+    _ = db.releases.update("spring", it => { it.applied_in = none })
+  }) == rule
+
+  marked = Release { ..spring, applied_in: 0 }
+  expect broken_rule("ada", :admin, db => db.releases.put("spring", marked), event: none) == rule
+}
+
+test "a release is recorded with exactly the clients that it reaches, and their values" {
+  rule = "a release is recorded with exactly the clients that it reaches, and their values"
+  expect broken_by_release((_, event) => { event.reached = [cafe] }) == rule
+  expect broken_by_release((_, event) => {
+    if edit event.rollout is some(rollout) { rollout.reaches[0].shifts[0].before = :number(30) }
+  }) == rule
+}
+
+test "a release's record covers only its own changes, and it raises its settings' revisions" {
+  expect broken_by_release((db, _) => db.settings.put("retries", minutes(4, revision: 1)))
+    == "a new default is recorded with exactly the clients that it reaches"
+  expect broken_by_release((db, _) => vary(edit db, 5, key: "limit"))
+    == "a package's new value is recorded with exactly the clients that it reaches"
+  expect broken_by_release((db, _) => db.settings.put("timeout", minutes(20)))
+    == "a setting's revision goes up with any change to it, or to a package's value for it"
 }
 
 test "a client is changed only by its account manager or an admin" {

@@ -150,7 +150,9 @@ def check_release(admin, package):
         admin.call("releases/add_change", id=release, change=change)
     admin.timed("releases/open")
     admin.timed("releases/drop_change", id=release, seen=changes[-1])
-    admin.timed("releases/discard", seen=admin.timed("releases/one", id=release)["version"])
+    admin.timed("rollouts/apply", seen=admin.timed("releases/one", id=release)["preview"]["basis"])
+    unused = admin.call("releases/add", details={"name": "Autumn"})
+    admin.timed("releases/discard", seen=admin.call("releases/one", id=unused)["version"])
 
 
 def check_none_was_missed(admin):

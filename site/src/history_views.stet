@@ -35,8 +35,16 @@ pub view Entries(entries: [ShownEntry]) {
       <li>
         <Avatar name={entry.author}/>
         <div>
-          <p><strong>{entry.author}</strong> " {entry.event.summary}"</p>
+          <p>
+            <strong>{entry.author}</strong> " "
+            if entry.release_id is some(id) {
+              <a href="/releases/{id}">{entry.event.summary}</a>
+            } else {
+              {entry.event.summary}
+            }
+          </p>
           if not entry.event.note.is_blank() { <q>{entry.event.note}</q> }
+          for at, line in entry.details key at { <p class="detail">"{line}"</p> }
           if entry.event.reached is some(reached) { <Reached clients={reached}/> }
         </div>
         <time class="muted" datetime="{entry.at}">{locale.date_time(entry.at)}</time>
