@@ -123,7 +123,7 @@ const only_for_developers = """
   /_calls/used_keys/* /_calls/releases/* /_calls/rollouts/*
   except /_calls/settings/list /_calls/settings/one /_calls/packages/list /_calls/packages/one
   /_calls/previews/of /_calls/setting_removals/preview /_calls/used_keys/preview /_calls/releases/one
-  /_calls/releases/open
+  /_calls/releases/open /_calls/releases/past
   """
 
 const only_for_managers = """

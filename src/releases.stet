@@ -1,16 +1,19 @@
-// Drafting a release, which is several changes that will be made together. A draft changes no
-// value, and isn't in the history.
+// Reading and drafting releases. A release is several changes that rollouts.stet will make
+// together. A draft changes no value, and isn't in the history.
 import calls { Edit, Seen }
+import fields { Fields }
 import time
 import extra/text_order
 import server/backend { Tx, User }
 import ./access
+import ./account
+import ./history { Entry }
 import ./names
 import ./promises
 import ./proposals { Effect }
-import ./register { Description, max_changes, Name, Release }
+import ./register { Description, max_changes, Name, Named, Release }
 import ./release_changes { Change, MarkedChange, pending }
-import ./release_previews { Basis, Version }
+import ./release_previews { Basis, Reach, Version }
 import ./state { State }
 
 pub data ReleaseDetails { name: Name, note: Description = "", planned_on: time.Date? = none }
@@ -27,7 +30,13 @@ export query open(user: User, db: State) -> List<OpenRelease> {
   var listed = still_open(db).map(((id, release)) => {
     reached = release_previews.reached(db, pending(db, release.changes)).map(setup => setup.client)
     Release { name, planned_on, .. } = release
-    OpenRelease { id, name, planned_on, reached: reached.size, own: access.count_own(user, reached) }
+    OpenRelease {
+      id,
+      name,
+      planned_on,
+      reached: reached.size,
+      own: access.count_own(user, reached),
+    }
   })
 
   text_order.sort_by(edit listed, release => release.name)
@@ -36,6 +45,17 @@ export query open(user: User, db: State) -> List<OpenRelease> {
   })
 
   listed
+}
+
+pub data PastRelease is Fields { key id: Text, name: Text, applied_at: Moment }
+
+// The latest comes first.
+export query past(_: User, db: State) -> List<PastRelease> {
+  numbered = db.releases.all().to_list().filter_map(((id, it)) => (try it.applied_in, id, it.name))
+  numbered.sorted_by(((number, _, _)) => -number).map(((number, id, name)) => {
+    applied_at = db.history.read(number, entry => entry.at) else panic("the history keeps it")
+    PastRelease { id, name, applied_at }
+  })
 }
 
 fn still_open(db: State) -> List<(Text, Release)> {
@@ -52,22 +72,36 @@ pub data ReleasePreview {
   may_change: List<Text>,
 }
 
+pub data Applied { at: Moment, author: Text, clients: List<Named>, reaches: List<Reach> }
+
+// It has a preview while it's open, and `applied` afterward.
 pub data ShownRelease {
   version: Version,
   details: ReleaseDetails,
   changes: List<MarkedChange>,
-  preview: ReleasePreview,
+  preview: ReleasePreview? = none,
+  applied: Applied? = none,
 }
 
-// One list can take 12.5 MB, so this has only that of `key`, or else the first.
+// One list can take 12.5 MB, so a preview has only that of `key`, or else the first.
 export query one(user: User, db: State, id: Text, key: Text = "") -> ShownRelease {
   release = access.release(db, id)
-  ShownRelease {
-    version: Version { id, revision: release.revision },
-    details: ReleaseDetails(release),
-    changes: release.changes.map(change => change.marked(db)),
-    preview: preview(db, user, id, release, key),
+  (version, details) = (Version { id, revision: release.revision }, ReleaseDetails(release))
+  number = release.applied_in else {
+    changes = release.changes.map(change => change.marked(db))
+    return ShownRelease { version, details, changes, preview: preview(db, user, id, release, key) }
   }
+
+  Entry { at, author_id, event } = db.history.get(number) else panic("the history keeps it")
+  (some(clients), some(rollout)) = (event.reached, event.rollout) else panic("it's a release's")
+  applied = Applied {
+    at,
+    author: account.name_of(db, author_id),
+    clients,
+    reaches: rollout.reaches,
+  }
+
+  ShownRelease { version, details, changes: rollout.changes, applied }
 }
 
 fn preview(db: State, user: User, id: Str, release: Release, wanted: Str) -> ReleasePreview {
@@ -90,7 +124,8 @@ fn preview(db: State, user: User, id: Str, release: Release, wanted: Str) -> Rel
     basis: release_previews.basis(db, id, release),
     reached: release_previews.reached(db, due).size,
     key: chosen.map(((key, _)) => key),
-    effects: chosen.map(((key, setting)) => release_previews.effects(db, due, key, setting)) else [],
+    effects: chosen.map(((key, setting)) => release_previews.effects(db, due, key, setting))
+      else [],
     may_change: changeable.map(((client_id, _)) => client_id),
   }
 }

@@ -1,7 +1,10 @@
+import calls { Edit, Seen }
 import test_tabs { css }
-import server/scenarios
+import server/scenarios { becomes_true, wait }
 import ../share/values { Value }
-import ./agency { removal_of, rows }
+import ./agency { except, removal_of, rows }
+import ./clients
+import ./register { Name }
 import ./releases
 import ./spring { add_package, draft, in_package, in_spring }
 
@@ -110,5 +113,84 @@ test "the overview counts a release's clients, and a manager can show only their
     expect tab.texts(css(".preview td a")) == ["Apteka", "Lis"]
     tab.click("Only my clients")
     expect tab.count(css(".preview td a")) == 5
+  })
+}
+
+test "an applied release leaves the overview, and still lists whom it reached" {
+  in_spring(spring => {
+    expect spring.ola.open_tab("/releases/{spring.id}").count(css(".save-bar button")) == 0
+    tab = spring.darek.open_tab("/releases/{spring.id}")
+    tab.set_network(each(:ok, :lost_reply(1)))
+    tab.click("Apply, and change 4 clients")
+    expect becomes_true(45s, () => tab.is_visible("Applied. It reached 4 clients."))
+    tab.click("Overview")
+    expect not tab.is_visible("Open releases")
+
+    spring.admin.send(
+      Server.clients.remove(Seen.of(spring.admin.send(Server.clients.one(spring.kino))))
+    )
+    spring.darek.send(removal_of(spring.darek, "blik"))
+    tab.visit("/clients/{spring.zoo}?part=changes")
+    expect tab.texts(css(".history p"))[2..4]
+      == ["Timeout went from “30” to “45”.", "Ola added the client Zoo"]
+    tab.click("applied the release Spring")
+    expect tab.has_text(css("hgroup p"), "Applied by Darek on Mar 1, 2027")
+    expect rows(tab, ".changes")[2] == "BLIK blik | The default | Off → On"
+    expect rows(tab, ".reached") == [
+      "Apteka | BLIK: Off → On",
+      "Bistro | Timeout: 15 → 45",
+      "Kino | BLIK: Off → On Timeout: 15 → 45",
+      "Zoo | Timeout: 30 → 45",
+    ]
+    expect tab.count(css("main > header button, .changes input, .changes td button, .save-bar"))
+      == 0
+
+    tab.click("Releases")
+    expect tab.is_visible("None is open.") and tab.texts(css(".past-releases td a")) == ["Spring"]
+  })
+}
+
+test "a spoiled preview is refused and shows the current list, which can then be applied" {
+  is_overtaken = each(false, true)
+  in_spring(spring => {
+    tab = spring.darek.open_tab("/releases/{spring.id}?setting=timeout")
+    if is_overtaken {
+      tab.set_network(:late_request(3s))
+      tab.click("Apply, and change 4 clients")
+    }
+
+    except(spring.ola, spring.kino, "timeout", "15", reason: "Contract")
+    wait(15s)
+    tab.set_network(:ok)
+    if not is_overtaken { tab.click("Apply, and change 4 clients") }
+    expect tab.count(css(".save-bar [role=alert]")) == 1 and spring.values()[2] == "30 On"
+    expect rows(tab, ".outcome-opted_out")[1] == "Kino | 15 | Ola | Contract"
+
+    wait(1s)
+    tab.click("Apply, and change 4 clients")
+    expect spring.values()[..3] == ["15 On", "45 Off", "45 On"]
+  })
+}
+
+test "a new name or reason, or looking at another list, doesn't stop Apply" {
+  in_spring(spring => {
+    tab = spring.darek.open_tab("/releases/{spring.id}")
+    _ = spring.ola.send(Server.clients.rename(spring.kino, Edit<Name>.of("Kino", "Film")))
+    except(spring.piotr, spring.lis, "timeout", "10", reason: "The law")
+    wait(5s)
+    tab.click("Timeout 3")
+    tab.click("Apply, and change 4 clients")
+    expect tab.is_visible("It reached 4 clients")
+  })
+}
+
+test "a release that can't be applied says why" {
+  in_spring(spring => {
+    spring.narrow_timeout(30)
+    tab = spring.darek.open_tab("/releases/{spring.id}")
+    expect tab.is_visible("It can't be applied while it has a change that can't be made.")
+    expect tab.is_disabled("Apply, and change 3 clients")
+    tab.visit("/releases/{draft(spring.darek, "Summer", [])}")
+    expect tab.is_visible("It can't be applied, since there's nothing for it to change.")
   })
 }

@@ -98,7 +98,7 @@ pub fn Spring.narrow_timeout(self, most: Int) {
 pub fn Spring.shown(self) -> ShownRelease { @piotr.send(Server.releases.one(@id)) }
 
 pub fn Spring.preview(self, key: Str = "") -> ReleasePreview {
-  @darek.send(Server.releases.one(@id, key)).preview
+  @darek.send(Server.releases.one(@id, key)).preview else panic("it has been applied")
 }
 
 pub fn Spring.lines(self, key: Str) -> List<Text> {
@@ -130,9 +130,7 @@ pub fn Spring.discard(self, sender: TestClient) {
 }
 
 // The request that a preview which was made now would send.
-pub fn Spring.applying(self) -> ExportCall<()> {
-  Server.rollouts.apply(Seen.of(@preview().basis))
-}
+pub fn Spring.applying(self) -> ExportCall<()> { Server.rollouts.apply(Seen.of(@preview().basis)) }
 
 // The newest entry in a history, with its details.
 pub fn Spring.latest(self, subject: Subject) -> List<Text> {

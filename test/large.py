@@ -151,6 +151,8 @@ def check_release(admin, package):
     admin.timed("releases/open")
     admin.timed("releases/drop_change", id=release, seen=changes[-1])
     admin.timed("rollouts/apply", seen=admin.timed("releases/one", id=release)["preview"]["basis"])
+    assert admin.timed("releases/one", id=release)["applied"]["clients"]
+    admin.timed("releases/past")
     unused = admin.call("releases/add", details={"name": "Autumn"})
     admin.timed("releases/discard", seen=admin.call("releases/one", id=unused)["version"])
 

@@ -89,7 +89,10 @@ view AddChangeForm(
   live needs_value = @package_id.is_empty() or not @follows_default
 
   fn proposal() -> Proposal {
-    if not @needs_value { return :package(PackageValue { package_id: @package_id, value: none }) }
+    if not @needs_value {
+      return :package(PackageValue { package_id: @package_id, value: none })
+    }
+
     value = @kind.parse(@typed.text()) else fail calls.invalid("Enter {@kind.description()}.")
     if @package_id.is_empty() { return :default(value) }
     :package(PackageValue { package_id: @package_id, value })
@@ -97,7 +100,10 @@ view AddChangeForm(
 
   <form
     on.submit={
-      await Server.releases.add_change(release_id, Change { key: setting.key, proposal: proposal() })
+      await Server.releases.add_change(release_id, Change {
+        key: setting.key,
+        proposal: proposal(),
+      })
       on.close()
     }
   >
@@ -113,7 +119,9 @@ view AddChangeForm(
     if not @package_id.is_empty() {
       <label><input type="checkbox" checked={edit @follows_default}/> "Follow the default"</label>
     }
-    if @needs_value { <ValueField label="New value" kind={@kind} typed={edit @typed}/> }
+    if @needs_value {
+      <ValueField label="New value" kind={@kind} typed={edit @typed}/>
+    }
     <p class="muted">"If the release already has a change to that, this takes its place."</p>
     <FormButtons save="Add change" on.cancel={on.close()}/>
   </form>

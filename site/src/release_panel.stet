@@ -1,8 +1,11 @@
-// Who a release would reach, one setting at a time.
+// Who a release would reach, one setting at a time, and the button that applies it.
+import calls
 import widgets/tabs
+import widgets/toasts
 import ../../src/account { Me }
 import ../../src/release_previews { Reach }
 import ../../src/releases { ReleasePreview, ShownRelease }
+import ../../src/rollouts
 import ./preview_panel { Outcomes }
 
 pub view ReleasePanel(
@@ -48,6 +51,39 @@ pub view ReleasePanel(
       <Outcomes key={key} effects={@listed}/>
     </tabs.Panel>
   </section>
+}
+
+// The lists follow the register. If that spoils the preview, the next press is refused.
+pub view ApplyBar(release: ShownRelease, preview: ReleasePreview, may_apply: Bool) {
+  live decision = calls.deciding_on(preview.basis)
+  live clients = preview.reached.with_noun("client", "clients")
+  live obstacle: Text? = if release.changes.any(it => it.mark.blocks) {
+    "It can't be applied while it has a change that can't be made."
+  } else if preview.key is none {
+    "It can't be applied, since there's nothing for it to change."
+  } else {
+    none
+  }
+
+  <form
+    class="save-bar"
+    on.submit={
+      done = "Applied. It reached {@clients}."
+      await Server.rollouts.apply(@decision.seen)
+      toasts.show(done, kind: :success)
+    }
+  >
+    if @obstacle is some(obstacle) {
+      <p class="alert warning">{obstacle}</p>
+    } else {
+      <p class="muted">"No value changes until a developer or an admin applies it."</p>
+    }
+    if may_apply {
+      <button class="primary" disabled={@obstacle is not none}>
+        "Apply, and change {@clients}"
+      </button>
+    }
+  </form>
 }
 
 pub fn title_of(release: ShownRelease, key: Str) -> Text {

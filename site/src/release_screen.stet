@@ -12,23 +12,32 @@ import ../../src/account
 import ../../src/release_changes { MarkedChange }
 import ../../src/releases { ShownRelease }
 import ../../src/settings
+import ./applied_release { ReachedClients }
 import ./layout { Shell }
 import ./release_forms { AddChangeDialog, EditReleaseDialog }
-import ./release_panel { ReleasePanel }
+import ./release_panel { ApplyBar, ReleasePanel }
 import ./value_views { SettingLink, ValueText }
 
-view ReleaseScreen(id: Text, edit setting: Text = "", edit mine: Bool = false) at "/releases/{id}" in Shell {
+view ReleaseScreen(
+  id: Text,
+  edit setting: Text = "",
+  edit mine: Bool = false,
+) at "/releases/{id}" in Shell {
   live me = await Server.account.me()
   live release = await Server.releases.one(id, @setting)
   live details = @release.details
-  live may_change = @me.allowed.has(:change_settings)
+  live may_change = @me.allowed.has(:change_settings) and @release.applied is none
 
   <title>"Release {@details.name}"</title>
   <header>
     <hgroup>
       <h1>"Release {@details.name}"</h1>
       <p>
-        if @details.planned_on is some(day) { "Planned for {locale.date(day)}. " }
+        if @release.applied is some(applied) {
+          "Applied by {applied.author} on {locale.date_time(applied.at)}. "
+        } else if @details.planned_on is some(day) {
+          "Planned for {locale.date(day)}. "
+        }
         {@details.note}
       </p>
     </hgroup>
@@ -41,13 +50,17 @@ view ReleaseScreen(id: Text, edit setting: Text = "", edit mine: Bool = false) a
     </header>
     <Changes release={@release} may_change={@may_change}/>
   </section>
-  <ReleasePanel
-    release={@release}
-    preview={@release.preview}
-    me={@me}
-    setting={edit @setting}
-    mine={edit @mine}
-  />
+  if @release.preview is some(preview) {
+    <ReleasePanel
+      release={@release}
+      preview={preview}
+      me={@me}
+      setting={edit @setting}
+      mine={edit @mine}
+    />
+    <ApplyBar release={@release} preview={preview} may_apply={@may_change}/>
+  }
+  if @release.applied is some(applied) { <ReachedClients release={@release} applied={applied}/> }
 }
 
 view ReleaseButtons(release: ShownRelease) {
@@ -66,15 +79,16 @@ view ReleaseButtons(release: ShownRelease) {
     <button class="ghost" on.click={await discard()}>"Discard"</button>
     <button on.click={@is_editing = true}>"Edit"</button>
   </div>
-  if @is_editing { <EditReleaseDialog release={release} on.close={@is_editing = false}/> }
+  if @is_editing {
+    <EditReleaseDialog release={release} on.close={@is_editing = false}/>
+  }
 }
 
 view ChangeAdder(release_id: Text) {
   var typed = ""
   var picked: Text? = none
   live listed = Server.settings.list()
-  live matches =
-    (@listed else []).filter(it => text_search.contains("{it.title} {it.key}", @typed))
+  live matches = (@listed else []).filter(it => text_search.contains("{it.title} {it.key}", @typed))
 
   <div class="end">
     <Combobox

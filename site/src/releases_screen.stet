@@ -1,13 +1,16 @@
 // Every release.
 import locale
+import extra/data_table { column }
 import ../../src/account
-import ../../src/releases { OpenRelease }
+import ../../src/releases { OpenRelease, PastRelease }
 import ./layout { Shell }
 import ./release_forms { NewReleaseDialog }
+import ./tables { Paging }
 
 view ReleasesScreen() at "/releases" in Shell {
   live me = await Server.account.me()
   live open = await Server.releases.open()
+  live past = await Server.releases.past()
   var is_adding = false
 
   <title>"Releases"</title>
@@ -21,6 +24,7 @@ view ReleasesScreen() at "/releases" in Shell {
     }
   </header>
   <OpenReleases open={@open}/>
+  if not @past.is_empty() { <PastReleases past={@past}/> }
   if @is_adding { <NewReleaseDialog on.close={@is_adding = false}/> }
 }
 
@@ -62,5 +66,24 @@ pub view OpenReleases(open: List<OpenRelease>) {
         </li>
       }
     </ul>
+  </section>
+}
+
+view PastReleases(past: List<PastRelease>) {
+  live columns = [column("name", "Release", cell_class: "wrap"), column("applied_at", "Applied")]
+  live table = data_table.table(past, release => release.id, @columns)
+
+  <section class="stack past-releases">
+    <h2>"Applied releases"</h2>
+    <data_table.Table table={@table} label="Applied releases">
+      view cell(release, field) {
+        if field == "name" {
+          <a class="row-link" href="/releases/{release.id}">{release.name}</a>
+        } else {
+          {locale.date_time(release.applied_at)}
+        }
+      }
+    </data_table.Table>
+    <Paging table={@table}/>
   </section>
 }
