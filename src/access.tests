@@ -9,6 +9,7 @@ import ./agency { add_setting, change, except, final_value, removal_of, reuse_of
 import ./clients
 import ./exceptions
 import ./main { play }
+import ./opt_outs { Tick, Ticked }
 import ./packages { PackageDetails }
 import ./people { invited }
 import ./proposals { PackageValue }
@@ -28,6 +29,8 @@ test "each route keeps users apart" with scenarios {
     :shared("/_calls/reset/*"),
     :shared_input("/_calls/clients/*", "package_id"),
     :shared_input("/_calls/exceptions/*", "key"),
+    :shared_input("/_calls/opt_outs/save", "release_id"),
+    :shared_input("/_calls/opt_outs/save", "key"),
     :shared("/_calls/moves/preview"),
     :shared("/_calls/history/page"),
     :shared("/_calls/matrix/page"),
@@ -127,7 +130,7 @@ const only_for_developers = """
   """
 
 const only_for_managers = """
-  /_calls/clients/* /_calls/exceptions/* /_calls/moves/*
+  /_calls/clients/* /_calls/exceptions/* /_calls/moves/* /_calls/opt_outs/*
   except /_calls/clients/list /_calls/clients/one /_calls/moves/preview
   """
 
@@ -162,7 +165,10 @@ fn add_rows(name: Str, manager: TestClient, developer: TestClient) {
   except(manager, client_id, kept, "{name} own", reason: "{name} asked")
   except(manager, client_id, removed, "#ffffff", reason: "{name} tried")
   manager.send(Server.exceptions.remove(Seen.of(final_value(manager, client_id, removed))))
-  _ = draft(developer, "{name} spring", [new_default(removed, :color(1))])
+  release_id = draft(developer, "{name} spring", [new_default(removed, :color(1))])
+  ticks = [Tick { client_id, value: :color(0) }]
+  manager.send(Server.opt_outs.save(Ticked { release_id, key: removed, ticks }, "{name} kept"))
+  manager.send(Server.exceptions.remove(Seen.of(final_value(manager, client_id, removed))))
 }
 
 // The search seldom makes these requests up, so it needs one of each that works. It replays them

@@ -7,6 +7,7 @@ import ./proposals { PackageValue, Proposal }
 import ./register { Client, Named, Release, Setting }
 import ./release_changes { Change }
 import ./release_previews
+import ./setups
 import ./state { State }
 
 // Two who already look alike may keep their names.
@@ -94,19 +95,26 @@ pub fn touches_only_own_clients(before: State, after: State, user_id: Str, role:
 }
 
 // An exception changes only on purpose: by itself, in a change that's recorded under its setting.
-// Removing a client is the only way to lose several.
+// Removing a client is the only way to lose several. One change may give several clients one, but
+// only with the value that each has already.
 pub fn lets_exceptions_survive(before: State, after: State) -> Bool {
   after.clients.all_changes(before.clients, (id, was, now) => {
     earlier = was else return true
     later = now else return leaves_settings_alone(before, after)
     if later.exceptions == earlier.exceptions { return true }
     entry = new_entry(before, after) else return false
-    entry.event.client_id == id
-      and entry.event.key is some(key)
+    entry.event.key is some(key)
+      and (entry.event.client_id == id or gains_own_value(before, id, earlier, later, key))
       and differ_only_at(earlier.exceptions, later.exceptions, key)
       and later == Client { ..earlier, exceptions: later.exceptions }
       and leaves_settings_alone(before, after)
   })
+}
+
+fn gains_own_value(db: State, id: Str, earlier: Client, later: Client, key: Str) -> Bool {
+  setting = db.settings.get(key) else return false
+  not earlier.exceptions.has(key)
+    and later.exceptions.get(key)?.value == setups.of(db, id, earlier).layers(key, setting).value()
 }
 
 pub fn moves_only_on_purpose(before: State, after: State) -> Bool {
@@ -129,13 +137,21 @@ pub fn signs_exceptions(before: State, after: State, user_id: Str) -> Bool {
 }
 
 // The entry names each client and setting that was edited or removed, so it shows in their history.
+// Any other client that gains an exception has an entry of its own.
 pub fn is_recorded(before: State, after: State, user_id: Str) -> Bool {
   entry = new_entry(before, after)
     else return leaves_settings_alone(before, after) and leaves_clients_alone(before, after)
 
   Event { key, client_id, rollout, .. } = entry.event
+  entries = after.history.all().from(before.history.size()).values()
   after.history.all_new_values(before.history, added => added.author_id, id => id == user_id)
-    and after.clients.all_changes(before.clients, (id, was, _) => was is none or client_id == id)
+    and after.clients.all_changes(before.clients, (id, was, now) => {
+      was is none
+        or client_id == id
+        or (now is not none
+          and was?.exceptions != now?.exceptions
+          and entries.any(it => it.event.client_id == id and it.event.key == key))
+    })
     and after.settings.all_changes(before.settings, (id, was, _) => {
       was is none or key == id or (rollout is some(made) and made.reaches.any(it => it.key == id))
     })

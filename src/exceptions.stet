@@ -1,5 +1,6 @@
 // Recording, changing and removing a client's exceptions.
 import calls { Edit, Seen }
+import time
 import server/backend { Tx, User }
 import ./access
 import ./calendar
@@ -28,7 +29,7 @@ export mutation save(
     promises.has_as_entered(db, client_id, key, entered)
   }
 
-  var client = access.client_to_change(db, user, client_id)
+  client = access.client_to_change(db, user, client_id)
   setting = access.setting(db, key)
   saved = client.exceptions.get(key).map(exception => Terms(exception))
   terms = change.over(saved) else fail calls.invalid("Enter a value and a reason.")
@@ -36,10 +37,8 @@ export mutation save(
   // Saving the form as it was mustn't put someone else's exception in this user's name.
   if terms == saved { return saved }
 
-  if terms.review_on != saved?.review_on
-      and terms.review_on is some(day)
-      and day < calendar.day_of(tx.now) {
-    fail calls.invalid("That day has passed. Choose today or later.", field: "change.review_on")
+  if terms.review_on != saved?.review_on {
+    check_review_day(terms.review_on, tx.now, "change.review_on")
   }
 
   exception = Exception {
@@ -50,11 +49,24 @@ export mutation save(
     saved_at: tx.now,
   }
 
+  put(edit db, tx, client_id, key, exception)
+  Terms(exception)
+}
+
+pub fn check_review_day(review_on: time.Date?, now: Moment, field: Str) {
+  if review_on is some(day) and day < calendar.day_of(now) {
+    fail calls.invalid("That day has passed. Choose today or later.", field: field)
+  }
+}
+
+// Saves an exception that has been checked, and records it.
+pub fn put(edit db: State, tx: Tx, client_id: Str, key: Str, exception: Exception) {
+  var client = access.client(db, client_id)
+  title = access.setting(db, key).title
   client.set_exception(key, exception)
   db.clients.put(client_id, client)
-  summary: Text = "set {setting.title} for {client.name} to “{exception.value.written()}”"
-  history.record(edit db, tx, Event { summary, note: terms.reason, key, client_id })
-  Terms(exception)
+  summary: Text = "set {title} for {client.name} to “{exception.value.written()}”"
+  history.record(edit db, tx, Event { summary, note: exception.reason, key, client_id })
 }
 
 // `seen` has the value that the client would fall back to, so that can't have changed unnoticed.

@@ -5,7 +5,7 @@ import ../share/values { Value }
 import ./final_values { FinalValue, Terms }
 import ./history { Event }
 import ./proposals { Effect, Proposal }
-import ./register { Release }
+import ./register { Exception, Release }
 import ./release_changes { Change }
 import ./release_previews { Reach }
 import ./state { State }
@@ -297,4 +297,19 @@ pub spec fn is_ready(db: State, release: Release) -> Bool {
   release.applied_in is none
     and release.changes.all(change => is_possible(db, change))
     and release.changes.any(change => is_real_change(db, change.key, change.proposal))
+}
+
+pub spec fn exception_of(db: State, client_id: Text, key: Text) -> Exception? {
+  (try db.clients.row(client_id)).exceptions.get(key)
+}
+
+// Whether every client has the final values that it had, and every exception that it had.
+pub spec fn keeps_values_and_exceptions(before: State, after: State) -> Bool {
+  every id: Text {
+    every key: Text {
+      value_for(after, id, key) == value_for(before, id, key)
+        and (exception_of(before, id, key) is none
+          or exception_of(after, id, key) == exception_of(before, id, key))
+    }
+  }
 }

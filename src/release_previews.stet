@@ -94,7 +94,7 @@ pub fn changed_settings(db: State, due: [Change]) -> List<(Text, Setting)> {
   db.settings.all().to_list().filter(((key, _)) => due.any(change => change.key == key))
 }
 
-fn layers_after(due: [Change], setup: Setup, key: Str, before: Layers) -> Layers {
+pub fn layers_after(due: [Change], setup: Setup, key: Str, before: Layers) -> Layers {
   var after = copy before
   if change_to(due, key, none) is some(:default(value)) { after.default = value }
   if change_to(due, key, setup.client.package_id) is some(:package(proposed)) {

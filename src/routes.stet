@@ -11,6 +11,7 @@ import ./final_values
 import ./history
 import ./matrix
 import ./moves
+import ./opt_outs
 import ./packages
 import ./people
 import ./previews
@@ -42,6 +43,7 @@ pub fn add(edit router: backend.Router) {
   history.add_routes(edit router)
   matrix.add_routes(edit router)
   moves.add_routes(edit router)
+  opt_outs.add_routes(edit router)
   packages.add_routes(edit router)
   people.add_routes(edit router)
   previews.add_routes(edit router)

@@ -300,6 +300,39 @@ test "only the exception that the history names can go" {
     == rule
 }
 
+// Gives the cafe and then a second client an exception, with an entry for each of `recorded`.
+fn broken_by_exceptions(second: Str, number: Int, recorded: [Text]) -> Text {
+  broken_rule("ada", :admin, db => {
+    for (id, kept) in [("cafe", 15), (second, number)] {
+      own = Exception {
+        value: :number(kept),
+        reason: "Asked",
+        author_id: "ada",
+        saved_at: Moment.epoch(),
+      }
+
+      _ = db.clients.update(id, client => client.set_exception("timeout", own))
+    }
+
+    for at, id in recorded {
+      db.history.put(1 + at, Entry {
+        at: Moment.epoch(),
+        author_id: "ada",
+        event: about(id, "timeout"),
+      })
+    }
+  })
+}
+
+test "several clients only gain an exception at once with the value that each has, and an entry" {
+  rule = "an exception survives any change to something else"
+  expect broken_by_exceptions("deli", 30, ["cafe", "deli"]) == ""
+  expect broken_by_exceptions("deli", 15, ["cafe", "deli"]) == rule
+  expect broken_by_exceptions("bakery", 45, ["cafe", "bakery"]) == rule
+  expect broken_by_exceptions("deli", 30, ["cafe"])
+    == "each change to the register is recorded, in the name of whoever made it"
+}
+
 test "a client keeps its package through any change to something else" {
   rule = "a client keeps its package through any change to something else"
   along_with = each("nothing", "rename", "hand-over", "new package")

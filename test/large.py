@@ -142,6 +142,11 @@ def call_the_rest(admin, client, package):
     admin.timed("packages/remove", seen=admin.timed("packages/one", id=unused))
 
 
+def ticks_for(preview):
+    reached = [row for row in preview["effects"] if row["outcome"] == "reached"]
+    return [{"client_id": row["client"]["id"], "value": row["before"]} for row in reached]
+
+
 def check_release(admin, package):
     release = admin.timed("releases/add", details={"name": "Spring"})
     admin.timed("releases/update", id=release, change={"was": {"name": "Spring"}, "now": {"name": "Summer"}})
@@ -150,6 +155,9 @@ def check_release(admin, package):
         admin.call("releases/add_change", id=release, change=change)
     admin.timed("releases/open")
     admin.timed("releases/drop_change", id=release, seen=changes[-1])
+    preview = admin.timed("releases/one", id=release, key=KEYS[1])["preview"]
+    ticks = ticks_for(preview)
+    admin.timed("opt_outs/save", ticked={"release_id": release, "key": KEYS[1], "ticks": ticks}, reason="Asked")
     admin.timed("rollouts/apply", seen=admin.timed("releases/one", id=release)["preview"]["basis"])
     assert admin.timed("releases/one", id=release)["applied"]["clients"]
     admin.timed("releases/past")
