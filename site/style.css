@@ -98,6 +98,7 @@ label[for] { margin-bottom: 0.375rem }
 .preview .stats > div:not(.outcome-reached) dd { color: var(--muted-foreground) }
 .preview section { gap: 0.5rem; padding: 0; border: 0 }
 .preview h2 { padding-inline-start: 0.6rem; border-inline-start: 4px solid var(--mark) }
+.ticked { max-height: 12rem; overflow-y: auto }
 .preview.out-of-date { opacity: 0.5 }
 .save-bar {
   position: sticky; bottom: 0; z-index: 2; display: flex; flex-flow: row wrap; align-items: center; gap: 0.75rem;

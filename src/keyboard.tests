@@ -1,11 +1,13 @@
 import test_tabs { css }
 import server/scenarios
 import ./agency { at_agency, change, except, pro_timeout }
+import ./spring { draft, new_default }
 
 test "no screen has a tooltip that the keyboard can't open" with scenarios, test_tabs {
   at_agency(team => {
     change(team.darek, "timeout", pro_timeout(team, 30))
     except(team.ola, team.bistro, "timeout", "5")
+    release_id = draft(team.darek, "Spring", [new_default("timeout", :number(20))])
     tab = team.admin.open_tab("/")
     screens: [Text] = [
       "/",
@@ -14,6 +16,8 @@ test "no screen has a tooltip that the keyboard can't open" with scenarios, test
       "/settings/timeout/default?to=20",
       "/packages",
       "/packages/{team.pro}",
+      "/releases",
+      "/releases/{release_id}",
       "/clients",
       "/clients/{team.bistro}",
       "/matrix",

@@ -2,7 +2,7 @@ import calls { Edit, Seen }
 import test_tabs { css }
 import server/scenarios { becomes_true, wait }
 import ../share/values { Value }
-import ./agency { except, removal_of, rows }
+import ./agency { except, final_value, move, removal_of, rows }
 import ./clients
 import ./register { Name }
 import ./releases
@@ -192,5 +192,60 @@ test "a release that can't be applied says why" {
     expect tab.is_disabled("Apply, and change 3 clients")
     tab.visit("/releases/{draft(spring.darek, "Summer", [])}")
     expect tab.is_visible("It can't be applied, since there's nothing for it to change.")
+  })
+}
+
+test "a manager ticks their own reached clients, and keeps today's value for them" {
+  in_spring(spring => {
+    expect spring.darek.open_tab("/releases/{spring.id}").count(css("td input")) == 0
+    expect spring.admin.open_tab("/releases/{spring.id}").count(css("td input")) == 2
+    tab = spring.ola.open_tab("/releases/{spring.id}")
+    expect tab.count(css("td input")) == 1 and tab.is_visible("Would change, but not yours")
+    tab.click("Tick all")
+
+    tab.click("Timeout 3")
+    expect tab.is_disabled("Keep today's value")
+    for label in ["Select Kino", "Select Zoo", "Keep today's value"] { tab.click(label) }
+    expect tab.texts(css(".ticked li")) == ["Kino 15", "Zoo 30"]
+    tab.type("Reason", "Contract")
+    tab.type("Review on", "2027-02-28")
+    tab.click("Save exceptions")
+    expect tab.is_visible("That day has passed. Choose today or later.")
+
+    tab.type("Review on", "2027-09-01")
+    tab.click("Save exceptions")
+    expect tab.is_visible("Today's value is kept for 2 clients.")
+    expect tab.texts(css(".outcome-opted_out td a")) == ["Apteka", "Kino", "Lis", "Zoo"]
+    expect tab.is_disabled("Keep today's value")
+    review_on = final_value(spring.ola, spring.zoo, "timeout").exception?.terms.review_on
+    expect review_on.map(day => "{day}") == "2027-09-01"
+
+    for label in ["Select Bistro", "Keep today's value"] { tab.click(label) }
+    expect tab.texts(css(".ticked li")) == ["Bistro 15"]
+  })
+}
+
+test "ticks that have fallen behind are refused and cleared" {
+  (is_moved, is_dialog_open) = (each(true, false), each(true, false))
+  in_spring(spring => {
+    tab = spring.ola.open_tab("/releases/{spring.id}?setting=timeout")
+    for label in ["Select Kino", "Select Bistro"] { tab.click(label) }
+    if is_dialog_open { tab.click("Keep today's value") }
+    if is_moved {
+      move(spring.admin, spring.bistro, spring.pro)
+    } else {
+      except(spring.admin, spring.bistro, "timeout", "5")
+    }
+
+    wait(5s)
+    if not is_dialog_open { tab.click("Keep today's value") }
+    tab.type("Reason", "Contract")
+    tab.click("Save exceptions")
+    why = if is_moved { "Bistro's value has changed" } else { "Bistro is no longer reached" }
+    expect tab.is_visible("Nothing was saved, since {why}.")
+    expect final_value(spring.ola, spring.kino, "timeout").exception is none
+
+    tab.click("Cancel")
+    expect tab.is_disabled("Keep today's value")
   })
 }

@@ -3,9 +3,11 @@ import calls
 import widgets/tabs
 import widgets/toasts
 import ../../src/account { Me }
+import ../../src/proposals { Effect }
 import ../../src/release_previews { Reach }
 import ../../src/releases { ReleasePreview, ShownRelease }
 import ../../src/rollouts
+import ./keep_dialog { KeepDialog }
 import ./preview_panel { Outcomes }
 
 pub view ReleasePanel(
@@ -15,6 +17,9 @@ pub view ReleasePanel(
   edit setting: Text,
   edit mine: Bool,
 ) {
+  // The setting's key is kept too, since its list may go while the dialog is open.
+  var keeping: (Text, List<Effect>)? = none
+  var round = 0  // A new one starts with no ticks.
   live is_manager = me.role is :manager
   live changeable = Set.of(preview.may_change)
   live is_narrowed = @mine and @is_manager
@@ -22,6 +27,17 @@ pub view ReleasePanel(
 
   fn count(reach: Reach) -> Int {
     reach.shifts.sum(it => it.client_ids.count(id => not @is_narrowed or @changeable.has(id)))
+  }
+
+  if @keeping is some((kept_key, ticked)) {
+    <KeepDialog
+      release_id={release.version.id}
+      setting_key={kept_key}
+      title={title_of(release, kept_key)}
+      ticked={ticked}
+      on.answer={@round += 1}
+      on.close={@keeping = none}
+    />
   }
 
   key = preview.key else return
@@ -48,7 +64,12 @@ pub view ReleasePanel(
       }
     </tabs.Tabs>
     <tabs.Panel id="lists" class="preview stack">
-      <Outcomes key={key} effects={@listed}/>
+      <Outcomes
+        key={(key, @round)}
+        effects={@listed}
+        tickable={@changeable}
+        on.keep={@keeping = (key, value)}
+      />
     </tabs.Panel>
   </section>
 }
