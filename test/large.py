@@ -3,7 +3,7 @@
 # which have an exception with the longest value and reason. Its preview has to fit in a request.
 # They're all on a package that gives every other setting the longest value. Every export has to
 # work at that size, within a request's limits. slow/many_exceptions.sh raises EXCEPTIONS.
-# A second register then has the largest previews that there can be.
+# A second register then has the largest previews that there can be, and a third the largest release.
 import contextlib
 import http.client
 import json
@@ -11,6 +11,7 @@ import os
 import re
 import subprocess
 import tempfile
+import threading
 import time
 import uuid
 from pathlib import Path
@@ -176,12 +177,13 @@ def check_none_was_missed(admin):
     assert exports - left_out == admin.called, (exports - left_out) ^ admin.called
 
 
-# Adds clients until one is refused. Every text is as long as it can be, and is made of control
-# characters, which take the most room in JSON.
-def check_largest_previews(admin):
-    def longest(length, number=0):
-        return "".join(chr(1 + int(digit, 8)) for digit in f"{number:0{length}o}")
+# It's made of control characters, which take the most room in JSON.
+def longest(length, number=0):
+    return "".join(chr(1 + int(digit, 8)) for digit in f"{number:0{length}o}")
 
+
+# Adds clients until one is refused. Every text is as long as it can be.
+def check_largest_previews(admin):
     key = "k" * 60
     details = {"title": longest(80), "description": longest(500), "kind": "text"}
     new = {"key": key, "details": details, "default": longest(300)}
@@ -215,26 +217,110 @@ def check_largest_previews(admin):
     assert [len(entry["event"]["reached"]) for entry in entries[:2]] == [CLIENTS, CLIENTS]
 
 
+# The ticket's largest release: 20 of the longest defaults, for 1,500 clients with the longest names.
+# A manager has a third of them, and keeps one value for all of hers.
+def draft_largest_release(server):
+    admin = server.admin
+    admin.call("people/invite", name=longest(100), email="ola@example.com", role="manager")
+    manager = server.accept_invitation("ola@example.com")
+    for number in range(CLIENTS):
+        (admin if number % 3 else manager).call("clients/add", name=longest(80, number))
+
+    release = admin.call("releases/add", details={"name": longest(80), "note": longest(500)})
+    keys = [f"k{number:059}" for number in range(21)]
+    for key in keys:
+        details = {"title": longest(80), "kind": "text"}
+        admin.call("settings/add", new={"key": key, "details": details, "default": longest(300)})
+        change = {"key": key, "proposal": {"default": {"text": longest(300, 1)}}}
+        try:
+            admin.call("releases/add_change", id=release, change=change)
+            assert key != keys[20]
+        except Refused as refusal:
+            assert key == keys[20] and "at most 20 changes" in str(refusal), refusal
+
+    [notice] = manager.timed("releases/open")
+    assert (notice["reached"], notice["own"]) == (CLIENTS, 500)
+    preview = manager.timed("releases/one", id=release, key=keys[0])["preview"]
+    own = set(preview["may_change"])
+    ticks = [tick for tick in ticks_for(preview) if tick["client_id"] in own]
+    manager.timed("opt_outs/save", ticked={"release_id": release, "key": keys[0], "ticks": ticks}, reason=longest(500))
+    return release, keys
+
+
+# Kills the server later and later while it's applying, until the release has taken effect.
+def check_largest_release(server):
+    release, keys = draft_largest_release(server)
+    basis = server.admin.timed("releases/one", id=release)["preview"]["basis"]
+    for attempt in range(20):
+        killer = threading.Timer(0.02 * 1.6**attempt, server.process.kill)
+        killer.start()
+        with contextlib.suppress(OSError, http.client.HTTPException):
+            server.admin.timed("rollouts/apply", seen=basis)
+        killer.join()
+        server.restart()
+
+        applied = server.admin.call("releases/one", id=release).get("applied")
+        defaults = [setting["default"]["text"] for setting in server.admin.call("settings/list")]
+        assert defaults == [longest(300, 1 if applied else 0)] * 20 + [longest(300)]
+        if applied:
+            break
+
+    assert len(applied["clients"]) == CLIENTS
+    values = [row["written"] for row in server.admin.call("final_values/of_setting", key=keys[0])]
+    assert (values.count(longest(300)), values.count(longest(300, 1))) == (500, 1000)
+    first = {"client": applied["clients"][0]["id"]}  # It's one of the manager's.
+    for subject, details in [("everything", 20), ({"setting": keys[0]}, 1), (first, 19)]:
+        entries = server.admin.timed("history/page", subject=subject, cursor="")["entries"]
+        assert len(entries[0]["details"]) == details
+
+
+class Server:
+    def __init__(self, folder):
+        self.log = Path(folder) / "log"
+        settings = {"ADMIN_EMAIL": ADMIN["email"], "ADMIN_PASSWORD": ADMIN["password"], "SMTP": "log"}
+        mail = {"MAIL_FROM": "app@example.com", "SITE_URL": os.environ["URL"].rstrip("/")}
+        self.environment = {**os.environ, **settings, **mail, "DATA": f"{folder}/data"}
+        self.process = None
+
+    def restart(self):
+        self.stop()
+        with self.log.open("w") as log:
+            self.process = subprocess.Popen([os.environ["PROGRAM"]], env=self.environment, stderr=log)
+        self.admin = Browser()
+        self.admin.wait_for_server()
+        self.admin.call("account/sign_in", **ADMIN)
+
+    def stop(self):
+        if self.process:
+            self.process.terminate()
+            self.process.wait()
+
+    def accept_invitation(self, email):
+        for _ in range(300):
+            if link := re.search(r"/reset#([\w.-]+)", self.log.read_text()):
+                break
+            time.sleep(0.1)
+        browser = Browser()
+        browser.call("reset/set_password", code=link[1], password=ADMIN["password"])
+        browser.call("account/sign_in", email=email, password=ADMIN["password"])
+        return browser
+
+
 @contextlib.contextmanager
 def new_server():
-    settings = {"ADMIN_EMAIL": ADMIN["email"], "ADMIN_PASSWORD": ADMIN["password"], "SMTP": "log"}
-
     # Thousands of syncs to a real disk would hold up the scripts that run beside this one.
     in_memory = "/dev/shm" if os.access("/dev/shm", os.W_OK) else None
-    with tempfile.TemporaryDirectory(dir=in_memory) as data:
-        environment = {**os.environ, **settings, "DATA": f"{data}/data"}
-        server = subprocess.Popen([os.environ["PROGRAM"]], env=environment, stderr=subprocess.DEVNULL)
+    with tempfile.TemporaryDirectory(dir=in_memory) as folder:
+        server = Server(folder)
         try:
-            admin = Browser()
-            admin.wait_for_server()
-            admin.call("account/sign_in", **ADMIN)
-            yield admin
+            server.restart()
+            yield server
         finally:
-            server.terminate()
-            server.wait()
+            server.stop()
 
 
-with new_server() as admin:
+with new_server() as server:
+    admin = server.admin
     client, package = fill(admin)
     check(admin)
     check_overview(admin)
@@ -242,5 +328,8 @@ with new_server() as admin:
     call_the_rest(admin, client, package)
     check_none_was_missed(admin)
 
-with new_server() as admin:
-    check_largest_previews(admin)
+with new_server() as server:
+    check_largest_previews(server.admin)
+
+with new_server() as server:
+    check_largest_release(server)
