@@ -38,6 +38,9 @@ pub const store_options: saved_state.Options = saved_state.Options {
     // So that an admin who leaves can be removed by another.
     top_role: Role.admin.rank,
   },
+  // Keeping today's value writes each ticked client's whole row. With the longest exception to each
+  // of a release's 20 settings, 1,500 of them take about 100 MB.
+  max_change_bytes: 128 << 20,
 }
 
 pub State is saved_state.Stored {

@@ -274,6 +274,22 @@ def check_largest_release(server):
         assert len(entries[0]["details"]) == details
 
 
+# Every client keeps the longest value of all 20 settings, so the lists and the rows are largest.
+def check_keeping_everything(admin):
+    for number in range(CLIENTS):
+        admin.call("clients/add", name=longest(80, number))
+    release = admin.call("releases/add", details={"name": "Spring"})
+    for key in KEYS[:20]:
+        admin.call("settings/add", new={"key": key, "details": {"title": key, "kind": "text"}, "default": WIDEST * 300})
+        admin.call("releases/add_change", id=release, change={"key": key, "proposal": {"default": {"text": "new"}}})
+        ticks = ticks_for(admin.call("releases/one", id=release, key=key)["preview"])
+        admin.call("opt_outs/save", ticked={"release_id": release, "key": key, "ticks": ticks}, reason=WIDEST * 500)
+
+    preview = admin.timed("releases/one", id=release)["preview"]
+    assert preview["reached"] == 0
+    admin.timed("rollouts/apply", seen=preview["basis"])
+
+
 class Server:
     def __init__(self, folder):
         self.log = Path(folder) / "log"
@@ -333,3 +349,7 @@ with new_server() as server:
 
 with new_server() as server:
     check_largest_release(server)
+
+if EXCEPTIONS > 1:
+    with new_server() as server:
+        check_keeping_everything(server.admin)
