@@ -99,6 +99,35 @@ pub fn Model.preview(self, idea: Idea) -> List<Line> {
   })
 }
 
+// The changes of a release that can be made, and aren't true already.
+pub fn Model.left_to_make(self, ideas: [Idea]) -> List<Idea> {
+  ideas.filter(idea => @can_preview(idea) and @after(idea) != self)
+}
+
+pub fn Model.after_release(self, ideas: [Idea]) -> Model {
+  var later = copy self
+  for idea in @left_to_make(ideas) { later = later.after(idea) }
+  later
+}
+
+pub fn Model.preview_release(self, ideas: [Idea]) -> List<Line> {
+  (made, later) = (@left_to_make(ideas), @after_release(ideas))
+  has_default = made.any(idea => idea.package_id is none)
+  concerned =
+    @clients.filter(it => has_default or made.any(idea => idea.package_id == it.package_id))
+  concerned.map(client => {
+    ((before, _), (after, source)) = (@final_value(client), later.final_value(client))
+    outcome: Outcome = match source {
+      _ if before != after => :reached
+      :exception => :opted_out
+      :package if has_default => :held_by_package
+      else => :unchanged
+    }
+
+    Line { client, before, after, outcome }
+  })
+}
+
 pub fn Model.stakes(self) -> Stakes {
   clients = @clients.map(client => {
     has = if @setting is none { none } else { some(@final_value(client)) }

@@ -24,13 +24,13 @@ import ./settings { Details, NewSetting }
 import ./used_keys
 
 // Few of each, so that values often tie and steps often meet. The timeout starts at 15.
-type Minutes = Int where 14 <= it <= 16
-type Slot = Int where 0 <= it <= 3
+pub type Minutes = Int where 14 <= it <= 16
+pub type Slot = Int where 0 <= it <= 3
 
-const key = "timeout"
+pub const key = "timeout"
 const names: [Name] = ["Apteka", "ZOO", "Hotel", "hotel"]
 
-type SettingStep =
+pub type SettingStep =
   | preview(Slot?, Minutes?)
   | save
   | preview_and_save(Slot?, Minutes?)
@@ -41,7 +41,7 @@ type SettingStep =
   | add_package
   | remove_package(Slot)
 
-type ClientStep =
+pub type ClientStep =
   | except(Minutes)
   | drop_exception
   | move(Slot?)
@@ -49,16 +49,16 @@ type ClientStep =
   | hand_over(Person?)
   | remove
 
-type Step = setting(SettingStep) | client(Slot, ClientStep) | add_client(Slot, Slot?)
+pub type Step = setting(SettingStep) | client(Slot, ClientStep) | add_client(Slot, Slot?)
 
 // A preview on someone's screen, and what the model said when it was made.
-data OpenPreview { preview: Preview, idea: Idea, lines: List<Line>, saves: Int }
+pub data OpenPreview { preview: Preview, idea: Idea, lines: List<Line>, saves: Int }
 
 // The same for removing the setting, or for adding it again as `after`.
-data OpenTurnover { request: ExportCall<()>, after: ModelSetting?, list: Stakes, saves: Int }
+pub data OpenTurnover { request: ExportCall<()>, after: ModelSetting?, list: Stakes, saves: Int }
 
 // `package_ids` has the removed ones too.
-data Day {
+pub data Day {
   team: Agency,
   model: Model,
   package_ids: List<Text>,
@@ -71,18 +71,13 @@ test "the server agrees with a plain model" (steps: [(Person, Step); 40]) with s
   at_agency(team => {
     var day = Day(team)
     for (person, step) in steps {
-      match step {
-        :setting(inner) => day.work_on_setting(person, inner)
-        :client(slot, inner) => day.work_on_client(person, slot, inner)
-        :add_client(name, package) => day.add_client(person, names[name], day.package_id(package))
-      }
-
+      day.work(person, step)
       day.compare_reads()
     }
   })
 }
 
-fn Day.new(team: Agency) -> Day {
+pub fn Day.new(team: Agency) -> Day {
   var model = Model {
     setting: ModelSetting { default: 15, most: 120 },
     packages: Map(),
@@ -98,7 +93,15 @@ fn Day.new(team: Agency) -> Day {
   Day { team, model, package_ids: [team.pro] }
 }
 
-fn Day.desk(self, person: Person) -> TestClient {
+pub fn Day.work(edit self, person: Person, step: Step) {
+  match step {
+    :setting(inner) => @work_on_setting(person, inner)
+    :client(slot, inner) => @work_on_client(person, slot, inner)
+    :add_client(name, package) => @add_client(person, names[name], @package_id(package))
+  }
+}
+
+pub fn Day.desk(self, person: Person) -> TestClient {
   match person {
     :admin => @team.admin
     :darek => @team.darek
@@ -110,7 +113,7 @@ fn Day.desk(self, person: Person) -> TestClient {
 fn Day.package_id(self, slot: Slot?) -> Text? { @package_ids[(try slot) % @package_ids.size] }
 
 // Expects the requests to be accepted if they're proper, and otherwise refused with a reason.
-fn is_done(is_proper: Bool, requests: fn() fails CallError) -> Bool {
+pub fn is_done(is_proper: Bool, requests: fn() fails CallError) -> Bool {
   requests() catch refusal {
     expect not is_proper and refusal.kind is :invalid | :forbidden | :not_found
     return false
@@ -161,7 +164,7 @@ fn Day.work_on_setting(edit self, person: Person, step: SettingStep) {
 
 fn up_to(most: Minutes) -> Kind { :number(Range { least: 1, most }) }
 
-fn Day.preview(self, desk: TestClient, package: Slot?, minutes: Minutes?) -> OpenPreview? {
+pub fn Day.propose(self, package: Slot?, minutes: Minutes?) -> (Idea, Proposal) {
   value: Int? = if package is none { minutes else 15 } else { minutes }
   idea = Idea { package_id: @package_id(package), value }
   proposal: Proposal = if idea.package_id is some(package_id) {
@@ -170,6 +173,11 @@ fn Day.preview(self, desk: TestClient, package: Slot?, minutes: Minutes?) -> Ope
     :default(:number(minutes else 15))
   }
 
+  (idea, proposal)
+}
+
+fn Day.preview(self, desk: TestClient, package: Slot?, minutes: Minutes?) -> OpenPreview? {
+  (idea, proposal) = @propose(package, minutes)
   var shown: Preview? = none
   _ = is_done(@model.can_preview(idea), () => {
     shown = desk.send(Server.previews.of(key, proposal))
@@ -291,7 +299,7 @@ fn Day.work_on_client(edit self, person: Person, slot: Slot, step: ClientStep) {
   @model.clients[at] = client
 }
 
-fn Day.compare_reads(self) {
+pub fn Day.compare_reads(self) {
   reader = @team.piotr
   listed = reader.send(Server.settings.list()).first_where(setting => setting.key == key)
   expect listed?.default == @model.setting.map(setting => Value.number(setting.default))
