@@ -14,6 +14,8 @@ import ./packages { PackageDetails }
 import ./people { invited }
 import ./proposals { PackageValue }
 import ./register { Name }
+import ./releases
+import ./rollouts
 import ./sample
 import ./spring { draft, new_default }
 import ./settings { Details, NewSetting }
@@ -92,11 +94,13 @@ test "someone who isn't signed in learns nothing of the register" with scenarios
   )
 }
 
-// These have scenes instead. The sample needs an empty register, a password needs a mailed code,
-// and the other two send back a list of every client, which is different when it's replayed.
-const out_of_reach: [Str] = [
-  "POST /_calls/sample/load",
-  "POST /_calls/reset/set_password",
+// These have scenes instead. The sample needs an empty register, and a password needs a mailed
+// code.
+const out_of_reach: [Str] = ["POST /_calls/sample/load", "POST /_calls/reset/set_password"]
+
+// These send back a list of clients, and only succeed in the third search.
+const listing: [Str] = [
+  "POST /_calls/rollouts/apply",
   "POST /_calls/setting_removals/save",
   "POST /_calls/used_keys/save",
 ]
@@ -111,13 +115,38 @@ const rare: [Str] = [
 
 test "no request breaks a rule, or gets a 500" (seed: request_search.Seed) with scenarios {
   set_time_limit(10m)
-  request_search.run(play, seed, set_up_users, except: out_of_reach + rare)
+  request_search.run(play, seed, set_up_users, except: out_of_reach + listing + rare)
 }
 
 // A seed takes three times as long with this set-up, so it gets only a few.
 test "nor does one that saves a preview, or hands over or removes something" with scenarios {
   set_time_limit(10m)
-  request_search.run(play, each(0, 1, 2, 3, 4, 5), set_up_search, except: out_of_reach)
+  request_search.run(play, each(0, 1, 2, 3, 4, 5), set_up_search, except: out_of_reach + listing)
+}
+
+// The third search has too small a set-up for these, which the other two cover.
+const covered: [Str] = [
+  "POST /_calls/clients/hand_over",
+  "POST /_calls/clients/remove",
+  "POST /_calls/exceptions/remove",
+  "POST /_calls/exceptions/save",
+  "POST /_calls/moves/save",
+  "POST /_calls/opt_outs/save",
+  "POST /_calls/packages/remove",
+  "POST /_calls/packages/update",
+  "POST /_calls/people/invite",
+  "POST /_calls/people/set_disabled",
+  "POST /_calls/people/set_role",
+  "POST /_calls/people/withdraw",
+  "POST /_calls/previews/save",
+  "POST /_calls/releases/discard",
+  "POST /_calls/releases/drop_change",
+  "POST /_calls/releases/update",
+]
+
+test "nor does one that removes a setting, adds it again or applies a release" with scenarios {
+  set_time_limit(10m)
+  request_search.run(play, each(0, 1, 2), set_up_listing, except: out_of_reach + covered)
 }
 
 // What a role may use comes after `except`, so that a route that's added later is refused too.
@@ -162,10 +191,11 @@ fn add_rows(name: Str, manager: TestClient, developer: TestClient) {
   add_setting(developer, removed, name, :color, "#000000")
   package_id = developer.send(Server.packages.add(PackageDetails { name: "{name} plan" }))
   client_id = manager.send(Server.clients.add("{name} shop", package_id))
+  release_id = draft(developer, "{name} spring", [new_default(removed, :color(1))])
   except(manager, client_id, kept, "{name} own", reason: "{name} asked")
   except(manager, client_id, removed, "#ffffff", reason: "{name} tried")
   manager.send(Server.exceptions.remove(Seen.of(final_value(manager, client_id, removed))))
-  release_id = draft(developer, "{name} spring", [new_default(removed, :color(1))])
+
   ticks = [Tick { client_id, value: :color(0) }]
   manager.send(Server.opt_outs.save(Ticked { release_id, key: removed, ticks }, "{name} kept"))
   manager.send(Server.exceptions.remove(Seen.of(final_value(manager, client_id, removed))))
@@ -198,4 +228,22 @@ fn set_up_search(name: Str) -> Customer {
   admin.send(Server.people.set_disabled(late_id, true))
   admin.send(Server.people.withdraw(late_id))
   Customer { people: [manager], staff: [admin, developer] }
+}
+
+// A replay can follow new ids, but not a longer list or another revision. So each request here uses
+// a new key, and no client is added or removed after it.
+fn set_up_listing(name: Str) -> Customer {
+  (developer, manager) = (invited("dev-{name}", :developer).0, invited(name).0)
+  _ = manager.send(Server.clients.add("{name} shop", none))
+  (removed, released) = ("{name}.removed", "{name}.released")
+  add_setting(developer, removed, name, :switch, "On")
+  developer.send(removal_of(developer, removed))
+  developer.send(reuse_of(developer, removed, name, :switch, "On"))
+
+  add_setting(developer, released, name, :switch, "On")
+  id = draft(developer, "{name} spring", [new_default(released, :switch(false))])
+  preview = developer.send(Server.releases.one(id)).preview else panic("it's open")
+  developer.send(Server.rollouts.apply(Seen.of(preview.basis)))
+  _ = draft(developer, "{name} summer", [new_default(released, :switch(true))])
+  Customer { people: [developer, manager] }
 }
