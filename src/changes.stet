@@ -4,9 +4,10 @@ import ../share/values { Value }
 import ./history { Entry, Event }
 import ./names
 import ./proposals { PackageValue, Proposal }
-import ./register { Client, Named, Release, Setting }
+import ./register { Client, Named, Package, Release, Setting }
 import ./release_changes { Change }
 import ./release_previews
+import ./rollout_proofs { is_rollout }
 import ./setups
 import ./state { State }
 
@@ -44,6 +45,8 @@ pub fn only_drafts(before: State, after: State) -> Bool {
 // A release is marked as applied just when the history says that it was, and then all of its
 // changes are true.
 pub fn applies_releases_whole(before: State, after: State) -> Bool {
+  claim if is_rollout(before, after) { result }
+
   applied = applied_id(before, after)
   is_recorded_if_marked = after.releases.all_changes(before.releases, (id, _, now) => {
     now?.applied_in is none or applied == id
@@ -59,14 +62,16 @@ pub fn applies_releases_whole(before: State, after: State) -> Bool {
 }
 
 pub fn records_who_releases_reach(before: State, after: State) -> Bool {
-  event = new_entry(before, after)?.event else return true
-  rollout = event.rollout else return true
+  if applied_id(before, after) is none { return true }
+  event = new_entry(before, after)?.event else return false
+  rollout = event.rollout else return false
   due = released(before, after)
   rollout.reaches == release_previews.reaches(before, due)
     and event.reached == release_previews.reached(before, due).map(setup => setup.named())
 }
 
 fn applied_id(before: State, after: State) -> Text? {
+  if after.history.size() == before.history.size() { return none }
   (try new_entry(before, after)?.event.rollout).release_id
 }
 
@@ -143,23 +148,35 @@ pub fn is_recorded(before: State, after: State, user_id: Str) -> Bool {
     else return leaves_settings_alone(before, after) and leaves_clients_alone(before, after)
 
   Event { key, client_id, rollout, .. } = entry.event
-  entries = after.history.all().from(before.history.size()).values()
+  named = clients_named_since(after, before.history.size(), key)
   after.history.all_new_values(before.history, added => added.author_id, id => id == user_id)
     and after.clients.all_changes(before.clients, (id, was, now) => {
       was is none
         or client_id == id
-        or (now is not none
-          and was?.exceptions != now?.exceptions
-          and entries.any(it => it.event.client_id == id and it.event.key == key))
+        or (now is not none and was?.exceptions != now?.exceptions and named.has(id))
     })
     and after.settings.all_changes(before.settings, (id, was, _) => {
       was is none or key == id or (rollout is some(made) and made.reaches.any(it => it.key == id))
     })
 }
 
+// The clients that have an entry about this key, from this number on.
+fn clients_named_since(db: State, first: Int, key: Text?) -> List<Text> {
+  claim every number: Int {
+    if number >= first and db.history.row(number) is some(entry) and entry.event.key == key {
+      if entry.event.client_id is some(id) { result.has(id) }
+    }
+  }
+
+  entries = db.history.all().from(first).values()
+  entries.filter(it => it.event.key == key).filter_map(it => it.event.client_id)
+}
+
 // The clients that are recorded come from the preview that the developer saw, so this also stops a
 // default whose preview has the wrong ones.
 pub fn records_who_defaults_reach(before: State, after: State) -> Bool {
+  claim if is_rollout(before, after) { result }
+
   after.settings.all_changes(before.settings, (key, was, now) => {
     (some(earlier), some(later)) = (was, now) else return true
     later.default == earlier.default
@@ -168,25 +185,41 @@ pub fn records_who_defaults_reach(before: State, after: State) -> Bool {
   })
 }
 
-// A setting that's removed takes its packages' values with it, which has its own rule below.
 pub fn records_who_package_values_reach(before: State, after: State) -> Bool {
+  claim if is_rollout(before, after) { result }
+
+  if applied_id(before, after) is none { return records_one_package_value(before, after) }
+  due = released(before, after)
+  after.packages.all_changes(before.packages, (package_id, was, now) => {
+    (some(earlier), some(later)) = (was, now) else return true
+    differs_as_planned(package_id, earlier, later, due)
+  })
+}
+
+// A setting that's removed takes its packages' values with it, which has its own rule below.
+fn records_one_package_value(before: State, after: State) -> Bool {
   after.packages.all_changes(before.packages, (package_id, was, now) => {
     (some(earlier), some(later)) = (was, now) else return true
     if later.values == earlier.values { return true }
-    if applied_id(before, after) is not none {
-      due = released(before, after)
-      return all_differences(earlier.values, later.values, key => {
-        value = later.values.get(key)
-        due.has(Change { key, proposal: :package(PackageValue { package_id, value }) })
-      })
-    }
-
     key = new_entry(before, after)?.event.key else return false
     if not differ_only_at(earlier.values, later.values, key) { return false }
     if not after.settings.has(key) { return true }
     setting = before.settings.get(key) else return false
     proposed = PackageValue { package_id, value: later.values.get(key) }
     records_reach(before, after, key, setting, :package(proposed))
+  })
+}
+
+fn differs_as_planned(package_id: Str, earlier: Package, later: Package, due: [Change]) -> Bool {
+  claim result == every key: Text {
+    value = later.values.get(key)
+    earlier.values.get(key) == value
+      or due.has(Change { key, proposal: :package(PackageValue { package_id, value }) })
+  }
+
+  all_differences(earlier.values, later.values, key => {
+    value = later.values.get(key)
+    due.has(Change { key, proposal: :package(PackageValue { package_id, value }) })
   })
 }
 
@@ -211,6 +244,8 @@ pub fn records_who_loses_or_regains(before: State, after: State) -> Bool {
 // A preview carries its setting's revision, so this spoils it for good, even if the value is
 // changed back, or the setting is removed and added again.
 pub fn raises_revisions(before: State, after: State) -> Bool {
+  claim if is_rollout(before, after) { result }
+
   for_settings = after.settings.all_changes(before.settings, (key, was, now) => {
     later = now else return true
     earlier = was else {
@@ -247,6 +282,8 @@ fn differ_only_at<V: Owned + Copy + Equal>(
   other: Map<Text, V>,
   key: Str,
 ) -> Bool {
+  claim result == every each: Text { each == key or one.get(each) == other.get(each) }
+
   one.all((each, value) => each == key or other.get(each) == value)
     and other.all((each, _) => each == key or one.has(each))
 }
@@ -259,6 +296,8 @@ fn all_differences(one: Map<Text, Value>, other: Map<Text, Value>, rule: fn(Text
 
 // One that was saved with spaces at its ends may stay.
 pub fn gives_only_trimmed_values(before: State, after: State) -> Bool {
+  claim if is_rollout(before, after) { result }
+
   defaults_are =
     after.settings.all_new_values(before.settings, it => it.default, it => it.is_trimmed())
   defaults_are and after.packages.all_changes(before.packages, (_, was, now) => {
@@ -270,6 +309,8 @@ pub fn gives_only_trimmed_values(before: State, after: State) -> Bool {
 }
 
 pub fn keeps_values_allowed(before: State, after: State) -> Bool {
+  claim if is_rollout(before, after) { result }
+
   packages_fit = after.packages.all_changes(before.packages, (_, was, now) => {
     later = now else return true
     later.values.all((key, value) => {

@@ -4,6 +4,7 @@ import time
 import server/backend { Tx, User }
 import ../share/values { Value }
 import ./access
+import ./changes
 import ./exceptions
 import ./promises { has_exception, value_for, value_with }
 import ./register { Exception, Reason }
@@ -54,10 +55,45 @@ export mutation save(
     }
   }
 
+  // The proof of that rule in state.stet rests on this.
+  claim if succeeds { changes.is_recorded(old db, db, (old tx).user_id) }
+
   if ticked.ticks.is_empty() { fail calls.invalid("Tick at least one client.") }
   due = pending(db, access.open_release(db, ticked.release_id).changes)
   exceptions.check_review_day(review_on, tx.now, "review_on")
-  for tick in ticked.ticks {
+  for done, tick in ticked.ticks {
+    invariant every id: Text {
+      if ticked.ticks[..done].any(it => it.client_id == id) {
+        has_gained(old db, db, id, ticked.key)
+      } else {
+        identical(db.clients.row(id), (old db).clients.row(id))
+      }
+    }
+
+    invariant every earlier in ticked.ticks[..done] {
+      is_proper(old db, due, ticked.key, earlier)
+        and promises.exception_of(db, earlier.client_id, ticked.key) == Exception {
+          value: earlier.value,
+          reason,
+          review_on,
+          author_id: user.id,
+          saved_at: tx.now,
+        }
+    }
+
+    invariant db.history.size() == (old db).history.size() + done
+    invariant every at in 0..done {
+      db.history.row((old db).history.size() + at) is some(entry)
+        and entry.event.client_id == ticked.ticks[at].client_id
+        and entry.event.key == ticked.key
+        and entry.event.rollout is none
+    }
+
+    invariant every number: Int {
+      identical(db.history.row(number), (old db).history.row(number))
+        or db.history.row(number)?.author_id == tx.user_id
+    }
+
     check_tick(db, user, due, ticked.key, tick)
     exception = Exception {
       value: tick.value,
@@ -72,13 +108,35 @@ export mutation save(
 }
 
 fn check_tick(db: State, user: User, due: [Change], key: Str, tick: Tick) {
+  claim if succeeds { is_proper(db, due, key, tick) }
+
   setup = setups.of(db, tick.client_id, access.client_to_change(db, user, tick.client_id))
-  before = setup.layers(key, access.setting(db, key))
-  if before.value() == release_previews.layers_after(due, setup, key, before).value() {
+  setting = access.setting(db, key)
+  if not release_previews.is_reached(db, due, setup, key, setting) {
     fail calls.invalid("Nothing was saved, since {setup.client.name} is no longer reached.")
   }
 
-  if before.value() != tick.value {
+  if setup.layers(key, setting).value() != tick.value {
     fail calls.invalid("Nothing was saved, since {setup.client.name}'s value has changed.")
   }
+
+  if not setting.kind.allows(tick.value) { panic("every saved value is allowed") }
+}
+
+spec fn is_proper(db: State, due: [Change], key: Text, tick: Tick) -> Bool {
+  value_for(db, tick.client_id, key) == tick.value
+    and value_with(db, due, tick.client_id, key) != tick.value
+    and not has_exception(db, tick.client_id, key)
+    and promises.is_allowed(db, key, tick.value)
+}
+
+// Whether a client has this exception, and is otherwise as it was.
+spec fn has_gained(before: State, after: State, id: Text, key: Text) -> Bool {
+  (some(earlier), some(later)) = (before.clients.row(id), after.clients.row(id)) else return false
+  later.exceptions.has(key)
+    and (later.name, later.manager_id, later.package_id)
+      == (earlier.name, earlier.manager_id, earlier.package_id)
+    and every other: Text {
+      other == key or later.exceptions.get(other) == earlier.exceptions.get(other)
+    }
 }

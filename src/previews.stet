@@ -92,6 +92,14 @@ export mutation save(
   access.permit(user, :change_settings)
   carry_out(edit db, seen.value)
   reached = proposals.reached(seen.value.effects)
+
+  // The rules in state.stet work out the same list for themselves.
+  spec key = seen.value.key
+  prove (old db).settings.row(key) is some(setting)
+    and if proposals.reached(seen.value.proposal.effects(old db, key, setting)) returns listed {
+      listed == reached
+    }
+
   history.record(edit db, tx, Event {
     summary: summary(db, seen.value),
     note,

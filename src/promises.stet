@@ -5,7 +5,7 @@ import ../share/values { Value }
 import ./final_values { FinalValue, Terms }
 import ./history { Event }
 import ./proposals { Effect, Proposal }
-import ./register { Exception, Release }
+import ./register { Exception }
 import ./release_changes { Change }
 import ./release_previews { Reach }
 import ./state { State }
@@ -208,20 +208,26 @@ pub spec fn changes_no_value_silently(before: State, after: State) -> Bool {
   }
 }
 
+pub spec fn default_change(changes: [Change], key: Text) -> Change? {
+  changes.first_where(it => it.key == key and it.proposal is :default(_))
+}
+
+pub spec fn package_change(changes: [Change], id: Text, key: Text) -> Change? {
+  changes.first_where(it => {
+    it.key == key and it.proposal is :package(proposed) and proposed.package_id == id
+  })
+}
+
 // What a setting's default would be once these changes were all made.
 pub spec fn default_with(db: State, changes: [Change], key: Text) -> Value? {
-  planned = changes.first_where(it => it.key == key and it.proposal is :default(_))
+  planned = default_change(changes, key)
   if planned is some(change) { change.proposal.value() } else { db.settings.row(key)?.default }
 }
 
 // The same for a package's value.
 pub spec fn package_value_with(db: State, changes: [Change], id: Text, key: Text) -> Value? {
-  planned = changes.first_where(it => is_for_package(it, id, key))
+  planned = package_change(changes, id, key)
   if planned is some(change) { change.proposal.value() } else { package_value(db, id, key) }
-}
-
-spec fn is_for_package(change: Change, id: Text, key: Text) -> Bool {
-  change.key == key and change.proposal is :package(proposed) and proposed.package_id == id
 }
 
 // The same for a client's final value.
@@ -236,14 +242,16 @@ pub spec fn value_with(db: State, changes: [Change], client_id: Text, key: Text)
   default_with(db, changes, key)
 }
 
-spec fn has_new_default(changes: [Change], key: Text) -> Bool {
-  changes.any(it => it.key == key and it.proposal is :default(_))
+pub spec fn is_reached_by(db: State, changes: [Change], client_id: Text) -> Bool {
+  any key: Text {
+    value_with(db, changes, client_id, key) != value_for(db, client_id, key)
+  }
 }
 
 pub spec fn is_concerned_by(db: State, changes: [Change], client_id: Text, key: Text) -> Bool {
   client = db.clients.row(client_id) else return false
-  has_new_default(changes, key)
-    or (client.package_id is some(id) and changes.any(it => is_for_package(it, id, key)))
+  default_change(changes, key) is not none
+    or (client.package_id is some(id) and package_change(changes, id, key) is not none)
 }
 
 pub spec fn ids_concerned_by(db: State, changes: [Change], key: Text) -> [Text] {
@@ -261,7 +269,8 @@ pub spec fn is_foretold_truly(effect: Effect, db: State, changes: [Change], key:
     and (effect.outcome is :reached) == (effect.before != effect.after)
     and (effect.outcome is :opted_out) == has_exception(db, id, key)
     and (effect.outcome is :reached | :opted_out
-      or (effect.outcome is :held_by_package) == (has_new_default(changes, key) and is_packaged))
+      or (effect.outcome is :held_by_package)
+        == (default_change(changes, key) is not none and is_packaged))
 }
 
 // Whether there's one for each setting that would change, and each is true.
@@ -292,11 +301,10 @@ pub spec fn lists_as_reached(reaches: [Reach], client_id: Text, key: Text) -> Bo
   reaches.any(reach => reach.key == key and reach.shifts.any(it => it.client_ids.has(client_id)))
 }
 
-// Whether a release is open, each of its changes can be made, and one of them isn't true yet.
-pub spec fn is_ready(db: State, release: Release) -> Bool {
-  release.applied_in is none
-    and release.changes.all(change => is_possible(db, change))
-    and release.changes.any(change => is_real_change(db, change.key, change.proposal))
+// Whether each of a release's changes can be made, and one of them isn't true yet.
+pub spec fn are_ready(db: State, changes: [Change]) -> Bool {
+  changes.all(change => is_possible(db, change))
+    and changes.any(change => is_real_change(db, change.key, change.proposal))
 }
 
 pub spec fn exception_of(db: State, client_id: Text, key: Text) -> Exception? {
@@ -311,5 +319,11 @@ pub spec fn keeps_values_and_exceptions(before: State, after: State) -> Bool {
         and (exception_of(before, id, key) is none
           or exception_of(after, id, key) == exception_of(before, id, key))
     }
+  }
+}
+
+pub spec fn has_same_packages(db: State, was: State) -> Bool {
+  every id: Text {
+    (db.packages.row(id) is none) == (was.packages.row(id) is none)
   }
 }

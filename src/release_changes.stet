@@ -29,6 +29,9 @@ pub fn Change.mark(self, db: State) -> Mark {
   claim (result is :pending) == promises.is_real_change(db, @key, @proposal)
   claim (result is :pending | :already_true) == promises.is_possible(db, self)
   claim if result is :already_true { promises.is_in_force(db, self) }
+  claim if promises.is_possible(db, self) and promises.is_in_force(db, self) {
+    result is :already_true
+  }
 
   setting = db.settings.get(@key) else return :no_setting
   if @package_id() is some(id) and not db.packages.has(id) { return :no_package }

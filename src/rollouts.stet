@@ -9,6 +9,7 @@ import ./promises { default_with, package_value, package_value_with, value_for, 
 import ./register { Release, Setting }
 import ./release_changes { Change, MarkedChange, pending }
 import ./release_previews { Basis, Reach }
+import ./rollout_proofs
 import ./state { State }
 
 // `changes` are as they stood just before, and `reaches` has each setting that changed.
@@ -26,7 +27,10 @@ export mutation apply(user: User, edit db: State, edit tx: Tx, seen: Seen<Basis>
   claim if (old db).releases.row(release_id) is some(release)
       and release_previews.basis(old db, release_id, release) returns current
       and current == seen.value {
-    succeeds == (user.role >= Role.developer.rank and promises.is_ready(old db, release))
+    succeeds
+      == (user.role >= Role.developer.rank
+        and release.applied_in is none
+        and promises.are_ready(old db, release.changes))
   }
 
   // Each client on the preview gets the value that it showed, and no other value changes.
@@ -61,6 +65,10 @@ export mutation apply(user: User, edit db: State, edit tx: Tx, seen: Seen<Basis>
     }
   }
 
+  // The proofs of the rules in state.stet rest on these.
+  claim if succeeds { promises.changes_no_value_silently(old db, db) }
+  claim if succeeds { rollout_proofs.is_rollout(old db, db) }
+
   release = access.release_to_change(db, user, seen.value.version.id)
   current = release_previews.basis(db, seen.value.version.id, release)
   seen.check_unchanged(
@@ -68,38 +76,131 @@ export mutation apply(user: User, edit db: State, edit tx: Tx, seen: Seen<Basis>
     message: "Nothing was saved, since the preview had gone out of date. Look at it again.",
   )
 
-  changes = release.changes.map(change => change.marked(db))
-  if changes.any(change => change.mark.blocks) {
+  check_ready(db, release.changes)
+  event = event_for(db, release, current)
+  carry_out(edit db, release.changes)
+  applied = Release { ..release, revision: release.revision + 1, applied_in: db.history.size() }
+  db.releases.put(current.version.id, applied)
+  history.record(edit db, tx, event)
+}
+
+fn check_ready(db: State, changes: [Change]) {
+  claim succeeds == promises.are_ready(db, changes)
+
+  if changes.any(change => change.mark(db).blocks) {
     fail calls.invalid("This release has a change that can't be made.")
   }
 
-  due = pending(db, release.changes)
-  if due.is_empty() {
+  if not changes.any(change => change.mark(db) is :pending) {
     fail calls.invalid("This release has nothing left to change.")
   }
-
-  reached = release_previews.reached(db, due).map(setup => setup.named())
-  carry_out(edit db, due)
-  applied = Release { ..release, revision: release.revision + 1, applied_in: db.history.size() }
-  db.releases.put(current.version.id, applied)
-  history.record(edit db, tx, Event {
-    summary: "applied the release {release.name}",
-    note: release.note,
-    reached,
-    rollout: Rollout { release_id: current.version.id, changes, reaches: current.reaches },
-  })
 }
 
-fn carry_out(edit db: State, due: [Change]) {
-  for (key, setting) in release_previews.changed_settings(db, due) {
+fn event_for(db: State, release: Release, basis: Basis) -> Event {
+  claim result.reached is some(reached) and every id: Text {
+    reached.any(client => client.id == id)
+      == promises.is_reached_by(db, pending(db, release.changes), id)
+  }
+
+  changes = release.changes.map(change => change.marked(db))
+  Event {
+    summary: "applied the release {release.name}",
+    note: release.note,
+    reached: release_previews.reached(db, pending(db, release.changes)).map(it => it.named()),
+    rollout: Rollout { release_id: basis.version.id, changes, reaches: basis.reaches },
+  }
+}
+
+fn carry_out(edit db: State, changes: [Change]) {
+  proved require promises.are_ready(db, changes)
+  proved require changes.all(one => changes.all(other => one == other or not one.overlaps(other)))
+  claim every id: Text {
+    every key: Text {
+      value_for(db, id, key) == value_with(old db, pending(old db, changes), id, key)
+    }
+  }
+
+  // Every change is then true, and no other default or package value is different.
+  claim every change in changes {
+    promises.is_possible(db, change) and promises.is_in_force(db, change)
+  }
+
+  claim rollout_proofs.has_only_planned(old db, db, pending(old db, changes))
+
+  due = pending(db, changes)
+  prove every change in changes {
+    found = match change.proposal {
+      :default(_) => promises.default_change(due, change.key)
+      :package(proposed) => promises.package_change(due, proposed.package_id, change.key)
+    }
+
+    found == change or (found is none and promises.is_in_force(db, change))
+  }
+
+  change_settings(edit db, due)
+  change_packages(edit db, due)
+}
+
+// Each setting's revision goes up once, however many of the changes are to it.
+fn change_settings(edit db: State, due: [Change]) {
+  claim every key: Text {
+    if due.any(change => change.key == key) {
+      is_revised(old db, db, due, key)
+    } else {
+      identical(db.settings.row(key), (old db).settings.row(key))
+    }
+  }
+
+  changed = release_previews.changed_settings(db, due)
+  for done, (key, setting) in changed {
+    invariant every other: Text {
+      if changed[..done].any(it => it.0 == other) {
+        is_revised(old db, db, due, other)
+      } else {
+        identical(db.settings.row(other), (old db).settings.row(other))
+      }
+    }
+
     planned = release_previews.change_to(due, key, none)
     default = if planned is some(:default(value)) { value } else { setting.default }
     db.settings.put(key, Setting { ..setting, default, revision: setting.revision + 1 })
   }
+}
 
-  for change in due {
-    :package(proposed) = change.proposal else continue
-    _ = db.packages.update(proposed.package_id, package => package.vary(change.key, proposed.value))
+spec fn is_revised(before: State, after: State, due: [Change], key: Text) -> Bool {
+  earlier = before.settings.row(key) else return after.settings.row(key) is none
+  after.settings.row(key) is some(later)
+    and later.default == default_with(before, due, key)
+    and later.kind == earlier.kind
+    and later.revision == earlier.revision + 1
+}
+
+fn change_packages(edit db: State, due: [Change]) {
+  claim promises.has_same_packages(db, old db)
+  claim every id: Text {
+    every key: Text {
+      db.packages.row(id) is none
+        or package_value(db, id, key) == package_value_with(old db, due, id, key)
+    }
+  }
+
+  for done, change in due {
+    invariant promises.has_same_packages(db, old db)
+    invariant every id: Text {
+      every key: Text {
+        db.packages.row(id) is none
+          or package_value(db, id, key)
+            == if due[..done].any(it => it.key == key and it.package_id() == id) {
+              package_value_with(old db, due, id, key)
+            } else {
+              package_value(old db, id, key)
+            }
+      }
+    }
+
+    id = change.package_id() else continue
+    value = release_previews.change_to(due, change.key, id)?.value()
+    _ = db.packages.update(id, package => package.vary(change.key, value))
   }
 }
 

@@ -7,7 +7,9 @@ import ../share/roles { Role }
 import ../share/values { Value }
 import ./access
 import ./history { Event }
-import ./promises { has_exception, package_value, says_reached, source_for, value_for }
+import ./promises {
+  has_exception, has_same_packages, package_value, says_reached, source_for, value_for,
+}
 import ./register { Named, Setting }
 import ./setups { Setup }
 import ./state { State }
@@ -143,11 +145,5 @@ spec fn has_same_package_values_but(db: State, was: State, key: Str) -> Bool {
     every other: Text {
       other == key or package_value(db, id, other) == package_value(was, id, other)
     }
-  }
-}
-
-spec fn has_same_packages(db: State, was: State) -> Bool {
-  every id: Text {
-    (db.packages.row(id) is none) == (was.packages.row(id) is none)
   }
 }
