@@ -98,7 +98,6 @@ label[for] { margin-bottom: 0.375rem }
 .preview .stats > div:not(.outcome-reached) dd { color: var(--muted-foreground) }
 .preview section { gap: 0.5rem; padding: 0; border: 0 }
 .preview h2 { padding-inline-start: 0.6rem; border-inline-start: 4px solid var(--mark) }
-.ticked { max-height: 12rem; overflow-y: auto }
 .preview.out-of-date { opacity: 0.5 }
 .save-bar {
   position: sticky; bottom: 0; z-index: 2; display: flex; flex-flow: row wrap; align-items: center; gap: 0.75rem;
@@ -107,6 +106,16 @@ label[for] { margin-bottom: 0.375rem }
 /* On a phone, the bar sits above the navigation. */
 @media (width < 48rem) { .save-bar { bottom: 3.5rem } }
 .save-bar > :first-child:not(button) { flex: 1 1 18rem }
+
+/* Releases */
+.release { overflow-wrap: anywhere }
+.release-tabs { flex-wrap: wrap; row-gap: 0 }
+.ticked { max-height: 12rem; overflow-y: auto }
+/* A ticked row's tint is wider than the page's text. */
+.apply-bar { margin-inline: -0.75rem; padding-inline: 0.75rem }
+/* At the end, a toast would cover it. */
+.apply-bar > button { order: -1 }
+.apply-bar > p { margin: 0 }
 
 /* The history */
 .history > li { align-items: start; flex-wrap: nowrap }

@@ -35,7 +35,7 @@ pub view KeepDialog(
     await on.close()
   }
 
-  <FormDialog title="Keep today's {title} for {@clients}" on.close={on.close()}>
+  <FormDialog title="{title}: keep today's value for {@clients}" on.close={on.close()}>
     <p class="muted">"Each gets an exception, which stays whatever becomes of the release."</p>
     <ul class="list ticked" tabindex="0" aria-label="Ticked clients">
       for effect in ticked key effect.client.id {

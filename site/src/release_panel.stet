@@ -51,6 +51,7 @@ pub view ReleasePanel(
     </header>
     <tabs.Tabs
       id="lists"
+      class="release-tabs"
       aria-label="Settings"
       items={preview.basis.reaches.map(reach => reach.key)}
       selected={key}
@@ -87,7 +88,7 @@ pub view ApplyBar(release: ShownRelease, preview: ReleasePreview, may_apply: Boo
   }
 
   <form
-    class="save-bar"
+    class="save-bar apply-bar"
     on.submit={
       done = "Applied. It reached {@clients}."
       await Server.rollouts.apply(@decision.seen)

@@ -30,7 +30,7 @@ view ReleaseScreen(
 
   <title>"Release {@details.name}"</title>
   <header>
-    <hgroup>
+    <hgroup class="release">
       <h1>"Release {@details.name}"</h1>
       <p>
         if @release.applied is some(applied) {
