@@ -43,13 +43,13 @@ pub fn only_drafts(before: State, after: State) -> Bool {
 }
 
 // A release is marked as applied just when the history says that it was, and then all of its
-// changes are true.
+// changes are true. No other release changes along with it.
 pub fn applies_releases_whole(before: State, after: State) -> Bool {
   claim if is_rollout(before, after) { result }
 
   applied = applied_id(before, after)
   is_recorded_if_marked = after.releases.all_changes(before.releases, (id, _, now) => {
-    now?.applied_in is none or applied == id
+    if applied is none { now?.applied_in is none } else { applied == id }
   })
 
   id = applied else return is_recorded_if_marked

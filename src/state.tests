@@ -214,6 +214,8 @@ test "a release is applied once and whole, and changes no client's row" {
     _ = db.releases.update("spring", it => { it.applied_in = none })
   }) == rule
 
+  expect broken_by_release((db, _) => db.releases.put("summer", spring)) == rule
+
   marked = Release { ..spring, applied_in: 0 }
   expect broken_rule("ada", :admin, db => db.releases.put("spring", marked), event: none) == rule
 }
