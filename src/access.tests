@@ -100,6 +100,7 @@ const out_of_reach: [Str] = ["POST /_calls/sample/load", "POST /_calls/reset/set
 
 // These send back a list of clients, and only succeed in the third search.
 const listing: [Str] = [
+  "POST /_calls/packages/remove",
   "POST /_calls/rollouts/apply",
   "POST /_calls/setting_removals/save",
   "POST /_calls/used_keys/save",
@@ -108,7 +109,6 @@ const listing: [Str] = [
 // The first search gives these no example, so they only succeed in the second.
 const rare: [Str] = [
   "POST /_calls/clients/hand_over",
-  "POST /_calls/packages/remove",
   "POST /_calls/people/withdraw",
   "POST /_calls/previews/save",
 ]
@@ -132,7 +132,6 @@ const covered: [Str] = [
   "POST /_calls/exceptions/save",
   "POST /_calls/moves/save",
   "POST /_calls/opt_outs/save",
-  "POST /_calls/packages/remove",
   "POST /_calls/packages/update",
   "POST /_calls/people/invite",
   "POST /_calls/people/set_disabled",
@@ -239,6 +238,9 @@ fn set_up_listing(name: Str) -> Customer {
   add_setting(developer, removed, name, :switch, "On")
   developer.send(removal_of(developer, removed))
   developer.send(reuse_of(developer, removed, name, :switch, "On"))
+
+  package_id = developer.send(Server.packages.add(PackageDetails { name: "{name} trial" }))
+  developer.send(Server.packages.remove(Seen.of(developer.send(Server.packages.one(package_id)))))
 
   add_setting(developer, released, name, :switch, "On")
   id = draft(developer, "{name} spring", [new_default(released, :switch(false))])
