@@ -3,7 +3,7 @@
 ## Open questions for the owner
 The brief and the tickets leave these open. Each says what the app does today.
 
-- **Does "can show only those" mean a manager's clients, or the releases that reach them?** She can do both. The overview can leave out the releases that reach none of her clients, and a release's lists can leave out everyone else's.
+- **Should an exception that equals the default be a leftover too?** The ticket says "an override", which covers exceptions. But rules 2 and 4 say that such an exception survives, and that a developer can't change a client. So only packages' values are leftovers, and exceptions stay even when an admin clears. A default that most clients repeat by exception stays on the overview until their managers remove those.
 
 ## Rules that must always hold
 
@@ -12,6 +12,7 @@ The brief and the tickets leave these open. Each says what the app does today.
 |-|-|-|-|
 | See every setting, package, client, exception, release and change | yes | yes | yes |
 | Change settings, defaults and packages | no | yes | yes |
+| Clear a setting's leftovers | no | yes | yes |
 | Draft, edit, discard and apply a release | no | yes | yes |
 | Keep today's value for a client that a release would reach | their own | no | any |
 | Add a client, and change its name, package and exceptions | their own | no | any |
@@ -22,7 +23,7 @@ Nobody joins without an invitation, and someone who isn't signed in sees nothing
 
 ### Values
 1. A client's exception beats its package, which beats the default.
-2. An exception survives even when it equals the default. Changing a default, a package, or a client's package, name or manager never changes or removes one.
+2. An exception survives even when it equals the default. Changing a default, a package, or a client's package, name or manager never changes or removes one, and nor does clearing leftovers.
 3. Every exception has a reason, and is in the name of whoever last saved it.
 4. Account managers can change only their own clients.
 5. Every value is one that its setting allows, and nothing refers to a setting or a package that's gone. A release's changes aren't values yet, so they may break this, and it then can't be applied.
@@ -40,8 +41,12 @@ Nobody joins without an invitation, and someone who isn't signed in sees nothing
 13. A release is applied once, and is then never edited or discarded.
 14. Keeping today's value changes no client's final value, and never replaces an exception.
 
+### Leftovers
+15. Clearing leftovers changes no client's final value.
+16. It clears exactly what its list showed, or nothing at all. Nothing is cleared until someone confirms that list.
+
 ## Other rules that a user would notice
-- A single change's preview is out of date once its list would read differently, or someone has edited that key's setting, saved a default or a package's value for it (by a release too), removed it or added it. Work on other settings doesn't spoil it.
+- A single change's preview is out of date once its list would read differently, or someone has edited that key's setting, saved a default or a package's value for it (by a release too), cleared its leftovers, removed it or added it. Work on other settings doesn't spoil it.
 - A package's value or an exception overrides the default even when it equals it. "Most clients" is more than half of them all.
 - The history leaves out invitations, roles, disabled accounts and drafts of releases.
 - The screens are in English, and "today" is the day in Warsaw.
@@ -68,8 +73,15 @@ Nobody joins without an invitation, and someone who isn't signed in sees nothing
 - An open release blocks nothing. While a change's setting or package is gone, or its value isn't allowed, the change is marked with why and left out of the preview, and the release can't be applied.
 - A change that's already true is marked so and skipped: it lists no clients, and applying leaves it out of the history. A release with nothing left to change can't be applied.
 - Its preview compares today with all of the changes made, and shows one setting's list at a time. A client whose final value ends up the same isn't reached. It's held by a package if the default changes and its package would then decide.
-- Only these spoil that preview: the release is edited; a setting that any of its changes names is edited, given a default or a package's value, removed or added; or there's a difference in who is reached, with which values, or in who has opted out. The lists follow the register, and if the preview has been spoiled, applying is refused until the person presses again.
+- Only these spoil that preview: the release is edited; a setting that any of its changes names is edited, given a default or a package's value, cleared of leftovers, removed or added; or there's a difference in who is reached, with which values, or in who has opted out. The lists follow the register, and if the preview has been spoiled, applying is refused until the person presses again.
 - Discarding a release, or dropping a change, is refused in the same way if someone has just edited it.
 - The overview lists the open releases by planned day, with the undated last, and then by name. Each counts the clients that it would reach, once each, and for a manager those that are hers.
+- A manager can leave out the releases that reach none of her clients, and everyone else's clients from a release's lists.
 - Keeping today's value takes ticked clients from one setting's list, one reason and an optional review date. Each gets an ordinary exception with its own value, and its own entry in the history. Nobody gets one if any ticked client isn't the person's to change, is no longer reached, or no longer has the value that was shown. The exceptions stay, whatever becomes of the release.
 - Applying makes one entry in the history, with the release's name and note. It's filed under each setting that changed and each client that was reached, and there says only what changed for that setting or client. The release then shows its changes and whom it reached, under the names that they had.
+
+### Leftovers
+- A leftover is a package's value that equals its setting's default of today, even if no client is on that package. "Clear leftovers" is only on the screen of a setting that has one, and the server refuses to clear none.
+- The list has those packages by name, and counts the clients that would then follow the default. That leaves out any with an exception to the setting.
+- Only these spoil the list: its packages, their names or its count would now be different; or the setting is edited, given a default or a package's value, cleared, removed or added. The list follows the register, and if it has been spoiled, confirming is refused until the person presses again.
+- Clearing makes one entry in the setting's history, which names the value and the packages. It reaches nobody, so it's in no client's history.
