@@ -41,6 +41,7 @@ test "each route keeps users apart" with scenarios {
     :shared("/_calls/setting_removals/*"),
     :shared("/_calls/used_keys/preview"),
     :shared("/_calls/previews/*"),
+    :shared("/_calls/leftovers/*"),
     :shared("/_calls/clients/list"),
     :shared("/_calls/clients/one"),
     :shared("/_calls/final_values/*"),

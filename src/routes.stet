@@ -9,6 +9,7 @@ import ./clients
 import ./exceptions
 import ./final_values
 import ./history
+import ./leftovers
 import ./matrix
 import ./moves
 import ./opt_outs
@@ -41,6 +42,7 @@ pub fn add(edit router: backend.Router) {
   exceptions.add_routes(edit router)
   final_values.add_routes(edit router)
   history.add_routes(edit router)
+  leftovers.add_routes(edit router)
   matrix.add_routes(edit router)
   moves.add_routes(edit router)
   opt_outs.add_routes(edit router)

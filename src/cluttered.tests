@@ -1,0 +1,71 @@
+// The register that the scenes about leftovers start from, and helpers for them.
+import server/scenarios { TestClient }
+import ../share/values { Range, Value }
+import ./account { signed_in }
+import ./agency { add_setting, change, except }
+import ./clients
+import ./leftovers
+import ./main { play }
+import ./people { invited }
+import ./spring { add_package, in_package }
+
+// The timeout is 45 by default and in Pro, Plus and Trial, and 10 in Start. BLIK is On by default
+// and in Pro. Ola has Kino, Bistro (Start), Zoo and Lis (Pro), and Sowa and Apteka (Plus). Apteka's
+// exception to the timeout is 20. The texts are ids.
+pub data Cluttered {
+  admin: TestClient,
+  darek: TestClient,
+  ola: TestClient,
+  pro: Text,
+  plus: Text,
+  trial: Text,
+  start: Text,
+  kino: Text,
+  bistro: Text,
+  zoo: Text,
+  lis: Text,
+  sowa: Text,
+  apteka: Text,
+}
+
+pub fn with_leftovers(scene: fn(Cluttered)) { play(() => scene(set_up())) }
+
+fn set_up() -> Cluttered {
+  (darek, ola) = (invited("Darek", :developer).0, invited("Ola").0)
+  add_setting(darek, "timeout", "Timeout", :number(Range { least: 0, most: 100 }), "45")
+  add_setting(darek, "blik", "BLIK", :switch, "On")
+  (pro, plus) = (add_package(darek, "Pro"), add_package(darek, "Plus"))
+  (trial, start) = (add_package(darek, "Trial"), add_package(darek, "Start"))
+  team = Cluttered {
+    admin: signed_in("admin"),
+    darek,
+    ola,
+    pro,
+    plus,
+    trial,
+    start,
+    kino: ola.send(Server.clients.add("Kino", none)),
+    bistro: ola.send(Server.clients.add("Bistro", start)),
+    zoo: ola.send(Server.clients.add("Zoo", pro)),
+    lis: ola.send(Server.clients.add("Lis", pro)),
+    sowa: ola.send(Server.clients.add("Sowa", plus)),
+    apteka: ola.send(Server.clients.add("Apteka", plus)),
+  }
+
+  for id in [pro, plus, trial] { team.set_timeout(id, 45) }
+  team.set_timeout(start, 10)
+  change(darek, "blik", in_package("blik", pro, Value.switch(true)).proposal)
+  except(ola, team.apteka, "timeout", "20")
+  team
+}
+
+// An admin saves a package's timeout.
+pub fn Cluttered.set_timeout(self, package_id: Str, minutes: Int) {
+  change(@admin, "timeout", in_package("timeout", package_id, Value.number(minutes)).proposal)
+}
+
+// The packages on a setting's list, and how many more clients would follow its default.
+pub fn Cluttered.listed(self, key: Str = "timeout") -> (List<Text>, Int) {
+  shown = @darek.send(Server.leftovers.preview(key))
+  (shown.packages.map(package => package.name), shown.followers)
+}
