@@ -8,6 +8,7 @@ import ./account { signed_in }
 import ./agency { add_setting, change, except, final_value, removal_of, reuse_of }
 import ./clients
 import ./exceptions
+import ./leftovers
 import ./main { play }
 import ./opt_outs { Tick, Ticked }
 import ./packages { PackageDetails }
@@ -99,8 +100,9 @@ test "someone who isn't signed in learns nothing of the register" with scenarios
 // code.
 const out_of_reach: [Str] = ["POST /_calls/sample/load", "POST /_calls/reset/set_password"]
 
-// These send back a list of clients, and only succeed in the third search.
+// These send back a list of clients or packages, and only succeed in the third search.
 const listing: [Str] = [
+  "POST /_calls/leftovers/clear",
   "POST /_calls/packages/remove",
   "POST /_calls/rollouts/apply",
   "POST /_calls/setting_removals/save",
@@ -138,13 +140,13 @@ const covered: [Str] = [
   "POST /_calls/people/set_disabled",
   "POST /_calls/people/set_role",
   "POST /_calls/people/withdraw",
-  "POST /_calls/previews/save",
   "POST /_calls/releases/discard",
   "POST /_calls/releases/drop_change",
   "POST /_calls/releases/update",
 ]
 
-test "nor does one that removes a setting, adds it again or applies a release" with scenarios {
+test "nor does one that removes or adds back a setting, clears one or applies a release"
+    with scenarios {
   set_time_limit(10m)
   request_search.run(play, each(0, 1, 2), set_up_listing, except: out_of_reach + covered)
 }
@@ -152,10 +154,10 @@ test "nor does one that removes a setting, adds it again or applies a release" w
 // What a role may use comes after `except`, so that a route that's added later is refused too.
 const only_for_developers = """
   /_calls/settings/* /_calls/packages/* /_calls/previews/* /_calls/setting_removals/*
-  /_calls/used_keys/* /_calls/releases/* /_calls/rollouts/*
+  /_calls/used_keys/* /_calls/releases/* /_calls/rollouts/* /_calls/leftovers/*
   except /_calls/settings/list /_calls/settings/one /_calls/packages/list /_calls/packages/one
   /_calls/previews/of /_calls/setting_removals/preview /_calls/used_keys/preview /_calls/releases/one
-  /_calls/releases/open /_calls/releases/past
+  /_calls/releases/open /_calls/releases/past /_calls/leftovers/preview
   """
 
 const only_for_managers = """
@@ -241,6 +243,7 @@ fn set_up_listing(name: Str) -> Customer {
   developer.send(reuse_of(developer, removed, name, :switch, "On"))
 
   package_id = developer.send(Server.packages.add(PackageDetails { name: "{name} trial" }))
+  clear_a_leftover(developer, "{name}.cleared", package_id)
   developer.send(Server.packages.remove(Seen.of(developer.send(Server.packages.one(package_id)))))
 
   add_setting(developer, released, name, :switch, "On")
@@ -249,4 +252,10 @@ fn set_up_listing(name: Str) -> Customer {
   developer.send(Server.rollouts.apply(Seen.of(preview.basis)))
   _ = draft(developer, "{name} summer", [new_default(released, :switch(true))])
   Customer { people: [developer, manager] }
+}
+
+fn clear_a_leftover(developer: TestClient, key: Str, package_id: Str) {
+  add_setting(developer, key, key, :switch, "On")
+  change(developer, key, :package(PackageValue { package_id, value: Value.switch(true) }))
+  developer.send(Server.leftovers.clear(Seen.of(developer.send(Server.leftovers.preview(key)))))
 }

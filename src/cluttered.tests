@@ -1,9 +1,12 @@
 // The register that the scenes about leftovers start from, and helpers for them.
+import calls { ExportCall, Seen }
 import server/scenarios { TestClient }
 import ../share/values { Range, Value }
 import ./account { signed_in }
 import ./agency { add_setting, change, except }
 import ./clients
+import ./final_values
+import ./history { Subject }
 import ./leftovers
 import ./main { play }
 import ./people { invited }
@@ -69,3 +72,32 @@ pub fn Cluttered.listed(self, key: Str = "timeout") -> (List<Text>, Int) {
   shown = @darek.send(Server.leftovers.preview(key))
   (shown.packages.map(package => package.name), shown.followers)
 }
+
+// The request that a list which was made now would send.
+pub fn Cluttered.clearing(self) -> ExportCall<()> {
+  Server.leftovers.clear(Seen.of(@darek.send(Server.leftovers.preview("timeout"))))
+}
+
+pub fn Cluttered.client_ids(self) -> List<Text> { [@kino, @bistro, @zoo, @lis, @sowa, @apteka] }
+
+// Each client's value and its source, in the order of their names.
+pub fn Cluttered.values(self, key: Str = "timeout") -> List<Text> {
+  rows = @ola.send(Server.final_values.of_setting(key))
+  rows.map(row => Text("{row.client.name} {row.written} {row.source.name}"))
+}
+
+// The newest first, each after its author's name.
+pub fn Cluttered.history(self, subject: Subject) -> List<Text> {
+  entries = @ola.send(Server.history.page(subject, "")).entries
+  entries.map(entry => Text("{entry.author} {entry.event.summary}"))
+}
+
+pub const as_before: List<Text> = [
+  "Apteka 20 exception", "Bistro 10 package", "Kino 45 default", "Lis 45 package",
+  "Sowa 45 package", "Zoo 45 package",
+]
+
+pub const as_cleared: List<Text> = [
+  "Apteka 20 exception", "Bistro 10 package", "Kino 45 default", "Lis 45 default",
+  "Sowa 45 default", "Zoo 45 default",
+]

@@ -12,6 +12,7 @@ import server/config
 import server/earlier_pages
 import server/http
 import server/saved_state
+import ./leftovers
 import ./people
 import ./previews
 import ./proposals
@@ -28,6 +29,7 @@ claim never uses proposals.Proposal.effects except [previews.of, previews.save, 
 claim never uses release_previews.reaches except [releases.one, rollouts.apply, state.State.rules]
 
 // Nor can one ask for a preview and save it. What was seen comes from the browser.
+claim never uses leftovers.clear except [leftovers.add_routes]
 claim never uses previews.save except [previews.add_routes]
 claim never uses rollouts.apply except [rollouts.add_routes]
 claim never uses setting_removals.save except [setting_removals.add_routes]

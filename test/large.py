@@ -133,7 +133,8 @@ def call_the_rest(admin, client, package):
     admin.timed("people/set_disabled", id=ewa, is_disabled=True)
     admin.timed("people/withdraw", id=ewa)
 
-    admin.timed("leftovers/preview", key=KEYS[-1])
+    admin.call("previews/save", seen=admin.call("previews/of", key=KEYS[-1], proposal={"default": {"text": "ż" * 300}}))
+    admin.timed("leftovers/clear", seen=admin.timed("leftovers/preview", key=KEYS[-1]))
     details = admin.timed("settings/one", key=KEYS[-1])["details"]
     admin.timed("settings/update", key=KEYS[-1], change={"was": details, "now": {**details, "title": "Last"}})
     admin.timed("setting_removals/save", seen=admin.timed("setting_removals/preview", key=KEYS[-1]))
