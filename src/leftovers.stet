@@ -35,7 +35,7 @@ fn planned(db: State, key: Str) -> Leftovers {
   Leftovers { key, revision: setting.revision, default: setting.default, packages, followers }
 }
 
-fn packages_repeating(db: State, key: Str, setting: Setting) -> List<Named> {
+pub fn packages_repeating(db: State, key: Str, setting: Setting) -> List<Named> {
   listed = db.packages.all().to_list()
   repeating = listed.filter(((_, package)) => package.values.get(key) == setting.default)
   repeating.map(((id, package)) => Named { id, name: package.name })

@@ -5,6 +5,7 @@ import server/backend { Tx, User }
 import ../share/values { Kind, Value }
 import ./access
 import ./history { Event }
+import ./leftovers
 import ./promises
 import ./register { Description, Key, Name, Setting }
 import ./setups
@@ -49,11 +50,12 @@ export query list(_: User, db: State) -> List<ListedSetting> {
   })
 }
 
-pub data ShownSetting { key: Text, details: Details, default: Value }
+pub data ShownSetting { key: Text, details: Details, default: Value, has_leftovers: Bool }
 
 export query one(_: User, db: State, key: Text) -> ShownSetting {
   setting = access.setting(db, key)
-  ShownSetting { key, details: Details(setting), default: setting.default }
+  has_leftovers = not leftovers.packages_repeating(db, key, setting).is_empty()
+  ShownSetting { key, details: Details(setting), default: setting.default, has_leftovers }
 }
 
 pub data NewSetting { key: Key, details: Details, default: Text }

@@ -78,7 +78,7 @@ view ClientLosses(losses: List<ClientLoss>) {
   </div>
 }
 
-view PackageLosses(losses: List<PackageLoss>) {
+pub view PackageLosses(losses: List<PackageLoss>) {
   live columns = [
     column("package.name", "Package", cell_class: "wrap"),
     column("value", "Would lose", sortable: false, cell_class: "wrap"),

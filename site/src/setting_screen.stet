@@ -9,6 +9,7 @@ import ../../src/settings { ShownSetting }
 import ./final_values_table { FinalValuesTable }
 import ./history_views { History }
 import ./layout { Shell }
+import ./leftovers_dialog { LeftoversDialog }
 import ./removal_dialog { RemovalDialog }
 import ./setting_forms { EditSettingDialog }
 import ./value_views { ValueText }
@@ -89,14 +90,19 @@ view DefaultAndPackages(setting: ShownSetting, all_packages: List<ShownPackage>,
 }
 
 view SettingButtons(setting: ShownSetting) {
+  var is_clearing = false
   var is_editing = false
   var is_removing = false
 
   <div class="row">
     <button class="ghost" on.click={@is_removing = true}>"Remove"</button>
+    if setting.has_leftovers { <button on.click={@is_clearing = true}>"Clear leftovers"</button> }
     <button on.click={@is_editing = true}>"Edit"</button>
     <a class="button primary" href="/settings/{setting.key}/default">"Change the default"</a>
   </div>
+  if @is_clearing {
+    <LeftoversDialog setting={setting} on.close={@is_clearing = false}/>
+  }
   if @is_editing {
     <EditSettingDialog setting={setting} on.close={@is_editing = false}/>
   }

@@ -1,0 +1,52 @@
+// Clears a setting's leftovers, and first lists them.
+import calls
+import widgets/toasts
+import ../../src/leftovers { Leftovers }
+import ../../src/setting_removals { PackageLoss }
+import ../../src/settings { ShownSetting }
+import ./forms { FormDialog }
+import ./removal_dialog { PackageLosses }
+
+pub view LeftoversDialog(setting: ShownSetting, on.close) {
+  live found = Server.leftovers.preview(setting.key)
+
+  <FormDialog title="Clear the leftovers of {setting.details.title}?" on.close={on.close()}>
+    if @found.failure is some(refusal) { <p class="alert danger">{refusal.message}</p> }
+    if @found is some(found) {
+      <LeftoversForm found={found} on.close={on.close()}/>
+    } else {
+      <button class="end" on.click={on.close()}>"Cancel"</button>
+    }
+  </FormDialog>
+}
+
+// The list follows the register. If it changes, the next press is refused. So the form stays even
+// while the list is empty, or it would forget a default that's changed and then changed back.
+view LeftoversForm(found: Leftovers, on.close) {
+  live decision = calls.deciding_on(found)
+  live losses = found.packages.map(package => PackageLoss { package, value: found.default })
+
+  if @losses.is_empty() {
+    <p>"This setting has no leftovers now."</p>
+  } else {
+    <p>
+      "{found.followers.with_noun("more client", "more clients")} would follow the default. "
+      "No client's value would change."
+    </p>
+    <PackageLosses losses={@losses}/>
+    <p class="muted">"Exceptions always stay, even those that equal the default."</p>
+  }
+  <form
+    class="decision"
+    on.submit={
+      await Server.leftovers.clear(@decision.seen)
+      toasts.show("The leftovers are cleared.", kind: :success)
+      on.close()
+    }
+  >
+    <footer>
+      <button type="button" on.click={on.close()}>"Cancel"</button>
+      <button class="primary" disabled={@losses.is_empty()}>"Clear the list"</button>
+    </footer>
+  </form>
+}
