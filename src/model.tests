@@ -34,6 +34,9 @@ pub data Stakes { clients: List<Stake>, packages: List<(Text, Int)> }
 // `package_id` is only there if the value comes from it.
 pub data Stake { id: Text, name: Text, value: Int?, source: Source?, package_id: Text? }
 
+// The packages that a list of leftovers has, and how many more clients would follow the default.
+pub data Clutter { package_ids: List<Text>, followers: Int }
+
 pub fn Person.is_developer(self) -> Bool { self is :admin | :darek }
 
 pub fn Person.is_manager(self) -> Bool { self is :ola | :piotr }
@@ -138,4 +141,23 @@ pub fn Model.stakes(self) -> Stakes {
 
   packages = @packages.keys().filter_map(id => (id, try try @packages.get(id)))
   Stakes { clients, packages }
+}
+
+pub fn Model.without_leftovers(self) -> Model {
+  var later = copy self
+  for id, value in @packages {
+    if value == @setting?.default { later.packages[id] = none }
+  }
+
+  later
+}
+
+pub fn Model.clutter(self) -> Clutter {
+  later = @without_leftovers()
+  package_ids = @packages.keys().filter(id => later.packages.get(id) != @packages.get(id))
+  Clutter { package_ids: package_ids.sorted(), followers: later.followers() - @followers() }
+}
+
+fn Model.followers(self) -> Int {
+  if @setting is none { 0 } else { @clients.count(client => @final_value(client).1 is :default) }
 }

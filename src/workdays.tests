@@ -12,8 +12,9 @@ import ./clients
 import ./exceptions
 import ./final_values
 import ./history
+import ./leftovers
 import ./matrix
-import ./model { Idea, Line, Model, ModelClient, ModelSetting, Person, Stakes }
+import ./model { Clutter, Idea, Line, Model, ModelClient, ModelSetting, Person, Stakes }
 import ./moves
 import ./packages { PackageDetails }
 import ./previews { Preview }
@@ -40,6 +41,9 @@ pub type SettingStep =
   | remove_or_add(Minutes)
   | add_package
   | remove_package(Slot)
+  | list_leftovers(Slot)
+  | clear_leftovers
+  | list_and_clear(Slot)
 
 pub type ClientStep =
   | except(Minutes)
@@ -57,6 +61,9 @@ pub data OpenPreview { preview: Preview, idea: Idea, lines: List<Line>, saves: I
 // The same for removing the setting, or for adding it again as `after`.
 pub data OpenTurnover { request: ExportCall<()>, after: ModelSetting?, list: Stakes, saves: Int }
 
+// The same for clearing the setting's leftovers.
+pub data OpenClearing { request: ExportCall<()>, list: Clutter, saves: Int }
+
 // `package_ids` has the removed ones too.
 pub data Day {
   team: Agency,
@@ -64,6 +71,7 @@ pub data Day {
   package_ids: List<Text>,
   open: OpenPreview? = none,
   turnover: OpenTurnover? = none,
+  clearing: OpenClearing? = none,
 }
 
 test "the server agrees with a plain model" (steps: [(Person, Step); 40]) with scenarios {
@@ -159,6 +167,11 @@ fn Day.work_on_setting(edit self, person: Person, step: SettingStep) {
         _ = @model.packages.swap_remove(id)
       })
     }
+    :list_leftovers(package) => @clearing = @list_leftovers(person, package)
+    :clear_leftovers => if copy @clearing is some(open) { @clear(person, open) }
+    :list_and_clear(package) => {
+      if @list_leftovers(person, package) is some(open) { @clear(person, open) }
+    }
   }
 }
 
@@ -245,6 +258,31 @@ fn Day.save_turnover(edit self, person: Person, open: OpenTurnover) {
   }
 }
 
+// Leftovers seldom come about by chance, so this first tries to give a package the default.
+fn Day.list_leftovers(edit self, person: Person, package: Slot) -> OpenClearing? {
+  default = Minutes.of((try @model.setting).default)
+  @work_on_setting(person, :preview_and_save(package, default))
+
+  (shown, list) = (@desk(person).send(Server.leftovers.preview(key)), @model.clutter())
+  expect shown.packages.map(it => it.id).sorted() == list.package_ids
+  expect shown.followers == list.followers
+  OpenClearing { request: Server.leftovers.clear(Seen.of(shown)), list, saves: @model.saves }
+}
+
+fn Day.clear(edit self, person: Person, open: OpenClearing) {
+  desk = @desk(person)
+  is_proper = person.is_developer()
+    and open.saves == @model.saves
+    and open.list == @model.clutter()
+    and not open.list.package_ids.is_empty()
+  if not is_done(is_proper, () => desk.send(open.request)) { return }
+
+  later = @model.without_leftovers()
+  expect @model.clients.all(client => later.final_value(client).0 == @model.final_value(client).0)
+  @model = later
+  @model.saves += 1
+}
+
 fn Day.add_client(edit self, person: Person, name: Name, package_id: Text?) {
   is_proper = person is not :darek and @model.is_name_free(name) and @model.has_package(package_id)
   _ = is_done(is_proper, () => {
@@ -304,6 +342,8 @@ pub fn Day.compare_reads(self) {
   listed = reader.send(Server.settings.list()).first_where(setting => setting.key == key)
   expect listed?.default == @model.setting.map(setting => Value.number(setting.default))
   tally = listed?.tally else return
+  expect reader.send(Server.settings.one(key)).has_leftovers
+    == (@model.without_leftovers() != @model)
 
   sorted = @model.clients.sorted_by(client => client.name.lower_ascii())
   by_setting = reader.send(Server.final_values.of_setting(key))
