@@ -198,15 +198,20 @@ pub fn records_who_package_values_reach(before: State, after: State) -> Bool {
 
 // A setting that's removed takes its packages' values with it, which has its own rule below.
 fn records_one_package_value(before: State, after: State) -> Bool {
+  entry = new_entry(before, after)
   after.packages.all_changes(before.packages, (package_id, was, now) => {
     (some(earlier), some(later)) = (was, now) else return true
     if later.values == earlier.values { return true }
-    key = new_entry(before, after)?.event.key else return false
+    key = entry?.event.key else return false
     if not differ_only_at(earlier.values, later.values, key) { return false }
     if not after.settings.has(key) { return true }
     setting = before.settings.get(key) else return false
     proposed = PackageValue { package_id, value: later.values.get(key) }
-    records_reach(before, after, key, setting, :package(proposed))
+
+    // A leftover reaches nobody, so there's no need to read every client for each that's cleared.
+    is_leftover = proposed.value is none and earlier.values.get(key) == setting.default
+    (is_leftover and entry?.event.reached is some([]))
+      or records_reach(before, after, key, setting, :package(proposed))
   })
 }
 

@@ -420,6 +420,25 @@ test "a package's new value is recorded with exactly the clients that it reaches
   expect broken_rule("ada", :admin, db => vary(edit db, number, key: key)) == rule
 }
 
+test "a package's value can only go with a record of nobody if it repeats the default" {
+  rule = "a package's new value is recorded with exactly the clients that it reaches"
+  var before = sample_state()
+  (was, now, said_to_reach, is_allowed) = each<(Int, Int?, List<Named>, Bool)>(
+    (15, none, [], true),
+    (15, none, [deli], false),
+    (15, 20, [], false),
+    (30, none, [], false),
+  )
+  vary(edit before, was)
+  broken = broken_rule("ada", :admin, db => {
+    vary(edit db, now)
+    db.settings.put("timeout", minutes(15, revision: 1))
+    record(edit db, 1, said_to_reach)
+  }, before: before)
+
+  expect broken == if is_allowed { "" } else { rule }
+}
+
 test "one package value's record doesn't cover another's" {
   broken = broken_rule("ada", :admin, db => {
     vary(edit db, 20)

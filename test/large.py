@@ -4,6 +4,7 @@
 # They're all on a package that gives every other setting the longest value. Every export has to
 # work at that size, within a request's limits. slow/many_exceptions.sh raises EXCEPTIONS.
 # A second register then has the largest previews that there can be, and a third the largest release.
+# A fourth has a leftover in each of 1,500 packages.
 import contextlib
 import http.client
 import json
@@ -292,6 +293,26 @@ def check_keeping_everything(admin):
     admin.timed("rollouts/apply", seen=preview["basis"])
 
 
+# Each client has a package of its own, which repeats the default. Every text is as long as it can be.
+def check_many_leftovers(admin):
+    key, value = "k" * 60, {"text": longest(300)}
+    admin.call("settings/add", new={"key": key, "details": {"title": longest(80), "kind": "text"}, "default": longest(300)})
+    packages = [admin.call("packages/add", details={"name": longest(80, number)}) for number in range(CLIENTS)]
+    for package in packages:
+        proposal = {"package": {"package_id": package, "value": value}}
+        admin.call("previews/save", seen=admin.call("previews/of", key=key, proposal=proposal))
+    for number, package in enumerate(packages):
+        admin.call("clients/add", name=longest(80, number), package_id=package)
+
+    assert admin.timed("settings/one", key=key)["has_leftovers"]
+    listed = admin.timed("leftovers/preview", key=key)
+    assert (len(listed["packages"]), listed["followers"]) == (CLIENTS, CLIENTS)
+    admin.timed("leftovers/clear", seen=listed)
+    values = admin.call("final_values/of_setting", key=key)
+    assert {(row["written"], row["source"]) for row in values} == {(longest(300), "default")}
+    admin.timed("history/page", subject={"setting": key}, cursor="")
+
+
 class Server:
     def __init__(self, folder):
         self.log = Path(folder) / "log"
@@ -351,6 +372,9 @@ with new_server() as server:
 
 with new_server() as server:
     check_largest_release(server)
+
+with new_server() as server:
+    check_many_leftovers(server.admin)
 
 if EXCEPTIONS > 1:
     with new_server() as server:
