@@ -3,10 +3,12 @@
 import calls { Seen }
 import extra/text_order
 import server/backend { Tx, User }
+import ../share/roles { Role }
 import ../share/values { Value }
 import ./access
 import ./history { Event }
 import ./previews { quoted }
+import ./promises { client_ids, is_leftover, package_value, source_for }
 import ./register { Named, Setting }
 import ./setups
 import ./state { State }
@@ -24,9 +26,32 @@ pub data Leftovers {
 export query preview(_: User, db: State, key: Text) -> Leftovers { planned(db, key) }
 
 fn planned(db: State, key: Str) -> Leftovers {
+  claim succeeds == (db.settings.row(key) is not none)
+  claim if succeeds {
+    db.settings.row(key) is some(saved)
+      and (result.key, result.revision, result.default) == (key, saved.revision, saved.default)
+  }
+
+  // Each leftover is listed under its package's name, and nothing else is.
+  claim if succeeds {
+    every id: Text {
+      result.packages.any(it => it.id == id) == is_leftover(db, id, key)
+    }
+  }
+
+  claim if succeeds {
+    every listed in result.packages { listed.name == db.packages.row(listed.id)?.name }
+  }
+
+  claim if succeeds {
+    result.followers == client_ids(db).count(id => promises.uses_leftover(db, id, key))
+  }
+
   setting = access.setting(db, key)
   var packages = packages_repeating(db, key, setting)
+  spec unsorted = packages
   text_order.sort_by(edit packages, package => package.name)
+  prove is_permutation(packages, unsorted)
   followers = setups.all(db).count(setup => {
     layers = setup.layers(key, setting)
     layers.source() is :package and layers.package == setting.default
@@ -36,12 +61,53 @@ fn planned(db: State, key: Str) -> Leftovers {
 }
 
 pub fn packages_repeating(db: State, key: Str, setting: Setting) -> List<Named> {
+  claim every id: Text {
+    result.any(it => it.id == id) == (package_value(db, id, key) == setting.default)
+  }
+
+  claim every named in result { named.name == db.packages.row(named.id)?.name }
+
   listed = db.packages.all().to_list()
   repeating = listed.filter(((_, package)) => package.values.get(key) == setting.default)
   repeating.map(((id, package)) => Named { id, name: package.name })
 }
 
 export mutation clear(user: User, edit db: State, edit tx: Tx, seen: Seen<Leftovers>) {
+  // It's cleared just when a developer or an admin sends its current list, and that isn't empty.
+  claim if succeeds { planned(old db, seen.value.key) == seen.value }
+  claim if planned(old db, seen.value.key) returns current and current == seen.value {
+    succeeds == (user.role >= Role.developer.rank and not seen.value.packages.is_empty())
+  }
+
+  // No client's final value changes, and nor does its row, which has its exceptions.
+  claim if succeeds { promises.keeps_values_and_exceptions(old db, db) }
+  claim identical(db.clients, (old db).clients)
+
+  // Exactly the values on the list go, and as many more clients follow the default as it said.
+  claim if succeeds { lacks_just(db, old db, seen.value.key, seen.value.packages) }
+  claim if succeeds {
+    seen.value.followers == client_ids(old db).count(id => {
+      source_for(db, id, seen.value.key) is :default
+        and source_for(old db, id, seen.value.key) is not :default
+    })
+  }
+
+  // The setting only gets a new revision, which spoils its previews, and the others are left alone.
+  claim if succeeds {
+    (old db).settings.row(seen.value.key) is some(was)
+      and db.settings.row(seen.value.key) == Setting { ..was, revision: was.revision + 1 }
+      and db.settings.differs_only_at((old db).settings, seen.value.key)
+  }
+
+  // The history gets one entry, which is about that setting and no client.
+  claim if succeeds {
+    db.history.size() == (old db).history.size() + 1
+      and db.history.row((old db).history.size()) is some(entry)
+      and entry.event.key == seen.value.key
+      and entry.event.client_id is none
+      and entry.event.reached is some([])
+  }
+
   key = seen.value.key
   setting = access.setting_to_change(db, user, key)
   current = planned(db, key)
@@ -63,7 +129,21 @@ export mutation clear(user: User, edit db: State, edit tx: Tx, seen: Seen<Leftov
 }
 
 fn take_out(edit db: State, key: Str, packages: [Named]) {
-  for listed in packages {
+  claim lacks_just(db, old db, key, packages)
+
+  for done, listed in packages {
+    invariant lacks_just(db, old db, key, packages[..done])
+
     _ = db.packages.update(listed.id, package => package.vary(key, none))
+  }
+}
+
+// Whether these packages have lost their values for this key, and no other package value differs.
+spec fn lacks_just(db: State, was: State, key: Text, packages: [Named]) -> Bool {
+  promises.has_same_packages(db, was) and every id: Text {
+    every other: Text {
+      is_listed = other == key and packages.any(it => it.id == id)
+      package_value(db, id, other) == if is_listed { none } else { package_value(was, id, other) }
+    }
   }
 }

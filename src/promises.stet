@@ -327,3 +327,13 @@ pub spec fn has_same_packages(db: State, was: State) -> Bool {
     (db.packages.row(id) is none) == (was.packages.row(id) is none)
   }
 }
+
+pub spec fn is_leftover(db: State, package_id: Text, key: Text) -> Bool {
+  db.settings.row(key) is some(setting) and package_value(db, package_id, key) == setting.default
+}
+
+// Whether a client gets its value from a leftover.
+pub spec fn uses_leftover(db: State, client_id: Text, key: Text) -> Bool {
+  source_for(db, client_id, key) is :package
+    and value_for(db, client_id, key) == db.settings.row(key)?.default
+}

@@ -96,7 +96,9 @@ view SettingButtons(setting: ShownSetting) {
 
   <div class="row">
     <button class="ghost" on.click={@is_removing = true}>"Remove"</button>
-    if setting.has_leftovers { <button on.click={@is_clearing = true}>"Clear leftovers"</button> }
+    if setting.has_leftovers {
+      <button on.click={@is_clearing = true}>"Clear leftovers"</button>
+    }
     <button on.click={@is_editing = true}>"Edit"</button>
     <a class="button primary" href="/settings/{setting.key}/default">"Change the default"</a>
   </div>
