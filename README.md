@@ -6,6 +6,7 @@ An agency sells one app under many clients' brands. Here its developers keep the
 - A new default is previewed first: who would change, who has opted out and why, and who a package holds. A preview that has gone out of date can't be saved.
 - Removing a setting is previewed too, and so is adding a key that has been used before. Both show in every client's history.
 - A release announces up to 20 changes, with one preview. Account managers can keep today's value for their clients, and the changes are then applied together.
+- A setting's leftovers, which are the packages' values that only repeat its default, are listed and then cleared in one step. Exceptions always stay.
 - The overview lists the open releases. It points out defaults that most clients override, and exceptions that are due for review.
 - The history says who changed what, and which clients that reached.
 
@@ -16,10 +17,11 @@ Packages and settings have no limit, but a preview is sent back in a request of 
 | Preview | Stops fitting above about |
 |-|-|
 | Removing a setting, with 1,500 clients | 4,900 packages that vary it |
+| Clearing leftovers | 30,000 packages that have one |
 | Moving a client | 1,380 settings that the two packages disagree on |
 | Removing a package | 3,800 settings that it varies |
 
-A release's preview always fits. Keeping today's value saves each ticked client's exceptions again, up to 128 MiB in all. That's 1,500 clients with about 25 of the longest exceptions each, and beyond it fewer have to be ticked at once.
+A release's preview always fits. Keeping today's value saves each ticked client's exceptions again, up to 128 MiB in all. That's 1,500 clients with about 25 of the longest exceptions each, and beyond it fewer have to be ticked at once. Clearing leftovers saves each listed package's values again, within the same 128 MiB.
 
 ## Starting it
 
@@ -51,7 +53,7 @@ Proved for every mutation, and also checked as each change is saved (src/state.s
 - No change takes the register past 1,500 clients, or adds to one that has more.
 - Nobody is given a name that looks like a colleague's. Which names look alike, and which number an added admin gets, are only tested.
 
-It's also proved for every mutation that a client's value is never altered, taken away or brought back unless the history's new entry names that client, which files the entry under it. That leaves out a first value for a key that has never been used, and adding or removing the client itself. Reading a page of the history is only tested. These rules can't see what a person was shown. For that, the compiler checks that no other route works out a default's, a package value's or a release's preview, that no other calls previews.save, rollouts.apply, setting_removals.save or used_keys.save, and that none passes a value off as seen with `Seen.of` (src/main.stet). A new route that worked out the right record with code of its own would still pass.
+It's also proved for every mutation that a client's value is never altered, taken away or brought back unless the history's new entry names that client, which files the entry under it. That leaves out a first value for a key that has never been used, and adding or removing the client itself. Reading a page of the history is only tested. These rules can't see what a person was shown. For that, the compiler checks that no other route works out a default's, a package value's or a release's preview, that no other calls previews.save, rollouts.apply, leftovers.clear, setting_removals.save or used_keys.save, and that none passes a value off as seen with `Seen.of` (src/main.stet). A new route that worked out the right record with code of its own would still pass.
 
 Proved of saving an exception (src/exceptions.stet): if it's accepted, the client has that exception, with the value, reason and review date that were entered, even if it equals the default. Reading the typed value is only tested.
 
@@ -70,7 +72,13 @@ Proved of releases (src/release_previews.stet, src/rollouts.stet and src/opt_out
 - Each reached client then gets the values that were shown, no other value changes, no exception is touched, and the history lists exactly the clients that changed. Picking out one setting's or client's part of that entry is only tested.
 - If keeping today's value is accepted, each ticked client was reached and had the value that was sent, and now has an exception with that value, reason and review date. Nobody else gets one, no final value changes, and no exception is replaced. That proper ticks are accepted is only tested.
 
-That a crash or a refusal leaves all of a change or none rests on Stet's store. It's tested for releases, with simulated faults and by killing the built server.
+Proved of clearing leftovers (src/leftovers.stet):
+- The list has just the packages whose value equals the default, under their names. Its count is how many more clients then follow the default. Its order is only tested.
+- It's cleared just when it equals one that's made at that moment, it isn't empty, and a developer or an admin sends it. That nothing else spoils it is only tested.
+- No client's final value changes, and no exception is touched. Exactly the listed values go, and no other setting changes.
+- The setting's revision goes up, which spoils its previews and those of releases that name it. The history gets one entry, about that setting and no client. That the entry names what went, and when the button shows, are only tested.
+
+That a crash or a refusal leaves all of a change or none rests on Stet's store. It's tested with simulated faults for releases and leftovers, and for releases by killing the built server too.
 
 Proved of removing a setting, and of adding a used key (src/setting_removals.stet and src/used_keys.stet):
 - The preview has one line for each client, with its name and the value that it would lose or get. A removal's also has that value's source, and just the packages' values that would go. The packages' names are only tested.
@@ -85,7 +93,7 @@ Proved of what the server sends for people to read, where an exception beats the
 
 Checked as the server runs, but not proved: every exception has a reason, a release has at most 20 changes, and only an admin sets someone else's name.
 
-The rest is only tested. That includes everything that the page draws, that any other proper change is accepted, that clients', packages' and open releases' names are unique, that removing a package or a client is refused once what would go with it has changed, that visitors see nothing, that only admins see email addresses, and review dates. Two tests compare the server with a plain model of one setting, over generated steps by four colleagues (src/workdays.tests and src/release_days.tests). Generated requests reach every mutation but loading the sample and choosing a password, which have scenes. The tests also try races, lost replies, crashes, and an agency with 1,500 clients and 200 settings, to which slow/ gives 67,500 exceptions. That previews fit in a request is tested with 1,500 clients whose names, values and reasons are the longest there can be, and so is a release of 20 settings. The proofs trust Stet's store and its sign-in, and say nothing of a request that panics or is too large.
+The rest is only tested. That includes everything that the page draws, that any other proper change is accepted, that clients', packages' and open releases' names are unique, that removing a package or a client is refused once what would go with it has changed, that visitors see nothing, that only admins see email addresses, and review dates. Two tests compare the server with a plain model of one setting, over generated steps by four colleagues (src/workdays.tests and src/release_days.tests). Generated requests reach every mutation but loading the sample and choosing a password, which have scenes. The tests also try races, lost replies, crashes, and an agency with 1,500 clients and 200 settings, to which slow/ gives 67,500 exceptions. That previews fit in a request is tested with 1,500 clients whose names, values and reasons are the longest there can be, and so are a release of 20 settings and a list of 1,500 leftovers. The proofs trust Stet's store and its sign-in, and say nothing of a request that panics or is too large.
 
 ## Stet's parts
 The page uses the starter's look, data_table, code_view, icons, dialog, toasts, tabs, menus, tooltips, shortcuts and combobox. It leaves data_table's editable grid out of the matrix, since an edit there would need a reason or a preview. It leaves diff_view, which compares texts by line, since a value is one short line. It leaves relative_time out of the history, since only a mouse can get the date from it.
