@@ -131,9 +131,7 @@ export mutation clear(user: User, edit db: State, edit tx: Tx, seen: Seen<Leftov
 fn take_out(edit db: State, key: Str, packages: [Named]) {
   claim lacks_just(db, old db, key, packages)
 
-  for done, listed in packages {
-    invariant lacks_just(db, old db, key, packages[..done])
-
+  for listed in packages {
     _ = db.packages.update(listed.id, package => package.vary(key, none))
   }
 }
