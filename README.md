@@ -38,62 +38,86 @@ src/ is the server, site/ is the page, and share/ is what both use. Start readin
 
 ## What's proved, and what's only tested
 
-Proved for every mutation, and also checked as each change is saved (src/state.stet):
-- A client is changed only by its account manager or an admin, and account managers can't change settings, packages or releases.
-- While a client exists, an exception of its changes only by itself, with an entry in the history for that client and setting. So it survives a new default or package value, a move, a rename and a hand-over. It's in the name of whoever saved it. One change can edit more than one client only if the others each gain an exception with the value that they have already.
-- A client's package changes only by itself too.
-- A default or a package's value only changes along with a record of the clients that a preview at that moment says it reaches, alone or as part of a release. That leaves out a new setting's or package's first values, and removing either.
-- Removing a setting, or adding one whose key the history has ever named, is recorded with every client.
-- Each such change, and any edit of a setting, raises its revision, which never goes back. A setting that's removed and added again starts above its old revisions.
-- Each change to a setting, a package or a client is recorded in the name of whoever made it, and the history is never rewritten. An entry's wording is only tested.
-- Drafting, editing or discarding a release changes no setting, package or client, and adds nothing to the history. Each edit raises the release's revision.
-- A release is marked as applied in the one change that makes all of its changes true, and is never edited or discarded afterward. That change touches no exception. Its entry has the clients and values that a preview at that moment shows.
+The proofs are about the server. Everything on the page is only tested, including how it draws a value, and that it sends back the preview that the person read. The proofs trust Stet's store and its sign-in, and say nothing of a request that panics or is too large.
+
+Below, a preview is *current* if it equals one made at that moment, and "a developer" includes an admin. A client's *true* value is its exception, or else its package's value, or else the default (src/promises.stet).
+
+### Proved of every change
+These are also checked as each change is saved (src/state.stet):
+- Only a client's account manager or an admin can change it. Account managers can't change settings, packages or releases.
+- An exception survives a new default or package value, a move, a rename and a hand-over. Short of removing its client, it changes only in a step that the history records for that client and setting. It's in the name of whoever saved it.
+- A client's package changes only in a move, which changes nothing else about the client.
+- One step edits only one client, except to give others an exception with the value that they have already.
+- A change to a default or a package's value is recorded with the clients that its current preview reaches. That leaves out a new setting's or package's first values, and removing either.
+- Removing a setting, or adding a key that has been used before, is recorded with every client.
+- Editing a setting, or changing its default or a package's value for it, raises its revision. That spoils its earlier previews for good, even if the value is changed back, or the setting is removed and added again.
+- Each change to a setting, a package or a client is recorded in the name of whoever made it, and the history is never rewritten.
+- Drafting, editing or discarding a release changes no setting, package or client, and adds nothing to the history. Each edit spoils the release's earlier previews.
+- A release is applied in one step, which makes all of its changes and touches no exception. It's recorded with the clients and values of its current preview, and is then never edited or discarded.
 - Every value is one that its setting allows, and a client's package exists. Which values a kind of setting allows is only tested.
 - A new default or package value has no spaces at its ends.
-- No change takes the register past 1,500 clients, or adds to one that has more.
+- No client is added to a full register. That it's full at 1,500 is only tested.
 - Nobody is given a name that looks like a colleague's. Which names look alike, and which number an added admin gets, are only tested.
 
-It's also proved for every mutation that a client's value is never altered, taken away or brought back unless the history's new entry names that client, which files the entry under it. That leaves out a first value for a key that has never been used, and adding or removing the client itself. Reading a page of the history is only tested. These rules can't see what a person was shown. For that, the compiler checks that no other route works out a default's, a package value's or a release's preview, that no other calls previews.save, rollouts.apply, leftovers.clear, setting_removals.save or used_keys.save, and that none passes a value off as seen with `Seen.of` (src/main.stet). A new route that worked out the right record with code of its own would still pass.
+It's also proved that a client's value is never altered, taken away or brought back without an entry in that client's history. That leaves out a first value for a key that has never been used, and adding or removing the client itself.
 
-Proved of saving an exception (src/exceptions.stet): if it's accepted, the client has that exception, with the value, reason and review date that were entered, even if it equals the default. Reading the typed value is only tested.
+These rules can't tell whether a person saw a preview. So the compiler also checks that no other route passes a value off as seen, or makes or saves a preview of a default, a package's value or a release (src/main.stet). Nor can another route call the ones that remove a setting, add a used key or clear leftovers. A new route that did the same work with code of its own would still pass.
 
-Proved of previews (src/previews.stet and src/moves.stet):
-- A preview has one line for each client that it concerns, with that client's name and reason. It rightly marks those that would change, have opted out, are held by a package or have the value already. The names of packages and managers are only tested.
-- It's saved just when it equals one that's made at that moment, it proposes a new value that's allowed, and a developer or an admin sends it.
+### Proved of each job
+Saving an exception (src/exceptions.stet):
+- If it's accepted, the client has an exception with the value, reason and review date that were entered, even if it equals the default. Reading the typed value is only tested.
+
+Changing a default or a package's value (src/previews.stet):
+- The preview has one line for each client that it concerns, with that client's name and reason. It rightly marks those that would change, have opted out, are held by a package or have the value already.
+- It's saved just when a developer sends a current preview of a new value that's allowed.
 - Each client on it then gets the value that it showed, and no other value changes. The history lists exactly those that changed.
-- A move to another package puts the client on it, gives it the new values that its preview showed, and changes none of its others.
 
-Proved of releases (src/release_previews.stet, src/rollouts.stet and src/opt_outs.stet):
-- A change is left out of the preview just when it can't be made or is true already. Which of the reasons it's marked with is only tested.
-- A setting's list has one line for each client that its changes concern, with that client's name and reason, its value today and its value with all of the changes made. It rightly marks those that would change, have opted out, are held by a package or have the value already.
-- The clients that a release is said to reach are just those with some value that would change. Counting a manager's own, and the overview's order, are only tested.
-- What's sent back to apply it has the revisions of the release and its settings, just the reached clients with their true values, and just those that have opted out. That nothing else spoils it is only tested.
-- It's applied just when that equals one that's made at that moment, a developer or an admin sends it, the release is open, every change can be made and one is left to make.
-- Each reached client then gets the values that were shown, no other value changes, no exception is touched, and the history lists exactly the clients that changed. Picking out one setting's or client's part of that entry is only tested.
-- If keeping today's value is accepted, each ticked client was reached and had the value that was sent, and now has an exception with that value, reason and review date. Nobody else gets one, no final value changes, and no exception is replaced. That proper ticks are accepted is only tested.
+Moving a client (src/moves.stet):
+- If it's accepted, the client is on the new package, with the values that the preview showed, and its other values stay.
 
-Proved of clearing leftovers (src/leftovers.stet):
-- The list has just the packages whose value equals the default, under their names. Its count is how many more clients then follow the default. Its order is only tested.
-- It's cleared just when it equals one that's made at that moment, it isn't empty, and a developer or an admin sends it. That nothing else spoils it is only tested.
+Releases (src/release_previews.stet, src/rollouts.stet and src/opt_outs.stet):
+- A change is left out of the preview just when it can't be made or is true already. Which reason it's marked with is only tested.
+- A setting's list has one line for each client that its changes concern, with that client's name and reason, its value today and its value with all of the changes made. Each line is rightly marked, as for a single change.
+- A release reaches just the clients with some value that would change. Finding them is proved, but the counts on the overview and on the release's screen are only tested.
+- Its preview is spoiled by an edit to the release or to one of its settings, and by a difference in who is reached, with which values, or in who has opted out.
+- It's applied just when a developer sends a current preview, the release is open, every change can be made and one is left to make.
+- Each reached client then gets the values that were shown, and no other value changes. The history lists exactly the clients that changed.
+- If keeping today's value is accepted, each ticked client was reached and had the value that was sent. It now has an exception with that value, reason and review date. Nobody else gets one, no final value changes, and no exception is replaced.
+
+Clearing leftovers (src/leftovers.stet):
+- The list has just the packages whose value equals the default, under their names. Its count is how many more clients then follow the default.
+- It's cleared just when a developer sends a current list that isn't empty.
 - No client's final value changes, and no exception is touched. Exactly the listed values go, and no other setting changes.
-- The setting's revision goes up, which spoils its previews and those of releases that name it. The history gets one entry, about that setting and no client. That the entry names what went, and when the button shows, are only tested.
+- Clearing spoils the setting's earlier previews, and those of releases that name it. The history gets one entry, about that setting and no client.
 
-That a crash or a refusal leaves all of a change or none rests on Stet's store. It's tested with simulated faults for releases and leftovers, and for releases by killing the built server too.
+Removing a setting, and adding a used key (src/setting_removals.stet and src/used_keys.stet):
+- The preview has one line for each client, with its name and the value that it would lose or get. A removal's also has that value's source, and just the packages' values that would go.
+- It's saved just when a developer sends a current preview, and no exception stops the removal. That adding and removing a key meanwhile spoils a used key's preview is only tested.
+- Every client then loses the value or gets the one that was shown, and no other value changes. The history lists just the clients on the preview.
 
-Proved of removing a setting, and of adding a used key (src/setting_removals.stet and src/used_keys.stet):
-- The preview has one line for each client, with its name and the value that it would lose or get. A removal's also has that value's source, and just the packages' values that would go. The packages' names are only tested.
-- It's saved just when it equals one that's made at that moment, a developer or an admin sends it, and no exception stops the removal. That adding and removing a key meanwhile spoils a used key's preview is only tested.
-- Every client then loses the value or gets the one that was shown, no other value changes, and the history lists just the clients on the preview.
-
-Proved of what the server sends for people to read, where an exception beats the package, which beats the default (src/promises.stet):
+Reading values:
 - A client's list has each setting once, and a setting's list has each client once, with the true value, source and reason (src/final_values.stet).
-- The matrix has a column for each setting, and each cell has the true value and source (src/matrix.stet). Which clients a search or a page has is only tested.
-- A client's JSON is made from each setting's true value (src/build_file.stet). Writing a value out, there or on a screen, is only tested.
+- The matrix has a column for each setting, and each cell has the true value and source (src/matrix.stet). The names on its rows and columns, and which clients a search or a page has, are only tested.
+- A client's JSON is made from each setting's true value (src/build_file.stet). Writing the file's keys and values is only tested.
 - The count of overrides has every client once, under its true source, and says "most" just when that's more than half (src/settings.stet). The value that's suggested as a better default is only tested.
 
-Checked as the server runs, but not proved: every exception has a reason, a release has at most 20 changes, and only an admin sets someone else's name.
+### Checked as the server runs, but not proved
+Every exception has a reason, a release has at most 20 changes, and only an admin sets someone else's name.
 
-The rest is only tested. That includes everything that the page draws, that any other proper change is accepted, that clients', packages' and open releases' names are unique, that removing a package or a client is refused once what would go with it has changed, that visitors see nothing, that only admins see email addresses, and review dates. Two tests compare the server with a plain model of one setting, over generated steps by four colleagues (src/workdays.tests and src/release_days.tests). Generated requests reach every mutation but loading the sample and choosing a password, which have scenes. The tests also try races, lost replies, crashes, and an agency with 1,500 clients and 200 settings, to which slow/ gives 67,500 exceptions. That previews fit in a request is tested with 1,500 clients whose names, values and reasons are the longest there can be, and so are a release of 20 settings and a list of 1,500 leftovers. The proofs trust Stet's store and its sign-in, and say nothing of a request that panics or is too large.
+### Only tested
+Everything else is only tested, including:
+- that a proper change is accepted, except where a rule above says "just when", and that nothing else spoils a release's preview or a list of leftovers
+- that a crash or a refusal leaves all of a change or none, which rests on Stet's store
+- the history's wording, its pages, and which part of a release it shows for one setting or client
+- the order of lists, the names of packages and managers beside a preview's lines, and the defaults and packages' values that are shown outside the lists above
+- that clients', packages' and open releases' names are unique
+- that removing a package or a client is refused once what would go with it has changed
+- that visitors see nothing, and only admins see email addresses
+- reminders of review dates
+
+Two tests compare the server with a plain model of one setting, over generated steps by four colleagues (src/workdays.tests and src/release_days.tests). Generated requests reach every mutation but loading the sample and choosing a password, which have scenes. The tests also try races and lost replies, simulate crashes during releases and clearing, and kill the built server while it applies a release.
+
+The large tests have 1,500 clients and 200 settings, to which slow/ gives 67,500 exceptions. They try previews, a release of 20 settings and a list of 1,500 leftovers, with the longest names, values and reasons there can be.
 
 ## Stet's parts
 The page uses the starter's look, data_table, code_view, icons, dialog, toasts, tabs, menus, tooltips, shortcuts and combobox. It leaves data_table's editable grid out of the matrix, since an edit there would need a reason or a preview. It leaves diff_view, which compares texts by line, since a value is one short line. It leaves relative_time out of the history, since only a mouse can get the date from it.
