@@ -1,0 +1,38 @@
+// The scenes about previews that have been read start from cluttered.tests, with one release.
+import test_tabs { BrowserTab, css }
+import server/scenarios { wait }
+import ./agency { final_value }
+import ./cluttered { Cluttered, with_leftovers }
+import ./releases
+import ./spring { draft, new_default }
+
+// Summer makes 60 the timeout's default, which reaches only Kino.
+pub data Summer { team: Cluttered, id: Text }
+
+pub fn in_summer(scene: fn(Summer)) {
+  with_leftovers(team => {
+    scene(Summer { team, id: draft(team.darek, "Summer", [new_default("timeout", :number(60))]) })
+  })
+}
+
+pub fn Summer.open(self) -> BrowserTab { @team.darek.open_tab("/releases/{@id}") }
+
+// An admin replaces its default.
+pub fn Summer.plan(self, minutes: Int) {
+  @team.admin.send(Server.releases.add_change(@id, new_default("timeout", :number(minutes))))
+}
+
+// Kino's timeout, and Zoo's.
+pub fn Summer.timeouts(self) -> List<Text> {
+  [@team.kino, @team.zoo].map(id => final_value(@team.ola, id, "timeout").written)
+}
+
+// Presses Apply once the screen has settled, and returns whether the release was applied. If it
+// wasn't, the page has to say so.
+pub fn Summer.press_apply(self, tab: BrowserTab) -> Bool {
+  wait(3s)
+  tab.click(css(".apply-bar button"))
+  is_applied = @team.ola.send(Server.releases.one(@id)).applied is not none
+  expect is_applied or tab.has_text(css(".apply-bar"), "That wasn't saved")
+  is_applied
+}
