@@ -3,7 +3,7 @@
 ## Open questions for the owner
 The brief and the tickets leave these open. Each says what the app does today.
 
-- **Should an exception that equals the default be a leftover too?** The ticket says "an override", which covers exceptions. But rules 2 and 4 say that such an exception survives, and that a developer can't change a client. So only packages' values are leftovers, and exceptions stay even when an admin clears. A default that most clients repeat by exception stays on the overview until their managers remove those.
+- **Should discarding a release, or removing a client, a package, an exception or a release's change, outlast Back as a preview does?** The ticket only names previews. Those presses are stopped by a colleague's change while the person stays on the screen, and Back starts them afresh.
 
 ## Rules that must always hold
 
@@ -30,7 +30,7 @@ Nobody joins without an invitation, and someone who isn't signed in sees nothing
 
 ### Previews
 6. A preview lists exactly the clients whose value would change, and says what holds each of the others back.
-7. Nothing is saved from a preview that has gone out of date.
+7. Nothing is saved from a preview that has gone out of date. One that a colleague has spoiled since it was read is never saved or applied at the first press, even if that happened during one's own save.
 8. No developer's change alters, takes away or brings back a client's value unless its preview listed that client, and that client's history shows it. That covers a default, a package's value, a release, removing a setting, and adding a key that has been used before.
 9. Each change to a setting, a package or a client is recorded in the name of whoever made it. The history is never rewritten.
 10. No client is added to a register that has 1,500, and at that limit every preview saves, a release's too, whatever its names, values and reasons. Packages and settings have no limit, and README.md says how many fit in a preview. A register that already has more still opens, and keeps them.
@@ -47,6 +47,7 @@ Nobody joins without an invitation, and someone who isn't signed in sees nothing
 
 ## Other rules that a user would notice
 - A single change's preview is out of date once its list would read differently, or someone has edited that key's setting, saved a default or a package's value for it (by a release too), cleared its leftovers, removed it or added it. Work on other settings doesn't spoil it.
+- Returning to a preview by Back or Forward counts as having stayed on it, with the value and the note that were typed. Each visit in the tab's history keeps what was read there. Opening a preview by a link, or reloading it, starts afresh.
 - A package's value or an exception overrides the default even when it equals it. "Most clients" is more than half of them all.
 - The history leaves out invitations, roles, disabled accounts and drafts of releases.
 - The screens are in English, and "today" is the day in Warsaw.
@@ -74,14 +75,14 @@ Nobody joins without an invitation, and someone who isn't signed in sees nothing
 - A change that's already true is marked so and skipped: it lists no clients, and applying leaves it out of the history. A release with nothing left to change can't be applied.
 - Its preview compares today with all of the changes made, and shows one setting's list at a time. A client whose final value ends up the same isn't reached. It's held by a package if the default changes and its package would then decide.
 - Only these spoil that preview: the release is edited; a setting that any of its changes names is edited, given a default or a package's value, cleared of leftovers, removed or added; or there's a difference in who is reached, with which values, or in who has opted out. The lists follow the register, and if the preview has been spoiled, applying is refused until the person presses again.
-- Discarding a release, or dropping a change, is refused in the same way if someone has just edited it.
+- Discarding a release, or dropping a change, is refused until the person presses again, if someone has edited it while they were on its screen.
 - The overview lists the open releases by planned day, with the undated last, and then by name. Each counts the clients that it would reach, once each, and for a manager those that are hers.
 - A manager can leave out the releases that reach none of her clients, and everyone else's clients from a release's lists.
 - Keeping today's value takes ticked clients from one setting's list, one reason and an optional review date. Each gets an ordinary exception with its own value, and its own entry in the history. Nobody gets one if any ticked client isn't the person's to change, is no longer reached, or no longer has the value that was shown. The exceptions stay, whatever becomes of the release.
 - Applying makes one entry in the history, with the release's name and note. It's filed under each setting that changed and each client that was reached, and there says only what changed for that setting or client. The release then shows its changes and whom it reached, under the names that they had.
 
 ### Leftovers
-- A leftover is a package's value that equals its setting's default of today, even if no client is on that package. "Clear leftovers" is only on the screen of a setting that has one, and the server refuses to clear none.
+- A leftover is a package's value that equals its setting's default of today, even if no client is on that package. An exception is never a leftover. "Clear leftovers" is only on the screen of a setting that has one, and the server refuses to clear none.
 - The list has those packages by name, and counts the clients that would then follow the default. That leaves out any with an exception to the setting.
 - Only these spoil the list: its packages, their names or its count would now be different; or the setting is edited, given a default or a package's value, cleared, removed or added. The list follows the register, and if it has been spoiled, confirming is refused until the person presses again.
 - Clearing makes one entry in the setting's history, which names the value and the packages. It reaches nobody, so it's in no client's history.

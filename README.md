@@ -10,6 +10,11 @@ An agency sells one app under many clients' brands. Here its developers keep the
 - The overview lists the open releases. It points out defaults that most clients override, and exceptions that are due for review.
 - The history says who changed what, and which clients that reached.
 
+A preview that a colleague has spoiled since it was read stops the next press, also after Back or Forward. One's own edit of a release, or keeping today's value, doesn't stop Apply. But where the page can't tell, it stops that press too, and the second goes through:
+- One's own save changed the release's changes or lists, and at the same moment a colleague changed anything in the register.
+- One's own save failed or was left before its answer came, and yet was made.
+- The person returns to a preview in a browser that lets the page store nothing.
+
 A register has at most 1,500 clients. NOTES.md has the rules, and the questions that the brief leaves open.
 
 Packages and settings have no limit, but a preview is sent back in a request of at most 16 MB. These are the sizes at which one stops fitting and is refused, with the longest names and values. Ordinary texts fit many times as many.
@@ -114,6 +119,8 @@ Everything else is only tested, including:
 - that removing a package or a client is refused once what would go with it has changed
 - that visitors see nothing, and only admins see email addresses
 - reminders of review dates
+
+One test draws a reader's links, Back, Forward, reloads and saves among his colleagues' work, and requires that a press is refused just when the preview has been spoiled since he read it (src/browsing.tests).
 
 Two tests compare the server with a plain model of one setting, over generated steps by four colleagues (src/workdays.tests and src/release_days.tests). Generated requests reach every mutation but loading the sample and choosing a password, which have scenes. The tests also try races and lost replies, simulate crashes during releases and clearing, and kill the built server while it applies a release.
 

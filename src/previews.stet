@@ -1,6 +1,7 @@
 // A default or a package's value is changed in two steps. A developer asks for a preview, and then
 // sends that same preview back to have it saved.
 import calls { CallError, Seen }
+import json { Json }
 import server/backend { Tx, User }
 import ../share/roles { Role }
 import ../share/values { Value }
@@ -11,7 +12,7 @@ import ./proposals { Effect, Proposal }
 import ./register { Description, Setting }
 import ./state { State }
 
-pub data Preview {
+pub data Preview is Json {
   key: Text,
   revision: Int,
   replaces: Value?,  // This is none for a package that follows the default.

@@ -1,5 +1,6 @@
 // What a release would do to each client, comparing today with all of its changes made. Here `due`
 // is always a release's pending changes.
+import json { Json }
 import ../share/layers { Layers }
 import ../share/values { Value }
 import ./promises { value_for, value_with }
@@ -19,7 +20,7 @@ pub data Version { id: Text, revision: Int }
 
 // All that can spoil a preview, and nothing else. It's sent back in place of the lists, which could
 // be 20 times too large for a request. `setting_revisions` has one for each change.
-pub data Basis { version: Version, setting_revisions: List<Int?>, reaches: List<Reach> }
+pub data Basis is Json { version: Version, setting_revisions: List<Int?>, reaches: List<Reach> }
 
 pub fn basis(db: State, id: Str, release: Release) -> Basis {
   claim result.version == Version { id, revision: release.revision }

@@ -63,13 +63,15 @@ fn still_open(db: State) -> List<(Text, Release)> {
 }
 
 // `effects` is the list for the setting `key`, which is none if nothing would change. `may_change`
-// has the ids of the clients that the reader may change.
+// has the ids of the clients that the reader may change. `history_size` lets the page tell whether
+// anyone else changed the register during its own save.
 pub data ReleasePreview {
   basis: Basis,
   reached: Int,
   key: Text?,
   effects: List<Effect>,
   may_change: List<Text>,
+  history_size: Int,
 }
 
 pub data Applied { at: Moment, author: Text, clients: List<Named>, reaches: List<Reach> }
@@ -127,6 +129,7 @@ fn preview(db: State, user: User, id: Str, release: Release, wanted: Str) -> Rel
     effects: chosen.map(((key, setting)) => release_previews.effects(db, due, key, setting))
       else [],
     may_change: changeable.map(((client_id, _)) => client_id),
+    history_size: db.history.size(),
   }
 }
 

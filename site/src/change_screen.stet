@@ -1,5 +1,6 @@
 // Where a new default, or a package's value, is tried out before it's saved.
 import editing { Draft }
+import json { Json }
 import router
 import ../../share/values { Value }
 import ../../src/account
@@ -7,8 +8,9 @@ import ../../src/packages { ShownPackage }
 import ../../src/proposals { PackageValue, Proposal }
 import ../../src/settings { ShownSetting }
 import ./layout { Shell }
-import ./preview_panel { PreviewPanel }
+import ./preview_panel { PreviewPanel, ReadPreview }
 import ./value_views { ValueField, ValueText }
+import ./visits
 
 // The address may suggest a value, as in ?to=20. That isn't a parameter, since an optional one
 // would take an empty text for none.
@@ -41,10 +43,15 @@ fn value_in(package: ShownPackage, key: Str) -> Value? {
   package.variations.first_where(variation => variation.key == key)?.value
 }
 
+// How a visit left the form.
+data Notes is Json { typed: Text, follows_default: Bool, note: Text, as_read: ReadPreview? }
+
 view ChangeForm(setting: ShownSetting, package: ShownPackage?, first: Text, may_save: Bool) {
   var typed = Draft.of(first)
   var note = ""
   var follows_default = false
+  var as_read: ReadPreview? = none
+  var has_recalled = false
   live entered = setting.details.kind.parse(@typed.text())
   live heading = if package is some(varied) {
     "Change the value in {varied.details.name}"
@@ -57,6 +64,29 @@ view ChangeForm(setting: ShownSetting, package: ShownPackage?, first: Text, may_
     (_, none) => none
     (some(package_id), some(value)) => :package(PackageValue { package_id, value })
     (none, some(value)) => :default(value)
+  }
+
+  live notes = Notes {
+    typed: @typed.text(),
+    follows_default: @follows_default,
+    note: @note,
+    as_read: @as_read,
+  }
+
+  task outlast_back {
+    visit = visits.current()
+    if visits.is_return() {
+      left = visit.notes<Notes>() else Notes { ..@notes, as_read: preview_panel.forgotten }
+      @typed.set(left.typed)
+      (@follows_default, @note, @as_read) = (left.follows_default, left.note, left.as_read)
+    }
+
+    @has_recalled = true
+    loop {
+      kept = @notes
+      visit.keep(kept)
+      await until @notes != kept
+    }
   }
 
   <title>"{setting.details.title}: {@heading}"</title>
@@ -80,6 +110,9 @@ view ChangeForm(setting: ShownSetting, package: ShownPackage?, first: Text, may_
       <ValueField label="New value" kind={setting.details.kind} typed={edit @typed}/>
     }
   </div>
+
+  // The panel would take its first preview for one that has been read.
+  if not @has_recalled { return }
   if @proposal is some(proposal) {
     <PreviewPanel
       key={proposal}
@@ -87,6 +120,7 @@ view ChangeForm(setting: ShownSetting, package: ShownPackage?, first: Text, may_
       proposal={proposal}
       may_save={may_save}
       note={edit @note}
+      as_read={edit @as_read}
     />
   } else {
     <p class="empty">"Enter {setting.details.kind.description()} to see who it would reach."</p>

@@ -5,12 +5,13 @@ import ../../src/opt_outs { Tick, Ticked }
 import ../../src/proposals { Effect }
 import ../../src/register { Reason }
 import ./forms { Field, FormButtons, FormDialog }
+import ./release_reading { release_reading }
 import ./value_views { ValueText }
 
 // `ticked` has the lines as they were when they were ticked. `on.answer` says that the server has
 // saved them or refused them.
 pub view KeepDialog(
-  release_id: Text,
+  reading: release_reading,
   setting_key: Text,
   title: Text,
   ticked: List<Effect>,
@@ -21,8 +22,8 @@ pub view KeepDialog(
 
   fn save(reason: Reason, review_on: time.Date?) {
     ticks = ticked.map(it => Tick { client_id: it.client.id, value: it.before })
-    request = Ticked { release_id, key: setting_key, ticks }
-    await Server.opt_outs.save(request, reason, review_on) catch refusal {
+    request = Ticked { release_id: reading.id, key: setting_key, ticks }
+    await reading.keep_values(request, reason, review_on) catch refusal {
       if refusal.field is none and refusal.kind is :invalid | :forbidden | :not_found {
         await on.answer()
       }

@@ -1,10 +1,10 @@
 // Clears a setting's leftovers, and first lists them.
-import calls
 import widgets/toasts
 import ../../src/leftovers { Leftovers }
 import ../../src/setting_removals { PackageLoss }
 import ../../src/settings { ShownSetting }
 import ./forms { FormDialog }
+import ./readings
 import ./removal_dialog { PackageLosses }
 
 pub view LeftoversDialog(setting: ShownSetting, on.close) {
@@ -23,7 +23,7 @@ pub view LeftoversDialog(setting: ShownSetting, on.close) {
 // The list follows the register. If it changes, the next press is refused. So the form stays even
 // while the list is empty, or it would forget a default that's changed and then changed back.
 view LeftoversForm(found: Leftovers, on.close) {
-  live decision = calls.deciding_on(found)
+  live reading = readings.reading(found)
   live losses = found.packages.map(package => PackageLoss { package, value: found.default })
 
   if @losses.is_empty() {
@@ -39,7 +39,7 @@ view LeftoversForm(found: Leftovers, on.close) {
   <form
     class="decision"
     on.submit={
-      await Server.leftovers.clear(@decision.seen)
+      await @reading.decide(seen => await Server.leftovers.clear(seen))
       toasts.show("The leftovers are cleared.", kind: :success)
       on.close()
     }

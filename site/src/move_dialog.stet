@@ -1,10 +1,10 @@
 // Moves a client to another package, and first shows what that would change.
-import calls
 import ../../src/clients { ShownClient }
 import ../../src/moves { Move }
 import ../../src/packages
 import ./client_forms { PackageOptions }
 import ./forms { FormButtons, FormDialog }
+import ./readings
 import ./value_views { ValueChange, ValueText }
 
 pub view MoveDialog(client: ShownClient, on.close) {
@@ -26,11 +26,11 @@ pub view MoveDialog(client: ShownClient, on.close) {
 }
 
 view MoveForm(move: Move, on.close) {
-  live decision = calls.deciding_on(move)
+  live reading = readings.reading(move)
 
   <form
     on.submit={
-      await Server.moves.save(@decision.seen)
+      await @reading.decide(seen => await Server.moves.save(seen))
       on.close()
     }
   >

@@ -1,5 +1,6 @@
 // Who a proposal would reach, and the button that saves it.
 import calls { Seen }
+import json { Json }
 import router
 import extra/data_table { column }
 import widgets/toasts
@@ -8,18 +9,48 @@ import ../../src/proposals { Effect, Outcome, Proposal }
 import ../../src/register { Description }
 import ./tables { Paging }
 import ./value_views { ValueChange, ValueText }
+import ./visits { fingerprint }
+
+// Which preview a visit has read. With no proposal, it may have read any.
+pub data ReadPreview is Json { proposal: Proposal?, fingerprint: Text }
+
+pub const forgotten: ReadPreview = ReadPreview { proposal: none, fingerprint: "" }
+
+// So that after Back, a preview that has gone out of date can still be shown.
+var last_shown: Preview? = none
 
 // Other screens follow the register as it changes, but a preview holds still while it's being read.
 // If it falls behind, it says so, and the reader asks for the new one.
-pub view PreviewPanel(setting_key: Text, proposal: Proposal, may_save: Bool, edit note: Text) {
+pub view PreviewPanel(
+  setting_key: Text,
+  proposal: Proposal,
+  may_save: Bool,
+  edit note: Text,
+  edit as_read: ReadPreview?,
+) {
   live current = Server.previews.of(setting_key, proposal)
   var shown: Preview? = none
+  var is_behind = false  // It had gone out of date when the reader came back, and can't be shown.
   live is_out_of_date = @current is some(latest) and @shown != latest and not save.running
+  live is_ready = may_save and @shown?.is_change == true and not @is_out_of_date
 
   task show_first {
     restart on @current
 
-    if @shown is none { @shown = @current }
+    latest = @current else return
+    if @shown is not none { return }
+    if @as_read is some(earlier) and (earlier.proposal else proposal) == proposal {
+      @shown =
+        [@last_shown else latest, latest].first_where(it => fingerprint(it) == earlier.fingerprint)
+      @is_behind = @shown is none
+    } else {
+      show(latest)
+    }
+  }
+
+  fn show(preview: Preview) {
+    (@shown, @last_shown, @is_behind) = (some(preview), some(preview), false)
+    @as_read = ReadPreview { proposal, fingerprint: fingerprint(preview) }
   }
 
   action save(preview: Preview) {
@@ -30,36 +61,41 @@ pub view PreviewPanel(setting_key: Text, proposal: Proposal, may_save: Bool, edi
     // allow(unchecked-edit): No refresh changes `shown`. Only the reader does.
     await Server.previews.save(Seen.of(preview), checked)
     toasts.show("Saved. It reached {clients_with(preview, :reached)}.", kind: :success)
-    @shown = none
+    (@shown, @as_read, @note) = (none, none, "")
     router.push("/settings/{setting_key}")
   }
 
   if @current.failure is some(refusal) { <p class="alert danger">{refusal.message}</p> }
 
-  preview = @shown else return
+  if @shown is some(preview) {
+    <div class="preview stack" class.out-of-date={@is_out_of_date}>
+      <Outcomes effects={preview.effects}/>
+    </div>
+  } else if not @is_behind {
+    return
+  }
 
-  <div class="preview stack" class.out-of-date={@is_out_of_date}>
-    <Outcomes effects={preview.effects}/>
-  </div>
-  <form class="save-bar" on.submit={save(preview)}>
+  <form class="save-bar" on.submit={if @shown is some(preview) { save(preview) }}>
+    // After Back, the page would report the note as lost if its field weren't there.
+    <input
+      aria-label="Note for the history"
+      placeholder="Note for the history (optional)"
+      value={edit @note}
+      hidden={not @is_ready}
+    />
     if @is_out_of_date and @current is some(latest) {
       <p class="alert warning" role="alert">
-        "This preview is out of date. {what_changed(preview, latest)}"
+        "This preview is out of date. {what_changed(@shown, latest)}"
       </p>
-      <button type="button" on.click={@shown = latest}>"Refresh preview"</button>
+      <button type="button" on.click={show(latest)}>"Refresh preview"</button>
     } else if not may_save {
       <p class="muted">"This is only a preview. A developer has to save it."</p>
-    } else if not preview.is_change {
+    } else if @shown is some(preview) and @is_ready {
+      <button class="primary">"Save, and change {clients_with(preview, :reached)}"</button>
+    } else {
       <p class="muted">
         "That's what it is already. Enter another value to see who it would reach."
       </p>
-    } else {
-      <input
-        aria-label="Note for the history"
-        placeholder="Note for the history (optional)"
-        value={edit @note}
-      />
-      <button class="primary">"Save, and change {clients_with(preview, :reached)}"</button>
     }
   </form>
 }
@@ -68,7 +104,8 @@ fn clients_with(preview: Preview, outcome: Outcome) -> Text {
   preview.effects.count(effect => effect.outcome == outcome).with_noun("client", "clients")
 }
 
-fn what_changed(shown: Preview, latest: Preview) -> Text {
+fn what_changed(as_read: Preview?, latest: Preview) -> Text {
+  shown = as_read else return "Something may have changed since you read it."
   if shown.revision != latest.revision {
     return "Someone has edited this setting, or saved another value for it."
   }

@@ -8,6 +8,7 @@ import ../../src/release_changes { Change }
 import ../../src/releases { ReleaseDetails, ShownRelease }
 import ../../src/settings { ShownSetting }
 import ./forms { Field, FormButtons, FormDialog }
+import ./release_reading { release_reading }
 import ./value_views { ValueField }
 
 pub view NewReleaseDialog(on.close) {
@@ -28,7 +29,7 @@ pub view NewReleaseDialog(on.close) {
   </FormDialog>
 }
 
-pub view EditReleaseDialog(release: ShownRelease, on.close) {
+pub view EditReleaseDialog(release: ShownRelease, reading: release_reading, on.close) {
   var draft = Draft.of(release.details)
 
   <FormDialog title="Edit the release" on.close={on.close()}>
@@ -36,7 +37,7 @@ pub view EditReleaseDialog(release: ShownRelease, on.close) {
       edits={edit @draft}
       key={release.version.id}
       on.submit={
-        await Server.releases.update(release.version.id, form)
+        await reading.update(form)
         on.close()
       }
     >
@@ -57,7 +58,7 @@ view ReleaseFields(edit details: Draft<ReleaseDetails>) {
   />
 }
 
-pub view AddChangeDialog(release_id: Text, setting_key: Text, on.close) {
+pub view AddChangeDialog(reading: release_reading, setting_key: Text, on.close) {
   live setting = Server.settings.one(setting_key)
   live all_packages = Server.packages.list()
 
@@ -65,7 +66,7 @@ pub view AddChangeDialog(release_id: Text, setting_key: Text, on.close) {
     if @setting.failure is some(refusal) { <p class="alert danger">{refusal.message}</p> }
     if @setting is some(setting) and @all_packages is some(all_packages) {
       <AddChangeForm
-        release_id={release_id}
+        reading={reading}
         setting={setting}
         all_packages={all_packages}
         on.close={on.close()}
@@ -77,7 +78,7 @@ pub view AddChangeDialog(release_id: Text, setting_key: Text, on.close) {
 }
 
 view AddChangeForm(
-  release_id: Text,
+  reading: release_reading,
   setting: ShownSetting,
   all_packages: List<ShownPackage>,
   on.close,
@@ -100,10 +101,7 @@ view AddChangeForm(
 
   <form
     on.submit={
-      await Server.releases.add_change(release_id, Change {
-        key: setting.key,
-        proposal: proposal(),
-      })
+      await reading.add_change(Change { key: setting.key, proposal: proposal() })
       on.close()
     }
   >

@@ -1,18 +1,18 @@
 // Who a release would reach, one setting at a time, and the button that applies it.
-import calls
 import widgets/tabs
 import widgets/toasts
 import ../../src/account { Me }
 import ../../src/proposals { Effect }
 import ../../src/release_previews { Reach }
 import ../../src/releases { ReleasePreview, ShownRelease }
-import ../../src/rollouts
 import ./keep_dialog { KeepDialog }
 import ./preview_panel { Outcomes }
+import ./release_reading { release_reading }
 
 pub view ReleasePanel(
   release: ShownRelease,
   preview: ReleasePreview,
+  reading: release_reading,
   me: Me,
   edit setting: Text,
   edit mine: Bool,
@@ -31,7 +31,7 @@ pub view ReleasePanel(
 
   if @keeping is some((kept_key, ticked)) {
     <KeepDialog
-      release_id={release.version.id}
+      reading={reading}
       setting_key={kept_key}
       title={title_of(release, kept_key)}
       ticked={ticked}
@@ -76,8 +76,12 @@ pub view ReleasePanel(
 }
 
 // The lists follow the register. If that spoils the preview, the next press is refused.
-pub view ApplyBar(release: ShownRelease, preview: ReleasePreview, may_apply: Bool) {
-  live decision = calls.deciding_on(preview.basis)
+pub view ApplyBar(
+  release: ShownRelease,
+  preview: ReleasePreview,
+  reading: release_reading,
+  may_apply: Bool,
+) {
   live clients = preview.reached.with_noun("client", "clients")
   live obstacle: Text? = if release.changes.any(it => it.mark.blocks) {
     "It can't be applied while it has a change that can't be made."
@@ -91,7 +95,7 @@ pub view ApplyBar(release: ShownRelease, preview: ReleasePreview, may_apply: Boo
     class="save-bar apply-bar"
     on.submit={
       done = "Applied. It reached {@clients}."
-      await Server.rollouts.apply(@decision.seen)
+      await reading.apply()
       toasts.show(done, kind: :success)
     }
   >

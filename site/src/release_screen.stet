@@ -16,6 +16,7 @@ import ./applied_release { ReachedClients }
 import ./layout { Shell }
 import ./release_forms { AddChangeDialog, EditReleaseDialog }
 import ./release_panel { ApplyBar, ReleasePanel }
+import ./release_reading { release_reading }
 import ./value_views { SettingLink, ValueText }
 
 view ReleaseScreen(
@@ -25,6 +26,7 @@ view ReleaseScreen(
 ) at "/releases/{id}" in Shell {
   live me = await Server.account.me()
   live release = await Server.releases.one(id, @setting)
+  live reading = release_reading(@release)
   live details = @release.details
   live may_change = @me.allowed.has(:change_settings) and @release.applied is none
 
@@ -41,29 +43,30 @@ view ReleaseScreen(
         {@details.note}
       </p>
     </hgroup>
-    if @may_change { <ReleaseButtons release={@release}/> }
+    if @may_change { <ReleaseButtons release={@release} reading={@reading}/> }
   </header>
   <section class="changes">
     <header>
       <h2>"Its changes"</h2>
-      if @may_change { <ChangeAdder release_id={id}/> }
+      if @may_change { <ChangeAdder reading={@reading}/> }
     </header>
-    <Changes release={@release} may_change={@may_change}/>
+    <Changes release={@release} reading={@reading} may_change={@may_change}/>
   </section>
   if @release.preview is some(preview) {
     <ReleasePanel
       release={@release}
       preview={preview}
+      reading={@reading}
       me={@me}
       setting={edit @setting}
       mine={edit @mine}
     />
-    <ApplyBar release={@release} preview={preview} may_apply={@may_change}/>
+    <ApplyBar release={@release} preview={preview} reading={@reading} may_apply={@may_change}/>
   }
   if @release.applied is some(applied) { <ReachedClients release={@release} applied={applied}/> }
 }
 
-view ReleaseButtons(release: ShownRelease) {
+view ReleaseButtons(release: ShownRelease, reading: release_reading) {
   live decision = calls.deciding_on(release.version)
   var is_editing = false
 
@@ -80,11 +83,11 @@ view ReleaseButtons(release: ShownRelease) {
     <button on.click={@is_editing = true}>"Edit"</button>
   </div>
   if @is_editing {
-    <EditReleaseDialog release={release} on.close={@is_editing = false}/>
+    <EditReleaseDialog release={release} reading={reading} on.close={@is_editing = false}/>
   }
 }
 
-view ChangeAdder(release_id: Text) {
+view ChangeAdder(reading: release_reading) {
   var typed = ""
   var picked: Text? = none
   live listed = Server.settings.list()
@@ -104,11 +107,11 @@ view ChangeAdder(release_id: Text) {
     </Combobox>
   </div>
   if @picked is some(key) {
-    <AddChangeDialog release_id={release_id} setting_key={key} on.close={@picked = none}/>
+    <AddChangeDialog reading={reading} setting_key={key} on.close={@picked = none}/>
   }
 }
 
-view Changes(release: ShownRelease, may_change: Bool) {
+view Changes(release: ShownRelease, reading: release_reading, may_change: Bool) {
   live columns = [
     column("title", "Setting", cell_class: "wrap"),
     column("package", "What changes", cell_class: "wrap"),
@@ -137,7 +140,7 @@ view Changes(release: ShownRelease, may_change: Bool) {
         "mark" => if row.mark is not :pending {
           <span class="badge" class.danger={row.mark.blocks}>{row.mark.label}</span>
         }
-        else => if may_change { <DropButton release_id={release.version.id} row={row}/> }
+        else => if may_change { <DropButton reading={reading} row={row}/> }
       }
     }
   </data_table.Table>
@@ -160,14 +163,14 @@ view ValueOrDefault(value: Value?) {
   if value is some(own) { <ValueText value={own}/> } else { "follows the default" }
 }
 
-view DropButton(release_id: Text, row: MarkedChange) {
+view DropButton(reading: release_reading, row: MarkedChange) {
   live decision = calls.deciding_on(row.change)
 
   <button
     class="ghost small icon"
     aria-label="Drop {row.title}: {changed_part(row).1}"
     data-tip="Drop"
-    on.click={await Server.releases.drop_change(release_id, @decision.seen)}
+    on.click={await reading.drop_change(@decision.seen)}
   >
     <Icon name={icons.trash}/>
   </button>

@@ -1,10 +1,10 @@
 // Removes a setting, and first shows what each client and each package would lose.
-import calls
 import router
 import extra/data_table { column }
 import ../../src/setting_removals { ClientLoss, PackageLoss, Removal }
 import ../../src/settings { ShownSetting }
 import ./forms { FormDialog }
+import ./readings
 import ./tables { Paging }
 import ./value_views { ValueText }
 
@@ -23,7 +23,7 @@ pub view RemovalDialog(setting: ShownSetting, on.close) {
 
 // The lists follow the register. If they change, the next press is refused.
 view RemovalForm(removal: Removal, on.close) {
-  live decision = calls.deciding_on(removal)
+  live reading = readings.reading(removal)
   live holder = removal.clients.first_where(loss => loss.source is :exception)
 
   <p>
@@ -35,7 +35,7 @@ view RemovalForm(removal: Removal, on.close) {
   <form
     class="decision"
     on.submit={
-      await Server.setting_removals.save(@decision.seen)
+      await @reading.decide(seen => await Server.setting_removals.save(seen))
       router.push("/settings")
     }
   >

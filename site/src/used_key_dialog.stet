@@ -1,10 +1,10 @@
 // Adds a setting whose key has been used before, and first shows what each client would get.
-import calls
 import router
 import extra/data_table { column }
 import ../../src/settings { NewSetting }
 import ../../src/used_keys { Reuse }
 import ./forms { FormButtons, FormDialog }
+import ./readings
 import ./tables { Paging }
 import ./value_views { ValueText }
 
@@ -23,7 +23,7 @@ pub view UsedKeyDialog(new: NewSetting, on.close) {
 
 // The list follows the register. If it changes, the next press is refused.
 view ReuseForm(reuse: Reuse, on.close) {
-  live decision = calls.deciding_on(reuse)
+  live reading = readings.reading(reuse)
   live columns = [
     column("client.name", "Client", cell_class: "wrap"),
     column("value", "Would get", sortable: false, cell_class: "wrap"),
@@ -46,7 +46,7 @@ view ReuseForm(reuse: Reuse, on.close) {
   <form
     class="decision"
     on.submit={
-      await Server.used_keys.save(@decision.seen)
+      await @reading.decide(seen => await Server.used_keys.save(seen))
       router.push("/settings/{reuse.new.key}")
     }
   >
