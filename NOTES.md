@@ -45,6 +45,9 @@ Nobody joins without an invitation, and someone who isn't signed in sees nothing
 15. Clearing leftovers changes no client's final value.
 16. It clears exactly what its list showed, or nothing at all. Nothing is cleared until someone confirms that list.
 
+### The page
+17. It never casts doubt on a save that it knows went through. Its warning that text may not have been saved is only for text that really is lost.
+
 ## Other rules that a user would notice
 - A single change's preview is out of date once its list would read differently, or someone has edited that key's setting, saved a default or a package's value for it (by a release too), cleared its leftovers, removed it or added it. Work on other settings doesn't spoil it.
 - Returning to a preview by Back or Forward counts as having stayed on it, with the value and the note that were typed. Each visit in the tab's history keeps what was read there. Opening a preview by a link, or reloading it, starts afresh.

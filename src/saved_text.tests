@@ -9,6 +9,7 @@ with scenarios, test_tabs
 
 // Whether the page warns now, or on the next screen.
 fn warns(tab: BrowserTab) -> Bool {
+  wait(2s)
   [false, true].any(has_moved_on => {
     if has_moved_on { tab.click("History") }
     wait(2s)
@@ -16,19 +17,25 @@ fn warns(tab: BrowserTab) -> Bool {
   })
 }
 
+fn slow_down_next_screen(tab: BrowserTab) {
+  tab.set_network(:late_reply(1500ms), only: "final_values/of_setting")
+}
+
 test "a default or a package's value that's typed and saved gets no warning" {
+  is_slow = each(false, true)
   (link, typed) = each(("Change the default", "60"), ("Change the value in Start", "12"))
   with_leftovers(team => {
     tab = team.darek.open_tab("/settings/timeout")
     tab.click(link)
     tab.type("New value", typed)
+    if is_slow { slow_down_next_screen(tab) }
     tab.click("Save, and change 1 client")
     expect tab.is_visible("Saved. It reached 1 client.")
     expect not warns(tab)
   })
 }
 
-test "adding a used key again ends at its screen, with no warning" {
+test "adding a used key again ends at its screen, with no warning" (is_slow: Bool) {
   with_leftovers(team => {
     team.darek.send(removal_of(team.darek, "blik"))
     tab = team.darek.open_tab("/settings")
@@ -37,8 +44,9 @@ test "adding a used key again ends at its screen, with no warning" {
     tab.type("Title", "BLIK")
     tab.type("First default", "On")
     tab.click("Add setting")
+    if is_slow { slow_down_next_screen(tab) }
     tab.click("Add it again")
-    expect tab.address() == "/settings/blik"
+    expect tab.address() == "/settings/blik" and not tab.is_visible("Another setting has that key.")
     expect not warns(tab)
   })
 }
@@ -109,5 +117,28 @@ test "text that really is lost still gets the warning" {
     team.admin.send(removal_of(team.admin, "blik"))
     wait(5s)
     expect tab.has_text(css("#notices"), "In seconds") and warns(tab)
+  })
+}
+
+test "a value that's typed while an earlier one is being saved is reported as lost" {
+  with_leftovers(team => {
+    tab = team.darek.open_tab("/settings/timeout/default")
+    tab.type("New value", "60")
+    tab.set_network(:late_reply(1500ms))
+    tab.click("Save, and change 1 client")
+    tab.type("New value", "77")
+    expect warns(tab) and tab.has_text(css("#notices"), "77")
+  })
+}
+
+test "the form is there again if he goes Back before the saved setting's screen has come" {
+  with_leftovers(team => {
+    tab = team.darek.open_tab("/settings/timeout/default")
+    tab.type("New value", "60")
+    slow_down_next_screen(tab)
+    tab.click("Save, and change 1 client")
+    tab.back()
+    wait(3s)
+    expect tab.value("New value") == "60" and not warns(tab)
   })
 }

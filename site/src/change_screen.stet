@@ -46,12 +46,14 @@ fn value_in(package: ShownPackage, key: Str) -> Value? {
 // How a visit left the form.
 data Notes is Json { typed: Text, follows_default: Bool, note: Text, as_read: ReadPreview? }
 
+type Stage = recalling | editing | saved
+
 view ChangeForm(setting: ShownSetting, package: ShownPackage?, first: Text, may_save: Bool) {
   var typed = Draft.of(first)
   var note = ""
   var follows_default = false
   var as_read: ReadPreview? = none
-  var has_recalled = false
+  var stage = Stage.recalling
   live entered = setting.details.kind.parse(@typed.text())
   live heading = if package is some(varied) {
     "Change the value in {varied.details.name}"
@@ -81,12 +83,20 @@ view ChangeForm(setting: ShownSetting, package: ShownPackage?, first: Text, may_
       (@follows_default, @note, @as_read) = (left.follows_default, left.note, left.as_read)
     }
 
-    @has_recalled = true
+    @stage = :editing
     loop {
       kept = @notes
       visit.keep(kept)
       await until @notes != kept
     }
+  }
+
+  // The value's field isn't in the form that saves it. If it were still there on leaving, the page
+  // would take its text for lost, which is only so if another value has been typed since.
+  fn leave_saved(saved: Proposal) {
+    if saved == @proposal { (@stage, @as_read) = (:saved, none) }
+    @note = ""
+    router.push("/settings/{setting.key}")
   }
 
   <title>"{setting.details.title}: {@heading}"</title>
@@ -102,6 +112,8 @@ view ChangeForm(setting: ShownSetting, package: ShownPackage?, first: Text, may_
       </p>
     </hgroup>
   </header>
+
+  if @stage is :saved { return }
   <div class="stack short-form">
     if package is not none {
       <label><input type="checkbox" checked={edit @follows_default}/> "Follow the default"</label>
@@ -112,7 +124,7 @@ view ChangeForm(setting: ShownSetting, package: ShownPackage?, first: Text, may_
   </div>
 
   // The panel would take its first preview for one that has been read.
-  if not @has_recalled { return }
+  if @stage is :recalling { return }
   if @proposal is some(proposal) {
     <PreviewPanel
       key={proposal}
@@ -121,6 +133,7 @@ view ChangeForm(setting: ShownSetting, package: ShownPackage?, first: Text, may_
       may_save={may_save}
       note={edit @note}
       as_read={edit @as_read}
+      on.save={leave_saved(value)}
     />
   } else {
     <p class="empty">"Enter {setting.details.kind.description()} to see who it would reach."</p>

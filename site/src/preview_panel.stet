@@ -1,7 +1,6 @@
 // Who a proposal would reach, and the button that saves it.
 import calls { Seen }
 import json { Json }
-import router
 import extra/data_table { column }
 import widgets/toasts
 import ../../src/previews { Preview }
@@ -27,6 +26,7 @@ pub view PreviewPanel(
   may_save: Bool,
   edit note: Text,
   edit as_read: ReadPreview?,
+  on.save: Proposal,
 ) {
   live current = Server.previews.of(setting_key, proposal)
   var shown: Preview? = none
@@ -61,8 +61,7 @@ pub view PreviewPanel(
     // allow(unchecked-edit): No refresh changes `shown`. Only the reader does.
     await Server.previews.save(Seen.of(preview), checked)
     toasts.show("Saved. It reached {clients_with(preview, :reached)}.", kind: :success)
-    (@shown, @as_read, @note) = (none, none, "")
-    router.push("/settings/{setting_key}")
+    await on.save(preview.proposal)
   }
 
   if @current.failure is some(refusal) { <p class="alert danger">{refusal.message}</p> }

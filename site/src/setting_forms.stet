@@ -38,7 +38,19 @@ pub view NewSettingDialog(on.close) {
       <FormButtons save="Add setting" on.cancel={on.close()}/>
     </form>
   </FormDialog>
-  if @reused is some(new) { <UsedKeyDialog new={new} on.close={@reused = none}/> }
+  if @reused is some(new) {
+    <UsedKeyDialog
+      new={new}
+      on.save={
+        // Another form has saved this one's text, which would be taken for lost if it went with it.
+        @draft = Draft<NewSetting>.blank()
+        await next_draw()
+        on.close()
+        router.push("/settings/{new.key}")
+      }
+      on.close={@reused = none}
+    />
+  }
 }
 
 pub view EditSettingDialog(setting: ShownSetting, on.close) {

@@ -1,5 +1,4 @@
 // Adds a setting whose key has been used before, and first shows what each client would get.
-import router
 import extra/data_table { column }
 import ../../src/settings { NewSetting }
 import ../../src/used_keys { Reuse }
@@ -8,13 +7,13 @@ import ./readings
 import ./tables { Paging }
 import ./value_views { ValueText }
 
-pub view UsedKeyDialog(new: NewSetting, on.close) {
+pub view UsedKeyDialog(new: NewSetting, on.save, on.close) {
   live reuse = Server.used_keys.preview(new)
 
   <FormDialog title="Add {new.details.title} again?" on.close={on.close()}>
     if @reuse.failure is some(refusal) { <p class="alert danger">{refusal.message}</p> }
     if @reuse is some(reuse) {
-      <ReuseForm reuse={reuse} on.close={on.close()}/>
+      <ReuseForm reuse={reuse} on.save={await on.save()} on.close={on.close()}/>
     } else {
       <button class="end" on.click={on.close()}>"Cancel"</button>
     }
@@ -22,7 +21,7 @@ pub view UsedKeyDialog(new: NewSetting, on.close) {
 }
 
 // The list follows the register. If it changes, the next press is refused.
-view ReuseForm(reuse: Reuse, on.close) {
+view ReuseForm(reuse: Reuse, on.save, on.close) {
   live reading = readings.reading(reuse)
   live columns = [
     column("client.name", "Client", cell_class: "wrap"),
@@ -47,7 +46,7 @@ view ReuseForm(reuse: Reuse, on.close) {
     class="decision"
     on.submit={
       await @reading.decide(seen => await Server.used_keys.save(seen))
-      router.push("/settings/{reuse.new.key}")
+      await on.save()
     }
   >
     <FormButtons save="Add it again" on.cancel={on.close()}/>
