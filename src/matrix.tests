@@ -1,7 +1,8 @@
-import test_tabs
+import test_tabs { BrowserTab, css }
 import server/scenarios { wait }
 import ./agency { at_agency, change, except, pro_timeout, rows }
 import ./clients
+import ./cluttered { with_leftovers }
 
 with scenarios, test_tabs
 
@@ -37,5 +38,34 @@ test "its second page starts where the first ends" {
     // A search that leaves few rows mustn't take away the way to their next page.
     tab.visit("/matrix?search=sklep&page_size=10")
     expect tab.is_visible("1–10 of 23")
+  })
+}
+
+// This measures the table, so a test that calls it runs in Chromium.
+fn check_on_a_phone(tab: BrowserTab) {
+  tab.resize(390, 800)
+  frame = tab.bounding_box(css(".matrix"))
+  for name in tab.bounding_boxes(css(".matrix tr > :first-child, .matrix .titled > *")) {
+    expect name.x + name.width <= frame.x + frame.width / 2.0
+  }
+
+  // Each column of values can be brought out from under the names, and be seen whole.
+  for column in 2..=tab.count(css(".matrix thead th")) {
+    (names, values) =
+      (css(".matrix thead th:first-child"), css(".matrix thead th:nth-child({column})"))
+    edge = tab.bounding_box(names).x + tab.bounding_box(names).width
+    tab.scroll_by(css(".matrix"), tab.bounding_box(values).x - edge, 0.0)
+    wait(1s)
+    for value in tab.bounding_boxes(css(".matrix td:nth-child({column}) .value")) {
+      expect edge <= value.x and value.x + value.width <= frame.x + frame.width
+    }
+  }
+}
+
+test "on a phone, a long name leaves half of the matrix for the values" {
+  with_leftovers(team => {
+    name = "Przedsiębiorstwo Handlowo-Usługowe Kowalski i Synowie"
+    _ = team.ola.send(Server.clients.add(name, none))
+    check_on_a_phone(team.ola.open_tab("/matrix"))
   })
 }
