@@ -3,6 +3,8 @@ import server/scenarios { wait }
 import ./agency { at_agency, change, except, pro_timeout, rows }
 import ./clients
 import ./cluttered { with_leftovers }
+import ./register { Name }
+import ./spring { add_package }
 
 with scenarios, test_tabs
 
@@ -67,5 +69,22 @@ test "on a phone, a long name leaves half of the matrix for the values" {
     name = "Przedsiębiorstwo Handlowo-Usługowe Kowalski i Synowie"
     _ = team.ola.send(Server.clients.add(name, none))
     check_on_a_phone(team.ola.open_tab("/matrix"))
+  })
+}
+
+test "on a phone, no client's or package's name takes more than half of the matrix" {
+  set_time_limit(2m)
+  piece = each("a", "W", "Ww ", "漢", "😀", "\u{fdfd}")
+  (is_client, is_package) = each((true, false), (false, true), (true, true))
+  longest = Name.of(piece.repeat(80 / piece.char_count())) else panic("it fits")
+  with_leftovers(team => {
+    package_id = add_package(team.darek, if is_package { longest } else { "Max" })
+    _ = team.ola.send(Server.clients.add(if is_client { longest } else { "Sklep" }, package_id))
+    tab = team.ola.open_tab("/matrix")
+    check_on_a_phone(tab)
+
+    // With one narrow column of values, there's room to spare.
+    tab.type("Setting", "blik")
+    check_on_a_phone(tab)
   })
 }
