@@ -54,6 +54,7 @@ Nobody joins without an invitation, and someone who isn't signed in sees nothing
 - A package's value or an exception overrides the default even when it equals it. "Most clients" is more than half of them all.
 - The history leaves out invitations, roles, disabled accounts and drafts of releases.
 - The screens are in English, and "today" is the day in Warsaw.
+- The matrix's pinned names wrap, so that on a phone they take at most half of its width.
 - Anyone can preview a default, though only a developer or an admin can save one.
 - Moving a client to another package shows what would change, and is refused if that's no longer true or the package is gone.
 - A setting is on or off, a whole number in a range, one of a list, a color, or text. Its key never changes.

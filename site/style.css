@@ -157,7 +157,16 @@ label[for] { margin-bottom: 0.375rem }
 
 /* The matrix */
 main:has(.matrix) { max-width: none }
-.matrix { max-height: calc(100dvh - 13rem) }
+.matrix { max-height: calc(100dvh - 13rem); container-type: inline-size }
+/* The names are pinned, so they wrap before they take half of it. */
+.matrix .titled {
+  width: max-content;
+  max-width: calc(50cqi - 2rem);
+  overflow-wrap: anywhere;
+  white-space: normal;
+}
+/* On a phone, any room that's to spare goes to the values. */
+@media (width < 48rem) { .matrix th:first-child { width: 0 } }
 .matrix-tools > input { width: 14rem }
 .matrix-cell {
   display: inline-grid;
