@@ -1,7 +1,8 @@
-import test_tabs { css }
-import server/scenarios
+import test_tabs { BrowserTab, css }
+import server/scenarios { wait }
 import ./account { signed_in }
 import ./agency { add_setting, at_agency, rows }
+import ./cluttered { with_leftovers }
 import ./main { play }
 
 with scenarios
@@ -92,5 +93,27 @@ test "a list needs two options" with test_tabs {
     tab.click("Save")
     expect tab.texts(css(".field-error"))
       == ["Give 2 to 30 different options, each of up to 60 characters."]
+  })
+}
+
+// The titles that a search on Settings finds.
+fn found_by(tab: BrowserTab, typed: Str) -> List<Text> {
+  tab.type(css("main input[type=search]"), typed)
+  wait(1s)
+  tab.texts(css("td a"))
+}
+
+test "the search finds a default as it's shown, and not as it's stored" with test_tabs {
+  with_leftovers(team => {
+    add_setting(team.darek, "brand", "Brand", :color, "#112233")
+    add_setting(team.darek, "lang", "Language", :choice(["pl", "en", "de"]), "pl")
+    tab = team.darek.open_tab("/settings")
+    for (typed, title) in [
+      ("#112233", "Brand"), ("On", "BLIK"), ("45", "Timeout"), ("pl", "Language"),
+    ] {
+      expect found_by(tab, typed) == [title]
+    }
+
+    for typed in ["1122867", "text", "switch", "number"] { expect found_by(tab, typed).is_empty() }
   })
 }
