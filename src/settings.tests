@@ -1,5 +1,8 @@
 import test_tabs { BrowserTab, css }
+import text_search
+import unicode
 import server/scenarios { wait }
+import ../share/values { Range }
 import ./account { signed_in }
 import ./agency { add_setting, at_agency, rows }
 import ./cluttered { with_leftovers }
@@ -116,4 +119,38 @@ test "the search finds a default as it's shown, and not as it's stored" with tes
 
     for typed in ["1122867", "text", "switch", "number"] { expect found_by(tab, typed).is_empty() }
   })
+}
+
+test "a word finds just the rows that show it in their title, key or default" (values: [Value; 4])
+    with test_tabs {
+  set_time_limit(2m)
+  at_agency(team => {
+    defaults = values.filter(it => kind_for(it).parse(it.written()) == it) + [Value.text("")]
+    for at, value in defaults {
+      add_setting(team.darek, "key_{at}", "Title {at}", kind_for(value), value.written())
+    }
+
+    tab = team.darek.open_tab("/settings")
+    titles = tab.texts(css("td a"))
+    shown = tab.texts(css("td:nth-child(-n+2)")).chunks(2).map(cells => cells.join(" "))
+
+    // These are the words on the screen, and those in the reply that it's drawn from.
+    reply = team.darek.post_call(Server.settings.list()).body
+    all_text = "{shown.join(" ")} {reply}"
+    for word in Set.of(
+      unicode.split_where(all_text, it => it.is_space() or `{}[]:,"`.chars.has(it))
+    ) {
+      if not word.bytes.all(it => it is '!'..='~') or word.is_empty() { continue }
+      wanted =
+        List.filled_by(titles.size, at => at).filter(at => text_search.contains(shown[at], word))
+      expect found_by(tab, word) == wanted.map(at => titles[at])
+    }
+  })
+}
+
+table kind_for(value: Value) -> Kind {
+  :switch(_) => :switch
+  :number(_) => :number(Range { least: -999_999_999_999_999, most: 999_999_999_999_999 })
+  :color(_)  => :color
+  :text(_)   => :text
 }
