@@ -76,6 +76,9 @@ pub fn Value.written(self) -> Text {
   }
 }
 
+// What a screen shows for it.
+pub fn Value.shown(self) -> Text { if self == :text("") { "empty" } else { @written() } }
+
 // What this kind allows, in words that can follow "Enter".
 pub fn Kind.description(self) -> Text {
   match self {

@@ -13,7 +13,7 @@ view SettingsScreen() at "/settings" in Shell {
   live listed = await Server.settings.list()
   live columns = [
     column("title", "Setting", also_shows: ["key"]),
-    column("default", "Default", sortable: false, cell_class: "wrap"),
+    column("shown_default", "Default", sortable: false, cell_class: "wrap"),
     column("tally.overriding", "Overridden by", searchable: false),
   ]
   live table = data_table.table(@listed, setting => setting.key, @columns)
@@ -34,7 +34,7 @@ view SettingsScreen() at "/settings" in Shell {
     view cell(setting, field) {
       match field {
         "title" => <SettingLink setting_key={setting.key} title={setting.title}/>
-        "default" => <ValueText value={setting.default}/>
+        "shown_default" => <ValueText value={setting.default}/>
         else => <span class="tally-row">
           <TallyBar tally={setting.tally}/>
           <span>"{setting.tally.overriding} of {setting.tally.clients}"</span>

@@ -7,7 +7,7 @@ import ./forms { Field }
 pub view ValueText(value: Value) {
   <span class="value">
     if value is :color(rgb) { <Swatch rgb={rgb}/> }
-    if value == :text("") { <i class="muted">"empty"</i> } else { "{value.written()}" }
+    if value == :text("") { <i class="muted">"{value.shown()}"</i> } else { "{value.shown()}" }
   </span>
 }
 
