@@ -56,6 +56,7 @@ Nobody joins without an invitation, and someone who isn't signed in sees nothing
 - The screens are in English, and "today" is the day in Warsaw.
 - The matrix's pinned names wrap, so that on a phone they take at most half of its width.
 - The search on Settings matches a row's title, key and default as they're shown, and nothing else. An empty text is shown, and found, as "empty".
+- Sorting by "Final value" puts whole numbers in the order of their values, and anything else in the order of its text.
 - Anyone can preview a default, though only a developer or an admin can save one.
 - Moving a client to another package shows what would change, and is refused if that's no longer true or the package is gone.
 - A setting is on or off, a whole number in a range, one of a list, a color, or text. Its key never changes.

@@ -77,7 +77,19 @@ pub fn Value.written(self) -> Text {
 }
 
 // What a screen shows for it.
-pub fn Value.shown(self) -> Text { if self == :text("") { "empty" } else { @written() } }
+pub fn Value.shown(self) -> Text {
+  if self == :text("") { "empty" } else { @written() }
+}
+
+// One column can have values of every kind, so a table sorts them as text. It compares a run of
+// digits by size, but takes a minus for a dash, so a negative number counts up from the lowest.
+pub fn Value.sort_text(self) -> Text {
+  if self is :number(number) and number < 0 {
+    "-{1_000_000_000_000_000 + number}"
+  } else {
+    @written()
+  }
+}
 
 // What this kind allows, in words that can follow "Enter".
 pub fn Kind.description(self) -> Text {

@@ -18,7 +18,9 @@ pub view FinalValuesTable(
   live sources = Source.all.map(source => FilterOption { value: source.name, label: source.label })
   live columns = [
     first,
-    column("written", "Final value", cell_class: "wrap"),
+    column("sort_text", "Final value", cell_class: "wrap", searchable: false, also_shows: [
+      "written",
+    ]),
     column("source", "Comes from", options: @sources),
     column("why", "Why", cell_class: "wrap", has_data: false),
     actions_column("Change", width: 104),
@@ -32,7 +34,7 @@ pub view FinalValuesTable(
       match field {
         "title" => <SettingLink setting_key={row.key} title={row.title}/>
         "client.name" => <a href="/clients/{row.client.id}">{row.client.name}</a>
-        "written" => <strong><ValueText value={row.layers.value()}/></strong>
+        "sort_text" => <strong><ValueText value={row.layers.value()}/></strong>
         "source" => <SourceBadge source={row.source}/>
         "why" => <Why row={row} today={today}/>
         else => if row.may_change {
