@@ -4,7 +4,7 @@ import ../share/values { Value }
 import ./history { Entry, Event }
 import ./names
 import ./proposals { PackageValue, Proposal }
-import ./register { Client, Named, Package, Release, Setting }
+import ./register { Client, is_visible, Named, Package, Release, Setting }
 import ./release_changes { Change }
 import ./release_previews
 import ./rollout_proofs { is_rollout }
@@ -19,6 +19,22 @@ pub fn gives_only_free_names(before: State, after: State) -> Bool {
     everyone = after.names.all().to_list()
     everyone.all(((other_id, other)) => other_id == id or not names.look_alike(other, name))
   })
+}
+
+// One that was saved with nothing to see may stay.
+pub fn gives_only_visible_texts(before: State, after: State) -> Bool {
+  after.names.all_new_values(before.names, it => it, it => is_visible(it))
+    and after.settings.all_new_values(before.settings, it => it.title, it => is_visible(it))
+    and after.packages.all_new_values(before.packages, it => it.name, it => is_visible(it))
+    and after.releases.all_new_values(before.releases, it => it.name, it => is_visible(it))
+    and after.clients.all_new_values(before.clients, it => it.name, it => is_visible(it))
+    and after.clients.all_changes(before.clients, (_, was, now) => {
+      later = now else return true
+      later.exceptions.all((key, exception) => {
+        is_visible(exception.reason)
+          or (was is some(earlier) and earlier.exceptions.get(key)?.reason == exception.reason)
+      })
+    })
 }
 
 pub fn leaves_settings_alone(before: State, after: State) -> Bool {

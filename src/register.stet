@@ -16,6 +16,19 @@ pub type Reason = Text
   where not unicode.trim(it).is_empty() and it.char_count() <= 500,
     "Give a reason, in up to 500 characters."
 
+// A new name, title or reason has to be. The types leave this out, since rows that were saved
+// earlier may not be.
+pub fn is_visible(text: Str) -> Bool {
+  text.chars.any(it => {
+    not (it.is_space()
+      or it == blank_braille
+      or unicode.is_default_ignorable(it)
+      or unicode.category(it) is :control | :format)
+  })
+}
+
+const blank_braille: Char = '\u{2800}'
+
 // What the app's code calls a setting. It never changes.
 pub type Key = Text
   where 1 <= it.size <= 60

@@ -60,6 +60,11 @@ pub State is saved_state.Stored {
       role is :admin or after.names.all_changes(before.names, (id, _, _) => id == tx.user_id),
     )
 
+    tx.guard_rule(
+      "a new name, title or reason has something that can be seen",
+      changes.gives_only_visible_texts(before, after),
+    )
+
     kept_names = tx.keeps_rule(
       "nobody is given a name that looks like a colleague's",
       changes.gives_only_free_names(before, after),

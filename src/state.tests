@@ -3,7 +3,7 @@
 import ../share/values { Range, Value }
 import ./history { Event }
 import ./proposals { PackageValue }
-import ./register { Exception, Named }
+import ./register { Exception, Name, Named }
 import ./release_changes { Change }
 import ./release_previews
 import ./rollouts { Rollout }
@@ -110,6 +110,36 @@ test "nobody is given a name that looks like a colleague's" {
   )
   expect broken_rule("ada", :admin, db => db.names.put(id, name), before: before)
     == if is_taken { rule } else { "" }
+}
+
+// Gives one kind of row this name, title or reason.
+fn give_text(edit db: State, kind: Str, text: Name) {
+  match kind {
+    "colleague" => db.names.put("ewa", text)
+    "setting" => db.settings.put("pause", Setting { ..minutes(1), title: text })
+    "package" => db.packages.put("mini", Package { name: text })
+    "release" => db.releases.put("spring", Release { name: text })
+    "client" => edit_bakery(edit db, client => { client.name = text })
+    else => edit_bakery(edit db, client => {
+      saved = client.exceptions.get("timeout") else panic("it has one")
+      client.set_exception("timeout", Exception { ..saved, reason: text })
+    })
+  }
+}
+
+test "a new name, title or reason has something that can be seen" {
+  rule = "a new name, title or reason has something that can be seen"
+  kind = each("colleague", "setting", "package", "release", "client", "reason")
+  expect broken_rule("ola", :admin, db => give_text(edit db, kind, "\u{e0041}")) == rule
+  expect broken_rule("ola", :admin, db => give_text(edit db, kind, "A\u{200b}")) != rule
+
+  // This register was saved before the rule, and the row is now saved again.
+  var before = sample_state()
+  give_text(edit before, kind, "\u{7f}")
+  expect broken_rule("ola", :admin, db => give_text(edit db, kind, "\u{7f}"), before: before)
+    != rule
+  expect broken_rule("ola", :admin, db => give_text(edit db, kind, "\u{9f}"), before: before)
+    == rule
 }
 
 test "account managers can't change settings or packages" {

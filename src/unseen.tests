@@ -1,10 +1,18 @@
 // A new reason, title or name has to have something that can be seen.
+import calls { Edit }
 import test_tabs { css }
 import server/scenarios
-import ./agency { add_setting, except, final_value }
+import ./agency { add_setting, except, final_value, removal_of, reuse_of }
 import ./clients
 import ./cluttered { with_leftovers }
-import ./summer { in_summer }
+import ./opt_outs { Tick, Ticked }
+import ./packages { PackageDetails }
+import ./people
+import ./register { Name }
+import ./releases { ReleaseDetails }
+import ./settings { Details }
+import ./spring { add_package, draft }
+import ./summer { Summer, in_summer }
 
 with scenarios, test_tabs
 
@@ -41,4 +49,82 @@ test "a setting's title can't be a zero-width space, or a client's name a NUL" {
       and e.message == no_name
     expect team.ola.send(Server.clients.add("\u{0}", none)) fails e and e.message == no_name
   })
+}
+
+// Spaces, control characters, joiners, marks of direction, fillers, selectors and tags.
+const unseen: List<Text> = [
+  "\u{0}", "\u{7}", "\u{1b}", "\u{7f}", "\u{9f}", "\u{ad}", "\u{34f}", "\u{61c}", "\u{115f}",
+  "\u{180e}", "\u{200b}", "\u{200d}", "\u{202e}", "\u{2060}", "\u{2800}", "\u{3164}", "\u{fe0f}",
+  "\u{feff}", "\u{fff9}", "\u{e0041}", "\u{200b} \u{a0}\u{3000}\n\u{0}",
+]
+
+test "every route refuses a text with nothing to see, and takes it with a letter added" {
+  set_time_limit(2m)
+  in_summer(summer => {
+    (team, admin) = (summer.team, summer.team.admin)
+    admin.send(removal_of(admin, "blik"))
+    for blank in unseen {
+      for route in Route.all {
+        // A colleague's name has a type that refuses these, so a test can't send them.
+        if route is :invite and blank.is_blank() { continue }
+        expect send_text(summer, route, blank) fails e
+          and e.kind is :invalid
+          and e.message == route.refusal
+      }
+    }
+
+    for route in Route.all { send_text(summer, route, "\u{200b}{Int(route)}\u{0}") }
+    expect final_value(admin, team.kino, "timeout").exception is not none
+  })
+}
+
+table Route     | refusal: Str {
+  add_client    | no_name
+  rename_client | no_name
+  add_package   | no_name
+  edit_package  | no_name
+  add_release   | no_name
+  edit_release  | no_name
+  add_setting   | no_name
+  add_used_key  | no_name
+  edit_setting  | no_name
+  invite        | "Enter a name of up to 100 characters."
+  exception     | no_reason
+  keep_value    | no_reason
+}
+
+fn send_text(summer: Summer, route: Route, text: Str) {
+  (team, admin) = (summer.team, summer.team.admin)
+  name = Name.of(Text(text)) else panic("the type lets it through")
+  match route {
+    :add_client => _ = admin.send(Server.clients.add(name, none))
+    :rename_client => _ = admin.send(Server.clients.rename(team.zoo, Edit<Name>.of("Zoo", name)))
+    :add_package => _ = add_package(admin, name)
+    :edit_package => {
+      change = Edit.of(PackageDetails { name: "Pro" }, PackageDetails { name })
+      _ = admin.send(Server.packages.update(team.pro, change))
+    }
+    :add_release => _ = draft(admin, name, [])
+    :edit_release => {
+      change = Edit.of(ReleaseDetails { name: "Summer" }, ReleaseDetails { name })
+      _ = admin.send(Server.releases.update(summer.id, change))
+    }
+    :add_setting => add_setting(admin, "delay", name, :switch, "On")
+    :add_used_key => admin.send(reuse_of(admin, "blik", name, :switch, "On"))
+    :edit_setting => {
+      saved = admin.send(Server.settings.one("timeout")).details
+      _ = admin.send(Server.settings.update("timeout", Edit.of(saved, Details {
+        ..saved,
+        title: name,
+      })))
+    }
+    :invite => _ = admin.send(Server.people.invite(name, "ewa@example.com", :manager))
+    :exception => except(admin, team.apteka, "timeout", "20", reason: name)
+    :keep_value => {
+      ticks: List<Tick> = [Tick { client_id: team.kino, value: :number(45) }]
+      admin.send(
+        Server.opt_outs.save(Ticked { release_id: summer.id, key: "timeout", ticks }, name)
+      )
+    }
+  }
 }
