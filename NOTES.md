@@ -48,6 +48,9 @@ Nobody joins without an invitation, and someone who isn't signed in sees nothing
 ### The page
 17. It never casts doubt on a save that it knows went through. Its warning that text may not have been saved is only for text that really is lost.
 
+### Saved data
+18. Every register that has opened before still opens, with the same values, reasons and history.
+
 ## Other rules that a user would notice
 - A single change's preview is out of date once its list would read differently, or someone has edited that key's setting, saved a default or a package's value for it (by a release too), cleared its leftovers, removed it or added it. Work on other settings doesn't spoil it.
 - Returning to a preview by Back or Forward counts as having stayed on it, with the value and the note that were typed. Each visit in the tab's history keeps what was read there. Opening a preview by a link, or reloading it, starts afresh.
@@ -67,6 +70,7 @@ Nobody joins without an invitation, and someone who isn't signed in sees nothing
 - Those two lists follow the register. If one has changed, saving is refused until the person presses again.
 - A package can't be removed while a client is on it. Removing a client removes its exceptions, and leaves its history.
 - Removing a package or a client is refused, until the person presses again, if someone has changed what would go with it: the package's values, or the client's exceptions.
+- A new name, title or reason is refused as an empty one is, if it has only spaces, control characters and invisible ones. One that's already saved stays, and stops no other change, even to the same exception or row.
 - No two clients, and no two packages, have the same name, whatever its case, its spacing or its invisible characters.
 - An invitation is refused, and sends no mail, if anyone else has that name, compared in the same way, even someone invited or disabled. One of two who already share a name can be invited again under exactly that name. An admin that ADMIN_EMAIL adds takes the first free name of "Admin", "Admin 2" and so on. Names that are already saved stay, and one can't be changed once its invitation is accepted.
 - An exception's review date is only a reminder, and can't be set to a day that has passed. Account managers are reminded of their own clients', and everyone else of all. The overview lists the 50 that have been due the longest, and counts the rest.

@@ -107,7 +107,7 @@ Reading values:
 - The count of overrides has every client once, under its true source, and says "most" just when that's more than half (src/settings.stet). The value that's suggested as a better default is only tested.
 
 ### Checked as the server runs, but not proved
-Every exception has a reason, a release has at most 20 changes, and only an admin sets someone else's name.
+Every exception has a reason, a new name, title or reason has something that can be seen, a release has at most 20 changes, and only an admin sets someone else's name.
 
 ### Only tested
 Everything else is only tested, including:

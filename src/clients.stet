@@ -88,7 +88,8 @@ export mutation rename(
 
 fn free_name(db: State, id: Str, typed: Str) -> Name {
   others = db.clients.all().to_list().filter(((other_id, _)) => other_id != id)
-  names.unique(typed, others.map(((_, other)) => other.name), "client")
+  saved = db.clients.get(id)?.name
+  names.unique(typed, others.map(((_, other)) => other.name), "client", saved: saved)
 }
 
 export mutation hand_over(

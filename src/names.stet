@@ -3,11 +3,14 @@ import calls
 import unicode
 import ./register { Name }
 
-// Returns the name trimmed. `noun` says what it's the name of.
-pub fn unique(typed: Str, others: [Name], noun: Str) -> Name {
+// Returns the name trimmed. `noun` says what it's the name of, and `saved` is its name so far.
+pub fn unique(typed: Str, others: [Name], noun: Str, saved: Str? = none) -> Name {
+  register.check_name(typed, saved, none)
+
+  // Two that were saved with nothing to see look alike, which mustn't stop other edits to them.
   wanted = key_of(typed)
-  if wanted.is_empty() { fail calls.invalid("Enter a name.") }
-  if others.first_where(other => key_of(other) == wanted) is some(taken) {
+  if register.is_visible(typed)
+      and others.first_where(other => key_of(other) == wanted) is some(taken) {
     fail calls.invalid("There's already a {noun} called {taken}.")
   }
 

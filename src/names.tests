@@ -56,5 +56,5 @@ test "another letter, or another gap between words, makes it free" (
 
 test "a name has to have something that can be seen" (gap: Gap, unseen: Unseen) {
   expect unique("{unseen.text}{gap.text}{unseen.text}", [], "client") fails e
-    and e.message == "Enter a name."
+    and e.message == "Enter a name of up to 80 characters."
 }

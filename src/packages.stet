@@ -83,7 +83,8 @@ export mutation update(
 
 fn free_name(db: State, id: Str, typed: Str) -> Name {
   others = db.packages.all().to_list().filter(((other_id, _)) => other_id != id)
-  names.unique(typed, others.map(((_, other)) => other.name), "package")
+  saved = db.packages.get(id)?.name
+  names.unique(typed, others.map(((_, other)) => other.name), "package", saved: saved)
 }
 
 export mutation remove(user: User, edit db: State, edit tx: Tx, seen: Seen<ShownPackage>) {

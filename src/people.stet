@@ -102,7 +102,12 @@ Invitation is backend.Change {
     member = password_reset.invite(edit tx, @email, members.as_staff(staff), database)
 
     // Failing takes the mail back too. Someone who is invited again may keep their saved name.
-    if db.names.get(member.id) != @name and namesake(db, member.id, @name) is some(taken) {
+    is_new_name = db.names.get(member.id) != @name
+    if is_new_name and not register.is_visible(@name) {
+      fail calls.invalid("Enter a name of up to 100 characters.", field: "name")
+    }
+
+    if is_new_name and namesake(db, member.id, @name) is some(taken) {
       fail calls.invalid("There's already a colleague called {taken}.", field: "name")
     }
 

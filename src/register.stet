@@ -29,6 +29,21 @@ pub fn is_visible(text: Str) -> Bool {
 
 const blank_braille: Char = '\u{2800}'
 
+// These refuse a text with nothing to see as its type refuses an empty one, unless it was `saved`.
+pub fn check_name(typed: Str, saved: Str?, field: Str?) {
+  claim succeeds == (typed == saved or is_visible(typed))
+
+  if typed != saved and not is_visible(typed) {
+    fail calls.invalid("Enter a name of up to 80 characters.", field: field)
+  }
+}
+
+pub fn check_reason(typed: Str, saved: Str?, field: Str) {
+  if typed != saved and not is_visible(typed) {
+    fail calls.invalid("Give a reason, in up to 500 characters.", field: field)
+  }
+}
+
 // What the app's code calls a setting. It never changes.
 pub type Key = Text
   where 1 <= it.size <= 60

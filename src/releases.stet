@@ -156,7 +156,8 @@ export mutation update(
 
 fn free_name(db: State, id: Str, typed: Str) -> Name {
   others = still_open(db).filter(((other_id, _)) => other_id != id)
-  names.unique(typed, others.map(((_, other)) => other.name), "release")
+  saved = db.releases.get(id)?.name
+  names.unique(typed, others.map(((_, other)) => other.name), "release", saved: saved)
 }
 
 export mutation add_change(user: User, edit db: State, id: Text, change: Change) {

@@ -1,17 +1,23 @@
 // A new reason, title or name has to have something that can be seen.
 import calls { Edit }
 import test_tabs { css }
+import server/backend
+import server/saved_state
 import server/scenarios
 import ./agency { add_setting, except, final_value, removal_of, reuse_of }
 import ./clients
 import ./cluttered { with_leftovers }
+import ./exceptions
+import ./final_values { Terms }
+import ./names
 import ./opt_outs { Tick, Ticked }
 import ./packages { PackageDetails }
 import ./people
-import ./register { Name }
+import ./register { Client, Exception, Name, Setting }
 import ./releases { ReleaseDetails }
 import ./settings { Details }
 import ./spring { add_package, draft }
+import ./state { State }
 import ./summer { Summer, in_summer }
 
 with scenarios, test_tabs
@@ -55,7 +61,7 @@ test "a setting's title can't be a zero-width space, or a client's name a NUL" {
 const unseen: List<Text> = [
   "\u{0}", "\u{7}", "\u{1b}", "\u{7f}", "\u{9f}", "\u{ad}", "\u{34f}", "\u{61c}", "\u{115f}",
   "\u{180e}", "\u{200b}", "\u{200d}", "\u{202e}", "\u{2060}", "\u{2800}", "\u{3164}", "\u{fe0f}",
-  "\u{feff}", "\u{fff9}", "\u{e0041}", "\u{200b} \u{a0}\u{3000}\n\u{0}",
+  "\u{feff}\u{2060}", "\u{fff9}", "\u{e0041}", "\u{200b} \u{a0}\u{3000}\n\u{0}",
 ]
 
 test "every route refuses a text with nothing to see, and takes it with a letter added" {
@@ -127,4 +133,49 @@ fn send_text(summer: Summer, route: Route, text: Str) {
       )
     }
   }
+}
+
+test "a reason or a name that was saved with nothing to see stops no other change" {
+  blank = "\u{200b}"
+  var db = State {}, tx = saved_state.fake_tx("ola", Moment.epoch())
+  db.settings.put("blik", Setting {
+    title: blank,
+    description: "",
+    kind: :switch,
+    default: :switch(true),
+  })
+
+  var kino = Client { name: blank, manager_id: "ola" }
+  kino.set_exception("blik", Exception {
+    value: :switch(true),
+    reason: blank,
+    author_id: "ola",
+    saved_at: tx.now,
+  })
+
+  db.clients.put("kino", kino)
+
+  change =
+    Edit<Terms?>.of(Terms { typed: "On", reason: blank }, Terms { typed: "Off", reason: blank })
+  saved = exceptions.save(backend.fake_user("ola"), edit db, edit tx, "kino", "blik", change)
+  expect saved == Terms { typed: "Off", reason: blank }
+
+  // A package's or a release's name is sent along with its description, and so is a title.
+  expect names.unique(blank, ["\u{2060}"], "package", saved: blank) == blank
+  register.check_name(blank, blank, none)
+}
+
+test "the forms show that refusal at the title" {
+  is_new = each(true, false)
+  with_leftovers(team => {
+    tab = team.darek.open_tab(if is_new { "/settings" } else { "/settings/blik" })
+    tab.click(if is_new { "New setting" } else { "Edit" })
+    if is_new {
+      for (field, text) in [("Key", "delay"), ("First default", "On")] { tab.type(field, text) }
+    }
+
+    tab.type("Title", "\u{200b}")
+    tab.click(if is_new { "Add setting" } else { "Save" })
+    expect tab.texts(css(".field-error")) == [no_name]
+  })
 }

@@ -25,6 +25,7 @@ fn planned(db: State, new: NewSetting) -> Reuse {
   claim succeeds
     == (promises.was_used(db, new.key)
       and db.settings.row(new.key) is none
+      and register.is_visible(new.details.title)
       and new.details.kind.parse(new.default) is not none)
 
   // Each client has one line, with its name.
