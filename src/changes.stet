@@ -1,10 +1,11 @@
 // Questions about one change to the State. The rules in state.stet are made of these.
 import ../share/roles { Role }
+import ../share/texts { is_visible }
 import ../share/values { Value }
 import ./history { Entry, Event }
 import ./names
 import ./proposals { PackageValue, Proposal }
-import ./register { Client, is_visible, Named, Package, Release, Setting }
+import ./register { Client, Named, Package, Release, Setting }
 import ./release_changes { Change }
 import ./release_previews
 import ./rollout_proofs { is_rollout }

@@ -1,6 +1,7 @@
 // People pick clients, packages and colleagues by name, so no two of a kind may look alike.
 import calls
 import unicode
+import ../share/texts { is_visible, with_full_stop }
 import ./register { Name }
 
 // Returns the name trimmed. `noun` says what it's the name of, and `saved` is its name so far.
@@ -9,9 +10,8 @@ pub fn unique(typed: Str, others: [Name], noun: Str, saved: Str? = none) -> Name
 
   // Two that were saved with nothing to see look alike, which mustn't stop other edits to them.
   wanted = key_of(typed)
-  if register.is_visible(typed)
-      and others.first_where(other => key_of(other) == wanted) is some(taken) {
-    fail calls.invalid("There's already a {noun} called {taken}.")
+  if is_visible(typed) and others.first_where(other => key_of(other) == wanted) is some(taken) {
+    fail calls.invalid(with_full_stop("There's already a {noun} called {taken}"))
   }
 
   Name.of(Text(unicode.trim(typed))) else fail calls.invalid("Enter a name.")

@@ -9,6 +9,7 @@ import server/backend { After, Staff, Tx }
 import server/members
 import server/password_reset
 import ../share/roles { Role }
+import ../share/texts { is_visible, with_full_stop }
 import ./account { UserName }
 import ./account_mail
 import ./names
@@ -103,12 +104,15 @@ Invitation is backend.Change {
 
     // Failing takes the mail back too. Someone who is invited again may keep their saved name.
     is_new_name = db.names.get(member.id) != @name
-    if is_new_name and not register.is_visible(@name) {
+    if is_new_name and not is_visible(@name) {
       fail calls.invalid("Enter a name of up to 100 characters.", field: "name")
     }
 
     if is_new_name and namesake(db, member.id, @name) is some(taken) {
-      fail calls.invalid("There's already a colleague called {taken}.", field: "name")
+      fail calls.invalid(
+        with_full_stop("There's already a colleague called {taken}"),
+        field: "name",
+      )
     }
 
     members.set_role(edit tx, member.id, @role.rank, members.as_staff(staff), database)

@@ -2,6 +2,7 @@
 import calls
 import fields { Fields }
 import ../share/layers { Layers }
+import ../share/texts { with_full_stop }
 import ../share/values { Value }
 import ./access
 import ./account
@@ -28,7 +29,7 @@ pub fn Proposal.value(self) -> Value? {
 pub fn Proposal.check(self, db: State, key: Str) {
   setting = access.setting(db, key)
   if @value() is some(value) and not setting.kind.allows(value) {
-    fail calls.invalid("This setting only takes {setting.kind.description()}.")
+    fail calls.invalid(with_full_stop("This setting only takes {setting.kind.description()}"))
   }
 
   if @value() is some(value) and not value.is_trimmed() {

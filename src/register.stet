@@ -3,6 +3,7 @@ import calls
 import fields { Fields }
 import time
 import unicode
+import ../share/texts { is_visible, with_full_stop }
 import ../share/values { Kind, Value }
 import ./release_changes { Change }
 
@@ -15,19 +16,6 @@ pub type Description = Text where it.char_count() <= 500, "Keep this to 500 char
 pub type Reason = Text
   where not unicode.trim(it).is_empty() and it.char_count() <= 500,
     "Give a reason, in up to 500 characters."
-
-// A new name, title or reason has to be. The types leave this out, since rows that were saved
-// earlier may not be.
-pub fn is_visible(text: Str) -> Bool {
-  text.chars.any(it => {
-    not (it.is_space()
-      or it == blank_braille
-      or unicode.is_default_ignorable(it)
-      or unicode.category(it) is :control | :format)
-  })
-}
-
-const blank_braille: Char = '\u{2800}'
 
 // These refuse a text with nothing to see as its type refuses an empty one, unless it was `saved`.
 pub fn check_name(typed: Str, saved: Str?, field: Str?) {
@@ -127,5 +115,6 @@ pub data Named is Fields { key id: Text, name: Text }
 pub fn typed_value(kind: Kind, typed: Str, field: Str) -> Value {
   claim if succeeds { kind.allows(result) }
 
-  kind.parse(typed) else fail calls.invalid("Enter {kind.description()}.", field: field)
+  kind.parse(typed)
+    else fail calls.invalid(with_full_stop("Enter {kind.description()}"), field: field)
 }

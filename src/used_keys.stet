@@ -4,6 +4,7 @@ import calls { Seen }
 import fields { Fields }
 import server/backend { Tx, User }
 import ../share/roles { Role }
+import ../share/texts { is_visible }
 import ../share/values { Value }
 import ./access
 import ./history { Event }
@@ -25,7 +26,7 @@ fn planned(db: State, new: NewSetting) -> Reuse {
   claim succeeds
     == (promises.was_used(db, new.key)
       and db.settings.row(new.key) is none
-      and register.is_visible(new.details.title)
+      and is_visible(new.details.title)
       and new.details.kind.parse(new.default) is not none)
 
   // Each client has one line, with its name.

@@ -6,6 +6,7 @@ import extra/code_view
 import extra/data_table { column }
 import widgets/dialog
 import widgets/tabs
+import ../../share/texts { with_full_stop }
 import ../../src/account
 import ../../src/clients { ShownClient }
 import ../../src/build_file
@@ -67,7 +68,7 @@ view Summary(client: ShownClient) {
       "On no package. "
     }
     if client.manager is some(manager) {
-      "Managed by {manager.name}."
+      {with_full_stop("Managed by {manager.name}")}
     } else {
       "It has no account manager."
     }

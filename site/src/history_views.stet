@@ -1,6 +1,7 @@
 // The history, of the whole register or of one setting or client.
 import avatar { Avatar }
 import locale
+import ../../share/texts { with_full_stop }
 import ../../src/history { ShownEntry, Subject }
 import ../../src/register { Named }
 import ./layout { Shell }
@@ -58,7 +59,7 @@ view Reached(clients: [Named]) {
 
   match clients.size {
     0 => <small>"It reached nobody."</small>
-    1..=4 => <small>"It reached {@names}."</small>
+    1..=4 => <small>{with_full_stop("It reached {@names}")}</small>
     else => <details><summary>"It reached {clients.size} clients"</summary> {@names}</details>
   }
 }

@@ -3,6 +3,7 @@ import calls { Seen }
 import json { Json }
 import extra/data_table { column }
 import widgets/toasts
+import ../../share/texts { with_full_stop }
 import ../../src/previews { Preview }
 import ../../src/proposals { Effect, Outcome, Proposal }
 import ../../src/register { Description }
@@ -113,7 +114,7 @@ fn what_changed(as_read: Preview?, latest: Preview) -> Text {
   dropped = shown.effects.filter(effect => not latest.effects.has(effect))
   names = Map.of(dropped + added, effect => (effect.client.id, effect.client.name)).values()
   who = if 1 <= names.size <= 3 { names.join(", ") } else { "{names.size} clients" }
-  "Something has changed for {who}."
+  with_full_stop("Something has changed for {who}")
 }
 
 table heading(outcome: Outcome) -> Str {

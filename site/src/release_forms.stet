@@ -2,6 +2,7 @@
 import calls
 import editing { Draft }
 import router
+import ../../share/texts { with_full_stop }
 import ../../src/packages { ShownPackage }
 import ../../src/proposals { PackageValue, Proposal }
 import ../../src/release_changes { Change }
@@ -94,7 +95,8 @@ view AddChangeForm(
       return :package(PackageValue { package_id: @package_id, value: none })
     }
 
-    value = @kind.parse(@typed.text()) else fail calls.invalid("Enter {@kind.description()}.")
+    value = @kind.parse(@typed.text())
+      else fail calls.invalid(with_full_stop("Enter {@kind.description()}"))
     if @package_id.is_empty() { return :default(value) }
     :package(PackageValue { package_id: @package_id, value })
   }

@@ -1,6 +1,7 @@
 // One setting: its default, and who gets something else.
 import extra/data_table { column }
 import widgets/tabs
+import ../../share/texts { with_full_stop }
 import ../../src/account
 import ../../src/calendar
 import ../../src/final_values
@@ -32,7 +33,10 @@ view SettingScreen(key: Text, edit part: Part = :values) at "/settings/{key}" in
   <header>
     <hgroup>
       <h1>{@details.title}</h1>
-      <p><code>{key}</code> " takes {@details.kind.description()}. {@details.description}"</p>
+      <p>
+        <code>{key}</code>
+        " takes {with_full_stop(@details.kind.description())} {@details.description}"
+      </p>
     </hgroup>
     if @may_change {
       <SettingButtons setting={@setting}/>
