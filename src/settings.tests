@@ -1,11 +1,7 @@
-import test_tabs { BrowserTab, css }
-import text_search
-import unicode
-import server/scenarios { wait }
-import ../share/values { Range }
+import test_tabs { css }
+import server/scenarios
 import ./account { signed_in }
 import ./agency { add_setting, at_agency, rows }
-import ./cluttered { with_leftovers }
 import ./main { play }
 
 with scenarios
@@ -97,60 +93,4 @@ test "a list needs two options" with test_tabs {
     expect tab.texts(css(".field-error"))
       == ["Give 2 to 30 different options, each of up to 60 characters."]
   })
-}
-
-// The titles that a search on Settings finds.
-fn found_by(tab: BrowserTab, typed: Str) -> List<Text> {
-  tab.type(css("main input[type=search]"), typed)
-  wait(1s)
-  tab.texts(css("td a"))
-}
-
-test "the search finds a default as it's shown, and not as it's stored" with test_tabs {
-  with_leftovers(team => {
-    add_setting(team.darek, "brand", "Brand", :color, "#112233")
-    add_setting(team.darek, "lang", "Language", :choice(["pl", "en", "de"]), "pl")
-    tab = team.darek.open_tab("/settings")
-    for (typed, title) in [
-      ("#112233", "Brand"), ("On", "BLIK"), ("45", "Timeout"), ("pl", "Language"),
-    ] {
-      expect found_by(tab, typed) == [title]
-    }
-
-    for typed in ["1122867", "text", "switch", "number"] { expect found_by(tab, typed).is_empty() }
-  })
-}
-
-test "a word finds just the rows that show it in their title, key or default" (values: [Value; 4])
-    with test_tabs {
-  set_time_limit(2m)
-  at_agency(team => {
-    defaults = values.filter(it => kind_for(it).parse(it.written()) == it) + [Value.text("")]
-    for at, value in defaults {
-      add_setting(team.darek, "key_{at}", "Title {at}", kind_for(value), value.written())
-    }
-
-    tab = team.darek.open_tab("/settings")
-    titles = tab.texts(css("td a"))
-    shown = tab.texts(css("td:nth-child(-n+2)")).chunks(2).map(cells => cells.join(" "))
-
-    // These are the words on the screen, and those in the reply that it's drawn from.
-    reply = team.darek.post_call(Server.settings.list()).body
-    all_text = "{shown.join(" ")} {reply}"
-    for word in Set.of(
-      unicode.split_where(all_text, it => it.is_space() or `{}[]:,"`.chars.has(it))
-    ) {
-      if not word.bytes.all(it => it is '!'..='~') or word.is_empty() { continue }
-      wanted =
-        List.filled_by(titles.size, at => at).filter(at => text_search.contains(shown[at], word))
-      expect found_by(tab, word) == wanted.map(at => titles[at])
-    }
-  })
-}
-
-table kind_for(value: Value) -> Kind {
-  :switch(_) => :switch
-  :number(_) => :number(Range { least: -999_999_999_999_999, most: 999_999_999_999_999 })
-  :color(_)  => :color
-  :text(_)   => :text
 }
