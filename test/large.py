@@ -185,24 +185,29 @@ def longest(length, number=0):
     return "".join(chr(1 + int(digit, 8)) for digit in f"{number:0{length}o}")
 
 
+# A name, a title or a reason needs one character that can be seen.
+def longest_visible(length, number=0):
+    return WIDEST + longest(length - 1, number)
+
+
 # Adds clients until one is refused. Every text is as long as it can be.
 def check_largest_previews(admin):
     key = "k" * 60
-    details = {"title": longest(80), "description": longest(500), "kind": "text"}
+    details = {"title": longest_visible(80), "description": longest(500), "kind": "text"}
     new = {"key": key, "details": details, "default": longest(300)}
     admin.call("settings/add", new=new)
-    package = admin.call("packages/add", details={"name": longest(80)})
-    manager = admin.call("people/invite", name=longest(100), email="ola@example.com", role="manager")
+    package = admin.call("packages/add", details={"name": longest_visible(80)})
+    manager = admin.call("people/invite", name=longest_visible(100), email="ola@example.com", role="manager")
     clients = []
     for number in range(2 * CLIENTS):
         try:
-            client = admin.call("clients/add", name=longest(80, number), package_id=package)
+            client = admin.call("clients/add", name=longest_visible(80, number), package_id=package)
         except Refused as refusal:
             assert "at most 1,500 clients" in str(refusal), refusal
             break
         clients.append(client)
         admin.call("clients/hand_over", id=client, to={"was": None, "now": manager})
-        terms = {"typed": longest(300, 1), "reason": longest(500)}
+        terms = {"typed": longest(300, 1), "reason": longest_visible(500)}
         admin.call("exceptions/save", client_id=client, key=key, change={"was": None, "now": terms})
 
     value = {"text": longest(300, 2)}
@@ -224,15 +229,15 @@ def check_largest_previews(admin):
 # A manager has a third of them, and keeps one value for all of hers.
 def draft_largest_release(server):
     admin = server.admin
-    admin.call("people/invite", name=longest(100), email="ola@example.com", role="manager")
+    admin.call("people/invite", name=longest_visible(100), email="ola@example.com", role="manager")
     manager = server.accept_invitation("ola@example.com")
     for number in range(CLIENTS):
-        (admin if number % 3 else manager).call("clients/add", name=longest(80, number))
+        (admin if number % 3 else manager).call("clients/add", name=longest_visible(80, number))
 
-    release = admin.call("releases/add", details={"name": longest(80), "note": longest(500)})
+    release = admin.call("releases/add", details={"name": longest_visible(80), "note": longest(500)})
     keys = [f"k{number:059}" for number in range(21)]
     for key in keys:
-        details = {"title": longest(80), "kind": "text"}
+        details = {"title": longest_visible(80), "kind": "text"}
         admin.call("settings/add", new={"key": key, "details": details, "default": longest(300)})
         change = {"key": key, "proposal": {"default": {"text": longest(300, 1)}}}
         try:
@@ -246,7 +251,7 @@ def draft_largest_release(server):
     preview = manager.timed("releases/one", id=release, key=keys[0])["preview"]
     own = set(preview["may_change"])
     ticks = [tick for tick in ticks_for(preview) if tick["client_id"] in own]
-    manager.timed("opt_outs/save", ticked={"release_id": release, "key": keys[0], "ticks": ticks}, reason=longest(500))
+    manager.timed("opt_outs/save", ticked={"release_id": release, "key": keys[0], "ticks": ticks}, reason=longest_visible(500))
     return release, keys
 
 
@@ -280,7 +285,7 @@ def check_largest_release(server):
 # Every client keeps the longest value of all 20 settings, so the lists and the rows are largest.
 def check_keeping_everything(admin):
     for number in range(CLIENTS):
-        admin.call("clients/add", name=longest(80, number))
+        admin.call("clients/add", name=longest_visible(80, number))
     release = admin.call("releases/add", details={"name": "Spring"})
     for key in KEYS[:20]:
         admin.call("settings/add", new={"key": key, "details": {"title": key, "kind": "text"}, "default": WIDEST * 300})
@@ -296,13 +301,13 @@ def check_keeping_everything(admin):
 # Each client has a package of its own, which repeats the default. Every text is as long as it can be.
 def check_many_leftovers(admin):
     key, value = "k" * 60, {"text": longest(300)}
-    admin.call("settings/add", new={"key": key, "details": {"title": longest(80), "kind": "text"}, "default": longest(300)})
-    packages = [admin.call("packages/add", details={"name": longest(80, number)}) for number in range(CLIENTS)]
+    admin.call("settings/add", new={"key": key, "details": {"title": longest_visible(80), "kind": "text"}, "default": longest(300)})
+    packages = [admin.call("packages/add", details={"name": longest_visible(80, number)}) for number in range(CLIENTS)]
     for package in packages:
         proposal = {"package": {"package_id": package, "value": value}}
         admin.call("previews/save", seen=admin.call("previews/of", key=key, proposal=proposal))
     for number, package in enumerate(packages):
-        admin.call("clients/add", name=longest(80, number), package_id=package)
+        admin.call("clients/add", name=longest_visible(80, number), package_id=package)
 
     assert admin.timed("settings/one", key=key)["has_leftovers"]
     listed = admin.timed("leftovers/preview", key=key)
