@@ -11,8 +11,8 @@ An agency sells one app under many clients' brands. Here its developers keep the
 - The history says who changed what, and which clients that reached.
 
 A preview that a colleague has spoiled since it was read stops the next press, also after Back or Forward. One's own edit of a release, or keeping today's value, doesn't stop Apply. But where the page can't tell, it stops that press too, and the second goes through:
-- One's own save changed the release's changes or lists, and at the same moment a colleague changed anything in the register.
-- One's own save failed or was left before its answer came, and yet was made.
+- One's own save altered the release's changes or lists, and a colleague changed any setting, package or client while it was on its way.
+- One's own save was made, but its answer never came, or came after the screen was left.
 - The person returns to a preview in a browser that lets the page store nothing.
 
 A register has at most 1,500 clients. NOTES.md has the rules, and the questions that the brief leaves open.
@@ -35,7 +35,7 @@ A release's preview always fits. Keeping today's value saves each ticked client'
 That needs Node 22.15 or later. Sign in at http://127.0.0.1:8081, and invite your colleagues under People. `stet run` prints their mail. To look around, press "Load a sample agency", which deals its clients out among the account managers whom you've invited. Any admin can demote or disable any other.
 
     stet prove                # proves the claims
-    stet test --scripts       # runs the tests, one of them in Chromium, and then the built server
+    stet test --scripts       # runs the tests, a few of them in Chromium, and then the built server
     slow/many_exceptions.sh   # tries the largest register and release, after stet build
     stet accept               # records the saved types, after they change
 
@@ -107,7 +107,7 @@ Reading values:
 - The count of overrides has every client once, under its true source, and says "most" just when that's more than half (src/settings.stet). The value that's suggested as a better default is only tested.
 
 ### Checked as the server runs, but not proved
-Every exception has a reason, a new name, title or reason has something that can be seen, a release has at most 20 changes, and only an admin sets someone else's name.
+Every exception has a reason, a new name, title or reason has something that can be seen, a release has at most 20 changes, and only an admin sets someone else's name. Which characters can be seen is only tested.
 
 ### Only tested
 Everything else is only tested, including:
@@ -119,6 +119,7 @@ Everything else is only tested, including:
 - that removing a package or a client is refused once what would go with it has changed
 - that visitors see nothing, and only admins see email addresses
 - reminders of review dates
+- searching and sorting, the matrix's width on a phone, and that no form casts doubt on text that it has saved
 
 One test draws a reader's links, Back, Forward, reloads and saves among his colleagues' work, and requires that a press is refused just when the preview has been spoiled since he read it (src/browsing.tests).
 

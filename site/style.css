@@ -105,7 +105,7 @@ label[for] { margin-bottom: 0.375rem }
 }
 /* On a phone, the bar sits above the navigation. */
 @media (width < 48rem) { .save-bar { bottom: 3.5rem } }
-.save-bar > :is(input, p) { flex: 1 1 18rem }
+.save-bar > :is(:first-child:not(button), [hidden] + p) { flex: 1 1 18rem }
 
 /* Releases */
 .release { overflow-wrap: anywhere }
