@@ -25,8 +25,7 @@ pub fn Terms.new(exception: Exception) -> Terms {
 
 pub data ShownException is Fields { terms: Terms, author: Text, saved_on: time.Date }
 
-// `written`, `sort_text` and `source` follow from `layers`. They're here for a table to search,
-// sort and filter.
+// `written` and `source` follow from `layers`. They're here for a table to search, sort and filter.
 pub data FinalValue is Fields {
   client: Named,
   package: Named?,
@@ -35,7 +34,6 @@ pub data FinalValue is Fields {
   kind: Kind,
   layers: Layers,
   written: Text,
-  sort_text: Text,
   source: Source,
   exception: ShownException?,
   may_change: Bool,
@@ -99,7 +97,6 @@ pub fn one(db: State, user: User, setup: Setup, key: Str, setting: Setting) -> F
     kind: setting.kind,
     layers: found,
     written: found.value().written(),
-    sort_text: found.value().sort_text(),
     source: found.source(),
     exception: setup.client.exceptions.get(key).map(exception => ShownException {
       terms: Terms(exception),

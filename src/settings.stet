@@ -19,12 +19,10 @@ fn Details.new(setting: Setting) -> Details {
   Details { title: setting.title, description: setting.description, kind: setting.kind }
 }
 
-// `shown_default` is here for a table to search.
 pub data ListedSetting is Fields {
   key: Text,
   title: Text,
   default: Value,
-  shown_default: Text,
   tally: Tally,
   favorite: Favorite?,
 }
@@ -46,7 +44,6 @@ export query list(_: User, db: State) -> List<ListedSetting> {
       key,
       title: setting.title,
       default: setting.default,
-      shown_default: setting.default.shown(),
       tally: tallies.of(clients),
       favorite: tallies.favorite(clients),
     }

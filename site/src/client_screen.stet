@@ -51,7 +51,7 @@ view ClientScreen(id: Text, edit part: Part = :values) at "/clients/{id}" in She
       :values => <FinalValuesTable
         rows={@rows}
         today={@today}
-        first={column("title", "Setting", also_shows: ["key"])}
+        first={column("final.title", "Setting", also_shows: ["final.key"])}
         empty="There are no settings yet."
       />
       :json => <BuildFile client={@client}/>

@@ -1,4 +1,5 @@
 // Final values, either one client's for every setting or every client's for one setting.
+import fields { Fields }
 import locale
 import time
 import extra/data_table { actions_column, column, FilterOption }
@@ -8,7 +9,10 @@ import ./exception_forms { ExceptionButtons, ExceptionDialog }
 import ./tables { Paging }
 import ./value_views { SettingLink, SourceBadge, ValueText }
 
-// `first` is the column that tells the rows apart.
+// A column sorts by its field, so the page adds one for the value.
+data Row is Fields { final: FinalValue, sort_text: Text }
+
+// `first` is the column that tells the rows apart. Its field is one of a Row's.
 pub view FinalValuesTable(
   rows: List<FinalValue>,
   first: data_table.Column,
@@ -19,23 +23,26 @@ pub view FinalValuesTable(
   live columns = [
     first,
     column("sort_text", "Final value", cell_class: "wrap", searchable: false, also_shows: [
-      "written",
+      "final.written",
     ]),
-    column("source", "Comes from", options: @sources),
+    column("final.source", "Comes from", options: @sources),
     column("why", "Why", cell_class: "wrap", has_data: false),
     actions_column("Change", width: 104),
   ]
-  live table = data_table.table(rows, row => id_of(row), @columns, default_sort: "-source")
+  live sortable = rows.map(final => Row { final, sort_text: final.layers.value().sort_text() })
+  live table =
+    data_table.table(@sortable, it => id_of(it.final), @columns, default_sort: "-final.source")
   var editing_id: Text? = none
 
   <data_table.Toolbar table={@table}/>
   <data_table.Table table={@table} label="Final values" empty={empty}>
-    view cell(row, field) {
+    view cell(listed, field) {
+      row = listed.final
       match field {
-        "title" => <SettingLink setting_key={row.key} title={row.title}/>
-        "client.name" => <a href="/clients/{row.client.id}">{row.client.name}</a>
+        "final.title" => <SettingLink setting_key={row.key} title={row.title}/>
+        "final.client.name" => <a href="/clients/{row.client.id}">{row.client.name}</a>
         "sort_text" => <strong><ValueText value={row.layers.value()}/></strong>
-        "source" => <SourceBadge source={row.source}/>
+        "final.source" => <SourceBadge source={row.source}/>
         "why" => <Why row={row} today={today}/>
         else => if row.may_change {
           <ExceptionButtons row={row} on.edit={@editing_id = id_of(row)}/>

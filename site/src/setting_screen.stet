@@ -59,7 +59,7 @@ view SettingScreen(key: Text, edit part: Part = :values) at "/settings/{key}" in
       :values => <FinalValuesTable
         rows={@rows}
         today={@today}
-        first={column("client.name", "Client")}
+        first={column("final.client.name", "Client")}
         empty="There are no clients yet."
       />
       :changes => <History subject={:setting(key)}/>

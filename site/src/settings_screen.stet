@@ -1,22 +1,27 @@
 // Every setting, with its default.
+import fields { Fields }
 import extra/data_table { column }
 import ../../src/account
-import ../../src/settings
+import ../../src/settings { ListedSetting }
 import ./layout { Shell }
 import ./setting_forms { NewSettingDialog }
 import ./tables { Paging }
 import ./tally_views { Legend, TallyBar }
 import ./value_views { SettingLink, ValueText }
 
+// The search reads a column's field, so the page adds one for the default.
+data Row is Fields { setting: ListedSetting, shown_default: Text }
+
 view SettingsScreen() at "/settings" in Shell {
   live me = await Server.account.me()
   live listed = await Server.settings.list()
   live columns = [
-    column("title", "Setting", also_shows: ["key"]),
+    column("setting.title", "Setting", also_shows: ["setting.key"]),
     column("shown_default", "Default", sortable: false, cell_class: "wrap"),
-    column("tally.overriding", "Overridden by", searchable: false),
+    column("setting.tally.overriding", "Overridden by", searchable: false),
   ]
-  live table = data_table.table(@listed, setting => setting.key, @columns)
+  live rows = @listed.map(setting => Row { setting, shown_default: setting.default.shown() })
+  live table = data_table.table(@rows, row => row.setting.key, @columns)
   var is_adding = false
 
   <title>"Settings"</title>
@@ -31,9 +36,10 @@ view SettingsScreen() at "/settings" in Shell {
   </header>
   <data_table.Toolbar table={@table}><Legend/></data_table.Toolbar>
   <data_table.Table table={@table} label="All settings" empty="There are no settings yet.">
-    view cell(setting, field) {
+    view cell(row, field) {
+      setting = row.setting
       match field {
-        "title" => <SettingLink setting_key={setting.key} title={setting.title}/>
+        "setting.title" => <SettingLink setting_key={setting.key} title={setting.title}/>
         "shown_default" => <ValueText value={setting.default}/>
         else => <span class="tally-row">
           <TallyBar tally={setting.tally}/>
