@@ -5,23 +5,18 @@ import server/scenarios { TestClient, anonymous }
 import server/two_worlds
 import ../share/values { Value }
 import ./account { signed_in }
-import ./agency { add_setting, change, except, final_value, removal_of, reuse_of }
+import ./actions {
+  add_package, add_setting, applying_of, clearing_of, draft, except, move, new_default, removal_of,
+  remove_client, remove_exception, remove_package, reuse_of, vary,
+}
 import ./clients
-import ./exceptions
-import ./leftovers
 import ./main { play }
 import ./opt_outs { Tick, Ticked }
-import ./packages { PackageDetails }
 import ./people { invited }
-import ./proposals { PackageValue }
 import ./register { Name }
-import ./releases
-import ./rollouts
 import ./sample
-import ./spring { draft, new_default }
 import ./settings { Details, NewSetting }
 import ./used_keys { Reuse }
-import ./moves
 
 // This fails if an account manager can change another's client, or anyone can use what's for
 // another role. It finds each export by itself. Everyone may read the register, so the reads are
@@ -191,16 +186,16 @@ fn add_rows(name: Str, manager: TestClient, developer: TestClient) {
   (kept, removed) = ("{name}.kept", "{name}.removed")
   add_setting(developer, kept, name, :text, name)
   add_setting(developer, removed, name, :color, "#000000")
-  package_id = developer.send(Server.packages.add(PackageDetails { name: "{name} plan" }))
+  package_id = add_package(developer, "{name} plan")
   client_id = manager.send(Server.clients.add("{name} shop", package_id))
   release_id = draft(developer, "{name} spring", [new_default(removed, :color(1))])
   except(manager, client_id, kept, "{name} own", reason: "{name} asked")
   except(manager, client_id, removed, "#ffffff", reason: "{name} tried")
-  manager.send(Server.exceptions.remove(Seen.of(final_value(manager, client_id, removed))))
+  remove_exception(manager, client_id, removed)
 
   ticks = [Tick { client_id, value: :color(0) }]
   manager.send(Server.opt_outs.save(Ticked { release_id, key: removed, ticks }, "{name} kept"))
-  manager.send(Server.exceptions.remove(Seen.of(final_value(manager, client_id, removed))))
+  remove_exception(manager, client_id, removed)
 }
 
 // The search seldom makes these requests up, so it needs one of each that works. It replays them
@@ -212,19 +207,19 @@ fn set_up_search(name: Str) -> Customer {
 
   key: Text = "{name}.trial"
   add_setting(developer, key, name, :switch, "On")
-  package_id = developer.send(Server.packages.add(PackageDetails { name: "{name} trial" }))
+  package_id = add_package(developer, "{name} trial")
   client_id = admin.send(Server.clients.add("{name} stall", package_id))
-  change(developer, key, :package(PackageValue { package_id, value: Value.switch(false) }))
+  vary(developer, key, package_id, Value.switch(false))
 
-  admin.send(Server.moves.save(Seen.of(admin.send(Server.moves.preview(client_id, none)))))
+  move(admin, client_id, none)
   _ = admin.send(Server.clients.hand_over(client_id, Edit<Text?>.of(none, manager_id)))
   _ = manager.send(Server.clients.rename(client_id, Edit<Name>.of("{name} stall", "{name} kiosk")))
   retitling = Edit.of(Details { title: name }, Details { title: "{name} trial" })
   _ = developer.send(Server.settings.update(key, retitling))
 
-  admin.send(Server.clients.remove(Seen.of(admin.send(Server.clients.one(client_id)))))
+  remove_client(admin, client_id)
   developer.send(removal_of(developer, key))
-  developer.send(Server.packages.remove(Seen.of(developer.send(Server.packages.one(package_id)))))
+  remove_package(developer, package_id)
 
   late_id = admin.send(Server.people.invite("late-{name}", "late-{name}@example.com", :manager))
   admin.send(Server.people.set_disabled(late_id, true))
@@ -242,20 +237,19 @@ fn set_up_listing(name: Str) -> Customer {
   developer.send(removal_of(developer, removed))
   developer.send(reuse_of(developer, removed, name, :switch, "On"))
 
-  package_id = developer.send(Server.packages.add(PackageDetails { name: "{name} trial" }))
+  package_id = add_package(developer, "{name} trial")
   clear_a_leftover(developer, "{name}.cleared", package_id)
-  developer.send(Server.packages.remove(Seen.of(developer.send(Server.packages.one(package_id)))))
+  remove_package(developer, package_id)
 
   add_setting(developer, released, name, :switch, "On")
   id = draft(developer, "{name} spring", [new_default(released, :switch(false))])
-  preview = developer.send(Server.releases.one(id)).preview else panic("it's open")
-  developer.send(Server.rollouts.apply(Seen.of(preview.basis)))
+  developer.send(applying_of(developer, id))
   _ = draft(developer, "{name} summer", [new_default(released, :switch(true))])
   Customer { people: [developer, manager] }
 }
 
 fn clear_a_leftover(developer: TestClient, key: Str, package_id: Str) {
   add_setting(developer, key, key, :switch, "On")
-  change(developer, key, :package(PackageValue { package_id, value: Value.switch(true) }))
-  developer.send(Server.leftovers.clear(Seen.of(developer.send(Server.leftovers.preview(key)))))
+  vary(developer, key, package_id, Value.switch(true))
+  developer.send(clearing_of(developer, key))
 }

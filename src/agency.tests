@@ -1,22 +1,15 @@
 // The small agency that the scenes start from, and helpers for reading its screens.
-import calls { Edit, ExportCall, Seen }
 import test_tabs { BrowserTab, css }
 import server/scenarios { TestClient }
-import ../share/values { Kind, Range, Value }
+import ../share/values { Range, Value }
 import ./account { signed_in }
-import ./exceptions
-import ./final_values { FinalValue, Terms }
+import ./actions { add_package, add_setting, change, move, remove_client }
+import ./final_values { FinalValue }
 import ./history
 import ./main { play }
-import ./moves
-import ./packages { PackageDetails }
 import ./people { invited }
-import ./previews
 import ./proposals { PackageValue, Proposal }
-import ./setting_removals
-import ./settings { Details, NewSetting }
 import ./clients
-import ./used_keys
 
 // Darek is a developer, and Ola and Piotr are account managers. Apteka and Bistro are Ola's
 // clients, and Kino and Zoo are Piotr's. Apteka and Kino are on the Pro package. The texts are ids.
@@ -38,7 +31,7 @@ fn set_up() -> Agency {
   (darek, ola, piotr) = (invited("Darek", :developer).0, invited("Ola").0, invited("Piotr").0)
   add_setting(darek, "pay.blik", "BLIK", :switch, "Off")
   add_setting(darek, "timeout", "Timeout", :number(Range { least: 1, most: 120 }), "15")
-  pro = darek.send(Server.packages.add(PackageDetails { name: "Pro" }))
+  pro = add_package(darek, "Pro")
   Agency {
     admin: signed_in("admin"),
     darek,
@@ -56,9 +49,7 @@ fn set_up() -> Agency {
 // has no package, and Zoo is on Pro.
 pub fn at_register(scene: fn(Agency)) {
   at_agency(team => {
-    for id in [team.apteka, team.bistro] {
-      team.admin.send(Server.clients.remove(Seen.of(team.admin.send(Server.clients.one(id)))))
-    }
+    for id in [team.apteka, team.bistro] { remove_client(team.admin, id) }
 
     change(team.darek, "timeout", pro_timeout(team, 30))
     move(team.piotr, team.kino, none)
@@ -67,58 +58,15 @@ pub fn at_register(scene: fn(Agency)) {
   })
 }
 
-pub fn move(manager: TestClient, client_id: Str, package_id: Text?) {
-  seen = Seen.of(manager.send(Server.moves.preview(client_id, package_id)))
-  manager.send(Server.moves.save(seen))
-}
-
 // The newest first, each after its author's name.
 pub fn history_of(team: Agency, client_id: Str) -> List<Text> {
   entries = team.piotr.send(Server.history.page(:client(client_id), "")).entries
   entries.map(entry => Text("{entry.author} {entry.event.summary}"))
 }
 
-pub fn add_setting(developer: TestClient, key: Str, title: Str, kind: Kind, default: Str) {
-  _ = developer.send(Server.settings.add(NewSetting {
-    key,
-    details: Details { title, kind },
-    default,
-  }))
-}
-
-// The request that a preview which was made now would send.
-pub fn removal_of(developer: TestClient, key: Str) -> ExportCall<()> {
-  Server.setting_removals.save(Seen.of(developer.send(Server.setting_removals.preview(key))))
-}
-
-// The same for adding a key that has been used before.
-pub fn reuse_of(
-  developer: TestClient,
-  key: Str,
-  title: Str,
-  kind: Kind,
-  default: Str,
-) -> ExportCall<()> {
-  new = NewSetting { key, details: Details { title, kind }, default }
-  Server.used_keys.save(Seen.of(developer.send(Server.used_keys.preview(new))))
-}
-
 pub fn final_value(reader: TestClient, client_id: Str, key: Str) -> FinalValue {
   all = reader.send(Server.final_values.of_client(client_id))
   all.first_where(row => row.key == key) else panic("no such setting")
-}
-
-// Records an exception, or replaces the one that's there.
-pub fn except(manager: TestClient, client_id: Str, key: Str, typed: Str, reason: Str = "Agreed") {
-  saved = final_value(manager, client_id, key).exception?.terms
-  change = Edit<Terms?>.of(saved, Terms { typed, reason })
-  _ = manager.send(Server.exceptions.save(client_id, key, change))
-}
-
-// Previews a proposal, and saves it.
-pub fn change(developer: TestClient, key: Str, proposal: Proposal) {
-  seen = Seen.of(developer.send(Server.previews.of(key, proposal)))
-  developer.send(Server.previews.save(seen))
 }
 
 pub fn pro_timeout(team: Agency, minutes: Int?) -> Proposal {

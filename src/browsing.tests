@@ -3,10 +3,9 @@
 import calls { Edit }
 import test_tabs { BrowserTab, css }
 import server/scenarios { wait }
-import ./agency { change, removal_of }
+import ./actions { change, edit_package, removal_of }
 import ./clients
 import ./history
-import ./packages { PackageDetails }
 import ./summer { Summer, in_summer }
 
 with scenarios, test_tabs
@@ -132,11 +131,8 @@ fn Day.let_colleague(edit self, work: Work) {
       package_id = if @subject is :package_value { some(team.start) } else { none }
       _ = team.ola.send(Server.clients.add("Sklep {@number}", package_id))
     }
-    :describe_package => {
-      details = team.admin.send(Server.packages.one(team.trial)).details
-      edited = PackageDetails { ..details, description: "{@number}" }
-      _ = team.admin.send(Server.packages.update(team.trial, Edit.of(details, edited)))
-    }
+    :describe_package =>
+      edit_package(team.admin, team.trial, it => { it.description = "{@number}" })
   }
 }
 

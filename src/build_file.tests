@@ -1,6 +1,7 @@
 import test_tabs
 import server/scenarios
-import ./agency { add_setting, at_agency, change, except, pro_timeout }
+import ./actions { add_setting, change, except }
+import ./agency { at_agency, pro_timeout }
 
 test "a client's file has its final values, as JSON's own types" with scenarios, test_tabs {
   at_agency(team => {

@@ -1,7 +1,8 @@
 import tasks
 import test_tabs { css }
 import server/scenarios
-import ./agency { at_agency, except, rows }
+import ./actions { except, hand_over, remove_client }
+import ./agency { at_agency, rows }
 
 with scenarios
 
@@ -109,7 +110,7 @@ test "an invitation isn't withdrawn from someone who has been given a client" {
     ewa_id = team.admin.send(Server.people.invite("Ewa", "ewa@example.com", :manager))
     expect team.admin.send(Server.people.managers())[2].id == ewa_id
     hotel = team.admin.send(Server.clients.add("Hotel", none))
-    _ = team.admin.send(Server.clients.hand_over(hotel, Edit<Text?>.of(none, ewa_id)))
+    hand_over(team.admin, hotel, ewa_id)
     expect team.admin.send(Server.people.withdraw(ewa_id)) fails e
       and e.message == "Hand Hotel to another account manager first."
   })
@@ -130,7 +131,7 @@ test "a register has room for 1,500 clients, even if several are added at once" 
     tab.click("Add client")
     expect tab.is_visible(message)
 
-    team.admin.send(Server.clients.remove(Seen.of(team.admin.send(Server.clients.one(team.zoo)))))
+    remove_client(team.admin, team.zoo)
     tab.click("Add client")
     expect tab.texts(css("h1")) == ["Hotel"]
   })

@@ -1,16 +1,15 @@
 // The register that the scenes about leftovers start from, and helpers for them.
-import calls { ExportCall, Seen }
+import calls { ExportCall }
 import server/scenarios { TestClient }
 import ../share/values { Range, Value }
 import ./account { signed_in }
-import ./agency { add_setting, change, except }
+import ./actions { add_package, add_setting, clearing_of, except, vary }
 import ./clients
 import ./final_values
 import ./history { Subject }
 import ./leftovers
 import ./main { play }
 import ./people { invited }
-import ./spring { add_package, in_package }
 
 // The timeout is 45 by default and in Pro, Plus and Trial, and 10 in Start. BLIK is On by default
 // and in Pro. Ola has Kino, Bistro (Start), Zoo and Lis (Pro), and Sowa and Apteka (Plus). Apteka's
@@ -57,14 +56,14 @@ fn set_up() -> Cluttered {
 
   for id in [pro, plus, trial] { team.set_timeout(id, 45) }
   team.set_timeout(start, 10)
-  change(darek, "blik", in_package("blik", pro, Value.switch(true)).proposal)
+  vary(darek, "blik", pro, Value.switch(true))
   except(ola, team.apteka, "timeout", "20")
   team
 }
 
 // An admin saves a package's timeout.
 pub fn Cluttered.set_timeout(self, package_id: Str, minutes: Int) {
-  change(@admin, "timeout", in_package("timeout", package_id, Value.number(minutes)).proposal)
+  vary(@admin, "timeout", package_id, Value.number(minutes))
 }
 
 // The packages on a setting's list, and how many more clients would follow its default.
@@ -74,9 +73,7 @@ pub fn Cluttered.listed(self, key: Str = "timeout") -> (List<Text>, Int) {
 }
 
 // The request that a list which was made now would send.
-pub fn Cluttered.clearing(self) -> ExportCall<()> {
-  Server.leftovers.clear(Seen.of(@darek.send(Server.leftovers.preview("timeout"))))
-}
+pub fn Cluttered.clearing(self) -> ExportCall<()> { clearing_of(@darek, "timeout") }
 
 pub fn Cluttered.client_ids(self) -> List<Text> { [@kino, @bistro, @zoo, @lis, @sowa, @apteka] }
 

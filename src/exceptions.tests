@@ -2,7 +2,8 @@ import tasks
 import test_tabs { css }
 import server/scenarios { wait }
 import ../share/values
-import ./agency { at_agency, change, except, final_value, pro_timeout, rows }
+import ./actions { change, except, removal_of }
+import ./agency { at_agency, final_value, pro_timeout, rows }
 import ./settings { Details }
 
 with scenarios
@@ -115,7 +116,7 @@ test "a developer can't take away a setting or a value that an exception uses" {
     narrowing = Server.settings.update("timeout", Edit.of(timeout.details, narrower))
     expect team.darek.send(narrowing) fails e
       and e.message == "Bistro's exception is 90, so that has to stay allowed."
-    expect team.darek.send(agency.removal_of(team.darek, "timeout")) fails e
+    expect team.darek.send(removal_of(team.darek, "timeout")) fails e
       and e.message
         == "This setting can't be removed while a client has an exception to it, as Bistro does."
   })

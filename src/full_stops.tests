@@ -1,12 +1,10 @@
 // A sentence ends in one full stop, even if its last word is a name that has its own.
-import calls { Edit }
-import test_tabs { css }
+import test_tabs
 import server/scenarios { wait }
-import ./agency { add_setting, change, except }
+import ./actions { add_package, add_setting, change, draft, except, hand_over }
 import ./clients
 import ./cluttered { with_leftovers }
 import ./people
-import ./spring { add_package, draft }
 
 with scenarios, test_tabs
 
@@ -47,7 +45,7 @@ test "no screen or refusal has two, when names and options end in one" {
     admin = team.admin
     manager_id = admin.send(Server.people.invite("Jan K.", "jan@example.com", :manager))
     id = admin.send(Server.clients.add("Żabka S.A.", none))
-    _ = admin.send(Server.clients.hand_over(id, Edit<Text?>.of(none, manager_id)))
+    hand_over(admin, id, manager_id)
     add_setting(admin, "unit", "Unit", :choice(["kg", "szt."]), "kg")
     change(admin, "timeout", :default(:number(50)))
 

@@ -1,6 +1,7 @@
 import test_tabs { css }
 import server/scenarios { wait }
-import ./agency { at_agency, change, except, pro_timeout }
+import ./actions { change, except }
+import ./agency { at_agency, pro_timeout }
 
 with scenarios, test_tabs
 

@@ -1,7 +1,7 @@
 import test_tabs { css }
 import server/scenarios
-import ./agency { at_agency, change, except, pro_timeout }
-import ./spring { draft, new_default }
+import ./actions { change, draft, except, new_default }
+import ./agency { at_agency, pro_timeout }
 
 test "no screen has a tooltip that the keyboard can't open" with scenarios, test_tabs {
   at_agency(team => {

@@ -1,18 +1,18 @@
-import calls { Edit }
 import tasks
-import server/scenarios { anonymous, kill, start }
-import ./agency { change, except, move }
+import server/scenarios { anonymous }
+import ./actions {
+  change, clearing_of, draft, edit_setting, except, in_package, move, new_default, remove_package,
+  rename_client, rename_package, restart, set_default_timeouts,
+}
 import ./build_file
 import ./clients
 import ./cluttered { Cluttered, as_before, as_cleared, with_leftovers }
 import ./history { Subject }
-import ./packages { PackageDetails }
+import ./packages
 import ./proposals
-import ./register { Name }
 import ./releases
 import ./rollouts
-import ./settings { Details }
-import ./spring { draft, in_package, new_default }
+import ./settings
 
 with scenarios
 
@@ -47,10 +47,7 @@ test "clearing changes no client's JSON and no other setting, and lasts through 
     (built, blik) = (build_files(team), team.values(key: "blik"))
     expect team.values() == as_before
     team.darek.send(team.clearing())
-    if is_restarted {
-      kill()
-      start([])
-    }
+    if is_restarted { restart() }
 
     expect build_files(team) == built
     expect team.values() == as_cleared
@@ -163,34 +160,23 @@ fn Meanwhile.happen(self, team: Cluttered) {
   match self {
     :new_leftover => team.set_timeout(team.start, 45)
     :other_package_value => team.set_timeout(team.start, 11)
-    :default_changed_back => for it in [50, 45] { change(admin, "timeout", :default(:number(it))) }
-    :new_description => {
-      details = admin.send(Server.settings.one("timeout")).details
-      described = Edit.of(details, Details { ..details, description: "In seconds" })
-      _ = admin.send(Server.settings.update("timeout", described))
-    }
-    :renamed_leftover => rename_package(team, team.trial, "Trial", "Trial run")
-    :removed_leftover =>
-      admin.send(Server.packages.remove(Seen.of(admin.send(Server.packages.one(team.trial)))))
+    :default_changed_back => set_default_timeouts(admin, [50, 45])
+    :new_description => edit_setting(admin, "timeout", it => { it.description = "In seconds" })
+    :renamed_leftover => rename_package(admin, team.trial, "Trial run")
+    :removed_leftover => remove_package(admin, team.trial)
     :new_follower => move(ola, team.kino, team.trial)
     :follower_opts_out => except(ola, team.zoo, "timeout", "45")
-    :renamed_client => _ = ola.send(Server.clients.rename(team.kino, Edit.of("Kino", "Teatr")))
+    :renamed_client => rename_client(ola, team.kino, "Teatr")
     :swapped_followers => {
       move(ola, team.kino, team.trial)
       move(ola, team.zoo, none)
     }
     :other_client => _ = ola.send(Server.clients.add("Hotel", team.start))
     :other_exception => except(ola, team.kino, "timeout", "45")
-    :other_package_renamed => rename_package(team, team.start, "Start", "Mini")
-    :other_setting_cleared =>
-      admin.send(Server.leftovers.clear(Seen.of(admin.send(Server.leftovers.preview("blik")))))
+    :other_package_renamed => rename_package(admin, team.start, "Mini")
+    :other_setting_cleared => admin.send(clearing_of(admin, "blik"))
     :drafted_release => _ = draft(admin, "Summer", [in_package("timeout", team.pro, none)])
   }
-}
-
-fn rename_package(team: Cluttered, id: Str, was: Name, now: Name) {
-  renaming = Edit.of(PackageDetails { name: was }, PackageDetails { name: now })
-  _ = team.admin.send(Server.packages.update(id, renaming))
 }
 
 test "a list is spoiled just by a change to its packages, its count or its setting" {

@@ -1,8 +1,7 @@
-import calls { Edit }
 import test_tabs { BrowserTab, css }
 import server/scenarios { wait }
-import ./agency { change, rows }
-import ./clients
+import ./actions { change, rename_client }
+import ./agency { rows }
 import ./cluttered { Cluttered, as_before, as_cleared, with_leftovers }
 
 with scenarios, test_tabs
@@ -112,7 +111,7 @@ test "a list is refused if the default was changed and changed back while it was
 test "a list is accepted if a client was only renamed while it was open" {
   with_leftovers(team => {
     tab = open_list(team)
-    _ = team.ola.send(Server.clients.rename(team.kino, Edit.of("Kino", "Teatr")))
+    rename_client(team.ola, team.kino, "Teatr")
     wait(15s)
     tab.click("Clear the list")
     expect team.listed() == ([], 0)

@@ -1,10 +1,10 @@
 import test_tabs { BrowserTab, css }
 import server/scenarios { wait }
-import ./agency { at_agency, change, except, pro_timeout, rows }
+import ./actions { add_package, change, except }
+import ./agency { at_agency, pro_timeout, rows }
 import ./clients
 import ./cluttered { with_leftovers }
 import ./register { Name }
-import ./spring { add_package }
 
 with scenarios, test_tabs
 

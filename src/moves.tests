@@ -1,7 +1,7 @@
 import test_tabs { css }
 import server/scenarios
-import ./agency { at_agency, change, except, pro_timeout, timeouts }
-import ./packages { PackageDetails }
+import ./actions { add_package, change, except, remove_package }
+import ./agency { at_agency, pro_timeout, timeouts }
 
 with scenarios
 
@@ -38,9 +38,9 @@ test "a move is refused if it's another's client, or the package has changed sin
 
 test "a move to a package that has been removed doesn't become a move to none" {
   at_agency(team => {
-    mini = team.darek.send(Server.packages.add(PackageDetails { name: "Mini" }))
+    mini = add_package(team.darek, "Mini")
     seen = Seen.of(team.ola.send(Server.moves.preview(team.apteka, mini)))
-    team.darek.send(Server.packages.remove(Seen.of(team.darek.send(Server.packages.one(mini)))))
+    remove_package(team.darek, mini)
     expect team.ola.send(Server.moves.preview(team.apteka, mini)) fails e
       and e.message == "That package isn't in the register."
     expect team.ola.send(Server.moves.save(seen)) fails e and e.kind is :not_found

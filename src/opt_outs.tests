@@ -1,10 +1,11 @@
 import calls { ExportCall }
 import tasks
 import server/scenarios
-import ./agency { except, final_value, move }
+import ./actions { except, move }
+import ./agency { final_value }
 import ./clients
 import ./final_values { Terms }
-import ./spring { in_spring, Spring }
+import ./spring { Spring, in_spring }
 
 with scenarios
 

@@ -4,7 +4,8 @@ import time
 import server/scenarios { becomes_true, wait }
 import ../share/values { Kind, Range, Value }
 import ./account { signed_in }
-import ./agency { add_setting, at_agency, change, except, pro_timeout, rows }
+import ./actions { add_setting, change, except }
+import ./agency { at_agency, pro_timeout, rows }
 import ./clients
 import ./exceptions
 import ./final_values { Terms }

@@ -1,6 +1,7 @@
 import test_tabs { css }
 import server/scenarios
-import ./agency { add_setting, at_agency }
+import ./actions { reuse_of }
+import ./agency { at_agency }
 
 with scenarios
 
@@ -70,7 +71,7 @@ test "a developer picks a setting to vary, and removing that setting takes it ou
     tab.click("Cancel")
     tab.click("Remove")
     tab.click("Remove setting")
-    team.darek.send(agency.reuse_of(team.darek, "timeout", "Timeout", :text, "never"))
+    team.darek.send(reuse_of(team.darek, "timeout", "Timeout", :text, "never"))
     expect team.darek.send(Server.packages.one(team.pro)).variations.is_empty()
   })
 }

@@ -1,15 +1,14 @@
-import calls { Edit }
 import tasks
-import server/scenarios { kill, start }
-import ./agency {
-  Agency, add_setting, at_agency, change, except, final_value, pro_timeout, timeouts,
+import server/scenarios
+import ./actions {
+  add_setting, change, edit_setting, except, move, removal_of, remove_client, remove_exception,
+  restart, reuse_of, set_default_timeouts,
 }
+import ./agency { Agency, at_agency, final_value, pro_timeout, timeouts }
 import ./clients
-import ./exceptions
 import ./history
-import ./moves
 import ./proposals { Outcome, PackageValue }
-import ./settings { Details }
+import ./settings
 
 with scenarios
 
@@ -74,24 +73,13 @@ fn Meanwhile.happen(self, team: Agency) {
   match self {
     :new_exception => except(team.piotr, team.zoo, "timeout", "15")
     :new_reason => except(team.ola, team.bistro, "timeout", "5", reason: "The law")
-    :removed_exception => {
-      seen = Seen.of(final_value(team.ola, team.bistro, "timeout"))
-      team.ola.send(Server.exceptions.remove(seen))
-    }
-    :new_client => { _ = team.ola.send(Server.clients.add("Hotel", none)) }
-    :moved_client => {
-      seen = Seen.of(team.piotr.send(Server.moves.preview(team.zoo, team.pro)))
-      team.piotr.send(Server.moves.save(seen))
-    }
-    :removed_client => {
-      seen = Seen.of(team.admin.send(Server.clients.one(team.zoo)))
-      team.admin.send(Server.clients.remove(seen))
-    }
+    :removed_exception => remove_exception(team.ola, team.bistro, "timeout")
+    :new_client => _ = team.ola.send(Server.clients.add("Hotel", none))
+    :moved_client => move(team.piotr, team.zoo, team.pro)
+    :removed_client => remove_client(team.admin, team.zoo)
     :package_value => change(team.admin, "timeout", pro_timeout(team, 15))
     :other_default => change(team.admin, "timeout", :default(:number(25)))
-    :default_changed_back => for minutes in [25, 15] {
-      change(team.admin, "timeout", :default(:number(minutes)))
-    }
+    :default_changed_back => set_default_timeouts(team.admin, [25, 15])
   }
 }
 
@@ -112,9 +100,9 @@ test "a preview isn't saved to another setting that has taken the same key" {
   at_agency(team => {
     previewed = preview_twenty(team)
     timeout = team.admin.send(Server.settings.one("timeout"))
-    team.admin.send(agency.removal_of(team.admin, "timeout"))
+    team.admin.send(removal_of(team.admin, "timeout"))
     team.admin.send(
-      agency.reuse_of(team.admin, "timeout", "Timeout in seconds", timeout.details.kind, "15")
+      reuse_of(team.admin, "timeout", "Timeout in seconds", timeout.details.kind, "15")
     )
     expect team.darek.send(Server.previews.save(Seen.of(previewed))) fails e
       and e.code == "out_of_date"
@@ -124,9 +112,7 @@ test "a preview isn't saved to another setting that has taken the same key" {
 test "a preview isn't saved once its setting has been given another meaning" {
   at_agency(team => {
     previewed = preview_twenty(team)
-    details = team.admin.send(Server.settings.one("timeout")).details
-    in_seconds = Details { ..details, title: "Timeout in seconds" }
-    _ = team.admin.send(Server.settings.update("timeout", Edit.of(details, in_seconds)))
+    edit_setting(team.admin, "timeout", it => { it.title = "Timeout in seconds" })
     expect team.darek.send(Server.previews.save(Seen.of(previewed))) fails e
       and e.code == "out_of_date"
   })
@@ -147,8 +133,7 @@ test "a preview outlasts work on other settings, and a restart" {
     previewed = preview_twenty(team)
     except(team.ola, team.bistro, "pay.blik", "On")
     change(team.admin, "pay.blik", :default(:switch(true)))
-    kill()
-    start([])
+    restart()
     team.darek.send(Server.previews.save(Seen.of(previewed)))
     expect timeouts(team) == ["20", "20", "20", "20"]
   })

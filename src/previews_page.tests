@@ -1,6 +1,7 @@
 import test_tabs { css }
 import server/scenarios { becomes_true, wait }
-import ./agency { add_setting, at_agency, change, except, pro_timeout, rows, timeouts }
+import ./actions { add_setting, change, except }
+import ./agency { at_agency, pro_timeout, rows, timeouts }
 
 with scenarios, test_tabs
 

@@ -2,13 +2,12 @@
 import calls { Edit }
 import test_tabs { BrowserTab, css }
 import server/scenarios { wait }
-import ./agency { change, move, removal_of, reuse_of, rows }
-import ./clients
+import ./actions { change, in_package, move, removal_of, rename_client, reuse_of }
+import ./agency { rows }
 import ./cluttered { with_leftovers }
 import ./releases
-import ./spring { in_package }
-import ./summer { Summer, in_summer }
 import ./history
+import ./summer { in_summer }
 
 with scenarios, test_tabs
 
@@ -41,7 +40,7 @@ test "after Back, a client's new name doesn't stop Apply" {
   in_summer(summer => {
     tab = summer.open()
     tab.click("Kino")
-    _ = summer.team.ola.send(Server.clients.rename(summer.team.kino, Edit.of("Kino", "Teatr")))
+    rename_client(summer.team.ola, summer.team.kino, "Teatr")
     tab.back()
     expect summer.press_apply(tab) and summer.timeouts() == ["60", "45"]
   })
@@ -162,7 +161,7 @@ test "one's own save stops no press, and hides no colleague's" {
     match colleague {
       :edits_during => darek.send(true_already)
       :moves_during => move(team.ola, team.zoo, none)
-      :renames_during => _ = team.ola.send(Server.clients.rename(team.zoo, Edit.of("Zoo", "Las")))
+      :renames_during => rename_client(team.ola, team.zoo, "Las")
       :idle | :edits_before => {}
     }
 

@@ -2,13 +2,13 @@
 import calls { ExportCall, Seen }
 import server/scenarios
 import ../share/values { Value }
+import ./actions { draft }
 import ./agency { at_agency }
 import ./model { Idea, Line, Person }
 import ./opt_outs { Tick, Ticked }
 import ./release_changes { Change }
 import ./releases { ReleasePreview }
 import ./rollouts
-import ./spring { draft }
 import ./workdays { Day, is_done, key, Minutes, Slot, Step }
 
 type ReleaseStep =

@@ -1,7 +1,7 @@
-import server/scenarios { kill, start }
-import ./agency { change }
+import server/scenarios
+import ./actions { draft, in_package, narrow_timeout, new_default, restart, vary }
 import ./releases
-import ./spring { draft, in_package, in_spring, new_default, Spring }
+import ./spring { Spring, in_spring }
 
 with scenarios
 
@@ -26,15 +26,14 @@ test "a preview compares today with all of the changes made, and changes no valu
       ]
       expect counts(spring) == [4, 3, 1]
       expect spring.values() == ["15 Off", "15 Off", "30 On", "15 Off", "10 Off"]
-      kill()
-      start([])
+      restart()
     }
   })
 }
 
 test "a change that can't be made is left out, and a client that ends up the same isn't reached" {
   in_spring(spring => {
-    spring.narrow_timeout(30)
+    narrow_timeout(spring.darek, 30)
     expect spring.lines("timeout") == ["Zoo 30 15 reached"]
     expect counts(spring) == [3, 2, 1]
 
@@ -61,7 +60,7 @@ test "a package's value concerns only its own clients, and one that's already tr
 
 test "clients with the same values share a shift, whichever package they're on" {
   in_spring(spring => {
-    change(spring.darek, "timeout", in_package("timeout", spring.pro, Value.number(15)).proposal)
+    vary(spring.darek, "timeout", spring.pro, Value.number(15))
     client_ids = [spring.kino, spring.bistro, spring.zoo]
     expect spring.preview().basis.reaches[1] == Reach {
       key: "timeout",

@@ -1,8 +1,11 @@
 import server/scenarios { anonymous }
 import ../share/values { Value }
-import ./agency { add_setting, change, removal_of, reuse_of }
+import ./actions {
+  add_package, add_setting, draft, in_package, narrow_timeout, new_default, removal_of,
+  remove_package, reuse_of, vary,
+}
 import ./history
-import ./spring { add_package, draft, in_package, in_spring, new_default }
+import ./spring { in_spring }
 
 with scenarios
 
@@ -131,13 +134,13 @@ test "an open release blocks nothing, and its changes' marks follow the register
     darek.send(Server.releases.add_change(spring.id, in_package("timeout", trial, Value.number(5))))
     expect spring.marks() == [:pending, :pending, :pending, :pending, :pending]
 
-    spring.narrow_timeout(30)
-    change(darek, "timeout", in_package("timeout", spring.pro, none).proposal)
+    narrow_timeout(spring.darek, 30)
+    vary(darek, "timeout", spring.pro, none)
     darek.send(removal_of(darek, "blik"))
-    spring.remove_package(trial)
+    remove_package(spring.darek, trial)
     expect spring.marks() == [:not_allowed, :already_true, :no_setting, :no_setting, :no_package]
 
-    spring.narrow_timeout(45)
+    narrow_timeout(spring.darek, 45)
     darek.send(reuse_of(darek, "blik", "BLIK", :switch, "On"))
     expect spring.marks() == [:pending, :already_true, :already_true, :pending, :no_package]
   })

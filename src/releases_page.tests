@@ -1,12 +1,14 @@
-import calls { Edit, Seen }
+import calls { Edit }
 import test_tabs { css }
 import server/scenarios { becomes_true, wait }
 import ../share/values { Value }
-import ./agency { except, final_value, move, removal_of, rows }
-import ./clients
-import ./register { Name }
+import ./actions {
+  add_package, draft, except, in_package, move, narrow_timeout, removal_of, remove_client,
+  remove_package, rename_client,
+}
+import ./agency { final_value, rows }
 import ./releases
-import ./spring { add_package, draft, in_package, in_spring }
+import ./spring { in_spring }
 
 with scenarios, test_tabs
 
@@ -58,9 +60,9 @@ test "an account manager reads each change with its mark, and is offered no way 
       darek.send(Server.releases.add_change(spring.id, change))
     }
 
-    spring.narrow_timeout(30)
+    narrow_timeout(spring.darek, 30)
     darek.send(removal_of(darek, "blik"))
-    spring.remove_package(trial)
+    remove_package(spring.darek, trial)
     tab = spring.ola.open_tab("/releases")
     expect not tab.is_visible("New release")
     tab.click("Spring")
@@ -126,9 +128,7 @@ test "an applied release leaves the overview, and still lists whom it reached" {
     tab.click("Overview")
     expect not tab.is_visible("Open releases")
 
-    spring.admin.send(
-      Server.clients.remove(Seen.of(spring.admin.send(Server.clients.one(spring.kino))))
-    )
+    remove_client(spring.admin, spring.kino)
     spring.darek.send(removal_of(spring.darek, "blik"))
     tab.visit("/clients/{spring.zoo}?part=changes")
     expect tab.texts(css(".history p"))[2..4]
@@ -175,7 +175,7 @@ test "a spoiled preview is refused and shows the current list, which can then be
 test "a new name or reason, or looking at another list, doesn't stop Apply" {
   in_spring(spring => {
     tab = spring.darek.open_tab("/releases/{spring.id}")
-    _ = spring.ola.send(Server.clients.rename(spring.kino, Edit<Name>.of("Kino", "Film")))
+    rename_client(spring.ola, spring.kino, "Film")
     except(spring.piotr, spring.lis, "timeout", "10", reason: "The law")
     wait(5s)
     tab.click("Timeout 3")
@@ -186,7 +186,7 @@ test "a new name or reason, or looking at another list, doesn't stop Apply" {
 
 test "a release that can't be applied says why" {
   in_spring(spring => {
-    spring.narrow_timeout(30)
+    narrow_timeout(spring.darek, 30)
     tab = spring.darek.open_tab("/releases/{spring.id}")
     expect tab.is_visible("It can't be applied while it has a change that can't be made.")
     expect tab.is_disabled("Apply, and change 3 clients")

@@ -1,17 +1,17 @@
 // Removing something can't be undone, so it mustn't take along what the person hasn't seen.
-import calls { Edit, ExportCall, Seen }
+import calls { ExportCall, Seen }
 import test_tabs { css }
 import server/scenarios { wait }
 import ../share/values { Value }
-import ./agency {
-  Agency, add_setting, at_agency, change, except, final_value, pro_timeout, timeouts,
+import ./actions {
+  add_package, add_setting, change, edit_setting, except, removal_of, remove_exception,
+  rename_client, rename_package, vary,
 }
+import ./agency { Agency, at_agency, final_value, pro_timeout, timeouts }
 import ./clients
 import ./exceptions
 import ./final_values
-import ./packages { PackageDetails }
-import ./proposals { PackageValue }
-import ./settings { Details }
+import ./packages
 
 with scenarios
 
@@ -50,7 +50,7 @@ data Desk { team: Agency, mini: Text }
 fn Desk.new(team: Agency) -> Desk {
   add_setting(team.darek, "greeting", "Greeting", :text, "Witaj")
   except(team.ola, team.bistro, "pay.blik", "On")
-  Desk { team, mini: team.darek.send(Server.packages.add(PackageDetails { name: "Mini" })) }
+  Desk { team, mini: add_package(team.darek, "Mini") }
 }
 
 fn Desk.make(self, meanwhile: Meanwhile) {
@@ -58,26 +58,15 @@ fn Desk.make(self, meanwhile: Meanwhile) {
   match meanwhile {
     :new_default => change(admin, "timeout", :default(:number(20)))
     :new_value_in_pro => change(admin, "timeout", pro_timeout(@team, 30))
-    :new_value_in_mini => {
-      change(admin, "timeout", :package(PackageValue { package_id: @mini, value: Value.number(5) }))
-    }
-    :retitled_setting => {
-      details = admin.send(Server.settings.one("timeout")).details
-      retitling = Edit.of(details, Details { ..details, title: "Delay" })
-      _ = admin.send(Server.settings.update("timeout", retitling))
-    }
-    :renamed_package => {
-      renaming = Edit.of(PackageDetails { name: "Mini" }, PackageDetails { name: "Midi" })
-      _ = admin.send(Server.packages.update(@mini, renaming))
-    }
-    :renamed_client => _ = admin.send(Server.clients.rename(bistro, Edit.of("Bistro", "Bar")))
+    :new_value_in_mini => vary(admin, "timeout", @mini, Value.number(5))
+    :retitled_setting => edit_setting(admin, "timeout", it => { it.title = "Delay" })
+    :renamed_package => rename_package(admin, @mini, "Midi")
+    :renamed_client => rename_client(admin, bistro, "Bar")
     :new_exception => except(admin, bistro, "greeting", "Hej")
     :other_value => except(admin, bistro, "pay.blik", "Off")
     :other_reason => except(admin, bistro, "pay.blik", "On", reason: "In the contract")
     :swapped_exception => for step in [Meanwhile.removed_exception, :new_exception] { @make(step) }
-    :removed_exception => {
-      admin.send(Server.exceptions.remove(Seen.of(final_value(admin, bistro, "pay.blik"))))
-    }
+    :removed_exception => remove_exception(admin, bistro, "pay.blik")
   }
 }
 
@@ -114,7 +103,7 @@ fn Desk.at_stake(self, removal: Removal) -> List<Text> {
 fn Desk.request(self, removal: Removal) -> ExportCall<()> {
   admin = @team.admin
   match removal {
-    :setting => agency.removal_of(admin, "timeout")
+    :setting => removal_of(admin, "timeout")
     :package => Server.packages.remove(Seen.of(admin.send(Server.packages.one(@mini))))
     :client => Server.clients.remove(Seen.of(admin.send(Server.clients.one(@team.bistro))))
     :exception => Server.exceptions.remove(Seen.of(final_value(admin, @team.bistro, "pay.blik")))

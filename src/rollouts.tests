@@ -1,14 +1,15 @@
-import calls { Edit }
 import tasks
-import server/scenarios { anonymous, kill, start }
+import server/scenarios { anonymous }
 import ../share/values { Value }
-import ./agency { add_setting, change, except, final_value, move, removal_of, reuse_of }
+import ./actions {
+  add_package, add_setting, draft, except, in_package, move, narrow_timeout, new_default,
+  removal_of, remove_client, remove_exception, remove_package, rename_client, rename_package,
+  restart, reuse_of, set_default_timeouts, vary,
+}
+import ./agency { final_value }
 import ./clients
-import ./exceptions
-import ./packages { PackageDetails }
-import ./register { Name }
 import ./releases
-import ./spring { add_package, draft, in_package, in_spring, new_default, Spring }
+import ./spring { Spring, in_spring }
 
 with scenarios
 
@@ -88,42 +89,29 @@ table Meanwhile        | spoils: Bool {
 fn Meanwhile.happen(self, spring: Spring, mini: Str) {
   Spring { admin, darek, ola, piotr, id, .. } = spring
   match self {
-    :renamed_client =>
-      _ = ola.send(Server.clients.rename(spring.kino, Edit<Name>.of("Kino", "Film")))
+    :renamed_client => rename_client(ola, spring.kino, "Film")
     :new_reason => except(piotr, spring.lis, "timeout", "10", reason: "The law")
     :other_exception => except(piotr, spring.lis, "timeout", "11", reason: "Audit")
-    :renamed_package => {
-      renaming = Edit.of(PackageDetails { name: "Pro" }, PackageDetails { name: "Max" })
-      _ = darek.send(Server.packages.update(spring.pro, renaming))
-    }
+    :renamed_package => rename_package(darek, spring.pro, "Max")
     :new_setting => add_setting(admin, "retries", "Retries", :switch, "On")
     :move_to_same_values => move(ola, spring.kino, add_package(darek, "Plain"))
     :unreached_client => _ = piotr.send(Server.clients.add("Hotel", mini))
     :same_edit => admin.send(Server.releases.add_change(id, new_default("timeout", :number(45))))
     :other_release => _ = draft(admin, "Summer", [new_default("timeout", :number(50))])
-    :restart => {
-      kill()
-      start([])
-    }
+    :restart => restart()
     :new_client => _ = piotr.send(Server.clients.add("Hotel", none))
-    :removed_client =>
-      admin.send(Server.clients.remove(Seen.of(admin.send(Server.clients.one(spring.kino)))))
+    :removed_client => remove_client(admin, spring.kino)
     :move_to_other_value => move(ola, spring.bistro, spring.pro)
     :opt_out => except(ola, spring.kino, "timeout", "15")
     :held_opt_out => except(ola, spring.zoo, "blik", "On")
-    :removed_exception => {
-      piotr.send(Server.exceptions.remove(Seen.of(final_value(piotr, spring.lis, "timeout"))))
-    }
+    :removed_exception => remove_exception(piotr, spring.lis, "timeout")
     :edited_note => spring.edit_note(admin, "Soon")
     :change_changed_back => for minutes in [46, 45] {
       admin.send(Server.releases.add_change(id, new_default("timeout", :number(minutes))))
     }
-    :default_changed_back => for minutes in [16, 15] {
-      change(admin, "timeout", :default(:number(minutes)))
-    }
-    :package_value =>
-      change(admin, "timeout", in_package("timeout", mini, Value.number(6)).proposal)
-    :edited_setting => spring.narrow_timeout(99)
+    :default_changed_back => set_default_timeouts(admin, [16, 15])
+    :package_value => vary(admin, "timeout", mini, Value.number(6))
+    :edited_setting => narrow_timeout(spring.darek, 99)
     :setting_added_again => {
       admin.send(removal_of(admin, "blik"))
       admin.send(reuse_of(admin, "blik", "BLIK", :switch, "Off"))
@@ -136,8 +124,8 @@ test "only an edit, a change to one of its settings or a difference in its lists
   in_spring(spring => {
     // This package holds its clients back from both defaults.
     mini = add_package(spring.darek, "Mini")
-    change(spring.darek, "timeout", in_package("timeout", mini, Value.number(5)).proposal)
-    change(spring.darek, "blik", in_package("blik", mini, Value.switch(false)).proposal)
+    vary(spring.darek, "timeout", mini, Value.number(5))
+    vary(spring.darek, "blik", mini, Value.switch(false))
     applying = spring.applying()
     meanwhile.happen(spring, mini)
     if meanwhile.spoils {
@@ -152,7 +140,7 @@ test "only an edit, a change to one of its settings or a difference in its lists
 
 test "a release whose value isn't allowed can't be applied until that's replaced" {
   in_spring(spring => {
-    spring.narrow_timeout(30)
+    narrow_timeout(spring.darek, 30)
     expect spring.darek.send(spring.applying()) fails e
       and e.message == "This release has a change that can't be made."
     expect spring.values() == as_before
@@ -174,7 +162,7 @@ test "a release can't be applied while its package is gone, or with nothing left
     expect summer.marks() == [:already_true, :pending]
 
     applying = summer.applying()
-    spring.remove_package(trial)
+    remove_package(spring.darek, trial)
     expect summer.marks() == [:already_true, :no_package]
     expect darek.send(applying) fails e and e.kind is :invalid
     expect darek.send(summer.applying()) fails e

@@ -1,7 +1,7 @@
 // The page warns of typed text that may not have been saved. It mustn't when it has been.
 import test_tabs { BrowserTab, css }
 import server/scenarios { wait }
-import ./agency { add_setting, removal_of }
+import ./actions { add_setting, removal_of }
 import ./cluttered { with_leftovers }
 import ./summer { in_summer }
 

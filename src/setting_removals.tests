@@ -1,15 +1,12 @@
-import calls { Edit }
 import test_tabs { css }
 import server/scenarios { becomes_true, wait }
-import ./account
-import ./agency {
-  Agency, add_setting, at_register, change, except, history_of, move, pro_timeout, removal_of, rows,
-  timeouts,
+import ./actions {
+  add_package, add_setting, change, edit_setting, except, hand_over, move, removal_of,
+  rename_client, rename_package, set_default_timeouts,
 }
+import ./agency { Agency, at_register, history_of, pro_timeout, rows, timeouts }
 import ./build_file
 import ./clients
-import ./packages { PackageDetails }
-import ./settings { Details }
 
 with scenarios
 
@@ -97,30 +94,18 @@ fn Meanwhile.happen(self, team: Agency) {
   admin = team.admin
   match self {
     :new_client => _ = team.ola.send(Server.clients.add("Apteka", none))
-    :renamed_client => _ = admin.send(Server.clients.rename(team.kino, Edit.of("Kino", "Teatr")))
-    :renamed_package => {
-      renaming = Edit.of(PackageDetails { name: "Pro" }, PackageDetails { name: "Max" })
-      _ = admin.send(Server.packages.update(team.pro, renaming))
-    }
+    :renamed_client => rename_client(admin, team.kino, "Teatr")
+    :renamed_package => rename_package(admin, team.pro, "Max")
     :exception => except(team.piotr, team.kino, "timeout", "15")
-    :new_description => {
-      details = admin.send(Server.settings.one("timeout")).details
-      described = Edit.of(details, Details { ..details, description: "In seconds" })
-      _ = admin.send(Server.settings.update("timeout", described))
-    }
-    :default_changed_back => for it in [20, 15] { change(admin, "timeout", :default(:number(it))) }
+    :new_description => edit_setting(admin, "timeout", it => { it.description = "In seconds" })
+    :default_changed_back => set_default_timeouts(admin, [20, 15])
     :package_changed_back => for it in [20, 30] { change(admin, "timeout", pro_timeout(team, it)) }
     :exception_elsewhere => except(team.piotr, team.kino, "pay.blik", "On")
     :default_elsewhere => change(admin, "pay.blik", :default(:switch(true)))
     :other_setting_removed => admin.send(removal_of(admin, "pay.blik"))
     :other_setting_added => add_setting(admin, "retries", "Retries", :text, "3")
-    :move_with_no_effect => {
-      move(team.piotr, team.kino, admin.send(Server.packages.add(PackageDetails { name: "Mini" })))
-    }
-    :hand_over => {
-      piotr_id = team.piotr.send(Server.account.me()).id
-      _ = admin.send(Server.clients.hand_over(team.kino, Edit<Text?>.of(piotr_id, none)))
-    }
+    :move_with_no_effect => move(team.piotr, team.kino, add_package(admin, "Mini"))
+    :hand_over => hand_over(admin, team.kino, none)
   }
 }
 

@@ -1,7 +1,8 @@
 import test_tabs { css }
 import server/scenarios
 import ./account { signed_in }
-import ./agency { add_setting, at_agency, rows }
+import ./actions { add_setting, removal_of }
+import ./agency { at_agency, rows }
 import ./main { play }
 
 with scenarios
@@ -78,7 +79,7 @@ test "an account manager sees the settings, but can't change them" with test_tab
     change = Edit.of(blik.details, Details { title: "Mine" })
     expect add_setting(team.ola, "x", "X", :text, "") fails e and e.kind is :forbidden
     expect team.ola.send(Server.settings.update(blik.key, change)) fails e and e.kind is :forbidden
-    expect team.ola.send(agency.removal_of(team.ola, blik.key)) fails e
+    expect team.ola.send(removal_of(team.ola, blik.key)) fails e
       and e.message == "Only developers and admins can change settings and packages."
   })
 }

@@ -4,18 +4,16 @@ import json
 import server/scenarios { TestClient }
 import ../share/values { Range, Value }
 import ./account { signed_in }
-import ./agency { add_setting, change, except }
+import ./actions {
+  add_package, add_setting, applying_of, draft, except, in_package, new_default, vary,
+}
 import ./build_file
 import ./clients
 import ./history { Subject }
 import ./main { play }
-import ./packages { PackageDetails }
 import ./people { invited }
-import ./proposals { PackageValue }
-import ./release_changes { Change, Mark }
+import ./release_changes { Mark }
 import ./releases { ReleaseDetails, ReleasePreview, ShownRelease }
-import ./rollouts
-import ./settings { Details }
 
 // The timeout is 15, and 30 in Pro. BLIK is Off, and On in Pro. Ola has Kino, Bistro (Start) and
 // Zoo (Pro). Piotr has Apteka and Lis (Start), whose exceptions to the timeout are 15 and 10. The
@@ -42,8 +40,8 @@ fn set_up() -> Spring {
   add_setting(darek, "timeout", "Timeout", :number(Range { least: 0, most: 100 }), "15")
   add_setting(darek, "blik", "BLIK", :switch, "Off")
   (pro, start) = (add_package(darek, "Pro"), add_package(darek, "Start"))
-  change(darek, "timeout", in_package("timeout", pro, Value.number(30)).proposal)
-  change(darek, "blik", in_package("blik", pro, Value.switch(true)).proposal)
+  vary(darek, "timeout", pro, Value.number(30))
+  vary(darek, "blik", pro, Value.switch(true))
   spring = Spring {
     admin: signed_in("admin"),
     darek,
@@ -67,32 +65,6 @@ fn set_up() -> Spring {
   except(piotr, spring.apteka, "timeout", "15", reason: "Audit")
   except(piotr, spring.lis, "timeout", "10", reason: "Audit")
   spring
-}
-
-pub fn new_default(key: Str, value: Value) -> Change { Change { key, proposal: :default(value) } }
-
-pub fn in_package(key: Str, package_id: Str, value: Value?) -> Change {
-  Change { key, proposal: :package(PackageValue { package_id, value }) }
-}
-
-pub fn draft(developer: TestClient, name: Str, changes: [Change]) -> Text {
-  id = developer.send(Server.releases.add(ReleaseDetails { name }))
-  for planned in changes { developer.send(Server.releases.add_change(id, planned)) }
-  id
-}
-
-pub fn add_package(developer: TestClient, name: Str) -> Text {
-  developer.send(Server.packages.add(PackageDetails { name }))
-}
-
-pub fn Spring.remove_package(self, id: Str) {
-  @darek.send(Server.packages.remove(Seen.of(@darek.send(Server.packages.one(id)))))
-}
-
-pub fn Spring.narrow_timeout(self, most: Int) {
-  details = @darek.send(Server.settings.one("timeout")).details
-  narrower = Details { ..details, kind: :number(Range { least: 0, most }) }
-  _ = @darek.send(Server.settings.update("timeout", Edit.of(details, narrower)))
 }
 
 pub fn Spring.shown(self) -> ShownRelease { @piotr.send(Server.releases.one(@id)) }
@@ -130,7 +102,7 @@ pub fn Spring.discard(self, sender: TestClient) {
 }
 
 // The request that a preview which was made now would send.
-pub fn Spring.applying(self) -> ExportCall<()> { Server.rollouts.apply(Seen.of(@preview().basis)) }
+pub fn Spring.applying(self) -> ExportCall<()> { applying_of(@darek, @id) }
 
 // The newest entry in a history, with its details.
 pub fn Spring.latest(self, subject: Subject) -> List<Text> {

@@ -1,10 +1,10 @@
 // The scenes about previews that have been read start from cluttered.tests, with one release.
 import test_tabs { BrowserTab, css }
 import server/scenarios { wait }
+import ./actions { draft, new_default }
 import ./agency { final_value }
 import ./cluttered { Cluttered, with_leftovers }
 import ./releases
-import ./spring { draft, new_default }
 
 // Summer makes 60 the timeout's default, which reaches only Kino.
 pub data Summer { team: Cluttered, id: Text }

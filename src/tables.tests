@@ -4,7 +4,8 @@ import text_search
 import unicode
 import server/scenarios { wait }
 import ../share/values { Kind, Number, Range, Value }
-import ./agency { add_setting, at_agency, except }
+import ./actions { add_setting, except }
+import ./agency { at_agency }
 import ./cluttered { with_leftovers }
 import ./settings
 

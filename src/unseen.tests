@@ -4,19 +4,20 @@ import test_tabs { css }
 import server/backend
 import server/saved_state
 import server/scenarios
-import ./agency { add_setting, except, final_value, removal_of, reuse_of }
+import ./actions {
+  add_package, add_setting, draft, edit_setting, except, removal_of, rename_client, rename_package,
+  reuse_of,
+}
+import ./agency { final_value }
 import ./clients
 import ./cluttered { with_leftovers }
 import ./exceptions
 import ./final_values { Terms }
 import ./names
 import ./opt_outs { Tick, Ticked }
-import ./packages { PackageDetails }
 import ./people
 import ./register { Client, Exception, Name, Setting }
 import ./releases { ReleaseDetails }
-import ./settings { Details }
-import ./spring { add_package, draft }
 import ./state { State }
 import ./summer { Summer, in_summer }
 
@@ -104,12 +105,9 @@ fn send_text(summer: Summer, route: Route, text: Str) {
   name = Name.of(Text(text)) else panic("the type lets it through")
   match route {
     :add_client => _ = admin.send(Server.clients.add(name, none))
-    :rename_client => _ = admin.send(Server.clients.rename(team.zoo, Edit<Name>.of("Zoo", name)))
+    :rename_client => rename_client(admin, team.zoo, name)
     :add_package => _ = add_package(admin, name)
-    :edit_package => {
-      change = Edit.of(PackageDetails { name: "Pro" }, PackageDetails { name })
-      _ = admin.send(Server.packages.update(team.pro, change))
-    }
+    :edit_package => rename_package(admin, team.pro, name)
     :add_release => _ = draft(admin, name, [])
     :edit_release => {
       change = Edit.of(ReleaseDetails { name: "Summer" }, ReleaseDetails { name })
@@ -117,13 +115,7 @@ fn send_text(summer: Summer, route: Route, text: Str) {
     }
     :add_setting => add_setting(admin, "delay", name, :switch, "On")
     :add_used_key => admin.send(reuse_of(admin, "blik", name, :switch, "On"))
-    :edit_setting => {
-      saved = admin.send(Server.settings.one("timeout")).details
-      _ = admin.send(Server.settings.update("timeout", Edit.of(saved, Details {
-        ..saved,
-        title: name,
-      })))
-    }
+    :edit_setting => edit_setting(admin, "timeout", it => { it.title = name })
     :invite => _ = admin.send(Server.people.invite(name, "ewa@example.com", :manager))
     :exception => except(admin, team.apteka, "timeout", "20", reason: name)
     :keep_value => {

@@ -1,12 +1,10 @@
-import calls { Edit, ExportCall }
+import calls { ExportCall }
 import tasks
 import test_tabs { BrowserTab, css }
-import server/scenarios { becomes_true, kill, start, wait }
+import server/scenarios { becomes_true, wait }
 import ../share/values { Range }
-import ./agency {
-  Agency, add_setting, at_register, change, except, history_of, move, removal_of, reuse_of, rows,
-  timeouts,
-}
+import ./actions { add_setting, change, except, move, removal_of, rename_client, restart, reuse_of }
+import ./agency { Agency, at_register, history_of, rows, timeouts }
 import ./build_file
 import ./clients
 import ./packages
@@ -151,7 +149,7 @@ fn Meanwhile.happen(self, team: Agency) {
   admin = team.admin
   match self {
     :new_client => _ = team.ola.send(Server.clients.add("Apteka", none))
-    :renamed_client => _ = admin.send(Server.clients.rename(team.kino, Edit.of("Kino", "Teatr")))
+    :renamed_client => rename_client(admin, team.kino, "Teatr")
     :added_and_removed => {
       admin.send(timeout_of(team, 5))
       admin.send(removal_of(admin, "timeout"))
@@ -163,10 +161,7 @@ fn Meanwhile.happen(self, team: Agency) {
       admin.send(removal_of(admin, "pay.blik"))
       admin.send(reuse_of(admin, "pay.blik", "BLIK", :switch, "On"))
     }
-    :restart => {
-      kill()
-      start([])
-    }
+    :restart => restart()
   }
 }
 

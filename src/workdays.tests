@@ -6,7 +6,8 @@ import extra/data_table
 import server/scenarios { TestClient }
 import ../share/values { Kind, Range, Value }
 import ./account
-import ./agency { Agency, add_setting, at_agency, except, final_value }
+import ./actions { except }
+import ./agency { Agency, at_agency, final_value }
 import ./build_file
 import ./clients
 import ./exceptions
