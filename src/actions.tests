@@ -3,7 +3,6 @@
 import calls { Edit, ExportCall, Seen }
 import server/scenarios { TestClient, kill, start }
 import ../share/values { Kind, Range, Value }
-import ./agency { final_value }
 import ./clients
 import ./exceptions
 import ./final_values { Terms }
@@ -12,6 +11,7 @@ import ./moves
 import ./packages { PackageDetails }
 import ./previews
 import ./proposals { PackageValue, Proposal }
+import ./reads { final_value }
 import ./register { Name }
 import ./release_changes { Change }
 import ./releases { ReleaseDetails }

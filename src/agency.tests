@@ -1,11 +1,8 @@
-// The small agency that the scenes start from, and helpers for reading its screens.
-import test_tabs { BrowserTab, css }
+// The small agency that most scenes start from. actions.tests and reads.tests have their helpers.
 import server/scenarios { TestClient }
 import ../share/values { Range, Value }
 import ./account { signed_in }
 import ./actions { add_package, add_setting, change, move, remove_client }
-import ./final_values { FinalValue }
-import ./history
 import ./main { play }
 import ./people { invited }
 import ./proposals { PackageValue, Proposal }
@@ -58,32 +55,9 @@ pub fn at_register(scene: fn(Agency)) {
   })
 }
 
-// The newest first, each after its author's name.
-pub fn history_of(team: Agency, client_id: Str) -> List<Text> {
-  entries = team.piotr.send(Server.history.page(:client(client_id), "")).entries
-  entries.map(entry => Text("{entry.author} {entry.event.summary}"))
-}
-
-pub fn final_value(reader: TestClient, client_id: Str, key: Str) -> FinalValue {
-  all = reader.send(Server.final_values.of_client(client_id))
-  all.first_where(row => row.key == key) else panic("no such setting")
-}
-
 pub fn pro_timeout(team: Agency, minutes: Int?) -> Proposal {
   :package(PackageValue {
     package_id: team.pro,
     value: minutes.map(number => Value.number(number)),
   })
-}
-
-// Each client's final timeout, in the order of their names.
-pub fn timeouts(team: Agency) -> List<Text> {
-  team.darek.send(Server.final_values.of_setting("timeout")).map(row => row.written)
-}
-
-// Each row of the tables in `within`, with a bar between the cells that aren't empty.
-pub fn rows(tab: BrowserTab, within: Str = "main") -> List<Text> {
-  width = tab.count(css("{within} thead th"))
-  cells = tab.texts(css("{within} tbody td"))
-  cells.chunks(width).map(row => row.filter(cell => not cell.is_empty()).join(" | "))
 }

@@ -5,7 +5,7 @@ import test_tabs { BrowserTab, css }
 import server/scenarios { wait }
 import ./actions { change, edit_package, removal_of }
 import ./clients
-import ./history
+import ./reads { entries_of, history_of }
 import ./summer { Summer, in_summer }
 
 with scenarios, test_tabs
@@ -154,9 +154,7 @@ fn Day.press(edit self) -> Bool {
   @newest_entry() != earlier
 }
 
-fn Day.newest_entry(self) -> Int {
-  @summer.team.ola.send(Server.history.page(:everything, "")).entries[0].number
-}
+fn Day.newest_entry(self) -> Int { entries_of(@summer.team.ola, :everything)[0].number }
 
 // A dialog's list has no Back to outlast, but it can be spoiled while a press is failing.
 test "a list in a dialog that's spoiled during a failed save stops the next press" {
@@ -192,10 +190,11 @@ test "a list in a dialog that's spoiled during a failed save stops the next pres
     wait(50s)
     tab.set_network(:ok)
     wait(30s)
-    recorded = team.history(:everything)
+    recorded = history_of(team.ola, :everything)
     tab.click(button)
-    expect tab.has_text(css("main"), "That wasn't saved") and team.history(:everything) == recorded
+    expect tab.has_text(css("main"), "That wasn't saved")
+      and history_of(team.ola, :everything) == recorded
     tab.click(button)
-    expect team.history(:everything) != recorded
+    expect history_of(team.ola, :everything) != recorded
   })
 }

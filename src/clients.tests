@@ -2,7 +2,8 @@ import tasks
 import test_tabs { css }
 import server/scenarios
 import ./actions { except, hand_over, remove_client }
-import ./agency { at_agency, rows }
+import ./agency { at_agency }
+import ./reads { rows }
 
 with scenarios
 

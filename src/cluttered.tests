@@ -5,8 +5,6 @@ import ../share/values { Range, Value }
 import ./account { signed_in }
 import ./actions { add_package, add_setting, clearing_of, except, vary }
 import ./clients
-import ./final_values
-import ./history { Subject }
 import ./leftovers
 import ./main { play }
 import ./people { invited }
@@ -76,18 +74,6 @@ pub fn Cluttered.listed(self, key: Str = "timeout") -> (List<Text>, Int) {
 pub fn Cluttered.clearing(self) -> ExportCall<()> { clearing_of(@darek, "timeout") }
 
 pub fn Cluttered.client_ids(self) -> List<Text> { [@kino, @bistro, @zoo, @lis, @sowa, @apteka] }
-
-// Each client's value and its source, in the order of their names.
-pub fn Cluttered.values(self, key: Str = "timeout") -> List<Text> {
-  rows = @ola.send(Server.final_values.of_setting(key))
-  rows.map(row => Text("{row.client.name} {row.written} {row.source.name}"))
-}
-
-// The newest first, each after its author's name.
-pub fn Cluttered.history(self, subject: Subject) -> List<Text> {
-  entries = @ola.send(Server.history.page(subject, "")).entries
-  entries.map(entry => Text("{entry.author} {entry.event.summary}"))
-}
 
 pub const as_before: List<Text> = [
   "Apteka 20 exception", "Bistro 10 package", "Kino 45 default", "Lis 45 package",

@@ -3,7 +3,8 @@ import test_tabs { css }
 import server/scenarios { wait }
 import ../share/values
 import ./actions { change, except, removal_of }
-import ./agency { at_agency, final_value, pro_timeout, rows }
+import ./agency { at_agency, pro_timeout }
+import ./reads { final_value, rows }
 import ./settings { Details }
 
 with scenarios

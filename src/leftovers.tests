@@ -10,6 +10,7 @@ import ./cluttered { Cluttered, as_before, as_cleared, with_leftovers }
 import ./history { Subject }
 import ./packages
 import ./proposals
+import ./reads { history_of, values_of }
 import ./releases
 import ./rollouts
 import ./settings
@@ -44,14 +45,14 @@ test "a client whose exception equals the default isn't counted, whatever its pa
 test "clearing changes no client's JSON and no other setting, and lasts through a restart" {
   is_restarted = each(false, true)
   with_leftovers(team => {
-    (built, blik) = (build_files(team), team.values(key: "blik"))
-    expect team.values() == as_before
+    (built, blik) = (build_files(team), values_of(team.ola, "blik"))
+    expect values_of(team.ola, "timeout") == as_before
     team.darek.send(team.clearing())
     if is_restarted { restart() }
 
     expect build_files(team) == built
-    expect team.values() == as_cleared
-    expect team.values(key: "blik") == blik and team.listed(key: "blik") == (["Pro"], 2)
+    expect values_of(team.ola, "timeout") == as_cleared
+    expect values_of(team.ola, "blik") == blik and team.listed(key: "blik") == (["Pro"], 2)
     expect team.darek.send(Server.packages.one(team.trial)).variations.is_empty()
     tallies = team.ola.send(Server.settings.list()).map(it => (it.key, it.tally.overriding))
     expect tallies == [("blik", 2), ("timeout", 2)]
@@ -65,11 +66,12 @@ fn build_files(team: Cluttered) -> List<Text> {
 test "clearing is one entry in the setting's history, and in no other" {
   with_leftovers(team => {
     others = team.client_ids().map(id => Subject.client(id)) + [Subject.setting("blik")]
-    (own, rest) = (team.history(:setting("timeout")), others.map(it => team.history(it)))
+    (own, rest) =
+      (history_of(team.ola, :setting("timeout")), others.map(it => history_of(team.ola, it)))
     team.darek.send(team.clearing())
-    expect team.history(:setting("timeout"))
+    expect history_of(team.ola, :setting("timeout"))
       == [Text("Darek cleared the leftovers of Timeout: “45” in Plus, Pro, Trial")] + own
-    expect others.map(it => team.history(it)) == rest
+    expect others.map(it => history_of(team.ola, it)) == rest
   })
 }
 
@@ -77,11 +79,11 @@ test "the same list can't be sent again, and nor can an empty one" {
   with_leftovers(team => {
     clearing = team.clearing()
     team.darek.send(clearing)
-    recorded = team.history(:everything)
+    recorded = history_of(team.ola, :everything)
     expect team.darek.send(clearing) fails e and e.code == "changed_elsewhere"
     expect team.darek.send(team.clearing()) fails e
       and e.message == "This setting has no leftovers."
-    expect team.history(:everything) == recorded
+    expect history_of(team.ola, :everything) == recorded
   })
 }
 
@@ -89,7 +91,7 @@ test "an exception that equals the default stays, even when an admin clears" {
   with_leftovers(team => {
     for id in [team.kino, team.bistro, team.zoo] { except(team.ola, id, "timeout", "45") }
     team.admin.send(team.clearing())
-    expect team.values() == [
+    expect values_of(team.ola, "timeout") == [
       "Apteka 20 exception", "Bistro 45 exception", "Kino 45 exception", "Lis 45 default",
       "Sowa 45 default", "Zoo 45 exception",
     ]
@@ -133,7 +135,7 @@ test "clearing spoils a release's preview, and can make one of its changes true"
     expect later.changes.map(it => it.mark) == [:pending, :already_true]
     expect team.darek.send(Server.rollouts.apply(Seen.of(earlier.basis))) fails e
       and e.code == "changed_elsewhere"
-    expect team.values() == as_cleared
+    expect values_of(team.ola, "timeout") == as_cleared
   })
 }
 
@@ -185,9 +187,10 @@ test "a list is spoiled just by a change to its packages, its count or its setti
     clearing = team.clearing()
     meanwhile.happen(team)
     if meanwhile.spoils {
-      was = (team.listed(), team.values(), team.history(:everything))
+      was = (team.listed(), values_of(team.ola, "timeout"), history_of(team.ola, :everything))
       expect team.darek.send(clearing) fails e and e.code == "changed_elsewhere"
-      expect (team.listed(), team.values(), team.history(:everything)) == was
+      expect (team.listed(), values_of(team.ola, "timeout"), history_of(team.ola, :everything))
+        == was
     }
 
     team.darek.send(if meanwhile.spoils { team.clearing() } else { clearing })
@@ -207,7 +210,7 @@ test "a list that has been tampered with is refused" {
         and e.code == "changed_elsewhere"
     }
 
-    expect team.values() == as_before
+    expect values_of(team.ola, "timeout") == as_before
   })
 }
 
@@ -216,7 +219,7 @@ test "neither an account manager nor a visitor can clear leftovers" {
     expect team.ola.send(team.clearing()) fails e and e.kind is :forbidden
     expect anonymous().send(team.clearing()) fails e and e.kind is :signed_out
     expect anonymous().send(Server.leftovers.preview("timeout")) fails e and e.kind is :signed_out
-    expect team.values() == as_before
+    expect values_of(team.ola, "timeout") == as_before
   })
 }
 
@@ -230,20 +233,21 @@ test "of several people who clear leftovers or save a default at once, just one 
       expect statuses.count(status => status == 200) == 1
       var expected = if statuses[2] == 200 { as_before } else { as_cleared }
       if statuses[2] == 200 { expected[2] = "Kino 60 default" }
-      expect team.values() == expected
+      expect values_of(team.ola, "timeout") == expected
     })
   })
 }
 
 test "all of the list is cleared or none, even if the server crashes or its disk fails" {
   with_leftovers(team => {
-    (clearing, entries) = (team.clearing(), team.history(:setting("timeout")).size)
+    (clearing, entries) = (team.clearing(), history_of(team.ola, :setting("timeout")).size)
     same_call = team.darek.with_header("idempotency-key", "leftovers")
     _ = simulate(() => same_call.post_call(clearing))
-    is_recorded = team.history(:setting("timeout")).size > entries
+    is_recorded = history_of(team.ola, :setting("timeout")).size > entries
     expect team.listed().0 == if is_recorded { [] } else { ["Plus", "Pro", "Trial"] }
 
     same_call.send(clearing)
-    expect team.values() == as_cleared and team.history(:setting("timeout")).size == entries + 1
+    expect values_of(team.ola, "timeout") == as_cleared
+      and history_of(team.ola, :setting("timeout")).size == entries + 1
   })
 }

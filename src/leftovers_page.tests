@@ -1,8 +1,8 @@
 import test_tabs { BrowserTab, css }
 import server/scenarios { wait }
 import ./actions { change, rename_client }
-import ./agency { rows }
 import ./cluttered { Cluttered, as_before, as_cleared, with_leftovers }
+import ./reads { history_of, rows, values_of }
 
 with scenarios, test_tabs
 
@@ -21,14 +21,15 @@ fn says_would_follow(tab: BrowserTab, clients: Str) -> Bool {
 test "the button first lists what would go, and canceling changes nothing" {
   with_leftovers(team => {
     expect team.darek.open_tab("/").is_visible("5 of 6 override it")
-    recorded = team.history(:everything)
+    recorded = history_of(team.ola, :everything)
     tab = open_list(team)
     expect rows(tab, "dialog") == first_list and says_would_follow(tab, "3 more clients")
 
     tab.click("Cancel")
     wait(2s)
     expect tab.count(css("dialog[open]")) == 0 and tab.is_visible("Clear leftovers")
-    expect team.values() == as_before and team.history(:everything) == recorded
+    expect values_of(team.ola, "timeout") == as_before
+      and history_of(team.ola, :everything) == recorded
   })
 }
 
@@ -37,7 +38,8 @@ test "confirming clears the list, which shows on the setting's screen and on the
     tab = open_list(team)
     tab.click("Clear the list")
     wait(2s)
-    expect tab.is_visible("The leftovers are cleared.") and team.values() == as_cleared
+    expect tab.is_visible("The leftovers are cleared.")
+      and values_of(team.ola, "timeout") == as_cleared
     expect tab.count(css("dialog[open]")) == 0 and not tab.is_visible("Clear leftovers")
     expect tab.count(css(".layers .follows")) == 3
 
@@ -85,7 +87,7 @@ test "a list that a new leftover overtakes is refused, and the current one can b
     expect says_would_follow(tab, "4 more clients")
 
     tab.click("Clear the list")
-    expect team.listed() == ([], 0) and team.values()[1] == "Bistro 45 default"
+    expect team.listed() == ([], 0) and values_of(team.ola, "timeout")[1] == "Bistro 45 default"
   })
 }
 
@@ -101,10 +103,10 @@ test "a list is refused if the default was changed and changed back while it was
     wait(15s)
     tab.click("Clear the list")
     expect tab.has_text(css("dialog"), "That wasn't saved")
-    expect rows(tab, "dialog") == first_list and team.values() == as_before
+    expect rows(tab, "dialog") == first_list and values_of(team.ola, "timeout") == as_before
 
     tab.click("Clear the list")
-    expect team.values() == as_cleared
+    expect values_of(team.ola, "timeout") == as_cleared
   })
 }
 

@@ -1,9 +1,10 @@
 import test_tabs { BrowserTab, css }
 import server/scenarios { wait }
 import ./actions { add_package, change, except }
-import ./agency { at_agency, pro_timeout, rows }
+import ./agency { at_agency, pro_timeout }
 import ./clients
 import ./cluttered { with_leftovers }
+import ./reads { rows }
 import ./register { Name }
 
 with scenarios, test_tabs

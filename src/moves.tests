@@ -1,7 +1,8 @@
 import test_tabs { css }
 import server/scenarios
 import ./actions { add_package, change, except, remove_package }
-import ./agency { at_agency, pro_timeout, timeouts }
+import ./agency { at_agency, pro_timeout }
+import ./reads { timeouts }
 
 with scenarios
 
@@ -13,7 +14,7 @@ test "a move shows what it would change, and leaves exceptions as they are" with
     tab.type("To package", "Pro")
     expect tab.texts(css("dialog li")) == ["Timeout 15 → 30"]
     tab.click("Move")
-    expect timeouts(team) == ["30", "30", "30", "15"]
+    expect timeouts(team.darek) == ["30", "30", "30", "15"]
 
     except(team.ola, team.bistro, "timeout", "15")
     tab.click("Change package")

@@ -2,9 +2,9 @@ import calls { ExportCall }
 import tasks
 import server/scenarios
 import ./actions { except, move }
-import ./agency { final_value }
 import ./clients
 import ./final_values { Terms }
+import ./reads { final_value, newest_in_history }
 import ./spring { Spring, in_spring }
 
 with scenarios
@@ -30,8 +30,9 @@ test "each ticked client gets an exception with its own value, whatever becomes 
     expect spring.darek.send(applying) fails e and e.code == "changed_elsewhere"
     expect spring.lines("timeout")[..3]
       == ["Kino 15 15 opted_out Contract", "Bistro 15 45 reached", "Zoo 30 30 opted_out Contract"]
-    expect spring.latest(:client(spring.kino)) == ["Ola set Timeout for Kino to “15”"]
-    expect spring.latest(:client(spring.zoo)) == ["Ola set Timeout for Zoo to “30”"]
+    expect newest_in_history(spring.ola, :client(spring.kino))
+      == ["Ola set Timeout for Kino to “15”"]
+    expect newest_in_history(spring.ola, :client(spring.zoo)) == ["Ola set Timeout for Zoo to “30”"]
 
     if is_applied { spring.darek.send(spring.applying()) } else { spring.discard(spring.darek) }
     expect spring.values()[..3]

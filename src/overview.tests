@@ -5,12 +5,13 @@ import server/scenarios { becomes_true, wait }
 import ../share/values { Kind, Range, Value }
 import ./account { signed_in }
 import ./actions { add_setting, change, except }
-import ./agency { at_agency, pro_timeout, rows }
+import ./agency { at_agency, pro_timeout }
 import ./clients
 import ./exceptions
 import ./final_values { Terms }
 import ./main { play }
 import ./people
+import ./reads { rows }
 import ./settings
 
 with scenarios, test_tabs

@@ -4,10 +4,10 @@ import ./actions {
   add_setting, change, edit_setting, except, move, removal_of, remove_client, remove_exception,
   restart, reuse_of, set_default_timeouts,
 }
-import ./agency { Agency, at_agency, final_value, pro_timeout, timeouts }
+import ./agency { Agency, at_agency, pro_timeout }
 import ./clients
-import ./history
 import ./proposals { Outcome, PackageValue }
+import ./reads { entries_of, final_value, timeouts }
 import ./settings
 
 with scenarios
@@ -26,9 +26,9 @@ test "a new default reaches only the clients that nothing holds back" {
 
     previewed = preview_twenty(team)
     expect outcomes(previewed) == [:opted_out, :opted_out, :held_by_package, :reached]
-    expect timeouts(team) == ["45", "15", "30", "15"]
+    expect timeouts(team.darek) == ["45", "15", "30", "15"]
     team.darek.send(Server.previews.save(Seen.of(previewed)))
-    expect timeouts(team) == ["45", "15", "30", "20"]
+    expect timeouts(team.darek) == ["45", "15", "30", "20"]
   })
 }
 
@@ -41,7 +41,7 @@ test "an exception survives while the default and the package pass through its v
       change(team.darek, "timeout", pro_timeout(team, minutes))
     }
 
-    expect timeouts(team) == ["45", "45", "60", "60"]
+    expect timeouts(team.darek) == ["45", "45", "60", "60"]
   })
 }
 
@@ -52,9 +52,9 @@ test "a package's value concerns only its own clients, and can be taken away aga
     expect outcomes(pinning) == [:opted_out, :unchanged]
 
     change(team.darek, "timeout", pro_timeout(team, 30))
-    expect timeouts(team) == ["45", "15", "30", "15"]
+    expect timeouts(team.darek) == ["45", "15", "30", "15"]
     change(team.darek, "timeout", pro_timeout(team, none))
-    expect timeouts(team) == ["45", "15", "15", "15"]
+    expect timeouts(team.darek) == ["45", "15", "15", "15"]
   })
 }
 
@@ -91,7 +91,7 @@ test "a default can't be saved from a preview that has gone out of date" {
     meanwhile.happen(team)
     expect team.darek.send(Server.previews.save(Seen.of(previewed))) fails e
       and e.code == "out_of_date"
-    expect not timeouts(team).has("20")
+    expect not timeouts(team.darek).has("20")
     team.darek.send(Server.previews.save(Seen.of(preview_twenty(team))))
   })
 }
@@ -135,7 +135,7 @@ test "a preview outlasts work on other settings, and a restart" {
     change(team.admin, "pay.blik", :default(:switch(true)))
     restart()
     team.darek.send(Server.previews.save(Seen.of(previewed)))
-    expect timeouts(team) == ["20", "20", "20", "20"]
+    expect timeouts(team.darek) == ["20", "20", "20", "20"]
   })
 }
 
@@ -203,7 +203,7 @@ test "of several defaults that are saved at once, just one wins" {
         tasks.map_index(3, i => team.darek.post_call(Server.previews.save(Seen.of(seen[i]))))
       expect replies.count(reply => reply.status() == 200) == 1
       winner = replies.find_where(reply => reply.status() == 200) else panic("one has won")
-      expect timeouts(team)[0] == "{21 + winner}"
+      expect timeouts(team.darek)[0] == "{21 + winner}"
     })
   })
 }
@@ -214,8 +214,8 @@ test "a default is saved and recorded once, even if the server crashes or its di
     same_call = team.darek.with_header("idempotency-key", "twenty")
     _ = simulate(() => same_call.post_call(saving))
     same_call.send(saving)
-    expect timeouts(team) == ["20", "20", "20", "20"]
-    recorded = team.darek.send(Server.history.page(:setting("timeout"), "")).entries
+    expect timeouts(team.darek) == ["20", "20", "20", "20"]
+    recorded = entries_of(team.darek, :setting("timeout"))
     expect recorded.count(entry => entry.event.reached is not none) == 1
   })
 }

@@ -1,7 +1,8 @@
 import test_tabs { css }
 import server/scenarios { becomes_true, wait }
 import ./actions { add_setting, change, except }
-import ./agency { at_agency, pro_timeout, rows, timeouts }
+import ./agency { at_agency, pro_timeout }
+import ./reads { rows, timeouts }
 
 with scenarios, test_tabs
 
@@ -58,7 +59,7 @@ test "a preview that falls behind says why, and has to be refreshed" {
     wait(1s)
     tab.click("Refresh preview")
     tab.click("Save, and change 3 clients")
-    expect timeouts(team) == ["20", "20", "20", "15"]
+    expect timeouts(team.darek) == ["20", "20", "20", "15"]
   })
 }
 
@@ -70,7 +71,7 @@ test "a save that an exception overtakes on the way is refused" {
     except(team.piotr, team.zoo, "timeout", "5")
     wait(15s)
     expect tab.has_text(css("body"), "Nothing was saved, since this preview has gone out of date.")
-    expect tab.is_visible("Refresh preview") and timeouts(team) == ["15", "15", "15", "5"]
+    expect tab.is_visible("Refresh preview") and timeouts(team.darek) == ["15", "15", "15", "5"]
   })
 }
 
@@ -80,7 +81,7 @@ test "a save whose reply is lost is reported as saved, and not as out of date" {
     tab.set_network(each(:lost_request(1), :lost_reply(1)))
     tab.click("Save, and change 4 clients")
     expect becomes_true(45s, () => tab.is_visible("Saved. It reached 4 clients."))
-    expect timeouts(team) == ["20", "20", "20", "20"]
+    expect timeouts(team.darek) == ["20", "20", "20", "20"]
   })
 }
 

@@ -3,13 +3,17 @@ import calls { Edit }
 import test_tabs { BrowserTab, css }
 import server/scenarios { wait }
 import ./actions { change, in_package, move, removal_of, rename_client, reuse_of }
-import ./agency { rows }
 import ./cluttered { with_leftovers }
+import ./reads { entries_of, rows, timeouts }
 import ./releases
-import ./history
-import ./summer { in_summer }
+import ./summer { Summer, in_summer }
 
 with scenarios, test_tabs
+
+// Their timeouts. A new default reaches Kino, and Zoo only once it has left its package.
+fn kino_and_zoo(summer: Summer) -> List<Text> {
+  timeouts(summer.team.ola, only: [summer.team.kino, summer.team.zoo])
+}
 
 test "after Back, a release that an admin has edited is applied only at the second press" {
   in_summer(summer => {
@@ -18,9 +22,9 @@ test "after Back, a release that an admin has edited is applied only at the seco
     tab.click("Kino")
     summer.plan(99)
     tab.back()
-    expect not summer.press_apply(tab) and summer.timeouts() == ["45", "45"]
+    expect not summer.press_apply(tab) and kino_and_zoo(summer) == ["45", "45"]
     expect rows(tab, ".outcome-reached") == ["Kino | 45 → 99 | Ola"]
-    expect summer.press_apply(tab) and summer.timeouts() == ["99", "45"]
+    expect summer.press_apply(tab) and kino_and_zoo(summer) == ["99", "45"]
   })
 }
 
@@ -31,8 +35,8 @@ test "a move stops the next press of Apply, whether he has stayed or come Back" 
     if has_left { tab.click("Kino") }
     move(summer.team.ola, summer.team.zoo, none)
     if has_left { tab.back() }
-    expect not summer.press_apply(tab) and summer.timeouts() == ["45", "45"]
-    expect summer.press_apply(tab) and summer.timeouts() == ["60", "60"]
+    expect not summer.press_apply(tab) and kino_and_zoo(summer) == ["45", "45"]
+    expect summer.press_apply(tab) and kino_and_zoo(summer) == ["60", "60"]
   })
 }
 
@@ -42,7 +46,7 @@ test "after Back, a client's new name doesn't stop Apply" {
     tab.click("Kino")
     rename_client(summer.team.ola, summer.team.kino, "Teatr")
     tab.back()
-    expect summer.press_apply(tab) and summer.timeouts() == ["60", "45"]
+    expect summer.press_apply(tab) and kino_and_zoo(summer) == ["60", "45"]
   })
 }
 
@@ -54,9 +58,9 @@ test "an admin's edit that lands while he saves the note stops Apply" {
     tab.set_network(each(:late_request(1500ms), :late_reply(1500ms)))
     tab.click("Save")
     summer.plan(99)
-    expect not summer.press_apply(tab) and summer.timeouts() == ["45", "45"]
+    expect not summer.press_apply(tab) and kino_and_zoo(summer) == ["45", "45"]
     expect tab.texts(css("hgroup p")) == ["Longer forms."]
-    expect summer.press_apply(tab) and summer.timeouts() == ["99", "45"]
+    expect summer.press_apply(tab) and kino_and_zoo(summer) == ["99", "45"]
   })
 }
 
@@ -110,7 +114,7 @@ test "a double click on a spoiled preview is one press" {
     summer.plan(99)
     wait(3s)
     tab.double_click("Apply, and change 1 client")
-    expect tab.has_text(css(".apply-bar"), "That wasn't saved") and summer.timeouts()[0] == "45"
+    expect tab.has_text(css(".apply-bar"), "That wasn't saved") and kino_and_zoo(summer)[0] == "45"
   })
 }
 
@@ -192,7 +196,7 @@ test "after Back, a default's spoiled preview is out of date until it's refreshe
     tab.click("Refresh preview")
     expect rows(tab, ".outcome-reached") == ["Kino | 45 → 60 | Ola", "Zoo | 45 → 60 | Ola"]
     tab.click("Save, and change 2 clients")
-    expect summer.timeouts() == ["60", "60"]
+    expect kino_and_zoo(summer) == ["60", "60"]
   })
 }
 
@@ -222,7 +226,7 @@ test "however he returns to a default's preview, it's as if he had stayed" (
     expect not tab.has_text(css("body"), "You had typed")
     if is_spoiled { tab.click("Refresh preview") }
     tab.click(if is_spoiled { "Save, and change 2 clients" } else { "Save, and change 1 client" })
-    saved = team.ola.send(Server.history.page(:everything, "")).entries[0].event
+    saved = entries_of(team.ola, :everything)[0].event
     expect saved.summary.ends_with("to “60”") and saved.note == "Longer forms."
   })
 }

@@ -6,7 +6,7 @@ import ./actions {
   add_package, draft, except, in_package, move, narrow_timeout, removal_of, remove_client,
   remove_package, rename_client,
 }
-import ./agency { final_value, rows }
+import ./reads { final_value, rows }
 import ./releases
 import ./spring { in_spring }
 

@@ -7,11 +7,12 @@ import ./actions {
   add_package, add_setting, change, edit_setting, except, removal_of, remove_exception,
   rename_client, rename_package, vary,
 }
-import ./agency { Agency, at_agency, final_value, pro_timeout, timeouts }
+import ./agency { Agency, at_agency, pro_timeout }
 import ./clients
 import ./exceptions
 import ./final_values
 import ./packages
+import ./reads { final_value, timeouts, values_of }
 
 with scenarios
 
@@ -22,7 +23,7 @@ test "removing a setting doesn't lose a package's value that came meanwhile" wit
     change(team.admin, "timeout", pro_timeout(team, 30))
     wait(2s)
     tab.click("Remove setting")
-    expect tab.address() == "/settings/timeout" and timeouts(team) == ["30", "15", "30", "15"]
+    expect tab.address() == "/settings/timeout" and timeouts(team.darek) == ["30", "15", "30", "15"]
 
     tab.click("Remove setting")
     expect tab.texts(css("td a")) == ["BLIK"]
@@ -83,8 +84,7 @@ fn Desk.at_stake(self, removal: Removal) -> List<Text> {
     :setting => {
       timeout = final_value(reader, @team.zoo, "timeout")
       in_packages = varied.filter(it => it.1 == "timeout").map(it => Text("{it.0} {it.2}"))
-      losses = reader.send(Server.final_values.of_setting("timeout"))
-        .map(row => Text("{row.client.name} {row.written} {row.source.label}"))
+      losses = values_of(reader, "timeout")
       in_packages + losses + [timeout.title, timeout.layers.default.written()]
     }
     :package => {

@@ -6,8 +6,8 @@ import ./actions {
   removal_of, remove_client, remove_exception, remove_package, rename_client, rename_package,
   restart, reuse_of, set_default_timeouts, vary,
 }
-import ./agency { final_value }
 import ./clients
+import ./reads { entries_of, final_value, newest_in_history }
 import ./releases
 import ./spring { Spring, in_spring }
 
@@ -40,23 +40,24 @@ test "applying gives the values that were shown, once, and spoils other previews
 
 test "a history says what the release changed for its own setting or client" {
   in_spring(spring => {
-    of_lis = spring.latest(:client(spring.lis))
+    of_lis = newest_in_history(spring.ola, :client(spring.lis))
     spring.darek.send(spring.applying())
     applied = "Darek applied the release Spring"
     (timeout, blik) = ("Timeout went from “15” to “45”.", "BLIK went from “Off” to “On”.")
-    expect spring.latest(:client(spring.zoo)) == [applied, "Timeout went from “30” to “45”."]
-    expect spring.latest(:client(spring.bistro)) == [applied, timeout]
-    expect spring.latest(:client(spring.kino)) == [applied, blik, timeout]
-    expect spring.latest(:client(spring.apteka)) == [applied, blik]
-    expect spring.latest(:client(spring.lis)) == of_lis
-    expect spring.latest(:setting("timeout")) == [
+    expect newest_in_history(spring.ola, :client(spring.zoo))
+      == [applied, "Timeout went from “30” to “45”."]
+    expect newest_in_history(spring.ola, :client(spring.bistro)) == [applied, timeout]
+    expect newest_in_history(spring.ola, :client(spring.kino)) == [applied, blik, timeout]
+    expect newest_in_history(spring.ola, :client(spring.apteka)) == [applied, blik]
+    expect newest_in_history(spring.ola, :client(spring.lis)) == of_lis
+    expect newest_in_history(spring.ola, :setting("timeout")) == [
       applied,
       "The default of Timeout went from “15” to “45”.",
       "Timeout in Pro went from “30” to the default.",
     ]
-    expect spring.latest(:everything).size == 5
+    expect newest_in_history(spring.ola, :everything).size == 5
 
-    of_blik = spring.ola.send(Server.history.page(:setting("blik"), "")).entries[0]
+    of_blik = entries_of(spring.ola, :setting("blik"))[0]
     expect of_blik.event.reached?.map(it => it.name) == ["Kino", "Apteka"]
   })
 }
@@ -149,7 +150,7 @@ test "a release whose value isn't allowed can't be applied until that's replaced
     spring.darek.send(spring.applying())
     zoo = final_value(spring.ola, spring.zoo, "timeout")
     expect zoo.written == "30" and zoo.source is :default
-    expect spring.latest(:client(spring.zoo)) == ["Ola added the client Zoo"]
+    expect newest_in_history(spring.ola, :client(spring.zoo)) == ["Ola added the client Zoo"]
   })
 }
 
@@ -179,10 +180,11 @@ test "a change that's already true is skipped, and spoils no preview of its sett
     changes = [new_default("blik", :switch(false)), new_default("timeout", :number(20))]
     summer = Spring { ..spring, id: draft(spring.darek, "Summer", changes) }
     single = spring.darek.send(Server.previews.of("blik", :default(:switch(true))))
-    of_blik = spring.latest(:setting("blik"))
+    of_blik = newest_in_history(spring.ola, :setting("blik"))
     spring.darek.send(summer.applying())
-    expect spring.latest(:everything)[1..] == ["The default of Timeout went from “15” to “20”."]
-    expect spring.latest(:setting("blik")) == of_blik
+    expect newest_in_history(spring.ola, :everything)[1..]
+      == ["The default of Timeout went from “15” to “20”."]
+    expect newest_in_history(spring.ola, :setting("blik")) == of_blik
     spring.darek.send(Server.previews.save(Seen.of(single)))
   })
 }
@@ -209,7 +211,7 @@ test "a release takes effect whole or not at all, even if the server crashes or 
 
     same_call.send(applying)
     expect spring.values() == as_applied
-    entries = spring.ola.send(Server.history.page(:everything, "")).entries
+    entries = entries_of(spring.ola, :everything)
     expect entries.count(entry => entry.release_id is not none) == 1
   })
 }

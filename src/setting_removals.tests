@@ -4,9 +4,10 @@ import ./actions {
   add_package, add_setting, change, edit_setting, except, hand_over, move, removal_of,
   rename_client, rename_package, set_default_timeouts,
 }
-import ./agency { Agency, at_register, history_of, pro_timeout, rows, timeouts }
+import ./agency { Agency, at_register, pro_timeout }
 import ./build_file
 import ./clients
+import ./reads { history_of, rows, timeouts }
 
 with scenarios
 
@@ -17,7 +18,7 @@ test "a removal lists what would be lost, and shows in each client's history" wi
     expect tab.is_visible("2 clients and 1 package would lose a value.")
     expect rows(tab, ".client-losses") == ["Kino | 15 | The default", "Zoo | 30 | The Pro package"]
     expect rows(tab, ".package-losses") == ["Pro | 30"]
-    expect timeouts(team) == ["15", "30"]
+    expect timeouts(team.darek) == ["15", "30"]
 
     tab.click("Remove setting")
     wait(2s)
@@ -25,7 +26,7 @@ test "a removal lists what would be lost, and shows in each client's history" wi
     expect not tab.has_text(css("body"), "isn't in the register")
     for client in [team.kino, team.zoo] {
       expect not team.piotr.send(Server.build_file.of_client(client)).contains("timeout")
-      expect history_of(team, client)[0] == "Darek removed the setting Timeout"
+      expect history_of(team.piotr, :client(client))[0] == "Darek removed the setting Timeout"
     }
 
     tab.visit("/clients/{team.kino}?part=changes")
@@ -52,7 +53,7 @@ test "a removal that a move overtakes is refused, and shows the current list" wi
       css("dialog"),
       if is_on_its_way { "That didn't go through" } else { "That wasn't saved" },
     )
-    expect timeouts(team) == ["30", "30"]
+    expect timeouts(team.darek) == ["30", "30"]
     expect rows(tab, ".client-losses")
       == ["Kino | 30 | The Pro package", "Zoo | 30 | The Pro package"]
 
@@ -116,9 +117,10 @@ test "a removal's preview is spoiled just by a change to its list or its setting
     meanwhile.happen(team)
     if not meanwhile.spoils { return team.darek.send(removal) }
 
-    history = history_of(team, team.zoo)
+    history = history_of(team.piotr, :client(team.zoo))
     expect team.darek.send(removal) fails e and e.code == "changed_elsewhere"
-    expect timeouts(team).last() == "30" and history_of(team, team.zoo) == history
+    expect timeouts(team.darek).last() == "30"
+      and history_of(team.piotr, :client(team.zoo)) == history
   })
 }
 

@@ -2,8 +2,9 @@ import test_tabs { css }
 import server/scenarios
 import ./account { signed_in }
 import ./actions { add_setting, removal_of }
-import ./agency { at_agency, rows }
+import ./agency { at_agency }
 import ./main { play }
+import ./reads { rows }
 
 with scenarios
 

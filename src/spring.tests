@@ -9,7 +9,6 @@ import ./actions {
 }
 import ./build_file
 import ./clients
-import ./history { Subject }
 import ./main { play }
 import ./people { invited }
 import ./release_changes { Mark }
@@ -103,9 +102,3 @@ pub fn Spring.discard(self, sender: TestClient) {
 
 // The request that a preview which was made now would send.
 pub fn Spring.applying(self) -> ExportCall<()> { applying_of(@darek, @id) }
-
-// The newest entry in a history, with its details.
-pub fn Spring.latest(self, subject: Subject) -> List<Text> {
-  entry = @ola.send(Server.history.page(subject, "")).entries[0]
-  [Text("{entry.author} {entry.event.summary}")] + entry.details
-}

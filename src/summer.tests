@@ -2,7 +2,6 @@
 import test_tabs { BrowserTab, css }
 import server/scenarios { wait }
 import ./actions { draft, new_default }
-import ./agency { final_value }
 import ./cluttered { Cluttered, with_leftovers }
 import ./releases
 
@@ -20,11 +19,6 @@ pub fn Summer.open(self) -> BrowserTab { @team.darek.open_tab("/releases/{@id}")
 // An admin replaces its default.
 pub fn Summer.plan(self, minutes: Int) {
   @team.admin.send(Server.releases.add_change(@id, new_default("timeout", :number(minutes))))
-}
-
-// Kino's timeout, and Zoo's.
-pub fn Summer.timeouts(self) -> List<Text> {
-  [@team.kino, @team.zoo].map(id => final_value(@team.ola, id, "timeout").written)
 }
 
 // Presses Apply once the screen has settled, and returns whether the release was applied. If it

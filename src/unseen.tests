@@ -8,7 +8,6 @@ import ./actions {
   add_package, add_setting, draft, edit_setting, except, removal_of, rename_client, rename_package,
   reuse_of,
 }
-import ./agency { final_value }
 import ./clients
 import ./cluttered { with_leftovers }
 import ./exceptions
@@ -16,6 +15,7 @@ import ./final_values { Terms }
 import ./names
 import ./opt_outs { Tick, Ticked }
 import ./people
+import ./reads { final_value }
 import ./register { Client, Exception, Name, Setting }
 import ./releases { ReleaseDetails }
 import ./state { State }

@@ -4,10 +4,11 @@ import test_tabs { BrowserTab, css }
 import server/scenarios { becomes_true, wait }
 import ../share/values { Range }
 import ./actions { add_setting, change, except, move, removal_of, rename_client, restart, reuse_of }
-import ./agency { Agency, at_register, history_of, rows, timeouts }
+import ./agency { Agency, at_register }
 import ./build_file
 import ./clients
 import ./packages
+import ./reads { history_of, rows, timeouts }
 
 with scenarios
 
@@ -47,12 +48,12 @@ test "a setting that's removed and added again shows in each client's history" w
     expect not has_timeout(team, team.kino) and not has_timeout(team, team.zoo)
 
     tab.click("Add it again")
-    expect tab.address() == "/settings/timeout" and timeouts(team) == ["5", "5"]
+    expect tab.address() == "/settings/timeout" and timeouts(team.darek) == ["5", "5"]
     wait(2s)
     expect not tab.has_text(css("body"), "Another setting has that key.")
     expect team.darek.send(Server.packages.one(team.pro)).variations.is_empty()
     for client in [team.kino, team.zoo] {
-      expect history_of(team, client)[..2] == [
+      expect history_of(team.piotr, :client(client))[..2] == [
         "Darek added the setting Timeout again, with the default “5”",
         "Darek removed the setting Timeout",
       ]
@@ -99,7 +100,7 @@ test "a new client spoils the preview, and the fresh one lists it" with test_tab
     expect rows(tab, ".gains") == ["Apteka | 5", "Kino | 5", "Zoo | 5"]
 
     tab.click("Add it again")
-    expect timeouts(team) == ["5", "5", "5"]
+    expect timeouts(team.darek) == ["5", "5", "5"]
   })
 }
 
@@ -126,11 +127,11 @@ test "a save whose reply is lost still ends at the setting" with test_tabs {
 
 test "a key that has never been used takes one step, and is in no client's history" with test_tabs {
   at_register(team => {
-    histories = [team.kino, team.zoo].map(client => history_of(team, client))
+    histories = [team.kino, team.zoo].map(client => history_of(team.piotr, :client(client)))
     tab = team.darek.open_tab("/settings")
     enter_five(tab, key: "retries")
     expect tab.address() == "/settings/retries"
-    expect [team.kino, team.zoo].map(client => history_of(team, client)) == histories
+    expect [team.kino, team.zoo].map(client => history_of(team.piotr, :client(client))) == histories
   })
 }
 
@@ -184,7 +185,7 @@ test "of several who add the key again at once, just one wins" {
       replies = tasks.map_index(3, i => team.darek.post_call(requests[i]))
       expect replies.count(reply => reply.status() == 200) == 1
       winner = replies.find_where(reply => reply.status() == 200) else panic("one has won")
-      expect timeouts(team) == ["{5 + winner}", "{5 + winner}"]
+      expect timeouts(team.darek) == ["{5 + winner}", "{5 + winner}"]
     })
   })
 }

@@ -7,12 +7,11 @@ import server/scenarios { TestClient }
 import ../share/values { Kind, Range, Value }
 import ./account
 import ./actions { except }
-import ./agency { Agency, at_agency, final_value }
+import ./agency { Agency, at_agency }
 import ./build_file
 import ./clients
 import ./exceptions
 import ./final_values
-import ./history
 import ./leftovers
 import ./matrix
 import ./model { Clutter, Idea, Line, Model, ModelClient, ModelSetting, Person, Stakes }
@@ -20,6 +19,7 @@ import ./moves
 import ./packages { PackageDetails }
 import ./previews { Preview }
 import ./proposals { PackageValue, Proposal }
+import ./reads { entries_of, final_value }
 import ./register { Name }
 import ./setting_removals
 import ./settings { Details, NewSetting }
@@ -215,7 +215,7 @@ fn Day.save(edit self, person: Person, open: OpenPreview) {
 
   @model = @model.after(open.idea)
   @model.saves += 1
-  recorded = desk.send(Server.history.page(:setting(key), "")).entries[0].event.reached
+  recorded = entries_of(desk, :setting(key))[0].event.reached
   expect recorded.map(reached => reached.map(client => client.id))
     == open.lines.filter(line => line.before != line.after).map(line => line.client.id)
 }
@@ -253,10 +253,8 @@ fn Day.save_turnover(edit self, person: Person, open: OpenTurnover) {
   @model.saves += 1
   for id in @model.packages.keys() { @model.packages[id] = none }
 
-  latest = desk.send(Server.history.page(:setting(key), "")).entries[0]
-  for client in @model.clients {
-    expect desk.send(Server.history.page(:client(client.id), "")).entries[0] == latest
-  }
+  latest = entries_of(desk, :setting(key))[0]
+  for client in @model.clients { expect entries_of(desk, :client(client.id))[0] == latest }
 }
 
 // Leftovers seldom come about by chance, so this first tries to give a package the default.
