@@ -95,8 +95,11 @@ test "someone who isn't signed in learns nothing of the register" with scenarios
 // code.
 const out_of_reach: [Str] = ["POST /_calls/sample/load", "POST /_calls/reset/set_password"]
 
-// These send back a list of clients or packages, and only succeed in the third search.
-const listing: [Str] = [
+// No one set-up lets a search reach every mutation, so there are three: the ordinary search, the
+// search of edits and the search of lists.
+
+// These send back a list of clients or packages, which only the search of lists can replay.
+const left_to_search_of_lists: [Str] = [
   "POST /_calls/leftovers/clear",
   "POST /_calls/packages/remove",
   "POST /_calls/rollouts/apply",
@@ -104,26 +107,28 @@ const listing: [Str] = [
   "POST /_calls/used_keys/save",
 ]
 
-// The first search gives these no example, so they only succeed in the second.
-const rare: [Str] = [
+// The ordinary set-up has no example of these.
+const left_to_search_of_edits: [Str] = [
   "POST /_calls/clients/hand_over",
   "POST /_calls/people/withdraw",
   "POST /_calls/previews/save",
 ]
 
-test "no request breaks a rule, or gets a 500" (seed: request_search.Seed) with scenarios {
+test "no ordinary request breaks a rule, or gets a 500" (seed: request_search.Seed) with scenarios {
   set_time_limit(10m)
-  request_search.run(play, seed, set_up_users, except: out_of_reach + listing + rare)
+  left_out = out_of_reach + left_to_search_of_lists + left_to_search_of_edits
+  request_search.run(play, seed, set_up_users, except: left_out)
 }
 
 // A seed takes three times as long with this set-up, so it gets only a few.
-test "nor does one that saves a preview, or hands over or removes something" with scenarios {
+test "no edit, hand-over, removal or saved preview breaks a rule, or gets a 500" with scenarios {
   set_time_limit(10m)
-  request_search.run(play, each(0, 1, 2, 3, 4, 5), set_up_search, except: out_of_reach + listing)
+  left_out = out_of_reach + left_to_search_of_lists
+  request_search.run(play, each(0, 1, 2, 3, 4, 5), set_up_edits, except: left_out)
 }
 
-// The third search has too small a set-up for these, which the other two cover.
-const covered: [Str] = [
+// The search of lists has too small a set-up for these.
+const left_to_other_searches: [Str] = [
   "POST /_calls/clients/hand_over",
   "POST /_calls/clients/remove",
   "POST /_calls/exceptions/remove",
@@ -140,10 +145,11 @@ const covered: [Str] = [
   "POST /_calls/releases/update",
 ]
 
-test "nor does one that removes or adds back a setting, clears one or applies a release"
+test "no request that sends back a list or applies a release breaks a rule, or gets a 500"
     with scenarios {
   set_time_limit(10m)
-  request_search.run(play, each(0, 1, 2), set_up_listing, except: out_of_reach + covered)
+  left_out = out_of_reach + left_to_other_searches
+  request_search.run(play, each(0, 1, 2), set_up_lists, except: left_out)
 }
 
 // What a role may use comes after `except`, so that a route that's added later is refused too.
@@ -200,7 +206,7 @@ fn add_rows(name: Str, manager: TestClient, developer: TestClient) {
 
 // The search seldom makes these requests up, so it needs one of each that works. It replays them
 // with other names, so the previewed client has no manager, whose name would stay the same.
-fn set_up_search(name: Str) -> Customer {
+fn set_up_edits(name: Str) -> Customer {
   (manager, manager_id) = invited(name)
   (developer, admin) = (invited("dev-{name}", :developer).0, signed_in("admin"))
   add_rows(name, manager, developer)
@@ -229,7 +235,7 @@ fn set_up_search(name: Str) -> Customer {
 
 // A replay can follow new ids, but not a longer list or another revision. So each request here uses
 // a new key, and no client is added or removed after it.
-fn set_up_listing(name: Str) -> Customer {
+fn set_up_lists(name: Str) -> Customer {
   (developer, manager) = (invited("dev-{name}", :developer).0, invited(name).0)
   _ = manager.send(Server.clients.add("{name} shop", none))
   (removed, released) = ("{name}.removed", "{name}.released")

@@ -42,9 +42,9 @@ fn set_up() -> Agency {
   }
 }
 
-// The same colleagues with only Piotr's clients. The timeout is 15 by default and 30 in Pro. Kino
-// has no package, and Zoo is on Pro.
-pub fn at_register(scene: fn(Agency)) {
+// For the scenes that remove the timeout or add its key again, whose lists have every client. Only
+// Piotr's are left. Kino gets the default of 15, and Zoo gets 30 from Pro.
+pub fn before_removing_timeout(scene: fn(Agency)) {
   at_agency(team => {
     for id in [team.apteka, team.bistro] { remove_client(team.admin, id) }
 

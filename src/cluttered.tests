@@ -1,4 +1,5 @@
-// The register that the scenes about leftovers start from, and helpers for them.
+// The register for scenes that need several packages, or a value from each source. Three of its
+// packages only repeat the default, so the scenes about leftovers start here too.
 import calls { ExportCall }
 import server/scenarios { TestClient }
 import ../share/values { Range, Value }
@@ -28,7 +29,7 @@ pub data Cluttered {
   apteka: Text,
 }
 
-pub fn with_leftovers(scene: fn(Cluttered)) { play(() => scene(set_up())) }
+pub fn with_many_packages(scene: fn(Cluttered)) { play(() => scene(set_up())) }
 
 fn set_up() -> Cluttered {
   (darek, ola) = (invited("Darek", :developer).0, invited("Ola").0)

@@ -3,13 +3,13 @@ import test_tabs
 import server/scenarios { wait }
 import ./actions { add_package, add_setting, change, draft, except, hand_over }
 import ./clients
-import ./cluttered { with_leftovers }
+import ./cluttered { with_many_packages }
 import ./people
 
 with scenarios, test_tabs
 
 test "a client's name that's taken is refused with one full stop" {
-  with_leftovers(team => {
+  with_many_packages(team => {
     _ = team.ola.send(Server.clients.add("Kowalski Sp. z o.o.", none))
     expect team.ola.send(Server.clients.add("Kowalski Sp. z o.o.", none)) fails e
       and e.message == "There's already a client called Kowalski Sp. z o.o."
@@ -18,9 +18,9 @@ test "a client's name that's taken is refused with one full stop" {
   })
 }
 
-test "so is any kind of name, whatever can't be seen after its own" {
+test "any name that's taken gets one full stop, whatever can't be seen after its own" {
   (name, stop) = each(("Max", "."), ("S.A", "."), ("S.A.", ""), ("S.A.\u{200b}", ""))
-  with_leftovers(team => {
+  with_many_packages(team => {
     admin = team.admin
     for noun in ["client", "package", "release", "colleague"] {
       for is_taken in [false, true] {
@@ -41,7 +41,7 @@ test "so is any kind of name, whatever can't be seen after its own" {
 }
 
 test "no screen or refusal has two, when names and options end in one" {
-  with_leftovers(team => {
+  with_many_packages(team => {
     admin = team.admin
     manager_id = admin.send(Server.people.invite("Jan K.", "jan@example.com", :manager))
     id = admin.send(Server.clients.add("Żabka S.A.", none))

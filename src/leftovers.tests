@@ -6,7 +6,7 @@ import ./actions {
 }
 import ./build_file
 import ./clients
-import ./cluttered { Cluttered, as_before, as_cleared, with_leftovers }
+import ./cluttered { Cluttered, as_before, as_cleared, with_many_packages }
 import ./history { Subject }
 import ./packages
 import ./proposals
@@ -18,14 +18,14 @@ import ./settings
 with scenarios
 
 test "the list has each package that repeats the default, even one that no client is on" {
-  with_leftovers(team => {
+  with_many_packages(team => {
     expect team.listed() == (["Plus", "Pro", "Trial"], 3)
     expect team.listed(key: "blik") == (["Pro"], 2)
   })
 }
 
 test "the list goes by today's default" {
-  with_leftovers(team => {
+  with_many_packages(team => {
     change(team.darek, "timeout", :default(:number(10)))
     expect team.listed() == (["Start"], 1)
 
@@ -36,7 +36,7 @@ test "the list goes by today's default" {
 }
 
 test "a client whose exception equals the default isn't counted, whatever its package" {
-  with_leftovers(team => {
+  with_many_packages(team => {
     for id in [team.kino, team.bistro, team.zoo] { except(team.ola, id, "timeout", "45") }
     expect team.listed() == (["Plus", "Pro", "Trial"], 2)
   })
@@ -44,7 +44,7 @@ test "a client whose exception equals the default isn't counted, whatever its pa
 
 test "clearing changes no client's JSON and no other setting, and lasts through a restart" {
   is_restarted = each(false, true)
-  with_leftovers(team => {
+  with_many_packages(team => {
     (built, blik) = (build_files(team), values_of(team.ola, "blik"))
     expect values_of(team.ola, "timeout") == as_before
     team.darek.send(team.clearing())
@@ -64,7 +64,7 @@ fn build_files(team: Cluttered) -> List<Text> {
 }
 
 test "clearing is one entry in the setting's history, and in no other" {
-  with_leftovers(team => {
+  with_many_packages(team => {
     others = team.client_ids().map(id => Subject.client(id)) + [Subject.setting("blik")]
     (own, rest) =
       (history_of(team.ola, :setting("timeout")), others.map(it => history_of(team.ola, it)))
@@ -76,7 +76,7 @@ test "clearing is one entry in the setting's history, and in no other" {
 }
 
 test "the same list can't be sent again, and nor can an empty one" {
-  with_leftovers(team => {
+  with_many_packages(team => {
     clearing = team.clearing()
     team.darek.send(clearing)
     recorded = history_of(team.ola, :everything)
@@ -88,7 +88,7 @@ test "the same list can't be sent again, and nor can an empty one" {
 }
 
 test "an exception that equals the default stays, even when an admin clears" {
-  with_leftovers(team => {
+  with_many_packages(team => {
     for id in [team.kino, team.bistro, team.zoo] { except(team.ola, id, "timeout", "45") }
     team.admin.send(team.clearing())
     expect values_of(team.ola, "timeout") == [
@@ -101,7 +101,7 @@ test "an exception that equals the default stays, even when an admin clears" {
 }
 
 test "clearing spoils the previews of its setting, and the next default reaches more clients" {
-  with_leftovers(team => {
+  with_many_packages(team => {
     asking = Server.previews.of("timeout", :default(:number(60)))
     earlier = team.darek.send(asking)
     expect proposals.reached(earlier.effects).map(it => it.name) == ["Kino"]
@@ -123,7 +123,7 @@ test "clearing spoils the previews of its setting, and the next default reaches 
 }
 
 test "clearing spoils a release's preview, and can make one of its changes true" {
-  with_leftovers(team => {
+  with_many_packages(team => {
     changes = [new_default("timeout", :number(60)), in_package("timeout", team.trial, none)]
     asking = Server.releases.one(draft(team.darek, "Summer", changes))
     earlier = team.darek.send(asking).preview else panic("it's open")
@@ -183,7 +183,7 @@ fn Meanwhile.happen(self, team: Cluttered) {
 
 test "a list is spoiled just by a change to its packages, its count or its setting" {
   meanwhile = Meanwhile.all[each(0..Meanwhile.all.size)]
-  with_leftovers(team => {
+  with_many_packages(team => {
     clearing = team.clearing()
     meanwhile.happen(team)
     if meanwhile.spoils {
@@ -199,7 +199,7 @@ test "a list is spoiled just by a change to its packages, its count or its setti
 }
 
 test "a list that has been tampered with is refused" {
-  with_leftovers(team => {
+  with_many_packages(team => {
     shown = team.darek.send(Server.leftovers.preview("timeout"))
     for forged in [
       Leftovers { ..shown, packages: shown.packages[1..] },
@@ -215,7 +215,7 @@ test "a list that has been tampered with is refused" {
 }
 
 test "neither an account manager nor a visitor can clear leftovers" {
-  with_leftovers(team => {
+  with_many_packages(team => {
     expect team.ola.send(team.clearing()) fails e and e.kind is :forbidden
     expect anonymous().send(team.clearing()) fails e and e.kind is :signed_out
     expect anonymous().send(Server.leftovers.preview("timeout")) fails e and e.kind is :signed_out
@@ -224,7 +224,7 @@ test "neither an account manager nor a visitor can clear leftovers" {
 }
 
 test "of several people who clear leftovers or save a default at once, just one does" {
-  with_leftovers(team => {
+  with_many_packages(team => {
     preview = team.darek.send(Server.previews.of("timeout", :default(:number(60))))
     (clearing, saving) = (team.clearing(), Server.previews.save(Seen.of(preview)))
     simulate(only: [], () => {
@@ -239,7 +239,7 @@ test "of several people who clear leftovers or save a default at once, just one 
 }
 
 test "all of the list is cleared or none, even if the server crashes or its disk fails" {
-  with_leftovers(team => {
+  with_many_packages(team => {
     (clearing, entries) = (team.clearing(), history_of(team.ola, :setting("timeout")).size)
     same_call = team.darek.with_header("idempotency-key", "leftovers")
     _ = simulate(() => same_call.post_call(clearing))

@@ -1,7 +1,7 @@
 import test_tabs { BrowserTab, css }
 import server/scenarios { wait }
 import ./actions { change, rename_client }
-import ./cluttered { Cluttered, as_before, as_cleared, with_leftovers }
+import ./cluttered { Cluttered, as_before, as_cleared, with_many_packages }
 import ./reads { history_of, rows, values_of }
 
 with scenarios, test_tabs
@@ -19,7 +19,7 @@ fn says_would_follow(tab: BrowserTab, clients: Str) -> Bool {
 }
 
 test "the button first lists what would go, and canceling changes nothing" {
-  with_leftovers(team => {
+  with_many_packages(team => {
     expect team.darek.open_tab("/").is_visible("5 of 6 override it")
     recorded = history_of(team.ola, :everything)
     tab = open_list(team)
@@ -34,7 +34,7 @@ test "the button first lists what would go, and canceling changes nothing" {
 }
 
 test "confirming clears the list, which shows on the setting's screen and on the overview" {
-  with_leftovers(team => {
+  with_many_packages(team => {
     tab = open_list(team)
     tab.click("Clear the list")
     wait(2s)
@@ -55,7 +55,7 @@ test "confirming clears the list, which shows on the setting's screen and on the
 }
 
 test "only developers and admins get the button, and only while there's a leftover" {
-  with_leftovers(team => {
+  with_many_packages(team => {
     tabs = [team.darek, team.admin, team.ola].map(person => person.open_tab("/settings/timeout"))
     for (default, has_any) in [(50, false), (10, true), (20, false), (45, true)] {
       change(team.admin, "timeout", :default(:number(default)))
@@ -67,7 +67,7 @@ test "only developers and admins get the button, and only while there's a leftov
 
 test "a list that a new leftover overtakes is refused, and the current one can be confirmed" {
   is_on_its_way = each(false, true)
-  with_leftovers(team => {
+  with_many_packages(team => {
     tab = open_list(team)
     if is_on_its_way {
       tab.set_network(:late_request(3s))
@@ -92,7 +92,7 @@ test "a list that a new leftover overtakes is refused, and the current one can b
 }
 
 test "a list is refused if the default was changed and changed back while it was open" {
-  with_leftovers(team => {
+  with_many_packages(team => {
     tab = open_list(team)
     change(team.admin, "timeout", :default(:number(50)))
     wait(15s)
@@ -111,7 +111,7 @@ test "a list is refused if the default was changed and changed back while it was
 }
 
 test "a list is accepted if a client was only renamed while it was open" {
-  with_leftovers(team => {
+  with_many_packages(team => {
     tab = open_list(team)
     rename_client(team.ola, team.kino, "Teatr")
     wait(15s)

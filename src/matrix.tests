@@ -3,7 +3,7 @@ import server/scenarios { wait }
 import ./actions { add_package, change, except }
 import ./agency { at_agency, pro_timeout }
 import ./clients
-import ./cluttered { with_leftovers }
+import ./cluttered { with_many_packages }
 import ./reads { rows }
 import ./register { Name }
 
@@ -66,7 +66,7 @@ fn check_on_a_phone(tab: BrowserTab) {
 }
 
 test "on a phone, a long name leaves half of the matrix for the values" {
-  with_leftovers(team => {
+  with_many_packages(team => {
     name = "Przedsiębiorstwo Handlowo-Usługowe Kowalski i Synowie"
     _ = team.ola.send(Server.clients.add(name, none))
     check_on_a_phone(team.ola.open_tab("/matrix"))
@@ -78,7 +78,7 @@ test "on a phone, no client's or package's name takes more than half of the matr
   piece = each("a", "W", "Ww ", "漢", "😀", "\u{fdfd}")
   (is_client, is_package) = each((true, false), (false, true), (true, true))
   longest = Name.of(piece.repeat(80 / piece.char_count())) else panic("it fits")
-  with_leftovers(team => {
+  with_many_packages(team => {
     package_id = add_package(team.darek, if is_package { longest } else { "Max" })
     _ = team.ola.send(Server.clients.add(if is_client { longest } else { "Sklep" }, package_id))
     tab = team.ola.open_tab("/matrix")

@@ -3,7 +3,7 @@ import calls { Edit }
 import test_tabs { BrowserTab, css }
 import server/scenarios { wait }
 import ./actions { change, in_package, move, removal_of, rename_client, reuse_of }
-import ./cluttered { with_leftovers }
+import ./cluttered { with_many_packages }
 import ./reads { entries_of, rows, timeouts }
 import ./releases
 import ./summer { Summer, in_summer }
@@ -201,7 +201,7 @@ test "after Back, a default's spoiled preview is out of date until it's refreshe
 }
 
 test "after Back, it's still the value he typed, even if a colleague has saved another" {
-  with_leftovers(team => {
+  with_many_packages(team => {
     tab = team.darek.open_tab("/settings/timeout")
     preview_sixty(tab)
     tab.click("Kino")
@@ -217,7 +217,7 @@ test "however he returns to a default's preview, it's as if he had stayed" (
   way: Way,
   is_spoiled: Bool,
 ) {
-  with_leftovers(team => {
+  with_many_packages(team => {
     tab = team.darek.open_tab("/settings/timeout")
     preview_sixty(tab)
     tab.type("Note for the history", "Longer forms.")
@@ -233,7 +233,7 @@ test "however he returns to a default's preview, it's as if he had stayed" (
 
 test "after Back, the preview of a suggested value or of following the default is out of date too" {
   is_suggested = each(true, false)
-  with_leftovers(team => {
+  with_many_packages(team => {
     tab = team.darek.open_tab(
       if is_suggested {
         "/settings/timeout/default?to=60"
@@ -248,7 +248,7 @@ test "after Back, the preview of a suggested value or of following the default i
 }
 
 test "Back doesn't call a preview out of date once he has saved it" {
-  with_leftovers(team => {
+  with_many_packages(team => {
     tab = team.darek.open_tab("/settings/timeout")
     preview_sixty(tab)
     tab.click("Save, and change 1 client")
@@ -273,7 +273,7 @@ test "a tab that can store nothing takes a preview that it returns to for a spoi
 }
 
 test "a used key's list is spoiled if the key is added and removed again while it's open" {
-  with_leftovers(team => {
+  with_many_packages(team => {
     team.darek.send(removal_of(team.darek, "blik"))
     tab = team.darek.open_tab("/settings")
     tab.click("New setting")

@@ -2,7 +2,7 @@
 import test_tabs { BrowserTab, css }
 import server/scenarios { wait }
 import ./actions { add_setting, removal_of }
-import ./cluttered { with_leftovers }
+import ./cluttered { with_many_packages }
 import ./summer { in_summer }
 
 with scenarios, test_tabs
@@ -24,7 +24,7 @@ fn slow_down_next_screen(tab: BrowserTab) {
 test "a default or a package's value that's typed and saved gets no warning" {
   is_slow = each(false, true)
   (link, typed) = each(("Change the default", "60"), ("Change the value in Start", "12"))
-  with_leftovers(team => {
+  with_many_packages(team => {
     tab = team.darek.open_tab("/settings/timeout")
     tab.click(link)
     tab.type("New value", typed)
@@ -36,7 +36,7 @@ test "a default or a package's value that's typed and saved gets no warning" {
 }
 
 test "adding a used key again ends at its screen, with no warning" (is_slow: Bool) {
-  with_leftovers(team => {
+  with_many_packages(team => {
     team.darek.send(removal_of(team.darek, "blik"))
     tab = team.darek.open_tab("/settings")
     tab.click("New setting")
@@ -111,7 +111,7 @@ test "text that really is lost still gets the warning" {
     ["Edit", "Description=In seconds"],
     ["Change the default", "New value=Off", "Note for the history=In seconds"],
   )
-  with_leftovers(team => {
+  with_many_packages(team => {
     tab = team.darek.open_tab("/settings/blik")
     for step in steps { take_step(tab, step) }
     team.admin.send(removal_of(team.admin, "blik"))
@@ -121,7 +121,7 @@ test "text that really is lost still gets the warning" {
 }
 
 test "a value that's typed while an earlier one is being saved is reported as lost" {
-  with_leftovers(team => {
+  with_many_packages(team => {
     tab = team.darek.open_tab("/settings/timeout/default")
     tab.type("New value", "60")
     tab.set_network(:late_reply(1500ms))
@@ -132,7 +132,7 @@ test "a value that's typed while an earlier one is being saved is reported as lo
 }
 
 test "the form is there again if he goes Back before the saved setting's screen has come" {
-  with_leftovers(team => {
+  with_many_packages(team => {
     tab = team.darek.open_tab("/settings/timeout/default")
     tab.type("New value", "60")
     slow_down_next_screen(tab)

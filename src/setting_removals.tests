@@ -4,7 +4,7 @@ import ./actions {
   add_package, add_setting, change, edit_setting, except, hand_over, move, removal_of,
   rename_client, rename_package, set_default_timeouts,
 }
-import ./agency { Agency, at_register, pro_timeout }
+import ./agency { Agency, before_removing_timeout, pro_timeout }
 import ./build_file
 import ./clients
 import ./reads { history_of, rows, timeouts }
@@ -12,7 +12,7 @@ import ./reads { history_of, rows, timeouts }
 with scenarios
 
 test "a removal lists what would be lost, and shows in each client's history" with test_tabs {
-  at_register(team => {
+  before_removing_timeout(team => {
     tab = team.darek.open_tab("/settings/timeout")
     tab.click("Remove")
     expect tab.is_visible("2 clients and 1 package would lose a value.")
@@ -37,7 +37,7 @@ test "a removal lists what would be lost, and shows in each client's history" wi
 
 test "a removal that a move overtakes is refused, and shows the current list" with test_tabs {
   is_on_its_way = each(false, true)
-  at_register(team => {
+  before_removing_timeout(team => {
     tab = team.darek.open_tab("/settings/timeout")
     tab.click("Remove")
     if is_on_its_way {
@@ -63,7 +63,7 @@ test "a removal that a move overtakes is refused, and shows the current list" wi
 }
 
 test "the list shows an exception, which stops the removal" with test_tabs {
-  at_register(team => {
+  before_removing_timeout(team => {
     tab = team.darek.open_tab("/settings/timeout")
     tab.click("Remove")
     except(team.piotr, team.kino, "timeout", "15")
@@ -112,7 +112,7 @@ fn Meanwhile.happen(self, team: Agency) {
 
 test "a removal's preview is spoiled just by a change to its list or its setting" {
   meanwhile = Meanwhile.all[each(0..Meanwhile.all.size)]
-  at_register(team => {
+  before_removing_timeout(team => {
     removal = removal_of(team.darek, "timeout")
     meanwhile.happen(team)
     if not meanwhile.spoils { return team.darek.send(removal) }
@@ -125,7 +125,7 @@ test "a removal's preview is spoiled just by a change to its list or its setting
 }
 
 test "a removal that leaves a client or a package out of its list is refused" {
-  at_register(team => {
+  before_removing_timeout(team => {
     shown = team.darek.send(Server.setting_removals.preview("timeout"))
     for forged in [Removal { ..shown, clients: [] }, Removal { ..shown, packages: [] }] {
       expect team.darek.send(Server.setting_removals.save(Seen.of(forged))) fails e

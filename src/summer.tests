@@ -1,15 +1,15 @@
-// The scenes about previews that have been read start from cluttered.tests, with one release.
+// The register of cluttered.tests with one small release, for scenes on a release's screen.
 import test_tabs { BrowserTab, css }
 import server/scenarios { wait }
 import ./actions { draft, new_default }
-import ./cluttered { Cluttered, with_leftovers }
+import ./cluttered { Cluttered, with_many_packages }
 import ./releases
 
 // Summer makes 60 the timeout's default, which reaches only Kino.
 pub data Summer { team: Cluttered, id: Text }
 
 pub fn in_summer(scene: fn(Summer)) {
-  with_leftovers(team => {
+  with_many_packages(team => {
     scene(Summer { team, id: draft(team.darek, "Summer", [new_default("timeout", :number(60))]) })
   })
 }

@@ -6,7 +6,7 @@ import server/scenarios { wait }
 import ../share/values { Kind, Number, Range, Value }
 import ./actions { add_setting, except }
 import ./agency { at_agency }
-import ./cluttered { with_leftovers }
+import ./cluttered { with_many_packages }
 import ./settings
 
 with scenarios, test_tabs
@@ -19,7 +19,7 @@ fn found_by(tab: BrowserTab, typed: Str) -> List<Text> {
 }
 
 test "the search finds a default as it's shown, and not as it's stored" {
-  with_leftovers(team => {
+  with_many_packages(team => {
     add_setting(team.darek, "brand", "Brand", :color, "#112233")
     add_setting(team.darek, "lang", "Language", :choice(["pl", "en", "de"]), "pl")
     tab = team.darek.open_tab("/settings")
@@ -73,7 +73,7 @@ fn sorted_values(tab: BrowserTab) -> List<Text> {
 }
 
 test "negative values sort by value, in both directions" {
-  with_leftovers(team => {
+  with_many_packages(team => {
     add_setting(team.darek, "offset", "Offset", :number(Range { least: -100, most: 1000 }), "5")
     for (id, typed) in [
       (team.kino, "-20"),
@@ -95,7 +95,7 @@ test "any whole numbers sort by value, on a setting's screen and on a client's" 
 ) {
   set_time_limit(2m)
   widest = Range { least: -999_999_999_999_999, most: 999_999_999_999_999 }
-  with_leftovers(team => {
+  with_many_packages(team => {
     for at, number in numbers {
       add_setting(team.darek, "offset_{at}", "Offset {at}", :number(widest), "{number}")
       except(team.ola, team.client_ids()[at], "offset_0", "{number}")
@@ -112,7 +112,7 @@ test "any whole numbers sort by value, on a setting's screen and on a client's" 
 }
 
 test "the search finds a value as it's shown" {
-  with_leftovers(team => {
+  with_many_packages(team => {
     add_setting(team.darek, "offset", "Offset", :number(Range { least: -100, most: 1000 }), "-20")
     tab = team.darek.open_tab("/clients/{team.kino}")
     for (typed, found) in [("-20", ["Offset"]), ("45", ["Timeout"]), ("99", List<Text>())] {

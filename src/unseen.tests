@@ -9,7 +9,7 @@ import ./actions {
   reuse_of,
 }
 import ./clients
-import ./cluttered { with_leftovers }
+import ./cluttered { with_many_packages }
 import ./exceptions
 import ./final_values { Terms }
 import ./names
@@ -51,7 +51,7 @@ test "an exception needs a reason that can be seen, also to keep today's value" 
 }
 
 test "a setting's title can't be a zero-width space, or a client's name a NUL" {
-  with_leftovers(team => {
+  with_many_packages(team => {
     expect add_setting(team.darek, "delay", "\u{200b}", :switch, "On") fails e
       and e.message == no_name
     expect team.ola.send(Server.clients.add("\u{0}", none)) fails e and e.message == no_name
@@ -159,7 +159,7 @@ test "a reason or a name that was saved with nothing to see stops no other chang
 
 test "the forms show that refusal at the title" {
   is_new = each(true, false)
-  with_leftovers(team => {
+  with_many_packages(team => {
     tab = team.darek.open_tab(if is_new { "/settings" } else { "/settings/blik" })
     tab.click(if is_new { "New setting" } else { "Edit" })
     if is_new {

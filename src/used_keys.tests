@@ -4,7 +4,7 @@ import test_tabs { BrowserTab, css }
 import server/scenarios { becomes_true, wait }
 import ../share/values { Range }
 import ./actions { add_setting, change, except, move, removal_of, rename_client, restart, reuse_of }
-import ./agency { Agency, at_register }
+import ./agency { Agency, before_removing_timeout }
 import ./build_file
 import ./clients
 import ./packages
@@ -13,7 +13,7 @@ import ./reads { history_of, rows, timeouts }
 with scenarios
 
 fn after_removal(scene: fn(Agency)) {
-  at_register(team => {
+  before_removing_timeout(team => {
     team.darek.send(removal_of(team.darek, "timeout"))
     scene(team)
   })
@@ -37,7 +37,7 @@ fn has_timeout(team: Agency, client_id: Str) -> Bool {
 }
 
 test "a setting that's removed and added again shows in each client's history" with test_tabs {
-  at_register(team => {
+  before_removing_timeout(team => {
     tab = team.darek.open_tab("/settings/timeout")
     for button in ["Remove", "Remove setting"] { tab.click(button) }
     enter_five(tab)
@@ -126,7 +126,7 @@ test "a save whose reply is lost still ends at the setting" with test_tabs {
 }
 
 test "a key that has never been used takes one step, and is in no client's history" with test_tabs {
-  at_register(team => {
+  before_removing_timeout(team => {
     histories = [team.kino, team.zoo].map(client => history_of(team.piotr, :client(client)))
     tab = team.darek.open_tab("/settings")
     enter_five(tab, key: "retries")

@@ -6,7 +6,7 @@ import extra/data_table
 import server/scenarios { TestClient }
 import ../share/values { Kind, Range, Value }
 import ./account
-import ./actions { except }
+import ./actions { except, hand_over, move, remove_package }
 import ./agency { Agency, at_agency }
 import ./build_file
 import ./clients
