@@ -1,9 +1,12 @@
 import tasks
 import test_tabs { css }
 import server/scenarios
-import ./actions { except, hand_over, remove_client }
+import ./actions { draft, except, hand_over, remove_client, rename_client }
 import ./agency { at_agency }
-import ./reads { rows }
+import ./cluttered { with_many_packages }
+import ./people { invited }
+import ./reads { history_of, rows }
+import ./releases
 
 with scenarios
 
@@ -135,5 +138,25 @@ test "a register has room for 1,500 clients, even if several are added at once" 
     remove_client(team.admin, team.zoo)
     tab.click("Add client")
     expect tab.texts(css("h1")) == ["Hotel"]
+  })
+}
+
+test "a client can take its own name in another case, which nobody else then can" {
+  with_many_packages(team => {
+    rename_client(team.ola, team.kino, " KINO ")
+    expect team.ola.send(Server.clients.one(team.kino)).name == "KINO"
+    expect history_of(team.ola, :client(team.kino))[0] == "Ola renamed Kino to KINO"
+    expect rename_client(team.ola, team.zoo, "kino") fails e
+      and e.message == "There's already a client called KINO."
+  })
+}
+
+test "a client, a release and a colleague can each have a package's name" {
+  with_many_packages(team => {
+    (client_id, release_id) =
+      (team.ola.send(Server.clients.add("Pro", none)), draft(team.darek, "Pro", []))
+    expect team.ola.send(Server.clients.one(client_id)).name == "Pro"
+    expect team.ola.send(Server.releases.one(release_id)).details.name == "Pro"
+    expect invited("Pro").0.send(Server.account.me()).name == "Pro"
   })
 }

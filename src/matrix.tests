@@ -89,3 +89,11 @@ test "on a phone, no client's or package's name takes more than half of the matr
     check_on_a_phone(tab)
   })
 }
+
+test "one press of its heading turns the order of the clients around" {
+  with_many_packages(team => {
+    tab = team.darek.open_tab("/matrix")
+    tab.click(css("th button", text: "Client"))
+    expect tab.texts(css("tbody a")) == ["Zoo", "Sowa", "Lis", "Kino", "Bistro", "Apteka"]
+  })
+}

@@ -7,11 +7,12 @@ import ./account { signed_in }
 import ./actions { add_setting, change, except }
 import ./agency { at_agency, pro_timeout }
 import ./clients
+import ./cluttered { with_many_packages }
 import ./exceptions
 import ./final_values { Terms }
 import ./main { play }
 import ./people
-import ./reads { rows }
+import ./reads { final_value, rows }
 import ./settings
 
 with scenarios, test_tabs
@@ -135,5 +136,18 @@ test "Find goes to a client by its name, and to a setting by its key" {
     tab.type(css("dialog input"), "pay.")
     tab.press("enter")
     expect tab.address() == "/settings/pay.blik"
+  })
+}
+
+test "a manager who is enabled again has her clients back" {
+  with_many_packages(team => {
+    team.admin.send(Server.people.set_disabled(team.ola.send(Server.account.me()).id, true))
+    tab = team.admin.open_tab("/")
+    expect tab.texts(css(".unmanaged a")) == ["Apteka", "Bistro", "Kino", "Lis", "Sowa", "Zoo"]
+
+    for label in ["People", "Manage ola@example.com", "Enable", "Overview"] { tab.click(label) }
+    expect tab.is_visible("Latest changes") and tab.count(css(".unmanaged")) == 0
+    except(signed_in("Ola"), team.kino, "timeout", "5")
+    expect final_value(team.admin, team.kino, "timeout").exception?.author == "Ola"
   })
 }

@@ -2,6 +2,7 @@ import test_tabs { css }
 import server/scenarios
 import ./actions { reuse_of }
 import ./agency { at_agency }
+import ./cluttered { with_many_packages }
 
 with scenarios
 
@@ -73,5 +74,13 @@ test "a developer picks a setting to vary, and removing that setting takes it ou
     tab.click("Remove setting")
     team.darek.send(reuse_of(team.darek, "timeout", "Timeout", :text, "never"))
     expect team.darek.send(Server.packages.one(team.pro)).variations.is_empty()
+  })
+}
+
+test "a package isn't offered a setting that it varies already" with test_tabs {
+  with_many_packages(team => {
+    tab = team.darek.open_tab("/packages/{team.start}")
+    tab.type("Vary another setting", "i")
+    expect tab.texts(css("[role=option]")) == ["BLIK"]
   })
 }

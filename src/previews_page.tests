@@ -2,7 +2,9 @@ import test_tabs { css }
 import server/scenarios { becomes_true, wait }
 import ./actions { add_setting, change, except }
 import ./agency { at_agency, pro_timeout }
+import ./cluttered { with_many_packages }
 import ./reads { rows, timeouts }
+import ./settings
 
 with scenarios, test_tabs
 
@@ -112,5 +114,25 @@ test "an account manager can try a default out, but isn't offered Save" {
     tab.click("Preview another default")
     tab.type("New value", "20")
     expect tab.texts(css(".save-bar")) == ["This is only a preview. A developer has to save it."]
+  })
+}
+
+test "a preview counts the clients that have changed if they're many, and a note has a limit" {
+  with_many_packages(team => {
+    tab = team.darek.open_tab("/settings/timeout/default")
+    tab.type("New value", "60")
+    for id in [team.kino, team.zoo, team.lis, team.sowa] { except(team.ola, id, "timeout", "5") }
+    wait(5s)
+    expect tab.is_visible("This preview is out of date. Something has changed for 4 clients.")
+
+    tab.click("Refresh preview")
+    tab.type("Note for the history", "a".repeat(501))
+    tab.click("Save, and change 0 clients")
+    expect tab.is_visible("Keep the note to 500 characters.")
+    expect team.ola.send(Server.settings.one("timeout")).default == :number(45)
+
+    tab.type("Note for the history", "a".repeat(500))
+    tab.click("Save, and change 0 clients")
+    expect tab.is_visible("Saved. It reached 0 clients.")
   })
 }

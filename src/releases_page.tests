@@ -3,12 +3,13 @@ import test_tabs { css }
 import server/scenarios { becomes_true, wait }
 import ../share/values { Value }
 import ./actions {
-  add_package, draft, except, in_package, move, narrow_timeout, removal_of, remove_client,
-  remove_package, rename_client,
+  add_package, applying_of, draft, except, in_package, move, narrow_timeout, new_default,
+  removal_of, remove_client, remove_package, rename_client,
 }
 import ./reads { final_value, rows }
 import ./releases
 import ./spring { in_spring }
+import ./summer { in_summer }
 
 with scenarios, test_tabs
 
@@ -247,5 +248,58 @@ test "ticks that have fallen behind are refused and cleared" {
 
     tab.click("Cancel")
     expect tab.is_disabled("Keep today's value")
+  })
+}
+
+test "a release is offered a setting that it changes already" {
+  in_summer(summer => {
+    tab = summer.open()
+    tab.type("Change a setting", "i")
+    expect tab.texts(css("[role=option]")) == ["BLIK", "Timeout"]
+  })
+}
+
+test "a value that's refused doesn't stop a package from following the default instead" {
+  in_summer(summer => {
+    tab = summer.open()
+    tab.type("Change a setting", "Timeout")
+    tab.press("enter")
+    tab.type("What changes", "The Start package")
+    tab.type("New value", "101")
+    tab.click("Add change")
+    expect tab.is_visible("Enter a whole number from 0 to 100.")
+
+    for label in ["Follow the default", "Add change"] { tab.click(label) }
+    expect rows(tab, ".changes") == [
+      "Timeout timeout | The default | 45 → 60",
+      "Timeout timeout | The Start package | 10 → follows the default",
+    ]
+    expect rows(tab, ".outcome-reached")
+      == ["Bistro | 10 → 60 | Start | Ola", "Kino | 45 → 60 | Ola"]
+    expect summer.press_apply(tab)
+  })
+}
+
+test "an admin's edit stops the first try to discard, unless he has left and come Back" {
+  has_left = each(false, true)
+  in_summer(summer => {
+    tab = summer.open()
+    if has_left { tab.click("Kino") }
+    summer.plan(99)
+    if has_left { tab.back() }
+    wait(3s)
+    for label in ["Discard", "Discard release"] { tab.click(label) }
+    still_open = summer.team.ola.send(Server.releases.open()).map(it => it.name)
+    expect still_open == if has_left { [] } else { ["Summer"] }
+    expect tab.has_text(css("body"), "That wasn't saved") != has_left
+  })
+}
+
+test "the release that was applied last is listed first, whichever was drafted first" {
+  in_summer(summer => {
+    darek = summer.team.darek
+    autumn = draft(darek, "Autumn", [new_default("blik", :switch(false))])
+    for id in [autumn, summer.id] { darek.send(applying_of(darek, id)) }
+    expect darek.open_tab("/releases").texts(css(".past-releases td a")) == ["Summer", "Autumn"]
   })
 }

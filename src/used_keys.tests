@@ -7,6 +7,7 @@ import ./actions { add_setting, change, except, move, removal_of, rename_client,
 import ./agency { Agency, before_removing_timeout }
 import ./build_file
 import ./clients
+import ./cluttered { with_many_packages }
 import ./packages
 import ./reads { history_of, rows, timeouts }
 
@@ -187,5 +188,26 @@ test "of several who add the key again at once, just one wins" {
       winner = replies.find_where(reply => reply.status() == 200) else panic("one has won")
       expect timeouts(team.darek) == ["{5 + winner}", "{5 + winner}"]
     })
+  })
+}
+
+test "a key that an admin adds while its list is open isn't added a second time" with test_tabs {
+  with_many_packages(team => {
+    team.darek.send(removal_of(team.darek, "blik"))
+    tab = team.darek.open_tab("/settings")
+    tab.click("New setting")
+    for (field, text) in [("Key", "blik"), ("Title", "BLIK"), ("First default", "On")] {
+      tab.type(field, text)
+    }
+
+    tab.click("Add setting")
+    team.admin.send(reuse_of(team.admin, "blik", "BLIK", :switch, "Off"))
+    wait(5s)
+    expect tab.is_visible("Another setting has that key.")
+
+    recorded = history_of(team.ola, :everything)
+    tab.click("Add it again")
+    expect history_of(team.ola, :everything) == recorded
+    expect team.ola.send(Server.settings.one("blik")).default == :switch(false)
   })
 }
