@@ -6,7 +6,7 @@ import ../../src/proposals { Effect }
 import ../../src/release_previews { Reach }
 import ../../src/releases { ReleasePreview, ShownRelease }
 import ./keep_dialog { KeepDialog }
-import ./preview_panel { Outcomes }
+import ./outcomes { Outcomes }
 import ./release_reading { release_reading }
 
 pub view ReleasePanel(
