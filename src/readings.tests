@@ -40,6 +40,22 @@ test "a move stops the next press of Apply, whether he has stayed or come Back" 
   })
 }
 
+test "after Back, a press that never reaches the server doesn't count as the one that's refused" {
+  in_summer(summer => {
+    tab = summer.open()
+    tab.click("Kino")
+    summer.plan(99)
+    tab.back()
+    wait(3s)
+    tab.set_network(:offline)
+    tab.click("Apply, and change 1 client")
+    wait(40s)
+    tab.set_network(:ok)
+    wait(40s)
+    expect not summer.press_apply(tab) and summer.press_apply(tab)
+  })
+}
+
 test "after Back, a client's new name doesn't stop Apply" {
   in_summer(summer => {
     tab = summer.open()

@@ -8,9 +8,9 @@ import ../../src/packages { ShownPackage }
 import ../../src/proposals { PackageValue, Proposal }
 import ../../src/settings { ShownSetting }
 import ./layout { Shell }
-import ./preview_panel { PreviewPanel, ReadPreview }
+import ./preview_panel { PreviewPanel }
+import ./readings
 import ./value_views { ValueField, ValueText }
-import ./visits
 
 // The address may suggest a value, as in ?to=20. That isn't a parameter, since an optional one
 // would take an empty text for none.
@@ -43,17 +43,14 @@ fn value_in(package: ShownPackage, key: Str) -> Value? {
   package.variations.first_where(variation => variation.key == key)?.value
 }
 
-// How a visit left the form.
-data Notes is Json { typed: Text, follows_default: Bool, note: Text, as_read: ReadPreview? }
-
-type Stage = recalling | editing | saved
+// What's put back in the form after Back.
+data Entered is Json { typed: Text, follows_default: Bool, note: Text }
 
 view ChangeForm(setting: ShownSetting, package: ShownPackage?, first: Text, may_save: Bool) {
   var typed = Draft.of(first)
   var note = ""
   var follows_default = false
-  var as_read: ReadPreview? = none
-  var stage = Stage.recalling
+  var is_saved = false
   live entered = setting.details.kind.parse(@typed.text())
   live heading = if package is some(varied) {
     "Change the value in {varied.details.name}"
@@ -68,33 +65,24 @@ view ChangeForm(setting: ShownSetting, package: ShownPackage?, first: Text, may_
     (none, some(value)) => :default(value)
   }
 
-  live notes = Notes {
-    typed: @typed.text(),
-    follows_default: @follows_default,
-    note: @note,
-    as_read: @as_read,
-  }
+  live visit = readings.memory(
+    Entered { typed: @typed.text(), follows_default: @follows_default, note: @note },
+    on.recall: put_back(value),
+  )
 
-  task outlast_back {
-    visit = visits.current()
-    if visits.is_return() {
-      left = visit.notes<Notes>() else Notes { ..@notes, as_read: preview_panel.forgotten }
-      @typed.set(left.typed)
-      (@follows_default, @note, @as_read) = (left.follows_default, left.note, left.as_read)
-    }
-
-    @stage = :editing
-    loop {
-      kept = @notes
-      visit.keep(kept)
-      await until @notes != kept
-    }
+  fn put_back(left: Entered) {
+    @typed.set(left.typed)
+    (@follows_default, @note) = (left.follows_default, left.note)
   }
 
   // The value's field isn't in the form that saves it. If it were still there on leaving, the page
   // would take its text for lost, which is only so if another value has been typed since.
   fn leave_saved(saved: Proposal) {
-    if saved == @proposal { (@stage, @as_read) = (:saved, none) }
+    if saved == @proposal {
+      @is_saved = true
+      @visit.start_afresh()
+    }
+
     @note = ""
     router.push("/settings/{setting.key}")
   }
@@ -113,7 +101,7 @@ view ChangeForm(setting: ShownSetting, package: ShownPackage?, first: Text, may_
     </hgroup>
   </header>
 
-  if @stage is :saved { return }
+  if @is_saved { return }
   <div class="stack short-form">
     if package is not none {
       <label><input type="checkbox" checked={edit @follows_default}/> "Follow the default"</label>
@@ -123,16 +111,14 @@ view ChangeForm(setting: ShownSetting, package: ShownPackage?, first: Text, may_
     }
   </div>
 
-  // The panel would take its first preview for one that has been read.
-  if @stage is :recalling { return }
   if @proposal is some(proposal) {
     <PreviewPanel
       key={proposal}
       setting_key={setting.key}
       proposal={proposal}
       may_save={may_save}
+      visit={@visit}
       note={edit @note}
-      as_read={edit @as_read}
       on.save={leave_saved(value)}
     />
   } else {

@@ -1,5 +1,5 @@
 // Who a proposal would reach, and the button that saves it.
-import calls { Seen }
+import calls
 import json { Json }
 import widgets/toasts
 import ../../share/texts { with_full_stop }
@@ -7,73 +7,42 @@ import ../../src/previews { Preview }
 import ../../src/proposals { Outcome, Proposal }
 import ../../src/register { Description }
 import ./outcomes { Outcomes }
-import ./visits { fingerprint }
+import ./readings { held_reading, memory }
 
-// Which preview a visit has read. With no proposal, it may have read any.
-pub data ReadPreview is Json { proposal: Proposal?, fingerprint: Text }
-
-pub const forgotten: ReadPreview = ReadPreview { proposal: none, fingerprint: "" }
-
-// So that after Back, a preview that has gone out of date can still be shown.
-var last_shown: Preview? = none
-
-// Other screens follow the register as it changes, but a preview holds still while it's being read.
-// If it falls behind, it says so, and the reader asks for the new one.
-pub view PreviewPanel(
+// This preview holds still while it's being read. If it falls behind, it says so, and the reader
+// asks for the new one.
+pub view PreviewPanel<F: Owned + Copy + Equal + Json>(
   setting_key: Text,
   proposal: Proposal,
   may_save: Bool,
+  visit: memory<F>,
   edit note: Text,
-  edit as_read: ReadPreview?,
   on.save: Proposal,
 ) {
   live current = Server.previews.of(setting_key, proposal)
-  var shown: Preview? = none
-  var is_behind = false  // It had gone out of date when the reader came back, and can't be shown.
-  live is_out_of_date = @current is some(latest) and @shown != latest and not save.running
-  live is_ready = may_save and @shown?.is_change == true and not @is_out_of_date
-
-  task show_first {
-    restart on @current
-
-    latest = @current else return
-    if @shown is not none { return }
-    if @as_read is some(earlier) and (earlier.proposal else proposal) == proposal {
-      @shown =
-        [@last_shown else latest, latest].first_where(it => fingerprint(it) == earlier.fingerprint)
-      @is_behind = @shown is none
-    } else {
-      show(latest)
-    }
-  }
-
-  fn show(preview: Preview) {
-    (@shown, @last_shown, @is_behind) = (some(preview), some(preview), false)
-    @as_read = ReadPreview { proposal, fingerprint: fingerprint(preview) }
-  }
+  live reading = held_reading(@current, visit)
+  live is_out_of_date = @reading.is_spoiled and not save.running
+  live is_ready = may_save and @reading.as_read?.is_change == true and not @is_out_of_date
 
   action save(preview: Preview) {
     skip if running
 
     checked = Description.of(@note) else fail calls.invalid("Keep the note to 500 characters.")
-
-    // allow(unchecked-edit): No refresh changes `shown`. Only the reader does.
-    await Server.previews.save(Seen.of(preview), checked)
+    await @reading.decide(seen => await Server.previews.save(seen, checked))
     toasts.show("Saved. It reached {clients_with(preview, :reached)}.", kind: :success)
     await on.save(preview.proposal)
   }
 
   if @current.failure is some(refusal) { <p class="alert danger">{refusal.message}</p> }
 
-  if @shown is some(preview) {
+  if not @reading.has_begun { return }
+  if @reading.as_read is some(preview) {
     <div class="preview stack" class.out-of-date={@is_out_of_date}>
       <Outcomes effects={preview.effects}/>
     </div>
-  } else if not @is_behind {
-    return
   }
 
-  <form class="save-bar" on.submit={if @shown is some(preview) { save(preview) }}>
+  <form class="save-bar" on.submit={if @reading.as_read is some(preview) { save(preview) }}>
     // After Back, the page would report the note as lost if its field weren't there.
     <input
       aria-label="Note for the history"
@@ -83,12 +52,12 @@ pub view PreviewPanel(
     />
     if @is_out_of_date and @current is some(latest) {
       <p class="alert warning" role="alert">
-        "This preview is out of date. {what_changed(@shown, latest)}"
+        "This preview is out of date. {what_changed(@reading.as_read, latest)}"
       </p>
-      <button type="button" on.click={show(latest)}>"Refresh preview"</button>
+      <button type="button" on.click={@reading.refresh()}>"Refresh preview"</button>
     } else if not may_save {
       <p class="muted">"This is only a preview. A developer has to save it."</p>
-    } else if @shown is some(preview) and @is_ready {
+    } else if @reading.as_read is some(preview) and @is_ready {
       <button class="primary">"Save, and change {clients_with(preview, :reached)}"</button>
     } else {
       <p class="muted">

@@ -1,5 +1,5 @@
-// What has been read of a release's preview. It outlasts Back and Forward, and takes in the
-// reader's own saves, which all go through here.
+// The saves that a release's screen can make. They all go through here, so that the reader's own
+// are taken as read, and don't stop Apply as a colleague's would.
 import calls { Edit, Seen }
 import form_state
 import time
@@ -7,11 +7,10 @@ import unicode
 import ../../src/opt_outs { Ticked }
 import ../../src/register { Reason }
 import ../../src/release_changes { Change }
-import ../../src/release_previews { Basis, Version }
+import ../../src/release_previews { Basis }
 import ../../src/releases { ReleaseDetails, ReleasePreview, ShownRelease }
 import ../../src/rollouts
-import ./readings { reading }
-import ./visits { fingerprint }
+import ./readings { lasting, reading }
 
 // A save that the reader made from `before`, with how many edits of the release and how many
 // entries in the history it accounts for.
@@ -29,29 +28,9 @@ fn OwnSave.explains(self, after: ReleasePreview) -> Bool {
 pub helper release_reading(release: ShownRelease) {
   pub live id = release.version.id
 
-  // No release has this basis, so the server refuses it.
-  live unread = Basis {
-    version: Version { id: @id, revision: -1 },
-    setting_revisions: [],
-    reaches: [],
-  }
-
-  live shown = release.preview?.basis else @unread
-  live basis = reading(@shown)
+  live basis = reading(release.preview?.basis)
+  live _outlasts_back = lasting(@basis)
   var own_save: OwnSave? = none
-
-  task outlast_back {
-    visit = visits.current()
-    if visits.is_return() and visit.notes<Text>() != fingerprint(@shown) {
-      @basis.take_as_read(@unread)
-    }
-
-    loop {
-      kept = @basis.as_read
-      visit.keep(fingerprint(kept))
-      await until @basis.as_read != kept
-    }
-  }
 
   task take_in_own_save {
     restart on @own_save
@@ -64,7 +43,9 @@ pub helper release_reading(release: ShownRelease) {
   }
 
   pub fn apply() {
-    await @basis.decide(seen => await Server.rollouts.apply(seen))
+    // This is the basis of a release with no changes, which can never be applied.
+    blank = Basis { version: release.version, setting_revisions: [], reaches: [] }
+    await @basis.decide(seen => await Server.rollouts.apply(seen), blank: blank)
   }
 
   pub fn update(change: Edit<ReleaseDetails>) {

@@ -2,10 +2,8 @@
 // A visit is one entry in the tab's history, and outlasts a reload elsewhere or a trip to another
 // site.
 import browser
-import codec
 import json { Json }
 import router
-import sha256
 
 // The key that this visit's notes are stored under.
 pub type Visit { key: Text }
@@ -37,6 +35,3 @@ pub fn Visit.keep<T: Json>(self, notes: T) {
 pub fn Visit.notes<T: Json + Owned>(self) -> T? {
   json.try_decode<T>(try Storage.get(:session, @key))
 }
-
-// Stands for a preview in the notes, which have no room for a large one.
-pub fn fingerprint<T: Json>(preview: T) -> Text { codec.hex(sha256.sha256(json.encode(preview))) }
