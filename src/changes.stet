@@ -1,9 +1,8 @@
 // Questions about one change to the State. The rules in state.stet are made of these.
 import ../share/roles { Role }
-import ../share/texts { is_visible }
+import ../share/texts { is_visible, name_key }
 import ../share/values { Value }
 import ./history { Entry, Event }
-import ./names
 import ./proposals { PackageValue, Proposal }
 import ./register { Client, Named, Package, Release, Setting }
 import ./release_changes { Change }
@@ -18,7 +17,7 @@ pub fn gives_only_free_names(before: State, after: State) -> Bool {
     name = now else return true
     if was == name { return true }
     everyone = after.names.all().to_list()
-    everyone.all(((other_id, other)) => other_id == id or not names.look_alike(other, name))
+    everyone.all(((other_id, other)) => other_id == id or name_key(other) != name_key(name))
   })
 }
 

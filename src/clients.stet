@@ -5,7 +5,7 @@ import server/backend { Tx, User }
 import ./access
 import ./account
 import ./history { Event }
-import ./names
+import ./names { free_name }
 import ./people
 import ./register { Client, max_clients, Name, Named }
 import ./setups { Setup }
@@ -59,7 +59,7 @@ export mutation add(
 
   if package_id is some(chosen) { _ = access.package(db, chosen) }
   id = tx.new_id()
-  client = Client { name: free_name(db, id, name), manager_id, package_id }
+  client = Client { name: free_name(db, :client, id, name), manager_id, package_id }
   db.clients.insert(id, client)
   history.record(edit db, tx, Event { summary: "added the client {client.name}", client_id: id })
   id
@@ -74,7 +74,7 @@ export mutation rename(
 ) -> Name {
   var client = access.client_to_change(db, user, id)
   old_name = client.name
-  client.name = free_name(db, id, name.over(client.name))
+  client.name = free_name(db, :client, id, name.over(client.name))
   if client.name == old_name { return old_name }
 
   db.clients.put(id, client)
@@ -84,12 +84,6 @@ export mutation rename(
   })
 
   client.name
-}
-
-fn free_name(db: State, id: Str, typed: Str) -> Name {
-  others = db.clients.all().to_list().filter(((other_id, _)) => other_id != id)
-  saved = db.clients.get(id)?.name
-  names.unique(typed, others.map(((_, other)) => other.name), "client", saved: saved)
 }
 
 export mutation hand_over(

@@ -7,7 +7,7 @@ import ./calendar
 import ./final_values { FinalValue, Terms }
 import ./history { Event }
 import ./promises
-import ./register { Exception }
+import ./register { Exception, Reason }
 import ./setups
 import ./state { State }
 
@@ -37,7 +37,7 @@ export mutation save(
   // Saving the form as it was mustn't put someone else's exception in this user's name.
   if terms == saved { return saved }
 
-  register.check_reason(terms.reason, saved?.reason, "change.reason")
+  register.check_visible<Reason>(terms.reason, saved?.reason, "change.reason")
   if terms.review_on != saved?.review_on {
     check_review_day(terms.review_on, tx.now, "change.review_on")
   }

@@ -1,3 +1,17 @@
+import ./register { Client }
+
+// Checks a new client's name in a register that has one other client.
+fn beside(other: Name, name: Name) -> Name {
+  var db = State {}
+  db.clients.put("other", Client { name: other, manager_id: none })
+  free_name(db, :client, "new", name)
+}
+
+test "case and spaces don't make a name different" {
+  expect beside("Łoś", " Żabka ") == "Żabka"
+  expect beside("Łoś", " ŁOŚ") fails e and e.message == "There's already a client called Łoś."
+}
+
 table Letter | spellings: [Str] {
   a          | ["a", "A"]
   l          | ["ł", "Ł"]
@@ -36,7 +50,7 @@ fn typed(look: Look, ways: [Typing; 4]) -> Name {
 }
 
 test "a name is taken however it's typed" (look: Look, first: [Typing; 4], second: [Typing; 4]) {
-  expect unique(typed(look, second), [typed(look, first)], "client") fails e
+  expect beside(typed(look, first), typed(look, second)) fails e
     and e.message.starts_with("There's already a client")
 }
 
@@ -49,12 +63,14 @@ test "another letter, or another gap between words, makes it free" (
 ) {
   var other = look
   other[2] = (letter, starts_word)
-  if other != look {
-    _ = unique(typed(other, second), [typed(look, first)], "client")
-  }
+  if other != look { _ = beside(typed(look, first), typed(other, second)) }
 }
 
 test "a name has to have something that can be seen" (gap: Gap, unseen: Unseen) {
-  expect unique("{unseen.text}{gap.text}{unseen.text}", [], "client") fails e
-    and e.message == "Enter a name of up to 80 characters."
+  (text, refusal) = ("{unseen.text}{gap.text}{unseen.text}", "Enter a name of up to 80 characters.")
+  expect check_visible<Name>(text, none, none) fails e and e.message == refusal
+
+  // Spaces alone don't even get past the type.
+  name = Name.of(text) else return
+  expect free_name(State {}, :client, "new", name) fails e and e.message == refusal
 }

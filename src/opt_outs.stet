@@ -60,7 +60,7 @@ export mutation save(
 
   if ticked.ticks.is_empty() { fail calls.invalid("Tick at least one client.") }
   due = pending(db, access.open_release(db, ticked.release_id).changes)
-  register.check_reason(reason, none, "reason")
+  register.check_visible<Reason>(reason, none, "reason")
   exceptions.check_review_day(review_on, tx.now, "review_on")
   for done, tick in ticked.ticks {
     invariant every id: Text {

@@ -6,7 +6,7 @@ import server/backend { Tx, User }
 import ../share/values { Value }
 import ./access
 import ./history { Event }
-import ./names
+import ./names { free_name }
 import ./register { Description, Name, Named, Package }
 import ./state { State }
 
@@ -57,7 +57,7 @@ fn clients_on(db: State, package_id: Str) -> List<Named> {
 export mutation add(user: User, edit db: State, edit tx: Tx, details: PackageDetails) -> Text {
   access.permit(user, :change_settings)
   id = tx.new_id()
-  name = free_name(db, id, details.name)
+  name = free_name(db, :package, id, details.name)
   db.packages.insert(id, Package { name, description: details.description })
   history.record(edit db, tx, Event { summary: "added the package {name}" })
   id
@@ -74,17 +74,11 @@ export mutation update(
   details = change.over(PackageDetails(package))
   if details == PackageDetails(package) { return details }
 
-  package.name = free_name(db, id, details.name)
+  package.name = free_name(db, :package, id, details.name)
   package.description = details.description
   db.packages.put(id, package)
   history.record(edit db, tx, Event { summary: "edited the package {package.name}" })
   PackageDetails(package)
-}
-
-fn free_name(db: State, id: Str, typed: Str) -> Name {
-  others = db.packages.all().to_list().filter(((other_id, _)) => other_id != id)
-  saved = db.packages.get(id)?.name
-  names.unique(typed, others.map(((_, other)) => other.name), "package", saved: saved)
 }
 
 export mutation remove(user: User, edit db: State, edit tx: Tx, seen: Seen<ShownPackage>) {

@@ -9,7 +9,6 @@ import server/backend { After, Staff, Tx }
 import server/members
 import server/password_reset
 import ../share/roles { Role }
-import ../share/texts { is_visible, with_full_stop }
 import ./account { UserName }
 import ./account_mail
 import ./names
@@ -25,26 +24,9 @@ pub fn add_first_admin() {
     database,
     Role.admin.rank,
     (draft, admin) => {
-      draft.state.names.insert(admin.id, free_admin_name(draft.state, admin.id))
+      draft.state.names.insert(admin.id, names.free_admin_name(draft.state, admin.id))
     },
   )
-}
-
-fn free_admin_name(db: State, id: Str) -> UserName {
-  var name: UserName = "Admin", number = 1
-  while namesake(db, id, name) is not none {
-    number += 1
-    name = UserName.of("Admin {number}") else panic("a number has few digits")
-  }
-
-  name
-}
-
-// The name of anyone else, even invited or disabled, that looks like this one.
-fn namesake(db: State, id: Str, name: Str) -> UserName? {
-  db.names.all()
-    .to_list()
-    .first_where(((other_id, other)) => other_id != id and names.look_alike(other, name))?.1
 }
 
 pub data Person is Fields {
@@ -102,19 +84,8 @@ Invitation is backend.Change {
   fn save(self, staff: Staff, edit db: State, edit tx: Tx) -> Text {
     member = password_reset.invite(edit tx, @email, members.as_staff(staff), database)
 
-    // Failing takes the mail back too. Someone who is invited again may keep their saved name.
-    is_new_name = db.names.get(member.id) != @name
-    if is_new_name and not is_visible(@name) {
-      fail calls.invalid("Enter a name of up to 100 characters.", field: "name")
-    }
-
-    if is_new_name and namesake(db, member.id, @name) is some(taken) {
-      fail calls.invalid(
-        with_full_stop("There's already a colleague called {taken}"),
-        field: "name",
-      )
-    }
-
+    // Failing takes the mail back too.
+    names.check_invited_name(db, member.id, @name)
     members.set_role(edit tx, member.id, @role.rank, members.as_staff(staff), database)
     db.names.put(member.id, @name)
     member.id

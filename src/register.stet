@@ -1,6 +1,7 @@
 // The rows of the register. A form shows the message that follows each `where`.
 import calls
 import fields { Fields }
+import json { Json }
 import time
 import unicode
 import ../share/texts { is_visible, with_full_stop }
@@ -17,19 +18,20 @@ pub type Reason = Text
   where not unicode.trim(it).is_empty() and it.char_count() <= 500,
     "Give a reason, in up to 500 characters."
 
-// These refuse a text with nothing to see as its type refuses an empty one, unless it was `saved`.
-pub fn check_name(typed: Str, saved: Str?, field: Str?) {
+// Refuses a text with nothing to see just as its type, T, refuses an empty one, unless it's the one
+// that was `saved`.
+pub fn check_visible<T: Json + Owned>(typed: Str, saved: Str?, field: Str?) {
   claim succeeds == (typed == saved or is_visible(typed))
 
   if typed != saved and not is_visible(typed) {
-    fail calls.invalid("Enter a name of up to 80 characters.", field: field)
+    fail calls.invalid(refusal_of_empty<T>(), field: field)
   }
 }
 
-pub fn check_reason(typed: Str, saved: Str?, field: Str) {
-  if typed != saved and not is_visible(typed) {
-    fail calls.invalid("Give a reason, in up to 500 characters.", field: field)
-  }
+// The message after a `where` can't be a constant, so this gets it by having the type read "".
+fn refusal_of_empty<T: Json + Owned>() -> Text {
+  _ = json.decode<T>(`""`) catch refusal { return "{refusal.reason}" }
+  panic("its type refuses an empty text")
 }
 
 // What the app's code calls a setting. It never changes.

@@ -8,7 +8,7 @@ import server/backend { Tx, User }
 import ./access
 import ./account
 import ./history { Entry }
-import ./names
+import ./names { free_name }
 import ./promises
 import ./proposals { Effect }
 import ./register { Description, max_changes, Name, Named, Release }
@@ -27,7 +27,8 @@ pub data OpenRelease { key id: Text, name: Text, planned_on: time.Date?, reached
 
 // The earliest day comes first and the undated last, and then they go by name.
 export query open(user: User, db: State) -> List<OpenRelease> {
-  var listed = still_open(db).map(((id, release)) => {
+  still_open = db.releases.all().to_list().filter(((_, release)) => release.applied_in is none)
+  var listed = still_open.map(((id, release)) => {
     reached = release_previews.reached(db, pending(db, release.changes)).map(setup => setup.client)
     Release { name, planned_on, .. } = release
     OpenRelease {
@@ -56,10 +57,6 @@ export query past(_: User, db: State) -> List<PastRelease> {
     applied_at = db.history.read(number, entry => entry.at) else panic("the history keeps it")
     PastRelease { id, name, applied_at }
   })
-}
-
-fn still_open(db: State) -> List<(Text, Release)> {
-  db.releases.all().to_list().filter(((_, release)) => release.applied_in is none)
 }
 
 // `effects` is the list for the setting `key`, which is none if nothing would change. `may_change`
@@ -136,7 +133,7 @@ fn preview(db: State, user: User, id: Str, release: Release, wanted: Str) -> Rel
 export mutation add(user: User, edit db: State, edit tx: Tx, details: ReleaseDetails) -> Text {
   access.permit(user, :change_settings)
   id = tx.new_id()
-  name = free_name(db, id, details.name)
+  name = free_name(db, :release, id, details.name)
   db.releases.insert(id, Release { name, note: details.note, planned_on: details.planned_on })
   id
 }
@@ -149,15 +146,9 @@ export mutation update(
 ) -> ReleaseDetails {
   saved = access.release_to_change(db, user, id)
   ReleaseDetails { name, note, planned_on } = change.over(ReleaseDetails(saved))
-  edited = Release { ..saved, name: free_name(db, id, name), note, planned_on }
+  edited = Release { ..saved, name: free_name(db, :release, id, name), note, planned_on }
   revise(edit db, id, saved, edited)
   ReleaseDetails(edited)
-}
-
-fn free_name(db: State, id: Str, typed: Str) -> Name {
-  others = still_open(db).filter(((other_id, _)) => other_id != id)
-  saved = db.releases.get(id)?.name
-  names.unique(typed, others.map(((_, other)) => other.name), "release", saved: saved)
 }
 
 export mutation add_change(user: User, edit db: State, id: Text, change: Change) {

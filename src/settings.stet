@@ -83,7 +83,7 @@ pub fn NewSetting.checked(self, db: State) -> Setting {
   }
 
   Details { title, description, kind } = @details
-  register.check_name(title, none, "new.details.title")
+  register.check_visible<Name>(title, none, "new.details.title")
   default = register.typed_value(kind, @default, "new.default")
   Setting { title, description, kind, default, revision: first_revision(db, @key) }
 }
@@ -106,7 +106,7 @@ export mutation update(
   if details == Details(saved) { return details }
 
   Details { title, description, kind } = details
-  register.check_name(title, saved.title, "change.title")
+  register.check_visible<Name>(title, saved.title, "change.title")
   check_allows(kind, saved.default, "The default")
   check_allows_overrides(db, key, kind)
   db.settings.put(key, Setting { ..saved, title, description, kind, revision: saved.revision + 1 })

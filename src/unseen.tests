@@ -16,7 +16,7 @@ import ./names
 import ./opt_outs { Tick, Ticked }
 import ./people
 import ./reads { final_value }
-import ./register { Client, Exception, Name, Setting }
+import ./register { Client, Exception, Name, Package, Setting }
 import ./releases { ReleaseDetails }
 import ./state { State }
 import ./summer { Summer, in_summer }
@@ -153,8 +153,10 @@ test "a reason or a name that was saved with nothing to see stops no other chang
   expect saved == Terms { typed: "Off", reason: blank }
 
   // A package's or a release's name is sent along with its description, and so is a title.
-  expect names.unique(blank, ["\u{2060}"], "package", saved: blank) == blank
-  register.check_name(blank, blank, none)
+  db.packages.put("pro", Package { name: blank })
+  db.packages.put("plus", Package { name: "\u{2060}" })
+  expect names.free_name(db, :package, "pro", blank) == blank
+  register.check_visible<Name>(blank, blank, none)
 }
 
 test "the forms show that refusal at the title" {
