@@ -1,4 +1,5 @@
 // The parts that forms share.
+import calls { CallError }
 import widgets/dialog
 
 // An input and its label. If what's typed is refused, Stet puts the reason after the label, inside
@@ -15,6 +16,24 @@ pub view FormDialog(title: Str, on.close, children: view()) {
   <dialog.AlertDialog aria-label={title} class="form-dialog" on.close={on.close()}>
     <div class="stack"><h2>{title}</h2> children()</div>
   </dialog.AlertDialog>
+}
+
+// A dialog whose form needs something from the server. Until that has come, it only has Cancel.
+pub view LoadingDialog<T: Owned + Copy + Equal>(
+  title: Str,
+  loaded: T?,
+  refusal: CallError?,
+  on.close,
+  content: view(T),
+) {
+  <FormDialog title={title} on.close={on.close()}>
+    if refusal is some(why) { <p class="alert danger">{why.message}</p> }
+    if loaded is some(found) {
+      content(found)
+    } else {
+      <button class="end" on.click={on.close()}>"Cancel"</button>
+    }
+  </FormDialog>
 }
 
 pub view FormButtons(save: Str, on.cancel) {

@@ -3,21 +3,21 @@ import widgets/toasts
 import ../../src/leftovers { Leftovers }
 import ../../src/setting_removals { PackageLoss }
 import ../../src/settings { ShownSetting }
-import ./forms { FormDialog }
+import ./forms { LoadingDialog }
 import ./readings
 import ./removal_dialog { PackageLosses }
 
 pub view LeftoversDialog(setting: ShownSetting, on.close) {
   live found = Server.leftovers.preview(setting.key)
 
-  <FormDialog title="Clear the leftovers of {setting.details.title}?" on.close={on.close()}>
-    if @found.failure is some(refusal) { <p class="alert danger">{refusal.message}</p> }
-    if @found is some(found) {
-      <LeftoversForm found={found} on.close={on.close()}/>
-    } else {
-      <button class="end" on.click={on.close()}>"Cancel"</button>
-    }
-  </FormDialog>
+  <LoadingDialog
+    title="Clear the leftovers of {setting.details.title}?"
+    loaded={@found}
+    refusal={@found.failure}
+    on.close={on.close()}
+  >
+    view content(found) { <LeftoversForm found={found} on.close={on.close()}/> }
+  </LoadingDialog>
 }
 
 // The list follows the register. If it changes, the next press is refused. So the form stays even

@@ -8,7 +8,7 @@ import ../../src/proposals { PackageValue, Proposal }
 import ../../src/release_changes { Change }
 import ../../src/releases { ReleaseDetails, ShownRelease }
 import ../../src/settings { ShownSetting }
-import ./forms { Field, FormButtons, FormDialog }
+import ./forms { Field, FormButtons, FormDialog, LoadingDialog }
 import ./release_reading { release_reading }
 import ./value_views { ValueField }
 
@@ -62,20 +62,27 @@ view ReleaseFields(edit details: Draft<ReleaseDetails>) {
 pub view AddChangeDialog(reading: release_reading, setting_key: Text, on.close) {
   live setting = Server.settings.one(setting_key)
   live all_packages = Server.packages.list()
+  live both = if (@setting, @all_packages) is (some(one), some(all)) {
+    some((one, all))
+  } else {
+    none
+  }
 
-  <FormDialog title="Change {@setting?.details.title else setting_key}" on.close={on.close()}>
-    if @setting.failure is some(refusal) { <p class="alert danger">{refusal.message}</p> }
-    if @setting is some(setting) and @all_packages is some(all_packages) {
+  <LoadingDialog
+    title="Change {@setting?.details.title else setting_key}"
+    loaded={@both}
+    refusal={@setting.failure}
+    on.close={on.close()}
+  >
+    view content(both) {
       <AddChangeForm
         reading={reading}
-        setting={setting}
-        all_packages={all_packages}
+        setting={both.0}
+        all_packages={both.1}
         on.close={on.close()}
       />
-    } else {
-      <button class="end" on.click={on.close()}>"Cancel"</button>
     }
-  </FormDialog>
+  </LoadingDialog>
 }
 
 view AddChangeForm(

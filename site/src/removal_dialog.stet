@@ -3,7 +3,7 @@ import router
 import extra/data_table { column }
 import ../../src/setting_removals { ClientLoss, PackageLoss, Removal }
 import ../../src/settings { ShownSetting }
-import ./forms { FormDialog }
+import ./forms { LoadingDialog }
 import ./readings
 import ./tables { Paging }
 import ./value_views { ValueText }
@@ -11,14 +11,14 @@ import ./value_views { ValueText }
 pub view RemovalDialog(setting: ShownSetting, on.close) {
   live removal = Server.setting_removals.preview(setting.key)
 
-  <FormDialog title="Remove {setting.details.title}?" on.close={on.close()}>
-    if @removal.failure is some(refusal) { <p class="alert danger">{refusal.message}</p> }
-    if @removal is some(removal) {
-      <RemovalForm removal={removal} on.close={on.close()}/>
-    } else {
-      <button class="end" on.click={on.close()}>"Cancel"</button>
-    }
-  </FormDialog>
+  <LoadingDialog
+    title="Remove {setting.details.title}?"
+    loaded={@removal}
+    refusal={@removal.failure}
+    on.close={on.close()}
+  >
+    view content(removal) { <RemovalForm removal={removal} on.close={on.close()}/> }
+  </LoadingDialog>
 }
 
 // The lists follow the register. If they change, the next press is refused.

@@ -2,7 +2,7 @@
 import extra/data_table { column }
 import ../../src/settings { NewSetting }
 import ../../src/used_keys { Reuse }
-import ./forms { FormButtons, FormDialog }
+import ./forms { FormButtons, LoadingDialog }
 import ./readings
 import ./tables { Paging }
 import ./value_views { ValueText }
@@ -10,14 +10,16 @@ import ./value_views { ValueText }
 pub view UsedKeyDialog(new: NewSetting, on.save, on.close) {
   live reuse = Server.used_keys.preview(new)
 
-  <FormDialog title="Add {new.details.title} again?" on.close={on.close()}>
-    if @reuse.failure is some(refusal) { <p class="alert danger">{refusal.message}</p> }
-    if @reuse is some(reuse) {
+  <LoadingDialog
+    title="Add {new.details.title} again?"
+    loaded={@reuse}
+    refusal={@reuse.failure}
+    on.close={on.close()}
+  >
+    view content(reuse) {
       <ReuseForm reuse={reuse} on.save={await on.save()} on.close={on.close()}/>
-    } else {
-      <button class="end" on.click={on.close()}>"Cancel"</button>
     }
-  </FormDialog>
+  </LoadingDialog>
 }
 
 // The list follows the register. If it changes, the next press is refused.
