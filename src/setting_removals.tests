@@ -7,6 +7,7 @@ import ./actions {
 import ./agency { Agency, before_removing_timeout, pro_timeout }
 import ./build_file
 import ./clients
+import ./cluttered { with_many_packages }
 import ./reads { history_of, rows, timeouts }
 
 with scenarios
@@ -72,6 +73,16 @@ test "the list shows an exception, which stops the removal" with test_tabs {
     expect tab.is_visible(
       "It can't be removed while a client has an exception to it, as Kino does."
     )
+  })
+}
+
+test "the list can be sorted by where each value comes from" with test_tabs {
+  with_many_packages(team => {
+    tab = team.darek.open_tab("/settings/timeout")
+    tab.click("Remove")
+    tab.click(css("th button", text: "From"))
+    expect tab.texts(css(".client-losses td:first-child"))
+      == ["Kino", "Bistro", "Zoo", "Lis", "Sowa", "Apteka"]
   })
 }
 

@@ -1,11 +1,10 @@
 // Clears a setting's leftovers, and first lists them.
 import widgets/toasts
 import ../../src/leftovers { Leftovers }
-import ../../src/setting_removals { PackageLoss }
 import ../../src/settings { ShownSetting }
 import ./forms { LoadingDialog }
 import ./readings
-import ./removal_dialog { PackageLosses }
+import ./stakes_table { Stake, StakesTable }
 
 pub view LeftoversDialog(setting: ShownSetting, on.close) {
   live found = Server.leftovers.preview(setting.key)
@@ -24,7 +23,7 @@ pub view LeftoversDialog(setting: ShownSetting, on.close) {
 // while the list is empty, or it would forget a default that's changed and then changed back.
 view LeftoversForm(found: Leftovers, on.close) {
   live reading = readings.reading(found)
-  live losses = found.packages.map(package => PackageLoss { package, value: found.default })
+  live losses = found.packages.map(holder => Stake { holder, value: found.default })
 
   if @losses.is_empty() {
     <p>"This setting has no leftovers now."</p>
@@ -33,7 +32,7 @@ view LeftoversForm(found: Leftovers, on.close) {
       "{found.followers.with_noun("more client", "more clients")} would follow the default. "
       "No client's value would change."
     </p>
-    <PackageLosses losses={@losses}/>
+    <StakesTable class="package-losses" holder={:package} outcome="Would lose" stakes={@losses}/>
     <p class="muted">"Exceptions always stay, even those that equal the default."</p>
   }
   <form
