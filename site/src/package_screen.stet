@@ -2,15 +2,13 @@
 import calls
 import editing { Draft }
 import router
-import text_search
 import extra/data_table { actions_column, column }
-import widgets/combobox { Combobox }
 import widgets/dialog
 import ../../src/account
 import ../../src/packages { PackageDetails, ShownPackage }
-import ../../src/settings
 import ./forms { Field, FormButtons, FormDialog }
 import ./layout { Shell }
+import ./setting_picker { SettingPicker }
 import ./tables { Paging }
 import ./value_views { SettingLink, ValueText }
 
@@ -30,7 +28,13 @@ view PackageScreen(id: Text) at "/packages/{id}" in Shell {
   <section>
     <header>
       <h2>"What it varies"</h2>
-      if @may_change { <SettingPicker package={@package}/> }
+      if @may_change {
+        <SettingPicker
+          label="Vary another setting"
+          except={@package.variations.map(variation => variation.key)}
+          on.pick={router.push("/settings/{value}/packages/{id}")}
+        />
+      }
     </header>
     <Variations package={@package} may_change={@may_change}/>
   </section>
@@ -43,29 +47,6 @@ view PackageScreen(id: Text) at "/packages/{id}" in Shell {
       }
     </div>
   </section>
-}
-
-view SettingPicker(package: ShownPackage) {
-  var typed = ""
-  live listed = Server.settings.list()
-  live matches = (@listed else []).filter(setting => {
-    text_search.contains("{setting.title} {setting.key}", @typed)
-      and not package.variations.any(variation => variation.key == setting.key)
-  })
-
-  <div class="end">
-    <Combobox
-      aria-label="Vary another setting"
-      placeholder="Vary another setting…"
-      mode={:auto_highlight}
-      text={@typed}
-      options={@matches}
-      on.input={@typed = value}
-      on.pick={router.push("/settings/{value.key}/packages/{package.id}")}
-    >
-      view row(setting) { {setting.title} }
-    </Combobox>
-  </div>
 }
 
 view Variations(package: ShownPackage, may_change: Bool) {

@@ -3,20 +3,18 @@ import calls
 import icons { Icon }
 import locale
 import router
-import text_search
 import extra/data_table { actions_column, column }
-import widgets/combobox { Combobox }
 import widgets/dialog
 import ../../share/values { Value }
 import ../../src/account
 import ../../src/release_changes { MarkedChange }
 import ../../src/releases { ShownRelease }
-import ../../src/settings
 import ./applied_release { ReachedClients }
 import ./layout { Shell }
 import ./release_forms { AddChangeDialog, EditReleaseDialog }
 import ./release_panel { ApplyBar, ReleasePanel }
 import ./release_reading { release_reading }
+import ./setting_picker { SettingPicker }
 import ./value_views { SettingLink, ValueText }
 
 view ReleaseScreen(
@@ -90,22 +88,12 @@ view ReleaseButtons(release: ShownRelease, reading: release_reading) {
 view ChangeAdder(reading: release_reading) {
   var typed = ""
   var picked: Text? = none
-  live listed = Server.settings.list()
-  live matches = (@listed else []).filter(it => text_search.contains("{it.title} {it.key}", @typed))
 
-  <div class="end">
-    <Combobox
-      aria-label="Change a setting"
-      placeholder="Change a setting…"
-      mode={:auto_highlight}
-      text={@typed}
-      options={@matches}
-      on.input={@typed = value}
-      on.pick={(@picked, @typed) = (some(value.key), "")}
-    >
-      view row(setting) { {setting.title} }
-    </Combobox>
-  </div>
+  <SettingPicker
+    label="Change a setting"
+    typed={edit @typed}
+    on.pick={(@picked, @typed) = (some(value), "")}
+  />
   if @picked is some(key) {
     <AddChangeDialog reading={reading} setting_key={key} on.close={@picked = none}/>
   }
