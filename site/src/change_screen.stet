@@ -5,12 +5,13 @@ import router
 import ../../share/values { Value }
 import ../../src/account
 import ../../src/packages { ShownPackage }
-import ../../src/proposals { PackageValue, Proposal }
+import ../../src/proposals { Proposal }
 import ../../src/settings { ShownSetting }
 import ./layout { Shell }
 import ./preview_panel { PreviewPanel }
+import ./proposal_fields { proposal_in, ProposalFields }
 import ./readings
-import ./value_views { ValueField, ValueText }
+import ./value_views { ValueText }
 
 // The address may suggest a value, as in ?to=20. That isn't a parameter, since an optional one
 // would take an empty text for none.
@@ -51,20 +52,14 @@ view ChangeForm(setting: ShownSetting, package: ShownPackage?, first: Text, may_
   var note = ""
   var follows_default = false
   var is_saved = false
-  live entered = setting.details.kind.parse(@typed.text())
+  live kind = setting.details.kind
   live heading = if package is some(varied) {
     "Change the value in {varied.details.name}"
   } else {
     "Change the default"
   }
 
-  live proposal: Proposal? = match (package?.id, @entered) {
-    (some(package_id), _) if @follows_default => :package(PackageValue { package_id, value: none })
-    (_, none) => none
-    (some(package_id), some(value)) => :package(PackageValue { package_id, value })
-    (none, some(value)) => :default(value)
-  }
-
+  live proposal = proposal_in(@kind, package?.id, @follows_default, @typed.text())
   live visit = readings.memory(
     Entered { typed: @typed.text(), follows_default: @follows_default, note: @note },
     on.recall: put_back(value),
@@ -103,12 +98,12 @@ view ChangeForm(setting: ShownSetting, package: ShownPackage?, first: Text, may_
 
   if @is_saved { return }
   <div class="stack short-form">
-    if package is not none {
-      <label><input type="checkbox" checked={edit @follows_default}/> "Follow the default"</label>
-    }
-    if not @follows_default {
-      <ValueField label="New value" kind={setting.details.kind} typed={edit @typed}/>
-    }
+    <ProposalFields
+      kind={@kind}
+      package_id={package?.id}
+      follows_default={edit @follows_default}
+      typed={edit @typed}
+    />
   </div>
 
   if @proposal is some(proposal) {
@@ -122,6 +117,6 @@ view ChangeForm(setting: ShownSetting, package: ShownPackage?, first: Text, may_
       on.save={leave_saved(value)}
     />
   } else {
-    <p class="empty">"Enter {setting.details.kind.description()} to see who it would reach."</p>
+    <p class="empty">"Enter {@kind.description()} to see who it would reach."</p>
   }
 }

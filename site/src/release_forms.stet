@@ -4,13 +4,12 @@ import editing { Draft }
 import router
 import ../../share/texts { with_full_stop }
 import ../../src/packages { ShownPackage }
-import ../../src/proposals { PackageValue, Proposal }
 import ../../src/release_changes { Change }
 import ../../src/releases { ReleaseDetails, ShownRelease }
 import ../../src/settings { ShownSetting }
 import ./forms { Field, FormButtons, FormDialog, LoadingDialog }
+import ./proposal_fields { proposal_in, ProposalFields }
 import ./release_reading { release_reading }
-import ./value_views { ValueField }
 
 pub view NewReleaseDialog(on.close) {
   var draft = Draft<ReleaseDetails>.blank()
@@ -91,44 +90,35 @@ view AddChangeForm(
   all_packages: List<ShownPackage>,
   on.close,
 ) {
-  var package_id = ""
+  var chosen = ""
   var follows_default = false
   var typed = Draft.of(setting.default.written())
   live kind = setting.details.kind
-  live needs_value = @package_id.is_empty() or not @follows_default
-
-  fn proposal() -> Proposal {
-    if not @needs_value {
-      return :package(PackageValue { package_id: @package_id, value: none })
-    }
-
-    value = @kind.parse(@typed.text())
-      else fail calls.invalid(with_full_stop("Enter {@kind.description()}"))
-    if @package_id.is_empty() { return :default(value) }
-    :package(PackageValue { package_id: @package_id, value })
-  }
+  live package_id: Text? = if @chosen.is_empty() { none } else { @chosen }
 
   <form
     on.submit={
-      await reading.add_change(Change { key: setting.key, proposal: proposal() })
+      proposal = proposal_in(@kind, @package_id, @follows_default, @typed.text())
+        else fail calls.invalid(with_full_stop("Enter {@kind.description()}"))
+      await reading.add_change(Change { key: setting.key, proposal })
       on.close()
     }
   >
     <label>
       "What changes"
-      <select value={edit @package_id}>
+      <select value={edit @chosen}>
         <option value="">"The default"</option>
         for package in all_packages {
           <option value={package.id}>"The {package.details.name} package"</option>
         }
       </select>
     </label>
-    if not @package_id.is_empty() {
-      <label><input type="checkbox" checked={edit @follows_default}/> "Follow the default"</label>
-    }
-    if @needs_value {
-      <ValueField label="New value" kind={@kind} typed={edit @typed}/>
-    }
+    <ProposalFields
+      kind={@kind}
+      package_id={@package_id}
+      follows_default={edit @follows_default}
+      typed={edit @typed}
+    />
     <p class="muted">"If the release already has a change to that, this takes its place."</p>
     <FormButtons save="Add change" on.cancel={on.close()}/>
   </form>
