@@ -4,12 +4,12 @@ import time
 import server/backend { Tx, User }
 import ../share/values { Value }
 import ./access
-import ./changes
 import ./exceptions
 import ./promises { has_exception, value_for, value_with }
 import ./register { Exception, Reason }
 import ./release_changes { Change, pending }
 import ./release_previews
+import ./rules/history_rules
 import ./setups
 import ./state { State }
 
@@ -56,7 +56,7 @@ export mutation save(
   }
 
   // The proof of that rule in state.stet rests on this.
-  claim if succeeds { changes.is_recorded(old db, db, (old tx).user_id) }
+  claim if succeeds { history_rules.is_recorded(old db, db, (old tx).user_id) }
 
   if ticked.ticks.is_empty() { fail calls.invalid("Tick at least one client.") }
   due = pending(db, access.open_release(db, ticked.release_id).changes)

@@ -1,5 +1,5 @@
-// What applying a release does to the State. The proofs of the rules in changes.stet start from
-// this, which keeps them short. Nothing here runs.
+// What applying a release does to the State. The proofs of the rules in rules/ start from this,
+// which keeps them short. Nothing here runs.
 import ./promises { package_value }
 import ./proposals { PackageValue }
 import ./register { Release }

@@ -1,13 +1,18 @@
 // What the server saves, and the rules that it follows. Rows are held in memory, and each change is
-// synced to a log on disk before the reply is sent.
+// synced to a log on disk before the reply is sent. The folder rules/ says what each rule means.
 import server/members
 import server/saved_state
 import server/store
 import ../share/roles { Role }
-import ./changes
 import ./history { Entry, EntryIndexes }
 import ./promises
 import ./register { Client, Package, Release, Setting }
+import ./rules/client_rules
+import ./rules/differences
+import ./rules/history_rules
+import ./rules/name_rules
+import ./rules/release_rules
+import ./rules/value_rules
 
 // A form shows the message that follows each `where`.
 pub type UserName = Text
@@ -62,30 +67,30 @@ pub State is saved_state.Stored {
 
     tx.guard_rule(
       "a new name, title or reason has something that can be seen",
-      changes.gives_only_visible_texts(before, after),
+      name_rules.gives_only_visible_texts(before, after),
     )
 
     kept_names = tx.keeps_rule(
       "nobody is given a name that looks like a colleague's",
-      changes.gives_only_free_names(before, after),
+      name_rules.gives_only_free_names(before, after),
     )
     proved require kept_names
 
     kept_settings = tx.keeps_rule(
       "account managers can't change settings or packages",
-      role is not :manager or changes.leaves_settings_alone(before, after),
+      role is not :manager or differences.leaves_settings_alone(before, after),
     )
     proved require kept_settings
 
     kept_releases = tx.keeps_rule(
       "account managers can't change releases",
-      role is not :manager or changes.leaves_releases_alone(before, after),
+      role is not :manager or differences.leaves_releases_alone(before, after),
     )
     proved require kept_releases
 
     kept_drafts = tx.keeps_rule(
       "drafting a release changes nothing else, and isn't in the history",
-      changes.only_drafts(before, after),
+      release_rules.only_drafts(before, after),
     )
     proved require kept_drafts
 
@@ -97,25 +102,25 @@ pub State is saved_state.Stored {
 
     kept_whole = tx.keeps_rule(
       "a release is applied once and whole, and changes no client's row",
-      changes.applies_releases_whole(before, after),
+      release_rules.applies_releases_whole(before, after),
     )
     proved require kept_whole
 
     kept_release_records = tx.keeps_rule(
       "a release is recorded with exactly the clients that it reaches, and their values",
-      changes.records_who_releases_reach(before, after),
+      release_rules.records_who_releases_reach(before, after),
     )
     proved require kept_release_records
 
     kept_release_revisions = tx.keeps_rule(
       "a release's revision goes up with any change to it",
-      changes.raises_release_revisions(before, after),
+      release_rules.raises_release_revisions(before, after),
     )
     proved require kept_release_revisions
 
     kept_clients = tx.keeps_rule(
       "a client is changed only by its account manager or an admin",
-      role is :admin or changes.touches_only_own_clients(before, after, tx.user_id, role),
+      role is :admin or client_rules.touches_only_own_clients(before, after, tx.user_id, role),
     )
     proved require kept_clients
 
@@ -128,55 +133,55 @@ pub State is saved_state.Stored {
 
     kept_exceptions = tx.keeps_rule(
       "an exception survives any change to something else",
-      changes.lets_exceptions_survive(before, after),
+      client_rules.lets_exceptions_survive(before, after),
     )
     proved require kept_exceptions
 
     kept_moves = tx.keeps_rule(
       "a client keeps its package through any change to something else",
-      changes.moves_only_on_purpose(before, after),
+      client_rules.moves_only_on_purpose(before, after),
     )
     proved require kept_moves
 
     kept_authors = tx.keeps_rule(
       "an exception is in the name of whoever saved it",
-      changes.signs_exceptions(before, after, tx.user_id),
+      client_rules.signs_exceptions(before, after, tx.user_id),
     )
     proved require kept_authors
 
     kept_previews = tx.keeps_rule(
       "a new default is recorded with exactly the clients that it reaches",
-      changes.records_who_defaults_reach(before, after),
+      history_rules.records_who_defaults_reach(before, after),
     )
     proved require kept_previews
 
     kept_package_previews = tx.keeps_rule(
       "a package's new value is recorded with exactly the clients that it reaches",
-      changes.records_who_package_values_reach(before, after),
+      history_rules.records_who_package_values_reach(before, after),
     )
     proved require kept_package_previews
 
     kept_trimmed = tx.keeps_rule(
       "a new default or package value has no spaces at its ends",
-      changes.gives_only_trimmed_values(before, after),
+      value_rules.gives_only_trimmed_values(before, after),
     )
     proved require kept_trimmed
 
     kept_removals = tx.keeps_rule(
       "a setting that's removed, or added again, is recorded with every client",
-      changes.records_who_loses_or_regains(before, after),
+      history_rules.records_who_loses_or_regains(before, after),
     )
     proved require kept_removals
 
     kept_revisions = tx.keeps_rule(
       "a setting's revision goes up with any change to it, or to a package's value for it",
-      changes.raises_revisions(before, after),
+      value_rules.raises_revisions(before, after),
     )
     proved require kept_revisions
 
     kept_records = tx.keeps_rule(
       "each change to the register is recorded, in the name of whoever made it",
-      changes.is_recorded(before, after, tx.user_id),
+      history_rules.is_recorded(before, after, tx.user_id),
     )
     proved require kept_records
 
@@ -192,21 +197,24 @@ pub State is saved_state.Stored {
     }
   }
 
-  // These run after every change too, and a new release tests them on the rows that it starts with.
+  // These run after every change too, and a new version of the server tests them on the rows that
+  // it starts with.
   fn invariants(before: State, after: State, edit checks: saved_state.Checks) {
     kept_values = checks.keeps_rule(
       "every value is one that its setting allows",
-      changes.keeps_values_allowed(before, after),
+      value_rules.keeps_values_allowed(before, after),
     )
     proved require kept_values
 
-    kept_packages =
-      checks.keeps_rule("a client's package exists", changes.keeps_packages_in_use(before, after))
+    kept_packages = checks.keeps_rule(
+      "a client's package exists",
+      client_rules.keeps_packages_in_use(before, after),
+    )
     proved require kept_packages
 
     kept_in_history = checks.keeps_rule(
       "a revision is below the size of the history",
-      changes.keeps_revisions_in_history(before, after),
+      value_rules.keeps_revisions_in_history(before, after),
     )
     proved require kept_in_history
   }
