@@ -69,7 +69,7 @@ pub fn records_who_defaults_reach(before: State, after: State) -> Bool {
 pub fn records_who_package_values_reach(before: State, after: State) -> Bool {
   claim if is_rollout(before, after) { result }
 
-  if applied_id(before, after) is none { return records_one_package_value(before, after) }
+  if applied_id(before, after) is none { return changes_packages_as_recorded(before, after) }
   due = released(before, after)
   after.packages.all_changes(before.packages, (package_id, was, now) => {
     (some(earlier), some(later)) = (was, now) else return true
@@ -90,23 +90,36 @@ fn differs_as_planned(package_id: Str, earlier: Package, later: Package, due: [C
   })
 }
 
-// A setting that's removed takes its packages' values with it, which has its own rule below.
-fn records_one_package_value(before: State, after: State) -> Bool {
+// Outside a release, packages change only at the key that the new entry names, in one of three ways.
+fn changes_packages_as_recorded(before: State, after: State) -> Bool {
   entry = new_entry(before, after)
   after.packages.all_changes(before.packages, (package_id, was, now) => {
     (some(earlier), some(later)) = (was, now) else return true
     if later.values == earlier.values { return true }
-    key = entry?.event.key else return false
-    if not differ_only_at(earlier.values, later.values, key) { return false }
-    if not after.settings.has(key) { return true }
-    setting = before.settings.get(key) else return false
+    recorded = entry else return false
+    key = recorded.event.key else return false
     proposed = PackageValue { package_id, value: later.values.get(key) }
-
-    // A leftover reaches nobody, so there's no need to read every client for each that's cleared.
-    is_leftover = proposed.value is none and earlier.values.get(key) == setting.default
-    (is_leftover and entry?.event.reached is some([]))
-      or records_reach(before, after, key, setting, :package(proposed))
+    differ_only_at(earlier.values, later.values, key)
+      and (goes_with_its_setting(after, key)
+        or clears_leftover(before, recorded.event, key, earlier, later)
+        or saves_package_value(before, after, key, proposed))
   })
+}
+
+// `records_who_loses_or_regains` says how a setting's removal is recorded.
+fn goes_with_its_setting(after: State, key: Str) -> Bool { not after.settings.has(key) }
+
+// A leftover reaches nobody, so there's no need to read every client for each that's cleared.
+fn clears_leftover(before: State, event: Event, key: Str, earlier: Package, later: Package) -> Bool {
+  setting = before.settings.get(key) else return false
+  earlier.values.get(key) == setting.default
+    and later.values.get(key) is none
+    and event.reached is some([])
+}
+
+fn saves_package_value(before: State, after: State, key: Str, saved: PackageValue) -> Bool {
+  setting = before.settings.get(key) else return false
+  records_reach(before, after, key, setting, :package(saved))
 }
 
 fn records_reach(before: State, after: State, key: Str, setting: Setting, saved: Proposal) -> Bool {
