@@ -59,10 +59,9 @@ A setting is *revised* when it's edited, given a default or a package's value (b
 ### Settings and values
 - A setting is on or off, a whole number in a range, one of a list, a color, or text. Its key never changes.
 - A default or a package's value that's a text can't begin or end with a space. Forms trim what's typed, and the server refuses such a value. One that's already saved stays, and can be replaced.
-- A package's value or an exception counts as overriding the default even when it equals it. "Most clients" is more than half of them all.
+- A package's value or an exception counts as overriding the default even when it equals it.
 - A setting can't be removed while a client has an exception to it, or narrowed so that a value in use isn't allowed.
-- Removing a setting first lists every client, with the value that it would lose and where that comes from, and each package value that would go.
-- Adding a key that has ever been used first says so, and lists every client with the value that it would get. A key that has never been used is added in one step, and shows in no client's history.
+- A key that has never been used is added in one step, and shows in no client's history.
 - The sample is only loaded into an empty register. That has no clients, so the sample's keys need no preview even if they've been used.
 
 ### Clients and packages
@@ -79,19 +78,19 @@ A setting is *revised* when it's edited, given a default or a package's value (b
 
 ### Releases
 - A release may have a note, as long as a history's note can be, and a planned day, which is only a reminder and may have passed.
-- It has up to 20 changes. Each is a new default, a package's value, or a package following the default again, and is refused if it couldn't be previewed alone. A second change to the same default or package value takes the first one's place, even in a full release.
+- Each of its changes is a new default, a package's value, or a package following the default again, and is refused if it couldn't be previewed alone. A second change to the same default or package value takes the first one's place, even in a full release.
 - An open release blocks nothing. While a change's setting or package is gone, or its value isn't allowed, the change is marked with why and left out of the preview.
-- A change that's already true is marked so and skipped: it lists no clients, and applying leaves it out of the history. A release with nothing left to change can't be applied.
+- A change that's already true is marked so and skipped: it lists no clients, and applying leaves it out of the history.
 - Its preview compares today with all of the changes made, and shows one setting's list at a time. A client whose final value ends up the same isn't reached. It's held by a package if the default changes and its package would then decide.
 - The overview lists the open releases by planned day, with the undated last, and then by name. Each counts the clients that it would reach, once each, and for a manager those that are hers.
 - A manager can leave out the releases that reach none of her clients, and everyone else's clients from a release's lists.
-- Keeping today's value takes ticked clients from one setting's list, one reason and an optional review date. Each gets an ordinary exception with its own value, and its own entry in the history. Nobody gets one if any ticked client isn't the person's to change, is no longer reached, or no longer has the value that was shown. The exceptions stay, whatever becomes of the release.
+- Keeping today's value takes ticked clients from one setting's list, one reason and an optional review date. Each gets an ordinary exception, with its own entry in the history. Nobody gets one if any ticked client isn't the person's to change, is no longer reached, or no longer has the value that was shown. The exceptions stay, whatever becomes of the release.
 - Applying makes one entry in the history, with the release's name and note. It's filed under each setting that changed and each client that was reached, and there says only what changed for that setting or client. The release then shows its changes and whom it reached, under the names that they had.
 
 ### Leftovers
-- A leftover is a package's value that equals its setting's default of today, even if no client is on that package. "Clear leftovers" is only on the screen of a setting that has one, and the server refuses to clear none.
-- The list has those packages by name, and counts the clients that would then follow the default. That leaves out any with an exception to the setting.
-- Clearing makes one entry in the setting's history, which names the value and the packages. It reaches nobody, so it's in no client's history.
+- A leftover is judged by today's default, and counts even if no client is on its package. "Clear leftovers" is only on the screen of a setting that has one.
+- The list's count of clients that would then follow the default leaves out any with an exception to the setting.
+- The history's entry for a clearing names the value and the packages.
 
 ### Screens
 - The screens are in English, and "today" is the day in Warsaw.

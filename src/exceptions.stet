@@ -10,6 +10,7 @@ import ./promises
 import ./register { Exception, Reason }
 import ./setups
 import ./state { State }
+import ./wording { quoted }
 
 // `change` begins from none for a new exception, so that two people can't both add one unawares.
 export mutation save(
@@ -66,7 +67,7 @@ pub fn put(edit db: State, tx: Tx, client_id: Str, key: Str, exception: Exceptio
   title = access.setting(db, key).title
   client.set_exception(key, exception)
   db.clients.put(client_id, client)
-  summary: Text = "set {title} for {client.name} to “{exception.value.written()}”"
+  summary: Text = "set {title} for {client.name} to {quoted(exception.value)}"
   history.record(edit db, tx, Event { summary, note: exception.reason, key, client_id })
 }
 

@@ -6,6 +6,7 @@ import ./promises
 import ./register { Named }
 import ./rollouts { Rollout }
 import ./state { State }
+import ./wording
 
 // `summary` follows its author's name, as in "added the client Kino". Names are as they were then.
 pub data Event {
@@ -105,9 +106,9 @@ fn shown(db: State, subject: Subject, number: Int, entry: Entry) -> ShownEntry {
   }
 
   details = match subject {
-    :everything => rollout.told_of_setting(none)
-    :setting(key) => rollout.told_of_setting(key)
-    :client(id) => rollout.told_of_client(id)
+    :everything => wording.of_release_for_setting(rollout, none)
+    :setting(key) => wording.of_release_for_setting(rollout, key)
+    :client(id) => wording.of_release_for_client(rollout, id)
   }
 
   ShownEntry { number, at, author, event, release_id: rollout.release_id, details }

@@ -7,11 +7,11 @@ import ../share/roles { Role }
 import ../share/values { Value }
 import ./access
 import ./history { Event }
-import ./previews { quoted }
 import ./promises { client_ids, is_leftover, package_value, source_for }
 import ./register { Named, Setting }
 import ./setups
 import ./state { State }
+import ./wording { quoted }
 
 // `followers` counts the clients whose value would then come from the default. They aren't named,
 // so that work on clients only spoils the list if it changes that number.

@@ -14,6 +14,7 @@ import ./reads { history_of, values_of }
 import ./releases
 import ./rollouts
 import ./settings
+import ./previews
 
 with scenarios
 

@@ -11,6 +11,7 @@ import ./promises { came_true, has_exception, package_value, value_for }
 import ./proposals { Effect, Proposal }
 import ./register { Description, Setting }
 import ./state { State }
+import ./wording
 
 pub data Preview is Json {
   key: Text,
@@ -102,7 +103,7 @@ export mutation save(
     }
 
   history.record(edit db, tx, Event {
-    summary: summary(db, seen.value),
+    summary: wording.of_saved_preview(db, seen.value),
     note,
     key: seen.value.key,
     reached,
@@ -184,20 +185,6 @@ pub fn carry_out(edit db: State, seen: Preview) {
       db.settings.put(seen.key, Setting { ..setting, revision })
     }
   }
-}
-
-fn summary(db: State, saved: Preview) -> Text {
-  title = access.setting(db, saved.key).title
-  subject: Text = match saved.proposal {
-    :default(_) => "the default of {title}"
-    :package(proposed) => "{title} in {access.package(db, proposed.package_id).name}"
-  }
-
-  "changed {subject} from {quoted(saved.replaces)} to {quoted(saved.proposal.value())}"
-}
-
-pub fn quoted(value: Value?) -> Text {
-  if value is some(own) { "“{own.written()}”" } else { "the default" }
 }
 
 fn out_of_date() -> CallError {

@@ -4,7 +4,6 @@ import server/backend { Tx, User }
 import ../share/roles { Role }
 import ./access
 import ./history { Event }
-import ./previews { quoted }
 import ./promises { default_with, package_value, package_value_with, value_for, value_with }
 import ./register { Release, Setting }
 import ./release_changes { Change, MarkedChange, pending }
@@ -202,30 +201,6 @@ fn change_packages(edit db: State, due: [Change]) {
     value = release_previews.change_to(due, change.key, id)?.value()
     _ = db.packages.update(id, package => package.vary(change.key, value))
   }
-}
-
-// What it changed, in a sentence for each default or package value. With no key, that's all of
-// them.
-pub fn Rollout.told_of_setting(self, key: Text?) -> List<Text> {
-  made = @changes.filter(it => it.mark is :pending and (key is none or it.change.key == key))
-  made.map(it => {
-    subject: Text = if it.package is some(name) {
-      "{it.title} in {name}"
-    } else {
-      "The default of {it.title}"
-    }
-
-    Text("{subject} went from {quoted(it.replaces)} to {quoted(it.change.proposal.value())}.")
-  })
-}
-
-// What it changed for one client, in a sentence for each setting.
-pub fn Rollout.told_of_client(self, id: Str) -> List<Text> {
-  @reaches.filter_map(reach => {
-    shift = try reach.shifts.first_where(it => it.client_ids.has(id))
-    title = try @changes.first_where(it => it.change.key == reach.key)?.title
-    Text("{title} went from {quoted(shift.before)} to {quoted(shift.after)}.")
-  })
 }
 
 pub fn Rollout.ids_reached_by(self, key: Str) -> Set<Text> {

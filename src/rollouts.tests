@@ -10,6 +10,7 @@ import ./clients
 import ./reads { entries_of, final_value, newest_in_history }
 import ./releases
 import ./spring { Spring, in_spring }
+import ./previews
 
 with scenarios
 

@@ -11,6 +11,7 @@ import ./register { Description, Key, Name, Setting }
 import ./setups
 import ./state { State }
 import ./tallies { Favorite, Tally }
+import ./wording { quoted }
 
 // All of a setting but its key and its default.
 pub data Details { title: Name, description: Description = "", kind: Kind = :switch }
@@ -70,8 +71,7 @@ export mutation add(user: User, edit db: State, edit tx: Tx, new: NewSetting) ->
   }
 
   db.settings.insert(new.key, setting)
-  summary: Text =
-    "added the setting {setting.title}, with the default “{setting.default.written()}”"
+  summary: Text = "added the setting {setting.title}, with the default {quoted(setting.default)}"
   history.record(edit db, tx, Event { summary, key: new.key })
   new.key
 }

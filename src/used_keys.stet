@@ -13,6 +13,7 @@ import ./register { Named }
 import ./settings { NewSetting }
 import ./setups
 import ./state { State }
+import ./wording { quoted }
 
 pub data Gain is Fields { client: Named, value: Value }
 
@@ -87,9 +88,8 @@ export mutation save(user: User, edit db: State, edit tx: Tx, seen: Seen<Reuse>)
 
   setting = new.checked(db)
   db.settings.insert(new.key, setting)
-  default = setting.default.written()
   history.record(edit db, tx, Event {
-    summary: "added the setting {setting.title} again, with the default “{default}”",
+    summary: "added the setting {setting.title} again, with the default {quoted(setting.default)}",
     key: new.key,
     reached: current.clients.map(gain => gain.client),
   })

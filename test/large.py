@@ -225,7 +225,7 @@ def check_largest_previews(admin):
     assert [len(entry["event"]["reached"]) for entry in entries[:2]] == [CLIENTS, CLIENTS]
 
 
-# The ticket's largest release: 20 of the longest defaults, for 1,500 clients with the longest names.
+# The largest release has 20 of the longest defaults, for 1,500 clients with the longest names.
 # A manager has a third of them, and keeps one value for all of hers.
 def draft_largest_release(server):
     admin = server.admin

@@ -90,7 +90,8 @@ fn differs_as_planned(package_id: Str, earlier: Package, later: Package, due: [C
   })
 }
 
-// Outside a release, packages change only at the key that the new entry names, in one of three ways.
+// Outside a release, packages change only at the key that the new entry names, in one of three
+// ways.
 fn changes_packages_as_recorded(before: State, after: State) -> Bool {
   entry = new_entry(before, after)
   after.packages.all_changes(before.packages, (package_id, was, now) => {
@@ -110,7 +111,13 @@ fn changes_packages_as_recorded(before: State, after: State) -> Bool {
 fn goes_with_its_setting(after: State, key: Str) -> Bool { not after.settings.has(key) }
 
 // A leftover reaches nobody, so there's no need to read every client for each that's cleared.
-fn clears_leftover(before: State, event: Event, key: Str, earlier: Package, later: Package) -> Bool {
+fn clears_leftover(
+  before: State,
+  event: Event,
+  key: Str,
+  earlier: Package,
+  later: Package,
+) -> Bool {
   setting = before.settings.get(key) else return false
   earlier.values.get(key) == setting.default
     and later.values.get(key) is none
