@@ -57,6 +57,8 @@ pub data Effect is Fields {
 
 // There's one for each client that the proposal concerns.
 pub fn Proposal.effects(self, db: State, key: Str, setting: Setting) -> List<Effect> {
+  // This follows from the next claim. It's here because `previews.save` takes three times as long
+  // to prove without it.
   claim every id: Text {
     if db.clients.row(id) is some(client) and @concerns(client) {
       result.any(effect => effect.client.id == id)

@@ -132,6 +132,9 @@ spec fn is_current(setup: Setup, db: State) -> Bool {
 pub fn reached(db: State, due: [Change]) -> List<Setup> {
   claim result.map(setup => setup.id)
     == promises.client_ids(db).filter(id => promises.is_reached_by(db, due, id))
+
+  // This follows from the claim above, but `rollouts.event_for` is only proved from this form of
+  // it.
   claim every id: Text {
     result.any(setup => setup.id == id) == promises.is_reached_by(db, due, id)
   }
