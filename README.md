@@ -39,7 +39,7 @@ The server is in src/, the page is in site/, and share/ has what both use. Start
 
 ## What's proved, and what's only tested
 
-A rule that's *proved* holds for every input, and one that's *tested* has held for the cases that were tried. In short, it's proved that a preview lists the right clients, that saving it changes just those values, that one which has gone out of date can't be saved, and that only a client's account manager or an admin can change it.
+A rule that's *proved* holds for every input, and one that's *tested* has held for the cases that were tried. In short, it's proved that a default's preview lists the right clients, that saving it changes just their values, and that the server refuses a preview which has gone out of date. It's also proved that a client is changed only by its account manager or an admin.
 
 The proofs are about the server. Everything on the page is only tested, including how it draws a value, and that it sends back the preview that the person read. The proofs trust Stet's store and its sign-in, and say nothing of a request that panics or is too large.
 
